@@ -1,0 +1,2 @@
+# keyorder
+An executor that runs jobs in submission order for each key, while unrelated jobs run on other threads.
