@@ -1,15 +1,22 @@
 // Decides which jobs may run. It has no threads, locks or clock of its own.
 //
 // Each active key has one holder, which is the oldest unfinished job that names it, and a chain of
-// the jobs that wait behind the holder. Jobs travel by value: a job is in a chain, or in a Turn
-// that is ready or with a worker. So there's no table of jobs for a burst to leave full of holes.
+// the jobs that wait behind the holder. A job is ready once it holds all of its keys. It joins
+// their chains in one step, so it only ever waits for older jobs, and no cycle can form.
+//
+// Jobs travel by value: a job is in a chain, in `joints`, or in a Turn that is ready or with a
+// worker. So there's no table of jobs for a burst to leave full of holes.
 
 // The most jobs that a key runs before the other ready keys get a worker.
 pub type TurnSize = Int where it >= 1
 
-// The right to run some consecutive jobs of one key. The key stays held until the turn is finished.
+// Most jobs name one key, and those allocate no list.
+type Keys<K: Key + Copy + Owned> = one(K) | several(List<K>)
+
+// The right to run one job, or some consecutive jobs that all name just the same key. The keys stay
+// held until the turn is finished.
 pub unique type Turn<K: Key + Copy + Owned, J: Owned> {
-  key: K,
+  keys: Keys<K>,
   // The job to run now.
   pub job: J,
   // The jobs to run after it, last first.
@@ -25,10 +32,19 @@ pub fn Turn.advance(edit self) -> Bool {
   true
 }
 
+// A job that names several keys, and doesn't hold them all yet.
+type Joint<K: Key + Copy + Owned, J: Owned> { keys: List<K>, job: J, missing_count: Int }
+type JointId = distinct Int
+
+// A place in a chain.
+type Link<J: Owned> = single(J) | joint(JointId)
+
 pub unique type Schedule<K: Key + Copy + Owned, J: Owned> {
   turn_size: TurnSize,
   // Has an entry for each key that is held. Most have nothing waiting, and so allocate no chain.
-  chains: Map<K, Box<Deque<J>>?> = Map(),
+  chains: Map<K, Box<Deque<Link<J>>>?> = Map(),
+  joints: Map<JointId, Joint<K, J>> = Map(),
+  joints_made: Int = 0,
   // The turns that only need a worker, in the order that they became ready.
   ready: Deque<Turn<K, J>> = Deque(),
   pub readonly unfinished_count: Int = 0,
@@ -40,43 +56,109 @@ pub fn Schedule.active_key_count(self) -> Int { @chains.size }
 
 pub fn Schedule.ready_count(self) -> Int { @ready.size }
 
-pub fn Schedule.submit(edit self, key: K, take job: J) {
+// Puts a job behind every unfinished job that shares a key with it. Keys may repeat.
+pub fn Schedule.submit(edit self, keys: [K], take job: J) {
   @unfinished_count += 1
-  held_count = @chains.size
-  at = @chains.position_or_insert(key, none)
-  if at == held_count { @ready.push_back(Turn { key: copy key, job }) } else { @wait_at(at, job) }
+  if keys.size == 1 { @submit_single(keys[0], job) } else { @submit_joint(keys, job) }
 }
 
-// Adds to the end of the chain that is at a position in `chains`.
-fn Schedule.wait_at(edit self, at: Int, take job: J) {
+fn Schedule.submit_single(edit self, key: K, take job: J) {
+  held_count = @chains.size
+  at = @chains.position_or_insert(key, none)
+  if at == held_count {
+    @ready.push_back(Turn { keys: :one(copy key), job })
+  } else {
+    @join_chain(at, :single(job))
+  }
+}
+
+fn Schedule.submit_joint(edit self, named: [K], take job: J) {
+  id = JointId(@joints_made)
+  @joints_made += 1
+
+  // A job that joined one chain twice would wait for itself. The map adds new keys at its end, so a
+  // repeat is a key that this call added, or one whose chain already ends with this job.
+  held_by_others = @chains.size
+  var keys = List<K>(), missing_count = 0
+  for key in named {
+    held_count = @chains.size
+    at = @chains.position_or_insert(key, none)
+    if at == held_count {
+      keys.push(copy key)
+    } else if at < held_by_others and not @chain_ends_with(at, id) {
+      keys.push(copy key)
+      @join_chain(at, :joint(id))
+      missing_count += 1
+    }
+  }
+
+  if missing_count == 0 {
+    @ready.push_back(Turn { keys: :several(keys), job })
+  } else {
+    @joints[id] = Joint { keys, job, missing_count }
+  }
+}
+
+// These two take the key's position in `chains`, to save hashing it again.
+fn Schedule.chain_ends_with(self, at: Int, id: JointId) -> Bool {
+  @chains.value_at(at) is some(chain) and chain.last() is some(:joint(last)) and last == id
+}
+
+fn Schedule.join_chain(edit self, at: Int, take link: Link<J>) {
   edit slot = @chains.value_at(at)
-  if edit slot is some(chain) { chain.push_back(job) } else { slot = Box.of(Deque.of([job])) }
+  if edit slot is some(chain) { chain.push_back(link) } else { slot = Box.of(Deque.of([link])) }
 }
 
 // Hands out the turn that has been ready for longest.
 pub fn Schedule.next_turn(edit self) -> Turn<K, J>? { @ready.pop_front() }
 
-// Takes back a turn whose jobs are all done, and passes its key on.
+// Takes back a turn whose jobs are all done, and passes its keys on.
 pub fn Schedule.finish(edit self, take turn: Turn<K, J>) {
   require turn.later.is_empty()
 
   @unfinished_count -= turn.done_count + 1
-  @release(take turn.key)
+  match take turn.keys {
+    :one(key) => @release(key)
+    :several(keys) => for key in take keys { @release(key) }
+  }
 }
 
 // Gives a key to the first job in its chain, or forgets the key if there's none. The new turn goes
 // behind all that are ready, which is what keeps a busy key from starving the others.
 fn Schedule.release(edit self, take key: K) {
-  edit slot = @chains.get(key) else panic("a turn's key is held")
+  edit slot = @chains.get(key) else panic("a turn's keys are held")
   edit chain = slot else {
     _ = @chains.swap_remove(key)
     return
   }
 
-  job = chain.pop_front() else panic("an empty chain is freed")
-  var later = List<J>()
-  while later.size + 1 < @turn_size and chain.pop_front() is some(next) { later.push(next) }
-  later.reverse()
+  link = chain.pop_front() else panic("an empty chain is freed")
+  later = if link is :single(_) { pop_singles(edit chain, @turn_size - 1) } else { [] }
   if chain.is_empty() { slot = none }
-  @ready.push_back(Turn { key, job, later })
+  match take link {
+    :single(job) => @ready.push_back(Turn { keys: :one(key), job, later })
+    :joint(id) => @grant_key(id)
+  }
+}
+
+// Takes the single-key jobs from the front of a chain, and returns them last first.
+fn pop_singles<J: Owned>(edit chain: Deque<Link<J>>, limit: Int) -> List<J> {
+  var jobs = List<J>()
+  while jobs.size < limit and chain.first() is some(:single(_)) {
+    some(:single(job)) = chain.pop_front() else panic("the first link was just seen")
+    jobs.push(job)
+  }
+
+  jobs.reverse()
+  jobs
+}
+
+// Records that a joint job has reached the head of one more chain.
+fn Schedule.grant_key(edit self, id: JointId) {
+  edit waiting = @joints.get(id) else panic("a joint is kept until it leaves its last chain")
+  waiting.missing_count -= 1
+  if waiting.missing_count > 0 { return }
+
+  Joint { keys, job, .. } = @joints.swap_remove(id) else panic("the joint was just seen")
+  @ready.push_back(Turn { keys: :several(keys), job })
 }

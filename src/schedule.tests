@@ -20,9 +20,9 @@ fn Schedule.run_all<K, J: Copy>(edit self) -> List<List<J>> {
 
 test "a job waits for the one before it on its key, and for no other" {
   var jobs = Jobs.new(16)
-  jobs.submit('a', 1)
-  jobs.submit('a', 2)
-  jobs.submit('b', 3)
+  jobs.submit(['a'], 1)
+  jobs.submit(['a'], 2)
+  jobs.submit(['b'], 3)
   first = jobs.take_turn()
   expect first.job == 1 and jobs.run_all() == [[3]]
 
@@ -32,18 +32,145 @@ test "a job waits for the one before it on its key, and for no other" {
 
 test "a busy key goes behind the other ready keys after each turn" {
   var jobs = Jobs.new(3)
-  for job in 1..=8 { jobs.submit('a', job) }
+  for job in 1..=8 { jobs.submit(['a'], job) }
   expect jobs.run_turn() == [1]
 
-  jobs.submit('b', 9)
+  jobs.submit(['b'], 9)
   expect jobs.run_all() == [[2, 3, 4], [9], [5, 6, 7], [8]]
 }
 
 test "a key is forgotten when its last job is done" {
   var jobs = Jobs.new(16)
-  for job in 1..=3 { jobs.submit('a', job) }
+  for job in 1..=3 { jobs.submit(['a'], job) }
   expect jobs.active_key_count() == 1 and jobs.unfinished_count == 3
 
   _ = jobs.run_all()
   expect jobs.active_key_count() == 0 and jobs.unfinished_count == 0
+}
+
+test "a job with several keys runs on reaching every head, and nothing passes it" {
+  var jobs = Jobs.new(16)
+  jobs.submit(['a'], 1)
+  jobs.submit(['a', 'b'], 2)
+  jobs.submit(['b'], 3)
+  first = jobs.take_turn()
+  expect jobs.ready_count() == 0
+
+  jobs.finish(first)
+  expect jobs.run_all() == [[2], [3]]
+}
+
+test "keys that are named in opposite orders, or in a ring, don't deadlock" {
+  var jobs = Jobs.new(16)
+  jobs.submit(['a', 'b'], 1)
+  jobs.submit(['b', 'a'], 2)
+  jobs.submit(['b', 'c'], 3)
+  jobs.submit(['c', 'a'], 4)
+  expect jobs.run_all() == [[1], [2], [3], [4]]
+}
+
+test "a job that repeats a key doesn't wait for itself" {
+  var jobs = Jobs.new(16)
+  jobs.submit(['a', 'a'], 1)
+  jobs.submit(['a', 'b', 'a', 'b'], 2)
+  expect jobs.run_all() == [[1], [2]]
+  expect jobs.active_key_count() == 0
+}
+
+test "a job with no keys waits for nothing" {
+  var jobs = Jobs.new(16)
+  jobs.submit([], 1)
+  jobs.submit([], 2)
+  expect jobs.ready_count() == 2 and jobs.run_all() == [[1], [2]]
+}
+
+// With only four keys, generated jobs often share one.
+type Name = a | b | c | d
+type SmallTurnSize = Int where 1 <= it <= 4
+
+// A step that acts on a running turn picks it by a number.
+type Step = submit_one(Name) | submit(List<Name>) | start | finish(u8)
+
+// The plain version, from the spec's words: one list of the unfinished jobs, oldest first.
+type Model { jobs: List<ModelJob> = [], submitted_count: Int = 0 }
+type ModelJob { id: Int, keys: List<Name>, is_running: Bool = false }
+
+fn Model.may_run(self, id: Int) -> Bool {
+  job = @jobs.first_where(job => job.id == id) else return false
+  not @jobs.any(other => other.id < id and other.keys.any(key => job.keys.has(key)))
+}
+
+fn Model.job(self, id: Int) -> edit ModelJob {
+  @jobs.first_where(job => job.id == id) else panic("job {id} is already done")
+}
+
+fn Model.ready_ids(self) -> List<Int> {
+  @jobs.filter(job => not job.is_running and @may_run(job.id)).map(job => job.id)
+}
+
+// Takes each step in a Schedule and in the model.
+unique type Trial {
+  schedule: Schedule<Name, Int>,
+  model: Model = Model {},
+  running: List<Turn<Name, Int>> = [],
+}
+
+fn Trial.submit(edit self, keys: [Name]) {
+  id = @model.submitted_count
+  @schedule.submit(keys, id)
+  @model.jobs.push(ModelJob { id, keys })
+  @model.submitted_count += 1
+}
+
+fn Trial.start(edit self) {
+  turn = @schedule.next_turn() else return
+  expect turn.later.size < @schedule.turn_size
+  @model.job(turn.job).is_running = true
+  @running.push(turn)
+}
+
+fn Trial.pick(edit self, number: u8) -> Turn<Name, Int>? {
+  if @running.is_empty() { none } else { @running.remove(Int(number) % @running.size) }
+}
+
+// Does a turn's current job, and returns whether the turn has another.
+fn Trial.do_job(edit self, edit turn: Turn<Name, Int>) -> Bool {
+  expect @model.may_run(turn.job)
+  @model.jobs.retain(job => job.id != turn.job)
+  turn.advance()
+}
+
+fn Trial.finish(edit self, number: u8) {
+  var turn = @pick(number) else return
+  while @do_job(edit turn) {}
+  @schedule.finish(turn)
+}
+
+fn Trial.take_step(edit self, step: Step) {
+  match step {
+    :submit_one(key) => @submit([key])
+    :submit(keys) => @submit(keys)
+    :start => @start()
+    :finish(number) => @finish(number)
+  }
+
+  expect @schedule.ready.map(turn => turn.job).sorted() == @model.ready_ids()
+  expect @schedule.unfinished_count == @model.jobs.size
+  expect @schedule.active_key_count() == Set.of(@model.jobs.flat_map(job => job.keys)).size
+}
+
+test "just the jobs that the plain version would run are ready" (
+  turn_size: SmallTurnSize,
+  steps: List<Step>,
+) {
+  var trial = Trial { schedule: Schedule.new(turn_size) }
+  for step in steps { trial.take_step(step) }
+
+  // Whatever was submitted, each further turn finishes a job, until none is left.
+  for _ in 0..trial.model.jobs.size {
+    trial.take_step(:start)
+    trial.take_step(:finish(0))
+  }
+
+  expect trial.model.jobs.is_empty() and trial.schedule.joints.is_empty()
 }
