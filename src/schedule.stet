@@ -4,8 +4,8 @@
 // the jobs that wait behind the holder. A job is ready once it holds all of its keys. It joins
 // their chains in one step, so it only ever waits for older jobs, and no cycle can form.
 //
-// Jobs travel by value: a job is in a chain, in `joints`, or in a Turn that is ready or with a
-// worker. So there's no table of jobs for a burst to leave full of holes.
+// Jobs travel by value: a job is in a chain, in `joints`, or in a Turn that is ready, paused
+// or with a worker. So there's no table of jobs for a burst to leave full of holes.
 
 // The most jobs that a key runs before the other ready keys get a worker.
 pub type TurnSize = Int where it >= 1
@@ -36,6 +36,12 @@ pub fn Turn.advance(edit self) -> Bool {
 type Joint<K: Key + Copy + Owned, J: Owned> { keys: List<K>, job: J, missing_count: Int }
 type JointId = distinct Int
 
+type Pause<K: Key + Copy + Owned, J: Owned> { ends: MonotonicTime, turn: Turn<K, J> }
+
+fn ends_first<K: Key + Copy + Owned, J: Owned>(a: Pause<K, J>, b: Pause<K, J>) -> Bool {
+  a.ends < b.ends
+}
+
 // A place in a chain.
 type Link<J: Owned> = single(J) | joint(JointId)
 
@@ -47,6 +53,7 @@ pub unique type Schedule<K: Key + Copy + Owned, J: Owned> {
   joints_made: Int = 0,
   // The turns that only need a worker, in the order that they became ready.
   ready: Deque<Turn<K, J>> = Deque(),
+  pauses: Heap<Pause<K, J>> = Heap(),
   pub readonly unfinished_count: Int = 0,
 }
 
@@ -111,6 +118,23 @@ fn Schedule.join_chain(edit self, at: Int, take link: Link<J>) {
 
 // Hands out the turn that has been ready for longest.
 pub fn Schedule.next_turn(edit self) -> Turn<K, J>? { @ready.pop_front() }
+
+// Takes back a turn whose current job has to be run again later. The turn keeps its keys, so
+// nothing can pass that job meanwhile.
+pub fn Schedule.pause(edit self, take turn: Turn<K, J>, ends: MonotonicTime) {
+  @unfinished_count -= replace(edit turn.done_count, 0)
+  @pauses.push(Pause { ends, turn }, ends_first)
+}
+
+pub fn Schedule.next_pause_end(self) -> MonotonicTime? { @pauses.peek()?.ends }
+
+// Makes each turn ready whose pause has ended.
+pub fn Schedule.resume(edit self, now: MonotonicTime) {
+  while @next_pause_end() is some(ends) and ends <= now {
+    pause = @pauses.pop(ends_first) else panic("the pause was just seen")
+    @ready.push_back(take pause.turn)
+  }
+}
 
 // Takes back a turn whose jobs are all done, and passes its keys on.
 pub fn Schedule.finish(edit self, take turn: Turn<K, J>) {

@@ -1,5 +1,7 @@
 type Jobs = Schedule<Char, Int>
 
+fn at(second: Int) -> MonotonicTime { MonotonicTime.distant_past() + 1s * second }
+
 fn Schedule.take_turn(edit self) -> Turn<K, J> { @next_turn() else panic("no turn is ready") }
 
 // Runs the next turn to its end, and returns its jobs.
@@ -84,16 +86,46 @@ test "a job with no keys waits for nothing" {
   expect jobs.ready_count() == 2 and jobs.run_all() == [[1], [2]]
 }
 
+test "a paused job keeps all of its keys, and other jobs go on" {
+  var jobs = Jobs.new(16)
+  jobs.submit(['a', 'b'], 1)
+  jobs.submit(['a'], 2)
+  jobs.submit(['b'], 3)
+  jobs.submit(['c'], 4)
+  jobs.pause(jobs.take_turn(), at(5))
+  jobs.resume(at(4))
+  expect jobs.run_all() == [[4]] and jobs.next_pause_end() == at(5)
+
+  jobs.resume(at(5))
+  expect jobs.run_all() == [[1], [2], [3]] and jobs.next_pause_end() is none
+}
+
+test "a turn that pauses partway goes on from the job that paused" {
+  var jobs = Jobs.new(16)
+  for job in 1..=4 { jobs.submit(['a'], job) }
+  expect jobs.run_turn() == [1]
+
+  var turn = jobs.take_turn()
+  expect turn.advance() and turn.job == 3
+  jobs.pause(turn, at(1))
+  expect jobs.unfinished_count == 2
+
+  jobs.resume(at(1))
+  expect jobs.run_all() == [[3, 4]] and jobs.unfinished_count == 0
+}
+
 // With only four keys, generated jobs often share one.
 type Name = a | b | c | d
 type SmallTurnSize = Int where 1 <= it <= 4
 
 // A step that acts on a running turn picks it by a number.
-type Step = submit_one(Name) | submit(List<Name>) | start | finish(u8)
+// A pause comes after some of the turn's jobs, and lasts some seconds.
+type Step = submit_one(Name) | submit(List<Name>) | start | finish(u8) | pause(u8, Few, Few) | tick
+type Few = Int where 0 <= it <= 3
 
 // The plain version, from the spec's words: one list of the unfinished jobs, oldest first.
-type Model { jobs: List<ModelJob> = [], submitted_count: Int = 0 }
-type ModelJob { id: Int, keys: List<Name>, is_running: Bool = false }
+type Model { jobs: List<ModelJob> = [], submitted_count: Int = 0, now: Int = 0 }
+type ModelJob { id: Int, keys: List<Name>, is_running: Bool = false, resumes: Int = 0 }
 
 fn Model.may_run(self, id: Int) -> Bool {
   job = @jobs.first_where(job => job.id == id) else return false
@@ -105,7 +137,9 @@ fn Model.job(self, id: Int) -> edit ModelJob {
 }
 
 fn Model.ready_ids(self) -> List<Int> {
-  @jobs.filter(job => not job.is_running and @may_run(job.id)).map(job => job.id)
+  @jobs
+    .filter(job => not job.is_running and job.resumes <= @now and @may_run(job.id))
+    .map(job => job.id)
 }
 
 // Takes each step in a Schedule and in the model.
@@ -146,14 +180,27 @@ fn Trial.finish(edit self, number: u8) {
   @schedule.finish(turn)
 }
 
+fn Trial.pause(edit self, number: u8, done_first: Few, seconds: Few) {
+  var turn = @pick(number) else return
+  for _ in 0..min(done_first, turn.later.size) { _ = @do_job(edit turn) }
+  resumes = @model.now + seconds
+  edit job = @model.job(turn.job)
+  job.is_running = false
+  job.resumes = resumes
+  @schedule.pause(turn, at(resumes))
+}
+
 fn Trial.take_step(edit self, step: Step) {
   match step {
     :submit_one(key) => @submit([key])
     :submit(keys) => @submit(keys)
     :start => @start()
     :finish(number) => @finish(number)
+    :pause(number, done_first, seconds) => @pause(number, done_first, seconds)
+    :tick => @model.now += 1
   }
 
+  @schedule.resume(at(@model.now))
   expect @schedule.ready.map(turn => turn.job).sorted() == @model.ready_ids()
   expect @schedule.unfinished_count == @model.jobs.size
   expect @schedule.active_key_count() == Set.of(@model.jobs.flat_map(job => job.keys)).size
@@ -166,7 +213,8 @@ test "just the jobs that the plain version would run are ready" (
   var trial = Trial { schedule: Schedule.new(turn_size) }
   for step in steps { trial.take_step(step) }
 
-  // Whatever was submitted, each further turn finishes a job, until none is left.
+  // Whatever was submitted, once the pauses are over each further turn finishes a job.
+  for _ in 0..3 { trial.take_step(:tick) }
   for _ in 0..trial.model.jobs.size {
     trial.take_step(:start)
     trial.take_step(:finish(0))
