@@ -1,0 +1,73 @@
+// Several callers submit generated jobs while several workers run them, in many orders.
+
+import keyorder { Executor, Outcome }
+import tasks
+
+type Name = a | b | c | d
+type Few = Int where 0 <= it <= 2
+data Plan { keys: List<Name>, retries: Few, work_ms: Few, pause_ms: Few }
+type Plans = List<Plan> where it.size <= 12
+
+data Job { id: Int, plan: Plan, attempts: Int = 0 }
+
+locked port Jobs = Executor<Name, Job>
+
+// Records what happens on every thread, in one order.
+locked port Diary = Events { record, all }
+type Events { events: List<Event> = [] }
+type Event = submitting(Int) | submitted(Int) | began(Int) | ended(Int)
+
+fn Events.record(edit self, event: Event) { @events.push(event) }
+
+fn Events.all(self) -> List<Event> { @events }
+
+fn submit(id: Int, plan: Plan) {
+  Diary.record(:submitting(id))
+  Jobs.submit(plan.keys, Job { id, plan })
+  Diary.record(:submitted(id))
+}
+
+fn handle(edit job: Job) -> Outcome {
+  Diary.record(:began(job.id))
+  if job.plan.work_ms > 0 { _ = tasks.sleep(1ms * job.plan.work_ms) }
+  Diary.record(:ended(job.id))
+  job.attempts += 1
+  if job.attempts > job.plan.retries { :done } else { :retry_after(1ms * job.plan.pause_ms) }
+}
+
+fn first_time(events: [Event], event: Event) -> Int { events.find(event) else panic("no {event}") }
+
+fn last_time(events: [Event], event: Event) -> Int {
+  events.find_last_where(each => each == event) else panic("no {event}")
+}
+
+// This goes by the spec's words, and knows nothing of chains or turns.
+fn expect_rules_held(plans: [Plan]) {
+  events = Diary.all()
+  for id, plan in plans {
+    expect events.count(event => event == :began(id)) == plan.retries + 1
+    for other in 0..plans.size {
+      if other == id or not plan.keys.any(key => plans[other].keys.has(key)) { continue }
+
+      // All of one job's attempts come before all of the other's. If their submissions overlapped,
+      // either may be first.
+      is_ahead = last_time(events, :ended(id)) < first_time(events, :began(other))
+      expect is_ahead or last_time(events, :ended(other)) < first_time(events, :began(id))
+      if first_time(events, :submitted(id)) < first_time(events, :submitting(other)) {
+        expect is_ahead
+      }
+    }
+  }
+
+  expect Jobs.unfinished_count() == 0 and Jobs.active_key_count() == 0
+}
+
+with Jobs = Executor<Name, Job>.new(2), Diary = Events {}
+
+test "jobs that share a key keep their order, however the threads interleave" (plans: Plans) {
+  simulate(only: [], () => keyorder.run(Jobs, 3, handle, () => {
+    tasks.each_index(plans.size, id => submit(id, plans[id]))
+  }))
+
+  expect_rules_held(plans)
+}
