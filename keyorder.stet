@@ -49,12 +49,16 @@ pub fn Executor.active_key_count(self) -> Int { @schedule.active_key_count() }
 
 // Starts `worker_count` threads that pass jobs to `handle`, and runs `body` on this thread. Returns
 // once `body` has returned and every job is done. Only main's own task can start threads.
-pub fn run<K: Key + Copy + Owned, J: Owned>(
+//
+// If `handle` or `body` fails, or the caller is canceled, the workers stop after the calls that
+// they are in, and this fails. Every job that isn't done, including one that failed, keeps its
+// place in the executor for a later run.
+pub fn run<K: Key + Copy + Owned, J: Owned, E: Copy>(
   executor: port Executor<K, J>,
   worker_count: Int,
-  handle: concurrent fn(edit J) -> Outcome,
-  body: concurrent fn(),
-) uses tasks, Clock {
+  handle: concurrent fn(edit J) -> Outcome fails E,
+  body: concurrent fn() fails E,
+) fails E | tasks.CancelReason uses tasks, Clock {
   require 1 <= worker_count <= cores.most_threads
 
   with worker.Crew = worker.StopFlag {} {
@@ -79,17 +83,7 @@ internal fn Executor.exchange(
 ) -> Order<K, J> uses tasks {
   // A job whose pause has ended goes ahead of a busy key's next turn.
   @schedule.resume(now)
-  match take report {
-    some(:finished(turn)) => @schedule.finish(turn)
-    some(:paused(turn, ends)) => {
-      // Sleeping workers have set their alarms by the pause that was first.
-      if ends < (@schedule.next_pause_end() else MonotonicTime.distant_future()) { @wake_workers() }
-      @schedule.pause(turn, ends)
-      @schedule.resume(now)
-    }
-    none => {}
-  }
-
+  if take report is some(last) { @settle(last, now) }
   turn = @schedule.next_turn() else {
     @has_sleepers = true
     if @schedule.unfinished_count == 0 { return :idle }
@@ -98,6 +92,26 @@ internal fn Executor.exchange(
 
   if @schedule.ready_count() > 0 { @wake_workers() }
   :run(turn)
+}
+
+// Takes back the turn of a worker that is stopping early.
+internal fn Executor.give_back(edit self, take report: Report<K, J>, now: MonotonicTime)
+    uses tasks {
+  @settle(report, now)
+  @wake_workers()
+}
+
+fn Executor.settle(edit self, take report: Report<K, J>, now: MonotonicTime) uses tasks {
+  match take report {
+    :finished(turn) => @schedule.finish(turn)
+    :unfinished(turn) => @schedule.put_back(turn)
+    :paused(turn, ends) => {
+      // Sleeping workers have set their alarms by the pause that was first.
+      if ends < (@schedule.next_pause_end() else MonotonicTime.distant_future()) { @wake_workers() }
+      @schedule.pause(turn, ends)
+      @schedule.resume(now)
+    }
+  }
 }
 
 fn Executor.wake_workers(edit self) uses tasks {

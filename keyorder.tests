@@ -101,3 +101,61 @@ test "a run waits for the jobs that handlers submit" {
 
   expect Diary.all().map(each => each.id) == [3, 2, 1, 0]
 }
+
+data Broken {}
+
+test "a job that fails stops the run, and is still first on its key in the next one" {
+  for id in 1..=4 { Jobs.submit(['a'], Job { id }) }
+  expect simulate(
+    only: [],
+    () => run(
+      Jobs,
+      2,
+      (edit job) => {
+        if job.id == 3 { fail Broken {} }
+        handle(edit job)
+      },
+      () => {},
+    ),
+  ) fails Broken {}
+  expect Diary.all().map(each => each.id) == [1, 2] and Jobs.unfinished_count() == 2
+
+  run(Jobs, 2, handle, () => {})
+  expect Diary.all().map(each => each.id) == [1, 2, 3, 4]
+}
+
+test "a body that fails stops the run, and loses no job" {
+  expect simulate(only: [], () => run(Jobs, 2, handle, () => {
+    for id in 1..=3 { Jobs.submit(['a'], Job { id, work: 1s }) }
+    fail Broken {}
+  })) fails Broken {}
+
+  run(Jobs, 2, handle, () => {})
+  expect Diary.all().map(each => each.id) == [1, 2, 3]
+}
+
+test "a deadline stops a run partway through a turn" {
+  sim.set_max_delay(0ms)
+  for id in 1..=5 { Jobs.submit(['a'], Job { id, work: 2s }) }
+  expect tasks.limit_waits(
+    5s,
+    () => run(Jobs, 2, handle, () => {}),
+  ) fails tasks.CancelReason.timed_out
+  expect timeline() == [(1, 0), (2, 2), (3, 4)] and Jobs.unfinished_count() == 2
+}
+
+test "a job that pauses forever is never run again, and a deadline still ends the run" {
+  Jobs.submit(['a'], Job { id: 1, retries: 1, pause: forever })
+  expect tasks.limit_waits(
+    24h,
+    () => run(Jobs, 2, handle, () => {}),
+  ) fails tasks.CancelReason.timed_out
+  expect Diary.all().size == 1 and Jobs.unfinished_count() == 1
+}
+
+test "a pause of no time, or less, only lets the other ready jobs go first" {
+  Jobs.submit(['a'], Job { id: 1, retries: 1, pause: each(0s, -1s) })
+  Jobs.submit(['b'], Job { id: 2 })
+  run(Jobs, 1, handle, () => {})
+  expect timeline() == [(1, 0), (2, 0), (1, 0)]
+}

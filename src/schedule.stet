@@ -23,6 +23,8 @@ pub unique type Turn<K: Key + Copy + Owned, J: Owned> {
   later: List<J> = [],
   // How many jobs were done before `job`, and are still counted as unfinished.
   done_count: Int = 0,
+  // Counts up in the order that turns became ready.
+  ticket: Int = 0,
 }
 
 // Moves on to the next job once `job` is done, or returns false if that was the last.
@@ -51,8 +53,9 @@ pub unique type Schedule<K: Key + Copy + Owned, J: Owned> {
   chains: Map<K, Box<Deque<Link<J>>>?> = Map(),
   joints: Map<JointId, Joint<K, J>> = Map(),
   joints_made: Int = 0,
-  // The turns that only need a worker, in the order that they became ready.
+  // The turns that only need a worker, in the order of their tickets.
   ready: Deque<Turn<K, J>> = Deque(),
+  tickets_issued: Int = 0,
   pauses: Heap<Pause<K, J>> = Heap(),
   pub readonly unfinished_count: Int = 0,
 }
@@ -73,7 +76,7 @@ fn Schedule.submit_single(edit self, key: K, take job: J) {
   held_count = @chains.size
   at = @chains.position_or_insert(key, none)
   if at == held_count {
-    @ready.push_back(Turn { keys: :one(copy key), job })
+    @make_ready(Turn { keys: :one(copy key), job })
   } else {
     @join_chain(at, :single(job))
   }
@@ -100,7 +103,7 @@ fn Schedule.submit_joint(edit self, named: [K], take job: J) {
   }
 
   if missing_count == 0 {
-    @ready.push_back(Turn { keys: :several(keys), job })
+    @make_ready(Turn { keys: :several(keys), job })
   } else {
     @joints[id] = Joint { keys, job, missing_count }
   }
@@ -116,8 +119,24 @@ fn Schedule.join_chain(edit self, at: Int, take link: Link<J>) {
   if edit slot is some(chain) { chain.push_back(link) } else { slot = Box.of(Deque.of([link])) }
 }
 
+// A turn goes behind all that are ready, which is what keeps a busy key from starving the others.
+fn Schedule.make_ready(edit self, take turn: Turn<K, J>) {
+  turn.ticket = @tickets_issued
+  @tickets_issued += 1
+  @ready.push_back(turn)
+}
+
 // Hands out the turn that has been ready for longest.
 pub fn Schedule.next_turn(edit self) -> Turn<K, J>? { @ready.pop_front() }
+
+// Takes back a turn whose current job has yet to be done. It gets its old place among the ready
+// turns, which is near the front.
+pub fn Schedule.put_back(edit self, take turn: Turn<K, J>) {
+  @unfinished_count -= replace(edit turn.done_count, 0)
+  var at = 0
+  while at < @ready.size and @ready[at].ticket < turn.ticket { at += 1 }
+  @ready.insert(at, turn)
+}
 
 // Takes back a turn whose current job has to be run again later. The turn keeps its keys, so
 // nothing can pass that job meanwhile.
@@ -132,7 +151,7 @@ pub fn Schedule.next_pause_end(self) -> MonotonicTime? { @pauses.peek()?.ends }
 pub fn Schedule.resume(edit self, now: MonotonicTime) {
   while @next_pause_end() is some(ends) and ends <= now {
     pause = @pauses.pop(ends_first) else panic("the pause was just seen")
-    @ready.push_back(take pause.turn)
+    @make_ready(take pause.turn)
   }
 }
 
@@ -147,8 +166,7 @@ pub fn Schedule.finish(edit self, take turn: Turn<K, J>) {
   }
 }
 
-// Gives a key to the first job in its chain, or forgets the key if there's none. The new turn goes
-// behind all that are ready, which is what keeps a busy key from starving the others.
+// Gives a key to the first job in its chain, or forgets the key if there's none.
 fn Schedule.release(edit self, take key: K) {
   edit slot = @chains.get(key) else panic("a turn's keys are held")
   edit chain = slot else {
@@ -160,7 +178,7 @@ fn Schedule.release(edit self, take key: K) {
   later = if link is :single(_) { pop_singles(edit chain, @turn_size - 1) } else { [] }
   if chain.is_empty() { slot = none }
   match take link {
-    :single(job) => @ready.push_back(Turn { keys: :one(key), job, later })
+    :single(job) => @make_ready(Turn { keys: :one(key), job, later })
     :joint(id) => @grant_key(id)
   }
 }
@@ -184,5 +202,5 @@ fn Schedule.grant_key(edit self, id: JointId) {
   if waiting.missing_count > 0 { return }
 
   Joint { keys, job, .. } = @joints.swap_remove(id) else panic("the joint was just seen")
-  @ready.push_back(Turn { keys: :several(keys), job })
+  @make_ready(Turn { keys: :several(keys), job })
 }

@@ -114,13 +114,31 @@ test "a turn that pauses partway goes on from the job that paused" {
   expect jobs.run_all() == [[3, 4]] and jobs.unfinished_count == 0
 }
 
+test "turns that are put back keep their places" {
+  var jobs = Jobs.new(16)
+  for job, key in ['a', 'b', 'c'] { jobs.submit([key], job) }
+  first = jobs.take_turn()
+  second = jobs.take_turn()
+  jobs.put_back(first)
+  jobs.put_back(second)
+  expect jobs.run_all() == [[0], [1], [2]]
+}
+
 // With only four keys, generated jobs often share one.
 type Name = a | b | c | d
 type SmallTurnSize = Int where 1 <= it <= 4
 
 // A step that acts on a running turn picks it by a number.
-// A pause comes after some of the turn's jobs, and lasts some seconds.
-type Step = submit_one(Name) | submit(List<Name>) | start | finish(u8) | pause(u8, Few, Few) | tick
+// A turn is put back or paused after some of its jobs, and a pause lasts some seconds.
+type Step =
+  | submit_one(Name)
+  | submit(List<Name>)
+  | start
+  | finish(u8)
+  | put_back(u8, Few)
+  | pause(u8, Few, Few)
+  | tick
+
 type Few = Int where 0 <= it <= 3
 
 // The plain version, from the spec's words: one list of the unfinished jobs, oldest first.
@@ -180,13 +198,17 @@ fn Trial.finish(edit self, number: u8) {
   @schedule.finish(turn)
 }
 
-fn Trial.pause(edit self, number: u8, done_first: Few, seconds: Few) {
-  var turn = @pick(number) else return
+fn Trial.interrupt(edit self, number: u8, done_first: Few) -> Turn<Name, Int>? {
+  var turn = try @pick(number)
   for _ in 0..min(done_first, turn.later.size) { _ = @do_job(edit turn) }
+  @model.job(turn.job).is_running = false
+  turn
+}
+
+fn Trial.pause(edit self, number: u8, done_first: Few, seconds: Few) {
+  turn = @interrupt(number, done_first) else return
   resumes = @model.now + seconds
-  edit job = @model.job(turn.job)
-  job.is_running = false
-  job.resumes = resumes
+  @model.job(turn.job).resumes = resumes
   @schedule.pause(turn, at(resumes))
 }
 
@@ -196,6 +218,7 @@ fn Trial.take_step(edit self, step: Step) {
     :submit(keys) => @submit(keys)
     :start => @start()
     :finish(number) => @finish(number)
+    :put_back(number, done_first) => @schedule.put_back(@interrupt(number, done_first) else return)
     :pause(number, done_first, seconds) => @pause(number, done_first, seconds)
     :tick => @model.now += 1
   }

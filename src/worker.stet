@@ -8,6 +8,7 @@ import ./schedule { Turn }
 pub type Report<K: Key + Copy + Owned, J: Owned> =
   | finished(Turn<K, J>)
   | paused(Turn<K, J>, MonotonicTime)
+  | unfinished(Turn<K, J>)
 
 // What the executor tells a worker. `wait` means that jobs are unfinished but none is ready, and
 // holds the end of the first pause. `idle` means that every job is done.
@@ -28,14 +29,25 @@ pub fn stop_when_idle<K: Key + Copy + Owned, J: Owned>(executor: port Executor<K
   executor.news().wake_all()
 }
 
-pub fn work<K: Key + Copy + Owned, J: Owned>(
+pub fn work<K: Key + Copy + Owned, J: Owned, E>(
   executor: port Executor<K, J>,
-  handle: concurrent fn(edit J) -> Outcome,
-) uses tasks, Clock, Crew {
+  handle: concurrent fn(edit J) -> Outcome fails E,
+) fails E | tasks.CancelReason uses tasks, Clock, Crew {
   while wait_for_turn(executor) is some(first) {
     var order = Order<K, J>.run(first)
-    while take order is :run(turn) {
-      report = run_turn(turn, handle)
+    while take order is :run(dealt) {
+      var turn = take dealt
+      pause_end = run_turn(edit turn, handle) catch failure {
+        executor.give_back(:unfinished(turn), Clock.monotonic())
+        fail failure
+      }
+
+      report: Report<K, J> = if pause_end is some(ends) {
+        :paused(turn, ends)
+      } else {
+        :finished(turn)
+      }
+
       order = executor.exchange(report, Clock.monotonic())
     }
   }
@@ -46,9 +58,11 @@ pub fn work<K: Key + Copy + Owned, J: Owned>(
 
 // Returns none when it's time to stop.
 fn wait_for_turn<K: Key + Copy + Owned, J: Owned>(executor: port Executor<K, J>) -> Turn<K, J>?
-    uses tasks, Clock, Crew {
+    fails tasks.CancelReason uses tasks, Clock, Crew {
   news = executor.news()
   loop {
+    fail_if_canceled()
+
     // The watch begins before the questions, so a wake that follows their answers isn't missed. The
     // flag is read first, since jobs may be submitted until it's set.
     next: tasks.Next<Turn<K, J>> = news.watch(watch => {
@@ -71,15 +85,25 @@ fn wait_for_turn<K: Key + Copy + Owned, J: Owned>(executor: port Executor<K, J>)
   }
 }
 
-// Runs a turn's jobs until they're all done or one pauses.
-fn run_turn<K: Key + Copy + Owned, J: Owned>(
-  take turn: Turn<K, J>,
-  handle: concurrent fn(edit J) -> Outcome,
-) -> Report<K, J> uses Clock {
+// Runs a turn's jobs until one pauses, and returns when that pause ends, or none if they're all
+// done.
+fn run_turn<K: Key + Copy + Owned, J: Owned, E>(
+  edit turn: Turn<K, J>,
+  handle: concurrent fn(edit J) -> Outcome fails E,
+) -> MonotonicTime? fails E | tasks.CancelReason uses tasks, Clock {
   loop {
+    // In a canceled task, every wait in the handler would end at once.
+    fail_if_canceled()
     match handle(edit turn.job) {
-      :done => if not turn.advance() { return :finished(turn) }
-      :retry_after(delay) => return :paused(turn, Clock.monotonic() + delay)
+      :done => if not turn.advance() { return none }
+      :retry_after(delay) => return Clock.monotonic() + delay
     }
+  }
+}
+
+// A cancel only arrives at a wait or a yield, and a handler may have neither.
+fn fail_if_canceled() fails tasks.CancelReason uses tasks {
+  if not tasks.yield_now() {
+    fail tasks.cancel_reason() else panic("a cancel has a reason")
   }
 }

@@ -1,6 +1,7 @@
 // Several callers submit generated jobs while several workers run them, in many orders.
 
 import keyorder { Executor, Outcome }
+import sim
 import tasks
 
 type Name = a | b | c | d
@@ -68,6 +69,21 @@ test "jobs that share a key keep their order, however the threads interleave" (p
   simulate(only: [], () => keyorder.run(Jobs, 3, handle, () => {
     tasks.each_index(plans.size, id => submit(id, plans[id]))
   }))
+
+  expect_rules_held(plans)
+}
+
+test "a run that is cut short at any point, and started again, keeps the same rules" (
+  plans: Plans,
+) {
+  for id, plan in plans { submit(id, plan) }
+  simulate(only: [], () => {
+    tasks.limit_waits(
+      1ms * Sim.below(8),
+      () => keyorder.run(Jobs, 3, handle, () => {}),
+    ) catch :timed_out {}
+    keyorder.run(Jobs, 2, handle, () => {})
+  })
 
   expect_rules_held(plans)
 }
