@@ -1,3 +1,4 @@
+import cores
 import sim
 
 // `work` is how long each attempt holds its worker. The first `retries` attempts ask for a pause.
@@ -18,7 +19,7 @@ fn Attempts.record(edit self, id: Int, now: MonotonicTime, is_done: Bool) {
 
 fn Attempts.all(self) -> List<Attempt> { @attempts }
 
-with Jobs = Executor<Char, Job>.new(4), Diary = Attempts { start: Clock.monotonic() }
+with Jobs = new<Char, Job>(4), Diary = Attempts { start: Clock.monotonic() }
 
 fn handle(edit job: Job) -> Outcome {
   Diary.record(job.id, Clock.monotonic(), job.retries == 0)
@@ -28,34 +29,43 @@ fn handle(edit job: Job) -> Outcome {
   :retry_after(job.pause)
 }
 
+// Runs `body` beside some workers, and then lets them finish.
+fn run<E: Copy>(worker_count: Int, body: concurrent fn() fails E) fails E | tasks.CancelReason {
+  cores.each(worker_count + 1, thread => {
+    if thread > 0 { return work(Jobs, handle) }
+    body()
+    close(Jobs)
+  })
+}
+
 // Returns each attempt's job, and the second in which it began.
 fn timeline() -> List<(Int, Int)> { Diary.all().map(each => (each.id, each.began.seconds())) }
 
 test "a run with no jobs ends" {
-  simulate(only: [], () => run(Jobs, 3, handle, () => {}))
+  simulate(only: [], () => run(3, () => {}))
   expect Diary.all().is_empty()
 }
 
 test "jobs on one key take turns, while another key's job runs beside them" {
   sim.set_max_delay(0ms)
-  run(Jobs, 3, handle, () => {
-    Jobs.submit(['a'], Job { id: 1, work: 10s })
-    Jobs.submit(['a', 'b'], Job { id: 2, work: 10s })
-    Jobs.submit(['b'], Job { id: 3 })
-    Jobs.submit(['c'], Job { id: 4, work: 15s })
+  run(3, () => {
+    submit(Jobs, ['a'], Job { id: 1, work: 10s })
+    submit(Jobs, ['a', 'b'], Job { id: 2, work: 10s })
+    submit(Jobs, ['b'], Job { id: 3 })
+    submit(Jobs, ['c'], Job { id: 4, work: 15s })
   })
 
   expect timeline().sorted() == [(1, 0), (2, 10), (3, 20), (4, 0)]
-  expect Jobs.unfinished_count() == 0 and Jobs.active_key_count() == 0
+  expect unfinished_count(Jobs) == 0 and active_key_count(Jobs) == 0
 }
 
 test "a paused job holds its key, but not the only worker" {
   sim.set_max_delay(0ms)
-  run(Jobs, 1, handle, () => {
-    Jobs.submit(['a'], Job { id: 1, retries: 2, pause: 10s })
-    Jobs.submit(['a'], Job { id: 2 })
+  run(1, () => {
+    submit(Jobs, ['a'], Job { id: 1, retries: 2, pause: 10s })
+    submit(Jobs, ['a'], Job { id: 2 })
     _ = tasks.sleep(5s)
-    Jobs.submit(['b'], Job { id: 3 })
+    submit(Jobs, ['b'], Job { id: 3 })
   })
 
   expect timeline() == [(1, 0), (3, 5), (1, 10), (1, 20), (2, 20)]
@@ -63,11 +73,11 @@ test "a paused job holds its key, but not the only worker" {
 
 test "a sleeping worker retries a job on time, while the one that paused it is busy" {
   sim.set_max_delay(0ms)
-  run(Jobs, 2, handle, () => {
+  run(2, () => {
     _ = tasks.sleep(1s)
-    Jobs.submit(['a'], Job { id: 1, work: 1s, retries: 1, pause: 3s })
+    submit(Jobs, ['a'], Job { id: 1, work: 1s, retries: 1, pause: 3s })
     _ = tasks.sleep(2s)
-    Jobs.submit(['b'], Job { id: 2, work: 60s })
+    submit(Jobs, ['b'], Job { id: 2, work: 60s })
   })
 
   expect timeline() == [(1, 1), (2, 3), (1, 5)]
@@ -75,87 +85,70 @@ test "a sleeping worker retries a job on time, while the one that paused it is b
 
 test "a busy key gives up the only worker after one turn" {
   sim.set_max_delay(0ms)
-  run(Jobs, 1, handle, () => {
-    for id in 1..=12 { Jobs.submit(['a'], Job { id, work: 2s }) }
+  run(1, () => {
+    for id in 1..=12 { submit(Jobs, ['a'], Job { id, work: 2s }) }
     _ = tasks.sleep(3s)
-    Jobs.submit(['b'], Job { id: 99 })
+    submit(Jobs, ['b'], Job { id: 99 })
   })
 
   expect Diary.all().map(each => each.id) == [1, 2, 3, 4, 5, 99, 6, 7, 8, 9, 10, 11, 12]
 }
 
-test "a run waits for the jobs that handlers submit" {
-  Jobs.submit(['a'], Job { id: 3 })
-  simulate(
-    only: [],
-    () => run(
-      Jobs,
-      2,
-      (edit job) => {
-        if job.id > 0 { Jobs.submit(['a', 'b'], Job { id: job.id - 1 }) }
-        handle(edit job)
-      },
-      () => {},
-    ),
-  )
+test "the workers stay for the jobs that handlers submit after close" {
+  submit(Jobs, ['a'], Job { id: 3 })
+  close(Jobs)
+  simulate(only: [], () => cores.each(2, _ => work(Jobs, (edit job) => {
+    if job.id > 0 {
+      submit(Jobs, ['a', 'b'], Job { id: job.id - 1 }) catch _ { panic("refused") }
+    }
+
+    handle(edit job)
+  })))
 
   expect Diary.all().map(each => each.id) == [3, 2, 1, 0]
 }
 
-data Broken {}
-
-test "a job that fails stops the run, and is still first on its key in the next one" {
-  for id in 1..=4 { Jobs.submit(['a'], Job { id }) }
-  expect simulate(
-    only: [],
-    () => run(
-      Jobs,
-      2,
-      (edit job) => {
-        if job.id == 3 { fail Broken {} }
-        handle(edit job)
-      },
-      () => {},
-    ),
-  ) fails Broken {}
-  expect Diary.all().map(each => each.id) == [1, 2] and Jobs.unfinished_count() == 2
-
-  run(Jobs, 2, handle, () => {})
-  expect Diary.all().map(each => each.id) == [1, 2, 3, 4]
+test "after close, a job is accepted only while a worker is sure to run it" {
+  submit(Jobs, ['a'], Job { id: 1 })
+  close(Jobs)
+  submit(Jobs, ['a'], Job { id: 2 })
+  work(Jobs, handle)
+  expect submit(Jobs, ['a'], Job { id: 3 }) fails Closed {}
+  expect Diary.all().map(each => each.id) == [1, 2] and unfinished_count(Jobs) == 0
 }
 
-test "a body that fails stops the run, and loses no job" {
-  expect simulate(only: [], () => run(Jobs, 2, handle, () => {
-    for id in 1..=3 { Jobs.submit(['a'], Job { id, work: 1s }) }
-    fail Broken {}
-  })) fails Broken {}
+test "a worker that is canceled leaves the rest of its turn to another" {
+  sim.set_max_delay(0ms)
+  for id in 1..=5 { submit(Jobs, ['a'], Job { id, work: 2s }) }
+  close(Jobs)
+  cores.each(2, thread => {
+    if thread == 0 {
+      return tasks.limit_waits(5s, () => work(Jobs, handle)) catch :timed_out {}
+    }
 
-  run(Jobs, 2, handle, () => {})
-  expect Diary.all().map(each => each.id) == [1, 2, 3]
+    _ = tasks.sleep(1s)
+    work(Jobs, handle)
+  })
+
+  expect timeline() == [(1, 0), (2, 2), (3, 4), (4, 5), (5, 7)]
 }
 
 test "a deadline stops a run partway through a turn" {
   sim.set_max_delay(0ms)
-  for id in 1..=5 { Jobs.submit(['a'], Job { id, work: 2s }) }
-  expect tasks.limit_waits(
-    5s,
-    () => run(Jobs, 2, handle, () => {}),
-  ) fails tasks.CancelReason.timed_out
-  expect timeline() == [(1, 0), (2, 2), (3, 4)] and Jobs.unfinished_count() == 2
+  for id in 1..=5 { submit(Jobs, ['a'], Job { id, work: 2s }) }
+  expect tasks.limit_waits(5s, () => run(2, () => {})) fails tasks.CancelReason.timed_out
+  expect timeline() == [(1, 0), (2, 2), (3, 4)] and unfinished_count(Jobs) == 2
 }
 
 test "a job that pauses forever is never run again, and a deadline still ends the run" {
-  Jobs.submit(['a'], Job { id: 1, retries: 1, pause: forever })
-  expect tasks.limit_waits(
-    24h,
-    () => run(Jobs, 2, handle, () => {}),
-  ) fails tasks.CancelReason.timed_out
-  expect Diary.all().size == 1 and Jobs.unfinished_count() == 1
+  submit(Jobs, ['a'], Job { id: 1, retries: 1, pause: forever })
+  expect tasks.limit_waits(24h, () => run(2, () => {})) fails tasks.CancelReason.timed_out
+  expect Diary.all().size == 1 and unfinished_count(Jobs) == 1
 }
 
 test "a pause of no time, or less, only lets the other ready jobs go first" {
-  Jobs.submit(['a'], Job { id: 1, retries: 1, pause: each(0s, -1s) })
-  Jobs.submit(['b'], Job { id: 2 })
-  run(Jobs, 1, handle, () => {})
+  submit(Jobs, ['a'], Job { id: 1, retries: 1, pause: each(0s, -1s) })
+  submit(Jobs, ['b'], Job { id: 2 })
+  run(1, () => {})
   expect timeline() == [(1, 0), (2, 0), (1, 0)]
 }

@@ -1,5 +1,6 @@
 // Several callers submit generated jobs while several workers run them, in many orders.
 
+import cores
 import keyorder { Executor, Outcome }
 import sim
 import tasks
@@ -16,7 +17,7 @@ locked port Jobs = Executor<Name, Job>
 // Records what happens on every thread, in one order.
 locked port Diary = Events { record, all }
 type Events { events: List<Event> = [] }
-type Event = submitting(Int) | submitted(Int) | began(Int) | ended(Int)
+type Event = submitting(Int) | submitted(Int) | began(Int) | ended(Int) | caller_ended
 
 fn Events.record(edit self, event: Event) { @events.push(event) }
 
@@ -24,7 +25,7 @@ fn Events.all(self) -> List<Event> { @events }
 
 fn submit(id: Int, plan: Plan) {
   Diary.record(:submitting(id))
-  Jobs.submit(plan.keys, Job { id, plan })
+  keyorder.submit(Jobs, plan.keys, Job { id, plan })
   Diary.record(:submitted(id))
 }
 
@@ -60,30 +61,30 @@ fn expect_rules_held(plans: [Plan]) {
     }
   }
 
-  expect Jobs.unfinished_count() == 0 and Jobs.active_key_count() == 0
+  expect keyorder.unfinished_count(Jobs) == 0 and keyorder.active_key_count(Jobs) == 0
 }
 
-with Jobs = Executor<Name, Job>.new(2), Diary = Events {}
+with Jobs = keyorder.new<Name, Job>(2), Diary = Events {}
 
 test "jobs that share a key keep their order, however the threads interleave" (plans: Plans) {
-  simulate(only: [], () => keyorder.run(Jobs, 3, handle, () => {
-    tasks.each_index(plans.size, id => submit(id, plans[id]))
+  // Threads 0 and 1 submit alternate jobs, and the other three work.
+  simulate(only: [], () => cores.each(5, thread => {
+    if thread >= 2 { return keyorder.work(Jobs, handle) }
+    for id in thread..plans.size by 2 { submit(id, plans[id]) }
+    Diary.record(:caller_ended)
+    if Diary.all().count(event => event is :caller_ended) == 2 { keyorder.close(Jobs) }
   }))
 
   expect_rules_held(plans)
 }
 
-test "a run that is cut short at any point, and started again, keeps the same rules" (
-  plans: Plans,
-) {
+test "the same rules hold if some workers are canceled, at any point" (plans: Plans) {
   for id, plan in plans { submit(id, plan) }
-  simulate(only: [], () => {
-    tasks.limit_waits(
-      1ms * Sim.below(8),
-      () => keyorder.run(Jobs, 3, handle, () => {}),
-    ) catch :timed_out {}
-    keyorder.run(Jobs, 2, handle, () => {})
-  })
+  keyorder.close(Jobs)
+  simulate(only: [], () => cores.each(3, thread => {
+    limit = if thread == 2 { forever } else { 1ms * Sim.below(8) }
+    tasks.limit_waits(limit, () => keyorder.work(Jobs, handle)) catch :timed_out {}
+  }))
 
   expect_rules_held(plans)
 }
