@@ -2,7 +2,7 @@
 
 ## Open questions
 - The spec doesn't say how long a turn is. Here it's counted in jobs and not in time, since a job can't be interrupted: 16 by default, and the caller can choose.
-- The spec doesn't limit how many jobs may wait, so the executor doesn't either.
+- The spec doesn't limit how many jobs may wait, so the executor doesn't either. A caller that wants a bound can call `wait_for_backlog`.
 
 ## Rules that must always hold
 1. Two jobs that share a key never overlap, and they run in the order in which they were submitted, even if the first one pauses to retry.

@@ -62,6 +62,16 @@ pub fn work<K: Key + Copy + Owned, J: Owned>(
   worker.work(executor, handle)
 }
 
+// Waits until at most `at_most` jobs are unfinished. A caller that could outrun the workers can use
+// this to bound their backlog. Don't call it in a handler, whose own job counts.
+pub fn wait_for_backlog<K: Key + Copy + Owned, J: Owned>(
+  executor: port Executor<K, J>,
+  at_most: Size,
+) fails tasks.CancelReason uses tasks {
+  if executor.backlog_news().wait_until(() => executor.check_backlog(at_most)) { return }
+  fail tasks.cancel_reason() else panic("only a cancel ends a wait that has no timeout")
+}
+
 // Has the workers return once every job is done. Until then jobs are still accepted, so that a
 // handler can always submit one.
 pub fn close<K: Key + Copy + Owned, J: Owned>(executor: port Executor<K, J>) { executor.close() }

@@ -152,3 +152,34 @@ test "a pause of no time, or less, only lets the other ready jobs go first" {
   run(1, () => {})
   expect timeline() == [(1, 0), (2, 0), (1, 0)]
 }
+
+test "callers that wait for different backlogs each go on when theirs is reached" {
+  sim.set_max_delay(0ms)
+  for id, key in ['a', 'b', 'c'] { submit(Jobs, [key], Job { id, work: 10s * (id + 1) }) }
+  start = Clock.monotonic()
+  run(3, () => {
+    waited = tasks.map([1, 3, 0, 2], at_most => {
+      wait_for_backlog(Jobs, at_most)
+      (Clock.monotonic() - start).seconds()
+    })
+
+    expect waited == [20, 0, 30, 10]
+  })
+}
+
+test "a wait for the backlog fails at its deadline" {
+  submit(Jobs, ['a'], Job { id: 1 })
+  expect tasks.limit_waits(1s, () => wait_for_backlog(Jobs, 0)) fails tasks.CancelReason.timed_out
+}
+
+test "a caller that waits after each job keeps the backlog small, in any order of threads" {
+  simulate(only: [], () => run(2, () => {
+    for id, key in ['a', 'b', 'a', 'a', 'c', 'b'] {
+      submit(Jobs, [key], Job { id, retries: id % 2 })
+      wait_for_backlog(Jobs, 2)
+      expect unfinished_count(Jobs) <= 2
+    }
+  }))
+
+  expect Diary.all().count(each => each.is_done) == 6
+}

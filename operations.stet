@@ -26,3 +26,9 @@ internal fn Executor.give_back(edit self, take report: Report<K, J>, now: Monoto
     uses tasks {
   @board.give_back(report, now)
 }
+
+internal fn Executor.backlog_news(self) -> tasks.Notify { @board.backlog_fell }
+
+internal fn Executor.check_backlog(edit self, at_most: Size) -> Bool {
+  @board.check_backlog(at_most)
+}

@@ -19,11 +19,19 @@ pub type Board<K: Key + Copy + Owned, J: Owned> {
   // last.
   pub readonly has_news: tasks.Notify,
   has_sleepers: Bool = false,
+  // Callers wait on this until the backlog falls to `awaited_backlog`, the largest that any asked
+  // for.
+  pub readonly backlog_fell: tasks.Notify,
+  awaited_backlog: Size? = none,
   is_closing: Bool = false,
 }
 
 pub fn Board.new(turn_size: TurnSize) -> Board<K, J> uses tasks {
-  Board { schedule: Schedule.new(turn_size), has_news: tasks.Notify.new() }
+  Board {
+    schedule: Schedule.new(turn_size),
+    has_news: tasks.Notify.new(),
+    backlog_fell: tasks.Notify.new(),
+  }
 }
 
 // Once this is true it stays true, since `submit` then refuses every job.
@@ -38,6 +46,14 @@ pub fn Board.submit(edit self, keys: [K], take job: J) fails Closed uses tasks {
 pub fn Board.close(edit self) uses tasks {
   @is_closing = true
   @wake_workers()
+}
+
+// Returns whether at most `at_most` jobs are unfinished. If not, `backlog_fell` is woken by the
+// time that they are.
+pub fn Board.check_backlog(edit self, at_most: Size) -> Bool {
+  if @schedule.unfinished_count <= at_most { return true }
+  @awaited_backlog = max(@awaited_backlog else 0, at_most)
+  false
 }
 
 // Takes back a worker's last turn, and says what it should do next.
@@ -76,6 +92,11 @@ fn Board.settle(edit self, take report: Report<K, J>, now: MonotonicTime) uses t
       @schedule.pause(turn, ends)
       @schedule.resume(now)
     }
+  }
+
+  if @awaited_backlog is some(awaited) and @schedule.unfinished_count <= awaited {
+    @awaited_backlog = none
+    @backlog_fell.wake_all()
   }
 }
 
