@@ -7,6 +7,8 @@
 // Jobs travel by value: a job is in a chain, in `joints`, or in a Turn that is ready, paused
 // or with a worker. So there's no table of jobs for a burst to leave full of holes.
 
+import ./peak { Peak }
+
 // The most jobs that a key runs before the other ready keys get a worker.
 pub type TurnSize = Int where it >= 1
 
@@ -47,16 +49,22 @@ fn ends_first<K: Key + Copy + Owned, J: Owned>(a: Pause<K, J>, b: Pause<K, J>) -
 // A place in a chain.
 type Link<J: Owned> = single(J) | joint(JointId)
 
+type Chain<J: Owned> { links: Deque<Link<J>>, peak: Peak = Peak.new() }
+
 pub unique type Schedule<K: Key + Copy + Owned, J: Owned> {
   turn_size: TurnSize,
   // Has an entry for each key that is held. Most have nothing waiting, and so allocate no chain.
-  chains: Map<K, Box<Deque<Link<J>>>?> = Map(),
+  chains: Map<K, Box<Chain<J>>?> = Map(),
+  chains_peak: Peak = Peak.new(),
   joints: Map<JointId, Joint<K, J>> = Map(),
+  joints_peak: Peak = Peak.new(),
   joints_made: Int = 0,
   // The turns that only need a worker, in the order of their tickets.
   ready: Deque<Turn<K, J>> = Deque(),
+  ready_peak: Peak = Peak.new(),
   tickets_issued: Int = 0,
   pauses: Heap<Pause<K, J>> = Heap(),
+  pauses_peak: Peak = Peak.new(),
   pub readonly unfinished_count: Int = 0,
 }
 
@@ -111,12 +119,16 @@ fn Schedule.submit_joint(edit self, named: [K], take job: J) {
 
 // These two take the key's position in `chains`, to save hashing it again.
 fn Schedule.chain_ends_with(self, at: Int, id: JointId) -> Bool {
-  @chains.value_at(at) is some(chain) and chain.last() is some(:joint(last)) and last == id
+  @chains.value_at(at) is some(chain) and chain.links.last() is some(:joint(last)) and last == id
 }
 
 fn Schedule.join_chain(edit self, at: Int, take link: Link<J>) {
   edit slot = @chains.value_at(at)
-  if edit slot is some(chain) { chain.push_back(link) } else { slot = Box.of(Deque.of([link])) }
+  if edit slot is some(chain) {
+    chain.links.push_back(link)
+  } else {
+    slot = Box.of(Chain { links: Deque.of([link]) })
+  }
 }
 
 // A turn goes behind all that are ready, which is what keeps a busy key from starving the others.
@@ -127,7 +139,11 @@ fn Schedule.make_ready(edit self, take turn: Turn<K, J>) {
 }
 
 // Hands out the turn that has been ready for longest.
-pub fn Schedule.next_turn(edit self) -> Turn<K, J>? { @ready.pop_front() }
+pub fn Schedule.next_turn(edit self) -> Turn<K, J>? {
+  turn = try @ready.pop_front()
+  if @ready_peak.has_fallen_to(@ready.size) { @ready.shrink_to_fit() }
+  turn
+}
 
 // Takes back a turn whose current job has yet to be done. It gets its old place among the ready
 // turns, which is near the front.
@@ -151,6 +167,7 @@ pub fn Schedule.next_pause_end(self) -> MonotonicTime? { @pauses.peek()?.ends }
 pub fn Schedule.resume(edit self, now: MonotonicTime) {
   while @next_pause_end() is some(ends) and ends <= now {
     pause = @pauses.pop(ends_first) else panic("the pause was just seen")
+    if @pauses_peak.has_fallen_to(@pauses.size) { @pauses.shrink_to_fit() }
     @make_ready(take pause.turn)
   }
 }
@@ -171,23 +188,30 @@ fn Schedule.release(edit self, take key: K) {
   edit slot = @chains.get(key) else panic("a turn's keys are held")
   edit chain = slot else {
     _ = @chains.swap_remove(key)
+    if @chains_peak.has_fallen_to(@chains.size) { @chains.shrink_to_fit() }
     return
   }
 
-  link = chain.pop_front() else panic("an empty chain is freed")
-  later = if link is :single(_) { pop_singles(edit chain, @turn_size - 1) } else { [] }
-  if chain.is_empty() { slot = none }
+  link = chain.pop()
+  later = if link is :single(_) { chain.pop_singles(@turn_size - 1) } else { [] }
+  if chain.links.is_empty() { slot = none }
   match take link {
     :single(job) => @make_ready(Turn { keys: :one(key), job, later })
     :joint(id) => @grant_key(id)
   }
 }
 
+fn Chain.pop(edit self) -> Link<J> {
+  link = @links.pop_front() else panic("an empty chain is freed")
+  if @peak.has_fallen_to(@links.size) { @links.shrink_to_fit() }
+  link
+}
+
 // Takes the single-key jobs from the front of a chain, and returns them last first.
-fn pop_singles<J: Owned>(edit chain: Deque<Link<J>>, limit: Int) -> List<J> {
+fn Chain.pop_singles(edit self, limit: Int) -> List<J> {
   var jobs = List<J>()
-  while jobs.size < limit and chain.first() is some(:single(_)) {
-    some(:single(job)) = chain.pop_front() else panic("the first link was just seen")
+  while jobs.size < limit and @links.first() is some(:single(_)) {
+    :single(job) = @pop() else panic("the first link was just seen")
     jobs.push(job)
   }
 
@@ -202,5 +226,6 @@ fn Schedule.grant_key(edit self, id: JointId) {
   if waiting.missing_count > 0 { return }
 
   Joint { keys, job, .. } = @joints.swap_remove(id) else panic("the joint was just seen")
+  if @joints_peak.has_fallen_to(@joints.size) { @joints.shrink_to_fit() }
   @make_ready(Turn { keys: :several(keys), job })
 }
