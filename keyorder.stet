@@ -15,12 +15,14 @@ pub module
 part operations
 
 import tasks
-import ./src/board { Board, Order, Report }
-import ./src/worker
+import ./src/board { Board, Order, Report, Worker, the_board, tray_count }
+import ./src/schedule { Turn }
+import ./src/tray { Tray }
+import ./src/worker as workers
 
 // Holds the unfinished jobs. K is the type of a key, and J is the type of a job record. Make a
 // `locked port` from it, provide that with `new`, and pass the port to the functions below.
-pub port type Executor<K: Key + Copy + Owned, J: Owned> { board: Board<K, J> }
+pub port type Executor<K: Key + Copy + Owned, J: Owned> { role: Role<K, J> }
 
 // What a handler says of a job. After `retry_after`, the job keeps its keys but not its worker, and
 // is run again once that much time has passed, with any changes that the handler made to it.
@@ -34,10 +36,13 @@ Closed is Shown {
 }
 
 // `turn_size` is the most jobs that a key runs before it goes behind the other ready jobs.
-pub fn new<K: Key + Copy + Owned, J: Owned>(turn_size: Int = 16) -> Executor<K, J> uses tasks {
+pub fn new<K: Key + Copy + Owned, J: Owned>(turn_size: Int = 16) -> List<Executor<K, J>>
+    uses tasks {
   require turn_size >= 1
 
-  Executor { board: Board.new(turn_size) }
+  var parts = List.filled_by(tray_count, _ => Executor<K, J> { role: :tray(Tray.of([])) })
+  parts.insert(the_board, Executor { role: :board(Board.new(turn_size)) })
+  parts
 }
 
 // Puts a job behind every unfinished job that shares a key with it, in one step. It never waits, so
@@ -47,7 +52,7 @@ pub fn submit<K: Key + Copy + Owned, J: Owned>(
   keys: [K],
   take job: J,
 ) fails Closed {
-  executor.submit(keys, job)
+  executor.submit(the_board, keys, job)
 }
 
 // Passes jobs to `handle`, one at a time, until the executor is closed and every job is done. Call
@@ -59,7 +64,7 @@ pub fn work<K: Key + Copy + Owned, J: Owned>(
   executor: port Executor<K, J>,
   handle: fn(edit J) -> Outcome,
 ) fails tasks.CancelReason uses tasks, Clock {
-  worker.work(executor, handle)
+  workers.work(executor, handle)
 }
 
 // Waits until at most `at_most` jobs are unfinished. A caller that could outrun the workers can use
@@ -68,20 +73,25 @@ pub fn wait_for_backlog<K: Key + Copy + Owned, J: Owned>(
   executor: port Executor<K, J>,
   at_most: Size,
 ) fails tasks.CancelReason uses tasks {
-  if executor.backlog_news().wait_until(() => executor.check_backlog(at_most)) { return }
+  if executor.backlog_news(the_board).wait_until(() => executor.check_backlog(the_board, at_most)) {
+    return
+  }
+
   fail tasks.cancel_reason() else panic("only a cancel ends a wait that has no timeout")
 }
 
 // Has the workers return once every job is done. Until then jobs are still accepted, so that a
 // handler can always submit one.
-pub fn close<K: Key + Copy + Owned, J: Owned>(executor: port Executor<K, J>) { executor.close() }
+pub fn close<K: Key + Copy + Owned, J: Owned>(executor: port Executor<K, J>) {
+  executor.close(the_board)
+}
 
 // Counts the jobs that are waiting, running or paused.
 pub fn unfinished_count<K: Key + Copy + Owned, J: Owned>(executor: port Executor<K, J>) -> Int {
-  executor.unfinished_count()
+  executor.unfinished_count(the_board)
 }
 
 // Counts the keys that those jobs name.
 pub fn active_key_count<K: Key + Copy + Owned, J: Owned>(executor: port Executor<K, J>) -> Int {
-  executor.active_key_count()
+  executor.active_key_count(the_board)
 }

@@ -183,3 +183,62 @@ test "a caller that waits after each job keeps the backlog small, in any order o
 
   expect Diary.all().count(each => each.is_done) == 6
 }
+
+// These jobs are ready before the first worker starts, so it's dealt all of them in one batch.
+fn submit_batch_with_slow_job() {
+  submit(Jobs, ['a'], Job { id: 1 })
+  submit(Jobs, ['b'], Job { id: 2, work: 100s })
+  submit(Jobs, ['c'], Job { id: 3 })
+  submit(Jobs, ['a'], Job { id: 4 })
+}
+
+test "an idle worker takes the jobs and the keys that a slow job would strand in its batch" {
+  sim.set_max_delay(0ms)
+  submit_batch_with_slow_job()
+  close(Jobs)
+  cores.each(2, thread => {
+    _ = tasks.sleep(1s * thread)
+    work(Jobs, handle)
+  })
+
+  expect timeline() == [(1, 0), (2, 0), (3, 1), (4, 1)]
+}
+
+test "a busy key gives up its worker to the jobs that are stranded in another's batch" {
+  sim.set_max_delay(0ms)
+  submit_batch_with_slow_job()
+  cores.each(2, thread => {
+    if thread == 1 {
+      _ = tasks.sleep(1s)
+      for id in 100..180 { submit(Jobs, ['z'], Job { id, work: 1s }) }
+      close(Jobs)
+    }
+
+    work(Jobs, handle)
+  })
+
+  // With two workers that takes four turns, here of 1, 4, 4 and 4 jobs.
+  expect timeline().filter(((id, _)) => id < 100) == [(1, 0), (2, 0), (3, 14), (4, 14)]
+}
+
+test "a slow job delays no unrelated job, in any order of threads" {
+  submit(Jobs, ['b'], Job { id: 0, work: 1h })
+  for id, key in ['a', 'c', 'a', 'd', 'e', 'c'] {
+    submit(Jobs, [key], Job { id: id + 1, retries: id % 2 })
+  }
+
+  simulate(only: [], () => run(2, () => {}))
+  expect Diary.all().count(each => each.is_done) == 7
+  expect Diary.all().all(each => each.began < 30m)
+}
+
+test "workers beyond the last tray still run jobs, as tasks on one thread" {
+  sim.set_max_delay(0ms)
+  worker_count = tray_count + 8
+  for id in 0..3 * worker_count { submit(Jobs, [], Job { id, work: 10s }) }
+  close(Jobs)
+  tasks.each_index(worker_count, _ => work(Jobs, handle))
+  for second in [0, 10, 20] {
+    expect timeline().count(((_, began)) => began == second) == worker_count
+  }
+}

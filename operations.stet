@@ -1,34 +1,76 @@
-// The operations of an Executor's port, each of which runs under its lock.
+// The operations of an Executor's port.
+//
+// The port's provider is a list, whose elements each have their own lock. The first is the board,
+// and the rest are the workers' trays. An operation's first argument picks the element.
 
 part of keyorder
 
-internal fn Executor.submit(edit self, keys: [K], take job: J) fails Closed uses tasks {
-  @board.submit(keys, job)
+type Role<K: Key + Copy + Owned, J: Owned> = board(Board<K, J>) | tray(Tray<K, J>)
+
+fn Role.as_board(self) -> edit Board<K, J> {
+  if edit self is :board(board) { board } else { panic("the first element is the board") }
 }
 
-internal fn Executor.close(edit self) uses tasks { @board.close() }
+fn Role.as_tray(self) -> edit Tray<K, J> {
+  if edit self is :tray(tray) { tray } else { panic("a seat is a tray's position") }
+}
 
-internal fn Executor.unfinished_count(self) -> Int { @board.schedule.unfinished_count }
+internal fn Executor.submit(edit self, _at: Int, keys: [K], take job: J) fails Closed uses tasks {
+  @role.as_board().submit(keys, job)
+}
 
-internal fn Executor.active_key_count(self) -> Int { @board.schedule.active_key_count() }
+internal fn Executor.close(edit self, _at: Int) uses tasks { @role.as_board().close() }
 
-internal fn Executor.news(self) -> tasks.Notify { @board.has_news }
+internal fn Executor.unfinished_count(self, _at: Int) -> Int {
+  @role.as_board().schedule.unfinished_count
+}
+
+internal fn Executor.active_key_count(self, _at: Int) -> Int {
+  @role.as_board().schedule.active_key_count()
+}
+
+internal fn Executor.backlog_news(self, _at: Int) -> tasks.Notify { @role.as_board().backlog_fell }
+
+internal fn Executor.check_backlog(edit self, _at: Int, at_most: Size) -> Bool {
+  @role.as_board().check_backlog(at_most)
+}
+
+internal fn Executor.enroll(edit self, _at: Int) -> Worker { @role.as_board().enroll() }
+
+internal fn Executor.last_seat(self, _at: Int) -> Int { @role.as_board().last_seat }
 
 internal fn Executor.exchange(
   edit self,
-  take report: Report<K, J>?,
+  _at: Int,
+  worker: Worker,
+  take reports: List<Report<K, J>>,
   now: MonotonicTime,
 ) -> Order<K, J> uses tasks {
-  @board.exchange(report, now)
+  @role.as_board().exchange(worker, reports, now)
 }
 
-internal fn Executor.give_back(edit self, take report: Report<K, J>, now: MonotonicTime)
-    uses tasks {
-  @board.give_back(report, now)
+internal fn Executor.leave(
+  edit self,
+  _at: Int,
+  worker: Worker,
+  take reports: List<Report<K, J>>,
+  now: MonotonicTime,
+) uses tasks {
+  @role.as_board().leave(worker, reports, now)
 }
 
-internal fn Executor.backlog_news(self) -> tasks.Notify { @board.backlog_fell }
+internal fn Executor.fill_tray(edit self, _seat: Int, take waiting: List<Turn<K, J>>) {
+  @role.as_tray() = Tray.of(waiting)
+}
 
-internal fn Executor.check_backlog(edit self, at_most: Size) -> Bool {
-  @board.check_backlog(at_most)
+internal fn Executor.next_in_tray(edit self, _seat: Int, take report: Report<K, J>) -> Turn<K, J>? {
+  @role.as_tray().next(report)
+}
+
+internal fn Executor.empty_tray(edit self, _seat: Int) -> List<Report<K, J>> {
+  @role.as_tray().empty()
+}
+
+internal fn Executor.pass_tray(edit self, _seat: Int, patience: Int) -> List<Report<K, J>> {
+  @role.as_tray().pass(patience)
 }

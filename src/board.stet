@@ -4,26 +4,44 @@ import tasks
 import ../keyorder { Closed }
 import ./schedule { Schedule, Turn, TurnSize }
 
+// The board's position among the executor's parts. The trays follow it, and a worker's seat is its
+// tray's position. Any workers beyond these have no tray, and are dealt one turn at a time.
+pub const the_board = 0
+pub const tray_count = 32
+
+// Enough turns that the cost of passing the board's lock between threads no longer matters.
+const max_batch_size = 64
+
+pub data Worker { seat: Int?, has_news: tasks.Notify }
+
 // How a worker gives a turn back.
 pub type Report<K: Key + Copy + Owned, J: Owned> =
   | finished(Turn<K, J>)
   | paused(Turn<K, J>, MonotonicTime)
   | unfinished(Turn<K, J>)
 
-// What a worker should do next. `sleep` holds the end of the first pause, if any job is paused.
-pub type Order<K: Key + Copy + Owned, J: Owned> = run(Turn<K, J>) | sleep(MonotonicTime?) | leave
+// What a worker should do next. `run` holds a batch of turns, last first, and the board's
+// `last_seat`. `sleep` holds the end of the first pause, if any job is paused.
+pub type Order<K: Key + Copy + Owned, J: Owned> =
+  | run(List<Turn<K, J>>, Int)
+  | sleep(MonotonicTime?)
+  | leave
 
 pub type Board<K: Key + Copy + Owned, J: Owned> {
   pub readonly schedule: Schedule<K, J>,
   // Workers sleep on this. A wake is costly, so it's sent only if one has gone to sleep since the
   // last.
-  pub readonly has_news: tasks.Notify,
+  has_news: tasks.Notify,
   has_sleepers: Bool = false,
   // Callers wait on this until the backlog falls to `awaited_backlog`, the largest that any asked
   // for.
   pub readonly backlog_fell: tasks.Notify,
   awaited_backlog: Size? = none,
   is_closing: Bool = false,
+  worker_count: Int = 0,
+  is_seat_taken: [Bool; tray_count] = [false; tray_count],
+  // No tray after this one has ever been used.
+  pub readonly last_seat: Int = 0,
 }
 
 pub fn Board.new(turn_size: TurnSize) -> Board<K, J> uses tasks {
@@ -56,29 +74,47 @@ pub fn Board.check_backlog(edit self, at_most: Size) -> Bool {
   false
 }
 
-// Takes back a worker's last turn, and says what it should do next.
-pub fn Board.exchange(edit self, take report: Report<K, J>?, now: MonotonicTime) -> Order<K, J>
-    uses tasks {
+// Gives a new worker the first free seat, if there is one.
+pub fn Board.enroll(edit self) -> Worker {
+  @worker_count += 1
+  index = @is_seat_taken.find(false) else return Worker { seat: none, has_news: @has_news }
+  @is_seat_taken[index] = true
+  @last_seat = max(@last_seat, index + 1)
+  Worker { seat: index + 1, has_news: @has_news }
+}
+
+// Takes back some turns from a worker, and says what it should do next.
+pub fn Board.exchange(
+  edit self,
+  worker: Worker,
+  take reports: List<Report<K, J>>,
+  now: MonotonicTime,
+) -> Order<K, J> uses tasks {
   // A job whose pause has ended goes ahead of a busy key's next turn.
   @schedule.resume(now)
-  if take report is some(last) { @settle(last, now) }
-  if @is_closed() {
-    @wake_workers()
-    return :leave
-  }
-
-  turn = @schedule.next_turn() else {
+  for report in take reports { @settle(report, now) }
+  if @is_closed() { return :leave }
+  if @schedule.ready_count() == 0 {
     @has_sleepers = true
     return :sleep(@schedule.next_pause_end())
   }
 
+  share = min(@schedule.ready_count().ceil_div(@worker_count), max_batch_size)
+  var turns = List.filled_by(
+    if worker.seat is none { 1 } else { share },
+    _ => @schedule.next_turn() else panic("a share is at most what's ready"),
+  )
+  turns.reverse()
   if @schedule.ready_count() > 0 { @wake_workers() }
-  :run(turn)
+  :run(turns, @last_seat)
 }
 
-// Takes back the turn of a worker that is leaving early.
-pub fn Board.give_back(edit self, take report: Report<K, J>, now: MonotonicTime) uses tasks {
-  @settle(report, now)
+// Takes back a worker's seat and its last turns. The others wake, to run those or to leave too.
+pub fn Board.leave(edit self, worker: Worker, take reports: List<Report<K, J>>, now: MonotonicTime)
+    uses tasks {
+  for report in take reports { @settle(report, now) }
+  @worker_count -= 1
+  if worker.seat is some(seat) { @is_seat_taken[seat - 1] = false }
   @wake_workers()
 }
 
