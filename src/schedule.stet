@@ -7,6 +7,7 @@
 // Jobs travel by value: a job is in a chain, in `joints`, or in a Turn that is ready, paused
 // or with a worker. So there's no table of jobs for a burst to leave full of holes.
 
+import ./chain { Chain }
 import ./peak { Peak }
 
 // The most jobs that a key runs before the other ready keys get a worker.
@@ -49,12 +50,10 @@ fn ends_first<K: Key + Copy + Owned, J: Owned>(a: Pause<K, J>, b: Pause<K, J>) -
 // A place in a chain.
 type Link<J: Owned> = single(J) | joint(JointId)
 
-type Chain<J: Owned> { links: Deque<Link<J>>, peak: Peak = Peak.new() }
-
 pub unique type Schedule<K: Key + Copy + Owned, J: Owned> {
   turn_size: TurnSize,
-  // Has an entry for each key that is held. Most have nothing waiting, and so allocate no chain.
-  chains: Map<K, Box<Chain<J>>?> = Map(),
+  // Has an entry for each key that is held.
+  chains: Map<K, Chain<Link<J>>> = Map(),
   chains_peak: Peak = Peak.new(),
   joints: Map<JointId, Joint<K, J>> = Map(),
   joints_peak: Peak = Peak.new(),
@@ -82,11 +81,11 @@ pub fn Schedule.submit(edit self, keys: [K], take job: J) {
 
 fn Schedule.submit_single(edit self, key: K, take job: J) {
   held_count = @chains.size
-  at = @chains.position_or_insert(key, none)
+  at = @chains.position_or_insert(key, :empty)
   if at == held_count {
     @make_ready(Turn { keys: :one(copy key), job })
   } else {
-    @join_chain(at, :single(job))
+    @chains.value_at(at).push(:single(job))
   }
 }
 
@@ -100,12 +99,12 @@ fn Schedule.submit_joint(edit self, named: [K], take job: J) {
   var keys = List<K>(), missing_count = 0
   for key in named {
     held_count = @chains.size
-    at = @chains.position_or_insert(key, none)
+    at = @chains.position_or_insert(key, :empty)
     if at == held_count {
       keys.push(copy key)
-    } else if at < held_by_others and not @chain_ends_with(at, id) {
+    } else if at < held_by_others and not ends_with(@chains.value_at(at), id) {
       keys.push(copy key)
-      @join_chain(at, :joint(id))
+      @chains.value_at(at).push(:joint(id))
       missing_count += 1
     }
   }
@@ -117,18 +116,8 @@ fn Schedule.submit_joint(edit self, named: [K], take job: J) {
   }
 }
 
-// These two take the key's position in `chains`, to save hashing it again.
-fn Schedule.chain_ends_with(self, at: Int, id: JointId) -> Bool {
-  @chains.value_at(at) is some(chain) and chain.links.last() is some(:joint(last)) and last == id
-}
-
-fn Schedule.join_chain(edit self, at: Int, take link: Link<J>) {
-  edit slot = @chains.value_at(at)
-  if edit slot is some(chain) {
-    chain.links.push_back(link)
-  } else {
-    slot = Box.of(Chain { links: Deque.of([link]) })
-  }
+fn ends_with<J: Owned>(chain: Chain<Link<J>>, id: JointId) -> Bool {
+  chain.last() is some(:joint(last)) and last == id
 }
 
 // A turn goes behind all that are ready, which is what keeps a busy key from starving the others.
@@ -185,33 +174,27 @@ pub fn Schedule.finish(edit self, take turn: Turn<K, J>) {
 
 // Gives a key to the first job in its chain, or forgets the key if there's none.
 fn Schedule.release(edit self, take key: K) {
-  edit slot = @chains.get(key) else panic("a turn's keys are held")
-  edit chain = slot else {
+  edit chain = @chains.get(key) else panic("a turn's keys are held")
+  link = chain.pop() else {
     _ = @chains.swap_remove(key)
     if @chains_peak.has_fallen_to(@chains.size) { @chains.shrink_to_fit() }
     return
   }
 
-  link = chain.pop()
-  later = if link is :single(_) { chain.pop_singles(@turn_size - 1) } else { [] }
-  if chain.links.is_empty() { slot = none }
   match take link {
-    :single(job) => @make_ready(Turn { keys: :one(key), job, later })
+    :single(job) => {
+      later = pop_singles(edit chain, @turn_size - 1)
+      @make_ready(Turn { keys: :one(key), job, later })
+    }
     :joint(id) => @grant_key(id)
   }
 }
 
-fn Chain.pop(edit self) -> Link<J> {
-  link = @links.pop_front() else panic("an empty chain is freed")
-  if @peak.has_fallen_to(@links.size) { @links.shrink_to_fit() }
-  link
-}
-
 // Takes the single-key jobs from the front of a chain, and returns them last first.
-fn Chain.pop_singles(edit self, limit: Int) -> List<J> {
+fn pop_singles<J: Owned>(edit chain: Chain<Link<J>>, limit: Int) -> List<J> {
   var jobs = List<J>()
-  while jobs.size < limit and @links.first() is some(:single(_)) {
-    :single(job) = @pop() else panic("the first link was just seen")
+  while jobs.size < limit and chain.first() is some(:single(_)) {
+    some(:single(job)) = chain.pop() else panic("the first link was just seen")
     jobs.push(job)
   }
 
