@@ -242,3 +242,34 @@ test "workers beyond the last tray still run jobs, as tasks on one thread" {
     expect timeline().count(((_, began)) => began == second) == worker_count
   }
 }
+
+test "a handler that contains its own panic keeps its worker, and its key goes on" {
+  sim.allow_panics(1)
+  for id in 1..=2 { submit(Jobs, ['a'], Job { id }) }
+  close(Jobs)
+  work(Jobs, (edit job) => {
+    tasks.isolated(() => if job.id == 1 { panic("a bad job") }) catch tasks.StopReport(_) {
+      return :done
+    }
+
+    handle(edit job)
+  })
+
+  expect Diary.all().map(each => each.id) == [2]
+}
+
+unique type Ticket { id: Int }
+
+locked port Tickets = Executor<Text, Ticket>
+
+test "a job needn't be copyable" with Tickets = new<Text, Ticket>() {
+  for id in 1..=3 { submit(Tickets, ["show"], Ticket { id }) }
+  close(Tickets)
+  var seen = List<Int>()
+  work(Tickets, (edit ticket) => {
+    seen.push(ticket.id)
+    :done
+  })
+
+  expect seen == [1, 2, 3]
+}
