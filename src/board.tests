@@ -1,0 +1,71 @@
+// These arrange moments that are too brief for a test with threads to be sure of reaching.
+
+type Jobs = Board<Char, Int>
+
+fn at(second: Int) -> MonotonicTime { MonotonicTime.distant_past() + 1s * second }
+
+// Returns the worker's next batch, last first, which is empty if it's told to sleep.
+fn Board.deal(
+  edit self,
+  worker: Worker,
+  take reports: List<Report<K, J>>,
+  second: Int,
+) -> List<Turn<K, J>> {
+  if @exchange(worker, reports, at(second)) is :run(turns, _) { turns } else { [] }
+}
+
+fn Board.deal_one(edit self, worker: Worker) -> Turn<K, J> {
+  var turns = @deal(worker, [], 0)
+  expect turns.size == 1
+  turns.remove(0)
+}
+
+test "a worker that frees more jobs than it takes wakes the sleepers" {
+  var board = Jobs.new(16)
+  busy = board.enroll()
+  sleeper = board.enroll()
+  board.submit(['a', 'b'], 1)
+  board.submit(['a'], 2)
+  board.submit(['b'], 3)
+  var reports: List<Report<Char, Int>> = [:finished(board.deal_one(busy))]
+  expect board.deal(sleeper, [], 0).is_empty()
+
+  sleeper.has_news.watch(watch => {
+    expect board.deal(busy, replace(edit reports, []), 0).size == 1
+    expect watch.was_woken()
+  })
+}
+
+test "a pause that ends before the sleepers' alarms wakes them to set new ones" {
+  var board = Jobs.new(16)
+  busy = board.enroll()
+  sleeper = board.enroll()
+  board.submit(['a'], 1)
+  var reports: List<Report<Char, Int>> = [:paused(board.deal_one(busy), at(5))]
+  expect board.deal(sleeper, [], 0).is_empty()
+
+  sleeper.has_news.watch(watch => {
+    expect board.deal(busy, replace(edit reports, []), 0).is_empty()
+    expect watch.was_woken()
+  })
+}
+
+test "a job whose pause ends during a busy key's turn goes before that key's next" {
+  var board = Jobs.new(1)
+  worker = board.enroll()
+  board.submit(['a'], 1)
+  paused = Report<Char, Int>.paused(board.deal_one(worker), at(5))
+  board.submit(['b'], 2)
+  board.submit(['b'], 3)
+  finished = Report<Char, Int>.finished(board.deal_one(worker))
+
+  // The pause is reported either beforehand, or only once it has ended.
+  turns = if each(true, false) {
+    expect board.deal(worker, [paused], 0).is_empty()
+    board.deal(worker, [finished], 6)
+  } else {
+    board.deal(worker, [paused, finished], 6)
+  }
+
+  expect turns.map(turn => turn.job) == [3, 1]
+}
