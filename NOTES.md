@@ -11,3 +11,12 @@
 4. A slow or paused job holds up only the jobs that are behind it on some key. No worker sleeps while a job could run, and a paused job holds no worker.
 5. A busy key gives up its worker after a bounded turn whenever another job is ready.
 6. A key with no unfinished job occupies no memory.
+
+## Other rules
+- Submissions that overlap in time, from different threads, take effect in some one order, which is the same for every key.
+- A job whose pause has ended goes behind the jobs that are already ready. So a pause of zero or less just lets those go first.
+- A turn has several jobs only if each names just that one key. It never grows once it's ready, so it may be shorter than `turn_size`.
+- Ready turns are dealt oldest first, up to 64 to a worker at once. If one is stuck behind a slow job in such a batch, an idle worker takes it at once. If none is idle, it's taken back after the others have finished twice as many batches as there have been workers at once, or 64 at most.
+- A worker reports a batch when it ends, or when another worker takes it back. Until then its finished jobs count as unfinished, and their keys as active.
+- An executor with no jobs keeps room for a few hundred, and an active key's chain may too. Beyond that, a collection is shrunk when it falls to a quarter of its peak. Growing or shrinking one holds up the other threads, for a time in proportion to its size.
+- Unfinished jobs are only in memory, and are dropped with the executor.

@@ -1,2 +1,77 @@
 # keyorder
-An executor that runs jobs in submission order for each key, while unrelated jobs run on other threads.
+An executor that runs jobs in submission order for each key, while unrelated jobs run on other threads. It suits a server with a million documents and a few threads, where each document's events must be handled in order.
+
+- A job can name several keys. It joins all of their chains in one step, so no combination of keys can deadlock.
+- A job can pause for a retry. It keeps its keys, so nothing passes it, but it holds no thread.
+- A busy key runs a bounded turn, and then goes behind the other jobs that are ready.
+- A key with no unfinished job occupies no memory, and a burst's memory is given back.
+
+## Using it
+Add it with `stet add DIR acme/keyorder`, where DIR is this folder, and write `may use tasks, Clock` below its entry in your package.stet. Your program starts the threads.
+
+```stet
+import cores
+import acme/keyorder { Outcome }
+
+data Edit { text: Text, attempts: Int = 0 }
+
+// The keys are Ints, and the job records are Edits.
+locked port Edits = keyorder.Executor<Int, Edit>
+
+fn handle(edit job: Edit) -> Outcome {
+  job.attempts += 1
+  if job.attempts == 1 { return :retry_after(10ms) }  // As if a save had failed.
+  Console.print(job.text)
+  :done
+}
+
+fn main() {
+  with Edits = keyorder.new<Int, Edit>() {
+    cores.each(4, thread => {
+      if thread > 0 { return keyorder.work(Edits, handle) }
+      keyorder.submit(Edits, [7], Edit { text: "write 7" })
+      keyorder.submit(Edits, [7, 8], Edit { text: "copy 7 to 8" })
+      keyorder.submit(Edits, [8], Edit { text: "publish 8" })
+      keyorder.close(Edits)
+    })
+  }
+}
+```
+It prints the three texts in that order. demo/main.stet is a slightly larger program.
+
+| Call | What it does |
+|-|-|
+| `new<K, J>(turn_size = 16)` | Makes the port's provider. A key runs at most `turn_size` jobs in a turn. |
+| `submit(port, keys, job)` | Adds a job, from any thread or from a handler, without waiting. Keys may repeat, or be empty. |
+| `work(port, handle)` | Makes the caller a worker. `handle` returns `:done` or `:retry_after(delay)`, and may edit the job for its next attempt. |
+| `close(port)` | Has the workers return once every job is done. From that moment, `submit` fails with `Closed`. |
+| `wait_for_backlog(port, n)` | Waits until at most n jobs are unfinished. Nothing else limits the backlog. |
+| `unfinished_count(port)`, `active_key_count(port)` | Count the unfinished jobs, and their keys. |
+
+- A handler can't fail. It catches its own errors, and decides whether to retry.
+- A handler may wait, but it holds its worker meanwhile, so prefer `:retry_after`.
+- If a worker is canceled, it starts no more jobs, and `work` fails. The other jobs keep their places. The cancel also ends the current handler's waits, so that should return `:retry_after` if it didn't finish.
+- A panic in a handler ends the program. To survive one, call `tasks.isolated` inside the handler. Don't put it around `work`, since a worker that's stopped takes its jobs with it, and their keys would stay held.
+
+## Speed
+These are nanoseconds for each of two million jobs, on a virtual machine with four cores, where runs vary by about a third. "Backlog" leaves out the time to submit, and in "live" a fourth thread submits as the workers run. To repeat it, run `stet build bench/main.stet -o tmp/bench && tmp/bench`.
+
+| Keys | A job's work | Backlog, 1 worker | Backlog, 3 | Live, 1 | Live, 3 |
+|-|-|-:|-:|-:|-:|
+| 1 | none | 100 | 90 | 150 | 200 |
+| 1,000 | none | 100 | 60 | 220 | 460 |
+| 1,000 | 900 ns | 1,000 | 380 | 980 | 380 |
+| 1,000,000 | none | 280 | 310 | 550 | 480 |
+| 1,000,000 | 900 ns | 1,280 | 430 | 1,220 | 590 |
+| 1,000,000, two for each job | none | 1,810 | 2,130 | 1,650 | 660 |
+| 1,000,000, two for each job | 900 ns | 3,310 | 2,530 | 3,150 | 670 |
+
+One lock guards the chains, and workers visit it once for each batch of turns. So more workers only help when a job takes longer than the figure for an empty one. A deep backlog of jobs with several keys is the slowest case, and `wait_for_backlog` can prevent one.
+
+## What's proved and what's tested
+The four promises above are tested, and not proved.
+- Generated submissions, pauses and completions are compared with a plain list, for which jobs may run and which keys are kept.
+- Simulations try many orders of callers and workers, with retries and cancels. Tests on a simulated clock check turns, retry times and that a slow job holds up no unrelated one.
+- test/threads.stet checks the order of two million jobs over a million keys on real threads, and test/memory.stet checks that a million keys leave under 2 MB behind.
+
+Only the rule for when to shrink a collection is proved: it's told to shrink once it has fallen to a quarter of its peak, unless that peak was small. That the schedule follows the rule is only tested.

@@ -86,7 +86,8 @@ pub fn close<K: Key + Copy + Owned, J: Owned>(executor: port Executor<K, J>) {
   executor.close(the_board)
 }
 
-// Counts the jobs that are waiting, running or paused.
+// Counts the jobs that are waiting, running or paused. Workers report in batches, so this may still
+// count some that are done.
 pub fn unfinished_count<K: Key + Copy + Owned, J: Owned>(executor: port Executor<K, J>) -> Int {
   executor.unfinished_count(the_board)
 }

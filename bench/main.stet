@@ -5,7 +5,7 @@ import keyorder { Outcome }
 
 const job_count = 2_000_000
 
-// `pairs` names two keys in each job. `rounds` is the work in a job, at about 1.4 ns a round.
+// `pairs` names two keys in each job. `rounds` is the work in a job, at 1 to 2 ns a round.
 data Load { name: Text, key_count: Int, pairs: Bool = false }
 data Job { seed: Int, rounds: Int }
 
