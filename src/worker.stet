@@ -93,9 +93,10 @@ fn run_turn<K: Key + Copy + Owned, J: Owned>(
   take turn: Turn<K, J>,
   handle: fn(edit J) -> Outcome,
 ) -> Report<K, J> uses tasks, Clock {
-  // In a canceled task, every wait in the handler would end at once. This yields to find out,
-  // because a cancel only arrives at a wait or a yield, and a handler may have neither.
-  while tasks.yield_now() {
+  // In a canceled task, every wait in the handler would end at once. `is_canceled` wouldn't find
+  // out, because a cancel only arrives at a wait, and a handler may have none. `yield_now` would,
+  // but takes 40 ns to this call's 12.
+  while tasks.may_wait() {
     match handle(edit turn.job) {
       :done => if not turn.advance() { return :finished(turn) }
       :retry_after(delay) => return :paused(turn, Clock.monotonic() + delay)
