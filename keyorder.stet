@@ -15,9 +15,10 @@ pub module
 part operations
 
 import tasks
-import ./src/board { Board, Order, Report, Worker, the_board, tray_count }
-import ./src/schedule { Turn }
-import ./src/tray { Tray }
+import ./src/board { Board, Order, Worker, the_board, tray_count }
+import ./src/schedule { Report }
+import ./src/tray { Ending, Tray }
+import ./src/turns { Turns }
 import ./src/worker as workers
 
 // Holds the unfinished jobs. K is the type of a key, and J is the type of a job record. Make a
@@ -40,7 +41,7 @@ pub fn new<K: Key + Copy + Owned, J: Owned>(turn_size: Int = 16) -> List<Executo
     uses tasks {
   require turn_size >= 1
 
-  var parts = List.filled_by(tray_count, _ => Executor<K, J> { role: :tray(Tray.of([])) })
+  var parts = List.filled_by(tray_count, _ => Executor<K, J> { role: :tray(Tray.new()) })
   parts.insert(the_board, Executor { role: :board(Board.new(turn_size)) })
   parts
 }

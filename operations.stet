@@ -43,34 +43,39 @@ internal fn Executor.exchange(
   edit self,
   _at: Int,
   worker: Worker,
-  take reports: List<Report<K, J>>,
+  take report: Report<K, J>,
   now: MonotonicTime,
 ) -> Order<K, J> uses tasks {
-  @role.as_board().exchange(worker, reports, now)
+  @role.as_board().exchange(worker, report, now)
 }
 
 internal fn Executor.leave(
   edit self,
   _at: Int,
   worker: Worker,
-  take reports: List<Report<K, J>>,
+  take report: Report<K, J>,
   now: MonotonicTime,
 ) uses tasks {
-  @role.as_board().leave(worker, reports, now)
+  @role.as_board().leave(worker, report, now)
 }
 
-internal fn Executor.fill_tray(edit self, _seat: Int, take waiting: List<Turn<K, J>>) {
-  @role.as_tray() = Tray.of(waiting)
+internal fn Executor.fill_tray(edit self, _seat: Int, take batch: Turns<K, J>, edit hand: List<J>) {
+  @role.as_tray().fill(batch, edit hand)
 }
 
-internal fn Executor.next_in_tray(edit self, _seat: Int, take report: Report<K, J>) -> Turn<K, J>? {
-  @role.as_tray().next(report)
+internal fn Executor.next_in_tray(
+  edit self,
+  _seat: Int,
+  ending: Ending,
+  edit hand: List<J>,
+) -> Bool {
+  @role.as_tray().next(ending, edit hand)
 }
 
-internal fn Executor.empty_tray(edit self, _seat: Int) -> List<Report<K, J>> {
-  @role.as_tray().empty()
+internal fn Executor.empty_tray(edit self, _seat: Int, edit report: Report<K, J>) {
+  @role.as_tray().empty(edit report)
 }
 
-internal fn Executor.pass_tray(edit self, _seat: Int, patience: Int) -> List<Report<K, J>> {
-  @role.as_tray().pass(patience)
+internal fn Executor.pass_tray(edit self, _seat: Int, patience: Int, edit report: Report<K, J>) {
+  @role.as_tray().pass(patience, edit report)
 }

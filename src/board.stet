@@ -2,28 +2,24 @@
 
 import tasks
 import ../keyorder { Closed }
-import ./schedule { Schedule, Turn, TurnSize }
+import ./schedule { Report, Schedule, TurnSize }
+import ./turns { Turns }
 
 // The board's position among the executor's parts. The trays follow it, and a worker's seat is its
 // tray's position. Any workers beyond these have no tray, and are dealt one turn at a time.
 pub const the_board = 0
 pub const tray_count = 32
 
-// Enough turns that the cost of passing the board's lock between threads no longer matters.
-const max_batch_size = 64
+// A worker may be dealt this many turns at once, however slow its jobs have been.
+pub const min_batch_limit = 64
 
-pub data Worker { seat: Int?, has_news: tasks.Notify }
+// `batch_limit` is the most turns that the worker wants in its next batch.
+pub data Worker { seat: Int?, has_news: tasks.Notify, batch_limit: Int = min_batch_limit }
 
-// How a worker gives a turn back.
-pub type Report<K: Key + Copy + Owned, J: Owned> =
-  | finished(Turn<K, J>)
-  | paused(Turn<K, J>, MonotonicTime)
-  | unfinished(Turn<K, J>)
-
-// What a worker should do next. `run` holds a batch of turns, last first, and the board's
-// `last_seat`. `sleep` holds the end of the first pause, if any job is paused.
+// What a worker should do next. `run` holds a batch of turns, and the board's `last_seat`. `sleep`
+// holds the end of the first pause, if any job is paused.
 pub type Order<K: Key + Copy + Owned, J: Owned> =
-  | run(List<Turn<K, J>>, Int)
+  | run(Turns<K, J>, Int)
   | sleep(MonotonicTime?)
   | leave
 
@@ -87,47 +83,41 @@ pub fn Board.enroll(edit self) -> Worker {
 pub fn Board.exchange(
   edit self,
   worker: Worker,
-  take reports: List<Report<K, J>>,
+  take report: Report<K, J>,
   now: MonotonicTime,
 ) -> Order<K, J> uses tasks {
   // A job whose pause has ended goes ahead of a busy key's next turn.
   @schedule.resume(now)
-  for report in take reports { @settle(report, now) }
+  @settle(report, now)
   if @is_closed() { return :leave }
   if @schedule.ready_count() == 0 {
     @has_sleepers = true
     return :sleep(@schedule.next_pause_end())
   }
 
-  share = min(@schedule.ready_count().ceil_div(@worker_count), max_batch_size)
-  var turns = List.filled_by(
-    if worker.seat is none { 1 } else { share },
-    _ => @schedule.next_turn() else panic("a share is at most what's ready"),
-  )
-  turns.reverse()
+  share = min(@schedule.ready_count().ceil_div(@worker_count), worker.batch_limit)
+  batch = @schedule.deal(if worker.seat is none { 1 } else { share })
   if @schedule.ready_count() > 0 { @wake_workers() }
-  :run(turns, @last_seat)
+  :run(batch, @last_seat)
 }
 
 // Takes back a worker's seat and its last turns. The others wake, to run those or to leave too.
-pub fn Board.leave(edit self, worker: Worker, take reports: List<Report<K, J>>, now: MonotonicTime)
+pub fn Board.leave(edit self, worker: Worker, take report: Report<K, J>, now: MonotonicTime)
     uses tasks {
-  for report in take reports { @settle(report, now) }
+  @settle(report, now)
   @worker_count -= 1
   if worker.seat is some(seat) { @is_seat_taken[seat - 1] = false }
   @wake_workers()
 }
 
 fn Board.settle(edit self, take report: Report<K, J>, now: MonotonicTime) uses tasks {
-  match take report {
-    :finished(turn) => @schedule.finish(turn)
-    :unfinished(turn) => @schedule.put_back(turn)
-    :paused(turn, ends) => {
-      // Sleeping workers have set their alarms by the pause that was first.
-      if ends < (@schedule.next_pause_end() else MonotonicTime.distant_future()) { @wake_workers() }
-      @schedule.pause(turn, ends)
-      @schedule.resume(now)
-    }
+  alarm = @schedule.next_pause_end()
+  @schedule.settle(report, now)
+
+  // Sleeping workers have set their alarms by the pause that was first.
+  if @schedule.next_pause_end() is some(ends)
+      and ends < (alarm else MonotonicTime.distant_future()) {
+    @wake_workers()
   }
 
   if @awaited_backlog is some(awaited) and @schedule.unfinished_count <= awaited {

@@ -1,17 +1,39 @@
 // These arrange moments that are too brief for a test with threads to be sure of reaching.
 
+import ./schedule { Pause }
+import ./turns { Turn }
+
 type Jobs = Board<Char, Int>
 
 fn at(second: Int) -> MonotonicTime { MonotonicTime.distant_past() + 1s * second }
 
-// Returns the worker's next batch, last first, which is empty if it's told to sleep.
+fn finished(take turn: Turn<Char, Int>) -> Report<Char, Int> {
+  Report { done_count: turn.jobs.size, finished_keys: [turn.keys] }
+}
+
+fn paused(take turn: Turn<Char, Int>, second: Int) -> Report<Char, Int> {
+  Report { pauses: [Pause { ends: at(second), turn }] }
+}
+
+// Returns the worker's next batch, which is empty if it's told to sleep.
 fn Board.deal(
   edit self,
   worker: Worker,
   take reports: List<Report<K, J>>,
   second: Int,
 ) -> List<Turn<K, J>> {
-  if @exchange(worker, reports, at(second)) is :run(turns, _) { turns } else { [] }
+  var all = Report<K, J> {}
+  for report in take reports { all.add(report) }
+  var order = @exchange(worker, all, at(second))
+  if edit order is :run(batch, _) {
+    return List.filled_by(batch.size, _ => {
+      var turn = Turn<K, J> { keys: [], jobs: [] }
+      batch.pop(edit turn.keys, edit turn.jobs)
+      turn
+    })
+  }
+
+  []
 }
 
 fn Board.deal_one(edit self, worker: Worker) -> Turn<K, J> {
@@ -27,7 +49,7 @@ test "a worker that frees more jobs than it takes wakes the sleepers" {
   board.submit(['a', 'b'], 1)
   board.submit(['a'], 2)
   board.submit(['b'], 3)
-  var reports: List<Report<Char, Int>> = [:finished(board.deal_one(busy))]
+  var reports: List<Report<Char, Int>> = [finished(board.deal_one(busy))]
   expect board.deal(sleeper, [], 0).is_empty()
 
   sleeper.has_news.watch(watch => {
@@ -41,7 +63,7 @@ test "a pause that ends before the sleepers' alarms wakes them to set new ones" 
   busy = board.enroll()
   sleeper = board.enroll()
   board.submit(['a'], 1)
-  var reports: List<Report<Char, Int>> = [:paused(board.deal_one(busy), at(5))]
+  var reports: List<Report<Char, Int>> = [paused(board.deal_one(busy), 5)]
   expect board.deal(sleeper, [], 0).is_empty()
 
   sleeper.has_news.watch(watch => {
@@ -54,18 +76,18 @@ test "a job whose pause ends during a busy key's turn goes before that key's nex
   var board = Jobs.new(1)
   worker = board.enroll()
   board.submit(['a'], 1)
-  paused = Report<Char, Int>.paused(board.deal_one(worker), at(5))
+  first = paused(board.deal_one(worker), 5)
   board.submit(['b'], 2)
   board.submit(['b'], 3)
-  finished = Report<Char, Int>.finished(board.deal_one(worker))
+  second = finished(board.deal_one(worker))
 
   // The pause is reported either beforehand, or only once it has ended.
   turns = if each(true, false) {
-    expect board.deal(worker, [paused], 0).is_empty()
-    board.deal(worker, [finished], 6)
+    expect board.deal(worker, [first], 0).is_empty()
+    board.deal(worker, [second], 6)
   } else {
-    board.deal(worker, [paused, finished], 6)
+    board.deal(worker, [first, second], 6)
   }
 
-  expect turns.map(turn => turn.job) == [3, 1]
+  expect turns.map(turn => turn.jobs[0]) == [1, 3]
 }

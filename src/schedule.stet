@@ -4,48 +4,41 @@
 // the jobs that wait behind the holder. A job is ready once it holds all of its keys. It joins
 // their chains in one step, so it only ever waits for older jobs, and no cycle can form.
 //
-// Jobs travel by value: a job is in a chain, in `joints`, or in a Turn that is ready, paused
+// Jobs travel by value: a job is in a chain, in `joints`, or in a turn that is ready, paused
 // or with a worker. So there's no table of jobs for a burst to leave full of holes.
 
 import ./chain { Chain }
 import ./peak { Peak }
+import ./turns { Turn, Turns }
 
 // The most jobs that a key runs before the other ready keys get a worker.
 pub type TurnSize = Int where it >= 1
 
-// Most jobs name one key, and those allocate no list.
-type Keys<K: Key + Copy + Owned> = one(K) | several(List<K>)
-
-// The right to run one job, or some consecutive jobs that all name just the same key. The keys stay
-// held until the turn is finished.
-pub unique type Turn<K: Key + Copy + Owned, J: Owned> {
-  keys: Keys<K>,
-  // The job to run now.
-  pub job: J,
-  // The jobs to run after it, last first.
-  later: List<J> = [],
-  // How many jobs were done before `job`, and are still counted as unfinished.
+// What a worker gives back.
+pub data Report<K: Owned, J: Owned> {
   done_count: Int = 0,
-  // Counts up in the order that turns became ready.
-  ticket: Int = 0,
+  // The keys of the turns whose jobs are all done, in order.
+  finished_keys: List<List<K>> = [],
+  pauses: List<Pause<K, J>> = [],
+  unfinished: List<Turns<K, J>> = [],
 }
 
-// Moves on to the next job once `job` is done, or returns false if that was the last.
-pub fn Turn.advance(edit self) -> Bool {
-  @job = @later.pop() else return false
-  @done_count += 1
-  true
+pub fn Report.add(edit self, take other: Report<K, J>) {
+  Report { done_count, finished_keys, pauses, unfinished } = take other
+  @done_count += done_count
+  @finished_keys.append(finished_keys)
+  @pauses.append(pauses)
+  @unfinished.append(unfinished)
 }
 
 // A job that names several keys, and doesn't hold them all yet.
 type Joint<K: Key + Copy + Owned, J: Owned> { keys: List<K>, job: J, missing_count: Int }
 type JointId = distinct Int
 
-type Pause<K: Key + Copy + Owned, J: Owned> { ends: MonotonicTime, turn: Turn<K, J> }
+// A turn whose next job has to be run again later. It keeps its keys, so nothing can pass that job.
+pub data Pause<K: Owned, J: Owned> { ends: MonotonicTime, turn: Turn<K, J> }
 
-fn ends_first<K: Key + Copy + Owned, J: Owned>(a: Pause<K, J>, b: Pause<K, J>) -> Bool {
-  a.ends < b.ends
-}
+fn ends_first<K: Owned, J: Owned>(a: Pause<K, J>, b: Pause<K, J>) -> Bool { a.ends < b.ends }
 
 // A place in a chain.
 type Link<J: Owned> = single(J) | joint(JointId)
@@ -58,10 +51,12 @@ pub unique type Schedule<K: Key + Copy + Owned, J: Owned> {
   joints: Map<JointId, Joint<K, J>> = Map(),
   joints_peak: Peak = Peak.new(),
   joints_made: Int = 0,
-  // The turns that only need a worker, in the order of their tickets.
-  ready: Deque<Turn<K, J>> = Deque(),
-  ready_peak: Peak = Peak.new(),
-  tickets_issued: Int = 0,
+  // The turns that only need a worker. A turn goes behind all that are ready, which is what keeps a
+  // busy key from starving the others.
+  ready: Turns<K, J> = Turns.new(),
+  // The turns that workers gave back unfinished, which go first, in the order of their tickets.
+  returned: Deque<Turns<K, J>> = Deque(),
+  returned_count: Int = 0,
   pauses: Heap<Pause<K, J>> = Heap(),
   pauses_peak: Peak = Peak.new(),
   pub readonly unfinished_count: Int = 0,
@@ -71,7 +66,7 @@ pub fn Schedule.new(turn_size: TurnSize) -> Schedule<K, J> { Schedule { turn_siz
 
 pub fn Schedule.active_key_count(self) -> Int { @chains.size }
 
-pub fn Schedule.ready_count(self) -> Int { @ready.size }
+pub fn Schedule.ready_count(self) -> Int { @returned_count + @ready.size }
 
 // Puts a job behind every unfinished job that shares a key with it. Keys may repeat.
 pub fn Schedule.submit(edit self, keys: [K], take job: J) {
@@ -83,7 +78,9 @@ fn Schedule.submit_single(edit self, key: K, take job: J) {
   held_count = @chains.size
   at = @chains.position_or_insert(key, :empty)
   if at == held_count {
-    @make_ready(Turn { keys: :one(copy key), job })
+    @ready.add_key(copy key)
+    @ready.add_job(job)
+    @ready.end_turn(1, 1)
   } else {
     @chains.value_at(at).push(:single(job))
   }
@@ -110,7 +107,7 @@ fn Schedule.submit_joint(edit self, named: [K], take job: J) {
   }
 
   if missing_count == 0 {
-    @make_ready(Turn { keys: :several(keys), job })
+    @ready.push(Turn { keys, jobs: [job] })
   } else {
     @joints[id] = Joint { keys, job, missing_count }
   }
@@ -120,34 +117,32 @@ fn ends_with<J: Owned>(chain: Chain<Link<J>>, id: JointId) -> Bool {
   chain.last() is some(:joint(last)) and last == id
 }
 
-// A turn goes behind all that are ready, which is what keeps a busy key from starving the others.
-fn Schedule.make_ready(edit self, take turn: Turn<K, J>) {
-  turn.ticket = @tickets_issued
-  @tickets_issued += 1
-  @ready.push_back(turn)
+// Hands out the turns that have been ready for longest: at least one, and at most `limit`.
+pub fn Schedule.deal(edit self, limit: Int) -> Turns<K, J> {
+  edit oldest = @returned.first() else return @ready.split_front(limit)
+  batch = oldest.split_front(limit)
+  if oldest.size == 0 { _ = @returned.pop_front() }
+  @returned_count -= batch.size
+  batch
 }
 
-// Hands out the turn that has been ready for longest.
-pub fn Schedule.next_turn(edit self) -> Turn<K, J>? {
-  turn = try @ready.pop_front()
-  if @ready_peak.has_fallen_to(@ready.size) { @ready.shrink_to_fit() }
-  turn
+// Takes back some turns, and passes on the keys of those that are finished.
+pub fn Schedule.settle(edit self, take report: Report<K, J>, now: MonotonicTime) {
+  Report { done_count, finished_keys, pauses, unfinished } = take report
+  @unfinished_count -= done_count
+  for turns in take unfinished { @put_back(turns) }
+  for pause in take pauses { @pauses.push(pause, ends_first) }
+  @resume(now)
+  for keys in take finished_keys {
+    for key in take keys { @release(key) }
+  }
 }
 
-// Takes back a turn whose current job has yet to be done. It gets its old place among the ready
-// turns, which is near the front.
-pub fn Schedule.put_back(edit self, take turn: Turn<K, J>) {
-  @unfinished_count -= replace(edit turn.done_count, 0)
+fn Schedule.put_back(edit self, take turns: Turns<K, J>) {
   var at = 0
-  while at < @ready.size and @ready[at].ticket < turn.ticket { at += 1 }
-  @ready.insert(at, turn)
-}
-
-// Takes back a turn whose current job has to be run again later. The turn keeps its keys, so
-// nothing can pass that job meanwhile.
-pub fn Schedule.pause(edit self, take turn: Turn<K, J>, ends: MonotonicTime) {
-  @unfinished_count -= replace(edit turn.done_count, 0)
-  @pauses.push(Pause { ends, turn }, ends_first)
+  while at < @returned.size and @returned[at].ticket < turns.ticket { at += 1 }
+  @returned_count += turns.size
+  @returned.insert(at, turns)
 }
 
 pub fn Schedule.next_pause_end(self) -> MonotonicTime? { @pauses.peek()?.ends }
@@ -157,18 +152,7 @@ pub fn Schedule.resume(edit self, now: MonotonicTime) {
   while @next_pause_end() is some(ends) and ends <= now {
     pause = @pauses.pop(ends_first) else panic("the pause was just seen")
     if @pauses_peak.has_fallen_to(@pauses.size) { @pauses.shrink_to_fit() }
-    @make_ready(take pause.turn)
-  }
-}
-
-// Takes back a turn whose jobs are all done, and passes its keys on.
-pub fn Schedule.finish(edit self, take turn: Turn<K, J>) {
-  require turn.later.is_empty()
-
-  @unfinished_count -= turn.done_count + 1
-  match take turn.keys {
-    :one(key) => @release(key)
-    :several(keys) => for key in take keys { @release(key) }
+    @ready.push(take pause.turn)
   }
 }
 
@@ -183,23 +167,19 @@ fn Schedule.release(edit self, take key: K) {
 
   match take link {
     :single(job) => {
-      later = pop_singles(edit chain, @turn_size - 1)
-      @make_ready(Turn { keys: :one(key), job, later })
+      @ready.add_key(key)
+      @ready.add_job(job)
+      var job_count = 1
+      while job_count < @turn_size and chain.first() is some(:single(_)) {
+        some(:single(later)) = chain.pop() else panic("the first link was just seen")
+        @ready.add_job(later)
+        job_count += 1
+      }
+
+      @ready.end_turn(1, job_count)
     }
     :joint(id) => @grant_key(id)
   }
-}
-
-// Takes the single-key jobs from the front of a chain, and returns them last first.
-fn pop_singles<J: Owned>(edit chain: Chain<Link<J>>, limit: Int) -> List<J> {
-  var jobs = List<J>()
-  while jobs.size < limit and chain.first() is some(:single(_)) {
-    some(:single(job)) = chain.pop() else panic("the first link was just seen")
-    jobs.push(job)
-  }
-
-  jobs.reverse()
-  jobs
 }
 
 // Records that a joint job has reached the head of one more chain.
@@ -210,5 +190,5 @@ fn Schedule.grant_key(edit self, id: JointId) {
 
   Joint { keys, job, .. } = @joints.swap_remove(id) else panic("the joint was just seen")
   if @joints_peak.has_fallen_to(@joints.size) { @joints.shrink_to_fit() }
-  @make_ready(Turn { keys: :several(keys), job })
+  @ready.push(Turn { keys, jobs: [job] })
 }

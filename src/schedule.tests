@@ -1,15 +1,62 @@
+import ./tray { Ending, Tray }
+
 type Jobs = Schedule<Char, Int>
 
 fn at(second: Int) -> MonotonicTime { MonotonicTime.distant_past() + 1s * second }
 
-fn Schedule.take_turn(edit self) -> Turn<K, J> { @next_turn() else panic("no turn is ready") }
+// A turn, as a worker holds it.
+type Running<K: Owned, J: Owned> { tray: Tray<K, J>, hand: List<J> }
+
+fn Running.job(self) -> read J { @hand[@hand.size - 1] }
+
+// Moves on to the next job once this one is done, or returns false if that was the last.
+fn Running.advance(edit self) -> Bool {
+  _ = @hand.pop()
+  not @hand.is_empty()
+}
+
+fn Schedule.take_turn(edit self) -> Running<K, J> {
+  var turn = Running<K, J> { tray: Tray.new(), hand: [] }
+  turn.tray.fill(@deal(1), edit turn.hand)
+  turn
+}
+
+fn Schedule.end_turn(edit self, take turn: Running<K, J>, ending: Ending) {
+  expect not turn.tray.next(ending, edit turn.hand)
+  var report = Report<K, J> {}
+  turn.tray.empty(edit report)
+  @settle(report, at(0))
+}
+
+fn Schedule.finish(edit self, take turn: Running<K, J>) {
+  turn.hand.clear()
+  @end_turn(turn, :finished)
+}
+
+fn Schedule.pause(edit self, take turn: Running<K, J>, ends: MonotonicTime) {
+  @end_turn(turn, :paused(ends))
+}
 
 // Runs the next turn to its end, and returns its jobs.
 fn Schedule.run_turn<K, J: Copy>(edit self) -> List<J> {
-  var turn = @take_turn()
-  var jobs: List<J> = [turn.job]
-  while turn.advance() { jobs.push(turn.job) }
+  turn = @take_turn()
+  jobs = turn.hand.reversed()
   @finish(turn)
+  jobs
+}
+
+// Returns the first job of each ready turn.
+fn Schedule.ready_jobs<K, J: Copy>(self) -> List<J> {
+  var queues = @returned.map(turns => copy turns), jobs = List<J>()
+  queues.push(@ready)
+  for edit turns in queues {
+    while turns.size > 0 {
+      var keys = List<K>(), hand = List<J>()
+      turns.pop(edit keys, edit hand)
+      jobs.push(hand[hand.size - 1])
+    }
+  }
+
   jobs
 }
 
@@ -26,7 +73,7 @@ test "a job waits for the one before it on its key, and for no other" {
   jobs.submit(['a'], 2)
   jobs.submit(['b'], 3)
   first = jobs.take_turn()
-  expect first.job == 1 and jobs.run_all() == [[3]]
+  expect first.job() == 1 and jobs.run_all() == [[3]]
 
   jobs.finish(first)
   expect jobs.run_all() == [[2]]
@@ -106,7 +153,7 @@ test "a turn that pauses partway goes on from the job that paused" {
   expect jobs.run_turn() == [1]
 
   var turn = jobs.take_turn()
-  expect turn.advance() and turn.job == 3
+  expect turn.advance() and turn.job() == 3
   jobs.pause(turn, at(1))
   expect jobs.unfinished_count == 2
 
@@ -119,8 +166,8 @@ test "turns that are put back keep their places" {
   for job, key in ['a', 'b', 'c'] { jobs.submit([key], job) }
   first = jobs.take_turn()
   second = jobs.take_turn()
-  jobs.put_back(first)
-  jobs.put_back(second)
+  jobs.end_turn(first, :canceled)
+  jobs.end_turn(second, :canceled)
   expect jobs.run_all() == [[0], [1], [2]]
 }
 
@@ -164,7 +211,7 @@ fn Model.ready_ids(self) -> List<Int> {
 unique type Trial {
   schedule: Schedule<Name, Int>,
   model: Model = Model {},
-  running: List<Turn<Name, Int>> = [],
+  running: List<Running<Name, Int>> = [],
 }
 
 fn Trial.submit(edit self, keys: [Name]) {
@@ -175,20 +222,21 @@ fn Trial.submit(edit self, keys: [Name]) {
 }
 
 fn Trial.start(edit self) {
-  turn = @schedule.next_turn() else return
-  expect turn.later.size < @schedule.turn_size
-  @model.job(turn.job).is_running = true
+  if @schedule.ready_count() == 0 { return }
+  turn = @schedule.take_turn()
+  expect turn.hand.size <= @schedule.turn_size
+  @model.job(turn.job()).is_running = true
   @running.push(turn)
 }
 
-fn Trial.pick(edit self, number: u8) -> Turn<Name, Int>? {
+fn Trial.pick(edit self, number: u8) -> Running<Name, Int>? {
   if @running.is_empty() { none } else { @running.remove(Int(number) % @running.size) }
 }
 
 // Does a turn's current job, and returns whether the turn has another.
-fn Trial.do_job(edit self, edit turn: Turn<Name, Int>) -> Bool {
-  expect @model.may_run(turn.job)
-  @model.jobs.retain(job => job.id != turn.job)
+fn Trial.do_job(edit self, edit turn: Running<Name, Int>) -> Bool {
+  expect @model.may_run(turn.job())
+  @model.jobs.retain(job => job.id != turn.job())
   turn.advance()
 }
 
@@ -198,17 +246,17 @@ fn Trial.finish(edit self, number: u8) {
   @schedule.finish(turn)
 }
 
-fn Trial.interrupt(edit self, number: u8, done_first: Few) -> Turn<Name, Int>? {
+fn Trial.interrupt(edit self, number: u8, done_first: Few) -> Running<Name, Int>? {
   var turn = try @pick(number)
-  for _ in 0..min(done_first, turn.later.size) { _ = @do_job(edit turn) }
-  @model.job(turn.job).is_running = false
+  for _ in 0..min(done_first, turn.hand.size - 1) { _ = @do_job(edit turn) }
+  @model.job(turn.job()).is_running = false
   turn
 }
 
 fn Trial.pause(edit self, number: u8, done_first: Few, seconds: Few) {
   turn = @interrupt(number, done_first) else return
   resumes = @model.now + seconds
-  @model.job(turn.job).resumes = resumes
+  @model.job(turn.job()).resumes = resumes
   @schedule.pause(turn, at(resumes))
 }
 
@@ -218,13 +266,15 @@ fn Trial.take_step(edit self, step: Step) {
     :submit(keys) => @submit(keys)
     :start => @start()
     :finish(number) => @finish(number)
-    :put_back(number, done_first) => @schedule.put_back(@interrupt(number, done_first) else return)
+    :put_back(number, done_first) => {
+      @schedule.end_turn(@interrupt(number, done_first) else return, :canceled)
+    }
     :pause(number, done_first, seconds) => @pause(number, done_first, seconds)
     :tick => @model.now += 1
   }
 
   @schedule.resume(at(@model.now))
-  expect @schedule.ready.map(turn => turn.job).sorted() == @model.ready_ids()
+  expect @schedule.ready_jobs().sorted() == @model.ready_ids()
   expect @schedule.unfinished_count == @model.jobs.size
   expect @schedule.active_key_count() == Set.of(@model.jobs.flat_map(job => job.keys)).size
 }

@@ -2,42 +2,89 @@
 //
 // A tray has a lock of its own, which is cheap because others seldom want it. But they can reach
 // it, so a slow job can't strand the turns behind it, or the keys of the turns that are already
-// finished.
+// finished. The worker takes out just the jobs of one turn, into its `hand`, last first.
 
-import ./board { Report }
-import ./schedule { Turn }
+import ./schedule { Pause, Report }
+import ./turns { Turn, Turns, block_size }
 
-pub type Tray<K: Key + Copy + Owned, J: Owned> {
-  // The turns that haven't begun, last first.
-  waiting: List<Turn<K, J>>,
-  reports: List<Report<K, J>>,
+// How a turn ended. `paused` holds the end of the pause.
+pub type Ending = finished | paused(MonotonicTime) | canceled
+
+pub type Tray<K: Owned, J: Owned> {
+  // The turns that haven't begun.
+  waiting: Turns<K, J> = Turns.new(),
+  // The keys of the latest finished turns, and then those of the running one.
+  keys: List<K> = [],
+  running_key_count: Int = 0,
+  running_job_count: Int = 0,
+  running_ticket: Int = 0,
+  report: Report<K, J> = Report {},
   // How many batches the other workers have finished since this one was dealt.
-  times_passed: Int,
+  times_passed: Int = 0,
 }
 
-// `waiting` is last first.
-pub fn Tray.of(take waiting: List<Turn<K, J>>) -> Tray<K, J> {
-  Tray { waiting, reports: [], times_passed: 0 }
+pub fn Tray.new() -> Tray<K, J> { Tray {} }
+
+// Takes a batch, and begins its first turn before any other worker can take that away.
+pub fn Tray.fill(edit self, take batch: Turns<K, J>, edit hand: List<J>) {
+  require batch.size > 0
+
+  @waiting = batch
+  @times_passed = 0
+  @begin_turn(edit hand)
 }
 
-// Keeps the report on one turn, and returns the next turn.
-pub fn Tray.next(edit self, take report: Report<K, J>) -> Turn<K, J>? {
-  @reports.push(report)
-  @waiting.pop()
+// Ends the running turn, whose unfinished jobs are in `hand`, and begins the next. Returns false if
+// the batch is over.
+pub inline fn Tray.next(edit self, ending: Ending, edit hand: List<J>) -> Bool {
+  @report.done_count += @running_job_count - hand.size
+  if ending is not :finished { @interrupt_turn(ending, edit hand) }
+  @running_key_count = 0
+  if @waiting.size == 0 or ending is :canceled { return false }
+  @begin_turn(edit hand)
+  true
 }
 
-// Returns a report on every turn in the tray. The unfinished ones come last first, since the
-// schedule can then put each at the front without a search.
-pub fn Tray.empty(edit self) -> List<Report<K, J>> {
-  var reports = replace(edit @reports, [])
-  waiting = replace(edit @waiting, [])
-  for turn in take waiting { reports.push(:unfinished(turn)) }
-  reports
+inline fn Tray.begin_turn(edit self, edit hand: List<J>) {
+  if @keys.size >= block_size {
+    @report.finished_keys.push(@keys.take())
+    @keys.reserve_exact(block_size + 1)
+  }
+
+  finished_count = @keys.size
+  @running_ticket = @waiting.ticket
+  @waiting.pop(edit @keys, edit hand)
+  @running_key_count = @keys.size - finished_count
+  @running_job_count = hand.size
+}
+
+fn Tray.interrupt_turn(edit self, ending: Ending, edit hand: List<J>) {
+  turn = Turn { keys: @take_running_keys(), jobs: hand.split_off(0) }
+  if ending is :paused(ends) { return @report.pauses.push(Pause { ends, turn }) }
+  var rest = Turns<K, J>.new(@running_ticket)
+  rest.push(turn)
+  @report.unfinished.push(rest)
+}
+
+fn Tray.take_running_keys(edit self) -> List<K> { @keys.split_off(@keys.size - @running_key_count) }
+
+// Moves everything but the running turn into a report.
+pub fn Tray.empty(edit self, edit report: Report<K, J>) {
+  // A list that's handed over takes its room with it, which may be that of a job with many keys.
+  if @keys.size > @running_key_count or @keys.is_empty() {
+    running_keys = @take_running_keys()
+    finished_keys = replace(edit @keys, running_keys)
+    if not finished_keys.is_empty() { @report.finished_keys.push(finished_keys) }
+  }
+
+  waiting = replace(edit @waiting, Turns.new())
+  if waiting.size > 0 { @report.unfinished.push(waiting) }
+  report.add(replace(edit @report, Report {}))
 }
 
 // Notes that another worker has finished a batch, and empties the tray once that has happened
 // `patience` times. Without this, a worker that a busy key never leaves idle would never help.
-pub fn Tray.pass(edit self, patience: Int) -> List<Report<K, J>> {
+pub fn Tray.pass(edit self, patience: Int, edit report: Report<K, J>) {
   @times_passed += 1
-  if @times_passed >= patience { @empty() } else { [] }
+  if @times_passed >= patience { @empty(edit report) }
 }

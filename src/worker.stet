@@ -2,30 +2,49 @@
 
 import tasks
 import ../keyorder { Executor, Outcome }
-import ./board { Order, Report, Worker, the_board }
-import ./schedule { Turn }
+import ./board { Order, Worker, min_batch_limit, the_board }
+import ./schedule { Report }
+import ./tray { Ending, Tray }
+import ./turns { Turns }
+
+// A worker asks for as many turns as it ran in `batch_time` last time, within limits. A visit
+// to the board can take 10 us if a caller is busy there, but a batch keeps its keys until it ends.
+const batch_time = 200us
+const max_batch_limit = 1024
 
 pub fn work<K: Key + Copy + Owned, J: Owned>(
   executor: port Executor<K, J>,
   handle: fn(edit J) -> Outcome,
 ) fails tasks.CancelReason uses tasks, Clock {
-  me = executor.enroll(the_board)
-  var reports = List<Report<K, J>>()
+  var me = executor.enroll(the_board), report = Report<K, J> {}, now = Clock.monotonic()
   while not tasks.is_canceled() {
-    var order = executor.exchange(the_board, me, reports, Clock.monotonic())
+    var order = executor.exchange(the_board, me, replace(edit report, Report {}), now)
     if order is :sleep(_) { order = search_then_sleep(executor, me) }
-    reports = match take order {
-      :leave => return executor.leave(the_board, me, [], Clock.monotonic())
-      :sleep(_) => []
-      :run(turns, last_seat) => {
-        own = run_batch(executor, me, turns, handle)
-        with_stalled_turns(executor, me, last_seat, own)
+    match take order {
+      :leave => return executor.leave(the_board, me, Report {}, Clock.monotonic())
+      :sleep(_) => now = Clock.monotonic()
+      :run(batch, last_seat) => {
+        turn_count = batch.size
+        began = Clock.monotonic()
+        own = run_batch(executor, me, batch, handle)
+        now = Clock.monotonic()
+        me.batch_limit = next_batch_limit(turn_count, now - began)
+
+        // These go first, so that the jobs that they free get ahead of this worker's keys.
+        report = stalled_turns(executor, me, last_seat)
+        report.add(own)
       }
     }
   }
 
-  executor.leave(the_board, me, reports, Clock.monotonic())
+  executor.leave(the_board, me, report, Clock.monotonic())
   fail tasks.cancel_reason() else panic("a cancel has a reason")
+}
+
+fn next_batch_limit(turn_count: Int, elapsed: Duration) -> Int {
+  (turn_count * batch_time.micros() / max(elapsed.micros(), 1)).clamp(
+    min_batch_limit, max_batch_limit,
+  )
 }
 
 // Returns everything in the trays to the board, and sleeps only if there's still nothing to run.
@@ -35,8 +54,8 @@ fn search_then_sleep<K: Key + Copy + Owned, J: Owned>(
   me: Worker,
 ) -> Order<K, J> uses tasks, Clock {
   me.has_news.watch(watch => {
-    var found = List<Report<K, J>>()
-    for seat in 1..=executor.last_seat(the_board) { found.append(executor.empty_tray(seat)) }
+    var found = Report<K, J> {}
+    for seat in 1..=executor.last_seat(the_board) { executor.empty_tray(seat, edit found) }
     order = executor.exchange(the_board, me, found, Clock.monotonic())
     if order is :sleep(alarm) {
       _ = watch.wait(if alarm is some(time) { time - Clock.monotonic() } else { forever })
@@ -46,62 +65,65 @@ fn search_then_sleep<K: Key + Copy + Owned, J: Owned>(
   })
 }
 
-// Adds the contents of any tray that has fallen behind to a worker's own reports. They go first, so
-// that the jobs that they free get ahead of this worker's keys.
-fn with_stalled_turns<K: Key + Copy + Owned, J: Owned>(
+// Takes the contents of any tray that has fallen behind.
+fn stalled_turns<K: Key + Copy + Owned, J: Owned>(
   executor: port Executor<K, J>,
   me: Worker,
   last_seat: Int,
-  take own: List<Report<K, J>>,
-) -> List<Report<K, J>> {
+) -> Report<K, J> {
   // A tray that keeps pace is passed about once by each other worker.
   patience = 2 * last_seat
-  var found = List<Report<K, J>>()
+  var found = Report<K, J> {}
   for seat in 1..=last_seat {
-    if seat != me.seat { found.append(executor.pass_tray(seat, patience)) }
+    if seat != me.seat { executor.pass_tray(seat, patience, edit found) }
   }
 
-  if found.is_empty() { return own }
-  found.append(own)
   found
 }
 
-// Runs the turns, which are last first, apart from any that another worker takes away meanwhile.
+// Runs the turns, apart from any that another worker takes away meanwhile.
 fn run_batch<K: Key + Copy + Owned, J: Owned>(
   executor: port Executor<K, J>,
   me: Worker,
-  take turns: List<Turn<K, J>>,
+  take batch: Turns<K, J>,
   handle: fn(edit J) -> Outcome,
-) -> List<Report<K, J>> uses tasks, Clock {
-  first = turns.pop() else panic("a batch isn't empty")
-  if turns.is_empty() { return [run_turn(first, handle)] }
+) -> Report<K, J> uses tasks, Clock {
+  var hand = List<J>(), report = Report<K, J> {}
+  if batch.size == 1 {
+    // Nothing can be stranded behind a single turn, so this tray needs no lock.
+    var tray = Tray<K, J>.new()
+    tray.fill(batch, edit hand)
+    _ = tray.next(run_turn(edit hand, handle), edit hand)
+    tray.empty(edit report)
+    return report
+  }
 
   seat = me.seat else panic("a worker with no tray is dealt one turn")
-  executor.fill_tray(seat, turns)
+  executor.fill_tray(seat, batch, edit hand)
 
   // A worker may have searched this tray and gone to sleep while these turns were on their way to
   // it.
   me.has_news.wake_all()
 
-  var report = run_turn(first, handle)
-  while executor.next_in_tray(seat, report) is some(turn) { report = run_turn(turn, handle) }
-  executor.empty_tray(seat)
+  while executor.next_in_tray(seat, run_turn(edit hand, handle), edit hand) {}
+  executor.empty_tray(seat, edit report)
+  report
 }
 
 // Runs a turn's jobs until they're all done, one pauses or the worker is canceled.
-fn run_turn<K: Key + Copy + Owned, J: Owned>(
-  take turn: Turn<K, J>,
-  handle: fn(edit J) -> Outcome,
-) -> Report<K, J> uses tasks, Clock {
+inline fn run_turn<J: Owned>(edit hand: List<J>, handle: fn(edit J) -> Outcome) -> Ending
+    uses tasks, Clock {
   // In a canceled task, every wait in the handler would end at once. `is_canceled` wouldn't find
   // out, because a cancel only arrives at a wait, and a handler may have none. `yield_now` would,
   // but takes 40 ns to this call's 12.
   while tasks.may_wait() {
-    match handle(edit turn.job) {
-      :done => if not turn.advance() { return :finished(turn) }
-      :retry_after(delay) => return :paused(turn, Clock.monotonic() + delay)
+    match handle(edit hand[hand.size - 1]) {
+      :done => _ = hand.pop()
+      :retry_after(delay) => return :paused(Clock.monotonic() + delay)
     }
+
+    if hand.is_empty() { return :finished }
   }
 
-  :unfinished(turn)
+  :canceled
 }
