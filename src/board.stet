@@ -2,7 +2,8 @@
 
 import tasks
 import ../keyorder { Closed }
-import ./schedule { Report, Schedule, TurnSize }
+import ./chains { TurnSize }
+import ./schedule { Report, Schedule }
 import ./turns { Turns }
 
 // The board's position among the executor's parts. The trays follow it, and a worker's seat is its
@@ -54,8 +55,12 @@ fn Board.is_closed(self) -> Bool { @is_closing and @schedule.unfinished_count ==
 pub fn Board.submit(edit self, keys: [K], take job: J) fails Closed uses tasks {
   if @is_closed() { fail Closed {} }
   @schedule.submit(keys, job)
-  if @schedule.ready_count() > 0 { @wake_workers() }
+  if @has_sleepers and (@schedule.ready_count() > 0 or not @schedule.is_any_held(keys)) {
+    @wake_workers()
+  }
 }
+
+pub fn Board.active_key_count(edit self) -> Int { @schedule.active_key_count() }
 
 pub fn Board.close(edit self) uses tasks {
   @is_closing = true

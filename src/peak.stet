@@ -8,15 +8,17 @@ pub type Peak { size: Int }
 
 pub fn Peak.new() -> Peak { Peak { size: 0 } }
 
-// Call this after each removal, and shrink the collection if it returns true. Waiting until three
-// quarters are gone makes the cost of shrinking constant for each removal.
-pub fn Peak.has_fallen_to(edit self, size: Size) -> Bool {
+// Waiting until three quarters are gone makes the cost of shrinking constant for each removal.
+pub fn is_oversized(peak: Int, size: Size) -> Bool { peak > small_size and peak >= 4 * size }
+
+// Call this after each removal, of one item or more, and shrink the collection if it returns true.
+pub fn Peak.has_fallen_to(edit self, size: Size, removed_count: Size = 1) -> Bool {
   // A collection that isn't shrunk has at least a quarter of its peak, unless that was small.
   claim @size >= size and (@size <= small_size or @size < 4 * size)
-  claim @size == if result { size } else { max(old @size, size + 1) }
+  claim @size == if result { size } else { max(old @size, size + removed_count) }
 
-  @size = max(@size, size + 1)
-  if @size <= small_size or @size < 4 * size { return false }
+  @size = max(@size, size + removed_count)
+  if not is_oversized(@size, size) { return false }
   @size = size
   true
 }

@@ -15,8 +15,14 @@ fn Running.advance(edit self) -> Bool {
   not @hand.is_empty()
 }
 
+fn Schedule.ready_now(edit self) -> Int {
+  @catch_up()
+  @ready_count()
+}
+
 fn Schedule.take_turn(edit self) -> Running<K, J> {
   var turn = Running<K, J> { tray: Tray.new(), hand: [] }
+  @catch_up()
   turn.tray.fill(@deal(1), edit turn.hand)
   turn
 }
@@ -63,7 +69,7 @@ fn Schedule.ready_jobs<K, J: Copy>(self) -> List<J> {
 // Runs turns until none is ready, and returns the jobs of each.
 fn Schedule.run_all<K, J: Copy>(edit self) -> List<List<J>> {
   var turns = List<List<J>>()
-  while @ready_count() > 0 { turns.push(@run_turn()) }
+  while @ready_now() > 0 { turns.push(@run_turn()) }
   turns
 }
 
@@ -103,7 +109,7 @@ test "a job with several keys runs on reaching every head, and nothing passes it
   jobs.submit(['a', 'b'], 2)
   jobs.submit(['b'], 3)
   first = jobs.take_turn()
-  expect jobs.ready_count() == 0
+  expect jobs.ready_now() == 0
 
   jobs.finish(first)
   expect jobs.run_all() == [[2], [3]]
@@ -130,7 +136,7 @@ test "a job with no keys waits for nothing" {
   var jobs = Jobs.new(16)
   jobs.submit([], 1)
   jobs.submit([], 2)
-  expect jobs.ready_count() == 2 and jobs.run_all() == [[1], [2]]
+  expect jobs.ready_now() == 2 and jobs.run_all() == [[1], [2]]
 }
 
 test "a paused job keeps all of its keys, and other jobs go on" {
@@ -222,9 +228,9 @@ fn Trial.submit(edit self, keys: [Name]) {
 }
 
 fn Trial.start(edit self) {
-  if @schedule.ready_count() == 0 { return }
+  if @schedule.ready_now() == 0 { return }
   turn = @schedule.take_turn()
-  expect turn.hand.size <= @schedule.turn_size
+  expect turn.hand.size <= @schedule.chains.turn_size
   @model.job(turn.job()).is_running = true
   @running.push(turn)
 }
@@ -293,5 +299,5 @@ test "just the jobs that the plain version would run are ready" (
     trial.take_step(:finish(0))
   }
 
-  expect trial.model.jobs.is_empty() and trial.schedule.joints.is_empty()
+  expect trial.model.jobs.is_empty() and trial.schedule.chains.is_empty()
 }

@@ -18,16 +18,17 @@ data Shape { key_count: u8, job_count: u8 }
 
 const full = 255
 
-type Block<K: Owned, J: Owned> {
-  keys: List<K> = [],
-  jobs: List<J> = [],
+// Some consecutive turns. A block is read by reversing it and then popping. That also brings it
+// into the cache of the thread that reads it.
+pub type Block<K: Owned, J: Owned> {
+  pub keys: List<K> = [],
+  pub jobs: List<J> = [],
   shapes: List<Shape> = [],
   turn_count: Int = 0,
 }
 
 pub type Turns<K: Owned, J: Owned> {
-  // This one is reversed, so that it can be read by popping. That also brings it into the cache of
-  // the thread that reads it.
+  // Only this one is reversed.
   front: Block<K, J> = Block {},
   middle: Deque<Block<K, J>> = Deque(),
   middle_peak: Peak = Peak.new(),
@@ -59,6 +60,12 @@ pub inline fn Turns.end_turn(edit self, key_count: Int, job_count: Int) {
   if @back.jobs.size >= block_size { @close_block() }
 }
 
+pub inline fn Turns.push_single(edit self, take key: K, take job: J) {
+  @add_key(key)
+  @add_job(job)
+  @end_turn(1, 1)
+}
+
 fn Turns.close_block(edit self) {
   @middle.push_back(replace(edit @back, Block {}))
   @back.keys.reserve_exact(block_size + block_size / 4)
@@ -80,17 +87,42 @@ pub inline fn Turns.pop(edit self, edit keys: List<K>, edit jobs: List<J>) {
   require @size > 0, jobs.is_empty()
 
   if @front.turn_count == 0 { @open_block() }
-  loop {
-    shape = @front.shapes.pop() else panic("every turn has a shape")
-    for _ in 0..shape.key_count { keys.push(@front.keys.pop() else panic("a key was counted")) }
-    for _ in 0..shape.job_count { jobs.push(@front.jobs.pop() else panic("a job was counted")) }
-    if shape.key_count < full and shape.job_count < full { break }
-  }
-
-  if jobs.size > 1 { jobs.reverse() }
-  @front.turn_count -= 1
+  (key_count, job_count) = @front.pop_shape()
+  for _ in 0..key_count { keys.push(@front.pop_key()) }
+  for _ in 0..job_count { jobs.push(@front.jobs.pop() else panic("a job was counted")) }
+  if job_count > 1 { jobs.reverse() }
   @size -= 1
   @ticket += 1
+}
+
+// Begins to read a turn, and returns how many keys and jobs to pop for it.
+pub inline fn Block.pop_shape(edit self) -> (Int, Int) {
+  @turn_count -= 1
+  var key_count = 0, job_count = 0
+  loop {
+    shape = @shapes.pop() else panic("every turn has a shape")
+    key_count += shape.key_count
+    job_count += shape.job_count
+    if shape.key_count < full and shape.job_count < full { return (key_count, job_count) }
+  }
+}
+
+pub inline fn Block.pop_key(edit self) -> K { @keys.pop() else panic("a key was counted") }
+
+// Removes the first block, reversed, or just its first `limit` turns.
+pub fn Turns.take_block(edit self, limit: Int) -> Block<K, J> {
+  require @size > 0, limit > 0
+
+  if @front.turn_count == 0 { @open_block() }
+  block = if @front.turn_count > limit {
+    @front.split_off(limit)
+  } else {
+    replace(edit @front, Block {})
+  }
+
+  @size -= block.turn_count
+  @ticket += block.turn_count
+  block
 }
 
 fn Turns.open_block(edit self) {
@@ -113,22 +145,17 @@ fn Turns.next_block_size(self) -> Int { @middle.first()?.turn_count else @back.t
 pub fn Turns.split_front(edit self, limit: Int) -> Turns<K, J> {
   require @size > 0, limit > 0
 
-  if @front.turn_count == 0 and @next_block_size() > limit { @open_block() }
   var taken = Turns<K, J>.new(@ticket)
-  if @front.turn_count > limit {
-    taken.front = @front.split_off(limit)
-    taken.size = limit
-  } else {
-    taken.front = replace(edit @front, Block {})
-    taken.size = taken.front.turn_count
-    while 0 < @next_block_size() <= limit - taken.size {
-      taken.size += @next_block_size()
-      taken.middle.push_back(@pop_block())
-    }
+  taken.front = @take_block(limit)
+  taken.size = taken.front.turn_count
+  while @front.turn_count == 0 and 0 < @next_block_size() <= limit - taken.size {
+    block = @pop_block()
+    @size -= block.turn_count
+    @ticket += block.turn_count
+    taken.size += block.turn_count
+    taken.middle.push_back(block)
   }
 
-  @size -= taken.size
-  @ticket += taken.size
   taken
 }
 
