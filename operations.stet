@@ -42,11 +42,11 @@ internal fn Executor.last_seat(self, _at: Int) -> Int { @role.as_board().last_se
 internal fn Executor.exchange(
   edit self,
   _at: Int,
-  worker: Worker,
+  edit worker: Worker,
   take report: Report<K, J>,
   now: MonotonicTime,
 ) -> Order<K, J> uses tasks {
-  @role.as_board().exchange(worker, report, now)
+  @role.as_board().exchange(edit worker, report, now)
 }
 
 internal fn Executor.leave(

@@ -1,10 +1,15 @@
 // Deals a schedule's turns to the workers, and wakes those that sleep when there's a reason to.
+//
+// It also decides who takes the schedule's steps. While callers stream jobs in, one of them does,
+// so that the chains stay in one core's cache and the workers only run jobs. Otherwise the workers
+// do.
 
 import tasks
 import ../keyorder { Closed }
 import ./chains { TurnSize }
 import ./schedule { Report, Schedule }
-import ./turns { Turns }
+import ./stream { Stream, stream_size }
+import ./turns { Turns, block_size }
 
 // The board's position among the executor's parts. The trays follow it, and a worker's seat is its
 // tray's position. Any workers beyond these have no tray, and are dealt one turn at a time.
@@ -14,14 +19,36 @@ pub const tray_count = 32
 // A worker may be dealt this many turns at once, however slow its jobs have been.
 pub const min_batch_limit = 64
 
-// `batch_limit` is the most turns that the worker wants in its next batch.
-pub data Worker { seat: Int?, has_news: tasks.Notify, batch_limit: Int = min_batch_limit }
+// A caller looks for steps to take each time that this many jobs have been submitted.
+const help_interval = 32
+const steps_per_help = 4
+
+// Past this many pending steps, whoever comes to the board takes some.
+const max_pending = 32
+
+// While callers stream, a worker would rather linger than take fewer turns than this, unless so
+// many jobs are unfinished that the workers can't be ahead of the callers.
+const worthwhile_size = 512
+const short_backlog = 8192
+
+pub data Worker {
+  seat: Int?,
+  has_news: tasks.Notify,
+  // The most turns that it wants in its next batch.
+  batch_limit: Int = min_batch_limit,
+  // How many steps it has time for, beyond those that it takes to fill that batch.
+  spare_steps: Int = 0,
+  // How many jobs had been submitted by its last visit, and whether it was told to linger then.
+  seen_count: Int = 0,
+  has_lingered: Bool = false,
+}
 
 // What a worker should do next. `run` holds a batch of turns, and the board's `last_seat`. `sleep`
-// holds the end of the first pause, if any job is paused.
+// holds the end of the first pause, if any job is paused. `linger` means to come back in a moment.
 pub type Order<K: Key + Copy + Owned, J: Owned> =
   | run(Turns<K, J>, Int)
   | sleep(MonotonicTime?)
+  | linger
   | leave
 
 pub type Board<K: Key + Copy + Owned, J: Owned> {
@@ -36,6 +63,9 @@ pub type Board<K: Key + Copy + Owned, J: Owned> {
   awaited_backlog: Size? = none,
   is_closing: Bool = false,
   worker_count: Int = 0,
+  // The caller that takes the steps. Each thread is a unit of its own.
+  helper: tasks.UnitId? = none,
+  stream: Stream = Stream.new(),
   is_seat_taken: [Bool; tray_count] = [false; tray_count],
   // No tray after this one has ever been used.
   pub readonly last_seat: Int = 0,
@@ -55,9 +85,20 @@ fn Board.is_closed(self) -> Bool { @is_closing and @schedule.unfinished_count ==
 pub fn Board.submit(edit self, keys: [K], take job: J) fails Closed uses tasks {
   if @is_closed() { fail Closed {} }
   @schedule.submit(keys, job)
-  if @has_sleepers and (@schedule.ready_count() > 0 or not @schedule.is_any_held(keys)) {
-    @wake_workers()
-  }
+
+  // Until a worker comes, jobs only pile up. It can admit them while others run the first ones.
+  if @schedule.submitted_count() % help_interval == 0 and @worker_count > 0 { @help() }
+  if @has_sleepers and not @schedule.is_any_held(keys) { @wake_workers() }
+}
+
+// Has a caller take some steps. It leaves the last, which is a block that's still filling.
+fn Board.help(edit self) uses tasks {
+  pending_count = @schedule.pending_count()
+  if pending_count <= 1 { return }
+  caller = tasks.current_unit()
+  if (@helper else caller) != caller and pending_count <= max_pending { return }
+  @helper = caller
+  @schedule.take_steps(min(steps_per_help, pending_count - 1))
 }
 
 pub fn Board.active_key_count(edit self) -> Int { @schedule.active_key_count() }
@@ -87,7 +128,7 @@ pub fn Board.enroll(edit self) -> Worker {
 // Takes back some turns from a worker, and says what it should do next.
 pub fn Board.exchange(
   edit self,
-  worker: Worker,
+  edit worker: Worker,
   take report: Report<K, J>,
   now: MonotonicTime,
 ) -> Order<K, J> uses tasks {
@@ -95,21 +136,51 @@ pub fn Board.exchange(
   @schedule.resume(now)
   @settle(report, now)
   if @is_closed() { return :leave }
+
+  submitted_count = @schedule.submitted_count()
+  arrived_count = submitted_count - replace(edit worker.seen_count, submitted_count)
+  if replace(edit worker.has_lingered, false) {
+    @stream.note_linger(submitted_count, arrived_count)
+  } else if @should_linger() {
+    worker.has_lingered = true
+    return :linger
+  }
+
+  is_streaming = arrived_count >= stream_size
+  @schedule.step_until_ready(
+    if is_streaming { block_size } else { worker.batch_limit * @worker_count }
+  )
+  if not is_streaming or @schedule.pending_count() > max_pending {
+    @schedule.take_steps(worker.spare_steps)
+  }
+
   if @schedule.ready_count() == 0 {
     @has_sleepers = true
     return :sleep(@schedule.next_pause_end())
   }
 
-  share = min(@schedule.ready_count().ceil_div(@worker_count), worker.batch_limit)
-  batch = @schedule.deal(if worker.seat is none { 1 } else { share })
-  if @schedule.ready_count() > 0 { @wake_workers() }
+  share = max(
+    @schedule.ready_count().ceil_div(@worker_count),
+    if is_streaming { worthwhile_size } else { 1 },
+  )
+  batch = @schedule.deal(if worker.seat is none { 1 } else { min(share, worker.batch_limit) })
+  if @schedule.ready_count() + @schedule.pending_count() > 0 { @wake_workers() }
   :run(batch, @last_seat)
+}
+
+fn Board.should_linger(self) -> Bool {
+  @stream.may_linger(@schedule.submitted_count())
+    and @schedule.ready_count() < worthwhile_size
+    and @schedule.unfinished_count < short_backlog
+    and @awaited_backlog is none
+    and not @is_closing
 }
 
 // Takes back a worker's seat and its last turns. The others wake, to run those or to leave too.
 pub fn Board.leave(edit self, worker: Worker, take report: Report<K, J>, now: MonotonicTime)
     uses tasks {
   @settle(report, now)
+  @schedule.catch_up()
   @worker_count -= 1
   if worker.seat is some(seat) { @is_seat_taken[seat - 1] = false }
   @wake_workers()

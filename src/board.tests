@@ -24,7 +24,8 @@ fn Board.deal(
 ) -> List<Turn<K, J>> {
   var all = Report<K, J> {}
   for report in take reports { all.add(report) }
-  var order = @exchange(worker, all, at(second))
+  var me = worker
+  var order = @exchange(edit me, all, at(second))
   if edit order is :run(batch, _) {
     return List.filled_by(batch.size, _ => {
       var turn = Turn<K, J> { keys: [], jobs: [] }
@@ -90,4 +91,51 @@ test "a job whose pause ends during a busy key's turn goes before that key's nex
   }
 
   expect turns.map(turn => turn.jobs[0]) == [1, 3]
+}
+
+// Submits jobs that each have a key of their own.
+fn submit_many(edit board: Board<Int, Int>, count: Int) {
+  for _ in 0..count {
+    id = board.schedule.submitted_count()
+    board.submit([id], id)
+  }
+}
+
+test "a worker lingers only once for a batch, and not if a caller is waiting or has closed" {
+  var board = Board<Int, Int>.new(16), worker = board.enroll()
+  submit_many(edit board, 300)
+  match each("streaming", "waiting", "closed") {
+    "streaming" => expect board.exchange(edit worker, Report {}, at(0)) is :linger
+    "waiting" => expect not board.check_backlog(0)
+    else => board.close()
+  }
+
+  expect board.exchange(edit worker, Report {}, at(0)) is :run(_, _)
+}
+
+test "callers take the steps once a worker has come, and keep up with their own jobs" {
+  var board = Board<Int, Int>.new(16)
+  submit_many(edit board, 2000)
+  expect board.schedule.ready_count() == 0
+
+  _ = board.enroll()
+  submit_many(edit board, 2000)
+  expect board.schedule.ready_count() >= 4000 - 2 * block_size
+}
+
+test "a job wakes the sleepers, unless it has to wait for a key" {
+  var board = Jobs.new(16)
+  busy = board.enroll()
+  sleeper = board.enroll()
+  board.submit(['a'], 1)
+  _ = board.deal_one(busy)
+  expect board.deal(sleeper, [], 0).is_empty()
+
+  sleeper.has_news.watch(watch => {
+    board.submit(['b', 'a'], 2)
+    expect not watch.was_woken()
+
+    board.submit(['c'], 3)
+    expect watch.was_woken()
+  })
 }

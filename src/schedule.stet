@@ -2,6 +2,10 @@
 //
 // Jobs travel by value: a job is among the arrivals, in a chain, or in a turn that is ready, paused
 // or with a worker.
+//
+// Submissions and reports are only recorded at first, and take effect in later steps, so that the
+// work can be done by the block, on whichever thread has time for it. They take effect in the order
+// that they were recorded, so turns become ready in the same order whenever the steps are taken.
 
 import ./chains { Chains, TurnSize }
 import ./peak { Peak }
@@ -29,9 +33,15 @@ pub data Pause<K: Owned, J: Owned> { ends: MonotonicTime, turn: Turn<K, J> }
 
 fn ends_first<K: Owned, J: Owned>(a: Pause<K, J>, b: Pause<K, J>) -> Bool { a.ends < b.ends }
 
+// Something that takes effect once `due` jobs have been admitted.
+type Event<K: Owned, J: Owned> { due: Int, change: Change<K, J> }
+type Change<K: Owned, J: Owned> = release(List<K>) | resume(List<Turn<K, J>>)
+
 pub unique type Schedule<K: Key + Copy + Owned, J: Owned> {
   // The jobs that have been submitted, and have yet to be admitted to the chains.
   arrivals: Turns<K, J> = Turns.new(),
+  events: Deque<Event<K, J>> = Deque(),
+  events_peak: Peak = Peak.new(),
   chains: Chains<K, J>,
   // The turns that only need a worker. A turn goes behind all that are ready, which is what keeps a
   // busy key from starving the others.
@@ -53,6 +63,7 @@ pub fn Schedule.active_key_count(edit self) -> Int {
   @chains.key_count()
 }
 
+// Leaves out any turns that the pending steps will make ready.
 pub fn Schedule.ready_count(self) -> Int { @returned_count + @ready.size }
 
 // Puts a job behind every unfinished job that shares a key with it. Keys may repeat.
@@ -61,15 +72,51 @@ pub inline fn Schedule.submit(edit self, keys: [K], take job: J) {
   for key in keys { @arrivals.add_key(copy key) }
   @arrivals.add_job(job)
   @arrivals.end_turn(keys.size, 1)
-  if @arrivals.size >= block_size { @catch_up() }
 }
 
 // Returns true if a job with these keys would have to wait. False only means that it might not.
 pub fn Schedule.is_any_held(self, keys: [K]) -> Bool { keys.any(key => @chains.is_held(key)) }
 
-// Admits the jobs that have arrived. `ready_count` leaves them out until then.
+pub fn Schedule.submitted_count(self) -> Int { @arrivals.ticket + @arrivals.size }
+
+// About how many steps it would take to catch up. It's zero only if none would.
+pub fn Schedule.pending_count(self) -> Int { @events.size + @arrivals.size.ceil_div(block_size) }
+
+// Makes a block or so of what was recorded take effect, or returns false if nothing is pending.
+fn Schedule.step(edit self) -> Bool {
+  early_count = (@events.first()?.due else @submitted_count()) - @arrivals.ticket
+  if early_count > 0 {
+    @chains.admit(@arrivals.take_block(early_count), edit @ready)
+    return true
+  }
+
+  event = @events.pop_front() else return false
+  if @events_peak.has_fallen_to(@events.size) { @events.shrink_to_fit() }
+  match take event.change {
+    :release(keys) => @chains.release(keys, edit @ready)
+    :resume(turns) => for turn in take turns { @ready.push(turn) }
+  }
+
+  true
+}
+
+pub fn Schedule.take_steps(edit self, at_most: Int) {
+  for _ in 0..at_most {
+    if not @step() { return }
+  }
+}
+
+// Fewer turns than `wanted` are ready afterward only if nothing is pending.
+pub fn Schedule.step_until_ready(edit self, wanted: Int) {
+  while @ready_count() < wanted and @step() {}
+}
+
 pub fn Schedule.catch_up(edit self) {
-  while @arrivals.size > 0 { @chains.admit(@arrivals.take_block(block_size), edit @ready) }
+  while @step() {}
+}
+
+fn Schedule.record(edit self, take change: Change<K, J>) {
+  @events.push_back(Event { due: @submitted_count(), change })
 }
 
 // Hands out the turns that have been ready for longest: at least one, and at most `limit`.
@@ -88,7 +135,7 @@ pub fn Schedule.settle(edit self, take report: Report<K, J>, now: MonotonicTime)
   for turns in take unfinished { @put_back(turns) }
   for pause in take pauses { @pauses.push(pause, ends_first) }
   @resume(now)
-  for keys in take finished_keys { @chains.release(keys, edit @ready) }
+  for keys in take finished_keys { @record(:release(keys)) }
 }
 
 fn Schedule.put_back(edit self, take turns: Turns<K, J>) {
@@ -100,12 +147,14 @@ fn Schedule.put_back(edit self, take turns: Turns<K, J>) {
 
 pub fn Schedule.next_pause_end(self) -> MonotonicTime? { @pauses.peek()?.ends }
 
-// Makes each turn ready whose pause has ended.
+// Puts each turn whose pause has ended behind those that are ready.
 pub fn Schedule.resume(edit self, now: MonotonicTime) {
-  @catch_up()
+  var turns = List<Turn<K, J>>()
   while @next_pause_end() is some(ends) and ends <= now {
     pause = @pauses.pop(ends_first) else panic("the pause was just seen")
     if @pauses_peak.has_fallen_to(@pauses.size) { @pauses.shrink_to_fit() }
-    @ready.push(take pause.turn)
+    turns.push(take pause.turn)
   }
+
+  if not turns.is_empty() { @record(:resume(turns)) }
 }

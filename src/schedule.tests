@@ -280,6 +280,7 @@ fn Trial.take_step(edit self, step: Step) {
   }
 
   @schedule.resume(at(@model.now))
+  @schedule.catch_up()
   expect @schedule.ready_jobs().sorted() == @model.ready_ids()
   expect @schedule.unfinished_count == @model.jobs.size
   expect @schedule.active_key_count() == Set.of(@model.jobs.flat_map(job => job.keys)).size

@@ -12,23 +12,32 @@ import ./turns { Turns }
 const batch_time = 200us
 const max_batch_limit = 1024
 
+// A worker may spend about half as long on the schedule's steps as on jobs, even with enough turns
+// ready. Otherwise the keys of slow jobs could be kept long after they were idle.
+const min_spare_steps = 8
+const job_time_per_spare_step = 20us
+
+const linger_time = 100us
+
 pub fn work<K: Key + Copy + Owned, J: Owned>(
   executor: port Executor<K, J>,
   handle: fn(edit J) -> Outcome,
 ) fails tasks.CancelReason uses tasks, Clock {
   var me = executor.enroll(the_board), report = Report<K, J> {}, now = Clock.monotonic()
   while not tasks.is_canceled() {
-    var order = executor.exchange(the_board, me, replace(edit report, Report {}), now)
-    if order is :sleep(_) { order = search_then_sleep(executor, me) }
+    var order = executor.exchange(the_board, edit me, replace(edit report, Report {}), now)
+    if order is :sleep(_) { order = search_then_sleep(executor, edit me) }
     match take order {
       :leave => return executor.leave(the_board, me, Report {}, Clock.monotonic())
       :sleep(_) => now = Clock.monotonic()
+      :linger => now = linger()
       :run(batch, last_seat) => {
         turn_count = batch.size
         began = Clock.monotonic()
         own = run_batch(executor, me, batch, handle)
         now = Clock.monotonic()
         me.batch_limit = next_batch_limit(turn_count, now - began)
+        me.spare_steps = min_spare_steps + (now - began).micros() / job_time_per_spare_step.micros()
 
         // These go first, so that the jobs that they free get ahead of this worker's keys.
         report = stalled_turns(executor, me, last_seat)
@@ -41,6 +50,19 @@ pub fn work<K: Key + Copy + Owned, J: Owned>(
   fail tasks.cancel_reason() else panic("a cancel has a reason")
 }
 
+// This spins, since a sleep this short would take twice as long, and would be a system call. The
+// count is for a simulated clock, which stands still.
+fn linger() -> MonotonicTime uses Clock {
+  var now = Clock.monotonic()
+  ends = now + linger_time
+  for _ in 0..5000 {
+    if now >= ends { break }
+    now = Clock.monotonic()
+  }
+
+  now
+}
+
 fn next_batch_limit(turn_count: Int, elapsed: Duration) -> Int {
   (turn_count * batch_time.micros() / max(elapsed.micros(), 1)).clamp(
     min_batch_limit, max_batch_limit,
@@ -51,12 +73,13 @@ fn next_batch_limit(turn_count: Int, elapsed: Duration) -> Int {
 // The watch begins first, so a tray that is filled after the search isn't missed.
 fn search_then_sleep<K: Key + Copy + Owned, J: Owned>(
   executor: port Executor<K, J>,
-  me: Worker,
+  edit me: Worker,
 ) -> Order<K, J> uses tasks, Clock {
-  me.has_news.watch(watch => {
+  has_news = me.has_news
+  has_news.watch(watch => {
     var found = Report<K, J> {}
     for seat in 1..=executor.last_seat(the_board) { executor.empty_tray(seat, edit found) }
-    order = executor.exchange(the_board, me, found, Clock.monotonic())
+    order = executor.exchange(the_board, edit me, found, Clock.monotonic())
     if order is :sleep(alarm) {
       _ = watch.wait(if alarm is some(time) { time - Clock.monotonic() } else { forever })
     }
