@@ -24,13 +24,13 @@ pub inline fn Arena.add(edit self, take value: T) {
   @first_free = next
 }
 
-pub inline fn Arena.at(self, position: Size) -> edit T {
+pub inline fn Arena.at(self, position: Int) -> edit T {
   if edit @slots[position] is :used(value) { value } else { panic("a position is stale") }
 }
 
-pub inline fn Arena.prefetch(self, position: Size) { @slots.prefetch(position) }
+pub inline fn Arena.prefetch(self, position: Int) { @slots.prefetch(position) }
 
-pub inline fn Arena.remove(edit self, position: Size) -> T {
+pub inline fn Arena.remove(edit self, position: Int) -> T {
   :used(value) =
     replace(edit @slots[position], :free(@first_free)) else panic("a position is stale")
   @first_free = position
@@ -75,14 +75,14 @@ pub fn Arena.edit_each(edit self, f: fn(edit T)) {
 // Where a compaction put the values from `first_moved` on.
 pub type Moves { first_moved: Size, targets: List<Size> }
 
-pub fn Moves.follow(self, edit position: Size) {
+pub fn Moves.follow(self, edit position: Int) {
   if position >= @first_moved { position = @targets[position - @first_moved] }
 }
 
 type Step = add | remove(u8) | compact
 
 test "an arena agrees with a plain list" (steps: List<Step>) {
-  var arena = Arena<Int>.new(), model = List<(Size, Int)>()
+  var arena = Arena<Int>.new(), model = List<(Int, Int)>()
   for number, step in steps {
     match step {
       :add => {

@@ -85,9 +85,7 @@ fn Board.is_closed(self) -> Bool { @is_closing and @schedule.unfinished_count ==
 pub fn Board.submit(edit self, keys: [K], take job: J) fails Closed uses tasks {
   if @is_closed() { fail Closed {} }
   @schedule.submit(keys, job)
-
-  // Until a worker comes, jobs only pile up. It can admit them while others run the first ones.
-  if @schedule.submitted_count() % help_interval == 0 and @worker_count > 0 { @help() }
+  if @schedule.submitted_count() % help_interval == 0 { @help() }
   if @has_sleepers and not @schedule.is_any_held(keys) { @wake_workers() }
 }
 

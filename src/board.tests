@@ -113,14 +113,10 @@ test "a worker lingers only once for a batch, and not if a caller is waiting or 
   expect board.exchange(edit worker, Report {}, at(0)) is :run(_, _)
 }
 
-test "callers take the steps once a worker has come, and keep up with their own jobs" {
+test "a caller keeps up with its own jobs" {
   var board = Board<Int, Int>.new(16)
   submit_many(edit board, 2000)
-  expect board.schedule.ready_count() == 0
-
-  _ = board.enroll()
-  submit_many(edit board, 2000)
-  expect board.schedule.ready_count() >= 4000 - 2 * block_size
+  expect board.schedule.ready_count() >= 2000 - 2 * block_size
 }
 
 test "a job wakes the sleepers, unless it has to wait for a key" {

@@ -16,8 +16,8 @@ import ./turns { Block, Turns }
 pub type TurnSize = Int where it >= 1
 
 // A place in a chain. A chain is a ring, so its last link's `next` is its first link.
-type Link<J: Owned> { next: Size, waiter: Waiter<J> }
-type Waiter<J: Owned> = single(J) | joint(Size)
+type Link<J: Owned> { next: Int, waiter: Waiter<J> }
+type Waiter<J: Owned> = single(J) | joint(Int)
 
 // A job that names several keys, and doesn't hold them all yet.
 type Joint<K: Owned, J: Owned> { keys: JointKeys<K>, job: J, missing_count: Size }
@@ -25,10 +25,14 @@ type Joint<K: Owned, J: Owned> { keys: JointKeys<K>, job: J, missing_count: Size
 // Most of those name two, and allocate no list.
 type JointKeys<K: Owned> = pair(K, K) | several(Box<List<K>>)
 
+// What a key has in place of its last link if no job waits. An optional would add a byte to each
+// key.
+const no_link = -1
+
 pub unique type Chains<K: Key + Copy + Owned, J: Owned> {
   pub readonly turn_size: TurnSize,
-  // Has an entry for each key that is held, with the last link of its chain if any job waits.
-  last_links: Map<K, Size?> = Map(),
+  // Has an entry for each key that is held, with the last link of its chain.
+  last_links: Map<K, Int> = Map(),
   last_links_peak: Peak = Peak.new(),
   links: Arena<Link<J>> = Arena.new(),
   joints: Arena<Joint<K, J>> = Arena.new(),
@@ -48,10 +52,10 @@ pub fn Chains.admit(edit self, take block: Block<K, J>, edit ready: Turns<K, J>)
   // The map adds keys at its end, so a key was free if its entry is the next after the held ones.
   var held_count = @last_links.size, entries = List.filled(block.keys.size, 0)
   for i in reverse 0..entries.size {
-    entries[i] = @last_links.position_or_insert(block.keys[i], none)
+    entries[i] = @last_links.position_or_insert(block.keys[i], no_link)
   }
 
-  for entry in entries { @links.prefetch(@last_links.value_at(entry) else 0) }
+  for entry in entries { @links.prefetch(@last_links.value_at(entry)) }
 
   var distinct_keys = List<K>()
   while block.jobs.pop() is some(job) {
@@ -125,75 +129,81 @@ inline fn push_joint<K: Copy + Owned, J: Owned>(
   }
 }
 
-inline fn Chains.ends_with(self, entry: Int, id: Size) -> Bool {
-  last = @last_links.value_at(entry) else return false
-  @links.at(last).waiter is :joint(last_id) and last_id == id
+inline fn Chains.ends_with(self, entry: Int, id: Int) -> Bool {
+  last = @last_links.value_at(entry)
+  last != no_link and @links.at(last).waiter is :joint(last_id) and last_id == id
 }
 
 inline fn Chains.append(edit self, entry: Int, take waiter: Waiter<J>) {
   added = @links.next_position()
-  first = if replace(edit @last_links.value_at(entry), added) is some(last) {
-    replace(edit @links.at(last).next, added)
-  } else {
-    added
-  }
-
+  last = replace(edit @last_links.value_at(entry), added)
+  first = if last == no_link { added } else { replace(edit @links.at(last).next, added) }
   @links.add(Link { next: first, waiter })
 }
 
 // Gives each key to the first job in its chain, or forgets the key if there's none.
 pub fn Chains.release(edit self, take keys: List<K>, edit ready: Turns<K, J>) {
-  entries = List.filled_by(keys.size, i => {
-    @last_links.position(keys[i]) else panic("a turn's keys are held")
-  })
+  // The keys are sorted into two lists without a branch, which would often be mispredicted.
+  var wanted = List.filled(keys.size, Wanted { index: 0, entry: 0, last: 0 }), wanted_count = 0
+  var idle = List.filled(keys.size, 0), idle_count = 0
+  for index, key in keys {
+    entry = @last_links.position(key) else panic("a turn's keys are held")
+    wanted[index].entry = entry
+  }
 
-  @prefetch_turns(entries)
+  for index in 0..keys.size {
+    entry = wanted[index].entry
+    last = @last_links.value_at(entry)
+    @links.prefetch(last)
+    wanted[wanted_count] = Wanted { index, entry, last }
+    idle[idle_count] = index
+    wanted_count += Int(last != no_link)
+    idle_count += Int(last == no_link)
+  }
+
+  @prefetch_turns(wanted[..wanted_count])
+  for each in wanted[..wanted_count] {
+    @pass_on(keys[each.index], each.entry, each.last, edit ready)
+  }
 
   // A removal moves another entry, so those come last.
-  var idle_keys = List<K>(), i = 0
-  idle_keys.reserve(keys.size)
-  for key in take keys {
-    if @last_links.value_at(entries[i]) is some(last) {
-      @pass_on(key, entries[i], last, edit ready)
-    } else {
-      idle_keys.push(key)
-    }
-
-    i += 1
-  }
-
-  for key in idle_keys { _ = @last_links.swap_remove(key) }
-  @shrink(idle_keys.size)
+  for index in idle[..idle_count] { _ = @last_links.swap_remove(keys[index]) }
+  @shrink(idle_count)
 }
 
-// Walks the entries' chains side by side, as far as their next turns.
-fn Chains.prefetch_turns(self, entries: [Int]) {
-  var cursors = List.filled(entries.size, (Size(0), Size(0))), count = 0
-  for entry in entries {
-    last = @last_links.value_at(entry)
-    cursors[count] = (last else 0, last else 0)
-    @links.prefetch(last else 0)
-    count += Int(last is not none)
+// A released key that has a chain. `index` is its place among the released keys.
+data Wanted { index: Int, entry: Int, last: Int }
+
+// Walks the chains side by side, as far as their next turns.
+fn Chains.prefetch_turns(self, wanted: [Wanted]) {
+  var cursors = List.filled(wanted.size, (0, 0)), count = 0
+  for each in wanted {
+    link = @links.at(each.last)
+    @prefetch_after(link)
+    cursors[count] = (link.next, each.last)
+    count += Int(link.next != each.last)
   }
 
-  for depth in 0..=@turn_size {
+  for _ in 0..@turn_size {
     walking_count = replace(edit count, 0)
     if walking_count == 0 { return }
     for i in 0..walking_count {
       (at, last) = cursors[i]
       link = @links.at(at)
-      @links.prefetch(link.next)
-      if link.waiter is :joint(id) { @joints.prefetch(id) }
+      @prefetch_after(link)
       cursors[count] = (link.next, last)
-      count += Int(
-        if depth == 0 { link.next != last } else { (at != last) & (link.waiter is :single(_)) }
-      )
+      count += Int((link.next != last) & (link.waiter is :single(_)))
     }
   }
 }
 
+inline fn Chains.prefetch_after(self, link: Link<J>) {
+  @links.prefetch(link.next)
+  @joints.prefetch(if link.waiter is :joint(id) { id } else { 0 })
+}
+
 // Gives a key to the first job in its chain, and to the single-key jobs that can share its turn.
-inline fn Chains.pass_on(edit self, take key: K, entry: Int, last: Size, edit ready: Turns<K, J>) {
+inline fn Chains.pass_on(edit self, key: K, entry: Int, last: Int, edit ready: Turns<K, J>) {
   var first = @links.at(last).next, job_count = 0
   loop {
     Link { next, waiter } = @links.remove(first)
@@ -206,7 +216,7 @@ inline fn Chains.pass_on(edit self, take key: K, entry: Int, last: Size, edit re
     }
 
     if first == last {
-      @last_links.value_at(entry) = none
+      @last_links.value_at(entry) = no_link
       break
     }
 
@@ -219,13 +229,13 @@ inline fn Chains.pass_on(edit self, take key: K, entry: Int, last: Size, edit re
   }
 
   if job_count > 0 {
-    ready.add_key(key)
+    ready.add_key(copy key)
     ready.end_turn(1, job_count)
   }
 }
 
 // Records that a joint job has reached the head of one more chain.
-inline fn Chains.grant_key(edit self, id: Size, edit ready: Turns<K, J>) {
+inline fn Chains.grant_key(edit self, id: Int, edit ready: Turns<K, J>) {
   edit waiting = @joints.at(id)
   waiting.missing_count -= 1
   if waiting.missing_count > 0 { return }
@@ -239,9 +249,7 @@ fn Chains.shrink(edit self, removed_count: Size) {
   if @links.is_worth_compacting(@last_links.size) {
     moves = @links.compact()
     @links.edit_each((edit link) => moves.follow(edit link.next))
-    for entry in 0..@last_links.size {
-      if edit @last_links.value_at(entry) is some(last) { moves.follow(edit last) }
-    }
+    for entry in 0..@last_links.size { moves.follow(edit @last_links.value_at(entry)) }
   }
 
   if @joints.is_worth_compacting(@links.slot_count()) {
