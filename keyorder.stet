@@ -15,7 +15,7 @@ pub module
 part operations
 
 import tasks
-import ./src/board { Board, Order, Worker, the_board, tray_count }
+import ./src/board { Board, Order, Worker, the_board, tray_at, tray_count }
 import ./src/schedule { Report }
 import ./src/tray { Ending, Tray }
 import ./src/turns { Turns }
@@ -41,8 +41,9 @@ pub fn new<K: Key + Copy + Owned, J: Owned>(turn_size: Int = 16) -> List<Executo
     uses tasks {
   require turn_size >= 1
 
-  var parts = List.filled_by(tray_count, _ => Executor<K, J> { role: :tray(Tray.new()) })
-  parts.insert(the_board, Executor { role: :board(Board.new(turn_size)) })
+  var parts = List.filled_by(tray_at(tray_count) + 1, _ => Executor<K, J> { role: :gap })
+  parts[the_board].role = :board(Board.new(turn_size))
+  for seat in 1..=tray_count { parts[tray_at(seat)].role = :tray(Tray.new()) }
   parts
 }
 

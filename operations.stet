@@ -1,18 +1,18 @@
 // The operations of an Executor's port.
 //
 // The port's provider is a list, whose elements each have their own lock. The first is the board,
-// and the rest are the workers' trays. An operation's first argument picks the element.
+// and the workers' trays follow it. An operation's first argument picks the element.
 
 part of keyorder
 
-type Role<K: Key + Copy + Owned, J: Owned> = board(Board<K, J>) | tray(Tray<K, J>)
+type Role<K: Key + Copy + Owned, J: Owned> = board(Board<K, J>) | tray(Tray<K, J>) | gap
 
 fn Role.as_board(self) -> edit Board<K, J> {
   if edit self is :board(board) { board } else { panic("the first element is the board") }
 }
 
 fn Role.as_tray(self) -> edit Tray<K, J> {
-  if edit self is :tray(tray) { tray } else { panic("a seat is a tray's position") }
+  if edit self is :tray(tray) { tray } else { panic("each seat has a tray") }
 }
 
 internal fn Executor.submit(edit self, _at: Int, keys: [K], take job: J) fails Closed uses tasks {
@@ -59,23 +59,18 @@ internal fn Executor.leave(
   @role.as_board().leave(worker, report, now)
 }
 
-internal fn Executor.fill_tray(edit self, _seat: Int, take batch: Turns<K, J>, edit hand: List<J>) {
+internal fn Executor.fill_tray(edit self, _at: Int, take batch: Turns<K, J>, edit hand: List<J>) {
   @role.as_tray().fill(batch, edit hand)
 }
 
-internal fn Executor.next_in_tray(
-  edit self,
-  _seat: Int,
-  ending: Ending,
-  edit hand: List<J>,
-) -> Bool {
+internal fn Executor.next_in_tray(edit self, _at: Int, ending: Ending, edit hand: List<J>) -> Bool {
   @role.as_tray().next(ending, edit hand)
 }
 
-internal fn Executor.empty_tray(edit self, _seat: Int, edit report: Report<K, J>) {
+internal fn Executor.empty_tray(edit self, _at: Int, edit report: Report<K, J>) {
   @role.as_tray().empty(edit report)
 }
 
-internal fn Executor.pass_tray(edit self, _seat: Int, patience: Int, edit report: Report<K, J>) {
+internal fn Executor.pass_tray(edit self, _at: Int, patience: Int, edit report: Report<K, J>) {
   @role.as_tray().pass(patience, edit report)
 }

@@ -11,10 +11,15 @@ import ./schedule { Report, Schedule }
 import ./stream { Stream, stream_size }
 import ./turns { Turns, block_size }
 
-// The board's position among the executor's parts. The trays follow it, and a worker's seat is its
-// tray's position. Any workers beyond these have no tray, and are dealt one turn at a time.
+// The board's position among the executor's parts. The trays follow it.
 pub const the_board = 0
+
+// Seats count from 1. Any workers beyond the last have no tray, and are dealt one turn at a time.
 pub const tray_count = 32
+
+// The odd positions are left empty. Neighboring parts, and their locks, would share a pair of cache
+// lines, which the processor fetches together.
+pub fn tray_at(seat: Int) -> Int { the_board + 2 * seat }
 
 // A worker may be dealt this many turns at once, however slow its jobs have been.
 pub const min_batch_limit = 64

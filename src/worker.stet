@@ -2,7 +2,7 @@
 
 import tasks
 import ../keyorder { Executor, Outcome }
-import ./board { Order, Worker, min_batch_limit, the_board }
+import ./board { Order, Worker, min_batch_limit, the_board, tray_at }
 import ./schedule { Report }
 import ./tray { Ending, Tray }
 import ./turns { Turns }
@@ -78,7 +78,7 @@ fn search_then_sleep<K: Key + Copy + Owned, J: Owned>(
   has_news = me.has_news
   has_news.watch(watch => {
     var found = Report<K, J> {}
-    for seat in 1..=executor.last_seat(the_board) { executor.empty_tray(seat, edit found) }
+    for seat in 1..=executor.last_seat(the_board) { executor.empty_tray(tray_at(seat), edit found) }
     order = executor.exchange(the_board, edit me, found, Clock.monotonic())
     if order is :sleep(alarm) {
       _ = watch.wait(if alarm is some(time) { time - Clock.monotonic() } else { forever })
@@ -98,7 +98,7 @@ fn stalled_turns<K: Key + Copy + Owned, J: Owned>(
   patience = 2 * last_seat
   var found = Report<K, J> {}
   for seat in 1..=last_seat {
-    if seat != me.seat { executor.pass_tray(seat, patience, edit found) }
+    if seat != me.seat { executor.pass_tray(tray_at(seat), patience, edit found) }
   }
 
   found
@@ -121,15 +121,15 @@ fn run_batch<K: Key + Copy + Owned, J: Owned>(
     return report
   }
 
-  seat = me.seat else panic("a worker with no tray is dealt one turn")
-  executor.fill_tray(seat, batch, edit hand)
+  at = tray_at(me.seat else panic("a worker with no tray is dealt one turn"))
+  executor.fill_tray(at, batch, edit hand)
 
   // A worker may have searched this tray and gone to sleep while these turns were on their way to
   // it.
   me.has_news.wake_all()
 
-  while executor.next_in_tray(seat, run_turn(edit hand, handle), edit hand) {}
-  executor.empty_tray(seat, edit report)
+  while executor.next_in_tray(at, run_turn(edit hand, handle), edit hand) {}
+  executor.empty_tray(at, edit report)
   report
 }
 
