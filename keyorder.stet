@@ -41,9 +41,8 @@ pub fn new<K: Key + Copy + Owned, J: Owned>(turn_size: Int = 16) -> List<Executo
     uses tasks {
   require turn_size >= 1
 
-  var parts = List.filled_by(tray_at(tray_count) + 1, _ => Executor<K, J> { role: :gap })
-  parts[the_board].role = :board(Board.new(turn_size))
-  for seat in 1..=tray_count { parts[tray_at(seat)].role = :tray(Tray.new()) }
+  var parts = List.filled_by(tray_at(tray_count) + 1, _ => Executor<K, J> { role: :unused })
+  parts[the_board].role = :board(Box.of(Board.new(turn_size)))
   parts
 }
 

@@ -5,14 +5,18 @@
 
 part of keyorder
 
-type Role<K: Key + Copy + Owned, J: Owned> = board(Board<K, J>) | tray(Tray<K, J>) | gap
+// Most elements are never used, so all are kept small. A tray is made when it's first filled.
+type Role<K: Key + Copy + Owned, J: Owned> =
+  | board(Box<Board<K, J>>)
+  | tray(Box<Tray<K, J>>)
+  | unused
 
 fn Role.as_board(self) -> edit Board<K, J> {
   if edit self is :board(board) { board } else { panic("the first element is the board") }
 }
 
 fn Role.as_tray(self) -> edit Tray<K, J> {
-  if edit self is :tray(tray) { tray } else { panic("each seat has a tray") }
+  if edit self is :tray(tray) { tray } else { panic("a tray is filled first") }
 }
 
 internal fn Executor.submit(edit self, _at: Int, keys: [K], take job: J) fails Closed uses tasks {
@@ -60,6 +64,7 @@ internal fn Executor.leave(
 }
 
 internal fn Executor.fill_tray(edit self, _at: Int, take batch: Turns<K, J>, edit hand: List<J>) {
+  if @role is :unused { @role = :tray(Box.of(Tray.new())) }
   @role.as_tray().fill(batch, edit hand)
 }
 
@@ -68,9 +73,9 @@ internal fn Executor.next_in_tray(edit self, _at: Int, ending: Ending, edit hand
 }
 
 internal fn Executor.empty_tray(edit self, _at: Int, edit report: Report<K, J>) {
-  @role.as_tray().empty(edit report)
+  if edit @role is :tray(tray) { tray.empty(edit report) }
 }
 
 internal fn Executor.pass_tray(edit self, _at: Int, patience: Int, edit report: Report<K, J>) {
-  @role.as_tray().pass(patience, edit report)
+  if edit @role is :tray(tray) { tray.pass(patience, edit report) }
 }
