@@ -1,0 +1,183 @@
+// Compares the schedule with a plain version, turn for turn, on loads that are large enough to fill
+// blocks, compact the arenas and shrink the map.
+
+import random
+import ../src/schedule { Report, Schedule }
+import ../src/tray { Tray }
+
+// A job is its number. A turn's jobs are in the order that they run.
+data Turn { keys: List<Int>, jobs: List<Int> }
+
+// The plain version does everything at once. A key's chain has all of its unfinished jobs.
+type Plain {
+  turn_size: Int,
+  keys_of: List<List<Int>> = [],
+  chains: Map<Int, Deque<Int>> = Map(),
+  ready: Deque<Turn> = Deque(),
+}
+
+fn Plain.submit(edit self, keys: [Int]) {
+  job = @keys_of.size
+  @keys_of.push(keys)
+  for key in Set.of(keys) { @chains.get_or_insert(key, Deque()).push_back(job) }
+  @offer(job)
+}
+
+// Makes a turn ready, if the job is at the head of all of its chains.
+fn Plain.offer(edit self, job: Int) {
+  keys = @keys_of[job]
+  if not keys.all(key => @chains[key][0] == job) { return }
+  var jobs: List<Int> = [job]
+  if keys is [key] {
+    while jobs.size < @turn_size
+        and @chains[key].get(jobs.size) is some(next)
+        and @keys_of[next].size == 1 {
+      jobs.push(next)
+    }
+  }
+
+  @ready.push_back(Turn { keys: Set.of(keys).keys(), jobs })
+}
+
+fn Plain.finish(edit self, turn: Turn) {
+  for key in turn.keys {
+    while @chains[key].first() is some(job) and job <= turn.jobs[turn.jobs.size - 1] {
+      _ = @chains[key].pop_front()
+    }
+
+    if @chains[key].is_empty() { _ = @chains.swap_remove(key) } else { @offer(@chains[key][0]) }
+  }
+}
+
+// A batch that has been run, and isn't reported yet. A paused turn has just the jobs that are left.
+type Batch {
+  report: Report<Int, Int> = Report {},
+  finished: List<Turn> = [],
+  paused: List<Turn> = [],
+}
+
+// The paused turns of one report resume in the order of their times.
+fn at(tick: Int) -> MonotonicTime { MonotonicTime.distant_past() + 1ms * tick }
+
+unique type Trial {
+  schedule: Schedule<Int, Int>,
+  plain: Plain,
+  rng: random.Rng,
+  batches: List<Batch> = [],
+  tick: Int = 0,
+}
+
+fn Trial.new(seed: Int, turn_size: Int) -> Trial {
+  Trial { schedule: Schedule.new(turn_size), plain: Plain { turn_size }, rng: random.new(seed) }
+}
+
+fn Trial.submit(edit self, keys: [Int]) {
+  @schedule.submit(keys, @plain.keys_of.size)
+  @plain.submit(keys)
+}
+
+// Takes only as many steps as it needs, and checks each turn that it's dealt.
+fn Trial.run_batch(edit self, limit: Int) {
+  @schedule.step_until_ready(1)
+  expect (@schedule.ready_count() == 0) == @plain.ready.is_empty()
+  if @plain.ready.is_empty() { return }
+
+  var tray = Tray<Int, Int>.new(), hand = List<Int>(), batch = Batch {}
+  tray.fill(@schedule.deal(limit), edit hand)
+  loop {
+    turn = @plain.ready.pop_front() else panic("a turn was dealt that isn't ready")
+    expect hand.reversed() == turn.jobs
+    if not @run_turn(turn, edit tray, edit hand, edit batch) { break }
+  }
+
+  tray.empty(edit batch.report)
+  @batches.push(batch)
+}
+
+// Pauses a few turns partway. Returns whether the tray has begun another.
+fn Trial.run_turn(
+  edit self,
+  turn: Turn,
+  edit tray: Tray<Int, Int>,
+  edit hand: List<Int>,
+  edit batch: Batch,
+) -> Bool {
+  if @rng.below(50) > 0 {
+    hand.clear()
+    batch.finished.push(turn)
+    return tray.next(:finished, edit hand)
+  }
+
+  hand.truncate(1 + @rng.below(hand.size))
+  batch.paused.push(Turn { keys: turn.keys, jobs: hand.reversed() })
+  @tick += 1
+  tray.next(:paused(at(@tick)), edit hand)
+}
+
+// Reports any one of the batches. Its pauses are over by then.
+fn Trial.report_batch(edit self) {
+  if @batches.is_empty() { return }
+  Batch { report, finished, paused } = @batches.remove(@rng.below(@batches.size))
+  @schedule.settle(report, at(@tick))
+  for turn in paused { @plain.ready.push_back(turn) }
+  for turn in finished { @plain.finish(turn) }
+}
+
+fn Trial.work(edit self) {
+  while @batches.size > @rng.below(3) { @report_batch() }
+  @schedule.take_steps(@rng.below(4))
+  @run_batch(1 + @rng.below(1 << @rng.below(11)))
+  if @rng.below(50) == 0 { expect @schedule.active_key_count() == @plain.chains.size }
+}
+
+fn Trial.drain(edit self) {
+  while @schedule.unfinished_count > 0 {
+    expect not @plain.ready.is_empty() or not @batches.is_empty()
+    @work()
+  }
+
+  expect @plain.chains.is_empty() and @plain.ready.is_empty() and @schedule.active_key_count() == 0
+}
+
+fn Trial.pick_keys(edit self, count: Int, key_count: Int, busy_count: Int) -> List<Int> {
+  List.filled_by(count, _ => @rng.below(if @rng.below(5) == 0 { busy_count } else { key_count }))
+}
+
+test "a document server's jobs get the plain version's turns, in a stream and then a burst" {
+  set_time_limit(120s)
+  var trial = Trial.new(1, 16)
+  for job in 0..30_000 {
+    trial.submit(trial.pick_keys(if job % 10 == 0 { 2 } else { 1 }, 10_000, 10))
+    if job < 10_000 and job % 50 == 0 { trial.work() }
+  }
+
+  trial.drain()
+}
+
+// These turn sizes and counts of keys are on both sides of the most that one Shape can count.
+const turn_sizes = [1, 2, 16, 254, 255, 1000]
+const wide_counts = [0, 3, 254, 255, 600]
+
+type BurstCount = Int where 1 <= it <= 3
+
+test "generated bursts get the plain version's turns" (seed: u32, burst_count: BurstCount) {
+  set_time_limit(120s)
+  var rng = random.new(seed), trial = Trial.new(seed, turn_sizes[rng.below(turn_sizes.size)])
+  for _ in 0..burst_count {
+    key_count = 1 << rng.below(12)
+    pair_percent = [0, 10, 90][rng.below(3)]
+    for _ in 0..rng.below(1500) {
+      count = if rng.below(500) == 0 {
+        wide_counts[rng.below(wide_counts.size)]
+      } else {
+        1 + Int(rng.below(100) < pair_percent)
+      }
+
+      trial.submit(trial.pick_keys(count, key_count, min(key_count, 4)))
+    }
+
+    for _ in 0..rng.below(300) { trial.work() }
+  }
+
+  trial.drain()
+}
