@@ -88,3 +88,44 @@ test "the same rules hold if some workers are canceled, at any point" (plans: Pl
 
   expect_rules_held(plans)
 }
+
+// Enough jobs that the callers take the schedule's steps, and the workers linger.
+const stream_size = 400
+
+test "two callers that stream keep the order of their own jobs on each key" {
+  set_time_limit(120s)
+  plans = List.filled_by(2 * stream_size, id => Plan {
+    keys: List.filled_by(id % 7 % 3, i => Name.all[(id / 3 + i) % 4]),
+    retries: Int(id % 100 == 0),
+    work_ms: 0,
+    pause_ms: 1,
+  })
+
+  simulate(only: [], () => cores.each(4, thread => {
+    if thread >= 2 { return keyorder.work(Jobs, handle) }
+    for id in thread..plans.size by 2 {
+      if id % 200 == thread { keyorder.wait_for_backlog(Jobs, 300) }
+      keyorder.submit(Jobs, plans[id].keys, Job { id, plan: plans[id] })
+    }
+
+    Diary.record(:caller_ended)
+    if Diary.all().count(event => event is :caller_ended) == 2 { keyorder.close(Jobs) }
+  }))
+
+  // A job holds its keys from its first attempt until its last has ended.
+  var holders = Map<Name, Int>(), latest = Map<(Name, Int), Int>()
+  var attempts = List.filled(plans.size, 0)
+  for event in Diary.all() {
+    if event is :began(id) {
+      for key in plans[id].keys {
+        expect holders.get_or_insert(key, id) == id and (latest.put((key, id % 2), id) else 0) <= id
+      }
+    } else if event is :ended(id) {
+      attempts[id] += 1
+      if attempts[id] > plans[id].retries { holders.retain((_, holder) => holder != id) }
+    }
+  }
+
+  expect attempts == plans.map(plan => plan.retries + 1)
+  expect keyorder.unfinished_count(Jobs) == 0 and keyorder.active_key_count(Jobs) == 0
+}
