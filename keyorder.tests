@@ -258,6 +258,22 @@ test "a handler that contains its own panic keeps its worker, and its key goes o
   expect Diary.all().map(each => each.id) == [2]
 }
 
+port Gauges {
+  counts() readonly -> (Int, Int)
+}
+
+type JobGauges {}
+
+JobGauges is Gauges {
+  fn counts(self) -> (Int, Int) { (unfinished_count(Jobs), active_key_count(Jobs)) }
+}
+
+test "code that may only read can count the jobs and their keys" {
+  submit(Jobs, ['a', 'b'], Job { id: 1 })
+  submit(Jobs, ['b', 'c'], Job { id: 2 })
+  with Gauges = JobGauges {} { expect Gauges.counts() == (2, 3) }
+}
+
 unique type Ticket { id: Int }
 
 locked port Tickets = Executor<Text, Ticket>

@@ -29,8 +29,8 @@ internal fn Executor.unfinished_count(self, _at: Int) -> Int {
   @role.as_board().schedule.unfinished_count
 }
 
-internal fn Executor.active_key_count(edit self, _at: Int) -> Int {
-  @role.as_board().active_key_count()
+internal fn Executor.active_key_count(self, _at: Int) -> Int {
+  @role.as_board().schedule.active_key_count()
 }
 
 internal fn Executor.backlog_news(self, _at: Int) -> tasks.Notify { @role.as_board().backlog_fell }

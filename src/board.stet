@@ -104,8 +104,6 @@ fn Board.help(edit self) uses tasks {
   @schedule.take_steps(min(steps_per_help, pending_count - 1))
 }
 
-pub fn Board.active_key_count(edit self) -> Int { @schedule.active_key_count() }
-
 pub fn Board.close(edit self) uses tasks {
   @is_closing = true
   @wake_workers()

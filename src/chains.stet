@@ -46,6 +46,8 @@ pub fn Chains.is_empty(self) -> Bool { @last_links.size + @links.size + @joints.
 
 pub fn Chains.is_held(self, key: K) -> Bool { @last_links.has(key) }
 
+pub fn Chains.has_waiter(self, key: K) -> Bool { (@last_links.get(key) else no_link) != no_link }
+
 // Puts each job behind every earlier one that shares a key with it, or in `ready` if there's none.
 // The block is reversed, and has one job in each turn. A job's keys may repeat.
 pub fn Chains.admit(edit self, take block: Block<K, J>, edit ready: Turns<K, J>) {

@@ -58,9 +58,18 @@ pub fn Schedule.new(turn_size: TurnSize) -> Schedule<K, J> {
   Schedule { chains: Chains.new(turn_size) }
 }
 
-pub fn Schedule.active_key_count(edit self) -> Int {
-  @catch_up()
-  @chains.key_count()
+// Counts the keys that would be held after the pending steps. It takes none, so that code which may
+// only read can call it.
+pub fn Schedule.active_key_count(self) -> Int {
+  arriving = @arrivals.key_set()
+  var count = @chains.key_count() + arriving.count(key => not @chains.is_held(key))
+  for event in @events {
+    if event.change is :release(keys) {
+      count -= keys.count(key => not @chains.has_waiter(key) and not arriving.has(key))
+    }
+  }
+
+  count
 }
 
 // Leaves out any turns that the pending steps will make ready.

@@ -82,6 +82,13 @@ pub fn Turns.push(edit self, take turn: Turn<K, J>) {
   @end_turn(key_count, job_count)
 }
 
+pub fn Turns.key_set<K: Key + Copy + Owned, J>(self) -> Set<K> {
+  var keys = Set.of(@front.keys)
+  for block in @middle { keys.extend(block.keys) }
+  keys.extend(@back.keys)
+  keys
+}
+
 // Moves the first turn's keys to the end of `keys`, and its jobs into `jobs`, last first.
 pub inline fn Turns.pop(edit self, edit keys: List<K>, edit jobs: List<J>) {
   require @size > 0, jobs.is_empty()

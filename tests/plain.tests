@@ -127,7 +127,7 @@ fn Trial.work(edit self) {
   while @batches.size > @rng.below(3) { @report_batch() }
   @schedule.take_steps(@rng.below(4))
   @run_batch(1 + @rng.below(1 << @rng.below(11)))
-  if @rng.below(50) == 0 { expect @schedule.active_key_count() == @plain.chains.size }
+  if @rng.below(10) == 0 { expect @schedule.active_key_count() == @plain.chains.size }
 }
 
 fn Trial.drain(edit self) {
@@ -137,6 +137,10 @@ fn Trial.drain(edit self) {
   }
 
   expect @plain.chains.is_empty() and @plain.ready.is_empty() and @schedule.active_key_count() == 0
+
+  // Nothing is pending now, so this counts the keys that are really kept.
+  @schedule.catch_up()
+  expect @schedule.active_key_count() == 0
 }
 
 fn Trial.pick_keys(edit self, count: Int, key_count: Int, busy_count: Int) -> List<Int> {
