@@ -3,6 +3,7 @@
 ## Open questions
 - The spec doesn't say how long a turn is. Here it's counted in jobs and not in time, since a job can't be interrupted: 16 by default, and the caller can choose.
 - The spec doesn't limit how many jobs may wait, so the executor doesn't either. A caller that wants a bound can call `wait_for_backlog`.
+- The spec doesn't say how soon a ready job must start. While callers submit quickly and the workers are ahead, a worker spins for 100 us before it takes a small batch, so a job can start that much later. It doesn't begin to while a caller is waiting for the backlog, or after `close`.
 
 ## Rules that must always hold
 1. Two jobs that share a key never overlap, and they run in the order in which they were submitted, even if the first one pauses to retry.
@@ -16,7 +17,8 @@
 - Submissions that overlap in time, from different threads, take effect in some one order, which is the same for every key.
 - A job whose pause has ended goes behind the jobs that are already ready. So a pause of zero or less just lets those go first.
 - A turn has several jobs only if each names just that one key. It never grows once it's ready, so it may be shorter than `turn_size`.
-- Ready turns are dealt oldest first, up to 64 to a worker at once. If one is stuck behind a slow job in such a batch, an idle worker takes it at once. If none is idle, it's taken back after the others have finished twice as many batches as there have been workers at once, or 64 at most.
+- Ready turns are dealt oldest first, and a worker gets at most as many as it lately ran in 200 us, with that limit kept between 64 and 1,024. If one is stuck behind a slow job in such a batch, an idle worker takes it at once. If none is idle, it's taken back after the others have finished twice as many batches as there have been workers at once, or 64 at most.
 - A worker reports a batch when it ends, or when another worker takes it back. Until then its finished jobs count as unfinished, and their keys as active.
-- An executor with no jobs keeps room for a few hundred, and an active key's chain may too. Beyond that, a collection is shrunk when it falls to a quarter of its peak. Growing or shrinking one holds up the other threads, for a time in proportion to its size.
+- A key's memory is freed soon after that report, by the next caller or worker that does the scheduling, and always before every worker is asleep or has left. So a call of `submit` sometimes spends tens of microseconds on other jobs.
+- An executor with no jobs keeps room for a few hundred. Beyond that, a collection is shrunk when it falls to a quarter of its peak. The room for waiting jobs may stay while it's under an eighth of the number of active keys, or for jobs with several keys, an eighth of the room for all. Growing or shrinking one holds up the other threads, for a time in proportion to its size.
 - Unfinished jobs are only in memory, and are dropped with the executor.

@@ -54,24 +54,35 @@ It prints the three texts in that order. demo/main.stet is a slightly larger pro
 - A panic in a handler ends the program. To survive one, call `tasks.isolated` inside the handler. Don't put it around `work`, since a worker that's stopped takes its jobs with it, and their keys would stay held.
 
 ## Speed
-These are nanoseconds for each of two million jobs, on a virtual machine with four cores, where runs vary by about a third. "Backlog" leaves out the time to submit, and in "live" a fourth thread submits as the workers run. To repeat it, run `stet build bench/main.stet -o tmp/bench && tmp/bench`.
+These times are from a virtual machine with four cores, where runs vary by a third or more.
+
+bench/server.stet is a document server's load: ten million jobs of about 200 ns over a million documents, of which a thousand are busy. One job in ten names two, and one in a thousand pauses for 1 ms. To repeat it, run `stet build bench/server.stet -o tmp/server && tmp/server one`.
+
+| Argument | How it's run | Time | Peak memory |
+|-|-|-:|-:|
+| `one` | One thread submits and three work, with a backlog of about 100,000 at most | 1.5 s | 8 MB |
+| `two` | Two submit and two work, with the same limit | 1.6 s | 7 MB |
+| `bursts` | Five bursts of two million are submitted, and three workers then run each | 3.2 s | 125 MB |
+
+bench/main.stet has other shapes. These are nanoseconds for each of two million jobs. "Backlog" leaves out the time to submit, and in "live" a fourth thread submits as the workers run.
 
 | Keys | A job's work | Backlog, 1 worker | Backlog, 3 | Live, 1 | Live, 3 |
 |-|-|-:|-:|-:|-:|
-| 1 | none | 100 | 90 | 150 | 200 |
-| 1,000 | none | 100 | 60 | 220 | 460 |
-| 1,000 | 900 ns | 1,000 | 380 | 980 | 380 |
-| 1,000,000 | none | 280 | 310 | 550 | 480 |
-| 1,000,000 | 900 ns | 1,280 | 430 | 1,220 | 590 |
-| 1,000,000, two for each job | none | 1,810 | 2,130 | 1,650 | 660 |
-| 1,000,000, two for each job | 900 ns | 3,310 | 2,530 | 3,150 | 670 |
+| 1 | none | 90 | 80 | 180 | 180 |
+| 1,000 | none | 40 | 30 | 90 | 110 |
+| 1,000 | 800 ns | 860 | 300 | 860 | 300 |
+| 1,000,000 | none | 140 | 90 | 120 | 120 |
+| 1,000,000 | 800 ns | 970 | 350 | 990 | 350 |
+| 1,000,000, two for each job | none | 310 | 300 | 150 | 190 |
+| 1,000,000, two for each job | 800 ns | 1,170 | 450 | 1,200 | 400 |
 
-One lock guards the chains, and workers visit it once for each batch of turns. So more workers only help when a job takes longer than the figure for an empty one. A deep backlog of jobs with several keys is the slowest case, and `wait_for_backlog` can prevent one.
+One lock guards the chains. While jobs stream in, one of the callers does the scheduling inside `submit`, a few hundred jobs at a time, and workers visit the lock once for each batch of turns. So more workers only help when a job takes longer than the figure for an empty one. A deep backlog over many keys is the slowest case, since it doesn't fit in the cache, and `wait_for_backlog` can prevent one.
 
 ## What's proved and what's tested
 The four promises above are tested, and not proved.
 - Generated submissions, pauses and completions are compared with a plain list, for which jobs may run and which keys are kept.
-- Simulations try many orders of callers and workers, with retries and cancels. Tests on a simulated clock check turns, retry times and that a slow job holds up no unrelated one.
+- tests/plain.tests compares the schedule with a plain version, turn for turn, on a document server's load of 30,000 jobs and on generated bursts.
+- Simulations try many orders of callers and workers, with retries, cancels and callers that stream. Tests on a simulated clock check turns, retry times and that a slow job holds up no unrelated one.
 - test/threads.stet checks the order of two million jobs over a million keys on real threads, and test/memory.stet checks that a million keys leave under 2 MB behind.
 
-Only the rule for when to shrink a collection is proved: it's told to shrink once it has fallen to a quarter of its peak, unless that peak was small. That the schedule follows the rule is only tested.
+Only the rule for when to shrink the map of keys and the queues is proved: one is told to shrink once it has fallen to a quarter of its peak, unless that peak was small. That the schedule follows the rule is only tested, and so is giving back the room of the jobs that waited in chains.
