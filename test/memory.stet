@@ -1,4 +1,5 @@
 // Checks that a burst over a million keys leaves no memory behind, even while one key stays active.
+// tests/memory.tests counts single bytes, but can't do that on real threads.
 
 import cores
 import keyorder { Outcome }
@@ -8,8 +9,8 @@ import tasks
 const key_count = 1_000_000
 const busy_key = -1
 
-// The threads and the allocator keep up to about 1 MB, whether there were 10,000 keys or 4 million.
-// Any one collection that wasn't shrunk would keep 12 MB or more.
+// The executor keeps about 100 KB, whether there were 10,000 keys or 4 million. The map of keys, an
+// arena or the pauses would keep 30 MB or more if it weren't shrunk.
 const allowed_bytes = 2 << 20
 
 type Job = plain | pauses_once | pauses_forever
@@ -35,11 +36,12 @@ fn memory_in_use() -> Int {
   runtime.read(:memory) else panic("a native program knows its memory")
 }
 
-fn main() {
+// Returns the memory that's in use after the burst, and drops the executor.
+fn run_burst() -> Int {
   with Jobs = keyorder.new<Int, Job>() {
     before = memory_in_use()
 
-    // This fills every collection: keys, ready jobs, pauses, jobs with two keys and one long chain.
+    // This fills the keys, the ready jobs, the pauses, the jobs with two keys and one long chain.
     for key in 0..key_count {
       keyorder.submit(Jobs, [key], :pauses_once)
       keyorder.submit(Jobs, [key, busy_key], :plain)
@@ -56,8 +58,18 @@ fn main() {
       fail BurstIsOver {}
     }) catch BurstIsOver(_) {}
 
-    bytes = memory_in_use() - before
-    Console.print("{bytes >> 10} KB is left, with {keyorder.active_key_count(Jobs)} keys active")
-    if bytes > allowed_bytes { fail Leak { bytes } }
+    // Using the executor after it's measured keeps it from being freed early.
+    in_use = memory_in_use()
+    if keyorder.active_key_count(Jobs) != 2 { panic("just two keys should be active") }
+    in_use
   }
+}
+
+fn main() {
+  // The allocator keeps some freed pages, from 1 to 3 MB by how the threads happened to run, and
+  // those stay without the executor too. So this counts what's freed by dropping it.
+  with_executor = run_burst()
+  bytes = with_executor - memory_in_use()
+  Console.print("{bytes >> 10} KB is kept")
+  if bytes > allowed_bytes { fail Leak { bytes } }
 }

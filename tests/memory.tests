@@ -1,0 +1,96 @@
+// Counts the bytes that an executor holds. `active_key_count` can't show that a key is gone, since
+// it leaves out the keys that are only due for release.
+
+import keyorder { Executor, Outcome }
+import runtime
+import sim
+import tasks
+import ../src/schedule { Report, Schedule }
+
+data Job { work: Duration = 0s, retries: Int = 0 }
+
+locked port Jobs = Executor<Text, Job>
+
+// An executor may keep this much when it has no jobs. One heavy key takes more.
+const idle_bytes = 64 << 10
+
+fn heavy_key(number: Int) -> Text { "{number}".pad_end(2 * idle_bytes) }
+
+fn handle(edit job: Job) -> Outcome {
+  if job.work > 0s { _ = tasks.sleep(job.work) }
+  job.retries -= 1
+  if job.retries < 0 { :done } else { :retry_after(1s) }
+}
+
+// An isolated task has a heap of its own, which is counted to the byte.
+fn counting_bytes<E: Copy>(body: concurrent fn(Meter) fails E) {
+  sim.set_max_delay(0ms)
+  tasks.isolated(limits: tasks.Limits { memory: 1 << 30 }, () => body(Meter {
+    start: bytes_left(),
+  }))
+}
+
+data Meter { start: Int }
+
+fn Meter.bytes(self) -> Int { @start - bytes_left() }
+
+fn bytes_left() -> Int {
+  runtime.read(:memory_left) else panic("the task has a limit")
+}
+
+// Runs one worker, and returns how many bytes are in use after some time. It's then canceled.
+fn Meter.bytes_after(self, time: Duration) -> Int {
+  (_, bytes) = tasks.all(
+    () => tasks.limit_waits(time + 1ms, () => keyorder.work(Jobs, handle)) catch :timed_out {},
+    () => {
+      _ = tasks.sleep(time)
+      @bytes()
+    },
+  )
+
+  bytes
+}
+
+test "a burst leaves no memory behind, even while one key stays active" {
+  set_time_limit(120s)
+  counting_bytes(meter => with Jobs = keyorder.new<Text, Job>() {
+    // This fills the keys, the pauses, the jobs with two keys and one long chain.
+    for key in 0..20_000 {
+      keyorder.submit(Jobs, ["{key}"], Job { retries: 1 })
+      keyorder.submit(Jobs, ["{key}", "busy"], Job {})
+    }
+
+    // These two stay, so that none of those is ever empty.
+    keyorder.submit(Jobs, ["busy"], Job { retries: 1000 })
+    keyorder.submit(Jobs, ["busy", "0"], Job {})
+    expect meter.bytes_after(5s) < 2 * idle_bytes and keyorder.unfinished_count(Jobs) == 2
+  })
+}
+
+test "the room of a long line of arrivals, and then of ready turns, is freed" {
+  set_time_limit(120s)
+  counting_bytes(meter => {
+    var schedule = Schedule<Int, Int>.new(1)
+    for job in 0..150_000 { schedule.submit([], job) }
+    schedule.catch_up()
+    while schedule.ready_count() > 0 { _ = schedule.deal(1000) }
+    expect meter.bytes() < idle_bytes and schedule.unfinished_count == 150_000
+  })
+}
+
+test "the room of a long line of reports is freed once they've taken effect" {
+  counting_bytes(meter => {
+    var schedule = Schedule<Int, Int>.new(1)
+    for key in 0..10_000 { schedule.submit([key], key) }
+    schedule.catch_up()
+    _ = schedule.deal(10_000)
+    report = Report<Int, Int> {
+      done_count: 10_000,
+      finished_keys: List.filled_by(10_000, key => [key]),
+    }
+
+    schedule.settle(report, Clock.monotonic())
+    schedule.catch_up()
+    expect meter.bytes() < idle_bytes and schedule.active_key_count() == 0
+  })
+}
