@@ -94,3 +94,43 @@ test "the room of a long line of reports is freed once they've taken effect" {
     expect meter.bytes() < idle_bytes and schedule.active_key_count() == 0
   })
 }
+
+test "a key's memory is freed before the last worker sleeps" {
+  counting_bytes(meter => with Jobs = keyorder.new<Text, Job>() {
+    keyorder.submit(Jobs, [heavy_key(1)], Job {})
+    expect meter.bytes() > idle_bytes
+    expect meter.bytes_after(1s) < idle_bytes
+    keyorder.close(Jobs)
+  })
+}
+
+test "a key's memory is freed before the last worker leaves, or is canceled" {
+  is_canceled = each(false, true)
+  counting_bytes(meter => with Jobs = keyorder.new<Text, Job>() {
+    keyorder.submit(Jobs, [heavy_key(1)], Job { work: 2s })
+    keyorder.close(Jobs)
+    limit = if is_canceled { 1s } else { forever }
+    tasks.limit_waits(limit, () => keyorder.work(Jobs, handle)) catch :timed_out {}
+    expect meter.bytes() < idle_bytes and keyorder.unfinished_count(Jobs) == 0
+  })
+}
+
+test "a key's memory is freed soon after its report, though the worker never runs short of jobs" {
+  counting_bytes(meter => with Jobs = keyorder.new<Text, Job>() {
+    for number in 0..20 { keyorder.submit(Jobs, [heavy_key(number)], Job { work: 1s }) }
+    for _ in 0..1000 { keyorder.submit(Jobs, [], Job { work: 1s }) }
+
+    // The first batch has the heavy keys, and ends after 64 s.
+    expect meter.bytes_after(70s) < 2 * idle_bytes
+    expect keyorder.unfinished_count(Jobs) > 900
+  })
+}
+
+test "a tray doesn't keep the room of a job with many keys, which paused in it" {
+  counting_bytes(meter => with Jobs = keyorder.new<Text, Job>() {
+    // Two turns make a batch, which goes in a tray. The retry comes alone, and needs none.
+    keyorder.submit(Jobs, [], Job {})
+    keyorder.submit(Jobs, List.filled_by(20_000, number => "{number}"), Job { retries: 1 })
+    expect meter.bytes_after(5s) < idle_bytes and keyorder.unfinished_count(Jobs) == 0
+  })
+}
