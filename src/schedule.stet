@@ -48,6 +48,7 @@ pub unique type Schedule<K: Key + Copy + Owned, J: Owned> {
   ready: Turns<K, J> = Turns.new(),
   // The turns that workers gave back unfinished, which go first, in the order of their tickets.
   returned: Deque<Turns<K, J>> = Deque(),
+  returned_peak: Peak = Peak.new(),
   returned_count: Int = 0,
   pauses: Heap<Pause<K, J>> = Heap(),
   pauses_peak: Peak = Peak.new(),
@@ -132,7 +133,11 @@ fn Schedule.record(edit self, take change: Change<K, J>) {
 pub fn Schedule.deal(edit self, limit: Int) -> Turns<K, J> {
   edit oldest = @returned.first() else return @ready.split_front(limit)
   batch = oldest.split_front(limit)
-  if oldest.size == 0 { _ = @returned.pop_front() }
+  if oldest.size == 0 {
+    _ = @returned.pop_front()
+    if @returned_peak.has_fallen_to(@returned.size) { @returned.shrink_to_fit() }
+  }
+
   @returned_count -= batch.size
   batch
 }

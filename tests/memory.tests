@@ -134,3 +134,18 @@ test "a tray doesn't keep the room of a job with many keys, which paused in it" 
     expect meter.bytes_after(5s) < idle_bytes and keyorder.unfinished_count(Jobs) == 0
   })
 }
+
+test "the room of the turns that many canceled workers gave back is freed" {
+  counting_bytes(meter => with Jobs = keyorder.new<Text, Job>() {
+    // Each worker is canceled in its second turn, which has two jobs.
+    for id in 0..3000 { keyorder.submit(Jobs, ["{id / 3}"], Job { work: 2s }) }
+    keyorder.close(Jobs)
+    tasks.each_index(1000, _ => {
+      tasks.limit_waits(3s, () => keyorder.work(Jobs, handle)) catch :timed_out {}
+    })
+
+    expect keyorder.unfinished_count(Jobs) == 1000
+    keyorder.work(Jobs, handle)
+    expect meter.bytes() < 2 * idle_bytes and keyorder.unfinished_count(Jobs) == 0
+  })
+}
