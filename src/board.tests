@@ -1,6 +1,7 @@
 // These arrange moments that are too brief for a test with threads to be sure of reaching.
 
 import ./schedule { Pause }
+import ./tray { Tray }
 import ./turns { Turn }
 
 type Jobs = Board<Char, Int>
@@ -134,4 +135,58 @@ test "a job wakes the sleepers, unless it has to wait for a key" {
     board.submit(['c'], 3)
     expect watch.was_woken()
   })
+}
+
+// Reports that a whole batch is done, as a tray would.
+fn finished_batch(take order: Order<Int, Int>) -> Report<Int, Int> {
+  :run(batch, _) = take order else panic("the worker wasn't dealt a batch")
+  var tray = Tray<Int, Int>.new(), hand = List<Int>(), report = Report<Int, Int> {}
+  tray.fill(batch, edit hand)
+  hand.clear()
+  while tray.next(:finished, edit hand) { hand.clear() }
+  tray.empty(edit report)
+  report
+}
+
+test "a worker that takes every ready turn wakes the sleepers, if a pending step would free more" {
+  var board = Board<Int, Int>.new(16), busy = board.enroll(), sleeper = board.enroll()
+  busy.batch_limit = 1024
+  submit_many(edit board, 2 * block_size)
+  board.close()  // Nobody lingers now.
+  board.schedule.catch_up()
+  var report = finished_batch(board.exchange(edit busy, Report {}, at(0)))
+  expect board.exchange(edit sleeper, Report {}, at(0)) is :sleep(_)
+
+  sleeper.has_news.watch(watch => {
+    for key in 0..2 * block_size { board.submit([key], -key) }
+    expect not watch.was_woken()
+
+    // The worker releases just the first block of keys, and takes all of their jobs.
+    expect board.exchange(edit busy, replace(edit report, Report {}), at(0)) is :run(_, _)
+    expect board.schedule.ready_count() == 0 and watch.was_woken()
+  })
+
+  expect board.exchange(edit sleeper, Report {}, at(0)) is :run(_, _)
+}
+
+test "a second caller leaves the steps to the first, until that one has stopped taking them" {
+  var board = Board<Int, Int>.new(16)
+  board.helper = tasks.isolated(() => tasks.current_unit())
+  submit_many(edit board, 32 * block_size)
+  expect board.schedule.ready_count() == 0
+
+  submit_many(edit board, 8 * block_size)
+  expect board.helper == tasks.current_unit() and board.schedule.pending_count() <= 2
+}
+
+test "a worker that leaves gives its seat to the next, however many come and go" {
+  var board = Jobs.new(16)
+  expect board.enroll().seat == 1
+  for _ in 0..2 * tray_count {
+    visitor = board.enroll()
+    expect visitor.seat == 2
+    board.leave(visitor, Report {}, at(0))
+  }
+
+  expect board.last_seat == 2 and board.worker_count == 1
 }
