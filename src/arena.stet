@@ -61,6 +61,8 @@ pub inline fn Arena.at(self, position: Int) -> edit T {
   if edit @slots[position] is :used(value) { value } else { panic("a position is stale") }
 }
 
+pub inline fn Arena.is_used(self, position: Int) -> Bool { @slots[position] is :used(_) }
+
 pub inline fn Arena.prefetch(self, position: Int) { @slots.prefetch(position) }
 
 pub inline fn Arena.remove(edit self, position: Int) -> T {
@@ -164,12 +166,6 @@ proof fn is_full<T: Owned>(slots: [Slot<T>], size: Int) {
   claim slots[..size].count(slot => slot is :used(_)) == size
 
   prove slots[size..].count(slot => slot is :used(_)) == 0
-}
-
-pub fn Arena.edit_each(edit self, f: fn(edit T)) {
-  for edit slot in @slots {
-    if edit slot is :used(value) { f(edit value) }
-  }
 }
 
 // Where a compaction put the values from `first_moved` on.

@@ -8,9 +8,14 @@
 // released by the block, in several passes. The misses in one pass overlap, since no lookup depends
 // on another, and each pass prefetches what the next will read.
 
+part proofs/chains
+
 import ./arena { Arena }
+import ./ledger {
+  Ledger, grants_key, joins_turn, no_job, releases_add_up, starts_turn, stays_releasable,
+}
 import ./peak { Peak }
-import ./turns { Block, Turns }
+import ./turns { Block, PlainTurn, Turns }
 
 // The most jobs that a key runs before the other ready keys get a worker.
 pub type TurnSize = Int where it >= 1
@@ -36,9 +41,20 @@ pub unique type Chains<K: Key + Copy + Owned, J: Owned> {
   last_links_peak: Peak = Peak.new(),
   links: Arena<Link<J>> = Arena.new(),
   joints: Arena<Joint<K, J>> = Arena.new(),
+  pub readonly ledger: ProofOnly<Ledger<K, J>>,
+  // What each link and each joint stands for in the ledger, by its position.
+  places: ProofOnly<List<Place<K>>> = proof_only([]),
+  joint_jobs: ProofOnly<List<JobNumber>> = proof_only([]),
 }
 
-pub fn Chains.new(turn_size: TurnSize) -> Chains<K, J> { Chains { turn_size } }
+// The chains hold just what the ledger says, and that keeps the rules.
+pub spec fn Chains.is_sound(self) -> Bool { @agrees(@last_links.size, no_job) }
+
+pub fn Chains.new(turn_size: TurnSize) -> Chains<K, J> {
+  claim result.is_sound() and result.ledger == Ledger<K, J> { turn_size }
+
+  Chains { turn_size, ledger: proof_only(Ledger<K, J> { turn_size }) }
+}
 
 pub fn Chains.key_count(self) -> Int { @last_links.size }
 
@@ -117,6 +133,12 @@ inline fn push_joint<K: Copy + Owned, J: Owned>(
   take keys: JointKeys<K>,
   take job: J,
 ) {
+  claim if (old ready).is_sound() {
+    ready.is_sound()
+      and ready.items()
+        == (old ready).items() + [PlainTurn { keys: (old keys).list(), jobs: [old job] }]
+  }
+
   ready.add_job(job)
   match take keys {
     :pair(first, second) => {
@@ -125,7 +147,16 @@ inline fn push_joint<K: Copy + Owned, J: Owned>(
       ready.end_turn(2, 1)
     }
     :several(list) => {
-      for key in list { ready.add_key(key) }
+      for at, key in list {
+        invariant if (old ready).is_sound() {
+          ready.is_packed() and ready.open.keys == list[..at] and ready.open.jobs == [old job]
+        }
+
+        invariant ready.items() == (old ready).items()
+
+        ready.add_key(key)
+      }
+
       ready.end_turn(list.size, 1)
     }
   }
@@ -145,15 +176,92 @@ inline fn Chains.append(edit self, entry: Int, take waiter: Waiter<J>) {
 
 // Gives each key to the first job in its chain, or forgets the key if there's none.
 pub fn Chains.release(edit self, take keys: List<K>, edit ready: Turns<K, J>) {
-  // The keys are sorted into two lists without a branch, which would often be mispredicted.
+  spec is_fair =
+    (old self).is_sound() and (old ready).is_sound() and (old @ledger).may_release_all(old keys)
+
+  claim if is_fair {
+    @is_sound()
+      and @ledger.has_released(old @ledger, old keys)
+      and @ledger.has_queued(old @ledger, old ready, ready)
+  }
+
+  (wanted, idle) = @sort_keys(keys)
+  @prefetch_turns(wanted)
+  spec var released = List<K>()
+  for at, each in wanted {
+    invariant if is_fair {
+      @is_sound()
+        and @ledger.has_released(old @ledger, released)
+        and @ledger.has_queued(old @ledger, old ready, ready)
+        and (every key in released { keys.has(key) })
+        and (every i in 0..wanted.size { released.has(keys[wanted[i].index]) == (i < at) })
+        and (every i in at..wanted.size { @is_wanted(wanted[i], keys) })
+        and every index in idle {
+          not released.has(keys[index]) and @last_of(keys[index]) == no_link
+        }
+    }
+
+    spec before = @ledger
+    proof if is_fair {
+      stays_releasable(old @ledger, before, released, keys[each.index])
+    }
+
+    @pass_on(keys[each.index], each.entry, each.last, edit ready)
+    proof if is_fair {
+      releases_add_up(old @ledger, before, @ledger, released, keys[each.index])
+    }
+
+    spec released = released + [keys[each.index]]
+  }
+
+  // A removal moves another entry, so those come last.
+  for at, index in idle {
+    invariant if is_fair {
+      @is_sound()
+        and @ledger.has_released(old @ledger, released)
+        and @ledger.has_queued(old @ledger, old ready, ready)
+        and (every key in released { keys.has(key) })
+        and (every each in wanted { released.has(keys[each.index]) })
+        and (every i in 0..idle.size { released.has(keys[idle[i]]) == (i < at) })
+        and every i in at..idle.size { @last_of(keys[idle[i]]) == no_link }
+    }
+
+    spec before = @ledger
+    proof if is_fair { stays_releasable(old @ledger, before, released, keys[index]) }
+    @forget(keys[index])
+    proof if is_fair {
+      releases_add_up(old @ledger, before, @ledger, released, keys[index])
+    }
+
+    spec released = released + [keys[index]]
+  }
+
+  prove if is_fair {
+    every key: K { released.has(key) == keys.has(key) }
+  }
+
+  @shrink(idle.size)
+}
+
+// Returns the keys that have a chain, and the indexes of those that don't.
+inline fn Chains.sort_keys(self, keys: [K]) -> (List<Wanted>, List<Int>) {
+  claim @has_sorted(keys, keys.size, result.0, result.1)
+
   var wanted = List.filled(keys.size, Wanted { index: 0, entry: 0, last: 0 }), wanted_count = 0
   var idle = List.filled(keys.size, 0), idle_count = 0
   for index, key in keys {
+    invariant every i in 0..index { @last_links.position(keys[i]) == wanted[i].entry }
+
     entry = @last_links.position(key) else panic("a turn's keys are held")
     wanted[index].entry = entry
   }
 
+  // This has no branch, which would often be mispredicted.
   for index in 0..keys.size {
+    invariant 0 <= wanted_count <= index and 0 <= idle_count <= index
+    invariant every i in index..keys.size { @last_links.position(keys[i]) == wanted[i].entry }
+    invariant @has_sorted(keys, index, wanted[..wanted_count], idle[..idle_count])
+
     entry = wanted[index].entry
     last = @last_links.value_at(entry)
     @links.prefetch(last)
@@ -163,14 +271,23 @@ pub fn Chains.release(edit self, take keys: List<K>, edit ready: Turns<K, J>) {
     idle_count += Int(last == no_link)
   }
 
-  @prefetch_turns(wanted[..wanted_count])
-  for each in wanted[..wanted_count] {
-    @pass_on(keys[each.index], each.entry, each.last, edit ready)
+  wanted.truncate(wanted_count)
+  idle.truncate(idle_count)
+  (wanted, idle)
+}
+
+inline fn Chains.forget(edit self, key: K) {
+  claim if (old self).is_sound()
+      and (old @ledger).may_release(key)
+      and (old self).last_of(key) == no_link {
+    @is_sound() and @ledger.has_released(old @ledger, [key])
   }
 
-  // A removal moves another entry, so those come last.
-  for index in idle[..idle_count] { _ = @last_links.swap_remove(keys[index]) }
-  @shrink(idle_count)
+  claim @ledger.turns == old @ledger.turns and @ledger.members == old @ledger.members
+  claim every other: K { other == key or @last_of(other) == (old self).last_of(other) }
+
+  _ = @last_links.swap_remove(key)
+  @ledger = proof_only(@ledger.without_key(key))
 }
 
 // A released key that has a chain. `index` is its place among the released keys.
@@ -206,56 +323,211 @@ inline fn Chains.prefetch_after(self, link: Link<J>) {
 
 // Gives a key to the first job in its chain, and to the single-key jobs that can share its turn.
 inline fn Chains.pass_on(edit self, key: K, entry: Int, last: Int, edit ready: Turns<K, J>) {
-  var first = @links.at(last).next, job_count = 0
+  spec is_fair = (old self).is_sound()
+    and (old ready).is_sound()
+    and (old @ledger).may_release(key)
+    and (old self).has_chain(key, entry, last)
+
+  claim if is_fair {
+    @is_sound()
+      and @ledger.has_released(old @ledger, [key])
+      and @ledger.has_queued(old @ledger, old ready, ready)
+      and @has_entries_of(old self, entry)
+  }
+
+  var job_count = 0
   loop {
-    Link { next, waiter } = @links.remove(first)
+    invariant job_count >= 0
+    invariant if is_fair {
+      @is_sound()
+        and @has_chain(key, entry, last)
+        and @has_entries_of(old self, entry)
+        and if job_count == 0 {
+          identical(self, old self) and identical(ready, old ready)
+        } else {
+          job_count < @turn_size
+            and @first_waiter(last) is some(:single(_))
+            and @is_filling(old @ledger, key, job_count, old ready, ready)
+        }
+    }
+
+    spec before = self
+    spec number = @first_job(last)
+    prove if is_fair { @has_rings(@ledger.awaited) and @has_waiters(no_job) }
+    (waiter, next) = @unlink_first(key, entry, last)
     match take waiter {
       :single(job) => {
+        @ledger = proof_only(@ledger.with_single(key, number, job_count == 0))
+        proof if is_fair {
+          unfold before.ledger.keeps_rules()
+          prove before.ledger.is_first_waiter(number, key)
+          prove before.ledger.keys[number] == [key] and before.ledger.jobs[number] == job
+          if job_count == 0 {
+            starts_turn(before.ledger, key, number)
+          } else {
+            joins_turn(old @ledger, before.ledger, key, number)
+          }
+
+          prove @has_rings(@ledger.awaited)
+          prove @has_waiters(no_job)
+          prove @has_joints(no_job)
+          prove @has_held_keys(@last_links.size)
+          prove @is_sound()
+        }
+
         ready.add_job(job)
         job_count += 1
+        prove if is_fair { @is_filling(old @ledger, key, job_count, old ready, ready) }
       }
-      :joint(id) => @grant_key(id, edit ready)
+      :joint(id) => {
+        prove if is_fair {
+          job_count == 0
+            and (old @ledger).is_first_waiter(number, key)
+            and @joint_jobs[id].number == number
+        }
+
+        return @grant_key(id, key, edit ready)
+      }
     }
 
-    if first == last {
-      @last_links.value_at(entry) = no_link
-      break
-    }
-
-    if job_count == 0 or job_count == @turn_size or @links.at(next).waiter is :joint(_) {
-      @links.at(last).next = next
-      break
-    }
-
-    first = next
+    if next == no_link or job_count == @turn_size or @links.at(next).waiter is :joint(_) { break }
   }
 
-  if job_count > 0 {
-    ready.add_key(copy key)
-    ready.end_turn(1, job_count)
+  ready.add_key(copy key)
+  ready.end_turn(1, job_count)
+}
+
+// Removes the first link of a chain. Returns its waiter, and the link that's now first, if any.
+inline fn Chains.unlink_first(edit self, _key: K, entry: Int, last: Int) -> (Waiter<J>, Int) {
+  spec job = (old self).first_job(last)
+  spec awaited = old @ledger.awaited
+
+  claim if (old self).has_rings(awaited) and (old self).has_chain(_key, entry, last) {
+    (old @ledger).is_first_waiter(job, _key)
+      and @has_rings(awaited.with_item_at(job, awaited[job].without(_key)))
+      and @has_entries_of(old self, entry)
+      and (old @links).get(last) is some(link)
+      and (old self).waiter_at(link.next) == result.0
+      and @places[link.next].key == _key
+      and (every at: Int {
+        @waiter_at(at) == if at == link.next { none } else { (old self).waiter_at(at) }
+      })
+      and if result.1 == no_link {
+        @last_of(_key) == no_link
+      } else {
+        @has_chain(_key, entry, last) and @links.get(last)?.next == result.1
+      }
   }
+
+  first = @links.at(last).next
+  Link { next, waiter } = @links.remove(first)
+  if first == last {
+    @last_links.value_at(entry) = no_link
+    return (waiter, no_link)
+  }
+
+  @links.at(last).next = next
+  (waiter, next)
 }
 
 // Records that a joint job has reached the head of one more chain.
-inline fn Chains.grant_key(edit self, id: Int, edit ready: Turns<K, J>) {
+inline fn Chains.grant_key(edit self, id: Int, key: K, edit ready: Turns<K, J>) {
+  spec is_fair = (old self).has_unlinked(id, key) and (old ready).is_sound()
+
+  claim if is_fair {
+    @is_sound()
+      and @ledger.has_released(old @ledger, [key])
+      and @ledger.has_queued(old @ledger, old ready, ready)
+  }
+
+  spec number = @joint_jobs.get(id)?.number else no_job
+  proof if is_fair { grants_key(@ledger, key, number) }
+  @ledger = proof_only(@ledger.passing(key, number))
   edit waiting = @joints.at(id)
   waiting.missing_count -= 1
   if waiting.missing_count > 0 { return }
   Joint { keys, job, .. } = @joints.remove(id)
+  prove if is_fair {
+    @ledger.keeps_rules() and @ledger.awaited[number].size() == 0 and not @ledger.has_turn(number)
+  }
+
+  @ledger = proof_only(@ledger.with_turn(number))
   push_joint(edit ready, keys, job)
+  proof if is_fair {
+    prove @ledger.keeps_rules()
+    prove @has_waiters(no_job)
+    prove @has_joints(no_job)
+  }
 }
 
 // Gives back the room that a burst has left.
 fn Chains.shrink(edit self, removed_count: Size) {
+  claim if (old self).is_sound() { @is_sound() }
+
   if @last_links_peak.has_fallen_to(@last_links.size, removed_count) { @last_links.shrink_to_fit() }
-  if @links.is_worth_compacting(@last_links.size) {
-    moves = @links.compact()
-    @links.edit_each((edit link) => moves.follow(edit link.next))
-    for entry in 0..@last_links.size { moves.follow(edit @last_links.value_at(entry)) }
+  if @links.is_worth_compacting(@last_links.size) { @compact_links() }
+  if @joints.is_worth_compacting(@links.slot_count()) { @compact_joints() }
+}
+
+fn Chains.compact_links(edit self) {
+  claim if (old self).is_sound() { @is_sound() }
+
+  moves = @links.compact()
+  spec moved = @links
+  for at in 0..@links.slot_count() {
+    invariant @links.slot_count() == moved.slot_count()
+    invariant every i: Int {
+      if moved.get(i) is some(was) {
+        @links.get(i) is some(link)
+          and link.waiter == was.waiter
+          and link.next == if i < at { moves.target(was.next) } else { was.next }
+      }
+    }
+
+    moves.follow(edit @links.at(at).next)
   }
 
-  if @joints.is_worth_compacting(@links.slot_count()) {
-    moves = @joints.compact()
-    @links.edit_each((edit link) => if edit link.waiter is :joint(id) { moves.follow(edit id) })
+  for entry in 0..@last_links.size {
+    invariant @last_links.size == old @last_links.size
+    invariant every key: K {
+      was = (old self).last_of(key)
+      @last_links.position(key) == (old @last_links).position(key)
+        and @last_of(key)
+          == if @last_links.position(key) is some(i) and i < entry {
+            moves.target(was)
+          } else {
+            was
+          }
+    }
+
+    moves.follow(edit @last_links.value_at(entry))
   }
+
+  @places = proof_only(moved_items(@places, moves.sources))
+}
+
+fn Chains.compact_joints(edit self) {
+  claim if (old self).is_sound() { @is_sound() }
+
+  moves = @joints.compact()
+  for at in 0..@links.slot_count() {
+    invariant @links.slot_count() == (old @links).slot_count()
+    invariant every i: Int {
+      if (old @links).get(i) is some(was) {
+        @links.get(i) is some(link)
+          and link.next == was.next
+          and if i < at and was.waiter is :joint(id) {
+            link.waiter is :joint(now) and now == moves.target(id)
+          } else {
+            link.waiter == was.waiter
+          }
+      } else {
+        not @links.has(i)
+      }
+    }
+
+    if @links.is_used(at) and edit @links.at(at).waiter is :joint(id) { moves.follow(edit id) }
+  }
+
+  @joint_jobs = proof_only(moved_items(@joint_jobs, moves.sources))
 }

@@ -4,7 +4,9 @@
 // then holds it, and then has given it back. src/chains.stet proves that its links and counts agree
 // with a ledger, and that it only changes that ledger by the moves below, when they're allowed.
 
-import ./turns { PlainTurn }
+part proofs/ledger
+
+import ./turns { PlainTurn, Turns }
 
 pub spec data Ledger<K: Key + Copy + Owned, J: Owned> {
   turn_size: Int,
@@ -153,6 +155,34 @@ pub proof fn waits_for_older<K: Key + Copy + Owned, J: Owned>(ledger: Ledger<K, 
   prove ledger.waits(job, key) and ledger.held_keys.has(key)
 }
 
+// Since `before`, the new turns have gone behind all that were ready, and nothing else has.
+pub spec fn Ledger.has_queued(
+  self,
+  before: Ledger<K, J>,
+  was: Turns<K, J>,
+  now: Turns<K, J>,
+) -> Bool {
+  before.turns.is_prefix_of(@turns)
+    and before.members.is_prefix_of(@members)
+    and now.is_sound()
+    and now.items() == was.items() + @turns[before.turns.size..]
+}
+
+// Since `before`, these keys have been given back by the jobs that held them, and no others have.
+pub spec fn Ledger.has_released(self, before: Ledger<K, J>, keys: [K]) -> Bool {
+  opaque
+
+  @jobs == before.jobs and @keys == before.keys and every job in 0..@jobs.size {
+    (if before.has_turn(job) { @has_turn(job) }) and every key: K {
+      if keys.has(key) {
+        @needs(job, key) == before.waits(job, key)
+      } else {
+        @waits(job, key) == before.waits(job, key) and @holds(job, key) == before.holds(job, key)
+      }
+    }
+  }
+}
+
 // Begins to admit a job.
 pub spec fn Ledger.with_job(self, job: J) -> Ledger<K, J> {
   claim if @keeps_rules() { result.keeps_rules() }
@@ -206,6 +236,10 @@ pub spec fn Ledger.may_release(self, key: K) -> Bool {
   @held_keys.has(key) and every job in 0..@jobs.size {
     if @holds(job, key) { @has_turn(job) }
   }
+}
+
+pub spec fn Ledger.may_release_all(self, keys: [K]) -> Bool {
+  has_no_repeats(keys) and every key in keys { @may_release(key) }
 }
 
 pub spec fn Ledger.is_first_waiter(self, job: Int, key: K) -> Bool {
@@ -265,4 +299,9 @@ pub spec fn Ledger.sharing(self, key: K, job: Int) -> Ledger<K, J> {
     }),
     members: @members.with_item_at(newest, @members[newest] + [job]),
   }
+}
+
+// Gives a key to a job that names no other, in a new turn or else the newest.
+pub spec fn Ledger.with_single(self, key: K, job: Int, is_first: Bool) -> Ledger<K, J> {
+  if is_first { @passing(key, job).with_turn(job) } else { @sharing(key, job) }
 }
