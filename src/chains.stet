@@ -12,10 +12,11 @@ part proofs/chains
 
 import ./arena { Arena }
 import ./ledger {
-  Ledger, grants_key, joins_turn, no_job, releases_add_up, starts_turn, stays_releasable,
+  Ledger, admissions_add_up, admits_joint, admits_key, admits_single, grants_key, joins_turn,
+  newest_has_its_keys, no_job, releases_add_up, starts_turn, stays_releasable,
 }
 import ./peak { Peak }
-import ./turns { Block, PlainTurn, Turns }
+import ./turns { Block, PlainTurn, Turns, unpacks_first }
 
 // The most jobs that a key runs before the other ready keys get a worker.
 pub type TurnSize = Int where it >= 1
@@ -67,60 +68,281 @@ pub fn Chains.has_waiter(self, key: K) -> Bool { (@last_links.get(key) else no_l
 // Puts each job behind every earlier one that shares a key with it, or in `ready` if there's none.
 // The block is reversed, and has one job in each turn. A job's keys may repeat.
 pub fn Chains.admit(edit self, take block: Block<K, J>, edit ready: Turns<K, J>) {
-  // The map adds keys at its end, so a key was free if its entry is the next after the held ones.
-  var held_count = @last_links.size, entries = List.filled(block.keys.size, 0)
-  for i in reverse 0..entries.size {
-    entries[i] = @last_links.position_or_insert(block.keys[i], no_link)
+  spec is_fair = (old self).is_sound()
+    and (old ready).is_sound()
+    and (old block).is_reversed()
+    and every turn in old block.turns { turn.jobs.size == 1 }
+
+  claim if is_fair {
+    @is_sound()
+      and @ledger.has_admitted(old @ledger, old block.turns)
+      and @ledger.has_queued(old @ledger, old ready, ready)
   }
 
+  // The map adds keys at its end, so a key was free if its entry is the next after the held ones.
+  var held_count = @last_links.size
+  entries = @find_entries(block.keys)
   for entry in entries { @links.prefetch(@last_links.value_at(entry)) }
 
   var distinct_keys = List<K>()
+  spec var done = 0
   while block.jobs.pop() is some(job) {
+    invariant distinct_keys.is_empty()
+    invariant if is_fair {
+      0 <= done <= old block.turns.size
+        and block.is_reversed()
+        and block.turns == old block.turns[done..]
+        and @agrees(held_count, no_job)
+        and @has_entries(block.keys, entries, held_count)
+        and @ledger.has_admitted(old @ledger, old block.turns[..done])
+        and @ledger.has_queued(old @ledger, old ready, ready)
+    }
+
+    spec before = @ledger
+    spec turns = block.turns
+    spec keys = block.keys
+    proof if is_fair { unpacks_first(turns, keys, block.jobs + [job]) }
     (key_count, _) = block.pop_shape()
     if key_count == 1 {
       key = block.pop_key()
-      entry = entries[block.keys.size]
-      if entry == held_count {
-        held_count += 1
-        ready.push_single(key, job)
-      } else {
-        @append(entry, :single(job))
-      }
-
-      continue
-    }
-
-    // A job that joined one chain twice would wait for itself. A repeat is a key that was free
-    // before this job, or one whose chain already ends with it.
-    held_by_others = held_count
-    id = @joints.next_position()
-    var missing_count = 0
-    for _ in 0..key_count {
-      key = block.pop_key()
-      entry = entries[block.keys.size]
-      if entry == held_count {
-        held_count += 1
-      } else if entry < held_by_others and not @ends_with(entry, id) {
-        @append(entry, :joint(id))
-        missing_count += 1
-      } else {
-        continue
-      }
-
-      distinct_keys.push(key)
-    }
-
-    keys = JointKeys.drain(edit distinct_keys)
-    if missing_count == 0 {
-      push_joint(edit ready, keys, job)
+      @admit_single(key, job, entries[block.keys.size], edit held_count, edit ready)
     } else {
-      @joints.add(Joint { keys, job, missing_count })
+      @admit_joint(
+        edit block.keys,
+        key_count,
+        job,
+        entries,
+        edit distinct_keys,
+        edit held_count,
+        edit ready,
+      )
     }
+
+    proof if is_fair {
+      prove block.keys == keys[..keys.size - key_count]
+      prove block.is_reversed()
+      prove @ledger.has_admitted(before, [turns[0]])
+      admissions_add_up(old @ledger, before, @ledger, old block.turns[..done], turns[0])
+      prove old block.turns[..done] + [turns[0]] == old block.turns[..done + 1]
+    }
+
+    spec done += 1
+  }
+
+  prove if is_fair {
+    block.turns.is_empty() and block.keys.is_empty() and held_count == @last_links.size
   }
 }
 
+// Returns each key's position in the map, and adds those that it lacks, last first.
+inline fn Chains.find_entries(edit self, keys: [K]) -> List<Int> {
+  claim if (old self).is_sound() { @agrees(old @last_links.size, no_job) }
+  claim @has_entries(keys, result, old @last_links.size)
+
+  var entries = List.filled(keys.size, 0)
+  for i in reverse 0..entries.size {
+    invariant entries.size == keys.size and @last_links.size >= old @last_links.size
+    invariant every key: K {
+      @last_of(key) == (old self).last_of(key)
+        and (old @last_links).has(key)
+          == (@last_links.position(key) is some(at) and at < old @last_links.size)
+    }
+
+    invariant every j in i..keys.size { @last_links.position(keys[j]) == entries[j] }
+    invariant every j in i..keys.size {
+      is_known(entries[j] - 1, entries, j + 1, keys.size, old @last_links.size)
+    }
+
+    invariant every entry in 0..@last_links.size {
+      is_known(entry, entries, i, keys.size, old @last_links.size)
+    }
+
+    spec before = entries
+    spec size = @last_links.size
+    entries[i] = @last_links.position_or_insert(keys[i], no_link)
+    prove every j in i + 1..keys.size { entries.get(j) == before.get(j) }
+    prove every entry in 0..size {
+      is_known(entry, entries, i + 1, keys.size, old @last_links.size)
+    }
+
+    prove every j in i + 1..keys.size {
+      is_known(entries[j] - 1, entries, j + 1, keys.size, old @last_links.size)
+    }
+
+    prove is_known(entries[i] - 1, entries, i + 1, keys.size, old @last_links.size)
+  }
+
+  entries
+}
+
+inline fn Chains.admit_single(
+  edit self,
+  take key: K,
+  take job: J,
+  entry: Int,
+  edit held_count: Int,
+  edit ready: Turns<K, J>,
+) {
+  spec is_fair = (old self).agrees(old held_count, no_job)
+    and (old ready).is_sound()
+    and (old @last_links).position(old key) == entry
+    and entry <= old held_count
+
+  claim if is_fair {
+    @agrees(held_count, no_job)
+      and @has_entries_of(old self, entry)
+      and @ledger.has_admitted(old @ledger, [PlainTurn { keys: [old key], jobs: [old job] }])
+      and @ledger.has_queued(old @ledger, old ready, ready)
+  }
+
+  claim held_count == old held_count + Int(entry == old held_count)
+
+  spec number = @ledger.jobs.size
+  proof if is_fair { admits_single(@ledger, job, key) }
+  @ledger = proof_only(@ledger.with_job(job))
+  if entry == held_count {
+    held_count += 1
+    @ledger = proof_only(@ledger.with_key(key).with_turn(number))
+    ready.push_single(key, job)
+  } else {
+    prove if is_fair { @has_rings(@ledger.awaited) }
+    @append(key, entry, :single(job))
+  }
+
+  proof if is_fair {
+    prove @has_rings(@ledger.awaited)
+    prove @has_waiters(no_job)
+    prove @has_joints(no_job)
+    prove @has_held_keys(held_count)
+  }
+}
+
+// Admits a job whose keys are the last `key_count` of `keys`. `distinct_keys` is scratch space.
+inline fn Chains.admit_joint(
+  edit self,
+  edit keys: List<K>,
+  key_count: Int,
+  take job: J,
+  entries: [Int],
+  edit distinct_keys: List<K>,
+  edit held_count: Int,
+  edit ready: Turns<K, J>,
+) {
+  spec is_fair = (old self).agrees(old held_count, no_job)
+    and (old ready).is_sound()
+    and (old distinct_keys).is_empty()
+    and (old self).has_entries(old keys, entries, old held_count)
+    and 0 <= key_count <= old keys.size
+
+  claim distinct_keys.is_empty()
+  claim if is_fair {
+    @agrees(held_count, no_job)
+      and @has_entries(keys, entries, held_count)
+      and keys == (old keys)[..old keys.size - key_count]
+      and @ledger.has_admitted(old @ledger, [
+        PlainTurn { keys: (old keys)[keys.size..].reversed(), jobs: [old job] },
+      ])
+      and @ledger.has_queued(old @ledger, old ready, ready)
+  }
+
+  spec number = @ledger.jobs.size
+  @ledger = proof_only(@ledger.with_job(job))
+  held_by_others = held_count
+  id = @joints.next_position()
+  var missing_count = 0
+  for i in 0..key_count {
+    invariant if is_fair {
+      keys == (old keys)[..old keys.size - i]
+        and @has_entries(keys, entries, held_count)
+        and @is_joining(held_by_others, held_count, missing_count)
+        and @ledger.is_admitting(old @ledger, old job, distinct_keys)
+        and every key: K { distinct_keys.has(key) == (old keys)[keys.size..].has(key) }
+    }
+
+    key = keys.pop() else panic("a key was counted")
+    spec before = @ledger
+    is_new = @join(key, entries[keys.size], id, held_by_others, edit held_count, edit missing_count)
+    proof if is_fair {
+      prove (old keys)[keys.size..] == [key] + (old keys)[keys.size + 1..]
+      prove is_new == not distinct_keys.has(key)
+      if is_new { admits_key(old @ledger, before, old job, distinct_keys, key) }
+    }
+
+    if is_new { distinct_keys.push(key) }
+  }
+
+  proof if is_fair {
+    admits_joint(old @ledger, @ledger, old job, distinct_keys, (old keys)[keys.size..].reversed())
+  }
+
+  joint_keys = JointKeys.drain(edit distinct_keys)
+  if missing_count == 0 {
+    @ledger = proof_only(@ledger.with_turn(number))
+    push_joint(edit ready, joint_keys, job)
+  } else {
+    @joints.add(Joint { keys: joint_keys, job, missing_count })
+    @joint_jobs = proof_only(placed(@joint_jobs, id, JobNumber { number }))
+  }
+
+  proof if is_fair {
+    prove @has_rings(@ledger.awaited)
+    prove @has_waiters(no_job)
+    prove @has_joints(no_job)
+    prove @has_held_keys(held_count)
+  }
+}
+
+// Has the joint `id` take a key or join its chain. Returns false if it already has, since a job
+// that joined one chain twice would wait for itself. Such a key was free before this job, or has a
+// chain that ends with it.
+inline fn Chains.join(
+  edit self,
+  key: K,
+  entry: Int,
+  id: Int,
+  held_by_others: Int,
+  edit held_count: Int,
+  edit missing_count: Int,
+) -> Bool {
+  spec is_fair = (old self).is_joining(held_by_others, old held_count, old missing_count)
+    and id == (old @joints).next_position()
+    and (old @last_links).position(key) == entry
+    and entry <= old held_count
+
+  claim if is_fair {
+    result == not (old @ledger).names(old @ledger.jobs.size - 1, key)
+      and identical(@ledger, if result { (old @ledger).with_key(key) } else { old @ledger })
+      and @is_joining(held_by_others, held_count, missing_count)
+      and @has_entries_of(old self, entry)
+  }
+
+  claim held_count == old held_count + Int(entry == old held_count)
+
+  spec number = @ledger.jobs.size - 1
+  proof if is_fair { newest_has_its_keys(@ledger, key) }
+  if entry == held_count {
+    held_count += 1
+    @ledger = proof_only(@ledger.with_key(key))
+  } else if entry < held_by_others and not @ends_with(key, entry, id) {
+    @append(key, entry, :joint(id))
+    missing_count += 1
+  } else {
+    return false
+  }
+
+  proof if is_fair {
+    prove @has_rings(@ledger.awaited)
+    prove @has_waiters(number)
+    prove @has_joints(number)
+    prove @has_held_keys(held_count)
+  }
+
+  true
+}
+
 inline fn JointKeys.drain(edit keys: List<K>) -> JointKeys<K> {
+  claim result.list() == old keys and keys.is_empty()
+
   if keys.size == 2 and keys.pop() is some(second) and keys.pop() is some(first) {
     return :pair(first, second)
   }
@@ -162,16 +384,48 @@ inline fn push_joint<K: Copy + Owned, J: Owned>(
   }
 }
 
-inline fn Chains.ends_with(self, entry: Int, id: Int) -> Bool {
+inline fn Chains.ends_with(self, _key: K, entry: Int, id: Int) -> Bool {
+  spec newest = @ledger.jobs.size - 1
+
+  claim if @ledger.is_sized()
+      and @has_rings(@ledger.awaited)
+      and @has_waiters(newest)
+      and id == @joints.next_position()
+      and @last_links.position(_key) == entry {
+    result == @ledger.waits(newest, _key)
+  }
+
   last = @last_links.value_at(entry)
   last != no_link and @links.at(last).waiter is :joint(last_id) and last_id == id
 }
 
-inline fn Chains.append(edit self, entry: Int, take waiter: Waiter<J>) {
+// Puts the newest job at the end of a key's chain.
+inline fn Chains.append(edit self, key: K, entry: Int, take waiter: Waiter<J>) {
+  spec newest = old @ledger.jobs.size - 1
+  spec at = (old @links).next_position()
+
+  claim identical(@ledger, (old @ledger).with_key(key))
+  claim @places == placed(old @places, at, Place { key, job: newest })
+  claim every i: Int {
+    @waiter_at(i) == if i == at { old waiter } else { (old self).waiter_at(i) }
+  }
+
+  claim @has_entries_of(old self, entry)
+  claim if (old self).has_rings(old @ledger.awaited)
+      and (old @last_links).position(key) == entry
+      and (old @ledger).is_sized()
+      and newest >= 0
+      and (old @ledger).held_keys.has(key)
+      and not (old @ledger).waits(newest, key) {
+    @has_rings(@ledger.awaited)
+  }
+
   added = @links.next_position()
   last = replace(edit @last_links.value_at(entry), added)
   first = if last == no_link { added } else { replace(edit @links.at(last).next, added) }
   @links.add(Link { next: first, waiter })
+  @places = proof_only(placed(@places, added, Place { key, job: @ledger.jobs.size - 1 }))
+  @ledger = proof_only(@ledger.with_key(key))
 }
 
 // Gives each key to the first job in its chain, or forgets the key if there's none.

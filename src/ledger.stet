@@ -168,6 +168,34 @@ pub spec fn Ledger.has_queued(
     and now.items() == was.items() + @turns[before.turns.size..]
 }
 
+// Since `before`, these jobs have been added, each with all of its keys, and the older ones are as
+// they were.
+pub spec fn Ledger.has_admitted(self, before: Ledger<K, J>, arrivals: [PlainTurn<K, J>]) -> Bool {
+  opaque
+
+  @is_extension_of(before)
+    and @jobs.size == before.jobs.size + arrivals.size
+    and every i in 0..arrivals.size {
+      job = before.jobs.size + i
+      arrivals[i].jobs == [@jobs[job]] and every key: K {
+        @names(job, key) == arrivals[i].keys.has(key) and @needs(job, key) == @names(job, key)
+      }
+    }
+}
+
+pub spec fn Ledger.is_extension_of(self, before: Ledger<K, J>) -> Bool {
+  @is_sized()
+    and before.is_sized()
+    and before.jobs.size <= @jobs.size
+    and every job in 0..before.jobs.size {
+      identical(@jobs[job], before.jobs[job])
+        and identical(@keys[job], before.keys[job])
+        and @turn_of[job] == before.turn_of[job]
+        and identical(@awaited[job], before.awaited[job])
+        and identical(@held[job], before.held[job])
+    }
+}
+
 // Since `before`, these keys have been given back by the jobs that held them, and no others have.
 pub spec fn Ledger.has_released(self, before: Ledger<K, J>, keys: [K]) -> Bool {
   opaque

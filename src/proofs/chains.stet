@@ -222,3 +222,38 @@ spec fn Chains.has_unlinked(self, id: Int, key: K) -> Bool {
       and @has_held_keys(@last_links.size)
   }
 }
+
+spec fn placed<T: Exact>(items: [T], at: Int, item: T) -> [T] {
+  if 0 <= at < items.size { items.with_item_at(at, item) } else { items + [item] }
+}
+
+// The entry is among the held ones, or is in `entries[start..end]`.
+spec fn is_known(entry: Int, entries: [Int], start: Int, end: Int, held_count: Int) -> Bool {
+  entry < held_count or any i in start..end { entries.get(i) == entry }
+}
+
+// `entries` has these keys' positions. Read from last to first, they skip none that isn't yet held.
+spec fn Chains.has_entries(self, keys: [K], entries: [Int], held_count: Int) -> Bool {
+  keys.size <= entries.size
+    and held_count <= @last_links.size
+    and (every i in 0..keys.size { @last_links.position(keys[i]) == entries[i] })
+    and (every i in 0..keys.size {
+      is_known(entries[i] - 1, entries, i + 1, keys.size, held_count)
+    })
+    and is_known(@last_links.size - 1, entries, 0, keys.size, held_count)
+}
+
+// The newest job is taking its keys. It holds those from `held_by_others` on, and waits for the
+// rest.
+spec fn Chains.is_joining(self, held_by_others: Int, held_count: Int, missing_count: Int) -> Bool {
+  newest = @ledger.jobs.size - 1
+  newest >= 0
+    and @agrees(held_count, newest)
+    and not @ledger.has_turn(newest)
+    and missing_count == @ledger.awaited[newest].size()
+    and held_by_others <= held_count
+    and every key: K {
+      @ledger.holds(newest, key)
+        == (@last_links.position(key) is some(entry) and held_by_others <= entry < held_count)
+    }
+}

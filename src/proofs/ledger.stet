@@ -78,3 +78,86 @@ pub proof fn grants_key<K: Key + Copy + Owned, J: Owned>(before: Ledger<K, J>, k
 
   unfold before.keeps_rules()
 }
+
+// Since `before`, just this job has been added, with these keys so far, and no turn.
+pub spec fn Ledger.is_admitting(self, before: Ledger<K, J>, job: J, keys: [K]) -> Bool {
+  @is_extension_of(before)
+    and @jobs == before.jobs + [job]
+    and @keys[before.jobs.size] == keys
+    and identical(@turns, before.turns)
+    and identical(@members, before.members)
+    and not @has_turn(before.jobs.size)
+}
+
+pub proof fn admissions_add_up<K: Key + Copy + Owned, J: Owned>(
+  a: Ledger<K, J>,
+  b: Ledger<K, J>,
+  c: Ledger<K, J>,
+  arrivals: [PlainTurn<K, J>],
+  next: PlainTurn<K, J>,
+) {
+  require b.has_admitted(a, arrivals), c.has_admitted(b, [next])
+  claim c.has_admitted(a, arrivals + [next])
+
+  unfold b.has_admitted(a, arrivals)
+  unfold c.has_admitted(b, [next])
+  unfold c.has_admitted(a, arrivals + [next])
+}
+
+pub proof fn admits_single<K: Key + Copy + Owned, J: Owned>(before: Ledger<K, J>, job: J, key: K) {
+  spec joined = before.with_job(job).with_key(key)
+  spec after = if before.held_keys.has(key) { joined } else { joined.with_turn(before.jobs.size) }
+
+  require before.keeps_rules(), before.is_prompt(no_job)
+
+  claim after.keeps_rules() and after.is_prompt(no_job)
+  claim after.has_admitted(before, [PlainTurn { keys: [key], jobs: [job] }])
+
+  prove before.is_sized() by { unfold before.keeps_rules() }
+  prove before.with_job(job).with_key(key).keeps_rules()
+}
+
+pub proof fn newest_has_its_keys<K: Key + Copy + Owned, J: Owned>(ledger: Ledger<K, J>, key: K) {
+  spec newest = ledger.jobs.size - 1
+
+  require ledger.keeps_rules(), not ledger.has_turn(newest)
+
+  claim ledger.names(newest, key) == ledger.needs(newest, key)
+  claim if ledger.needs(newest, key) { ledger.held_keys.has(key) }
+
+  unfold ledger.keeps_rules()
+}
+
+pub proof fn admits_key<K: Key + Copy + Owned, J: Owned>(
+  first: Ledger<K, J>,
+  before: Ledger<K, J>,
+  job: J,
+  keys: [K],
+  key: K,
+) {
+  require before.is_admitting(first, job, keys)
+  claim before.with_key(key).is_admitting(first, job, keys + [key])
+}
+
+pub proof fn admits_joint<K: Key + Copy + Owned, J: Owned>(
+  first: Ledger<K, J>,
+  before: Ledger<K, J>,
+  job: J,
+  keys: [K],
+  given: [K],
+) {
+  spec number = first.jobs.size
+  spec after = if before.awaited[number].size() > 0 { before } else { before.with_turn(number) }
+
+  require before.keeps_rules(), before.is_admitting(first, job, keys), before.is_prompt(number)
+  require every key: K { keys.has(key) == given.has(key) }
+
+  claim after.keeps_rules() and after.is_prompt(no_job)
+  claim after.has_admitted(first, [PlainTurn { keys: given, jobs: [job] }])
+
+  prove every key: K {
+    before.names(first.jobs.size, key) == before.needs(first.jobs.size, key)
+  } by {
+    newest_has_its_keys(before, key)
+  }
+}

@@ -2,11 +2,11 @@
 
 part of turns
 
-spec fn keys_in<K: Owned, J: Owned>(turns: [PlainTurn<K, J>]) -> [K] {
+pub spec fn keys_in<K: Owned, J: Owned>(turns: [PlainTurn<K, J>]) -> [K] {
   turns.flat_map(turn => turn.keys)
 }
 
-spec fn jobs_in<K: Owned, J: Owned>(turns: [PlainTurn<K, J>]) -> [J] {
+pub spec fn jobs_in<K: Owned, J: Owned>(turns: [PlainTurn<K, J>]) -> [J] {
   turns.flat_map(turn => turn.jobs)
 }
 
@@ -57,4 +57,20 @@ pub spec fn Turns.is_packed(self) -> Bool {
 pub proof fn same_split<T: Exact>(a: [T], b: [T], c: [T], d: [T]) {
   require a + b == c + d, a.size == c.size
   claim a == c and b == d
+}
+
+// What's left of a reversed block, once the keys and the only job of its first turn are popped.
+pub proof fn unpacks_first<K: Owned, J: Owned>(turns: [PlainTurn<K, J>], keys: [K], jobs: [J]) {
+  spec rest = keys.size - turns[0].keys.size
+
+  require keys.reversed() == keys_in(turns), jobs.reversed() == jobs_in(turns), jobs.size > 0
+  require every turn in turns { turn.jobs.size == 1 }
+
+  claim turns.size > 0 and rest >= 0
+  claim keys[rest..].reversed() == turns[0].keys and keys[..rest].reversed() == keys_in(turns[1..])
+  claim turns[0].jobs == [jobs[jobs.size - 1]]
+    and jobs[..jobs.size - 1].reversed() == jobs_in(turns[1..])
+
+  prove keys_in(turns) == turns[0].keys + keys_in(turns[1..])
+  prove jobs_in(turns) == turns[0].jobs + jobs_in(turns[1..])
 }
