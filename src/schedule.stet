@@ -9,6 +9,7 @@
 
 import ./chains { Chains, TurnSize }
 import ./peak { Peak }
+import ./tokens { Token }
 import ./turns { Turn, Turns, block_size }
 
 // What a worker gives back.
@@ -20,7 +21,23 @@ pub data Report<K: Owned, J: Owned> {
   unfinished: List<Turns<K, J>> = [],
 }
 
+pub spec fn Report.count(self, token: Token<K, J>) -> Int {
+  token.in_done(@done_count)
+    + @finished_keys.sum(keys => token.in_keys(keys))
+    + @pauses.sum(pause => token.in_turns([pause.turn.plain()]))
+    + @unfinished.sum(turns => token.in_turns(turns.items()))
+}
+
+pub spec fn Report.is_sound(self) -> Bool {
+  every turns in @unfinished { turns.is_sound() and turns.size > 0 }
+}
+
 pub fn Report.add(edit self, take other: Report<K, J>) {
+  claim if (old self).is_sound() and (old other).is_sound() { @is_sound() }
+  claim every token: Token<K, J> {
+    @count(token) == (old self).count(token) + (old other).count(token)
+  }
+
   Report { done_count, finished_keys, pauses, unfinished } = take other
   @done_count += done_count
   @finished_keys.append(finished_keys)
