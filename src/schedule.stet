@@ -7,10 +7,13 @@
 // work can be done by the block, on whichever thread has time for it. They take effect in the order
 // that they were recorded, so turns become ready in the same order whenever the steps are taken.
 
+part proofs/schedule
+
 import ./chains { Chains, TurnSize }
+import ./ledger { Ledger }
 import ./peak { Peak }
 import ./tokens { Token }
-import ./turns { Turn, Turns, block_size }
+import ./turns { PlainTurn, Turn, Turns, block_size }
 
 // What a worker gives back.
 pub data Report<K: Owned, J: Owned> {
@@ -72,7 +75,95 @@ pub unique type Schedule<K: Key + Copy + Owned, J: Owned> {
   pub readonly unfinished_count: Int = 0,
 }
 
+pub spec fn Schedule.is_sound(self) -> Bool {
+  @chains.is_sound()
+    and @ready.is_sound()
+    and @arrivals.is_sound()
+    and (every turn in @arrivals.items() { turn.jobs.size == 1 })
+    and (every turns in @returned.items() { turns.is_sound() and turns.size > 0 })
+    and @returned_count == joined(@returned.items()).size
+}
+
+pub spec fn Schedule.ledger(self) -> Ledger<K, J> { @chains.ledger }
+
+// The jobs that have yet to be admitted, oldest first.
+pub spec fn Schedule.arriving(self) -> [PlainTurn<K, J>] { @arrivals.items() }
+
+// The ready turns, in the order that they'll be dealt.
+pub spec fn Schedule.line(self) -> [PlainTurn<K, J>] { joined(@returned.items()) + @ready.items() }
+
+spec fn joined<K: Owned, J: Owned>(queues: [Turns<K, J>]) -> [PlainTurn<K, J>] {
+  queues.flat_map(turns => turns.items())
+}
+
+pub spec fn Schedule.is_caught_up(self) -> Bool { @events.size == 0 and @arrivals.size <= 0 }
+
+// Leaves out the jobs that have no turn yet.
+pub spec fn Schedule.count(self, token: Token<K, J>) -> Int {
+  token.in_turns(@line())
+    + @events.items().sum(event => event.change.count(token))
+    + @pauses.items().sum(pause => token.in_turns([pause.turn.plain()]))
+    + token.in_done(@arrivals.ticket + @arrivals.size - @unfinished_count)
+}
+
+spec fn Change.count(self, token: Token<K, J>) -> Int {
+  claim result >= 0
+
+  match self {
+    :release(keys) => token.in_keys(keys)
+    :resume(turns) => token.in_turns(turns.map(turn => turn.plain()))
+  }
+}
+
+// The chains and the arrivals haven't changed.
+pub spec fn Schedule.has_jobs_of(self, before: Schedule<K, J>) -> Bool {
+  identical(@chains, before.chains) and identical(@arrivals, before.arrivals)
+}
+
+// No key is due for release twice, or unless a turn holds it.
+pub spec fn Schedule.has_fair_reports(self) -> Bool {
+  every key: K {
+    @count(:key(key)) == 0 or (@count(:key(key)) == 1 and @ledger().may_release(key))
+  }
+}
+
+// The keys that the next step will release.
+pub spec fn Schedule.next_release(self) -> [K] {
+  if @events.items().first() is some(event)
+      and event.due <= @arrivals.ticket
+      and event.change is :release(keys) {
+    keys
+  } else {
+    []
+  }
+}
+
+// One step has admitted the oldest arrivals, or else released some keys. Its new turns went last.
+pub spec fn Schedule.has_stepped(self, before: Schedule<K, J>) -> Bool {
+  was = before.ledger()
+  now = @ledger()
+  admitted_count = before.arriving().size - @arriving().size
+  released = before.next_release()
+  admitted_count >= 0
+    and @arriving() == before.arriving()[admitted_count..]
+    and ((released.is_empty() and now.has_admitted(was, before.arriving()[..admitted_count]))
+      or (admitted_count == 0 and now.has_released(was, released)))
+    and was.turns.is_prefix_of(now.turns)
+    and was.members.is_prefix_of(now.members)
+    and now.turn_size == was.turn_size
+    and before.line().is_prefix_of(@line())
+    and every token: Token<K, J> {
+      @count(token) + token.in_keys(released)
+        == before.count(token) + token.in_turns(now.turns[was.turns.size..])
+    }
+}
+
 pub fn Schedule.new(turn_size: TurnSize) -> Schedule<K, J> {
+  claim result.is_sound()
+    and result.arriving().is_empty()
+    and result.ledger() == Ledger<K, J> { turn_size }
+  claim result.unfinished_count == 0 and every token: Token<K, J> { result.count(token) == 0 }
+
   Schedule { chains: Chains.new(turn_size) }
 }
 
@@ -91,12 +182,33 @@ pub fn Schedule.active_key_count(self) -> Int {
 }
 
 // Leaves out any turns that the pending steps will make ready.
-pub fn Schedule.ready_count(self) -> Int { @returned_count + @ready.size }
+pub fn Schedule.ready_count(self) -> Int {
+  claim if @is_sound() { result == @line().size }
+
+  @returned_count + @ready.size
+}
 
 // Puts a job behind every unfinished job that shares a key with it. Keys may repeat.
 pub inline fn Schedule.submit(edit self, keys: [K], take job: J) {
+  claim if (old self).is_sound() {
+    @is_sound()
+      and @arriving() == (old self).arriving() + [PlainTurn { keys, jobs: [old job] }]
+      and every token: Token<K, J> { @count(token) == (old self).count(token) }
+  }
+
+  claim identical(@ledger(), (old self).ledger()) and @unfinished_count == old @unfinished_count + 1
+
   @unfinished_count += 1
-  for key in keys { @arrivals.add_key(copy key) }
+  for at, key in keys {
+    invariant if (old self).is_sound() {
+      @arrivals.is_packed() and @arrivals.open.keys == keys[..at] and @arrivals.open.jobs.is_empty()
+    }
+
+    invariant @arriving() == (old self).arriving()
+
+    @arrivals.add_key(copy key)
+  }
+
   @arrivals.add_job(job)
   @arrivals.end_turn(keys.size, 1)
 }
@@ -107,10 +219,21 @@ pub fn Schedule.is_any_held(self, keys: [K]) -> Bool { keys.any(key => @chains.i
 pub fn Schedule.submitted_count(self) -> Int { @arrivals.ticket + @arrivals.size }
 
 // About how many steps it would take to catch up. It's zero only if none would.
-pub fn Schedule.pending_count(self) -> Int { @events.size + @arrivals.size.ceil_div(block_size) }
+pub fn Schedule.pending_count(self) -> Int {
+  claim if @is_sound() { result >= 0 and (result == 0) == @is_caught_up() }
+
+  @events.size + @arrivals.size.ceil_div(block_size)
+}
 
 // Makes a block or so of what was recorded take effect, or returns false if nothing is pending.
-fn Schedule.step(edit self) -> Bool {
+pub fn Schedule.step(edit self) -> Bool {
+  claim if (old self).is_sound() and (old self).has_fair_reports() {
+    @is_sound() and @has_stepped(old self)
+  }
+
+  claim result == not (old self).is_caught_up()
+  claim if not result { @is_caught_up() }
+
   early_count = (@events.first()?.due else @submitted_count()) - @arrivals.ticket
   if early_count > 0 {
     @chains.admit(@arrivals.take_block(early_count), edit @ready)
@@ -120,11 +243,33 @@ fn Schedule.step(edit self) -> Bool {
   event = @events.pop_front() else return false
   if @events_peak.has_fallen_to(@events.size) { @events.shrink_to_fit() }
   match take event.change {
-    :release(keys) => @chains.release(keys, edit @ready)
-    :resume(turns) => for turn in take turns { @ready.push(turn) }
+    :release(keys) => {
+      proof if (old self).is_sound() and (old self).has_fair_reports() {
+        may_release_next(old self)
+      }
+
+      @chains.release(keys, edit @ready)
+    }
+    :resume(turns) => push_all(edit @ready, turns)
   }
 
   true
+}
+
+fn push_all<K: Owned, J: Owned>(edit ready: Turns<K, J>, take turns: List<Turn<K, J>>) {
+  claim if (old ready).is_sound() {
+    ready.is_sound()
+      and ready.items() == (old ready).items() + (old turns).map(turn => turn.plain())
+  }
+
+  for at, turn in take turns {
+    invariant if (old ready).is_sound() {
+      ready.is_sound()
+        and ready.items() == (old ready).items() + (old turns)[..at].map(each => each.plain())
+    }
+
+    ready.push(turn)
+  }
 }
 
 pub fn Schedule.take_steps(edit self, at_most: Int) {
@@ -135,24 +280,56 @@ pub fn Schedule.take_steps(edit self, at_most: Int) {
 
 // Fewer turns than `wanted` are ready afterward only if nothing is pending.
 pub fn Schedule.step_until_ready(edit self, wanted: Int) {
+  claim @returned_count + @ready.size >= wanted or @is_caught_up()
+
   while @ready_count() < wanted and @step() {}
 }
 
 pub fn Schedule.catch_up(edit self) {
+  claim @is_caught_up()
+
   while @step() {}
 }
 
 fn Schedule.record(edit self, take change: Change<K, J>) {
+  claim every token: Token<K, J> {
+    @count(token) == (old self).count(token) + (old change).count(token)
+  }
+
   @events.push_back(Event { due: @submitted_count(), change })
 }
 
 // Hands out the turns that have been ready for longest: at least one, and at most `limit`.
 pub fn Schedule.deal(edit self, limit: Int) -> Turns<K, J> {
+  claim if (old self).is_sound() {
+    @is_sound()
+      and result.is_sound()
+      and 1 <= result.size <= limit
+      and result.items() + @line() == (old self).line()
+      and every token: Token<K, J> {
+        @count(token) + token.in_turns(result.items()) == (old self).count(token)
+      }
+  }
+
+  claim @has_jobs_of(old self)
+
   edit oldest = @returned.first() else return @ready.split_front(limit)
   batch = oldest.split_front(limit)
+  proof if (old self).is_sound() {
+    was = (old @returned).items()
+    prove @returned.items()[1..] == was[1..]
+    joins_first(was)
+    joins_first(@returned.items())
+    prove batch.items() + joined(@returned.items()) == joined(was)
+  }
+
   if oldest.size == 0 {
     _ = @returned.pop_front()
     if @returned_peak.has_fallen_to(@returned.size) { @returned.shrink_to_fit() }
+  }
+
+  prove if (old self).is_sound() {
+    batch.items() + joined(@returned.items()) == joined((old @returned).items())
   }
 
   @returned_count -= batch.size
@@ -161,15 +338,56 @@ pub fn Schedule.deal(edit self, limit: Int) -> Turns<K, J> {
 
 // Takes back some turns, and passes on the keys of those that are finished.
 pub fn Schedule.settle(edit self, take report: Report<K, J>, now: MonotonicTime) {
+  claim if (old self).is_sound() and (old report).is_sound() { @is_sound() }
+  claim every token: Token<K, J> {
+    @count(token) == (old self).count(token) + (old report).count(token)
+  }
+
+  claim @has_jobs_of(old self)
+
   Report { done_count, finished_keys, pauses, unfinished } = take report
   @unfinished_count -= done_count
-  for turns in take unfinished { @put_back(turns) }
-  for pause in take pauses { @pauses.push(pause, ends_first) }
+  spec var before = self
+  for at, turns in take unfinished {
+    invariant if (old self).is_sound() and (old report).is_sound() { @is_sound() }
+    invariant every token: Token<K, J> {
+      @count(token)
+        == before.count(token)
+          + old report.unfinished[..at].sum(each => token.in_turns(each.items()))
+    }
+
+    @put_back(turns)
+  }
+
+  spec before = self
+  for at, pause in take pauses {
+    invariant every token: Token<K, J> {
+      @count(token)
+        == before.count(token)
+          + old report.pauses[..at].sum(each => token.in_turns([each.turn.plain()]))
+    }
+
+    @pauses.push(pause, ends_first)
+  }
+
   @resume(now)
-  for keys in take finished_keys { @record(:release(keys)) }
+  spec before = self
+  for at, keys in take finished_keys {
+    invariant every token: Token<K, J> {
+      @count(token)
+        == before.count(token) + old report.finished_keys[..at].sum(each => token.in_keys(each))
+    }
+
+    @record(:release(keys))
+  }
 }
 
 fn Schedule.put_back(edit self, take turns: Turns<K, J>) {
+  claim if (old self).is_sound() and (old turns).is_sound() and old turns.size > 0 { @is_sound() }
+  claim every token: Token<K, J> {
+    @count(token) == (old self).count(token) + token.in_turns((old turns).items())
+  }
+
   var at = 0
   while at < @returned.size and @returned[at].ticket < turns.ticket { at += 1 }
   @returned_count += turns.size
@@ -180,8 +398,15 @@ pub fn Schedule.next_pause_end(self) -> MonotonicTime? { @pauses.peek()?.ends }
 
 // Puts each turn whose pause has ended behind those that are ready.
 pub fn Schedule.resume(edit self, now: MonotonicTime) {
+  claim every token: Token<K, J> { @count(token) == (old self).count(token) }
+  claim @has_jobs_of(old self) and if (old self).is_sound() { @is_sound() }
+
   var turns = List<Turn<K, J>>()
   while @next_pause_end() is some(ends) and ends <= now {
+    invariant every token: Token<K, J> {
+      @count(token) + token.in_turns(turns.map(turn => turn.plain())) == (old self).count(token)
+    }
+
     pause = @pauses.pop(ends_first) else panic("the pause was just seen")
     if @pauses_peak.has_fallen_to(@pauses.size) { @pauses.shrink_to_fit() }
     turns.push(take pause.turn)
