@@ -51,6 +51,8 @@ pub unique type Chains<K: Key + Copy + Owned, J: Owned> {
 // The chains hold just what the ledger says, and that keeps the rules.
 pub spec fn Chains.is_sound(self) -> Bool { @agrees(@last_links.size, no_job) }
 
+pub spec fn Chains.keeps(self, key: K) -> Bool { @last_links.has(key) }
+
 pub fn Chains.new(turn_size: TurnSize) -> Chains<K, J> {
   claim result.is_sound() and result.ledger == Ledger<K, J> { turn_size }
 

@@ -32,7 +32,7 @@ pub spec fn Report.count(self, token: Token<K, J>) -> Int {
 }
 
 pub spec fn Report.is_sound(self) -> Bool {
-  every turns in @unfinished { turns.is_sound() and turns.size > 0 }
+  @done_count >= 0 and every turns in @unfinished { turns.is_sound() and turns.size > 0 }
 }
 
 pub fn Report.add(edit self, take other: Report<K, J>) {
@@ -96,6 +96,13 @@ spec fn joined<K: Owned, J: Owned>(queues: [Turns<K, J>]) -> [PlainTurn<K, J>] {
   queues.flat_map(turns => turns.items())
 }
 
+pub spec fn Schedule.paused(self) -> [PlainTurn<K, J>] {
+  @pauses.items().map(pause => pause.turn.plain())
+}
+
+// The map of keys has an entry for this one.
+pub spec fn Schedule.keeps(self, key: K) -> Bool { @chains.keeps(key) }
+
 pub spec fn Schedule.is_caught_up(self) -> Bool { @events.size == 0 and @arrivals.size <= 0 }
 
 // Leaves out the jobs that have no turn yet.
@@ -148,6 +155,7 @@ pub spec fn Schedule.has_stepped(self, before: Schedule<K, J>) -> Bool {
     and @arriving() == before.arriving()[admitted_count..]
     and ((released.is_empty() and now.has_admitted(was, before.arriving()[..admitted_count]))
       or (admitted_count == 0 and now.has_released(was, released)))
+    and @unfinished_count == before.unfinished_count
     and was.turns.is_prefix_of(now.turns)
     and was.members.is_prefix_of(now.members)
     and now.turn_size == was.turn_size

@@ -83,7 +83,7 @@ pub inline fn Tray.next(edit self, ending: Ending, edit hand: List<J>) -> Bool {
   spec was = (old self).running(old hand)
 
   // The keys are given back only if the turn has finished. Otherwise it keeps them, with its jobs.
-  claim if (old self).is_sound() {
+  claim if (old self).is_sound() and (old self).count_running(old hand, :done) >= 0 {
     @is_sound() and every token: Token<K, J> {
       ended = if ending is :finished { token.in_keys(was.keys) } else { token.in_turns([was]) }
       @count(token) + (if result { @count_running(hand, token) } else { 0 })
@@ -91,6 +91,7 @@ pub inline fn Tray.next(edit self, ending: Ending, edit hand: List<J>) -> Bool {
     }
   }
 
+  claim if result { @count_running(hand, :done) == 0 }
   claim result == (old @waiting.size != 0 and ending is not :canceled)
   claim if not result {
     @running_key_count == 0 and (ending is :finished or hand.is_empty())
@@ -107,6 +108,7 @@ pub inline fn Tray.next(edit self, ending: Ending, edit hand: List<J>) -> Bool {
 }
 
 inline fn Tray.begin_turn(edit self, edit hand: List<J>) {
+  claim @running_job_count == hand.size
   claim if (old self).is_sound() and old @running_key_count == 0 {
     @is_sound()
       and @running(hand) == (old @waiting).items()[0]

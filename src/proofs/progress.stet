@@ -62,7 +62,7 @@ pub proof fn submits(progress: Progress) {
 }
 
 // The ledger has gained some turns, and no job has been done meanwhile.
-spec fn Progress.follows(self, before: Progress) -> Bool {
+pub spec fn Progress.follows(self, before: Progress) -> Bool {
   before.is_valid()
     and identical(@is_done, before.is_done)
     and @ledger.keeps_rules()
@@ -390,4 +390,20 @@ pub proof fn gets_its_turn(progress: Progress, job: Int) {
   }
 
   lists_jobs(progress, ledger.turn_of[job])
+}
+
+pub proof fn holds_needed_key(progress: Progress, key: Int) {
+  spec ledger = progress.ledger
+
+  require progress.is_valid(), not progress.is_due(key)
+
+  claim ledger.held_keys.has(key)
+    == any job in 0..ledger.jobs.size { not progress.has_done(job) and ledger.names(job, key) }
+
+  unfold progress.ledger.keeps_rules()
+  prove every a in 0..progress.ledger.jobs.size {
+    every b in 0..progress.ledger.jobs.size {
+      if progress.share_turn(a, b) { progress.ledger.keys[a] == progress.ledger.keys[b] }
+    }
+  }
 }

@@ -1,0 +1,299 @@
+// Proves the executor's rules for a real Schedule and real Trays, whatever order things happen in.
+//
+// Each action is something that a caller or a worker does under one lock, or one job's end. So any
+// run of the executor is some list of them. That src/board.stet and src/worker.stet do nothing
+// else, and keep going while there's something to do, is only tested.
+//
+// This file has no `pub module` line, so the package's users can't import it.
+
+part proofs/run
+
+import ./src/chains { TurnSize }
+import ./src/progress {
+  Progress, admits, does_job, due_is_releasable, follows_earlier, gets_its_turn, holds_needed_key,
+  lists_rest, releases, submits,
+}
+import ./src/schedule { Report, Schedule, caught_up_counts }
+import ./src/tokens { Token }
+import ./src/tray { Ending, Tray }
+import ./src/turns { PlainTurn, Turns }
+
+// `seat` and `by` are workers' numbers. An action that isn't possible yet does nothing.
+pub type Action =
+  | submit(List<Int>)
+  | step
+  | resume(MonotonicTime)
+  | deal(Size, Int)
+  | end_job(Size, Ending)
+  | empty_tray(Size, Size)
+  | pass_tray(Size, Size, Int)
+  | settle(Size, MonotonicTime)
+
+// A job's record is its number, which counts up in the order of submission.
+pub unique type Run {
+  turn_size: TurnSize,
+  schedule: Schedule<Int, Int>,
+  // These have an item for each worker.
+  seats: List<Seat>,
+  reports: List<Report<Int, Int>>,
+  // These have an item for each job. It's done once its handler has said so.
+  keys_of: List<List<Int>> = [],
+  is_done: List<Bool> = [],
+}
+
+type Seat { tray: Tray<Int, Int> = Tray.new(), hand: List<Int> = [], stage: Stage = :idle }
+
+// A worker empties its tray between two batches.
+type Stage = idle | running | ended
+
+// The job that a worker is running.
+spec fn Run.job_at(self, seat: Int) -> Int? {
+  if @seats.get(seat) is some(each) and each.stage is :running { each.hand.last() } else { none }
+}
+
+// Every job that was submitted before this one, and shares a key with it, is done.
+spec fn Run.may_run(self, job: Int) -> Bool {
+  0 <= job < @keys_of.size
+    and @keys_of.size == @is_done.size
+    and not @is_done[job]
+    and every earlier in 0..job {
+      @is_done[earlier] or every key in @keys_of[job] { not @keys_of[earlier].has(key) }
+    }
+}
+
+// Every report has taken effect, and the trays have nothing but the running turns.
+spec fn Run.is_up_to_date(self) -> Bool {
+  @schedule.is_caught_up() and every token: Token<Int, Int> {
+    (every report in @reports { report.count(token) == 0 })
+      and every seat in @seats { seat.tray.count(token) == 0 }
+  }
+}
+
+// The job is running, or is first in a turn that's ready or paused.
+spec fn Run.is_under_way(self, job: Int) -> Bool {
+  (any seat in 0..@seats.size { @job_at(seat) == job })
+    or (any turn in @schedule.line() { turn.jobs.first() == job })
+    or any turn in @schedule.paused() { turn.jobs.first() == job }
+}
+
+// These claims are about the end of any list of actions, and so about every moment of a run.
+pub fn run(turn_size: TurnSize, worker_count: Size, actions: [Action]) -> Run {
+  // A job runs only when the earlier ones on its keys are done, and never once it's done itself.
+  claim every seat in 0..result.seats.size {
+    if result.job_at(seat) is some(job) { result.may_run(job) }
+  }
+
+  // No two workers ever run the same job, or jobs that share a key.
+  claim every second in 0..result.seats.size {
+    every first in 0..second {
+      if result.job_at(first) is some(a) and result.job_at(second) is some(b) {
+        a != b and every key in result.keys_of[a] { not result.keys_of[b].has(key) }
+      }
+    }
+  }
+
+  // No job is lost or deadlocked, or held up by anything but the earlier jobs on its keys.
+  claim if result.is_up_to_date() {
+    every job in 0..result.keys_of.size {
+      if result.may_run(job) { result.is_under_way(job) }
+    }
+  }
+
+  // The count by which the workers leave never misses a job.
+  claim result.schedule.unfinished_count >= result.is_done.count_of(false)
+
+  // A worker has at most `turn_size` jobs in a turn.
+  claim every seat in result.seats { seat.hand.size <= turn_size }
+
+  // A key is kept just while a job that names it isn't done.
+  claim if result.is_up_to_date() {
+    every key: Int {
+      result.schedule.keeps(key) == any job in 0..result.keys_of.size {
+        not result.is_done[job] and result.keys_of[job].has(key)
+      }
+    }
+  }
+
+  var state = Run {
+    turn_size,
+    schedule: Schedule.new(turn_size),
+    seats: List.filled_by(worker_count, _ => Seat {}),
+    reports: List.filled_by(worker_count, _ => Report<Int, Int> {}),
+  }
+
+  for action in actions {
+    invariant state.is_valid() and state.turn_size == turn_size
+
+    match action {
+      :submit(keys) => state.submit(keys)
+      :step => state.step()
+      :resume(now) => state.resume(now)
+      :deal(seat, limit) => state.deal(seat, limit)
+      :end_job(seat, ending) => state.end_job(seat, ending)
+      :empty_tray(seat, worker) => state.empty_tray(seat, worker)
+      :pass_tray(seat, worker, patience) => state.pass_tray(seat, worker, patience)
+      :settle(worker, now) => state.settle(worker, now)
+    }
+  }
+
+  proof {
+    keeps_order(state)
+    leaves_no_job_behind(state)
+    keeps_only_needed_keys(state)
+    counts_every_job(state)
+  }
+
+  state
+}
+
+fn Run.submit(edit self, keys: [Int]) {
+  claim if (old self).is_valid() { @is_valid() }
+
+  proof if @is_valid() { submits(@progress()) }
+  @schedule.submit(keys, @keys_of.size)
+  @keys_of.push(keys)
+  @is_done.push(false)
+}
+
+fn Run.step(edit self) {
+  claim if (old self).is_valid() { @is_valid() }
+
+  proof if @is_valid() { reports_are_fair(self) }
+  _ = @schedule.step()
+  proof if (old self).is_valid() { step_keeps_valid(old self, self) }
+}
+
+fn Run.resume(edit self, now: MonotonicTime) {
+  claim if (old self).is_valid() { @is_valid() }
+
+  @schedule.resume(now)
+}
+
+fn Run.deal(edit self, seat: Size, limit: Int) {
+  claim if (old self).is_valid() { @is_valid() }
+
+  if seat >= @seats.size or @seats[seat].stage is not :idle { return }
+  if limit < 1 or @schedule.ready_count() == 0 { return }
+  @seats[seat].begin(@schedule.deal(limit))
+  prove if (old self).is_valid() {
+    every token: Token<Int, Int> { @count(token) == (old self).count(token) }
+  }
+}
+
+// `finished` says that the job is done. Otherwise it has paused, or was canceled before it began.
+fn Run.end_job(edit self, seat: Size, ending: Ending) {
+  claim if (old self).is_valid() { @is_valid() }
+
+  if seat >= @seats.size or @seats[seat].stage is not :running { return }
+  if ending is not :finished { return @seats[seat].end_turn(ending) }
+  proof if @is_valid() {
+    runs_live_turn(self, seat)
+    does_job(@progress(), @seats[seat].turn())
+    lists_rest(@progress(), @seats[seat].turn())
+  }
+
+  job = @seats[seat].finish_job()
+  @is_done[job] = true
+  proof if (old self).is_valid() {
+    prove identical(@progress(), (old self).progress().with_done(job))
+    prove every token: Token<Int, Int> {
+      @count(token) + (old @seats)[seat].count(token)
+        == (old self).count(token) + @seats[seat].count(token)
+    }
+  }
+}
+
+fn Run.empty_tray(edit self, seat: Size, worker: Size) {
+  claim if (old self).is_valid() { @is_valid() }
+
+  if seat >= @seats.size or worker >= @reports.size { return }
+  @seats[seat].empty(edit @reports[worker])
+  prove if (old self).is_valid() {
+    every token: Token<Int, Int> { @count(token) == (old self).count(token) }
+  }
+}
+
+fn Run.pass_tray(edit self, seat: Size, worker: Size, patience: Int) {
+  claim if (old self).is_valid() { @is_valid() }
+
+  if seat >= @seats.size or worker >= @reports.size { return }
+  @seats[seat].pass(patience, edit @reports[worker])
+  prove if (old self).is_valid() {
+    every token: Token<Int, Int> { @count(token) == (old self).count(token) }
+  }
+}
+
+fn Run.settle(edit self, worker: Size, now: MonotonicTime) {
+  claim if (old self).is_valid() { @is_valid() }
+
+  if worker >= @reports.size { return }
+  @schedule.settle(replace(edit @reports[worker], Report {}), now)
+  prove if (old self).is_valid() {
+    every token: Token<Int, Int> { @count(token) == (old self).count(token) }
+  }
+}
+
+fn Seat.begin(edit self, take batch: Turns<Int, Int>) {
+  claim if (old self).is_sound() and old @stage is :idle and (old batch).is_sound() {
+    @is_sound() and every token: Token<Int, Int> {
+      @count(token) == (old self).count(token) + token.in_turns((old batch).items())
+    }
+  }
+
+  @tray.fill(batch, edit @hand)
+  @stage = :running
+}
+
+fn Seat.finish_job(edit self) -> Int {
+  spec turn = (old self).turn()
+
+  claim if (old self).is_sound() and old @stage is :running {
+    turn.jobs.size > 0 and result == turn.jobs[0] and @is_sound() and every token: Token<Int, Int> {
+      left = if turn.jobs.size > 1 {
+        token.in_turns([PlainTurn { keys: turn.keys, jobs: turn.jobs[1..] }])
+      } else {
+        token.in_keys(turn.keys)
+      }
+
+      @count(token) + token.in_turns([turn]) == (old self).count(token) + token.in_done(1) + left
+    }
+  }
+
+  job = @hand.pop() else panic("a turn has a job")
+  prove @hand.reversed() == (old @hand).reversed()[1..]
+  if @hand.is_empty() { @end_turn(:finished) }
+  job
+}
+
+fn Seat.end_turn(edit self, ending: Ending) {
+  spec turn = (old self).turn()
+
+  claim if (old self).is_sound()
+      and old @stage is :running
+      and (ending is not :finished or (old @hand).is_empty()) {
+    @is_sound() and every token: Token<Int, Int> {
+      @count(token)
+        == (old self).count(token)
+          + if ending is :finished { token.in_keys(turn.keys) - token.in_turns([turn]) } else { 0 }
+    }
+  }
+
+  if not @tray.next(ending, edit @hand) { @stage = :ended }
+}
+
+fn Seat.empty(edit self, edit report: Report<Int, Int>) {
+  claim if (old self).is_sound() and (old report).is_sound() {
+    @has_reported(old self, old report, report)
+  }
+
+  @tray.empty(edit report)
+  if @stage is :ended { @stage = :idle }
+}
+
+fn Seat.pass(edit self, patience: Int, edit report: Report<Int, Int>) {
+  claim if (old self).is_sound() and (old report).is_sound() {
+    @has_reported(old self, old report, report)
+  }
+
+  @tray.pass(patience, edit report)
+}
