@@ -88,6 +88,9 @@ pub fn Board.new(turn_size: TurnSize) -> Board<K, J> uses tasks {
 fn Board.is_closed(self) -> Bool { @is_closing and @schedule.unfinished_count == 0 }
 
 pub fn Board.submit(edit self, keys: [K], take job: J) fails Closed uses tasks {
+  claim fails == (old @is_closing and old @schedule.unfinished_count == 0)
+  claim @schedule.unfinished_count == old @schedule.unfinished_count + Int(succeeds)
+
   if @is_closed() { fail Closed {} }
   @schedule.submit(keys, job)
   if @schedule.submitted_count() % help_interval == 0 { @help() }
@@ -133,6 +136,19 @@ pub fn Board.exchange(
   take report: Report<K, J>,
   now: MonotonicTime,
 ) -> Order<K, J> uses tasks {
+  // Workers leave just when the executor is closed and no job is unfinished.
+  claim (result is :leave) == (@is_closing and @schedule.unfinished_count == 0)
+
+  // A worker sleeps only if no turn is ready, and no pending step could make one so or free a key.
+  claim if result is :sleep(_) and worker.batch_limit >= 1 and @worker_count >= 1 {
+    @schedule.has_nothing_to_do() and @has_sleepers
+  }
+
+  // A worker that goes to run a batch wakes the sleepers, unless it has left them nothing.
+  claim if result is :run(_, _) and @has_sleepers and @schedule.is_sound() {
+    @schedule.has_nothing_to_do()
+  }
+
   // A job whose pause has ended goes ahead of a busy key's next turn.
   @schedule.resume(now)
   @settle(report, now)
@@ -180,6 +196,8 @@ fn Board.should_linger(self) -> Bool {
 // Takes back a worker's seat and its last turns. The others wake, to run those or to leave too.
 pub fn Board.leave(edit self, worker: Worker, take report: Report<K, J>, now: MonotonicTime)
     uses tasks {
+  claim @schedule.is_caught_up() and not @has_sleepers
+
   @settle(report, now)
   @schedule.catch_up()
   @worker_count -= 1

@@ -75,6 +75,7 @@ pub fn Chains.admit(edit self, take block: Block<K, J>, edit ready: Turns<K, J>)
     and (old block).is_reversed()
     and every turn in old block.turns { turn.jobs.size == 1 }
 
+  claim ready.size >= old ready.size
   claim if is_fair {
     @is_sound()
       and @ledger.has_admitted(old @ledger, old block.turns)
@@ -190,6 +191,7 @@ inline fn Chains.admit_single(
     and (old @last_links).position(old key) == entry
     and entry <= old held_count
 
+  claim ready.size >= old ready.size
   claim if is_fair {
     @agrees(held_count, no_job)
       and @has_entries_of(old self, entry)
@@ -237,6 +239,7 @@ inline fn Chains.admit_joint(
     and 0 <= key_count <= old keys.size
 
   claim distinct_keys.is_empty()
+  claim ready.size >= old ready.size
   claim if is_fair {
     @agrees(held_count, no_job)
       and @has_entries(keys, entries, held_count)
@@ -357,6 +360,7 @@ inline fn push_joint<K: Copy + Owned, J: Owned>(
   take keys: JointKeys<K>,
   take job: J,
 ) {
+  claim ready.size >= old ready.size
   claim if (old ready).is_sound() {
     ready.is_sound()
       and ready.items()
@@ -435,6 +439,7 @@ pub fn Chains.release(edit self, take keys: List<K>, edit ready: Turns<K, J>) {
   spec is_fair =
     (old self).is_sound() and (old ready).is_sound() and (old @ledger).may_release_all(old keys)
 
+  claim ready.size >= old ready.size
   claim if is_fair {
     @is_sound()
       and @ledger.has_released(old @ledger, old keys)
@@ -584,6 +589,7 @@ inline fn Chains.pass_on(edit self, key: K, entry: Int, last: Int, edit ready: T
     and (old @ledger).may_release(key)
     and (old self).has_chain(key, entry, last)
 
+  claim ready.size >= old ready.size
   claim if is_fair {
     @is_sound()
       and @ledger.has_released(old @ledger, [key])
@@ -690,6 +696,7 @@ inline fn Chains.unlink_first(edit self, _key: K, entry: Int, last: Int) -> (Wai
 inline fn Chains.grant_key(edit self, id: Int, key: K, edit ready: Turns<K, J>) {
   spec is_fair = (old self).has_unlinked(id, key) and (old ready).is_sound()
 
+  claim ready.size >= old ready.size
   claim if is_fair {
     @is_sound()
       and @ledger.has_released(old @ledger, [key])

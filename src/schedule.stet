@@ -105,6 +105,10 @@ pub spec fn Schedule.keeps(self, key: K) -> Bool { @chains.keeps(key) }
 
 pub spec fn Schedule.is_caught_up(self) -> Bool { @events.size == 0 and @arrivals.size <= 0 }
 
+pub spec fn Schedule.has_nothing_to_do(self) -> Bool {
+  @is_caught_up() and @returned_count + @ready.size == 0
+}
+
 // Leaves out the jobs that have no turn yet.
 pub spec fn Schedule.count(self, token: Token<K, J>) -> Int {
   token.in_turns(@line())
@@ -240,7 +244,8 @@ pub fn Schedule.step(edit self) -> Bool {
   }
 
   claim result == not (old self).is_caught_up()
-  claim if not result { @is_caught_up() }
+  claim if not result { @is_caught_up() and @ready.size == old @ready.size }
+  claim @ready.size >= old @ready.size
 
   early_count = (@events.first()?.due else @submitted_count()) - @arrivals.ticket
   if early_count > 0 {
@@ -265,6 +270,7 @@ pub fn Schedule.step(edit self) -> Bool {
 }
 
 fn push_all<K: Owned, J: Owned>(edit ready: Turns<K, J>, take turns: List<Turn<K, J>>) {
+  claim ready.size >= old ready.size
   claim if (old ready).is_sound() {
     ready.is_sound()
       and ready.items() == (old ready).items() + (old turns).map(turn => turn.plain())
@@ -281,6 +287,9 @@ fn push_all<K: Owned, J: Owned>(edit ready: Turns<K, J>, take turns: List<Turn<K
 }
 
 pub fn Schedule.take_steps(edit self, at_most: Int) {
+  claim @ready.size >= old @ready.size
+  claim if (old self).is_caught_up() { @is_caught_up() and @ready.size == old @ready.size }
+
   for _ in 0..at_most {
     if not @step() { return }
   }
@@ -408,6 +417,11 @@ pub fn Schedule.next_pause_end(self) -> MonotonicTime? { @pauses.peek()?.ends }
 pub fn Schedule.resume(edit self, now: MonotonicTime) {
   claim every token: Token<K, J> { @count(token) == (old self).count(token) }
   claim @has_jobs_of(old self) and if (old self).is_sound() { @is_sound() }
+
+  // No pause ends early, and the one that's now first isn't over.
+  claim @pauses.items().count(pause => pause.ends > now)
+    == (old @pauses).items().count(pause => pause.ends > now)
+  claim if @pauses.peek() is some(first) { first.ends > now }
 
   var turns = List<Turn<K, J>>()
   while @next_pause_end() is some(ends) and ends <= now {

@@ -86,6 +86,7 @@ pub inline fn Turns.add_job(edit self, take job: J) {
 }
 
 pub inline fn Turns.end_turn(edit self, key_count: Int, job_count: Int) {
+  claim @size == old @size + 1
   claim if (old self).is_packed()
       and key_count == old @open.keys.size
       and job_count == old @open.jobs.size {
@@ -112,6 +113,7 @@ pub inline fn Turns.end_turn(edit self, key_count: Int, job_count: Int) {
 }
 
 pub inline fn Turns.push_single(edit self, take key: K, take job: J) {
+  claim @size == old @size + 1
   claim if (old self).is_sound() {
     @is_sound() and @items() == (old self).items() + [PlainTurn { keys: [key], jobs: [job] }]
   }
@@ -132,6 +134,7 @@ fn Turns.close_block(edit self) {
 }
 
 pub fn Turns.push(edit self, take turn: Turn<K, J>) {
+  claim @size == old @size + 1
   claim if (old self).is_sound() {
     @is_sound() and @items() == (old self).items() + [(old turn).plain()]
   }

@@ -64,6 +64,8 @@ fn linger() -> MonotonicTime uses Clock {
 }
 
 fn next_batch_limit(turn_count: Int, elapsed: Duration) -> Int {
+  claim 64 <= result <= 1024
+
   (turn_count * batch_time.micros() / max(elapsed.micros(), 1)).clamp(
     min_batch_limit, max_batch_limit,
   )
