@@ -175,9 +175,6 @@ fn Run.deal(edit self, seat: Size, limit: Int) {
   if seat >= @seats.size or @seats[seat].stage is not :idle { return }
   if limit < 1 or @schedule.ready_count() == 0 { return }
   @seats[seat].begin(@schedule.deal(limit))
-  prove if (old self).is_valid() {
-    every token: Token<Int, Int> { @count(token) == (old self).count(token) }
-  }
 }
 
 // `finished` says that the job is done. Otherwise it has paused, or was canceled before it began.
@@ -189,18 +186,10 @@ fn Run.end_job(edit self, seat: Size, ending: Ending) {
   proof if @is_valid() {
     runs_live_turn(self, seat)
     does_job(@progress(), @seats[seat].turn())
-    lists_rest(@progress(), @seats[seat].turn())
   }
 
   job = @seats[seat].finish_job()
   @is_done[job] = true
-  proof if (old self).is_valid() {
-    prove identical(@progress(), (old self).progress().with_done(job))
-    prove every token: Token<Int, Int> {
-      @count(token) + (old @seats)[seat].count(token)
-        == (old self).count(token) + @seats[seat].count(token)
-    }
-  }
 }
 
 fn Run.empty_tray(edit self, seat: Size, worker: Size) {
@@ -208,9 +197,6 @@ fn Run.empty_tray(edit self, seat: Size, worker: Size) {
 
   if seat >= @seats.size or worker >= @reports.size { return }
   @seats[seat].empty(edit @reports[worker])
-  prove if (old self).is_valid() {
-    every token: Token<Int, Int> { @count(token) == (old self).count(token) }
-  }
 }
 
 fn Run.pass_tray(edit self, seat: Size, worker: Size, patience: Int) {
@@ -218,9 +204,6 @@ fn Run.pass_tray(edit self, seat: Size, worker: Size, patience: Int) {
 
   if seat >= @seats.size or worker >= @reports.size { return }
   @seats[seat].pass(patience, edit @reports[worker])
-  prove if (old self).is_valid() {
-    every token: Token<Int, Int> { @count(token) == (old self).count(token) }
-  }
 }
 
 fn Run.settle(edit self, worker: Size, now: MonotonicTime) {
@@ -260,7 +243,6 @@ fn Seat.finish_job(edit self) -> Int {
   }
 
   job = @hand.pop() else panic("a turn has a job")
-  prove @hand.reversed() == (old @hand).reversed()[1..]
   if @hand.is_empty() { @end_turn(:finished) }
   job
 }

@@ -75,7 +75,6 @@ proof fn counts_add_up(run: Run, token: Token<Int, Int>) {
 
   claim run.seats.sum(seat => seat.count(token)) >= 0
 
-  prove every report in run.reports { report.count(token) >= 0 }
   prove every seat in run.seats { seat.count(token) >= 0 }
 }
 
@@ -90,13 +89,10 @@ proof fn reports_are_fair(run: Run) {
     0 <= run.schedule.count(:key(key)) <= Int(run.progress().is_due(key))
   } by {
     counts_add_up(run, :key(key))
-    unfold run.progress().count(:key(key))
   }
 
   prove every key: Int {
     if run.progress().is_due(key) { run.schedule.ledger().may_release(key) }
-  } by {
-    due_is_releasable(run.progress(), key)
   }
 }
 
@@ -108,7 +104,6 @@ proof fn runs_live_turn(run: Run, seat: Int) {
   counts_add_up(run, token)
   prove run.seats[seat].count(token) >= 1
   prove run.count(token) == run.progress().count(token)
-  unfold run.progress().count(token)
 }
 
 proof fn step_keeps_valid(before: Run, after: Run) {
@@ -125,17 +120,13 @@ proof fn step_keeps_valid(before: Run, after: Run) {
   released = before.schedule.next_release()
   prove now.keeps_rules() and now.is_prompt(-1)
   if released.is_empty() and now.has_admitted(was, arrivals) {
-    unfold now.has_admitted(was, arrivals)
     prove every job in was.jobs.size..now.jobs.size {
       now.jobs[job] == job and every key: Int { now.names(job, key) == after.keys_of[job].has(key) }
-    } by {
-      prove arrivals[job - was.jobs.size].jobs == [now.jobs[job]]
     }
 
     prove after.has_its_jobs()
     admits(before.progress(), after.progress(), arrivals)
   } else {
-    unfold now.has_released(was, released)
     reports_are_fair(before)
     prove every key: Int { released.count_of(key) <= before.schedule.count(:key(key)) }
     prove after.has_its_jobs()
@@ -154,7 +145,6 @@ proof fn runs_next_job(run: Run, seat: Int) {
   runs_live_turn(run, seat)
   lists_rest(run.progress(), turn)
   job = turn.jobs[0]
-  prove run.job_at(seat) == job
   prove every earlier in 0..job {
     every key in run.keys_of[job] {
       if run.keys_of[earlier].has(key) { run.is_done[earlier] }
@@ -211,23 +201,14 @@ proof fn has_only_turns(run: Run, token: Token<Int, Int>) {
         })
   }
 
-  prove run.reports.sum(report => report.count(token)) == 0
-  prove run.count(token) == run.progress().count(token)
-
-  if run.seats.find_where(seat => seat.count(token) > 0) is some(at) {
-    prove run.seats[at].stage is :running and token is :turn(turn) and run.seats[at].turn() == turn
-  } else {
-    prove run.seats.sum(seat => seat.count(token)) <= 0
+  if run.seats.find_where(seat => seat.count(token) > 0) is some(at) {} else {
     caught_up_counts(run.schedule, token)
   }
 }
 
 proof fn has_no_key_due(run: Run) {
   require run.is_valid(), run.is_up_to_date()
-  claim every key: Int { not run.progress().is_due(key) } by {
-    has_only_turns(run, :key(key))
-    unfold run.progress().count(:key(key))
-  }
+  claim every key: Int { not run.progress().is_due(key) } by { has_only_turns(run, :key(key)) }
 }
 
 proof fn gets_under_way(run: Run, job: Int) {
@@ -238,7 +219,6 @@ proof fn gets_under_way(run: Run, job: Int) {
   gets_its_turn(run.progress(), job)
   turn = run.progress().turn_from(job)
   has_only_turns(run, :turn(turn))
-  unfold run.progress().count(:turn(turn))
 }
 
 proof fn leaves_no_job_behind(run: Run) {
@@ -260,7 +240,6 @@ proof fn keeps_only_needed_keys(run: Run) {
   } by {
     has_no_key_due(run)
     holds_needed_key(run.progress(), key)
-    prove run.schedule.keeps(key) == run.schedule.ledger().held_keys.has(key)
   }
 }
 
@@ -268,8 +247,7 @@ proof fn counts_every_job(run: Run) {
   require run.is_valid()
   claim run.schedule.unfinished_count >= run.is_done.count_of(false)
 
-  prove run.count(:done) == run.is_done.count_of(true) by { unfold run.progress().count(:done) }
-  prove run.is_done.count_of(true) + run.is_done.count_of(false) == run.is_done.size
+  prove run.count(:done) == run.is_done.count_of(true)
   prove run.seats.sum(seat => seat.count(:done)) >= 0
     and run.reports.sum(report => report.count(:done)) >= 0
 }

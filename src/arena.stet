@@ -131,18 +131,13 @@ pub fn Arena.compact(edit self) -> Moves {
 
     if @slots[@size + i] is :free(_) { continue }
     proof has_gap(@slots, @size, @size + i)
-    while @slots[gap] is :used(_) {
-      invariant 0 <= gap < @size and every j in 0..gap { @slots[j] is :used(_) }
-
-      gap += 1
-    }
+    while @slots[gap] is :used(_) { gap += 1 }
 
     @slots.swap(gap, @size + i)
     targets[i] = gap
     spec sources = sources.with_item_at(gap, @size + i)
   }
 
-  proof is_full(@slots, @size)
   @slots.truncate(@size)
   @slots.shrink_to_fit()
   @first_free = none
@@ -154,18 +149,7 @@ proof fn has_gap<T: Owned>(slots: [Slot<T>], size: Int, beyond: Int) {
   require slots[beyond] is :used(_)
   claim any j in 0..size { slots[j] is :free(_) }
 
-  prove slots[size..][beyond - size] is :used(_)
   prove slots[size..].count(slot => slot is :used(_)) > 0
-  prove slots[..size].count(slot => slot is :used(_)) < size
-}
-
-proof fn is_full<T: Owned>(slots: [Slot<T>], size: Int) {
-  require size == slots.count(slot => slot is :used(_)), 0 <= size <= slots.size
-  require every j in size..slots.size { slots[j] is :free(_) }
-  claim every j in 0..size { slots[j] is :used(_) }
-  claim slots[..size].count(slot => slot is :used(_)) == size
-
-  prove slots[size..].count(slot => slot is :used(_)) == 0
 }
 
 // Where a compaction put the values from `first_moved` on.

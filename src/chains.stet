@@ -124,7 +124,6 @@ pub fn Chains.admit(edit self, take block: Block<K, J>, edit ready: Turns<K, J>)
     proof if is_fair {
       prove block.keys == keys[..keys.size - key_count]
       prove block.is_reversed()
-      prove @ledger.has_admitted(before, [turns[0]])
       admissions_add_up(old @ledger, before, @ledger, old block.turns[..done], turns[0])
       prove old block.turns[..done] + [turns[0]] == old block.turns[..done + 1]
     }
@@ -151,28 +150,11 @@ inline fn Chains.find_entries(edit self, keys: [K]) -> List<Int> {
           == (@last_links.position(key) is some(at) and at < old @last_links.size)
     }
 
-    invariant every j in i..keys.size { @last_links.position(keys[j]) == entries[j] }
-    invariant every j in i..keys.size {
-      is_known(entries[j] - 1, entries, j + 1, keys.size, old @last_links.size)
-    }
-
-    invariant every entry in 0..@last_links.size {
-      is_known(entry, entries, i, keys.size, old @last_links.size)
-    }
-
-    spec before = entries
     spec size = @last_links.size
     entries[i] = @last_links.position_or_insert(keys[i], no_link)
-    prove every j in i + 1..keys.size { entries.get(j) == before.get(j) }
     prove every entry in 0..size {
       is_known(entry, entries, i + 1, keys.size, old @last_links.size)
     }
-
-    prove every j in i + 1..keys.size {
-      is_known(entries[j] - 1, entries, j + 1, keys.size, old @last_links.size)
-    }
-
-    prove is_known(entries[i] - 1, entries, i + 1, keys.size, old @last_links.size)
   }
 
   entries
@@ -324,7 +306,6 @@ inline fn Chains.join(
   claim held_count == old held_count + Int(entry == old held_count)
 
   spec number = @ledger.jobs.size - 1
-  proof if is_fair { newest_has_its_keys(@ledger, key) }
   if entry == held_count {
     held_count += 1
     @ledger = proof_only(@ledger.with_key(key))
@@ -379,8 +360,6 @@ inline fn push_joint<K: Copy + Owned, J: Owned>(
         invariant if (old ready).is_sound() {
           ready.is_packed() and ready.open.keys == list[..at] and ready.open.jobs == [old job]
         }
-
-        invariant ready.items() == (old ready).items()
 
         ready.add_key(key)
       }
@@ -490,9 +469,6 @@ pub fn Chains.release(edit self, take keys: List<K>, edit ready: Turns<K, J>) {
     spec before = @ledger
     proof if is_fair { stays_releasable(old @ledger, before, released, keys[index]) }
     @forget(keys[index])
-    proof if is_fair {
-      releases_add_up(old @ledger, before, @ledger, released, keys[index])
-    }
 
     spec released = released + [keys[index]]
   }
@@ -520,7 +496,6 @@ inline fn Chains.sort_keys(self, keys: [K]) -> (List<Wanted>, List<Int>) {
   // This has no branch, which would often be mispredicted.
   for index in 0..keys.size {
     invariant 0 <= wanted_count <= index and 0 <= idle_count <= index
-    invariant every i in index..keys.size { @last_links.position(keys[i]) == wanted[i].entry }
     invariant @has_sorted(keys, index, wanted[..wanted_count], idle[..idle_count])
 
     entry = wanted[index].entry

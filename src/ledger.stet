@@ -149,10 +149,6 @@ pub proof fn waits_for_older<K: Key + Copy + Owned, J: Owned>(ledger: Ledger<K, 
   claim any older in 0..job {
     any key in ledger.keys[job] { ledger.holds(older, key) }
   }
-
-  unfold ledger.keeps_rules()
-  key = ledger.awaited[job].keys()[0]
-  prove ledger.waits(job, key) and ledger.held_keys.has(key)
 }
 
 // Since `before`, the new turns have gone behind all that were ready, and nothing else has.

@@ -216,8 +216,6 @@ pub inline fn Schedule.submit(edit self, keys: [K], take job: J) {
       @arrivals.is_packed() and @arrivals.open.keys == keys[..at] and @arrivals.open.jobs.is_empty()
     }
 
-    invariant @arriving() == (old self).arriving()
-
     @arrivals.add_key(copy key)
   }
 
@@ -276,14 +274,7 @@ fn push_all<K: Owned, J: Owned>(edit ready: Turns<K, J>, take turns: List<Turn<K
       and ready.items() == (old ready).items() + (old turns).map(turn => turn.plain())
   }
 
-  for at, turn in take turns {
-    invariant if (old ready).is_sound() {
-      ready.is_sound()
-        and ready.items() == (old ready).items() + (old turns)[..at].map(each => each.plain())
-    }
-
-    ready.push(turn)
-  }
+  for turn in take turns { ready.push(turn) }
 }
 
 pub fn Schedule.take_steps(edit self, at_most: Int) {

@@ -146,7 +146,6 @@ pub fn Turns.push(edit self, take turn: Turn<K, J>) {
   @back.keys.append(keys)
   while jobs.pop() is some(job) {
     invariant if (old self).is_sound() { @is_packed() }
-    invariant @items() == (old self).items() and @open.keys == old @open.keys + old turn.keys
     invariant @open.jobs + jobs.reversed() == old @open.jobs + (old turn.jobs).reversed()
 
     @add_job(job)
@@ -176,12 +175,7 @@ pub inline fn Turns.pop(edit self, edit keys: List<K>, edit jobs: List<J>) {
   if @front.turn_count == 0 { @open_block() }
   spec front = @front
   (key_count, job_count) = @front.pop_shape()
-  for i in 0..key_count {
-    invariant keys + @front.keys.reversed() == old keys + front.keys.reversed()
-    invariant keys.size == old keys.size + i
-
-    keys.push(@front.pop_key())
-  }
+  for _ in 0..key_count { keys.push(@front.pop_key()) }
 
   for i in 0..job_count {
     invariant jobs + @front.jobs.reversed() == front.jobs.reversed() and jobs.size == i
@@ -194,8 +188,6 @@ pub inline fn Turns.pop(edit self, edit keys: List<K>, edit jobs: List<J>) {
     prove keys_in(front.turns) == first.keys + keys_in(@front.turns)
     prove jobs_in(front.turns) == first.jobs + jobs_in(@front.turns)
     same_split(keys, @front.keys.reversed(), old keys + first.keys, keys_in(@front.turns))
-    same_split(jobs, @front.jobs.reversed(), first.jobs, jobs_in(@front.turns))
-    prove @front.is_reversed()
   }
 
   if job_count > 1 { jobs.reverse() }

@@ -37,10 +37,6 @@ pub proof fn joins_turn<K: Key + Copy + Owned, J: Owned>(
   require before.keys[job] == [key], before.turns[first.turns.size].jobs.size < before.turn_size
   claim before.sharing(key, job).keeps_rules()
     and before.sharing(key, job).has_one_more_turn(first, key)
-
-  unfold before.keeps_rules()
-  prove before.may_share(key, job)
-  prove before.members.size == first.turns.size + 1
 }
 
 pub proof fn stays_releasable<K: Key + Copy + Owned, J: Owned>(
@@ -52,9 +48,6 @@ pub proof fn stays_releasable<K: Key + Copy + Owned, J: Owned>(
   require before.keeps_rules(), after.keeps_rules(), after.has_released(before, released)
   require before.may_release(key), not released.has(key)
   claim after.may_release(key)
-
-  unfold before.keeps_rules()
-  unfold after.keeps_rules()
 }
 
 pub proof fn releases_add_up<K: Key + Copy + Owned, J: Owned>(
@@ -98,10 +91,6 @@ pub proof fn admissions_add_up<K: Key + Copy + Owned, J: Owned>(
 ) {
   require b.has_admitted(a, arrivals), c.has_admitted(b, [next])
   claim c.has_admitted(a, arrivals + [next])
-
-  unfold b.has_admitted(a, arrivals)
-  unfold c.has_admitted(b, [next])
-  unfold c.has_admitted(a, arrivals + [next])
 }
 
 pub proof fn admits_single<K: Key + Copy + Owned, J: Owned>(before: Ledger<K, J>, job: J, key: K) {
@@ -124,8 +113,6 @@ pub proof fn newest_has_its_keys<K: Key + Copy + Owned, J: Owned>(ledger: Ledger
 
   claim ledger.names(newest, key) == ledger.needs(newest, key)
   claim if ledger.needs(newest, key) { ledger.held_keys.has(key) }
-
-  unfold ledger.keeps_rules()
 }
 
 pub proof fn admits_key<K: Key + Copy + Owned, J: Owned>(

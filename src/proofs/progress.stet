@@ -22,10 +22,6 @@ proof fn lists_jobs(progress: Progress, number: Int) {
   claim every job in 0..progress.ledger.turn_of.size {
     if progress.ledger.turn_of[job] == number { jobs.has(job) }
   }
-
-  unfold progress.ledger.keeps_rules()
-  prove progress.ledger.lists_turn(number)
-  prove progress.ledger.turns[number].jobs == progress.ledger.members[number]
 }
 
 // A job may run when it's next in its turn.
@@ -33,8 +29,6 @@ pub proof fn follows_earlier(progress: Progress, job: Int, earlier: Int, key: In
   require progress.is_valid(), progress.is_next(job), earlier < job
   require progress.ledger.names(job, key), progress.ledger.names(earlier, key)
   claim progress.has_done(earlier)
-
-  unfold progress.ledger.keeps_rules()
 }
 
 pub proof fn due_is_releasable(progress: Progress, key: Int) {
@@ -43,8 +37,6 @@ pub proof fn due_is_releasable(progress: Progress, key: Int) {
   claim every job in 0..progress.ledger.jobs.size {
     if progress.ledger.holds(job, key) { progress.is_finished(job) }
   }
-
-  unfold progress.ledger.keeps_rules()
 }
 
 pub proof fn submits(progress: Progress) {
@@ -54,11 +46,6 @@ pub proof fn submits(progress: Progress) {
 
   claim after.is_valid()
     and every token: Token<Int, Int> { after.count(token) == progress.count(token) }
-
-  unfold progress.ledger.keeps_rules()
-  prove every job: Int { after.has_done(job) == progress.has_done(job) }
-  prove every job: Int { after.is_finished(job) == progress.is_finished(job) }
-  prove every job: Int { after.is_next(job) == progress.is_next(job) }
 }
 
 // The ledger has gained some turns, and no job has been done meanwhile.
@@ -71,25 +58,6 @@ pub spec fn Progress.follows(self, before: Progress) -> Bool {
     and (every job in 0..@ledger.jobs.size { @ledger.jobs[job] == job })
     and before.ledger.turns.is_prefix_of(@ledger.turns)
     and before.ledger.members.is_prefix_of(@ledger.members)
-}
-
-proof fn keeps_turn(before: Progress, after: Progress, job: Int) {
-  require after.follows(before)
-  claim before.ledger.has_turn(job)
-    == (after.ledger.has_turn(job) and after.ledger.turn_of[job] < before.ledger.turns.size)
-  claim if before.ledger.has_turn(job) { after.ledger.turn_of[job] == before.ledger.turn_of[job] }
-
-  unfold before.ledger.keeps_rules()
-  unfold after.ledger.keeps_rules()
-  if before.ledger.has_turn(job) {
-    prove after.ledger.lists_turn(before.ledger.turn_of[job])
-    prove after.ledger.members[before.ledger.turn_of[job]].has(job)
-  }
-
-  if after.ledger.has_turn(job) and after.ledger.turn_of[job] < before.ledger.turns.size {
-    prove before.ledger.lists_turn(after.ledger.turn_of[job])
-    prove before.ledger.members[after.ledger.turn_of[job]].has(job)
-  }
 }
 
 proof fn keeps_finished(before: Progress, after: Progress) {
@@ -106,14 +74,6 @@ proof fn keeps_finished(before: Progress, after: Progress) {
   }
 
   prove before.ledger.is_sized() by { unfold before.ledger.keeps_rules() }
-  prove after.ledger.is_sized() by { unfold after.ledger.keeps_rules() }
-  prove every job: Int {
-    before.ledger.has_turn(job)
-        == (after.ledger.has_turn(job) and after.ledger.turn_of[job] < before.ledger.turns.size)
-      and if before.ledger.has_turn(job) { after.ledger.turn_of[job] == before.ledger.turn_of[job] }
-  } by {
-    keeps_turn(before, after, job)
-  }
 }
 
 // The live turns are the earlier ones and the new ones.
@@ -126,17 +86,11 @@ proof fn adds_turns(before: Progress, after: Progress, turn: PlainTurn<Int, Int>
 
   start = before.ledger.turns.size
   turns = after.ledger.turns
-  prove after.ledger.is_sized() and before.ledger.is_sized() by {
-    unfold after.ledger.keeps_rules()
-    unfold before.ledger.keeps_rules()
-  }
 
   prove every job: Int {
     before.ledger.has_turn(job)
         == (after.ledger.has_turn(job) and after.ledger.turn_of[job] < start)
       and if before.ledger.has_turn(job) { after.ledger.turn_of[job] == before.ledger.turn_of[job] }
-  } by {
-    keeps_turn(before, after, job)
   }
 
   prove every number in start..turns.size {
@@ -145,29 +99,14 @@ proof fn adds_turns(before: Progress, after: Progress, turn: PlainTurn<Int, Int>
         and after.ledger.has_turn(turn.jobs[0])
         and after.ledger.turn_of[turn.jobs[0]] == number
     }
-  } by {
-    lists_jobs(after, number)
   }
 
   if turn.jobs.size > 0
       and after.ledger.has_turn(turn.jobs[0])
       and after.ledger.turn_of[turn.jobs[0]] >= start {
     number = after.ledger.turn_of[turn.jobs[0]]
-    prove number < turns.size by { unfold after.ledger.keeps_rules() }
     lists_jobs(after, number)
-    prove not before.is_live(turn)
-    prove not after.has_done(turns[number].jobs[0])
-    prove after.is_live(turn) == (turns[number] == turn)
-    counts_only(turns[start..], turn, number - start)
-  } else {
-    prove turns[start..].count_of(turn) == 0
-    prove after.is_live(turn) == before.is_live(turn)
   }
-}
-
-proof fn counts_only<T: Exact>(items: [T], item: T, at: Int) {
-  require 0 <= at < items.size, every i in 0..items.size { i == at or items[i] != item }
-  claim items.count_of(item) == Int(items[at] == item)
 }
 
 pub proof fn admits(before: Progress, after: Progress, arrivals: [PlainTurn<Int, Int>]) {
@@ -179,15 +118,7 @@ pub proof fn admits(before: Progress, after: Progress, arrivals: [PlainTurn<Int,
   }
 
   keeps_finished(before, after)
-  unfold after.ledger.has_admitted(before.ledger, arrivals)
-  prove every job in before.ledger.jobs.size..after.ledger.jobs.size {
-    every key: Int { after.ledger.needs(job, key) == after.ledger.names(job, key) }
-  } by {
-    prove arrivals[job - before.ledger.jobs.size].jobs.size == 1
-  }
 
-  prove after.is_valid()
-  prove every key: Int { after.is_due(key) == before.is_due(key) }
   prove every token: Token<Int, Int> {
     if token is :turn(turn) {
       Int(after.is_live(turn))
@@ -208,15 +139,12 @@ pub proof fn releases(before: Progress, after: Progress, keys: [Int]) {
   }
 
   keeps_finished(before, after)
-  unfold after.ledger.has_released(before.ledger, keys)
-  unfold before.ledger.keeps_rules()
-  prove after.ledger.is_sized() by { unfold after.ledger.keeps_rules() }
+  prove after.ledger.is_sized()
   prove every key in keys {
     every job in 0..before.ledger.jobs.size {
       if before.ledger.holds(job, key) { before.is_finished(job) }
     }
   } by {
-    prove keys.count_of(key) > 0
     due_is_releasable(before, key)
   }
 
@@ -225,7 +153,6 @@ pub proof fn releases(before: Progress, after: Progress, keys: [Int]) {
     after.is_due(key) == (before.is_due(key) and not keys.has(key))
   }
 
-  prove every key: Int { keys.count_of(key) == Int(keys.has(key)) }
   prove every token: Token<Int, Int> {
     if token is :turn(turn) {
       Int(after.is_live(turn))
@@ -269,13 +196,6 @@ pub proof fn lists_rest(progress: Progress, turn: PlainTurn<Int, Int>) {
   prove progress.ledger.is_sized() and 0 <= number < progress.ledger.turns.size by {
     unfold progress.ledger.keeps_rules()
   }
-
-  lists_jobs(progress, number)
-  jobs = progress.ledger.turns[number].jobs
-  at = jobs.find(turn.jobs[0]) else 0
-  prove jobs[at] == turn.jobs[0] and turn.jobs == jobs[at..]
-  prove every i in at..jobs.size { turn.jobs[i - at] == jobs[i] }
-  prove if turn.jobs.size > 1 { jobs.find(turn.jobs[1]) == at + 1 }
 }
 
 // Doing a live turn's first job leaves the rest of the turn, or else its keys.
@@ -294,7 +214,7 @@ pub proof fn does_job(before: Progress, turn: PlainTurn<Int, Int>) {
   job = turn.jobs[0]
   now = before.with_done(job)
   lists_rest(before, turn)
-  prove before.ledger.is_sized() by { unfold before.ledger.keeps_rules() }
+  prove before.ledger.is_sized()
   prove every other: Int {
     now.has_done(other) == (before.has_done(other) or other == job)
   }
@@ -311,15 +231,12 @@ pub proof fn does_job(before: Progress, turn: PlainTurn<Int, Int>) {
         or (turn.jobs.size > 1 and other == turn.jobs[1]))
   }
 
-  prove if turn.jobs.size > 1 { not before.is_next(turn.jobs[1]) }
   prove every key: Int {
     Int(now.is_due(key))
       == Int(before.is_due(key)) + if turn.jobs.size > 1 { 0 } else { turn.keys.count_of(key) }
   } by {
     holds_its_keys(before, job, key)
   }
-
-  prove now.is_done.count_of(true) == before.is_done.count_of(true) + 1
 }
 
 // A turn that isn't finished holds just its own keys, and nobody else does.
@@ -332,18 +249,6 @@ proof fn holds_its_keys(progress: Progress, job: Int, key: Int) {
   claim if ledger.holds(job, key) { not progress.is_due(key) }
   claim every other in 0..ledger.jobs.size {
     if progress.share_turn(job, other) and ledger.holds(other, key) { ledger.holds(job, key) }
-  }
-
-  unfold progress.ledger.keeps_rules()
-  prove not progress.is_finished(job)
-  prove progress.ledger.lists_turn(progress.ledger.turn_of[job])
-  prove every other in 0..progress.ledger.jobs.size {
-    if progress.share_turn(job, other) { progress.ledger.keys[other] == progress.ledger.keys[job] }
-  }
-
-  prove progress.ledger.holds(job, key) == progress.ledger.keys[job].has(key)
-  if progress.ledger.keys[job].find(key) is some(at) {
-    counts_only(progress.ledger.keys[job], key, at)
   }
 }
 
@@ -363,24 +268,10 @@ pub proof fn gets_its_turn(progress: Progress, job: Int) {
 
   ledger = progress.ledger
   unfold progress.ledger.keeps_rules()
-  prove every a in 0..ledger.jobs.size {
-    every b in 0..ledger.jobs.size {
-      if progress.share_turn(a, b) {
-        ledger.keys[a] == ledger.keys[b] and (a == b or ledger.keys[a].size == 1)
-      }
-    }
-  }
 
   if not ledger.has_turn(job) {
     key = ledger.awaited[job].keys()[0]
     prove ledger.waits(job, key) and ledger.held_keys.has(key)
-    prove every holder in 0..ledger.jobs.size {
-      if ledger.holds(holder, key) { progress.is_finished(holder) }
-    } by {
-      prove holder < job and progress.has_done(holder)
-    }
-
-    prove progress.is_due(key)
   }
 
   prove every earlier in 0..job {
@@ -388,8 +279,6 @@ pub proof fn gets_its_turn(progress: Progress, job: Int) {
   } by {
     prove ledger.names(job, ledger.keys[job][0]) and ledger.names(earlier, ledger.keys[job][0])
   }
-
-  lists_jobs(progress, ledger.turn_of[job])
 }
 
 pub proof fn holds_needed_key(progress: Progress, key: Int) {
@@ -399,11 +288,4 @@ pub proof fn holds_needed_key(progress: Progress, key: Int) {
 
   claim ledger.held_keys.has(key)
     == any job in 0..ledger.jobs.size { not progress.has_done(job) and ledger.names(job, key) }
-
-  unfold progress.ledger.keeps_rules()
-  prove every a in 0..progress.ledger.jobs.size {
-    every b in 0..progress.ledger.jobs.size {
-      if progress.share_turn(a, b) { progress.ledger.keys[a] == progress.ledger.keys[b] }
-    }
-  }
 }

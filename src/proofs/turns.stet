@@ -72,5 +72,4 @@ pub proof fn unpacks_first<K: Owned, J: Owned>(turns: [PlainTurn<K, J>], keys: [
     and jobs[..jobs.size - 1].reversed() == jobs_in(turns[1..])
 
   prove keys_in(turns) == turns[0].keys + keys_in(turns[1..])
-  prove jobs_in(turns) == turns[0].jobs + jobs_in(turns[1..])
 }
