@@ -1,8 +1,8 @@
 // Proves the executor's rules for a real Schedule and real Trays, whatever order things happen in.
 //
-// Each action is something that a caller or a worker does under one lock, or one job's end. So any
-// run of the executor is some list of them. That src/board.stet and src/worker.stet do nothing
-// else, and keep going while there's something to do, is only tested.
+// Each action is one thing that a caller or a worker does to the schedule or a tray, or a job's
+// end. That src/board.stet and src/worker.stet only do these things, and keep going while there's
+// one to do, is only tested.
 //
 // This file has no `pub module` line, so the package's users can't import it.
 
@@ -18,7 +18,8 @@ import ./src/tokens { Token }
 import ./src/tray { Ending, Tray }
 import ./src/turns { PlainTurn, Turns }
 
-// `seat` and `by` are workers' numbers. An action that isn't possible yet does nothing.
+// Each Size is a worker's number. Where there are two, the first one's tray goes into the second
+// one's report. An action that isn't possible yet does nothing.
 pub type Action =
   | submit(List<Int>)
   | step
@@ -158,7 +159,7 @@ fn Run.submit(edit self, keys: [Int]) {
 fn Run.step(edit self) {
   claim if (old self).is_valid() { @is_valid() }
 
-  proof if @is_valid() { reports_are_fair(self) }
+  proof if @is_valid() { reports_are_proper(self) }
   _ = @schedule.step()
   proof if (old self).is_valid() { step_keeps_valid(old self, self) }
 }

@@ -78,9 +78,9 @@ proof fn counts_add_up(run: Run, token: Token<Int, Int>) {
   prove every seat in run.seats { seat.count(token) >= 0 }
 }
 
-proof fn reports_are_fair(run: Run) {
+proof fn reports_are_proper(run: Run) {
   require run.is_valid()
-  claim run.schedule.has_fair_reports()
+  claim run.schedule.has_proper_reports()
   claim every key: Int {
     run.schedule.count(:key(key)) <= Int(run.progress().is_due(key))
   }
@@ -127,7 +127,7 @@ proof fn step_keeps_valid(before: Run, after: Run) {
     prove after.has_its_jobs()
     admits(before.progress(), after.progress(), arrivals)
   } else {
-    reports_are_fair(before)
+    reports_are_proper(before)
     prove every key: Int { released.count_of(key) <= before.schedule.count(:key(key)) }
     prove after.has_its_jobs()
     releases(before.progress(), after.progress(), released)

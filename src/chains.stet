@@ -7,6 +7,9 @@
 // With a million keys, nearly every lookup misses the cache. So jobs are admitted and keys are
 // released by the block, in several passes. The misses in one pass overlap, since no lookup depends
 // on another, and each pass prefetches what the next will read.
+//
+// Most claims here are about proper calls, such as one that releases only keys which a turn holds.
+// proved.stet shows that no other is made. `stet doc src/chains.stet --code` leaves the proofs out.
 
 part proofs/chains
 
@@ -70,13 +73,13 @@ pub fn Chains.has_waiter(self, key: K) -> Bool { (@last_links.get(key) else no_l
 // Puts each job behind every earlier one that shares a key with it, or in `ready` if there's none.
 // The block is reversed, and has one job in each turn. A job's keys may repeat.
 pub fn Chains.admit(edit self, take block: Block<K, J>, edit ready: Turns<K, J>) {
-  spec is_fair = (old self).is_sound()
+  spec is_proper = (old self).is_sound()
     and (old ready).is_sound()
     and (old block).is_reversed()
     and every turn in old block.turns { turn.jobs.size == 1 }
 
   claim ready.size >= old ready.size
-  claim if is_fair {
+  claim if is_proper {
     @is_sound()
       and @ledger.has_admitted(old @ledger, old block.turns)
       and @ledger.has_queued(old @ledger, old ready, ready)
@@ -91,7 +94,7 @@ pub fn Chains.admit(edit self, take block: Block<K, J>, edit ready: Turns<K, J>)
   spec var done = 0
   while block.jobs.pop() is some(job) {
     invariant distinct_keys.is_empty()
-    invariant if is_fair {
+    invariant if is_proper {
       0 <= done <= old block.turns.size
         and block.is_reversed()
         and block.turns == old block.turns[done..]
@@ -104,7 +107,7 @@ pub fn Chains.admit(edit self, take block: Block<K, J>, edit ready: Turns<K, J>)
     spec before = @ledger
     spec turns = block.turns
     spec keys = block.keys
-    proof if is_fair { unpacks_first(turns, keys, block.jobs + [job]) }
+    proof if is_proper { unpacks_first(turns, keys, block.jobs + [job]) }
     (key_count, _) = block.pop_shape()
     if key_count == 1 {
       key = block.pop_key()
@@ -121,7 +124,7 @@ pub fn Chains.admit(edit self, take block: Block<K, J>, edit ready: Turns<K, J>)
       )
     }
 
-    proof if is_fair {
+    proof if is_proper {
       prove block.keys == keys[..keys.size - key_count]
       prove block.is_reversed()
       admissions_add_up(old @ledger, before, @ledger, old block.turns[..done], turns[0])
@@ -131,7 +134,7 @@ pub fn Chains.admit(edit self, take block: Block<K, J>, edit ready: Turns<K, J>)
     spec done += 1
   }
 
-  prove if is_fair {
+  prove if is_proper {
     block.turns.is_empty() and block.keys.is_empty() and held_count == @last_links.size
   }
 }
@@ -168,13 +171,13 @@ inline fn Chains.admit_single(
   edit held_count: Int,
   edit ready: Turns<K, J>,
 ) {
-  spec is_fair = (old self).agrees(old held_count, no_job)
+  spec is_proper = (old self).agrees(old held_count, no_job)
     and (old ready).is_sound()
     and (old @last_links).position(old key) == entry
     and entry <= old held_count
 
   claim ready.size >= old ready.size
-  claim if is_fair {
+  claim if is_proper {
     @agrees(held_count, no_job)
       and @has_entries_of(old self, entry)
       and @ledger.has_admitted(old @ledger, [PlainTurn { keys: [old key], jobs: [old job] }])
@@ -184,18 +187,18 @@ inline fn Chains.admit_single(
   claim held_count == old held_count + Int(entry == old held_count)
 
   spec number = @ledger.jobs.size
-  proof if is_fair { admits_single(@ledger, job, key) }
+  proof if is_proper { admits_single(@ledger, job, key) }
   @ledger = proof_only(@ledger.with_job(job))
   if entry == held_count {
     held_count += 1
     @ledger = proof_only(@ledger.with_key(key).with_turn(number))
     ready.push_single(key, job)
   } else {
-    prove if is_fair { @has_rings(@ledger.awaited) }
+    prove if is_proper { @has_rings(@ledger.awaited) }
     @append(key, entry, :single(job))
   }
 
-  proof if is_fair {
+  proof if is_proper {
     prove @has_rings(@ledger.awaited)
     prove @has_waiters(no_job)
     prove @has_joints(no_job)
@@ -214,7 +217,7 @@ inline fn Chains.admit_joint(
   edit held_count: Int,
   edit ready: Turns<K, J>,
 ) {
-  spec is_fair = (old self).agrees(old held_count, no_job)
+  spec is_proper = (old self).agrees(old held_count, no_job)
     and (old ready).is_sound()
     and (old distinct_keys).is_empty()
     and (old self).has_entries(old keys, entries, old held_count)
@@ -222,7 +225,7 @@ inline fn Chains.admit_joint(
 
   claim distinct_keys.is_empty()
   claim ready.size >= old ready.size
-  claim if is_fair {
+  claim if is_proper {
     @agrees(held_count, no_job)
       and @has_entries(keys, entries, held_count)
       and keys == (old keys)[..old keys.size - key_count]
@@ -238,7 +241,7 @@ inline fn Chains.admit_joint(
   id = @joints.next_position()
   var missing_count = 0
   for i in 0..key_count {
-    invariant if is_fair {
+    invariant if is_proper {
       keys == (old keys)[..old keys.size - i]
         and @has_entries(keys, entries, held_count)
         and @is_joining(held_by_others, held_count, missing_count)
@@ -249,7 +252,7 @@ inline fn Chains.admit_joint(
     key = keys.pop() else panic("a key was counted")
     spec before = @ledger
     is_new = @join(key, entries[keys.size], id, held_by_others, edit held_count, edit missing_count)
-    proof if is_fair {
+    proof if is_proper {
       prove (old keys)[keys.size..] == [key] + (old keys)[keys.size + 1..]
       prove is_new == not distinct_keys.has(key)
       if is_new { admits_key(old @ledger, before, old job, distinct_keys, key) }
@@ -258,7 +261,7 @@ inline fn Chains.admit_joint(
     if is_new { distinct_keys.push(key) }
   }
 
-  proof if is_fair {
+  proof if is_proper {
     admits_joint(old @ledger, @ledger, old job, distinct_keys, (old keys)[keys.size..].reversed())
   }
 
@@ -271,7 +274,7 @@ inline fn Chains.admit_joint(
     @joint_jobs = proof_only(placed(@joint_jobs, id, JobNumber { number }))
   }
 
-  proof if is_fair {
+  proof if is_proper {
     prove @has_rings(@ledger.awaited)
     prove @has_waiters(no_job)
     prove @has_joints(no_job)
@@ -279,9 +282,9 @@ inline fn Chains.admit_joint(
   }
 }
 
-// Has the joint `id` take a key or join its chain. Returns false if it already has, since a job
-// that joined one chain twice would wait for itself. Such a key was free before this job, or has a
-// chain that ends with it.
+// Has the joint `id` take a key or join its chain. Returns false for a repeated key, since a job
+// that joined one chain twice would wait for itself. A repeat is a key that was free before this
+// job, or one whose chain already ends with it.
 inline fn Chains.join(
   edit self,
   key: K,
@@ -291,12 +294,12 @@ inline fn Chains.join(
   edit held_count: Int,
   edit missing_count: Int,
 ) -> Bool {
-  spec is_fair = (old self).is_joining(held_by_others, old held_count, old missing_count)
+  spec is_proper = (old self).is_joining(held_by_others, old held_count, old missing_count)
     and id == (old @joints).next_position()
     and (old @last_links).position(key) == entry
     and entry <= old held_count
 
-  claim if is_fair {
+  claim if is_proper {
     result == not (old @ledger).names(old @ledger.jobs.size - 1, key)
       and identical(@ledger, if result { (old @ledger).with_key(key) } else { old @ledger })
       and @is_joining(held_by_others, held_count, missing_count)
@@ -316,7 +319,7 @@ inline fn Chains.join(
     return false
   }
 
-  proof if is_fair {
+  proof if is_proper {
     prove @has_rings(@ledger.awaited)
     prove @has_waiters(number)
     prove @has_joints(number)
@@ -369,6 +372,7 @@ inline fn push_joint<K: Copy + Owned, J: Owned>(
   }
 }
 
+// Only the claim reads `_key`, which is the key at `entry`.
 inline fn Chains.ends_with(self, _key: K, entry: Int, id: Int) -> Bool {
   spec newest = @ledger.jobs.size - 1
 
@@ -415,11 +419,11 @@ inline fn Chains.append(edit self, key: K, entry: Int, take waiter: Waiter<J>) {
 
 // Gives each key to the first job in its chain, or forgets the key if there's none.
 pub fn Chains.release(edit self, take keys: List<K>, edit ready: Turns<K, J>) {
-  spec is_fair =
+  spec is_proper =
     (old self).is_sound() and (old ready).is_sound() and (old @ledger).may_release_all(old keys)
 
   claim ready.size >= old ready.size
-  claim if is_fair {
+  claim if is_proper {
     @is_sound()
       and @ledger.has_released(old @ledger, old keys)
       and @ledger.has_queued(old @ledger, old ready, ready)
@@ -429,7 +433,7 @@ pub fn Chains.release(edit self, take keys: List<K>, edit ready: Turns<K, J>) {
   @prefetch_turns(wanted)
   spec var released = List<K>()
   for at, each in wanted {
-    invariant if is_fair {
+    invariant if is_proper {
       @is_sound()
         and @ledger.has_released(old @ledger, released)
         and @ledger.has_queued(old @ledger, old ready, ready)
@@ -442,12 +446,12 @@ pub fn Chains.release(edit self, take keys: List<K>, edit ready: Turns<K, J>) {
     }
 
     spec before = @ledger
-    proof if is_fair {
+    proof if is_proper {
       stays_releasable(old @ledger, before, released, keys[each.index])
     }
 
     @pass_on(keys[each.index], each.entry, each.last, edit ready)
-    proof if is_fair {
+    proof if is_proper {
       releases_add_up(old @ledger, before, @ledger, released, keys[each.index])
     }
 
@@ -456,7 +460,7 @@ pub fn Chains.release(edit self, take keys: List<K>, edit ready: Turns<K, J>) {
 
   // A removal moves another entry, so those come last.
   for at, index in idle {
-    invariant if is_fair {
+    invariant if is_proper {
       @is_sound()
         and @ledger.has_released(old @ledger, released)
         and @ledger.has_queued(old @ledger, old ready, ready)
@@ -467,13 +471,12 @@ pub fn Chains.release(edit self, take keys: List<K>, edit ready: Turns<K, J>) {
     }
 
     spec before = @ledger
-    proof if is_fair { stays_releasable(old @ledger, before, released, keys[index]) }
+    proof if is_proper { stays_releasable(old @ledger, before, released, keys[index]) }
     @forget(keys[index])
-
     spec released = released + [keys[index]]
   }
 
-  prove if is_fair {
+  prove if is_proper {
     every key: K { released.has(key) == keys.has(key) }
   }
 
@@ -559,13 +562,13 @@ inline fn Chains.prefetch_after(self, link: Link<J>) {
 
 // Gives a key to the first job in its chain, and to the single-key jobs that can share its turn.
 inline fn Chains.pass_on(edit self, key: K, entry: Int, last: Int, edit ready: Turns<K, J>) {
-  spec is_fair = (old self).is_sound()
+  spec is_proper = (old self).is_sound()
     and (old ready).is_sound()
     and (old @ledger).may_release(key)
     and (old self).has_chain(key, entry, last)
 
   claim ready.size >= old ready.size
-  claim if is_fair {
+  claim if is_proper {
     @is_sound()
       and @ledger.has_released(old @ledger, [key])
       and @ledger.has_queued(old @ledger, old ready, ready)
@@ -575,7 +578,7 @@ inline fn Chains.pass_on(edit self, key: K, entry: Int, last: Int, edit ready: T
   var job_count = 0
   loop {
     invariant job_count >= 0
-    invariant if is_fair {
+    invariant if is_proper {
       @is_sound()
         and @has_chain(key, entry, last)
         and @has_entries_of(old self, entry)
@@ -590,12 +593,12 @@ inline fn Chains.pass_on(edit self, key: K, entry: Int, last: Int, edit ready: T
 
     spec before = self
     spec number = @first_job(last)
-    prove if is_fair { @has_rings(@ledger.awaited) and @has_waiters(no_job) }
+    prove if is_proper { @has_rings(@ledger.awaited) and @has_waiters(no_job) }
     (waiter, next) = @unlink_first(key, entry, last)
     match take waiter {
       :single(job) => {
         @ledger = proof_only(@ledger.with_single(key, number, job_count == 0))
-        proof if is_fair {
+        proof if is_proper {
           unfold before.ledger.keeps_rules()
           prove before.ledger.is_first_waiter(number, key)
           prove before.ledger.keys[number] == [key] and before.ledger.jobs[number] == job
@@ -614,10 +617,10 @@ inline fn Chains.pass_on(edit self, key: K, entry: Int, last: Int, edit ready: T
 
         ready.add_job(job)
         job_count += 1
-        prove if is_fair { @is_filling(old @ledger, key, job_count, old ready, ready) }
+        prove if is_proper { @is_filling(old @ledger, key, job_count, old ready, ready) }
       }
       :joint(id) => {
-        prove if is_fair {
+        prove if is_proper {
           job_count == 0
             and (old @ledger).is_first_waiter(number, key)
             and @joint_jobs[id].number == number
@@ -669,29 +672,29 @@ inline fn Chains.unlink_first(edit self, _key: K, entry: Int, last: Int) -> (Wai
 
 // Records that a joint job has reached the head of one more chain.
 inline fn Chains.grant_key(edit self, id: Int, key: K, edit ready: Turns<K, J>) {
-  spec is_fair = (old self).has_unlinked(id, key) and (old ready).is_sound()
+  spec is_proper = (old self).has_unlinked(id, key) and (old ready).is_sound()
 
   claim ready.size >= old ready.size
-  claim if is_fair {
+  claim if is_proper {
     @is_sound()
       and @ledger.has_released(old @ledger, [key])
       and @ledger.has_queued(old @ledger, old ready, ready)
   }
 
   spec number = @joint_jobs.get(id)?.number else no_job
-  proof if is_fair { grants_key(@ledger, key, number) }
+  proof if is_proper { grants_key(@ledger, key, number) }
   @ledger = proof_only(@ledger.passing(key, number))
   edit waiting = @joints.at(id)
   waiting.missing_count -= 1
   if waiting.missing_count > 0 { return }
   Joint { keys, job, .. } = @joints.remove(id)
-  prove if is_fair {
+  prove if is_proper {
     @ledger.keeps_rules() and @ledger.awaited[number].size() == 0 and not @ledger.has_turn(number)
   }
 
   @ledger = proof_only(@ledger.with_turn(number))
   push_joint(edit ready, keys, job)
-  proof if is_fair {
+  proof if is_proper {
     prove @ledger.keeps_rules()
     prove @has_waiters(no_job)
     prove @has_joints(no_job)

@@ -132,7 +132,7 @@ pub spec fn Schedule.has_jobs_of(self, before: Schedule<K, J>) -> Bool {
 }
 
 // No key is due for release twice, or unless a turn holds it.
-pub spec fn Schedule.has_fair_reports(self) -> Bool {
+pub spec fn Schedule.has_proper_reports(self) -> Bool {
   every key: K {
     @count(:key(key)) == 0 or (@count(:key(key)) == 1 and @ledger().may_release(key))
   }
@@ -237,7 +237,7 @@ pub fn Schedule.pending_count(self) -> Int {
 
 // Makes a block or so of what was recorded take effect, or returns false if nothing is pending.
 pub fn Schedule.step(edit self) -> Bool {
-  claim if (old self).is_sound() and (old self).has_fair_reports() {
+  claim if (old self).is_sound() and (old self).has_proper_reports() {
     @is_sound() and @has_stepped(old self)
   }
 
@@ -255,7 +255,7 @@ pub fn Schedule.step(edit self) -> Bool {
   if @events_peak.has_fallen_to(@events.size) { @events.shrink_to_fit() }
   match take event.change {
     :release(keys) => {
-      proof if (old self).is_sound() and (old self).has_fair_reports() {
+      proof if (old self).is_sound() and (old self).has_proper_reports() {
         may_release_next(old self)
       }
 

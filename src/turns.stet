@@ -197,9 +197,9 @@ pub inline fn Turns.pop(edit self, edit keys: List<K>, edit jobs: List<J>) {
 
 // Begins to read a turn, and returns how many keys and jobs to pop for it.
 pub inline fn Block.pop_shape(edit self) -> (Int, Int) {
-  spec is_ready = (old self).has_shapes() and old @turn_count > 0
+  spec is_proper = (old self).has_shapes() and old @turn_count > 0
 
-  claim if is_ready {
+  claim if is_proper {
     first = old @turns[0]
     result == (first.keys.size, first.jobs.size) and @turns == old @turns[1..] and @has_shapes()
   }
@@ -210,7 +210,7 @@ pub inline fn Block.pop_shape(edit self) -> (Int, Int) {
   @turns = proof_only(@turns[min(1, @turns.size)..])
   var key_count = 0, job_count = 0
   loop {
-    invariant if is_ready {
+    invariant if is_proper {
       first = old @turns[0]
       key_count <= first.keys.size
         and job_count <= first.jobs.size
@@ -314,9 +314,9 @@ pub fn Turns.split_front(edit self, limit: Int) -> Turns<K, J> {
 
 // Removes the first turns from a block that is reversed.
 fn Block.split_off(edit self, turn_count: Int) -> Block<K, J> {
-  spec is_ready = (old self).is_reversed() and 0 <= turn_count <= old @turn_count
+  spec is_proper = (old self).is_reversed() and 0 <= turn_count <= old @turn_count
 
-  claim if is_ready {
+  claim if is_proper {
     @is_reversed()
       and result.is_reversed()
       and result.turns + @turns == old @turns
@@ -328,7 +328,7 @@ fn Block.split_off(edit self, turn_count: Int) -> Block<K, J> {
   while left > 0 {
     spec done = turn_count - left
 
-    invariant if is_ready {
+    invariant if is_proper {
       0 <= left <= turn_count
         and key_at == @keys.size - keys_in(@turns[..done]).size - keys_read
         and job_at == @jobs.size - jobs_in(@turns[..done]).size - jobs_read

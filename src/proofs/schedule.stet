@@ -3,7 +3,7 @@
 part of schedule
 
 proof fn may_release_next<K: Key + Copy + Owned, J: Owned>(schedule: Schedule<K, J>) {
-  require schedule.has_fair_reports()
+  require schedule.has_proper_reports()
   claim schedule.ledger().may_release_all(schedule.next_release())
 
   prove every key: K {
