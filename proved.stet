@@ -100,8 +100,11 @@ pub fn run(turn_size: TurnSize, worker_count: Size, actions: [Action]) -> Run {
     }
   }
 
-  // The count by which the workers leave never misses a job.
+  // The count by which the workers leave never misses a job, and comes to zero once all are done.
   claim result.schedule.unfinished_count >= result.is_done.count_of(false)
+  claim if result.is_up_to_date() and not result.is_done.has(false) {
+    result.schedule.unfinished_count == 0
+  }
 
   // A worker has at most `turn_size` jobs in a turn.
   claim every seat in result.seats { seat.hand.size <= turn_size }
@@ -142,6 +145,7 @@ pub fn run(turn_size: TurnSize, worker_count: Size, actions: [Action]) -> Run {
     leaves_no_job_behind(state)
     keeps_only_needed_keys(state)
     counts_every_job(state)
+    counts_no_other_job(state)
   }
 
   state

@@ -251,3 +251,18 @@ proof fn counts_every_job(run: Run) {
   prove run.seats.sum(seat => seat.count(:done)) >= 0
     and run.reports.sum(report => report.count(:done)) >= 0
 }
+
+proof fn counts_no_other_job(run: Run) {
+  require run.is_valid()
+  claim if run.is_up_to_date() and not run.is_done.has(false) {
+    run.schedule.unfinished_count == 0
+  } by {
+    prove every seat in 0..run.seats.size { run.seats[seat].stage is not :running } by {
+      runs_next_job(run, seat)
+    }
+
+    prove run.seats.sum(seat => seat.count(:done)) == 0
+      and run.reports.sum(report => report.count(:done)) == 0
+    prove run.count(:done) == run.is_done.size by { unfold run.progress().count(:done) }
+  }
+}

@@ -208,6 +208,7 @@ pub inline fn Schedule.submit(edit self, keys: [K], take job: J) {
       and every token: Token<K, J> { @count(token) == (old self).count(token) }
   }
 
+  claim @line() == (old self).line()
   claim identical(@ledger(), (old self).ledger()) and @unfinished_count == old @unfinished_count + 1
 
   @unfinished_count += 1
@@ -353,6 +354,10 @@ pub fn Schedule.settle(edit self, take report: Report<K, J>, now: MonotonicTime)
 
   claim @has_jobs_of(old self)
 
+  // Only a turn that comes back unfinished can get ahead of one that's ready.
+  claim identical(@ready, old @ready)
+  claim if (old report.unfinished).is_empty() { @line() == (old self).line() }
+
   Report { done_count, finished_keys, pauses, unfinished } = take report
   @unfinished_count -= done_count
   spec var before = self
@@ -408,6 +413,8 @@ pub fn Schedule.next_pause_end(self) -> MonotonicTime? { @pauses.peek()?.ends }
 pub fn Schedule.resume(edit self, now: MonotonicTime) {
   claim every token: Token<K, J> { @count(token) == (old self).count(token) }
   claim @has_jobs_of(old self) and if (old self).is_sound() { @is_sound() }
+
+  claim @line() == (old self).line()
 
   // No pause ends early, and the one that's now first isn't over.
   claim @pauses.items().count(pause => pause.ends > now)
