@@ -10,8 +10,8 @@ part proofs/run
 
 import ./src/chains { TurnSize }
 import ./src/progress {
-  Progress, admits, does_job, due_is_releasable, follows_earlier, gets_its_turn, holds_needed_key,
-  lists_rest, releases, submits,
+  Progress, admits, does_job, follows_earlier, gets_its_turn, holds_needed_key, lists_rest,
+  releases, submits,
 }
 import ./src/schedule { Report, Schedule, caught_up_counts }
 import ./src/tokens { Token }

@@ -16,7 +16,7 @@ part proofs/chains
 import ./arena { Arena }
 import ./ledger {
   Ledger, admissions_add_up, admits_joint, admits_key, admits_single, grants_key, joins_turn,
-  newest_has_its_keys, no_job, releases_add_up, starts_turn, stays_releasable,
+  no_job, releases_add_up, starts_turn, stays_releasable,
 }
 import ./peak { Peak }
 import ./turns { Block, PlainTurn, Turns, unpacks_first }

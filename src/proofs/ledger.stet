@@ -106,7 +106,7 @@ pub proof fn admits_single<K: Key + Copy + Owned, J: Owned>(before: Ledger<K, J>
   prove before.with_job(job).with_key(key).keeps_rules()
 }
 
-pub proof fn newest_has_its_keys<K: Key + Copy + Owned, J: Owned>(ledger: Ledger<K, J>, key: K) {
+proof fn newest_has_its_keys<K: Key + Copy + Owned, J: Owned>(ledger: Ledger<K, J>, key: K) {
   spec newest = ledger.jobs.size - 1
 
   require ledger.keeps_rules(), not ledger.has_turn(newest)

@@ -31,7 +31,7 @@ pub proof fn follows_earlier(progress: Progress, job: Int, earlier: Int, key: In
   claim progress.has_done(earlier)
 }
 
-pub proof fn due_is_releasable(progress: Progress, key: Int) {
+proof fn due_is_releasable(progress: Progress, key: Int) {
   require progress.is_valid(), progress.is_due(key)
   claim progress.ledger.may_release(key)
   claim every job in 0..progress.ledger.jobs.size {
