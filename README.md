@@ -79,10 +79,38 @@ bench/main.stet has other shapes. These are nanoseconds for each of two million 
 One lock guards the chains. While jobs stream in, one of the callers does the scheduling inside `submit`, a few hundred jobs at a time, and workers visit the lock once for each batch of turns. So more workers only help when a job takes longer than the figure for an empty one. A deep backlog over many keys is the slowest case, since it doesn't fit in the cache, and `wait_for_backlog` can prevent one.
 
 ## What's proved and what's tested
-The four promises above are tested, and not proved.
+The scheduling is proved, and the threads around it are tested.
+
+**Proved.** proved.stet takes the real schedule and the workers' real trays through any order of submissions, batches, pauses, cancels and reports, with any number of workers. At every moment:
+- A job runs only when every earlier job on its keys is done, even across retries, and never again once it's done itself.
+- No two workers run the same job, or jobs that share a key.
+- A turn has at most `turn_size` jobs.
+- The count of unfinished jobs misses none.
+
+And whenever every submission and report has taken effect, and the trays hold only the running turns:
+- Each unfinished job whose earlier jobs are done is running, ready or paused. So no job is lost, and no combination of keys can deadlock.
+- The map of keys has an entry for just the keys that unfinished jobs name.
+- The count of unfinished jobs is zero if all are done.
+
+These are proved of single calls:
+- A key's next turn goes behind every ready turn, and turns are dealt from the front. Nothing goes ahead of them unless a worker gives some back unfinished.
+- An enrolled worker is told to sleep only if no turn is ready, and all the submissions and reports so far have taken effect. They also take effect when a worker leaves.
+- A worker is told to leave, and `submit` fails, just when the executor is closed and no job is unfinished.
+- The limit that a worker works out for its next batch is from 64 to 1,024 turns.
+- The map or a queue is told to shrink once it has fallen to a quarter of its peak, unless that peak was small.
+
+**Where the proofs stop.**
+- They're about calls that return. That the code never panics, and that its loops end, is only tested. Indexes, counters and lookups are checked at run time, and panic if they're wrong.
+- The run in proved.stet has Int keys, and numbers for jobs. The claims of the parts are also proved for the other types that the demo, the benchmarks and the scripts use, but not for yours.
+- That the locks, src/board.stet and src/worker.stet drive the schedule as proved.stet does is only tested. So is that they keep driving it: waking a sleeper, retrying neither early nor late, and taking a stalled worker's turns.
+- That memory is really given back, and how soon, is only tested.
+
+**Tested.**
 - Generated submissions, pauses and completions are compared with a plain list, for which jobs may run and which keys are kept.
 - tests/plain.tests compares the schedule with a plain version, turn for turn, on a document server's load of 30,000 jobs and on generated bursts.
-- Simulations try many orders of callers and workers, with retries, cancels and callers that stream. Tests on a simulated clock check turns, retry times and that a slow job holds up no unrelated one.
-- test/threads.stet checks the order of two million jobs over a million keys on real threads, and test/memory.stet checks that a million keys leave under 2 MB behind.
+- Simulations try many orders of callers and workers, with retries, cancels and callers that stream. Tests on a simulated clock check turns, retry times, the limits on batches and lingering, and that a slow job holds up no unrelated one.
+- tests/cancels.tests cancels workers in full blocks, in large batches and as they linger.
+- tests/memory.tests counts bytes, to check that each collection is shrunk and that a key is freed by the time that NOTES.md promises.
+- On real threads, test/threads.stet checks the order of two million jobs over a million keys, and test/memory.stet checks that the executor keeps under 2 MB after a million keys. It keeps about 100 KB, and the allocator keeps some freed pages besides.
 
-Only the rule for when to shrink the map of keys and the queues is proved: one is told to shrink once it has fallen to a quarter of its peak, unless that peak was small. That the schedule follows the rule is only tested, and so is giving back the room of the jobs that waited in chains.
+Proving it all takes about three minutes on four cores, the first time. A program that uses the package doesn't have to repeat that.
