@@ -261,8 +261,6 @@ proof fn counts_no_other_job(run: Run) {
       runs_next_job(run, seat)
     }
 
-    prove run.seats.sum(seat => seat.count(:done)) == 0
-      and run.reports.sum(report => report.count(:done)) == 0
     prove run.count(:done) == run.is_done.size by { unfold run.progress().count(:done) }
   }
 }

@@ -123,6 +123,7 @@ pub fn Arena.compact(edit self) -> Moves {
       }
     }
 
+    // Each value that has moved is at its target.
     invariant every j in 0..i {
       if old @slots[@size + j] is :used(_) {
         targets[j] < @size and sources[targets[j]] == @size + j

@@ -498,7 +498,6 @@ inline fn Chains.sort_keys(self, keys: [K]) -> (List<Wanted>, List<Int>) {
 
   // This has no branch, which would often be mispredicted.
   for index in 0..keys.size {
-    invariant 0 <= wanted_count <= index and 0 <= idle_count <= index
     invariant @has_sorted(keys, index, wanted[..wanted_count], idle[..idle_count])
 
     entry = wanted[index].entry

@@ -139,7 +139,6 @@ pub proof fn releases(before: Progress, after: Progress, keys: [Int]) {
   }
 
   keeps_finished(before, after)
-  prove after.ledger.is_sized()
   prove every key in keys {
     every job in 0..before.ledger.jobs.size {
       if before.ledger.holds(job, key) { before.is_finished(job) }
