@@ -2,33 +2,52 @@
 
 import keyorder { Executor, Outcome }
 import runtime
+import tasks
 
-data Job { retries: Int }
+// What happens at each job's first attempt. A cancel is of its worker, and the job is still done.
+type Upset = nothing | retry | cancel
+type Layout = one_key | own_keys | own_and_shared | mostly_one_key
+
+data Job { upset: Upset }
 
 locked port Jobs = Executor<Int, Job>
 
+table keys_of(layout: Layout, id: Int) -> List<Int> {
+  :one_key        | _ => [-1]
+  :own_keys       | _ => [id]
+  :own_and_shared | _ => [id, -1]
+  :mostly_one_key | _ => if id % 10 == 0 { [id] } else { [-1] }
+}
+
 fn handle(edit job: Job) -> Outcome {
-  job.retries -= 1
-  if job.retries < 0 { :done } else { :retry_after(0s) }
+  match replace(edit job.upset, :nothing) {
+    :nothing => {}
+    :retry => return :retry_after(0s)
+    :cancel => _ = tasks.sleep(forever)
+  }
+
+  :done
 }
 
 fn steps_so_far() -> Int {
   runtime.read(:test_steps) else panic("a test counts its steps")
 }
 
-// Every job is on one key, and is retried once.
-fn steps_for_backlog(job_count: Int, turn_size: Int) -> Int {
+fn steps_for(job_count: Int, turn_size: Int, layout: Layout, upset: Upset) -> Int {
   with Jobs = keyorder.new<Int, Job>(turn_size) {
     start = steps_so_far()
-    for _ in 0..job_count { keyorder.submit(Jobs, [7], Job { retries: 1 }) }
+    for id in 0..job_count { keyorder.submit(Jobs, keys_of(layout, id), Job { upset }) }
     keyorder.close(Jobs)
-    keyorder.work(Jobs, handle)
+    while keyorder.unfinished_count(Jobs) > 0 {
+      tasks.limit_waits(1h, () => keyorder.work(Jobs, handle)) catch :timed_out {}
+    }
+
     steps_so_far() - start
   }
 }
 
-test "twice the backlog takes about twice the steps, with retries and no limit on a turn" {
+test "twice the backlog takes about twice the steps, whatever the keys, turns and upsets" {
   set_time_limit(120s)
-  unlimited = Int.max_value()
-  expect steps_for_backlog(4000, unlimited) < 3 * steps_for_backlog(2000, unlimited)
+  (turn_size, layout, upset) = (each(1, 16, Int.max_value()), each(Layout.all), each(Upset.all))
+  expect steps_for(4000, turn_size, layout, upset) < 3 * steps_for(2000, turn_size, layout, upset)
 }
