@@ -1,7 +1,7 @@
 # Notes
 
 ## Open questions
-- The spec doesn't say how long a turn is. Here it's counted in jobs and not in time, since a job can't be interrupted: 16 by default, and the caller can choose.
+- The spec doesn't say how long a turn is. Here it's counted in jobs and not in time, since a job can't be interrupted: 16 by default, and the caller can choose up to 1,024. A larger choice counts as that, since each retry moves the rest of its turn.
 - The spec doesn't limit how many jobs may wait, so the executor doesn't either. A caller that wants a bound can call `wait_for_backlog`.
 - The spec doesn't say how soon a ready job must start. While callers submit quickly and the workers are ahead, a worker spins for 100 us before it takes a small batch, so a job can start that much later. It doesn't begin to while a caller is waiting for the backlog, or after `close`.
 

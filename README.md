@@ -41,7 +41,7 @@ It prints the three texts in that order. demo/main.stet is a slightly larger pro
 
 | Call | What it does |
 |-|-|
-| `new<K, J>(turn_size = 16)` | Makes the port's provider. A key runs at most `turn_size` jobs in a turn. |
+| `new<K, J>(turn_size = 16)` | Makes the port's provider. A key runs at most `turn_size` jobs in a turn, and never more than 1,024. |
 | `submit(port, keys, job)` | Adds a job, from any thread or from a handler, without waiting. Keys may repeat, or be empty. |
 | `work(port, handle)` | Makes the caller a worker. `handle` returns `:done` or `:retry_after(delay)`, and may edit the job for its next attempt. |
 | `close(port)` | Has the workers return once every job is done. From that moment, `submit` fails with `Closed`. |

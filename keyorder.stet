@@ -16,6 +16,7 @@ part operations
 
 import tasks
 import ./src/board { Board, Order, Worker, the_board, tray_at, tray_count }
+import ./src/chains { max_turn_size }
 import ./src/schedule { Report }
 import ./src/tray { Ending, Tray }
 import ./src/turns { Turns }
@@ -36,13 +37,14 @@ Closed is Shown {
   fn text(self) -> Text { "the executor is closed" }
 }
 
-// `turn_size` is the most jobs that a key runs before it goes behind the other ready jobs.
+// `turn_size` is the most jobs that a key runs before it goes behind the other ready jobs. No turn
+// has more than 1,024, even if this allows it.
 pub fn new<K: Key + Copy + Owned, J: Owned>(turn_size: Int = 16) -> List<Executor<K, J>>
     uses tasks {
   require turn_size >= 1
 
   var parts = List.filled_by(tray_at(tray_count) + 1, _ => Executor<K, J> { role: :unused })
-  parts[the_board].role = :board(Box.of(Board.new(turn_size)))
+  parts[the_board].role = :board(Box.of(Board.new(min(turn_size, max_turn_size))))
   parts
 }
 

@@ -94,6 +94,24 @@ test "a busy key gives up the only worker after one turn" {
   expect Diary.all().map(each => each.id) == [1, 2, 3, 4, 5, 99, 6, 7, 8, 9, 10, 11, 12]
 }
 
+test "a turn is as long as the caller chose, up to 1,024 jobs" {
+  (turn_size, length) = each((1023, 1023), (1024, 1024), (1025, 1024), (Int.max_value(), 1024))
+  with Jobs = new<Char, Job>(turn_size) {
+    // The first job is a turn by itself, and the other key's job arrives during the next.
+    for id in 0..2000 { submit(Jobs, ['a'], Job { id }) }
+    close(Jobs)
+    work(Jobs, (edit job) => {
+      if job.id == 1 {
+        submit(Jobs, ['b'], Job { id: -1 }) catch _ { panic("refused") }
+      }
+
+      handle(edit job)
+    })
+  }
+
+  expect Diary.all().find_where(each => each.id == -1) == 1 + length
+}
+
 test "the workers stay for the jobs that handlers submit after close" {
   submit(Jobs, ['a'], Job { id: 3 })
   close(Jobs)

@@ -21,8 +21,11 @@ import ./ledger {
 import ./peak { Peak }
 import ./turns { Block, PlainTurn, Turns, unpacks_first }
 
+// Each pause or cancel moves the rest of its turn, so a turn mustn't grow with the backlog.
+pub const max_turn_size = 1024
+
 // The most jobs that a key runs before the other ready keys get a worker.
-pub type TurnSize = Int where it >= 1
+pub type TurnSize = Int where 1 <= it <= max_turn_size
 
 // A place in a chain. A chain is a ring, so its last link's `next` is its first link.
 type Link<J: Owned> { next: Int, waiter: Waiter<J> }
