@@ -45,3 +45,48 @@ test "a worker lingers again once a wait for the backlog has timed out" {
   expect tasks.limit_waits(1s, () => keyorder.wait_for_backlog(Jobs, 0)) fails :timed_out
   expect does_worker_linger()
 }
+
+// A wait begins after `delay` seconds. Unless it stays, it's given up a second later.
+data Wait { delay: Few, at_most: Backlog, ending: Ending }
+type Few = Int where 0 <= it <= 3
+type Ending = stays | times_out | is_canceled
+
+table Backlog | size: Size {
+  empty       | 0
+  half        | 150
+  whole       | 300
+}
+
+// Returns whether the backlog was reached.
+fn Wait.run(self) -> Bool {
+  _ = tasks.sleep(1s * @delay)
+  match @ending {
+    :stays => keyorder.wait_for_backlog(Jobs, @at_most.size)
+    :times_out => tasks.limit_waits(1s, () => keyorder.wait_for_backlog(Jobs, @at_most.size))
+    :is_canceled => tasks.cancel_when(
+      () => keyorder.wait_for_backlog(Jobs, @at_most.size),
+      () => _ = tasks.sleep(1s),
+    )
+  } catch _ {
+    return false
+  }
+
+  true
+}
+
+test "just the callers that still wait keep a worker from lingering, and all of those are woken" (
+  waits: List<Wait>,
+) {
+  sim.set_max_delay(0ms)
+  submit_jobs()
+  (reached, has_lingered) = tasks.all(
+    () => tasks.map(waits, wait => wait.run()),
+    () => {
+      _ = tasks.sleep(10s)
+      does_worker_linger()
+    },
+  )
+
+  expect has_lingered == not waits.any(wait => wait.ending is :stays and wait.at_most is not :whole)
+  expect reached == waits.map(wait => wait.ending is :stays or wait.at_most is :whole)
+}
