@@ -76,10 +76,10 @@ pub fn wait_for_backlog<K: Key + Copy + Owned, J: Owned>(
   executor: port Executor<K, J>,
   at_most: Size,
 ) fails tasks.CancelReason uses tasks {
-  if executor.backlog_news(the_board).wait_until(() => executor.check_backlog(the_board, at_most)) {
-    return
-  }
-
+  backlog_fell = executor.begin_wait(the_board)
+  has_fallen = backlog_fell.wait_until(() => executor.check_backlog(the_board, at_most))
+  executor.end_wait(the_board)
+  if has_fallen { return }
   fail tasks.cancel_reason() else panic("only a cancel ends a wait that has no timeout")
 }
 

@@ -202,6 +202,21 @@ test "a caller that waits after each job keeps the backlog small, in any order o
   expect Diary.all().count(each => each.is_done) == 6
 }
 
+test "a caller that gives up its wait costs no other its wake, in any order of threads" {
+  submit(Jobs, ['a'], Job { id: 1, work: 2s })
+  close(Jobs)
+  simulate(only: [], () => cores.each(4, thread => {
+    if thread == 0 { return work(Jobs, handle) }
+    if thread == 1 {
+      _ = tasks.sleep(1s)
+      wait_for_backlog(Jobs, 0)
+      expect unfinished_count(Jobs) == 0
+    } else {
+      tasks.limit_waits(1s * (thread - 1), () => wait_for_backlog(Jobs, 0)) catch :timed_out {}
+    }
+  }))
+}
+
 // These jobs are ready before the first worker starts, so it's dealt all of them in one batch.
 fn submit_batch_with_slow_job() {
   submit(Jobs, ['a'], Job { id: 1 })

@@ -33,7 +33,11 @@ internal fn Executor.active_key_count(self, _at: Int) -> Int {
   @role.as_board().schedule.active_key_count()
 }
 
-internal fn Executor.backlog_news(self, _at: Int) -> tasks.Notify { @role.as_board().backlog_fell }
+internal fn Executor.begin_wait(edit self, _at: Int) -> tasks.Notify {
+  @role.as_board().begin_wait()
+}
+
+internal fn Executor.end_wait(edit self, _at: Int) { @role.as_board().end_wait() }
 
 internal fn Executor.check_backlog(edit self, _at: Int, at_most: Size) -> Bool {
   @role.as_board().check_backlog(at_most)

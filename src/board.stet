@@ -64,8 +64,9 @@ pub type Board<K: Key + Copy + Owned, J: Owned> {
   has_sleepers: Bool = false,
   // Callers wait on this until the backlog falls to `awaited_backlog`, the largest that any asked
   // for.
-  pub readonly backlog_fell: tasks.Notify,
+  backlog_fell: tasks.Notify,
   awaited_backlog: Size? = none,
+  waiter_count: Int = 0,
   is_closing: Bool = false,
   worker_count: Int = 0,
   // The caller that takes the steps. Each thread is a unit of its own.
@@ -110,6 +111,19 @@ fn Board.help(edit self) uses tasks {
 pub fn Board.close(edit self) uses tasks {
   @is_closing = true
   @wake_workers()
+}
+
+// Returns what a caller should wait on between its calls of `check_backlog`.
+pub fn Board.begin_wait(edit self) -> tasks.Notify {
+  @waiter_count += 1
+  @backlog_fell
+}
+
+// A caller that gives up would otherwise keep the workers from lingering until its backlog was
+// reached, which may be never.
+pub fn Board.end_wait(edit self) {
+  @waiter_count -= 1
+  if @waiter_count == 0 { @awaited_backlog = none }
 }
 
 // Returns whether at most `at_most` jobs are unfinished. If not, `backlog_fell` is woken by the
