@@ -2,6 +2,7 @@
 
 import keyorder
 import sim
+import ./turns { block_size }
 
 test next_batch_limit {
   64, 0s      => 1024
@@ -73,6 +74,19 @@ fn batch_after_theft(run_count: Int, time: Duration) -> Int {
 
 test "a worker that ran one slow turn, and lost the rest of its batch, gets a small batch next" {
   expect batch_after_theft(1, 400us) == 64
+}
+
+type RunCount = Int where 1 <= it <= 900
+type Micros = Int where 1 <= it <= 4000
+
+test "a batch has about as many turns as the worker itself lately ran in 200 us" (
+  run_count: RunCount,
+  micros: Micros,
+) {
+  allowed = (run_count * 200 / micros).clamp(64, 1024)
+
+  // It may be rounded down to whole blocks.
+  expect allowed - block_size < batch_after_theft(run_count, 1us * micros) <= allowed
 }
 
 // Each reading takes a microsecond.
