@@ -32,9 +32,8 @@ pub fn work<K: Key + Copy + Owned, J: Owned>(
       :sleep(_) => now = Clock.monotonic()
       :linger => now = linger()
       :run(batch, last_seat) => {
-        turn_count = batch.size
         began = Clock.monotonic()
-        own = run_batch(executor, me, batch, handle)
+        (own, turn_count) = run_batch(executor, me, batch, handle)
         now = Clock.monotonic()
         me.batch_limit = next_batch_limit(turn_count, now - began)
         me.spare_steps = min_spare_steps + (now - began).micros() / job_time_per_spare_step.micros()
@@ -106,13 +105,14 @@ fn stalled_turns<K: Key + Copy + Owned, J: Owned>(
   found
 }
 
-// Runs the turns, apart from any that another worker takes away meanwhile.
+// Runs the turns, apart from any that another worker takes away meanwhile. Also returns how many
+// it ran.
 fn run_batch<K: Key + Copy + Owned, J: Owned>(
   executor: port Executor<K, J>,
   me: Worker,
   take batch: Turns<K, J>,
   handle: fn(edit J) -> Outcome,
-) -> Report<K, J> uses tasks, Clock {
+) -> (Report<K, J>, Int) uses tasks, Clock {
   var hand = List<J>(), report = Report<K, J> {}
   if batch.size == 1 {
     // Nothing can be stranded behind a single turn, so this tray needs no lock.
@@ -120,7 +120,7 @@ fn run_batch<K: Key + Copy + Owned, J: Owned>(
     tray.fill(batch, edit hand)
     _ = tray.next(run_turn(edit hand, handle), edit hand)
     tray.empty(edit report)
-    return report
+    return (report, 1)
   }
 
   at = tray_at(me.seat else panic("a worker with no tray is dealt one turn"))
@@ -130,9 +130,10 @@ fn run_batch<K: Key + Copy + Owned, J: Owned>(
   // it.
   me.has_news.wake_all()
 
-  while executor.next_in_tray(at, run_turn(edit hand, handle), edit hand) {}
+  var turn_count = 1
+  while executor.next_in_tray(at, run_turn(edit hand, handle), edit hand) { turn_count += 1 }
   executor.empty_tray(at, edit report)
-  report
+  (report, turn_count)
 }
 
 // Runs a turn's jobs until they're all done, one pauses or the worker is canceled.
