@@ -109,6 +109,8 @@ These are proved of single calls:
 - Generated submissions, pauses and completions are compared with a plain list, for which jobs may run and which keys are kept.
 - tests/plain.tests compares the schedule with a plain version, turn for turn, on a document server's load of 30,000 jobs and on generated bursts.
 - Simulations try many orders of callers and workers, with retries, cancels and callers that stream. Tests on a simulated clock check turns, retry times, the limits on batches and lingering, and that a slow job holds up no unrelated one.
+- tests/idle.tests checks on generated loads that no job waits while a worker is idle, or begins early, with slow jobs, retries and workers that come and go.
+- tests/costs.tests checks that twice the backlog takes about twice the steps, with retries, cancels and long turns.
 - tests/cancels.tests cancels workers in full blocks, in large batches and as they linger.
 - tests/memory.tests counts bytes, to check that each collection is shrunk and that a key is freed by the time that NOTES.md promises.
 - On real threads, test/threads.stet checks the order of two million jobs over a million keys, and test/memory.stet checks that the executor keeps under 2 MB after a million keys. It keeps about 100 KB, and the allocator keeps some freed pages besides.

@@ -1,0 +1,129 @@
+// Checks that no job waits while a worker is idle, and that none begins early, on generated loads.
+// This goes by the spec's words, and knows nothing of turns or batches. Times are whole seconds.
+
+import cores
+import keyorder { Executor }
+import random
+import sim
+import tasks
+
+// Each attempt holds its worker for `work`.
+data Job { id: Int, submitted: Int, keys: List<Int>, work: Int, retries: Int, pause: Int }
+data Attempt { id: Int, began: Int, ended: Int }
+
+// When a worker starts, and when it's canceled.
+data Shift { starts: Int, ends: Int }
+
+locked port Jobs = Executor<Int, Job>
+
+locked port Diary = Attempts { record, all }
+type Attempts { attempts: List<Attempt> = [] }
+
+fn Attempts.record(edit self, attempt: Attempt) { @attempts.push(attempt) }
+
+fn Attempts.all(self) -> List<Attempt> { @attempts }
+
+// About one job in `rarity` is slow, and half as many retry or come after a gap.
+fn draw_jobs(edit rng: random.Rng, count: Int, key_count: Int, rarity: Int) -> List<Job> {
+  var jobs = List<Job>(), submitted = 0
+  for id in 0..count {
+    if rng.below(2 * rarity) == 0 { submitted += rng.below(5) }
+    jobs.push(Job {
+      id,
+      submitted,
+      keys: List.filled_by([0, 1, 1, 1, 1, 1, 2, 3][rng.below(8)], _ => rng.below(key_count)),
+      work: if rng.below(rarity) == 0 { [1, 2, 20][rng.below(3)] } else { 0 },
+      retries: if rng.below(2 * rarity) == 0 { 1 + rng.below(2) } else { 0 },
+      pause: rng.below(6),
+    })
+  }
+
+  jobs
+}
+
+// The first worker stays to the end.
+fn draw_shifts(edit rng: random.Rng, count: Int) -> List<Shift> {
+  List.filled_by(count, index => Shift {
+    starts: if rng.below(3) == 0 { rng.below(10) } else { 0 },
+    ends: if index > 0 and rng.below(3) == 0 { 11 + rng.below(20) } else { 1_000_000 },
+  })
+}
+
+fn pass_time(seconds: Int) {
+  if seconds > 0 { _ = tasks.sleep(1s * seconds) }
+}
+
+fn seconds_since(start: MonotonicTime) -> Int { (Clock.monotonic() - start).seconds() }
+
+fn submit_all(jobs: [Job], start: MonotonicTime) {
+  for job in jobs {
+    pass_time(job.submitted - seconds_since(start))
+    keyorder.submit(Jobs, job.keys, job)
+  }
+
+  // Closing wakes the workers, which could hide a wake that was missed.
+  pass_time(100_000)
+  keyorder.close(Jobs)
+}
+
+fn work_shift(shift: Shift, start: MonotonicTime) {
+  pass_time(shift.starts)
+  tasks.limit_waits(1s * (shift.ends - shift.starts), () => keyorder.work(Jobs, (edit job) => {
+    began = seconds_since(start)
+    pass_time(job.work)
+    Diary.record(Attempt { id: job.id, began, ended: seconds_since(start) })
+    job.retries -= 1
+    if job.retries < 0 { :done } else { :retry_after(1s * job.pause) }
+  })) catch :timed_out {}
+}
+
+fn expect_none_waited(jobs: [Job], shifts: [Shift], attempts: [Attempt]) {
+  last_second = attempts.map(attempt => attempt.ended).max() else panic("no job ran")
+  var idle_counts = List.filled_by(last_second, second => {
+    shifts.count(shift => shift.starts <= second < shift.ends)
+  })
+
+  for attempt in attempts {
+    for second in attempt.began..attempt.ended { idle_counts[second] -= 1 }
+  }
+
+  attempts_of = attempts.group_by(attempt => attempt.id)
+  var free_from = Map<Int, Int>()
+  for job in jobs {
+    expect attempts_of[job.id].size == job.retries + 1
+    var due = max(job.submitted, job.keys.filter_map(key => free_from.get(key)).max() else 0)
+    for attempt in attempts_of[job.id] {
+      expect attempt.began >= due and idle_counts[due..attempt.began].all(count => count == 0)
+      due = attempt.ended + job.pause
+      for key in job.keys { free_from[key] = attempt.ended }
+    }
+  }
+}
+
+fn run_and_check(jobs: [Job], shifts: [Shift], turn_size: Int) {
+  sim.set_max_delay(0ms)
+  start = Clock.monotonic()
+  with Jobs = keyorder.new<Int, Job>(turn_size), Diary = Attempts {} {
+    simulate(only: [], () => cores.each(shifts.size + 1, thread => {
+      if thread < shifts.size { work_shift(shifts[thread], start) } else { submit_all(jobs, start) }
+    }))
+
+    expect_none_waited(jobs, shifts, Diary.all())
+  }
+}
+
+test "no job waits while a worker is idle, on small loads" (seed: u32) {
+  var rng = random.new(seed)
+  (job_count, key_count, worker_count) = (1 + rng.below(25), 1 << rng.below(4), 1 + rng.below(4))
+  jobs = draw_jobs(edit rng, job_count, key_count, 2)
+  run_and_check(jobs, draw_shifts(edit rng, worker_count), [1, 2, 16][rng.below(3)])
+}
+
+test "nor with full blocks, callers that stream, or more workers than trays" (seed: u32) {
+  set_time_limit(120s)
+  var rng = random.new(seed)
+  (job_count, key_count) = (200 + rng.below(600), 1 << rng.below(9))
+  (rarity, worker_count) = ([5, 40, 200][rng.below(3)], [1, 2, 3, 5, 35][rng.below(5)])
+  jobs = draw_jobs(edit rng, job_count, key_count, rarity)
+  run_and_check(jobs, draw_shifts(edit rng, worker_count), [1, 2, 16, 300][rng.below(4)])
+}
