@@ -97,13 +97,13 @@ These are proved of single calls:
 - An enrolled worker is told to sleep only if no turn is ready, and all the submissions and reports so far have taken effect. They also take effect when a worker leaves.
 - A worker is told to leave, and `submit` fails, just when the executor is closed and no job is unfinished.
 - The limit that a worker works out for its next batch is from 64 to 1,024 turns.
-- The map or a queue is told to shrink once it has fallen to a quarter of its peak, unless that peak was small.
 
 **Where the proofs stop.**
 - They're about calls that return. That the code never panics, and that its loops end, is only tested. Indexes, counters and lookups are checked at run time, and panic if they're wrong.
 - The run in proved.stet has Int keys, and numbers for jobs. The claims of the parts are also proved for the other types that the demo, the benchmarks and the scripts use, but not for yours.
 - That the locks, src/board.stet and src/worker.stet drive the schedule as proved.stet does is only tested. So is that they keep driving it: waking a sleeper, retrying neither early nor late, and taking a stalled worker's turns.
-- That memory is really given back, and how soon, is only tested.
+- A busy key is proved to go behind the turns that are in the ready line. That a job which was just submitted, or whose pause has ended, joins that line before the key's next turn is only tested.
+- That the map and the queues are shrunk, and memory is really given back, and how soon, is only tested.
 
 **Tested.**
 - Generated submissions, pauses and completions are compared with a plain list, for which jobs may run and which keys are kept.
