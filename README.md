@@ -44,14 +44,15 @@ It prints the three texts in that order. demo/main.stet is a slightly larger pro
 | `new<K, J>(turn_size = 16)` | Makes the port's provider. A key runs at most `turn_size` jobs in a turn, and never more than 1,024. |
 | `submit(port, keys, job)` | Adds a job, from any thread or from a handler, without waiting. Keys may repeat, or be empty. |
 | `work(port, handle)` | Makes the caller a worker. `handle` returns `:done` or `:retry_after(delay)`, and may edit the job for its next attempt. |
-| `close(port)` | Has the workers return once every job is done. From that moment, `submit` fails with `Closed`. |
-| `wait_for_backlog(port, n)` | Waits until at most n jobs are unfinished. Nothing else limits the backlog. |
+| `close(port)` | Has the workers return once every job is done. Only then does `submit` fail with `Closed`, so stop your callers first, or they can keep the workers going. |
+| `wait_for_backlog(port, n)` | Waits until at most n jobs are unfinished. Nothing else limits the backlog. Don't call it in a handler, whose own job counts. |
 | `unfinished_count(port)`, `active_key_count(port)` | Count the unfinished jobs, and their keys. |
 
 - A handler can't fail. It catches its own errors, and decides whether to retry.
 - A handler may wait, but it holds its worker meanwhile, so prefer `:retry_after`.
 - If a worker is canceled, it starts no more jobs, and `work` fails. The other jobs keep their places. The cancel also ends the current handler's waits, so that should return `:retry_after` if it didn't finish.
-- A panic in a handler ends the program. To survive one, call `tasks.isolated` inside the handler. Don't put it around `work`, since a worker that's stopped takes its jobs with it, and their keys would stay held.
+- A panic in a handler ends the program. To survive one, call `tasks.isolated` inside the handler.
+- Don't run `work` where a panic or a limit stops only the worker: in `tasks.isolated`, `tasks.workers` or a server's `router.background`. A worker that's stopped takes its turn's jobs with it. Their keys then stay held for good, and no other worker returns after `close`.
 
 ## Speed
 These times are from a virtual machine with four cores, where runs vary by a third or more.
@@ -77,6 +78,8 @@ bench/main.stet has other shapes. These are nanoseconds for each of two million 
 | 1,000,000, two for each job | 800 ns | 1,170 | 450 | 1,200 | 400 |
 
 One lock guards the chains. While jobs stream in, one of the callers does the scheduling inside `submit`, a few hundred jobs at a time, and workers visit the lock once for each batch of turns. So more workers only help when a job takes longer than the figure for an empty one. A deep backlog over many keys is the slowest case, since it doesn't fit in the cache, and `wait_for_backlog` can prevent one.
+
+Use about as many threads as there are cores, since a wake reaches every sleeping worker. Here empty jobs took 7 times as long on 64 threads as on 3, and on 255 they almost stopped. For handlers that wait, run several workers as tasks on each thread.
 
 ## What's proved and what's tested
 The scheduling is proved, and the threads around it are tested.
