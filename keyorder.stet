@@ -15,10 +15,12 @@ pub module
 part operations
 
 import tasks
-import ./src/board { Board, Order, Worker, the_board, tray_at, tray_count }
+import ./src/board { Board, Order, Worker, shelf_at, the_board }
+import ./src/by_worker { WorkerId }
 import ./src/chains { max_turn_size }
+import ./src/desk { Next }
 import ./src/schedule { Report }
-import ./src/tray { Ending, Tray }
+import ./src/shelf { Pickup, Shelf }
 import ./src/turns { Turns }
 import ./src/worker as workers
 
@@ -43,7 +45,7 @@ pub fn new<K: Key + Copy + Owned, J: Owned>(turn_size: Int = 16) -> List<Executo
     uses tasks {
   require turn_size >= 1
 
-  var parts = List.filled_by(tray_at(tray_count) + 1, _ => Executor<K, J> { role: :unused })
+  var parts = List.filled_by(shelf_at(none) + 1, _ => Executor<K, J> { role: :unused })
   parts[the_board].role = :board(Box.of(Board.new(min(turn_size, max_turn_size))))
   parts
 }

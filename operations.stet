@@ -1,22 +1,22 @@
 // The operations of an Executor's port.
 //
 // The port's provider is a list, whose elements each have their own lock. The first is the board,
-// and the workers' trays follow it. An operation's first argument picks the element.
+// and the workers' shelves follow it. An operation's first argument picks the element.
 
 part of keyorder
 
-// Most elements are never used, so all are kept small. A tray is made when it's first filled.
+// Most elements are never used, so all are kept small. A shelf is made when it's first filled.
 type Role<K: Key + Copy + Owned, J: Owned> =
   | board(Box<Board<K, J>>)
-  | tray(Box<Tray<K, J>>)
+  | shelf(Box<Shelf<K, J>>)
   | unused
 
 fn Role.as_board(self) -> edit Board<K, J> {
   if edit self is :board(board) { board } else { panic("the first element is the board") }
 }
 
-fn Role.as_tray(self) -> edit Tray<K, J> {
-  if edit self is :tray(tray) { tray } else { panic("a tray is filled first") }
+fn Role.as_shelf(self) -> edit Shelf<K, J> {
+  if edit self is :shelf(shelf) { shelf } else { panic("a shelf is filled first") }
 }
 
 internal fn Executor.submit(edit self, _at: Int, keys: [K], take job: J) fails Closed uses tasks {
@@ -53,33 +53,45 @@ internal fn Executor.exchange(
   edit worker: Worker,
   take report: Report<K, J>,
   now: MonotonicTime,
-) -> Order<K, J> uses tasks {
+) -> Order uses tasks {
   @role.as_board().exchange(edit worker, report, now)
 }
 
-internal fn Executor.leave(
+internal fn Executor.deal(edit self, _at: Int, limit: Int) -> Turns<K, J>? uses tasks {
+  @role.as_board().deal(limit)
+}
+
+internal fn Executor.leave(edit self, _at: Int, worker: Worker) uses tasks {
+  @role.as_board().leave(worker)
+}
+
+internal fn Executor.fill_desk(edit self, _at: Int, worker: WorkerId, take batch: Turns<K, J>) {
+  if @role is :unused { @role = :shelf(Box.of(Shelf.new())) }
+  @role.as_shelf().fill(worker, batch)
+}
+
+internal fn Executor.lend_job(edit self, _at: Int, worker: WorkerId) -> J {
+  @role.as_shelf().desk(worker).lend()
+}
+
+internal fn Executor.finish_job(edit self, _at: Int, worker: WorkerId) -> Next {
+  @role.as_shelf().desk(worker).finish_job()
+}
+
+internal fn Executor.pause_job(
   edit self,
   _at: Int,
-  worker: Worker,
-  take report: Report<K, J>,
-  now: MonotonicTime,
-) uses tasks {
-  @role.as_board().leave(worker, report, now)
+  worker: WorkerId,
+  take job: J,
+  ends: MonotonicTime,
+) -> Next {
+  @role.as_shelf().desk(worker).pause_job(job, ends)
 }
 
-internal fn Executor.fill_tray(edit self, _at: Int, take batch: Turns<K, J>, edit hand: List<J>) {
-  if @role is :unused { @role = :tray(Box.of(Tray.new())) }
-  @role.as_tray().fill(batch, edit hand)
+internal fn Executor.pick_up(edit self, _at: Int, pickup: Pickup) -> Report<K, J> {
+  if edit @role is :shelf(shelf) { shelf.pick_up(pickup) } else { Report {} }
 }
 
-internal fn Executor.next_in_tray(edit self, _at: Int, ending: Ending, edit hand: List<J>) -> Bool {
-  @role.as_tray().next(ending, edit hand)
-}
-
-internal fn Executor.empty_tray(edit self, _at: Int, edit report: Report<K, J>) {
-  if edit @role is :tray(tray) { tray.empty(edit report) }
-}
-
-internal fn Executor.pass_tray(edit self, _at: Int, patience: Int, edit report: Report<K, J>) {
-  if edit @role is :tray(tray) { tray.pass(patience, edit report) }
+internal fn Executor.remove_desk(edit self, _at: Int, worker: WorkerId) {
+  if edit @role is :shelf(shelf) { shelf.remove_desk(worker) }
 }

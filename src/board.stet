@@ -6,20 +6,21 @@
 
 import tasks
 import ../keyorder { Closed }
+import ./by_worker { WorkerId }
 import ./chains { TurnSize }
 import ./schedule { Report, Schedule }
 import ./stream { Stream, stream_size }
 import ./turns { Turns, block_size }
 
-// The board's position among the executor's parts. The trays follow it.
+// The board's position among the executor's parts. The shelves follow it.
 pub const the_board = 0
 
-// Seats count from 1. Any workers beyond the last have no tray, and are dealt one turn at a time.
-pub const tray_count = 32
+// Seats count from 1. Any workers beyond the last have no seat, and are dealt one turn at a time.
+pub const seat_count = 32
 
 // The odd positions are left empty. Neighboring parts, and their locks, would share a pair of cache
 // lines, which the processor fetches together.
-pub fn tray_at(seat: Int) -> Int { the_board + 2 * seat }
+pub fn shelf_at(seat: Int?) -> Int { the_board + 2 * (seat else (seat_count + 1)) }
 
 // A worker may be dealt this many turns at once, however slow its jobs have been.
 pub const min_batch_limit = 64
@@ -37,6 +38,7 @@ const worthwhile_size = 512
 const short_backlog = 8192
 
 pub data Worker {
+  id: WorkerId,
   seat: Int?,
   has_news: tasks.Notify,
   // The most turns that it wants in its next batch.
@@ -48,13 +50,10 @@ pub data Worker {
   has_lingered: Bool = false,
 }
 
-// What a worker should do next. `run` holds a batch of turns, and the board's `last_seat`. `sleep`
-// holds the end of the first pause, if any job is paused. `linger` means to come back in a moment.
-pub type Order<K: Key + Copy + Owned, J: Owned> =
-  | run(Turns<K, J>, Int)
-  | sleep(MonotonicTime?)
-  | linger
-  | leave
+// What a worker should do next. `run` holds how many turns to ask `deal` for, and the board's
+// `last_seat`. `sleep` holds the end of the first pause, if any job is paused. `linger` means to
+// come back in a moment.
+pub type Order = run(Int, Int) | sleep(MonotonicTime?) | linger | leave
 
 pub type Board<K: Key + Copy + Owned, J: Owned> {
   pub readonly schedule: Schedule<K, J>,
@@ -69,11 +68,12 @@ pub type Board<K: Key + Copy + Owned, J: Owned> {
   waiter_count: Int = 0,
   is_closing: Bool = false,
   worker_count: Int = 0,
+  last_id: WorkerId = 0,
   // The caller that takes the steps. Each thread is a unit of its own.
   helper: tasks.UnitId? = none,
   stream: Stream = Stream.new(),
-  is_seat_taken: [Bool; tray_count] = [false; tray_count],
-  // No tray after this one has ever been used.
+  is_seat_taken: [Bool; seat_count] = [false; seat_count],
+  // No seat after this one has ever been used.
   pub readonly last_seat: Int = 0,
 }
 
@@ -137,10 +137,15 @@ pub fn Board.check_backlog(edit self, at_most: Size) -> Bool {
 // Gives a new worker the first free seat, if there is one.
 pub fn Board.enroll(edit self) -> Worker {
   @worker_count += 1
-  index = @is_seat_taken.find(false) else return Worker { seat: none, has_news: @has_news }
+  @last_id += 1
+  Worker { id: @last_id, seat: @take_seat(), has_news: @has_news }
+}
+
+fn Board.take_seat(edit self) -> Int? {
+  index = try @is_seat_taken.find(false)
   @is_seat_taken[index] = true
   @last_seat = max(@last_seat, index + 1)
-  Worker { seat: index + 1, has_news: @has_news }
+  index + 1
 }
 
 // Takes back some turns from a worker, and says what it should do next.
@@ -149,18 +154,13 @@ pub fn Board.exchange(
   edit worker: Worker,
   take report: Report<K, J>,
   now: MonotonicTime,
-) -> Order<K, J> uses tasks {
+) -> Order uses tasks {
   // Workers leave just when the executor is closed and no job is unfinished.
   claim (result is :leave) == (@is_closing and @schedule.unfinished_count == 0)
 
   // A worker sleeps only if no turn is ready, and no pending step could make one so or free a key.
   claim if result is :sleep(_) and worker.batch_limit >= 1 and @worker_count >= 1 {
     @schedule.has_nothing_to_do() and @has_sleepers
-  }
-
-  // A worker that goes to run a batch wakes the sleepers, unless it has left them nothing.
-  claim if result is :run(_, _) and @has_sleepers and @schedule.is_sound() {
-    @schedule.has_nothing_to_do()
   }
 
   // A job whose pause has ended goes ahead of a busy key's next turn.
@@ -194,9 +194,20 @@ pub fn Board.exchange(
     @schedule.ready_count().ceil_div(@worker_count),
     if is_streaming { worthwhile_size } else { 1 },
   )
-  batch = @schedule.deal(if worker.seat is none { 1 } else { min(share, worker.batch_limit) })
+  :run(if worker.seat is none { 1 } else { min(share, worker.batch_limit) }, @last_seat)
+}
+
+// Returns none if other workers have taken the ready turns since this one was told to run.
+pub fn Board.deal(edit self, limit: Int) -> Turns<K, J>? uses tasks {
+  // A worker that goes to run a batch wakes the sleepers, unless it has left them nothing.
+  claim if result is not none and @has_sleepers and @schedule.is_sound() {
+    @schedule.has_nothing_to_do()
+  }
+
+  if @schedule.ready_count() == 0 { return none }
+  batch = @schedule.deal(limit)
   if @schedule.ready_count() + @schedule.pending_count() > 0 { @wake_workers() }
-  :run(batch, @last_seat)
+  batch
 }
 
 fn Board.should_linger(self) -> Bool {
@@ -207,12 +218,10 @@ fn Board.should_linger(self) -> Bool {
     and not @is_closing
 }
 
-// Takes back a worker's seat and its last turns. The others wake, to run those or to leave too.
-pub fn Board.leave(edit self, worker: Worker, take report: Report<K, J>, now: MonotonicTime)
-    uses tasks {
+// Takes back a worker's seat. The others wake, to run the turns that it gave back or to leave too.
+pub fn Board.leave(edit self, worker: Worker) uses tasks {
   claim @schedule.is_caught_up() and not @has_sleepers
 
-  @settle(report, now)
   @schedule.catch_up()
   @worker_count -= 1
   if worker.seat is some(seat) { @is_seat_taken[seat - 1] = false }

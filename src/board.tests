@@ -17,7 +17,7 @@ fn paused(take turn: Turn<Char, Int>, second: Int) -> Report<Char, Int> {
 }
 
 // Returns the worker's next batch, which is empty if it's told to sleep.
-fn Board.deal(
+fn Board.visit(
   edit self,
   worker: Worker,
   take reports: List<Report<K, J>>,
@@ -26,8 +26,8 @@ fn Board.deal(
   var all = Report<K, J> {}
   for report in take reports { all.add(report) }
   var me = worker
-  var order = @exchange(edit me, all, at(second))
-  if edit order is :run(batch, _) {
+  if @exchange(edit me, all, at(second)) is :run(limit, _) {
+    var batch = @deal(limit) else panic("no turn is ready")
     return List.filled_by(batch.size, _ => {
       var turn = Turn<K, J> { keys: [], jobs: [] }
       batch.pop(edit turn.keys, edit turn.jobs)
@@ -39,7 +39,7 @@ fn Board.deal(
 }
 
 fn Board.deal_one(edit self, worker: Worker) -> Turn<K, J> {
-  var turns = @deal(worker, [], 0)
+  var turns = @visit(worker, [], 0)
   expect turns.size == 1
   turns.remove(0)
 }
@@ -52,10 +52,10 @@ test "a worker that frees more jobs than it takes wakes the sleepers" {
   board.submit(['a'], 2)
   board.submit(['b'], 3)
   var reports: List<Report<Char, Int>> = [finished(board.deal_one(busy))]
-  expect board.deal(sleeper, [], 0).is_empty()
+  expect board.visit(sleeper, [], 0).is_empty()
 
   sleeper.has_news.watch(watch => {
-    expect board.deal(busy, replace(edit reports, []), 0).size == 1
+    expect board.visit(busy, replace(edit reports, []), 0).size == 1
     expect watch.was_woken()
   })
 }
@@ -66,10 +66,10 @@ test "a pause that ends before the sleepers' alarms wakes them to set new ones" 
   sleeper = board.enroll()
   board.submit(['a'], 1)
   var reports: List<Report<Char, Int>> = [paused(board.deal_one(busy), 5)]
-  expect board.deal(sleeper, [], 0).is_empty()
+  expect board.visit(sleeper, [], 0).is_empty()
 
   sleeper.has_news.watch(watch => {
-    expect board.deal(busy, replace(edit reports, []), 0).is_empty()
+    expect board.visit(busy, replace(edit reports, []), 0).is_empty()
     expect watch.was_woken()
   })
 }
@@ -85,10 +85,10 @@ test "a job whose pause ends during a busy key's turn goes before that key's nex
 
   // The pause is reported either beforehand, or only once it has ended.
   turns = if each(true, false) {
-    expect board.deal(worker, [first], 0).is_empty()
-    board.deal(worker, [second], 6)
+    expect board.visit(worker, [first], 0).is_empty()
+    board.visit(worker, [second], 6)
   } else {
-    board.deal(worker, [first, second], 6)
+    board.visit(worker, [first, second], 6)
   }
 
   expect turns.map(turn => turn.jobs[0]) == [1, 3]
@@ -126,7 +126,7 @@ test "a job wakes the sleepers, unless it has to wait for a key" {
   sleeper = board.enroll()
   board.submit(['a'], 1)
   _ = board.deal_one(busy)
-  expect board.deal(sleeper, [], 0).is_empty()
+  expect board.visit(sleeper, [], 0).is_empty()
 
   sleeper.has_news.watch(watch => {
     board.submit(['b', 'a'], 2)
@@ -137,9 +137,13 @@ test "a job wakes the sleepers, unless it has to wait for a key" {
   })
 }
 
+fn Board.next_batch(edit self, edit worker: Worker, take report: Report<K, J>) -> Turns<K, J> {
+  :run(limit, _) = @exchange(edit worker, report, at(0)) else panic("the worker wasn't told to run")
+  @deal(limit) else panic("no turn is ready")
+}
+
 // Reports that a whole batch is done, as a tray would.
-fn finished_batch(take order: Order<Int, Int>) -> Report<Int, Int> {
-  :run(batch, _) = take order else panic("the worker wasn't dealt a batch")
+fn finished_batch(take batch: Turns<Int, Int>) -> Report<Int, Int> {
   var tray = Tray<Int, Int>.new(), hand = List<Int>(), report = Report<Int, Int> {}
   tray.fill(batch, edit hand)
   hand.clear()
@@ -154,7 +158,7 @@ test "a worker that takes every ready turn wakes the sleepers, if a pending step
   submit_many(edit board, 2 * block_size)
   board.close()  // Nobody lingers now.
   board.schedule.catch_up()
-  var report = finished_batch(board.exchange(edit busy, Report {}, at(0)))
+  var report = finished_batch(board.next_batch(edit busy, Report {}))
   expect board.exchange(edit sleeper, Report {}, at(0)) is :sleep(_)
 
   sleeper.has_news.watch(watch => {
@@ -162,7 +166,7 @@ test "a worker that takes every ready turn wakes the sleepers, if a pending step
     expect not watch.was_woken()
 
     // The worker releases just the first block of keys, and takes all of their jobs.
-    expect board.exchange(edit busy, replace(edit report, Report {}), at(0)) is :run(_, _)
+    _ = board.next_batch(edit busy, replace(edit report, Report {}))
     expect board.schedule.ready_count() == 0 and watch.was_woken()
   })
 
@@ -182,10 +186,10 @@ test "a second caller leaves the steps to the first, until that one has stopped 
 test "a worker that leaves gives its seat to the next, however many come and go" {
   var board = Jobs.new(16)
   expect board.enroll().seat == 1
-  for _ in 0..2 * tray_count {
+  for _ in 0..2 * seat_count {
     visitor = board.enroll()
     expect visitor.seat == 2
-    board.leave(visitor, Report {}, at(0))
+    board.leave(visitor)
   }
 
   expect board.last_seat == 2 and board.worker_count == 1

@@ -2,9 +2,11 @@
 
 import tasks
 import ../keyorder { Executor, Outcome }
-import ./board { Order, Worker, min_batch_limit, the_board, tray_at }
+import ./board { Order, Worker, min_batch_limit, shelf_at, the_board }
+import ./by_worker { WorkerId }
+import ./desk { Next }
 import ./schedule { Report }
-import ./tray { Ending, Tray }
+import ./shelf { Pickup }
 import ./turns { Turns }
 
 // A worker asks for as many turns as it ran in `batch_time` last time, within limits. A visit
@@ -19,34 +21,69 @@ const job_time_per_spare_step = 20us
 
 const linger_time = 100us
 
+// Something to pick up, and its shelf's position.
+data Errand { at: Int, pickup: Pickup }
+
 pub fn work<K: Key + Copy + Owned, J: Owned>(
   executor: port Executor<K, J>,
   handle: fn(edit J) -> Outcome,
 ) fails tasks.CancelReason uses tasks, Clock {
-  var me = executor.enroll(the_board), report = Report<K, J> {}, now = Clock.monotonic()
+  var me = executor.enroll(the_board)
+  work_until_closed(executor, edit me, handle) catch reason {
+    leave(executor, edit me)
+    fail reason
+  }
+
+  leave(executor, edit me)
+}
+
+fn work_until_closed<K: Key + Copy + Owned, J: Owned>(
+  executor: port Executor<K, J>,
+  edit me: Worker,
+  handle: fn(edit J) -> Outcome,
+) fails tasks.CancelReason uses tasks, Clock {
+  var errands = List<Errand>(), now = Clock.monotonic()
   while not tasks.is_canceled() {
-    var order = executor.exchange(the_board, edit me, replace(edit report, Report {}), now)
+    var order = visit_board(executor, edit me, errands, now)
+    errands.clear()
     if order is :sleep(_) { order = search_then_sleep(executor, edit me) }
-    match take order {
-      :leave => return executor.leave(the_board, me, Report {}, Clock.monotonic())
+    match order {
+      :leave => return
       :sleep(_) => now = Clock.monotonic()
       :linger => now = linger()
-      :run(batch, last_seat) => {
+      :run(limit, last_seat) => {
+        batch = executor.deal(the_board, limit) else continue
         began = Clock.monotonic()
-        (own, turn_count) = run_batch(executor, me, batch, handle)
+        turn_count = run_batch(executor, me, batch, handle)
         now = Clock.monotonic()
         me.batch_limit = next_batch_limit(turn_count, now - began)
         me.spare_steps = min_spare_steps + (now - began).micros() / job_time_per_spare_step.micros()
-
-        // These go first, so that the jobs that they free get ahead of this worker's keys.
-        report = stalled_turns(executor, me, last_seat)
-        report.add(own)
+        add_errands_after_batch(edit errands, me, last_seat)
       }
     }
   }
 
-  executor.leave(the_board, me, report, Clock.monotonic())
   fail tasks.cancel_reason() else panic("a cancel has a reason")
+}
+
+// Picks things up from the shelves, takes them to the board, and returns what to do next.
+fn visit_board<K: Key + Copy + Owned, J: Owned>(
+  executor: port Executor<K, J>,
+  edit me: Worker,
+  errands: [Errand],
+  now: MonotonicTime,
+) -> Order uses tasks {
+  var report = Report<K, J> {}
+  for errand in errands { report.add(executor.pick_up(errand.at, errand.pickup)) }
+  executor.exchange(the_board, edit me, report, now)
+}
+
+fn leave<K: Key + Copy + Owned, J: Owned>(executor: port Executor<K, J>, edit me: Worker)
+    uses tasks, Clock {
+  errand = Errand { at: shelf_at(me.seat), pickup: :left_by(me.id) }
+  _ = visit_board(executor, edit me, [errand], Clock.monotonic())
+  executor.remove_desk(errand.at, me.id)
+  executor.leave(the_board, me)
 }
 
 // This spins, since a sleep this short would take twice as long, and would be a system call. The
@@ -75,12 +112,14 @@ fn next_batch_limit(turn_count: Int, elapsed: Duration) -> Int {
 fn search_then_sleep<K: Key + Copy + Owned, J: Owned>(
   executor: port Executor<K, J>,
   edit me: Worker,
-) -> Order<K, J> uses tasks, Clock {
+) -> Order uses tasks, Clock {
   has_news = me.has_news
   has_news.watch(watch => {
-    var found = Report<K, J> {}
-    for seat in 1..=executor.last_seat(the_board) { executor.empty_tray(tray_at(seat), edit found) }
-    order = executor.exchange(the_board, edit me, found, Clock.monotonic())
+    errands = List.filled_by(executor.last_seat(the_board), index => {
+      Errand { at: shelf_at(index + 1), pickup: :waiting }
+    })
+
+    order = visit_board(executor, edit me, errands, Clock.monotonic())
     if order is :sleep(alarm) {
       _ = watch.wait(if alarm is some(time) { time - Clock.monotonic() } else { forever })
     }
@@ -89,67 +128,65 @@ fn search_then_sleep<K: Key + Copy + Owned, J: Owned>(
   })
 }
 
-// Takes the contents of any tray that has fallen behind.
-fn stalled_turns<K: Key + Copy + Owned, J: Owned>(
-  executor: port Executor<K, J>,
-  me: Worker,
-  last_seat: Int,
-) -> Report<K, J> {
+// The worker will take the contents of any tray that has fallen behind, and then its own. Those go
+// first, so that the jobs that they free get ahead of this worker's keys.
+fn add_errands_after_batch(edit errands: List<Errand>, me: Worker, last_seat: Int) {
   // A tray that keeps pace is passed about once by each other worker.
   patience = 2 * last_seat
-  var found = Report<K, J> {}
   for seat in 1..=last_seat {
-    if seat != me.seat { executor.pass_tray(tray_at(seat), patience, edit found) }
+    if seat != me.seat {
+      errands.push(Errand { at: shelf_at(seat), pickup: :stalled(patience) })
+    }
   }
 
-  found
+  errands.push(Errand { at: shelf_at(me.seat), pickup: :finished(me.id) })
 }
 
-// Runs the turns, apart from any that another worker takes away meanwhile. Also returns how many
-// it ran.
+// Runs the turns, apart from any that another worker takes away meanwhile, or until the worker is
+// canceled. Returns how many it began.
 fn run_batch<K: Key + Copy + Owned, J: Owned>(
   executor: port Executor<K, J>,
   me: Worker,
   take batch: Turns<K, J>,
   handle: fn(edit J) -> Outcome,
-) -> (Report<K, J>, Int) uses tasks, Clock {
-  var hand = List<J>(), report = Report<K, J> {}
-  if batch.size == 1 {
-    // Nothing can be stranded behind a single turn, so this tray needs no lock.
-    var tray = Tray<K, J>.new()
-    tray.fill(batch, edit hand)
-    _ = tray.next(run_turn(edit hand, handle), edit hand)
-    tray.empty(edit report)
-    return (report, 1)
-  }
-
-  at = tray_at(me.seat else panic("a worker with no tray is dealt one turn"))
-  executor.fill_tray(at, batch, edit hand)
+) -> Int uses tasks, Clock {
+  at = shelf_at(me.seat)
+  has_waiting_turns = batch.size > 1
+  executor.fill_desk(at, me.id, batch)
 
   // A worker may have searched this tray and gone to sleep while these turns were on their way to
   // it.
-  me.has_news.wake_all()
+  if has_waiting_turns { me.has_news.wake_all() }
 
-  var turn_count = 1
-  while executor.next_in_tray(at, run_turn(edit hand, handle), edit hand) { turn_count += 1 }
-  executor.empty_tray(at, edit report)
-  (report, turn_count)
-}
-
-// Runs a turn's jobs until they're all done, one pauses or the worker is canceled.
-inline fn run_turn<J: Owned>(edit hand: List<J>, handle: fn(edit J) -> Outcome) -> Ending
-    uses tasks, Clock {
   // In a canceled task, every wait in the handler would end at once. `is_canceled` wouldn't find
   // out, because a cancel only arrives at a wait, and a handler may have none. `yield_now` would,
   // but takes 40 ns to this call's 12.
+  var turn_count = 1
   while tasks.may_wait() {
-    match handle(edit hand[hand.size - 1]) {
-      :done => _ = hand.pop()
-      :retry_after(delay) => return :paused(Clock.monotonic() + delay)
+    match run_job(executor, at, me.id, handle) {
+      :same_turn => {}
+      :next_turn => turn_count += 1
+      :next_batch => break
     }
-
-    if hand.is_empty() { return :finished }
   }
 
-  :canceled
+  turn_count
+}
+
+// Ending one job and borrowing the next would save a lock, but the worker would then hold a job
+// through `may_wait`, where another task's panic can stop it.
+inline fn run_job<K: Key + Copy + Owned, J: Owned>(
+  executor: port Executor<K, J>,
+  at: Int,
+  worker: WorkerId,
+  handle: fn(edit J) -> Outcome,
+) -> Next uses Clock {
+  var job = executor.lend_job(at, worker)
+  if handle(edit job) is :retry_after(delay) {
+    return executor.pause_job(at, worker, job, Clock.monotonic() + delay)
+  }
+
+  // The job's own cleanup, if it has one, runs before its keys can pass on.
+  _ = take job
+  executor.finish_job(at, worker)
 }

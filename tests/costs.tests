@@ -48,6 +48,12 @@ fn steps_for(job_count: Int, turn_size: Int, layout: Layout, upset: Upset) -> In
 
 test "twice the backlog takes about twice the steps, whatever the keys, turns and upsets" {
   set_time_limit(120s)
+
+  // The test runner adds about 75 steps to each of its first 10,000 edits of a shared value.
+  with Jobs = keyorder.new<Int, Job>() {
+    for _ in 0..10_000 { keyorder.close(Jobs) }
+  }
+
   (turn_size, layout, upset) = (each(1, 16, Int.max_value()), each(Layout.all), each(Upset.all))
   expect steps_for(4000, turn_size, layout, upset) < 3 * steps_for(2000, turn_size, layout, upset)
 }
