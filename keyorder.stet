@@ -14,6 +14,7 @@ pub module
 
 part operations
 
+import semaphore
 import tasks
 import ./src/board { Board, Order, Worker, shelf_at, the_board }
 import ./src/by_worker { WorkerId }
@@ -65,6 +66,10 @@ pub fn submit<K: Key + Copy + Owned, J: Owned>(
 //
 // If the caller is canceled, this starts no more jobs and fails. The jobs that aren't done keep
 // their places, for any other worker.
+//
+// If a panic or a limit stops the caller, the job that it was running is abandoned. That never runs
+// again, and its keys pass on once the handler's cleanups have run. The other jobs keep their
+// places.
 pub fn work<K: Key + Copy + Owned, J: Owned>(
   executor: port Executor<K, J>,
   handle: fn(edit J) -> Outcome,
@@ -100,4 +105,10 @@ pub fn unfinished_count<K: Key + Copy + Owned, J: Owned>(executor: port Executor
 // Counts the keys that those jobs name.
 pub fn active_key_count<K: Key + Copy + Owned, J: Owned>(executor: port Executor<K, J>) -> Int {
   executor.active_key_count(the_board)
+}
+
+// Counts the jobs that were given up because a panic or a limit stopped their worker. A job is
+// counted when it ceases to count as unfinished, which takes another worker.
+pub fn abandoned_count<K: Key + Copy + Owned, J: Owned>(executor: port Executor<K, J>) -> Int {
+  executor.abandoned_count(the_board)
 }

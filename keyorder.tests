@@ -1,6 +1,6 @@
 import cores
 import sim
-import ./src/board { seat_count }
+import ./src/roster { seat_count }
 
 // `work` is how long each attempt holds its worker. The first `retries` attempts ask for a pause.
 data Job { id: Int, work: Duration = 0s, retries: Int = 0, pause: Duration = 1s }

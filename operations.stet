@@ -33,6 +33,10 @@ internal fn Executor.active_key_count(self, _at: Int) -> Int {
   @role.as_board().schedule.active_key_count()
 }
 
+internal fn Executor.abandoned_count(self, _at: Int) -> Int {
+  @role.as_board().schedule.abandoned_count
+}
+
 internal fn Executor.begin_wait(edit self, _at: Int) -> tasks.Notify {
   @role.as_board().begin_wait()
 }
@@ -43,9 +47,18 @@ internal fn Executor.check_backlog(edit self, _at: Int, at_most: Size) -> Bool {
   @role.as_board().check_backlog(at_most)
 }
 
-internal fn Executor.enroll(edit self, _at: Int) -> Worker { @role.as_board().enroll() }
+internal fn Executor.enroll(edit self, _at: Int) -> Worker uses tasks { @role.as_board().enroll() }
 
-internal fn Executor.last_seat(self, _at: Int) -> Int { @role.as_board().last_seat }
+internal fn Executor.handle_permit(
+  edit self,
+  _at: Int,
+  worker: WorkerId,
+  request: semaphore.Request,
+) -> semaphore.Response uses tasks {
+  @role.as_board().handle_permit(worker, request)
+}
+
+internal fn Executor.last_seat(self, _at: Int) -> Int { @role.as_board().roster.last_seat }
 
 internal fn Executor.exchange(
   edit self,
@@ -61,7 +74,7 @@ internal fn Executor.deal(edit self, _at: Int, limit: Int) -> Turns<K, J>? uses 
   @role.as_board().deal(limit)
 }
 
-internal fn Executor.leave(edit self, _at: Int, worker: Worker) uses tasks {
+internal fn Executor.leave(edit self, _at: Int, worker: WorkerId) uses tasks {
   @role.as_board().leave(worker)
 }
 

@@ -4,19 +4,18 @@
 // so that the chains stay in one core's cache and the workers only run jobs. Otherwise the workers
 // do.
 
+import semaphore
 import tasks
 import ../keyorder { Closed }
 import ./by_worker { WorkerId }
 import ./chains { TurnSize }
+import ./roster { Badge, Roster, seat_count }
 import ./schedule { Report, Schedule }
 import ./stream { Stream, stream_size }
 import ./turns { Turns, block_size }
 
 // The board's position among the executor's parts. The shelves follow it.
 pub const the_board = 0
-
-// Seats count from 1. Any workers beyond the last have no seat, and are dealt one turn at a time.
-pub const seat_count = 32
 
 // The odd positions are left empty. Neighboring parts, and their locks, would share a pair of cache
 // lines, which the processor fetches together.
@@ -38,8 +37,7 @@ const worthwhile_size = 512
 const short_backlog = 8192
 
 pub data Worker {
-  id: WorkerId,
-  seat: Int?,
+  badge: Badge,
   has_news: tasks.Notify,
   // The most turns that it wants in its next batch.
   batch_limit: Int = min_batch_limit,
@@ -52,8 +50,8 @@ pub data Worker {
 
 // What a worker should do next. `run` holds how many turns to ask `deal` for, and the board's
 // `last_seat`. `sleep` holds the end of the first pause, if any job is paused. `linger` means to
-// come back in a moment.
-pub type Order = run(Int, Int) | sleep(MonotonicTime?) | linger | leave
+// come back in a moment, and `dismiss` to clear the desk of a worker that was stopped.
+pub type Order = run(Int, Int) | sleep(MonotonicTime?) | linger | dismiss(Badge) | leave
 
 pub type Board<K: Key + Copy + Owned, J: Owned> {
   pub readonly schedule: Schedule<K, J>,
@@ -67,14 +65,12 @@ pub type Board<K: Key + Copy + Owned, J: Owned> {
   awaited_backlog: Size? = none,
   waiter_count: Int = 0,
   is_closing: Bool = false,
-  worker_count: Int = 0,
-  last_id: WorkerId = 0,
+  pub readonly roster: Roster = Roster.new(),
+  // What `tasks.end_wake_count` was at the last search for stopped workers.
+  end_wake_count: Int = 0,
   // The caller that takes the steps. Each thread is a unit of its own.
   helper: tasks.UnitId? = none,
   stream: Stream = Stream.new(),
-  is_seat_taken: [Bool; seat_count] = [false; seat_count],
-  // No seat after this one has ever been used.
-  pub readonly last_seat: Int = 0,
 }
 
 pub fn Board.new(turn_size: TurnSize) -> Board<K, J> uses tasks {
@@ -134,18 +130,22 @@ pub fn Board.check_backlog(edit self, at_most: Size) -> Bool {
   false
 }
 
-// Gives a new worker the first free seat, if there is one.
-pub fn Board.enroll(edit self) -> Worker {
-  @worker_count += 1
-  @last_id += 1
-  Worker { id: @last_id, seat: @take_seat(), has_news: @has_news }
+pub fn Board.enroll(edit self) -> Worker uses tasks {
+  @notice_stops()
+  Worker { badge: @roster.enroll(@has_news), has_news: @has_news }
 }
 
-fn Board.take_seat(edit self) -> Int? {
-  index = try @is_seat_taken.find(false)
-  @is_seat_taken[index] = true
-  @last_seat = max(@last_seat, index + 1)
-  index + 1
+pub fn Board.handle_permit(
+  edit self,
+  worker: WorkerId,
+  request: semaphore.Request,
+) -> semaphore.Response uses tasks {
+  @roster.handle_permit(worker, request)
+}
+
+fn Board.notice_stops(edit self) uses tasks {
+  count = tasks.end_wake_count()
+  if replace(edit @end_wake_count, count) != count { @roster.find_stopped() }
 }
 
 // Takes back some turns from a worker, and says what it should do next.
@@ -155,17 +155,22 @@ pub fn Board.exchange(
   take report: Report<K, J>,
   now: MonotonicTime,
 ) -> Order uses tasks {
-  // Workers leave just when the executor is closed and no job is unfinished.
-  claim (result is :leave) == (@is_closing and @schedule.unfinished_count == 0)
+  // Workers leave just when the executor is closed, no job is unfinished and no stopped worker is
+  // left to dismiss.
+  claim (result is :dismiss(_)) == (@roster.any_stopped() is not none)
+  claim (result is :leave)
+    == (@is_closing and @schedule.unfinished_count == 0 and result is not :dismiss(_))
 
   // A worker sleeps only if no turn is ready, and no pending step could make one so or free a key.
-  claim if result is :sleep(_) and worker.batch_limit >= 1 and @worker_count >= 1 {
+  claim if result is :sleep(_) and worker.batch_limit >= 1 and @roster.worker_count() >= 1 {
     @schedule.has_nothing_to_do() and @has_sleepers
   }
 
   // A job whose pause has ended goes ahead of a busy key's next turn.
   @schedule.resume(now)
   @settle(report, now)
+  @notice_stops()
+  if @roster.any_stopped() is some(badge) { return :dismiss(badge) }
   if @is_closed() { return :leave }
 
   submitted_count = @schedule.submitted_count()
@@ -179,7 +184,7 @@ pub fn Board.exchange(
 
   is_streaming = arrived_count >= stream_size
   @schedule.step_until_ready(
-    if is_streaming { block_size } else { worker.batch_limit * @worker_count }
+    if is_streaming { block_size } else { worker.batch_limit * @roster.worker_count() }
   )
   if not is_streaming or @schedule.pending_count() > max_pending {
     @schedule.take_steps(worker.spare_steps)
@@ -191,10 +196,13 @@ pub fn Board.exchange(
   }
 
   share = max(
-    @schedule.ready_count().ceil_div(@worker_count),
+    @schedule.ready_count().ceil_div(@roster.worker_count()),
     if is_streaming { worthwhile_size } else { 1 },
   )
-  :run(if worker.seat is none { 1 } else { min(share, worker.batch_limit) }, @last_seat)
+  :run(
+    if worker.badge.seat is none { 1 } else { min(share, worker.batch_limit) },
+    @roster.last_seat,
+  )
 }
 
 // Returns none if other workers have taken the ready turns since this one was told to run.
@@ -219,12 +227,11 @@ fn Board.should_linger(self) -> Bool {
 }
 
 // Takes back a worker's seat. The others wake, to run the turns that it gave back or to leave too.
-pub fn Board.leave(edit self, worker: Worker) uses tasks {
+pub fn Board.leave(edit self, worker: WorkerId) uses tasks {
   claim @schedule.is_caught_up() and not @has_sleepers
 
   @schedule.catch_up()
-  @worker_count -= 1
-  if worker.seat is some(seat) { @is_seat_taken[seat - 1] = false }
+  @roster.remove(worker)
   @wake_workers()
 }
 

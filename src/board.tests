@@ -185,12 +185,12 @@ test "a second caller leaves the steps to the first, until that one has stopped 
 
 test "a worker that leaves gives its seat to the next, however many come and go" {
   var board = Jobs.new(16)
-  expect board.enroll().seat == 1
+  expect board.enroll().badge.seat == 1
   for _ in 0..2 * seat_count {
     visitor = board.enroll()
-    expect visitor.seat == 2
-    board.leave(visitor)
+    expect visitor.badge.seat == 2
+    board.leave(visitor.badge.id)
   }
 
-  expect board.last_seat == 2 and board.worker_count == 1
+  expect board.roster.last_seat == 2 and board.roster.worker_count() == 1
 }

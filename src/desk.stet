@@ -64,11 +64,13 @@ pub fn Desk.pass(edit self, patience: Int, edit report: Report<K, J>) {
   @tray.pass(patience, edit report)
 }
 
-// Moves everything into a report, once the worker has stopped running jobs.
+// Moves everything into a report, once the worker has stopped running jobs. If it still has one,
+// that's abandoned, and counts as done.
 pub fn Desk.clear(edit self, edit report: Report<K, J>) {
   // The waiting turns go first, so that ending this one doesn't begin another.
   @empty(edit report)
   if @stage is :idle { return }
+  if @stage is :in_job { report.abandoned_count += 1 }
   _ = @end_turn(if @hand.is_empty() { :finished } else { :canceled })
   @empty(edit report)
 }

@@ -18,6 +18,8 @@ import ./turns { PlainTurn, Turn, Turns, block_size }
 // What a worker gives back.
 pub data Report<K: Owned, J: Owned> {
   done_count: Int = 0,
+  // How many of those were given up, because their worker was stopped.
+  abandoned_count: Int = 0,
   // The keys of the turns whose jobs are all done, in order.
   finished_keys: List<List<K>> = [],
   pauses: List<Pause<K, J>> = [],
@@ -41,8 +43,9 @@ pub fn Report.add(edit self, take other: Report<K, J>) {
     @count(token) == (old self).count(token) + (old other).count(token)
   }
 
-  Report { done_count, finished_keys, pauses, unfinished } = take other
+  Report { done_count, abandoned_count, finished_keys, pauses, unfinished } = take other
   @done_count += done_count
+  @abandoned_count += abandoned_count
   @finished_keys.append(finished_keys)
   @pauses.append(pauses)
   @unfinished.append(unfinished)
@@ -73,6 +76,7 @@ pub unique type Schedule<K: Key + Copy + Owned, J: Owned> {
   pauses: Heap<Pause<K, J>> = Heap(),
   pauses_peak: Peak = Peak.new(),
   pub readonly unfinished_count: Int = 0,
+  pub readonly abandoned_count: Int = 0,
 }
 
 pub spec fn Schedule.is_sound(self) -> Bool {
@@ -358,8 +362,9 @@ pub fn Schedule.settle(edit self, take report: Report<K, J>, now: MonotonicTime)
   claim identical(@ready, old @ready)
   claim if (old report.unfinished).is_empty() { @line() == (old self).line() }
 
-  Report { done_count, finished_keys, pauses, unfinished } = take report
+  Report { done_count, abandoned_count, finished_keys, pauses, unfinished } = take report
   @unfinished_count -= done_count
+  @abandoned_count += abandoned_count
   spec var before = self
   for at, turns in take unfinished {
     invariant if (old self).is_sound() and (old report).is_sound() { @is_sound() }

@@ -1,10 +1,12 @@
 // The loop that each worker runs.
 
+import semaphore
 import tasks
 import ../keyorder { Executor, Outcome }
 import ./board { Order, Worker, min_batch_limit, shelf_at, the_board }
 import ./by_worker { WorkerId }
 import ./desk { Next }
+import ./roster { Badge }
 import ./schedule { Report }
 import ./shelf { Pickup }
 import ./turns { Turns }
@@ -29,12 +31,18 @@ pub fn work<K: Key + Copy + Owned, J: Owned>(
   handle: fn(edit J) -> Outcome,
 ) fails tasks.CancelReason uses tasks, Clock {
   var me = executor.enroll(the_board)
-  work_until_closed(executor, edit me, handle) catch reason {
-    leave(executor, edit me)
+  badge = me.badge
+
+  // The permit is how the roster knows when a stopped worker's cleanups have run.
+  semaphore.with_permit_from(
+    request => executor.handle_permit(the_board, badge.id, request),
+    f: () => work_until_closed(executor, edit me, handle),
+  ) catch reason {
+    dismiss(executor, edit me, badge)
     fail reason
   }
 
-  leave(executor, edit me)
+  dismiss(executor, edit me, badge)
 }
 
 fn work_until_closed<K: Key + Copy + Owned, J: Owned>(
@@ -51,6 +59,7 @@ fn work_until_closed<K: Key + Copy + Owned, J: Owned>(
       :leave => return
       :sleep(_) => now = Clock.monotonic()
       :linger => now = linger()
+      :dismiss(stopped) => dismiss(executor, edit me, stopped)
       :run(limit, last_seat) => {
         batch = executor.deal(the_board, limit) else continue
         began = Clock.monotonic()
@@ -78,12 +87,17 @@ fn visit_board<K: Key + Copy + Owned, J: Owned>(
   executor.exchange(the_board, edit me, report, now)
 }
 
-fn leave<K: Key + Copy + Owned, J: Owned>(executor: port Executor<K, J>, edit me: Worker)
-    uses tasks, Clock {
-  errand = Errand { at: shelf_at(me.seat), pickup: :left_by(me.id) }
+// Gives back all that a worker holds, and then forgets it. That's the caller itself, or one that
+// was stopped. If the caller is stopped too, another worker can begin this again.
+fn dismiss<K: Key + Copy + Owned, J: Owned>(
+  executor: port Executor<K, J>,
+  edit me: Worker,
+  leaver: Badge,
+) uses tasks, Clock {
+  errand = Errand { at: shelf_at(leaver.seat), pickup: :left_by(leaver.id) }
   _ = visit_board(executor, edit me, [errand], Clock.monotonic())
-  executor.remove_desk(errand.at, me.id)
-  executor.leave(the_board, me)
+  executor.remove_desk(errand.at, leaver.id)
+  executor.leave(the_board, leaver.id)
 }
 
 // This spins, since a sleep this short would take twice as long, and would be a system call. The
@@ -134,12 +148,12 @@ fn add_errands_after_batch(edit errands: List<Errand>, me: Worker, last_seat: In
   // A tray that keeps pace is passed about once by each other worker.
   patience = 2 * last_seat
   for seat in 1..=last_seat {
-    if seat != me.seat {
+    if seat != me.badge.seat {
       errands.push(Errand { at: shelf_at(seat), pickup: :stalled(patience) })
     }
   }
 
-  errands.push(Errand { at: shelf_at(me.seat), pickup: :finished(me.id) })
+  errands.push(Errand { at: shelf_at(me.badge.seat), pickup: :finished(me.badge.id) })
 }
 
 // Runs the turns, apart from any that another worker takes away meanwhile, or until the worker is
@@ -150,9 +164,9 @@ fn run_batch<K: Key + Copy + Owned, J: Owned>(
   take batch: Turns<K, J>,
   handle: fn(edit J) -> Outcome,
 ) -> Int uses tasks, Clock {
-  at = shelf_at(me.seat)
+  at = shelf_at(me.badge.seat)
   has_waiting_turns = batch.size > 1
-  executor.fill_desk(at, me.id, batch)
+  executor.fill_desk(at, me.badge.id, batch)
 
   // A worker may have searched this tray and gone to sleep while these turns were on their way to
   // it.
@@ -163,7 +177,7 @@ fn run_batch<K: Key + Copy + Owned, J: Owned>(
   // but takes 40 ns to this call's 12.
   var turn_count = 1
   while tasks.may_wait() {
-    match run_job(executor, at, me.id, handle) {
+    match run_job(executor, at, me.badge.id, handle) {
       :same_turn => {}
       :next_turn => turn_count += 1
       :next_batch => break

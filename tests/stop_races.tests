@@ -85,6 +85,7 @@ fn expect_rules_held(plans: [Plan]) {
     expect events.map(((id, _)) => id).filter(id => plans[id].keys.has(key)).is_sorted()
   }
 
+  expect keyorder.abandoned_count(Jobs) == events.count(((_, event)) => event is :undone)
   expect keyorder.unfinished_count(Jobs) == 0 and keyorder.active_key_count(Jobs) == 0
 }
 

@@ -1,5 +1,6 @@
 // Stops workers by panics and limits, while the program lives on.
 
+import cores
 import keyorder { Executor, Outcome }
 import sim
 import tasks
@@ -50,6 +51,11 @@ fn finish() {
   tasks.limit_waits(1h, () => keyorder.work(Jobs, (edit id) => run(id)))
 }
 
+fn expect_ended(abandoned_count: Int) {
+  expect keyorder.unfinished_count(Jobs) == 0 and keyorder.active_key_count(Jobs) == 0
+  expect keyorder.abandoned_count(Jobs) == abandoned_count
+}
+
 test "a panic costs one job, and a second worker runs those behind it" {
   sim.allow_panics(1)
   for id in 1..=10 { keyorder.submit(Jobs, [7], id) }
@@ -60,5 +66,5 @@ test "a panic costs one job, and a second worker runs those behind it" {
 
   finish()
   expect finished() == [1, 11, 2, 4, 5, 6, 7, 8, 9, 10, 12, 13] and times_begun(3) == 1
-  expect keyorder.unfinished_count(Jobs) == 0 and keyorder.active_key_count(Jobs) == 0
+  expect_ended(abandoned_count: 1)
 }

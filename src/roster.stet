@@ -1,0 +1,85 @@
+// Knows the workers and their seats, and finds out when a panic or a limit has stopped one.
+//
+// A unit of work counts as ended before its cleanups have run. So each worker holds the permit of a
+// semaphore of its own, which isn't idle until they have.
+
+import semaphore { Semaphore }
+import tasks
+import ./by_worker { ByWorker, WorkerId }
+
+// Seats count from 1. Any workers beyond the last have no seat, and are dealt one turn at a time.
+pub const seat_count = 32
+
+pub data Badge { id: WorkerId, seat: Int? }
+
+type Member { badge: Badge, unit: tasks.UnitId, semaphore: Semaphore, end_wake: tasks.EndWake }
+
+pub type Roster {
+  working: ByWorker<Box<Member>> = ByWorker.new(),
+  // The workers that were stopped, and whose desks have yet to be cleared.
+  stopped: ByWorker<Badge> = ByWorker.new(),
+  last_id: WorkerId = 0,
+  is_seat_taken: [Bool; seat_count] = [false; seat_count],
+  // No seat after this one has ever been used.
+  pub readonly last_seat: Int = 0,
+}
+
+pub fn Roster.new() -> Roster { Roster {} }
+
+pub fn Roster.worker_count(self) -> Int { @working.entries.size }
+
+// Gives the caller the first free seat, if there is one. If it's stopped, `has_news` is woken once
+// its cleanups have run.
+pub fn Roster.enroll(edit self, has_news: tasks.Notify) -> Badge uses tasks {
+  @last_id += 1
+  badge = Badge { id: @last_id, seat: @take_seat() }
+  @working.entries[badge.id] = Box.of(Member {
+    badge,
+    unit: tasks.current_unit(),
+    semaphore: Semaphore.new(1),
+    end_wake: has_news.wake_one_at_end(),
+  })
+
+  badge
+}
+
+fn Roster.take_seat(edit self) -> Int? {
+  index = try @is_seat_taken.find(false)
+  @is_seat_taken[index] = true
+  @last_seat = max(@last_seat, index + 1)
+  index + 1
+}
+
+pub fn Roster.handle_permit(
+  edit self,
+  worker: WorkerId,
+  request: semaphore.Request,
+) -> semaphore.Response uses tasks {
+  edit member = @working.entries.get(worker) else panic("a worker is enrolled while it works")
+  member.semaphore.handle(request)
+}
+
+// A stopped worker's seat is free at once, so that the one which replaces it can have it.
+pub fn Roster.find_stopped(edit self) uses tasks {
+  badges = @working.entries.filter_map((_, member) => {
+    if member.unit.has_ended() and member.semaphore.is_idle() { member.badge } else { none }
+  })
+
+  for badge in badges {
+    @remove(badge.id)
+    @stopped.entries[badge.id] = badge
+  }
+}
+
+pub fn Roster.any_stopped(self) -> Badge? {
+  for _, badge in @stopped.entries { return badge }
+  none
+}
+
+// Several workers may clear a stopped one's desk at once, so this can be repeated.
+pub fn Roster.remove(edit self, worker: WorkerId) uses tasks {
+  _ = @stopped.remove(worker)
+  member = @working.remove(worker) else return
+  member.end_wake.cancel()
+  if member.badge.seat is some(seat) { @is_seat_taken[seat - 1] = false }
+}
