@@ -9,7 +9,7 @@ locked port Jobs = Executor<Int, Int>
 
 locked port Diary = Events { record, all }
 type Events { events: List<Event> = [] }
-type Event = began(Int) | finished(Int)
+type Event = began(Int) | finished(Int) | undone
 
 fn Events.record(edit self, event: Event) { @events.push(event) }
 
@@ -67,4 +67,177 @@ test "a panic costs one job, and a second worker runs those behind it" {
   finish()
   expect finished() == [1, 11, 2, 4, 5, 6, 7, 8, 9, 10, 12, 13] and times_begun(3) == 1
   expect_ended(abandoned_count: 1)
+}
+
+test "a sleeping worker takes over with no further call, and a wait for the backlog returns" {
+  sim.allow_panics(1)
+  for id in 1..=2 { keyorder.submit(Jobs, [1], id) }
+  simulate(only: [], () => tasks.limit_waits(24h, () => cores.each(3, thread => {
+    if thread == 0 {
+      expect isolated_worker(handle: id => run(id, tasks.sleep(2h) is :woke)) == :panic
+      return
+    }
+
+    _ = tasks.sleep(1h)
+    if thread == 1 { return keyorder.work(Jobs, (edit id) => run(id)) }
+    keyorder.wait_for_backlog(Jobs, 0)
+    keyorder.close(Jobs)
+  })))
+
+  expect finished() == [2]
+  expect_ended(abandoned_count: 1)
+}
+
+test "a worker that never sleeps takes over too" {
+  sim.allow_panics(1)
+  sim.set_max_delay(0ms)
+  for id in 1..=2 { keyorder.submit(Jobs, [1], id) }
+  tasks.limit_waits(1m, () => cores.each(2, thread => {
+    if thread == 0 {
+      expect isolated_worker(handle: id => run(id, tasks.sleep(10s) is :woke)) == :panic
+      return
+    }
+
+    _ = tasks.sleep(1s)
+    keyorder.submit(Jobs, [2], 0)
+    keyorder.close(Jobs)
+    keyorder.work(Jobs, (edit id) => {
+      if id > 0 { return run(id) }
+      if times_begun(2) == 0 {
+        keyorder.submit(Jobs, [2], 0) catch _ { panic("refused") }
+      }
+
+      _ = tasks.sleep(1s)
+      :done
+    })
+  }))
+
+  expect finished() == [2]
+  expect_ended(abandoned_count: 1)
+}
+
+test "a job that loops forever is abandoned at its worker's limit, and both of its keys go on" {
+  sim.allow_panics(1)
+  keyorder.submit(Jobs, [1, 2], 1)
+  keyorder.submit(Jobs, [1], 2)
+  keyorder.submit(Jobs, [2], 3)
+  expect isolated_worker(tasks.Limits { cpu: :total(100ms) }, _ => loop {}) == :cpu
+
+  finish()
+  expect finished() == [2, 3]
+  expect_ended(abandoned_count: 1)
+}
+
+unique type Draft {} cleanup undo()
+
+fn undo() {
+  _ = tasks.sleep(30ms)
+  Diary.record(:undone)
+}
+
+fn panic_with_draft() -> Outcome {
+  _draft = Draft {}
+  _ = tasks.sleep(2h)
+  panic("a bad job")
+}
+
+test "a key passes on only once the stopped handler's cleanups have ended" {
+  sim.allow_panics(1)
+  is_nested = each(false, true)
+  for id in 1..=2 { keyorder.submit(Jobs, [1], id) }
+  keyorder.close(Jobs)
+  simulate(only: [], () => tasks.limit_waits(24h, () => cores.each(2, thread => {
+    if thread == 1 {
+      _ = tasks.sleep(1h)
+      return keyorder.work(Jobs, (edit id) => run(id))
+    }
+
+    // The draft may belong to a unit inside the handler, which is stopped with it.
+    expect isolated_worker(handle: _ => {
+      if not is_nested { return panic_with_draft() }
+      tasks.cancel_when(
+        () => run(1, tasks.sleep(90m) is :woke),
+        () => _ = tasks.isolated(panic_with_draft) catch _ { :done },
+      )
+    }) == :panic
+  })))
+
+  expect Diary.all().last_items(3) == [:undone, :began(2), :finished(2)]
+  expect_ended(abandoned_count: 1)
+}
+
+test "a job that paused in the stopped worker's batch keeps its edit and its time" {
+  sim.allow_panics(1)
+  sim.set_max_delay(0ms)
+  for id in 1..=200 { keyorder.submit(Jobs, [id], id) }
+  start = Clock.monotonic()
+  tasks.isolated(() => keyorder.work(Jobs, (edit id) => {
+    if id != 5 { return run(id, id == 20) }
+    id = -5
+    :retry_after(10ms)
+  })) catch tasks.StopReport(_) {}
+
+  keyorder.close(Jobs)
+  keyorder.work(Jobs, (edit id) => {
+    expect (id == -5) == (Clock.monotonic() - start >= 10ms)
+    run(id)
+  })
+
+  others = List.filled_by(200, index => index + 1).filter(id => id != 5 and id != 20)
+  expect finished() == others + [-5] and times_begun(20) == 1
+  expect_ended(abandoned_count: 1)
+}
+
+test "a hundred panics among 10,000 jobs cost a hundred jobs, with any number of workers" {
+  set_time_limit(120s)
+  sim.allow_panics(100)
+  for id in 1..=10_000 { keyorder.submit(Jobs, [id % 7], id) }
+  keyorder.close(Jobs)
+  tasks.limit_waits(1h, () => cores.each(each(1, 3, 40), _ => {
+    // The sleep has the workers take turns, and so hold batches at the same time.
+    while isolated_worker(handle: id => {
+      if id % 10 == 0 { _ = tasks.sleep(1ms) }
+      run(id, id % 100 == 0)
+    }) is not none {}
+  }))
+
+  good_ids = List.filled_by(10_000, index => index + 1).filter(id => id % 100 != 0)
+  expect finished().sorted_by(id => id % 7) == good_ids.sorted_by(id => id % 7)
+  expect Diary.all().count(event => event is :began(_)) == 10_000
+  expect_ended(abandoned_count: 100)
+  expect keyorder.submit(Jobs, [1], 1) fails keyorder.Closed {}
+}
+
+test "a canceled worker abandons nothing" {
+  sim.set_max_delay(0ms)
+  for id in 1..=5 { keyorder.submit(Jobs, [1], id) }
+  expect tasks.limit_waits(1s, () => isolated_worker(handle: id => {
+    if id == 2 and tasks.sleep(1h) is not :woke { :retry_after(0s) } else { run(id) }
+  })) fails tasks.CancelReason.timed_out
+
+  finish()
+  expect finished() == [1, 2, 3, 4, 5]
+  expect_ended(abandoned_count: 0)
+}
+
+unique type Upload { id: Int } cleanup discard(id)
+
+fn discard(id: Int) { Console.print("discarded {id}") }
+
+locked port Uploads = Executor<Int, Upload>
+
+test "an abandoned job's own cleanup runs once, before its key passes on"
+    with Uploads = keyorder.new<Int, Upload>() {
+  sim.allow_panics(1)
+  for id in 1..=3 { keyorder.submit(Uploads, [1], Upload { id }) }
+  keyorder.close(Uploads)
+  cores.each(2, _ => {
+    tasks.isolated(() => keyorder.work(Uploads, (edit upload) => {
+      Console.print("began {upload.id}")
+      run(upload.id, upload.id == 2)
+    })) catch tasks.StopReport(_) {}
+  })
+
+  expect Console.print.calls.map(call => call.args.t)
+    == [1, 2, 3].flat_map(id => ["began {id}", "discarded {id}"])
 }
