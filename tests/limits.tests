@@ -1,0 +1,95 @@
+// Has limits strike workers at any moment, and not only in a handler.
+
+import cores
+import keyorder { Executor, Outcome }
+import random
+import sim
+import tasks
+
+data Job { id: Int, keys: List<Int>, retries: Int = 0, is_slow: Bool = false, payload: Text = "" }
+
+locked port Jobs = Executor<Int, Job>
+
+locked port Diary = Runs { finish, finished, note_stop, stop_count }
+type Runs { ids: List<Int> = [], stops: Int = 0 }
+
+fn Runs.finish(edit self, id: Int) { @ids.push(id) }
+
+fn Runs.finished(self) -> List<Int> { @ids }
+
+fn Runs.note_stop(edit self) { @stops += 1 }
+
+fn Runs.stop_count(self) -> Int { @stops }
+
+with Jobs = keyorder.new<Int, Job>(4), Diary = Runs {}
+
+fn handle(edit job: Job) -> Outcome {
+  // This lets the other workers take what's left of the batch.
+  if job.is_slow { _ = tasks.sleep(1ms) }
+  job.retries -= 1
+  if job.retries >= 0 { return :retry_after(1ms) }
+  Diary.finish(job.id)
+  :done
+}
+
+fn draw_jobs(edit rng: random.Rng, count: Int) -> List<Job> {
+  key_count = 1 << rng.below(9)
+  List.filled_by(count, id => Job {
+    id,
+    keys: List.filled_by([0, 1, 1, 1, 1, 2][rng.below(6)], _ => rng.below(key_count)),
+    retries: Int(rng.below(10) == 0),
+    is_slow: rng.below(20) == 0,
+  })
+}
+
+// Each thread runs a worker under each of its limits in turn, and then one with none.
+fn run_all(jobs: [Job], limits_of_threads: [List<tasks.Limits>]) {
+  sim.set_max_delay(0ms)
+  sim.allow_panics(1000)
+  for job in jobs { keyorder.submit(Jobs, job.keys, job) }
+  keyorder.close(Jobs)
+  tasks.limit_waits(1h, () => cores.each(limits_of_threads.size, thread => {
+    for limits in limits_of_threads[thread] {
+      tasks.isolated(limits, f: () => keyorder.work(Jobs, handle)) catch tasks.StopReport(_) {
+        Diary.note_stop()
+      }
+    }
+
+    keyorder.work(Jobs, handle)
+  }))
+}
+
+// A job that's missing is counted. One that finished is counted only if its worker was stopped as
+// the handler returned.
+fn expect_rules_held(jobs: [Job]) {
+  ids = Diary.finished()
+  expect Set.of(ids).size == ids.size
+  var latest = Map<Int, Int>()
+  for id in ids {
+    for key in jobs[id].keys { expect (latest.put(key, id) else 0) <= id }
+  }
+
+  expect 0 <= keyorder.abandoned_count(Jobs) - (jobs.size - ids.size) <= Diary.stop_count()
+  expect keyorder.unfinished_count(Jobs) == 0 and keyorder.active_key_count(Jobs) == 0
+}
+
+test "a limit on CPU time costs one job at most, whenever it strikes" (seed: u32) {
+  var rng = random.new(seed)
+  jobs = draw_jobs(edit rng, 300)
+  run_all(jobs, List.filled_by(1 + rng.below(3), _ => {
+    List.filled_by(10, _ => tasks.Limits { cpu: :total(1us * (1 + rng.below(100))) })
+  }))
+
+  expect_rules_held(jobs)
+  expect keyorder.abandoned_count(Jobs) <= Diary.stop_count()
+}
+
+test "a limit on memory keeps the order and frees every key, whenever it strikes" (seed: u32) {
+  var rng = random.new(seed), jobs = draw_jobs(edit rng, 300)
+  for edit job in jobs { job.payload = "x".repeat(rng.below(4000)) }
+  run_all(jobs, List.filled_by(1 + rng.below(3), _ => {
+    List.filled_by(10, _ => tasks.Limits { memory: rng.below(300_000) })
+  }))
+
+  expect_rules_held(jobs)
+}
