@@ -1,4 +1,8 @@
 // The loop that each worker runs.
+//
+// No call can hold both the board's lock and a shelf's, so a worker carries turns between them in
+// its own memory. It does that inside `as_cleanup`, where a limit on CPU time waits a little before
+// it strikes.
 
 import semaphore
 import tasks
@@ -9,7 +13,6 @@ import ./desk { Next }
 import ./roster { Badge }
 import ./schedule { Report }
 import ./shelf { Pickup }
-import ./turns { Turns }
 
 // A worker asks for as many turns as it ran in `batch_time` last time, within limits. A visit
 // to the board can take 10 us if a caller is busy there, but a batch keeps its keys until it ends.
@@ -61,9 +64,9 @@ fn work_until_closed<K: Key + Copy + Owned, J: Owned>(
       :linger => now = linger()
       :dismiss(stopped) => dismiss(executor, edit me, stopped)
       :run(limit, last_seat) => {
-        batch = executor.deal(the_board, limit) else continue
+        if not fetch_batch(executor, me, limit) { continue }
         began = Clock.monotonic()
-        turn_count = run_batch(executor, me, batch, handle)
+        turn_count = run_batch(executor, me, handle)
         now = Clock.monotonic()
         me.batch_limit = next_batch_limit(turn_count, now - began)
         me.spare_steps = min_spare_steps + (now - began).micros() / job_time_per_spare_step.micros()
@@ -82,9 +85,29 @@ fn visit_board<K: Key + Copy + Owned, J: Owned>(
   errands: [Errand],
   now: MonotonicTime,
 ) -> Order uses tasks {
-  var report = Report<K, J> {}
-  for errand in errands { report.add(executor.pick_up(errand.at, errand.pickup)) }
-  executor.exchange(the_board, edit me, report, now)
+  as_cleanup(() => {
+    var report = Report<K, J> {}
+    for errand in errands { report.add(executor.pick_up(errand.at, errand.pickup)) }
+    executor.exchange(the_board, edit me, report, now)
+  })
+}
+
+// Takes a batch from the board to the worker's desk, or returns false if none is left. It isn't
+// part of the exchange, whose steps can take longer than a limit will wait.
+fn fetch_batch<K: Key + Copy + Owned, J: Owned>(
+  executor: port Executor<K, J>,
+  me: Worker,
+  limit: Int,
+) -> Bool uses tasks {
+  as_cleanup(() => {
+    batch = executor.deal(the_board, limit) else return false
+    has_waiting_turns = batch.size > 1
+    executor.fill_desk(shelf_at(me.badge.seat), me.badge.id, batch)
+
+    // A worker may have searched this tray and gone to sleep while these turns were on their way.
+    if has_waiting_turns { me.has_news.wake_all() }
+    true
+  })
 }
 
 // Gives back all that a worker holds, and then forgets it. That's the caller itself, or one that
@@ -161,16 +184,9 @@ fn add_errands_after_batch(edit errands: List<Errand>, me: Worker, last_seat: In
 fn run_batch<K: Key + Copy + Owned, J: Owned>(
   executor: port Executor<K, J>,
   me: Worker,
-  take batch: Turns<K, J>,
   handle: fn(edit J) -> Outcome,
 ) -> Int uses tasks, Clock {
   at = shelf_at(me.badge.seat)
-  has_waiting_turns = batch.size > 1
-  executor.fill_desk(at, me.badge.id, batch)
-
-  // A worker may have searched this tray and gone to sleep while these turns were on their way to
-  // it.
-  if has_waiting_turns { me.has_news.wake_all() }
 
   // In a canceled task, every wait in the handler would end at once. `is_canceled` wouldn't find
   // out, because a cancel only arrives at a wait, and a handler may have none. `yield_now` would,
