@@ -20,8 +20,8 @@ import ./src/board { Board, Order, Worker, shelf_at, the_board }
 import ./src/by_worker { WorkerId }
 import ./src/chains { max_turn_size }
 import ./src/desk { Next }
-import ./src/schedule { Report }
-import ./src/shelf { Pickup, Shelf }
+import ./src/receipts { Trip }
+import ./src/shelf { Parcel, Pickup, Shelf }
 import ./src/turns { Turns }
 import ./src/worker as workers
 

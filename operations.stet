@@ -64,23 +64,24 @@ internal fn Executor.exchange(
   edit self,
   _at: Int,
   edit worker: Worker,
-  take report: Report<K, J>,
+  take parcel: Parcel<K, J>,
   now: MonotonicTime,
 ) -> Order uses tasks {
-  @role.as_board().exchange(edit worker, report, now)
+  Parcel { report, arrivals } = take parcel
+  @role.as_board().exchange(edit worker, report, now, arrivals)
 }
 
-internal fn Executor.deal(edit self, _at: Int, limit: Int) -> Turns<K, J>? uses tasks {
-  @role.as_board().deal(limit)
+internal fn Executor.deal(edit self, _at: Int, trip: Trip, limit: Int) -> Turns<K, J>? uses tasks {
+  @role.as_board().deal(trip, limit)
 }
 
-internal fn Executor.leave(edit self, _at: Int, worker: WorkerId) uses tasks {
-  @role.as_board().leave(worker)
+internal fn Executor.leave(edit self, _at: Int, worker: WorkerId, now: MonotonicTime) uses tasks {
+  @role.as_board().leave(worker, now)
 }
 
-internal fn Executor.fill_desk(edit self, _at: Int, worker: WorkerId, take batch: Turns<K, J>) {
+internal fn Executor.fill_desk(edit self, _at: Int, trip: Trip, take batch: Turns<K, J>) {
   if @role is :unused { @role = :shelf(Box.of(Shelf.new())) }
-  @role.as_shelf().fill(worker, batch)
+  @role.as_shelf().fill(trip, batch)
 }
 
 internal fn Executor.lend_job(edit self, _at: Int, worker: WorkerId) -> J {
@@ -101,8 +102,12 @@ internal fn Executor.pause_job(
   @role.as_shelf().desk(worker).pause_job(job, ends)
 }
 
-internal fn Executor.pick_up(edit self, _at: Int, pickup: Pickup) -> Report<K, J> {
-  if edit @role is :shelf(shelf) { shelf.pick_up(pickup) } else { Report {} }
+internal fn Executor.pick_up(edit self, _at: Int, trip: Trip, pickup: Pickup) -> Parcel<K, J>? {
+  if edit @role is :shelf(shelf) { shelf.pick_up(trip, pickup) } else { none }
+}
+
+internal fn Executor.note_arrival(edit self, _at: Int, trip: Trip) {
+  @role.as_shelf().receipts.note_arrival(trip)
 }
 
 internal fn Executor.remove_desk(edit self, _at: Int, worker: WorkerId) {

@@ -9,6 +9,7 @@ import tasks
 import ../keyorder { Closed }
 import ./by_worker { WorkerId }
 import ./chains { TurnSize }
+import ./receipts { Receipts, Trip }
 import ./roster { Badge, Roster, seat_count }
 import ./schedule { Report, Schedule }
 import ./stream { Stream, stream_size }
@@ -66,6 +67,8 @@ pub type Board<K: Key + Copy + Owned, J: Owned> {
   waiter_count: Int = 0,
   is_closing: Bool = false,
   pub readonly roster: Roster = Roster.new(),
+  // These are for the batches that may not have reached their desks.
+  receipts: Receipts<K> = Receipts.new(),
   // What `tasks.end_wake_count` was at the last search for stopped workers.
   end_wake_count: Int = 0,
   // The caller that takes the steps. Each thread is a unit of its own.
@@ -148,12 +151,14 @@ fn Board.notice_stops(edit self) uses tasks {
   if replace(edit @end_wake_count, count) != count { @roster.find_stopped() }
 }
 
-// Takes back some turns from a worker, and says what it should do next.
+// Takes back some turns from a worker, and says what it should do next. `arrivals` are the trips on
+// which other workers' batches are known to have reached their desks.
 pub fn Board.exchange(
   edit self,
   edit worker: Worker,
   take report: Report<K, J>,
   now: MonotonicTime,
+  arrivals: [Trip] = [],
 ) -> Order uses tasks {
   // Workers leave just when the executor is closed, no job is unfinished and no stopped worker is
   // left to dismiss.
@@ -165,6 +170,10 @@ pub fn Board.exchange(
   claim if result is :sleep(_) and worker.batch_limit >= 1 and @roster.worker_count() >= 1 {
     @schedule.has_nothing_to_do() and @has_sleepers
   }
+
+  @roster.end_trip(edit worker.badge)
+  @receipts.note_arrival(worker.badge.last_trip())
+  for trip in arrivals { @receipts.note_arrival(trip) }
 
   // A job whose pause has ended goes ahead of a busy key's next turn.
   @schedule.resume(now)
@@ -206,7 +215,7 @@ pub fn Board.exchange(
 }
 
 // Returns none if other workers have taken the ready turns since this one was told to run.
-pub fn Board.deal(edit self, limit: Int) -> Turns<K, J>? uses tasks {
+pub fn Board.deal(edit self, trip: Trip, limit: Int) -> Turns<K, J>? uses tasks {
   // A worker that goes to run a batch wakes the sleepers, unless it has left them nothing.
   claim if result is not none and @has_sleepers and @schedule.is_sound() {
     @schedule.has_nothing_to_do()
@@ -214,6 +223,7 @@ pub fn Board.deal(edit self, limit: Int) -> Turns<K, J>? uses tasks {
 
   if @schedule.ready_count() == 0 { return none }
   batch = @schedule.deal(limit)
+  @receipts.keep_for_batch(trip, batch)
   if @schedule.ready_count() + @schedule.pending_count() > 0 { @wake_workers() }
   batch
 }
@@ -226,10 +236,12 @@ fn Board.should_linger(self) -> Bool {
     and not @is_closing
 }
 
-// Takes back a worker's seat. The others wake, to run the turns that it gave back or to leave too.
-pub fn Board.leave(edit self, worker: WorkerId) uses tasks {
+// Forgets a worker, once its desk has been cleared. The others wake, to run the turns that it gave
+// back or to leave too.
+pub fn Board.leave(edit self, worker: WorkerId, now: MonotonicTime) uses tasks {
   claim @schedule.is_caught_up() and not @has_sleepers
 
+  if @receipts.write_off<J>(worker) is some(lost) { @settle(lost, now) }
   @schedule.catch_up()
   @roster.remove(worker)
   @wake_workers()

@@ -27,7 +27,7 @@ fn Board.visit(
   for report in take reports { all.add(report) }
   var me = worker
   if @exchange(edit me, all, at(second)) is :run(limit, _) {
-    var batch = @deal(limit) else panic("no turn is ready")
+    var batch = @deal(me.badge.next_trip(), limit) else panic("no turn is ready")
     return List.filled_by(batch.size, _ => {
       var turn = Turn<K, J> { keys: [], jobs: [] }
       batch.pop(edit turn.keys, edit turn.jobs)
@@ -139,7 +139,7 @@ test "a job wakes the sleepers, unless it has to wait for a key" {
 
 fn Board.next_batch(edit self, edit worker: Worker, take report: Report<K, J>) -> Turns<K, J> {
   :run(limit, _) = @exchange(edit worker, report, at(0)) else panic("the worker wasn't told to run")
-  @deal(limit) else panic("no turn is ready")
+  @deal(worker.badge.next_trip(), limit) else panic("no turn is ready")
 }
 
 // Reports that a whole batch is done, as a tray would.
@@ -189,7 +189,7 @@ test "a worker that leaves gives its seat to the next, however many come and go"
   for _ in 0..2 * seat_count {
     visitor = board.enroll()
     expect visitor.badge.seat == 2
-    board.leave(visitor.badge.id)
+    board.leave(visitor.badge.id, at(0))
   }
 
   expect board.roster.last_seat == 2 and board.roster.worker_count() == 1

@@ -6,11 +6,16 @@
 import semaphore { Semaphore }
 import tasks
 import ./by_worker { ByWorker, WorkerId }
+import ./receipts { Trip }
 
 // Seats count from 1. Any workers beyond the last have no seat, and are dealt one turn at a time.
 pub const seat_count = 32
 
-pub data Badge { id: WorkerId, seat: Int? }
+pub data Badge { id: WorkerId, seat: Int?, trip_count: Int = 0 }
+
+pub fn Badge.last_trip(self) -> Trip { Trip { worker: @id, number: @trip_count } }
+
+pub fn Badge.next_trip(self) -> Trip { Trip { worker: @id, number: @trip_count + 1 } }
 
 type Member { badge: Badge, unit: tasks.UnitId, semaphore: Semaphore, end_wake: tasks.EndWake }
 
@@ -55,8 +60,17 @@ pub fn Roster.handle_permit(
   worker: WorkerId,
   request: semaphore.Request,
 ) -> semaphore.Response uses tasks {
-  edit member = @working.entries.get(worker) else panic("a worker is enrolled while it works")
-  member.semaphore.handle(request)
+  @member(worker).semaphore.handle(request)
+}
+
+// Counts a trip both in the worker's own badge and in the one that outlives it.
+pub fn Roster.end_trip(edit self, edit badge: Badge) {
+  @member(badge.id).badge.trip_count += 1
+  badge = @member(badge.id).badge
+}
+
+fn Roster.member(self, worker: WorkerId) -> edit Member {
+  @working.entries.get(worker) else panic("a worker is enrolled while it works")
 }
 
 // A stopped worker's seat is free at once, so that the one which replaces it can have it.

@@ -37,6 +37,10 @@ pub spec fn Report.is_sound(self) -> Bool {
   @done_count >= 0 and every turns in @unfinished { turns.is_sound() and turns.size > 0 }
 }
 
+pub fn Report.is_empty(self) -> Bool {
+  @done_count == 0 and @finished_keys.is_empty() and @pauses.is_empty() and @unfinished.is_empty()
+}
+
 pub fn Report.add(edit self, take other: Report<K, J>) {
   claim if (old self).is_sound() and (old other).is_sound() { @is_sound() }
   claim every token: Token<K, J> {

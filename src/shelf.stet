@@ -2,35 +2,75 @@
 
 import ./by_worker { ByWorker, WorkerId }
 import ./desk { Desk }
+import ./receipts { Receipts, Trip }
 import ./schedule { Report }
 import ./turns { Turns }
 
-// What a worker takes from a shelf to the board. `finished` is a worker's batch that has ended, and
-// `stalled` holds a tray's patience. `left_by` is all that remains of a worker that's leaving.
-pub type Pickup = finished(WorkerId) | stalled(Int) | waiting | left_by(WorkerId)
+// What a worker takes from a shelf to the board. `finished` is its own batch, and `stalled` holds a
+// tray's patience. `left_after` is all that remains of a worker, given its last whole trip.
+pub type Pickup = finished | stalled(Int) | waiting | left_after(Trip)
 
-pub type Shelf<K: Owned, J: Owned> { desks: ByWorker<Box<Desk<K, J>>> = ByWorker.new() }
+// `arrivals` tells the board which batches reached their desks, so that it can drop its receipts.
+pub data Parcel<K: Owned, J: Owned> { report: Report<K, J> = Report {}, arrivals: List<Trip> = [] }
+
+pub fn Parcel.add(edit self, take other: Parcel<K, J>) {
+  Parcel { report, arrivals } = take other
+  @report.add(report)
+  @arrivals.append(arrivals)
+}
+
+type Slot<K: Owned, J: Owned> { desk: Desk<K, J> = Desk.new(), filled_on: Trip }
+
+pub type Shelf<K: Copy + Owned, J: Owned> {
+  slots: ByWorker<Box<Slot<K, J>>> = ByWorker.new(),
+  pub receipts: Receipts<K> = Receipts.new(),
+}
 
 pub fn Shelf.new() -> Shelf<K, J> { Shelf {} }
 
-pub fn Shelf.fill(edit self, worker: WorkerId, take batch: Turns<K, J>) {
-  @desks.entries.get_or_insert_by(worker, () => Box.of(Desk.new())).fill(batch)
+pub fn Shelf.fill(edit self, trip: Trip, take batch: Turns<K, J>) {
+  edit slot = @slots.entries.get_or_insert_by(trip.worker, () => Box.of(Slot { filled_on: trip }))
+  slot.filled_on = trip
+  slot.desk.fill(batch)
 }
 
 pub inline fn Shelf.desk(self, worker: WorkerId) -> edit Desk<K, J> {
-  @desks.entries.get(worker) else panic("a desk is filled first")
+  (@slots.entries.get(worker) else panic("a desk is filled first")).desk
 }
 
-pub fn Shelf.pick_up(edit self, pickup: Pickup) -> Report<K, J> {
-  var report = Report<K, J> {}
+// Returns none if there's nothing to carry. Otherwise it keeps a receipt.
+pub fn Shelf.pick_up(edit self, trip: Trip, pickup: Pickup) -> Parcel<K, J>? {
+  var parcel = Parcel<K, J> {}
   match pickup {
-    :finished(worker) => @desk(worker).empty(edit report)
-    :stalled(patience) => for _, edit desk in @desks.entries { desk.pass(patience, edit report) }
-    :waiting => for _, edit desk in @desks.entries { desk.empty(edit report) }
-    :left_by(worker) => if edit @desks.entries.get(worker) is some(desk) { desk.clear(edit report) }
+    :finished => @desk(trip.worker).empty(edit parcel.report)
+    :stalled(patience) =>
+      @take_from_each(edit parcel, (edit desk, edit report) => { desk.pass(patience, edit report) })
+    :waiting => @take_from_each(edit parcel, (edit desk, edit report) => desk.empty(edit report))
+    :left_after(last_trip) => @take_remains(edit parcel, last_trip)
   }
 
-  report
+  if parcel.report.is_empty() and parcel.arrivals.is_empty() { return none }
+  @receipts.keep_for_report(trip, parcel.report)
+  parcel
 }
 
-pub fn Shelf.remove_desk(edit self, worker: WorkerId) { _ = @desks.remove(worker) }
+fn Shelf.take_from_each(
+  edit self,
+  edit parcel: Parcel<K, J>,
+  take_from: fn(edit Desk<K, J>, edit Report<K, J>),
+) {
+  for _, edit slot in @slots.entries {
+    take_from(edit slot.desk, edit parcel.report)
+    if not parcel.report.is_empty() { parcel.arrivals.push(slot.filled_on) }
+  }
+}
+
+fn Shelf.take_remains(edit self, edit parcel: Parcel<K, J>, last_trip: Trip) {
+  @receipts.note_arrival(last_trip)
+  if @receipts.write_off<J>(last_trip.worker) is some(lost) { parcel.report.add(lost) }
+  edit slot = @slots.entries.get(last_trip.worker) else return
+  slot.desk.clear(edit parcel.report)
+  parcel.arrivals.push(slot.filled_on)
+}
+
+pub fn Shelf.remove_desk(edit self, worker: WorkerId) { _ = @slots.remove(worker) }

@@ -161,6 +161,18 @@ pub fn Turns.key_set<K: Key + Copy + Owned, J>(self) -> Set<K> {
   keys
 }
 
+pub fn Turns.copy_keys_to<K: Copy + Owned, J>(self, edit keys: List<K>) {
+  keys.extend(@front.keys)
+  for block in @middle { keys.extend(block.keys) }
+  keys.extend(@back.keys)
+}
+
+pub fn Turns.job_count(self) -> Int {
+  var count = @front.jobs.size + @back.jobs.size
+  for block in @middle { count += block.jobs.size }
+  count
+}
+
 // Moves the first turn's keys to the end of `keys`, and its jobs into `jobs`, last first.
 pub inline fn Turns.pop(edit self, edit keys: List<K>, edit jobs: List<J>) {
   require @size > 0, jobs.is_empty()

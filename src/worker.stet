@@ -2,7 +2,7 @@
 //
 // No call can hold both the board's lock and a shelf's, so a worker carries turns between them in
 // its own memory. It does that inside `as_cleanup`, where a limit on CPU time waits a little before
-// it strikes.
+// it strikes. A limit on memory doesn't, and src/receipts.stet covers that.
 
 import semaphore
 import tasks
@@ -11,8 +11,7 @@ import ./board { Order, Worker, min_batch_limit, shelf_at, the_board }
 import ./by_worker { WorkerId }
 import ./desk { Next }
 import ./roster { Badge }
-import ./schedule { Report }
-import ./shelf { Pickup }
+import ./shelf { Parcel, Pickup }
 
 // A worker asks for as many turns as it ran in `batch_time` last time, within limits. A visit
 // to the board can take 10 us if a caller is busy there, but a batch keeps its keys until it ends.
@@ -29,23 +28,27 @@ const linger_time = 100us
 // Something to pick up, and its shelf's position.
 data Errand { at: Int, pickup: Pickup }
 
+fn errands_at_seats(last_seat: Int, pickup: Pickup) -> List<Errand> {
+  List.filled_by(last_seat, index => Errand { at: shelf_at(index + 1), pickup })
+}
+
 pub fn work<K: Key + Copy + Owned, J: Owned>(
   executor: port Executor<K, J>,
   handle: fn(edit J) -> Outcome,
 ) fails tasks.CancelReason uses tasks, Clock {
   var me = executor.enroll(the_board)
-  badge = me.badge
+  id = me.badge.id
 
   // The permit is how the roster knows when a stopped worker's cleanups have run.
   semaphore.with_permit_from(
-    request => executor.handle_permit(the_board, badge.id, request),
+    request => executor.handle_permit(the_board, id, request),
     f: () => work_until_closed(executor, edit me, handle),
   ) catch reason {
-    dismiss(executor, edit me, badge)
+    dismiss(executor, edit me, me.badge)
     fail reason
   }
 
-  dismiss(executor, edit me, badge)
+  dismiss(executor, edit me, me.badge)
 }
 
 fn work_until_closed<K: Key + Copy + Owned, J: Owned>(
@@ -85,11 +88,21 @@ fn visit_board<K: Key + Copy + Owned, J: Owned>(
   errands: [Errand],
   now: MonotonicTime,
 ) -> Order uses tasks {
-  as_cleanup(() => {
-    var report = Report<K, J> {}
-    for errand in errands { report.add(executor.pick_up(errand.at, errand.pickup)) }
-    executor.exchange(the_board, edit me, report, now)
+  trip = me.badge.next_trip()
+  var sources = List<Int>()
+  order = as_cleanup(() => {
+    var all = Parcel<K, J> {}
+    for errand in errands {
+      parcel = executor.pick_up(errand.at, trip, errand.pickup) else continue
+      all.add(parcel)
+      sources.push(errand.at)
+    }
+
+    executor.exchange(the_board, edit me, all, now)
   })
+
+  for at in sources { executor.note_arrival(at, trip) }
+  order
 }
 
 // Takes a batch from the board to the worker's desk, or returns false if none is left. It isn't
@@ -99,10 +112,11 @@ fn fetch_batch<K: Key + Copy + Owned, J: Owned>(
   me: Worker,
   limit: Int,
 ) -> Bool uses tasks {
+  trip = me.badge.next_trip()
   as_cleanup(() => {
-    batch = executor.deal(the_board, limit) else return false
+    batch = executor.deal(the_board, trip, limit) else return false
     has_waiting_turns = batch.size > 1
-    executor.fill_desk(shelf_at(me.badge.seat), me.badge.id, batch)
+    executor.fill_desk(shelf_at(me.badge.seat), trip, batch)
 
     // A worker may have searched this tray and gone to sleep while these turns were on their way.
     if has_waiting_turns { me.has_news.wake_all() }
@@ -117,10 +131,13 @@ fn dismiss<K: Key + Copy + Owned, J: Owned>(
   edit me: Worker,
   leaver: Badge,
 ) uses tasks, Clock {
-  errand = Errand { at: shelf_at(leaver.seat), pickup: :left_by(leaver.id) }
-  _ = visit_board(executor, edit me, [errand], Clock.monotonic())
-  executor.remove_desk(errand.at, leaver.id)
-  executor.leave(the_board, leaver.id)
+  // Any shelf may have a receipt for what the worker was carrying.
+  pickup = Pickup.left_after(leaver.last_trip())
+  var errands = errands_at_seats(executor.last_seat(the_board), pickup)
+  errands.push(Errand { at: shelf_at(none), pickup })
+  _ = visit_board(executor, edit me, errands, Clock.monotonic())
+  executor.remove_desk(shelf_at(leaver.seat), leaver.id)
+  executor.leave(the_board, leaver.id, Clock.monotonic())
 }
 
 // This spins, since a sleep this short would take twice as long, and would be a system call. The
@@ -152,10 +169,7 @@ fn search_then_sleep<K: Key + Copy + Owned, J: Owned>(
 ) -> Order uses tasks, Clock {
   has_news = me.has_news
   has_news.watch(watch => {
-    errands = List.filled_by(executor.last_seat(the_board), index => {
-      Errand { at: shelf_at(index + 1), pickup: :waiting }
-    })
-
+    errands = errands_at_seats(executor.last_seat(the_board), :waiting)
     order = visit_board(executor, edit me, errands, Clock.monotonic())
     if order is :sleep(alarm) {
       _ = watch.wait(if alarm is some(time) { time - Clock.monotonic() } else { forever })
@@ -176,7 +190,7 @@ fn add_errands_after_batch(edit errands: List<Errand>, me: Worker, last_seat: In
     }
   }
 
-  errands.push(Errand { at: shelf_at(me.badge.seat), pickup: :finished(me.badge.id) })
+  errands.push(Errand { at: shelf_at(me.badge.seat), pickup: :finished })
 }
 
 // Runs the turns, apart from any that another worker takes away meanwhile, or until the worker is
