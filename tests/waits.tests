@@ -46,6 +46,25 @@ test "a worker lingers again once a wait for the backlog has timed out" {
   expect does_worker_linger()
 }
 
+fn wait_until_stopped(at_most: Size) {
+  tasks.isolated(
+    () => tasks.cancel_when(
+      () => keyorder.wait_for_backlog(Jobs, at_most),
+      () => {
+        if tasks.sleep(1s) is :woke { panic("a bad request") }
+      },
+    )
+  )
+}
+
+test "a worker lingers again once a caller that was waiting has been stopped" {
+  sim.set_max_delay(0ms)
+  sim.allow_panics(1)
+  submit_jobs()
+  expect wait_until_stopped(0) fails tasks.StopReport { .. }
+  expect does_worker_linger()
+}
+
 // A wait begins after `delay` seconds. Unless it stays, it's given up a second later.
 data Wait { delay: Few, at_most: Backlog, ending: Ending }
 type Few = Int where 0 <= it <= 3
