@@ -68,7 +68,7 @@ test "a worker lingers again once a caller that was waiting has been stopped" {
 // A wait begins after `delay` seconds. Unless it stays, it's given up a second later.
 data Wait { delay: Few, at_most: Backlog, ending: Ending }
 type Few = Int where 0 <= it <= 3
-type Ending = stays | times_out | is_canceled
+type Ending = stays | times_out | is_canceled | is_stopped
 
 table Backlog | size: Size {
   empty       | 0
@@ -86,6 +86,7 @@ fn Wait.run(self) -> Bool {
       () => keyorder.wait_for_backlog(Jobs, @at_most.size),
       () => _ = tasks.sleep(1s),
     )
+    :is_stopped => wait_until_stopped(@at_most.size)
   } catch _ {
     return false
   }
@@ -97,6 +98,7 @@ test "just the callers that still wait keep a worker from lingering, and all of 
   waits: List<Wait>,
 ) {
   sim.set_max_delay(0ms)
+  sim.allow_panics(waits.size)
   submit_jobs()
   (reached, has_lingered) = tasks.all(
     () => tasks.map(waits, wait => wait.run()),
