@@ -17,10 +17,9 @@ part operations
 import semaphore
 import tasks
 import ./src/board { Board, Order, Worker, shelf_at, the_board }
-import ./src/by_worker { WorkerId }
 import ./src/chains { max_turn_size }
 import ./src/desk { Next }
-import ./src/receipts { Trip }
+import ./src/roster { Trip, WorkerId }
 import ./src/shelf { Parcel, Pickup, Shelf }
 import ./src/turns { Turns }
 import ./src/worker as workers
@@ -83,9 +82,9 @@ pub fn wait_for_backlog<K: Key + Copy + Owned, J: Owned>(
   executor: port Executor<K, J>,
   at_most: Size,
 ) fails tasks.CancelReason uses tasks {
-  backlog_fell = executor.begin_wait(the_board)
+  (backlog_fell, end_wake) = executor.begin_wait(the_board)
   has_fallen = backlog_fell.wait_until(() => executor.check_backlog(the_board, at_most))
-  executor.end_wait(the_board)
+  executor.end_wait(the_board, end_wake)
   if has_fallen { return }
   fail tasks.cancel_reason() else panic("only a cancel ends a wait that has no timeout")
 }

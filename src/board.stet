@@ -7,10 +7,10 @@
 import semaphore
 import tasks
 import ../keyorder { Closed }
-import ./by_worker { WorkerId }
 import ./chains { TurnSize }
-import ./receipts { Receipts, Trip }
-import ./roster { Badge, Roster, seat_count }
+import ./lean_map { LeanMap }
+import ./receipts { Receipts }
+import ./roster { Badge, Roster, Trip, WorkerId, seat_count }
 import ./schedule { Report, Schedule }
 import ./stream { Stream, stream_size }
 import ./turns { Turns, block_size }
@@ -64,12 +64,13 @@ pub type Board<K: Key + Copy + Owned, J: Owned> {
   // for.
   backlog_fell: tasks.Notify,
   awaited_backlog: Size? = none,
-  waiter_count: Int = 0,
+  // How many callers are waiting in each unit of work.
+  waiter_counts: LeanMap<tasks.UnitId, Int> = LeanMap.new(),
   is_closing: Bool = false,
   pub readonly roster: Roster = Roster.new(),
   // These are for the batches that may not have reached their desks.
   receipts: Receipts<K> = Receipts.new(),
-  // What `tasks.end_wake_count` was at the last search for stopped workers.
+  // What `tasks.end_wake_count` was at the last search for stopped workers and callers.
   end_wake_count: Int = 0,
   // The caller that takes the steps. Each thread is a unit of its own.
   helper: tasks.UnitId? = none,
@@ -112,17 +113,26 @@ pub fn Board.close(edit self) uses tasks {
   @wake_workers()
 }
 
-// Returns what a caller should wait on between its calls of `check_backlog`.
-pub fn Board.begin_wait(edit self) -> tasks.Notify {
-  @waiter_count += 1
-  @backlog_fell
+// Returns what a caller should wait on between its calls of `check_backlog`, and the wake that has
+// the board notice if it's stopped meanwhile.
+pub fn Board.begin_wait(edit self) -> (tasks.Notify, tasks.EndWake) uses tasks {
+  @notice_stops()
+  @waiter_counts.entries.increment(tasks.current_unit())
+  (@backlog_fell, @backlog_fell.wake_one_at_end())
+}
+
+pub fn Board.end_wait(edit self, end_wake: tasks.EndWake) uses tasks {
+  end_wake.cancel()
+  unit = tasks.current_unit()
+  @waiter_counts.entries[unit] -= 1
+  if @waiter_counts.entries[unit] == 0 { @forget_waiters(unit) }
 }
 
 // A caller that gives up would otherwise keep the workers from lingering until its backlog was
 // reached, which may be never.
-pub fn Board.end_wait(edit self) {
-  @waiter_count -= 1
-  if @waiter_count == 0 { @awaited_backlog = none }
+fn Board.forget_waiters(edit self, unit: tasks.UnitId) {
+  _ = @waiter_counts.remove(unit)
+  if @waiter_counts.entries.is_empty() { @awaited_backlog = none }
 }
 
 // Returns whether at most `at_most` jobs are unfinished. If not, `backlog_fell` is woken by the
@@ -148,7 +158,11 @@ pub fn Board.handle_permit(
 
 fn Board.notice_stops(edit self) uses tasks {
   count = tasks.end_wake_count()
-  if replace(edit @end_wake_count, count) != count { @roster.find_stopped() }
+  if replace(edit @end_wake_count, count) == count { return }
+  @roster.find_stopped()
+  for unit in @waiter_counts.entries.keys() {
+    if unit.has_ended() { @forget_waiters(unit) }
+  }
 }
 
 // Takes back some turns from a worker, and says what it should do next. `arrivals` are the trips on

@@ -4,12 +4,10 @@
 // turns leave keeps a receipt until they've arrived, from which their keys are freed and their jobs
 // counted.
 
-import ./by_worker { ByWorker, WorkerId }
+import ./lean_map { LeanMap }
+import ./roster { Trip, WorkerId }
 import ./schedule { Report }
 import ./turns { Turns }
-
-// A worker's trips count from 1, and each ends with an exchange at the board.
-pub data Trip { worker: WorkerId, number: Int }
 
 type Receipt<K: Owned> {
   trip_number: Int,
@@ -28,7 +26,7 @@ fn Receipt.abandon(edit self, job_count: Int) {
   @abandoned_count += job_count
 }
 
-pub type Receipts<K: Copy + Owned> { receipts: ByWorker<Receipt<K>> = ByWorker.new() }
+pub type Receipts<K: Copy + Owned> { receipts: LeanMap<WorkerId, Receipt<K>> = LeanMap.new() }
 
 pub fn Receipts.new() -> Receipts<K> { Receipts {} }
 

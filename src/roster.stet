@@ -5,11 +5,16 @@
 
 import semaphore { Semaphore }
 import tasks
-import ./by_worker { ByWorker, WorkerId }
-import ./receipts { Trip }
+import ./lean_map { LeanMap }
 
 // Seats count from 1. Any workers beyond the last have no seat, and are dealt one turn at a time.
 pub const seat_count = 32
+
+// No two workers ever have the same id.
+pub type WorkerId = Int
+
+// A worker's trips count from 1, and each ends with an exchange at the board.
+pub data Trip { worker: WorkerId, number: Int }
 
 pub data Badge { id: WorkerId, seat: Int?, trip_count: Int = 0 }
 
@@ -20,9 +25,9 @@ pub fn Badge.next_trip(self) -> Trip { Trip { worker: @id, number: @trip_count +
 type Member { badge: Badge, unit: tasks.UnitId, semaphore: Semaphore, end_wake: tasks.EndWake }
 
 pub type Roster {
-  working: ByWorker<Box<Member>> = ByWorker.new(),
+  working: LeanMap<WorkerId, Box<Member>> = LeanMap.new(),
   // The workers that were stopped, and whose desks have yet to be cleared.
-  stopped: ByWorker<Badge> = ByWorker.new(),
+  stopped: LeanMap<WorkerId, Badge> = LeanMap.new(),
   last_id: WorkerId = 0,
   is_seat_taken: [Bool; seat_count] = [false; seat_count],
   // No seat after this one has ever been used.

@@ -1,8 +1,9 @@
 // The desks that share one lock. Each seat has a shelf, and the workers with no seat share one.
 
-import ./by_worker { ByWorker, WorkerId }
 import ./desk { Desk }
-import ./receipts { Receipts, Trip }
+import ./lean_map { LeanMap }
+import ./receipts { Receipts }
+import ./roster { Trip, WorkerId }
 import ./schedule { Report }
 import ./turns { Turns }
 
@@ -22,7 +23,7 @@ pub fn Parcel.add(edit self, take other: Parcel<K, J>) {
 type Slot<K: Owned, J: Owned> { desk: Desk<K, J> = Desk.new(), filled_on: Trip }
 
 pub type Shelf<K: Copy + Owned, J: Owned> {
-  slots: ByWorker<Box<Slot<K, J>>> = ByWorker.new(),
+  slots: LeanMap<WorkerId, Box<Slot<K, J>>> = LeanMap.new(),
   pub receipts: Receipts<K> = Receipts.new(),
 }
 

@@ -8,9 +8,8 @@ import semaphore
 import tasks
 import ../keyorder { Executor, Outcome }
 import ./board { Order, Worker, min_batch_limit, shelf_at, the_board }
-import ./by_worker { WorkerId }
 import ./desk { Next }
-import ./roster { Badge }
+import ./roster { Badge, WorkerId }
 import ./shelf { Parcel, Pickup }
 
 // A worker asks for as many turns as it ran in `batch_time` last time, within limits. A visit
