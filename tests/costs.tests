@@ -2,6 +2,7 @@
 
 import keyorder { Executor, Outcome }
 import runtime
+import sim
 import tasks
 
 // What happens at each job's first attempt. A cancel is of its worker, and the job is still done.
@@ -46,14 +47,41 @@ fn steps_for(job_count: Int, turn_size: Int, layout: Layout, upset: Upset) -> In
   }
 }
 
-test "twice the backlog takes about twice the steps, whatever the keys, turns and upsets" {
-  set_time_limit(120s)
-
-  // The test runner adds about 75 steps to each of its first 10,000 edits of a shared value.
+// The test runner adds about 75 steps to each of its first 10,000 edits of a shared value.
+fn warm_up() {
   with Jobs = keyorder.new<Int, Job>() {
     for _ in 0..10_000 { keyorder.close(Jobs) }
   }
+}
 
+test "twice the backlog takes about twice the steps, whatever the keys, turns and upsets" {
+  set_time_limit(120s)
+  warm_up()
   (turn_size, layout, upset) = (each(1, 16, Int.max_value()), each(Layout.all), each(Upset.all))
   expect steps_for(4000, turn_size, layout, upset) < 3 * steps_for(2000, turn_size, layout, upset)
+}
+
+// Stops some workers one after another, and then counts the steps for a chain of small batches.
+fn steps_after_stops(stop_count: Int) -> Int {
+  with Jobs = keyorder.new<Int, Job>() {
+    for _ in 0..stop_count {
+      keyorder.submit(Jobs, [1], Job { upset: :nothing })
+      tasks.isolated(
+        () => keyorder.work(Jobs, (edit _) => panic("a bad job"))
+      ) catch tasks.StopReport(_) {}
+    }
+
+    start = steps_so_far()
+    for _ in 0..200 { keyorder.submit(Jobs, [1, 2], Job { upset: :nothing }) }
+    keyorder.close(Jobs)
+    keyorder.work(Jobs, handle)
+    steps_so_far() - start
+  }
+}
+
+test "after a thousand stops, jobs take the steps that they do in a new executor" {
+  set_time_limit(120s)
+  sim.allow_panics(1000)
+  warm_up()
+  expect 100 * steps_after_stops(1000) < 102 * steps_after_stops(0)
 }

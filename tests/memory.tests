@@ -149,3 +149,43 @@ test "the room of the turns that many canceled workers gave back is freed" {
     expect meter.bytes() < 2 * idle_bytes and keyorder.unfinished_count(Jobs) == 0
   })
 }
+
+test "a key isn't kept for the batch that it was dealt in, once another worker has run its job" {
+  counting_bytes(meter => with Jobs = keyorder.new<Text, Job>() {
+    keyorder.submit(Jobs, [], Job { work: 1h })
+    keyorder.submit(Jobs, [heavy_key(1)], Job {})
+    bytes = tasks.cancel_when(
+      () => {
+        _ = tasks.sleep(1s)
+        meter.bytes_after(1s)
+      },
+      () => keyorder.work(Jobs, handle) catch _ {},
+    )
+
+    expect bytes < idle_bytes
+  })
+}
+
+// Each of the workers is stopped in a job, or asleep if there are too few.
+fn stop_workers(worker_count: Int, job_count: Int) {
+  for id in 0..job_count { keyorder.submit(Jobs, ["{id}"], Job { work: 1h }) }
+  tasks.isolated(
+    () => tasks.cancel_when(
+      () => tasks.each_index(worker_count, _ => keyorder.work(Jobs, handle)),
+      () => if tasks.sleep(1s) is :woke { panic("a bad job") },
+    )
+  ) catch tasks.StopReport(_) {}
+}
+
+test "thousands of stopped workers leave no memory behind" {
+  set_time_limit(120s)
+  (round_count, worker_count, job_count) = each((1000, 2, 2), (2, 1000, 1000), (2, 1000, 0))
+  sim.allow_panics(round_count)
+  counting_bytes(meter => with Jobs = keyorder.new<Text, Job>() {
+    for _ in 0..round_count { stop_workers(worker_count, job_count) }
+    keyorder.close(Jobs)
+    keyorder.work(Jobs, handle)
+    expect keyorder.abandoned_count(Jobs) == round_count * job_count
+    expect meter.bytes() < 2 * idle_bytes
+  })
+}
