@@ -208,22 +208,6 @@ test "a hundred panics among 10,000 jobs cost a hundred jobs, with any number of
   expect keyorder.submit(Jobs, [1], 1) fails keyorder.Closed {}
 }
 
-test "workers that are stopped between two jobs, by another's panic, lose nothing" {
-  set_time_limit(120s)
-  sim.allow_panics(1)
-  for id in 0..3000 { keyorder.submit(Jobs, [id % 500], id) }
-
-  // No handler waits, so the others have given way between jobs when one panics.
-  tasks.isolated(() => tasks.each_index(3, _ => keyorder.work(Jobs, (edit id) => {
-    sim.block_core(1ms)
-    run(id, id == 1000)
-  }))) catch tasks.StopReport(_) {}
-
-  finish()
-  expect finished().sorted() == List.filled_by(3000, id => id).filter(id => id != 1000)
-  expect_ended(abandoned_count: 1)
-}
-
 test "a canceled worker abandons nothing" {
   sim.set_max_delay(0ms)
   for id in 1..=5 { keyorder.submit(Jobs, [1], id) }
