@@ -36,7 +36,9 @@ pub fn Shelf.fill(edit self, trip: Trip, take batch: Turns<K, J>) {
 }
 
 pub inline fn Shelf.desk(self, worker: WorkerId) -> edit Desk<K, J> {
-  (@slots.entries.get(worker) else panic("a desk is filled first")).desk
+  // This is called twice for each job, and a seat's shelf seldom has a second desk.
+  at = if @slots.entries.key_at(0) == worker { 0 } else { @slots.entries.position(worker) }
+  @slots.entries.value_at(at else panic("a desk is filled first")).desk
 }
 
 // Returns none if there's nothing to carry. Otherwise it keeps a receipt.
