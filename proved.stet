@@ -1,7 +1,7 @@
-// Proves the executor's rules for a real Schedule and real Trays, whatever order things happen in.
+// Proves the executor's rules for a real Schedule and real Desks, whatever order things happen in.
 //
-// Each action is one thing that a caller or a worker does to the schedule or a tray, or a job's
-// end. That src/board.stet and src/worker.stet only do these things, and keep going while there's
+// Each action is one thing that a caller or a worker does to the schedule or a desk.
+// That src/board.stet and src/worker.stet only do these things, and keep going while there's
 // one to do, is only tested.
 //
 // This file has no `pub module` line, so the package's users can't import it.
@@ -9,25 +9,28 @@
 part proofs/run
 
 import ./src/chains { TurnSize }
+import ./src/desk { Desk }
 import ./src/progress {
   Progress, admits, does_job, follows_earlier, gets_its_turn, holds_needed_key, lists_rest,
   releases, submits,
 }
 import ./src/schedule { Report, Schedule, caught_up_counts }
 import ./src/tokens { Token }
-import ./src/tray { Ending, Tray }
-import ./src/turns { PlainTurn, Turns }
+import ./src/turns { PlainTurn }
 
-// Each Size is a worker's number. Where there are two, the first one's tray goes into the second
+// Each Size is a worker's number. Where there are two, the first one's desk goes into the second
 // one's report. An action that isn't possible yet does nothing.
 pub type Action =
   | submit(List<Int>)
   | step
   | resume(MonotonicTime)
   | deal(Size, Int)
-  | end_job(Size, Ending)
+  | begin_job(Size)
+  | finish_job(Size)
+  | pause_job(Size, MonotonicTime)
   | empty_tray(Size, Size)
   | pass_tray(Size, Size, Int)
+  | clear_desk(Size, Size)
   | settle(Size, MonotonicTime)
 
 // A job's record is its number, which counts up in the order of submission.
@@ -37,19 +40,17 @@ pub unique type Run {
   // These have an item for each worker.
   seats: List<Seat>,
   reports: List<Report<Int, Int>>,
-  // These have an item for each job. It's done once its handler has said so.
+  // These have an item for each job. It's done once its handler has said so, or it's abandoned.
   keys_of: List<List<Int>> = [],
   is_done: List<Bool> = [],
 }
 
-type Seat { tray: Tray<Int, Int> = Tray.new(), hand: List<Int> = [], stage: Stage = :idle }
-
-// A worker empties its tray between two batches.
-type Stage = idle | running | ended
+// `job` is the last that the desk lent.
+type Seat { desk: Desk<Int, Int> = Desk.new(), job: Int = 0 }
 
 // The job that a worker is running.
 spec fn Run.job_at(self, seat: Int) -> Int? {
-  if @seats.get(seat) is some(each) and each.stage is :running { each.hand.last() } else { none }
+  if @seats.get(seat) is some(each) and each.desk.stage is :in_job { each.job } else { none }
 }
 
 // Every job that was submitted before this one, and shares a key with it, is done.
@@ -66,13 +67,15 @@ spec fn Run.may_run(self, job: Int) -> Bool {
 spec fn Run.is_up_to_date(self) -> Bool {
   @schedule.is_caught_up() and every token: Token<Int, Int> {
     (every report in @reports { report.count(token) == 0 })
-      and every seat in @seats { seat.tray.count(token) == 0 }
+      and every seat in @seats { seat.desk.tray.count(token) == 0 }
   }
 }
 
-// The job is running, or is first in a turn that's ready or paused.
+// The job is first in a turn that's running, ready or paused.
 spec fn Run.is_under_way(self, job: Int) -> Bool {
-  (any seat in 0..@seats.size { @job_at(seat) == job })
+  (any seat in 0..@seats.size {
+    @seats[seat].desk.stage is not :idle and @seats[seat].desk.turn().jobs.first() == job
+  })
     or (any turn in @schedule.line() { turn.jobs.first() == job })
     or any turn in @schedule.paused() { turn.jobs.first() == job }
 }
@@ -107,7 +110,7 @@ pub fn run(turn_size: TurnSize, worker_count: Size, actions: [Action]) -> Run {
   }
 
   // A worker has at most `turn_size` jobs in a turn.
-  claim every seat in result.seats { seat.hand.size <= turn_size }
+  claim every seat in result.seats { seat.desk.turn().jobs.size <= turn_size }
 
   // A key is kept just while a job that names it isn't done.
   claim if result.is_up_to_date() {
@@ -133,9 +136,12 @@ pub fn run(turn_size: TurnSize, worker_count: Size, actions: [Action]) -> Run {
       :step => state.step()
       :resume(now) => state.resume(now)
       :deal(seat, limit) => state.deal(seat, limit)
-      :end_job(seat, ending) => state.end_job(seat, ending)
+      :begin_job(seat) => state.begin_job(seat)
+      :finish_job(seat) => state.finish_job(seat)
+      :pause_job(seat, ends) => state.pause_job(seat, ends)
       :empty_tray(seat, worker) => state.empty_tray(seat, worker)
       :pass_tray(seat, worker, patience) => state.pass_tray(seat, worker, patience)
+      :clear_desk(seat, worker) => state.clear_desk(seat, worker)
       :settle(worker, now) => state.settle(worker, now)
     }
   }
@@ -177,38 +183,68 @@ fn Run.resume(edit self, now: MonotonicTime) {
 fn Run.deal(edit self, seat: Size, limit: Int) {
   claim if (old self).is_valid() { @is_valid() }
 
-  if seat >= @seats.size or @seats[seat].stage is not :idle { return }
+  if seat >= @seats.size or @seats[seat].desk.stage is not :idle { return }
   if limit < 1 or @schedule.ready_count() == 0 { return }
-  @seats[seat].begin(@schedule.deal(limit))
+  @seats[seat].desk.fill(@schedule.deal(limit))
 }
 
-// `finished` says that the job is done. Otherwise it has paused, or was canceled before it began.
-fn Run.end_job(edit self, seat: Size, ending: Ending) {
+fn Run.begin_job(edit self, seat: Size) {
   claim if (old self).is_valid() { @is_valid() }
 
-  if seat >= @seats.size or @seats[seat].stage is not :running { return }
-  if ending is not :finished { return @seats[seat].end_turn(ending) }
+  if seat >= @seats.size or @seats[seat].desk.stage is not :between_jobs { return }
+  @seats[seat].job = @seats[seat].desk.lend()
+}
+
+fn Run.finish_job(edit self, seat: Size) {
+  claim if (old self).is_valid() { @is_valid() }
+
+  if seat >= @seats.size or @seats[seat].desk.stage is not :in_job { return }
   proof if @is_valid() {
     runs_live_turn(self, seat)
     does_job(@progress(), @seats[seat].turn())
   }
 
-  job = @seats[seat].finish_job()
-  @is_done[job] = true
+  _ = @seats[seat].desk.finish_job()
+  @is_done[@seats[seat].job] = true
+}
+
+fn Run.pause_job(edit self, seat: Size, ends: MonotonicTime) {
+  claim if (old self).is_valid() { @is_valid() }
+
+  if seat >= @seats.size or @seats[seat].desk.stage is not :in_job { return }
+  _ = @seats[seat].desk.pause_job(@seats[seat].job, ends)
 }
 
 fn Run.empty_tray(edit self, seat: Size, worker: Size) {
   claim if (old self).is_valid() { @is_valid() }
 
   if seat >= @seats.size or worker >= @reports.size { return }
-  @seats[seat].empty(edit @reports[worker])
+  @seats[seat].desk.empty(edit @reports[worker])
 }
 
 fn Run.pass_tray(edit self, seat: Size, worker: Size, patience: Int) {
   claim if (old self).is_valid() { @is_valid() }
 
   if seat >= @seats.size or worker >= @reports.size { return }
-  @seats[seat].pass(patience, edit @reports[worker])
+  @seats[seat].desk.pass(patience, edit @reports[worker])
+}
+
+// The worker was canceled or stopped, at any point.
+fn Run.clear_desk(edit self, seat: Size, worker: Size) {
+  claim if (old self).is_valid() { @is_valid() }
+
+  if seat >= @seats.size or worker >= @reports.size { return }
+  if @seats[seat].desk.stage is not :in_job {
+    return @seats[seat].desk.clear(edit @reports[worker])
+  }
+
+  proof if @is_valid() {
+    runs_live_turn(self, seat)
+    does_job(@progress(), @seats[seat].turn())
+  }
+
+  @seats[seat].desk.clear(edit @reports[worker])
+  @is_done[@seats[seat].job] = true
 }
 
 fn Run.settle(edit self, worker: Size, now: MonotonicTime) {
@@ -219,68 +255,4 @@ fn Run.settle(edit self, worker: Size, now: MonotonicTime) {
   prove if (old self).is_valid() {
     every token: Token<Int, Int> { @count(token) == (old self).count(token) }
   }
-}
-
-fn Seat.begin(edit self, take batch: Turns<Int, Int>) {
-  claim if (old self).is_sound() and old @stage is :idle and (old batch).is_sound() {
-    @is_sound() and every token: Token<Int, Int> {
-      @count(token) == (old self).count(token) + token.in_turns((old batch).items())
-    }
-  }
-
-  @tray.fill(batch, edit @hand)
-  @stage = :running
-}
-
-fn Seat.finish_job(edit self) -> Int {
-  spec turn = (old self).turn()
-
-  claim if (old self).is_sound() and old @stage is :running {
-    turn.jobs.size > 0 and result == turn.jobs[0] and @is_sound() and every token: Token<Int, Int> {
-      left = if turn.jobs.size > 1 {
-        token.in_turns([PlainTurn { keys: turn.keys, jobs: turn.jobs[1..] }])
-      } else {
-        token.in_keys(turn.keys)
-      }
-
-      @count(token) + token.in_turns([turn]) == (old self).count(token) + token.in_done(1) + left
-    }
-  }
-
-  job = @hand.pop() else panic("a turn has a job")
-  if @hand.is_empty() { @end_turn(:finished) }
-  job
-}
-
-fn Seat.end_turn(edit self, ending: Ending) {
-  spec turn = (old self).turn()
-
-  claim if (old self).is_sound()
-      and old @stage is :running
-      and (ending is not :finished or (old @hand).is_empty()) {
-    @is_sound() and every token: Token<Int, Int> {
-      @count(token)
-        == (old self).count(token)
-          + if ending is :finished { token.in_keys(turn.keys) - token.in_turns([turn]) } else { 0 }
-    }
-  }
-
-  if not @tray.next(ending, edit @hand) { @stage = :ended }
-}
-
-fn Seat.empty(edit self, edit report: Report<Int, Int>) {
-  claim if (old self).is_sound() and (old report).is_sound() {
-    @has_reported(old self, old report, report)
-  }
-
-  @tray.empty(edit report)
-  if @stage is :ended { @stage = :idle }
-}
-
-fn Seat.pass(edit self, patience: Int, edit report: Report<Int, Int>) {
-  claim if (old self).is_sound() and (old report).is_sound() {
-    @has_reported(old self, old report, report)
-  }
-
-  @tray.pass(patience, edit report)
 }

@@ -3,16 +3,22 @@
 const start = MonotonicTime.distant_past()
 
 // One worker's way of running a batch of one turn, with one job.
-fn one_job(ending: Ending) -> List<Action> {
-  [:step, :step, :deal(0, 1), :end_job(0, ending), :empty_tray(0, 0), :settle(0, start)]
+fn one_job(actions: [Action]) -> List<Action> {
+  before: List<Action> = [:step, :step, :deal(0, 1)]
+  before + actions + [:empty_tray(0, 0), :settle(0, start)]
 }
 
-test "a run takes jobs through a cancel and a pause to their ends" {
+test "a run takes jobs through a cancel and a pause to their ends, or to a stop" {
   submissions: List<Action> = [:submit([1]), :submit([1, 2])]
-  attempts = submissions + one_job(:canceled) + one_job(:paused(start)) + one_job(:finished)
+  canceled = one_job([:clear_desk(0, 0)])
+  paused = one_job([:begin_job(0), :pause_job(0, start)])
+  attempts = submissions + canceled + paused + one_job([:begin_job(0), :finish_job(0)])
   expect run(4, 1, attempts).is_done == [true, false]
 
-  ended = run(4, 1, attempts + one_job(:finished) + [:step])
+  is_stopped = each(false, true)
+  last = one_job([:begin_job(0), if is_stopped { :clear_desk(0, 0) } else { :finish_job(0) }])
+  ended = run(4, 1, attempts + last + [:step])
+  expect ended.schedule.abandoned_count == Int(is_stopped)
   expect ended.is_done == [true, true] and ended.schedule.unfinished_count == 0
   expect ended.schedule.pending_count() == 0 and not ended.schedule.is_any_held([1, 2])
 }

@@ -2,28 +2,14 @@
 
 part of proved
 
-spec fn Seat.turn(self) -> PlainTurn<Int, Int> { @tray.running(@hand) }
+spec fn Seat.turn(self) -> PlainTurn<Int, Int> { @desk.turn() }
 
-spec fn Seat.count(self, token: Token<Int, Int>) -> Int {
-  @tray.count(token) + if @stage is :running { @tray.count_running(@hand, token) } else { 0 }
-}
+spec fn Seat.count(self, token: Token<Int, Int>) -> Int { @desk.count(token) }
+
+spec fn Seat.has_turn(self) -> Bool { @desk.stage is not :idle }
 
 spec fn Seat.is_sound(self) -> Bool {
-  @tray.is_sound()
-    and (@stage is not :running or @tray.count_running(@hand, :done) >= 0)
-    and (@stage is :running or (@hand.is_empty() and @turn().keys.is_empty()))
-    and (@stage is not :idle or @tray.is_idle())
-}
-
-spec fn Seat.has_reported(
-  self,
-  before: Seat,
-  was: Report<Int, Int>,
-  now: Report<Int, Int>,
-) -> Bool {
-  @is_sound() and now.is_sound() and every token: Token<Int, Int> {
-    @count(token) + now.count(token) == before.count(token) + was.count(token)
-  }
+  @desk.is_sound() and (@desk.stage is not :in_job or @desk.lent == [@job])
 }
 
 spec fn Run.progress(self) -> Progress {
@@ -97,7 +83,7 @@ proof fn reports_are_proper(run: Run) {
 }
 
 proof fn runs_live_turn(run: Run, seat: Int) {
-  require run.is_valid(), 0 <= seat < run.seats.size, run.seats[seat].stage is :running
+  require run.is_valid(), 0 <= seat < run.seats.size, run.seats[seat].has_turn()
   claim run.progress().is_live(run.seats[seat].turn())
 
   token: Token<Int, Int> = :turn(run.seats[seat].turn())
@@ -135,11 +121,12 @@ proof fn step_keeps_valid(before: Run, after: Run) {
 }
 
 proof fn runs_next_job(run: Run, seat: Int) {
-  require run.is_valid(), 0 <= seat < run.seats.size, run.seats[seat].stage is :running
-  claim run.job_at(seat) is some(job)
+  require run.is_valid(), 0 <= seat < run.seats.size, run.seats[seat].has_turn()
+  claim run.seats[seat].turn().jobs.first() is some(job)
+    and (run.job_at(seat) else job) == job
     and run.may_run(job)
     and run.seats[seat].turn() == run.progress().turn_from(job)
-  claim run.seats[seat].hand.size <= run.turn_size
+  claim run.seats[seat].turn().jobs.size <= run.turn_size
 
   turn = run.seats[seat].turn()
   runs_live_turn(run, seat)
@@ -156,8 +143,8 @@ proof fn runs_next_job(run: Run, seat: Int) {
 
 proof fn runs_job_once(run: Run, first: Int, second: Int) {
   require run.is_valid(), 0 <= first < second < run.seats.size
-  require run.seats[first].stage is :running, run.seats[second].stage is :running
-  claim run.job_at(first) != run.job_at(second)
+  require run.seats[first].has_turn(), run.seats[second].has_turn()
+  claim run.seats[first].turn().jobs.first() != run.seats[second].turn().jobs.first()
 
   runs_next_job(run, first)
   runs_next_job(run, second)
@@ -167,17 +154,17 @@ proof fn runs_job_once(run: Run, first: Int, second: Int) {
   prove run.seats[first].count(token) + run.seats[second].count(token)
     <= run.seats.sum(seat => seat.count(token))
   prove run.seats[first].count(token) >= 1 and run.seats[second].count(token) == 0
-  prove run.seats[second].tray.count(token) >= 0
+  prove run.seats[second].desk.tray.count(token) >= 0
   prove run.seats[second].turn() != run.seats[first].turn()
 }
 
 proof fn keeps_order(run: Run) {
   require run.is_valid()
   claim every seat in 0..run.seats.size {
-    run.seats[seat].hand.size <= run.turn_size
+    run.seats[seat].turn().jobs.size <= run.turn_size
       and if run.job_at(seat) is some(job) { run.may_run(job) }
   } by {
-    if run.seats[seat].stage is :running { runs_next_job(run, seat) }
+    if run.seats[seat].has_turn() { runs_next_job(run, seat) }
   }
 
   claim every second in 0..run.seats.size {
@@ -185,7 +172,7 @@ proof fn keeps_order(run: Run) {
       if run.job_at(first) is some(job) { run.job_at(second) != job }
     }
   } by {
-    if run.seats[second].stage is :running { runs_job_once(run, first, second) }
+    if run.seats[second].has_turn() { runs_job_once(run, first, second) }
   }
 }
 
@@ -197,7 +184,7 @@ proof fn has_only_turns(run: Run, token: Token<Int, Int>) {
       and (run.schedule.line().has(turn)
         or run.schedule.paused().has(turn)
         or any seat in 0..run.seats.size {
-          run.seats[seat].stage is :running and run.seats[seat].turn() == turn
+          run.seats[seat].has_turn() and run.seats[seat].turn() == turn
         })
   }
 
@@ -257,7 +244,7 @@ proof fn counts_no_other_job(run: Run) {
   claim if run.is_up_to_date() and not run.is_done.has(false) {
     run.schedule.unfinished_count == 0
   } by {
-    prove every seat in 0..run.seats.size { run.seats[seat].stage is not :running } by {
+    prove every seat in 0..run.seats.size { not run.seats[seat].has_turn() } by {
       runs_next_job(run, seat)
     }
 
