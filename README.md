@@ -4,6 +4,7 @@ An executor that runs jobs in submission order for each key, while unrelated job
 - A job can name several keys. It joins all of their chains in one step, so no combination of keys can deadlock.
 - A job can pause for a retry. It keeps its keys, so nothing passes it, but it holds no thread.
 - A busy key runs a bounded turn, and then goes behind the other jobs that are ready.
+- A worker that a panic or a limit stops costs the job that it was running, and the others carry on.
 - A key with no unfinished job occupies no memory, and a burst's memory is given back.
 
 ## Using it
@@ -47,12 +48,21 @@ It prints the three texts in that order. demo/main.stet is a slightly larger pro
 | `close(port)` | Has the workers return once every job is done. Only then does `submit` fail with `Closed`, so stop your callers first, or they can keep the workers going. |
 | `wait_for_backlog(port, n)` | Waits until at most n jobs are unfinished. Nothing else limits the backlog. Don't call it in a handler, whose own job counts. |
 | `unfinished_count(port)`, `active_key_count(port)` | Count the unfinished jobs, and their keys. |
+| `abandoned_count(port)` | Counts the jobs that have been abandoned because their worker was stopped. |
 
 - A handler can't fail. It catches its own errors, and decides whether to retry.
 - A handler may wait, but it holds its worker meanwhile, so prefer `:retry_after`.
 - If a worker is canceled, it starts no more jobs, and `work` fails. The other jobs keep their places. The cancel also ends the current handler's waits, so that should return `:retry_after` if it didn't finish.
-- A panic in a handler ends the program. To survive one, call `tasks.isolated` inside the handler.
-- Don't run `work` where a panic or a limit stops only the worker: in `tasks.isolated`, `tasks.workers` or a server's `router.background`. A worker that's stopped takes its turn's jobs with it. Their keys then stay held for good, and no other worker returns after `close`.
+- A panic that nothing isolates ends the program.
+
+## When a worker is stopped
+You can run `work` in `tasks.isolated`, `tasks.workers` or a server's `router.background`, and start it again after a panic or a limit has stopped it.
+
+The job that it was running is *abandoned*. That never runs again, and counts as finished. Its keys pass on once the stopped handler's cleanups have run. The worker's other jobs keep their places, and a paused one keeps its edits and its time. The other workers see to this with no call from you. If none is left, it waits for the next one to start, and so do the counts.
+
+A limit that strikes between jobs loses nothing, except at two moments. Even then no job changes order or runs twice, every key passes on, and `abandoned_count` counts what was lost.
+- **Just before a handler begins, or just after it returns,** the job is still in the worker's memory, and is abandoned. So an abandoned job may never have begun, or may have asked for a retry, or may really have finished. A limit that's passed during a short handler often strikes as it returns.
+- **While a worker carries turns to or from its batch,** they're copied through its memory, and a limit on memory can stop it there. All the unfinished jobs that it carries are then abandoned, which can be a batch of 1,024 turns, or several that it took back from other workers. If no batch fits in the limit, every batch is lost. So leave room for 1,024 times `turn_size` of your job records, or put the limit on a `tasks.isolated` inside the handler. A limit on CPU time waits for this step to end, but only for a few milliseconds, so it can do the same if the jobs take that long to copy.
 
 ## Speed
 These times are from a virtual machine with four cores, where runs vary by a third or more.
@@ -61,50 +71,53 @@ bench/server.stet is a document server's load: ten million jobs of about 200 ns 
 
 | Argument | How it's run | Time | Peak memory |
 |-|-|-:|-:|
-| `one` | One thread submits and three work, with a backlog of about 100,000 at most | 1.5 s | 8 MB |
-| `two` | Two submit and two work, with the same limit | 1.6 s | 7 MB |
-| `bursts` | Five bursts of two million are submitted, and three workers then run each | 3.2 s | 125 MB |
+| `one` | One thread submits and three work, with a backlog of about 100,000 at most | 1.7 s | 10 MB |
+| `two` | Two submit and two work, with the same limit | 2.2 s | 10 MB |
+| `bursts` | Five bursts of two million are submitted, and three workers then run each | 4.1 s | 128 MB |
+
+Being ready for a stop costs about 50 ns of a worker's time for each job. That's lost in the noise of `one`, and is about 15% of `two` and 4% of `bursts`. Each key is also copied twice more, so with Text keys the same loads take up to a third longer than they otherwise would.
 
 bench/main.stet has other shapes. These are nanoseconds for each of two million jobs. "Backlog" leaves out the time to submit, and in "live" a fourth thread submits as the workers run.
 
 | Keys | A job's work | Backlog, 1 worker | Backlog, 3 | Live, 1 | Live, 3 |
 |-|-|-:|-:|-:|-:|
-| 1 | none | 90 | 80 | 180 | 180 |
-| 1,000 | none | 40 | 30 | 90 | 110 |
-| 1,000 | 800 ns | 860 | 300 | 860 | 300 |
-| 1,000,000 | none | 140 | 90 | 120 | 120 |
-| 1,000,000 | 800 ns | 970 | 350 | 990 | 350 |
-| 1,000,000, two for each job | none | 310 | 300 | 150 | 190 |
-| 1,000,000, two for each job | 800 ns | 1,170 | 450 | 1,200 | 400 |
+| 1 | none | 190 | 200 | 280 | 340 |
+| 1,000 | none | 110 | 50 | 100 | 140 |
+| 1,000 | 800 ns | 960 | 350 | 960 | 350 |
+| 1,000,000 | none | 220 | 130 | 150 | 170 |
+| 1,000,000 | 800 ns | 1,090 | 420 | 1,190 | 460 |
+| 1,000,000, two for each job | none | 510 | 540 | 220 | 310 |
+| 1,000,000, two for each job | 800 ns | 1,380 | 590 | 1,500 | 490 |
 
-One lock guards the chains. While jobs stream in, one of the callers does the scheduling inside `submit`, a few hundred jobs at a time, and workers visit the lock once for each batch of turns. So more workers only help when a job takes longer than the figure for an empty one. A deep backlog over many keys is the slowest case, since it doesn't fit in the cache, and `wait_for_backlog` can prevent one.
+One lock guards the chains. While jobs stream in, one of the callers does the scheduling inside `submit`, a few hundred jobs at a time, and workers visit the lock once for each batch of turns. Each also takes a lock of its own twice for each job. More workers only help when a job takes longer than the figure for an empty one. A deep backlog over many keys is the slowest case, since it doesn't fit in the cache, and `wait_for_backlog` can prevent one.
 
 Use about as many threads as there are cores, since a wake reaches every sleeping worker. Here empty jobs took 7 times as long on 64 threads as on 3, and on 255 they almost stopped. For handlers that wait, run several workers as tasks on each thread.
 
 ## What's proved and what's tested
 The scheduling is proved, and the threads around it are tested.
 
-**Proved.** proved.stet takes the real schedule and the workers' real trays through any order of submissions, batches, pauses, cancels and reports, with any number of workers. At every moment:
+**Proved.** proved.stet takes the real schedule and the workers' real desks, which hold their batches, through any order of submissions, batches, pauses, cancels, stops and reports, with any number of workers. A job that a stop abandons counts as done here, and no other job is lost by it. At every moment:
 - A job runs only when every earlier job on its keys is done, even across retries, and never again once it's done itself.
 - No two workers run the same job, or jobs that share a key.
 - A turn has at most `turn_size` jobs.
 - The count of unfinished jobs misses none.
 
 And whenever every submission and report has taken effect, and the trays hold only the running turns:
-- Each unfinished job whose earlier jobs are done is running, ready or paused. So no job is lost, and no combination of keys can deadlock.
+- Each unfinished job whose earlier jobs are done is first in a turn that's running, ready or paused. So no job is lost, and no combination of keys can deadlock.
 - The map of keys has an entry for just the keys that unfinished jobs name.
 - The count of unfinished jobs is zero if all are done.
 
 These are proved of single calls:
 - A key's next turn goes behind every ready turn, and turns are dealt from the front. Nothing goes ahead of them unless a worker gives some back unfinished.
 - An enrolled worker is told to sleep only if no turn is ready, and all the submissions and reports so far have taken effect. They also take effect when a worker leaves.
-- A worker is told to leave, and `submit` fails, just when the executor is closed and no job is unfinished.
+- `submit` fails just when the executor is closed and no job is unfinished. A worker is told to leave just then too, once it has cleared up after each worker that's known to have stopped.
 - The limit that a worker works out for its next batch is from 64 to 1,024 turns.
 
 **Where the proofs stop.**
 - They're about calls that return. That the code never panics, and that its loops end, is only tested. Indexes, counters and lookups are checked at run time, and panic if they're wrong.
 - The run in proved.stet has Int keys, and numbers for jobs. The claims of the parts are also proved for the other types that the demo, the benchmarks and the scripts use, but not for yours.
-- That the locks, src/board.stet and src/worker.stet drive the schedule as proved.stet does is only tested. So is that they keep driving it: waking a sleeper, retrying neither early nor late, and taking a stalled worker's turns.
+- That the locks, src/board.stet, src/shelf.stet and src/worker.stet drive the schedule as proved.stet does is only tested. So is that they keep driving it: waking a sleeper, retrying neither early nor late, and taking a stalled worker's turns.
+- In the proved run, a stopped worker's desk is cleared and its report arrives. Noticing the stop, waiting for the cleanups, `abandoned_count`, and what happens to turns that are lost as they're carried are only tested.
 - A busy key is proved to go behind the turns that are in the ready line. That a job which was just submitted, or whose pause has ended, joins that line before the key's next turn is only tested.
 - That the map and the queues are shrunk, and memory is really given back, and how soon, is only tested.
 
@@ -115,7 +128,8 @@ These are proved of single calls:
 - tests/idle.tests checks on generated loads that no job waits while a worker is idle, or begins early, with slow jobs, retries and workers that come and go.
 - tests/costs.tests checks that twice the backlog takes about twice the steps, with retries, cancels and long turns.
 - tests/cancels.tests cancels workers in full blocks, in large batches and as they linger.
+- tests/stops.tests and tests/stop_races.tests stop workers in their handlers, in many orders, with cleanups that wait. tests/limits.tests has limits on CPU time and memory strike at generated moments. The tests of costs and memory check that a thousand or more stops leave nothing behind.
 - tests/memory.tests counts bytes, to check that each collection is shrunk and that a key is freed by the time that NOTES.md promises.
-- On real threads, test/threads.stet checks the order of two million jobs over a million keys, and test/memory.stet checks that the executor keeps under 2 MB after a million keys. It keeps about 100 KB, and the allocator keeps some freed pages besides.
+- On real threads, test/stops.stet stops thousands of workers by panics and limits, test/threads.stet checks the order of two million jobs over a million keys, and test/memory.stet checks that the executor keeps under 2 MB after a million keys. It keeps about 100 KB, and the allocator keeps some freed pages besides.
 
 Proving it all takes about three minutes on four cores, the first time. A program that uses the package doesn't have to repeat that.

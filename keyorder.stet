@@ -68,7 +68,7 @@ pub fn submit<K: Key + Copy + Owned, J: Owned>(
 //
 // If a panic or a limit stops the caller, the job that it was running is abandoned. That never runs
 // again, and its keys pass on once the handler's cleanups have run. The other jobs keep their
-// places.
+// places. README.md says what a limit can cost at the worst moments.
 pub fn work<K: Key + Copy + Owned, J: Owned>(
   executor: port Executor<K, J>,
   handle: fn(edit J) -> Outcome,

@@ -2,7 +2,7 @@
 //
 // A tray has a lock of its own, which is cheap because others seldom want it. But they can reach
 // it, so a slow job can't strand the turns behind it, or the keys of the turns that are already
-// finished. The worker takes out just the jobs of one turn, into its `hand`, last first.
+// finished. Just the jobs of one turn are taken out, into its desk's `hand`, last first.
 
 import ./schedule { Pause, Report }
 import ./tokens { Token }
