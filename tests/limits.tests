@@ -93,3 +93,16 @@ test "a limit on memory keeps the order and frees every key, whenever it strikes
 
   expect_rules_held(jobs)
 }
+
+test "the same holds in any order of threads, as several clear up after one stop" (seed: u32) {
+  set_time_limit(120s)
+  var rng = random.new(seed), jobs = draw_jobs(edit rng, 30)
+  for edit job in jobs { job.payload = "x".repeat(rng.below(20_000)) }
+  limits = List.filled_by(3, _ => List.filled_by(3, _ => tasks.Limits {
+    cpu: :total(1us * (1 + rng.below(60))),
+    memory: rng.below(300_000),
+  }))
+
+  simulate(only: [], () => run_all(jobs, limits))
+  expect_rules_held(jobs)
+}
