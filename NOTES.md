@@ -1,7 +1,7 @@
 # Notes
 
 ## Open questions
-- Is it acceptable that a limit on memory can lose a whole batch? The language can't move a job between two locks except through the worker's memory (README.md, "When a worker is stopped"). Taking each job straight from the one main lock would close that gap, but locking it twice for each job made bench/server.stet two to four times slower. It could be offered as an option of `new`.
+- Is it acceptable that a limit on memory, or rarely one on CPU time, can lose a whole batch? The language can't move a job between two locks except through the worker's memory (README.md, "When a worker is stopped"). Taking each job straight from the one main lock would close that gap, but locking it twice for each job made bench/server.stet two to four times slower. It could be offered as an option of `new`.
 
 ## Rules that must always hold
 1. Two jobs that share a key never overlap, and they run in the order in which they were submitted, even if the first one pauses to retry.

@@ -62,7 +62,7 @@ The job that it was running is *abandoned*. That never runs again, and counts as
 
 A limit that strikes between jobs loses nothing, except at two moments. Even then no job changes order or runs twice, every key passes on, and `abandoned_count` counts what was lost.
 - **Just before a handler begins, or just after it returns,** the job is still in the worker's memory, and is abandoned. So an abandoned job may never have begun, or may have asked for a retry, or may really have finished. A limit that's passed during a short handler often strikes as it returns.
-- **While a worker carries turns to or from its batch,** they're copied through its memory, and a limit on memory can stop it there. All the unfinished jobs that it carries are then abandoned, which can be a batch of 1,024 turns, or several that it took back from other workers. If no batch fits in the limit, every batch is lost. So leave room for 1,024 times `turn_size` of your job records, or put the limit on a `tasks.isolated` inside the handler. A limit on CPU time waits for this step to end, but only for a few milliseconds, so it can do the same if the jobs take that long to copy.
+- **While a worker carries turns to or from its batch,** they're copied through its memory, and a limit on memory can stop it there. All the unfinished jobs that it carries are then abandoned, which can be a batch of 1,024 turns, or several that it took back from other workers. If no batch fits in the limit, every batch is lost. So leave room for 1,024 times `turn_size` of your job records, or put the limit on a `tasks.isolated` inside the handler. A limit on CPU time waits for this step to end, but only for about a millisecond of real time. So it can do the same if the step takes longer, as it may with large jobs, behind a long hold of the main lock, or on an overloaded machine. Here that was one stop in about 9,000, with three times as many threads as cores.
 
 ## Speed
 These times are from a virtual machine with four cores, where runs vary by a third or more.
@@ -89,7 +89,7 @@ bench/main.stet has other shapes. These are nanoseconds for each of two million 
 | 1,000,000, two for each job | none | 510 | 540 | 220 | 310 |
 | 1,000,000, two for each job | 800 ns | 1,380 | 590 | 1,500 | 490 |
 
-One lock guards the chains. While jobs stream in, one of the callers does the scheduling inside `submit`, a few hundred jobs at a time, and workers visit the lock once for each batch of turns. Each also takes a lock of its own twice for each job. More workers only help when a job takes longer than the figure for an empty one. A deep backlog over many keys is the slowest case, since it doesn't fit in the cache, and `wait_for_backlog` can prevent one.
+One main lock guards the chains. While jobs stream in, one of the callers does the scheduling inside `submit`, a few hundred jobs at a time, and workers visit the lock once for each batch of turns. Each also takes a lock of its own twice for each job. More workers only help when a job takes longer than the figure for an empty one. A deep backlog over many keys is the slowest case, since it doesn't fit in the cache, and `wait_for_backlog` can prevent one.
 
 Use about as many threads as there are cores, since a wake reaches every sleeping worker. Here empty jobs took 7 times as long on 64 threads as on 3, and on 255 they almost stopped. For handlers that wait, run several workers as tasks on each thread.
 

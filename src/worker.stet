@@ -1,8 +1,8 @@
 // The loop that each worker runs.
 //
 // No call can hold both the board's lock and a shelf's, so a worker carries turns between them in
-// its own memory. It does that inside `as_cleanup`, where a limit on CPU time waits a little before
-// it strikes. A limit on memory doesn't, and src/receipts.stet covers that.
+// its own memory. It does that inside `as_cleanup`, where a limit on CPU time waits about a
+// millisecond before it strikes. src/receipts.stet covers a longer trip, and a limit on memory.
 
 import semaphore
 import tasks
