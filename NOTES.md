@@ -1,28 +1,38 @@
 # Notes
 
 ## Open questions
-- Is it acceptable that a limit on memory, or rarely one on CPU time, can lose a whole batch? The language can't move a job between two locks except through the worker's memory (README.md, "When a worker is stopped"). Taking each job straight from the one main lock would close that gap, but locking it twice for each job made bench/server.stet two to four times slower. It could be offered as an option of `new`.
+None.
 
 ## Rules that must always hold
 1. Two jobs that share a key never overlap, and they run in the order in which they were submitted, even if the first one pauses to retry.
-2. No job is lost unless a stop abandons it, and then it's counted. None runs again once it's done or abandoned.
-3. No combination of keys can deadlock. Every job gets to run once the earlier jobs on its keys are done.
+2. No job is lost unless a stop abandons it, and then it's counted. None runs again once it's done, withdrawn or abandoned.
+3. No combination of keys can deadlock. Every job that isn't withdrawn gets to run once the earlier jobs on its keys have ended.
 4. A slow or paused job holds up only the jobs that are behind it on some key. No worker sleeps while a job could run, and a paused job holds no worker.
 5. A busy key gives up its worker after a bounded turn whenever another job is ready.
 6. A key with no unfinished job occupies no memory.
-7. A worker that's stopped during a job costs that job alone. Every other job finishes just once.
+7. A worker that's stopped during a job costs that job alone. Every other job finishes just once, unless it's withdrawn.
 8. Rule 1 holds however many workers are stopped, and a stopped handler's cleanups count as part of its job.
 9. No key stays held for a worker that's gone, so long as another is working.
+10. A followed job has just one fate, and it's true, however a withdrawal races with the workers. A done job finished once. A withdrawn job never finished, and never runs again.
+11. Withdrawing never makes the other jobs on a key overlap or change order, and never strands one.
+12. Nothing stays behind for a job that has ended and whose follower has gone.
+13. A job's keys never wait for its follower.
 
 ## Other rules
+- A limit on memory, or rarely one on CPU time, can lose a whole batch, whose jobs are then abandoned (README.md, "When a worker is stopped"). There's no option to prevent it. A followed job is never in a batch, so it isn't lost that way.
 - Submissions that overlap in time, from different threads, take effect in some one order, which is the same for every key.
 - A job whose pause has ended goes behind the jobs that are already ready. So a pause of zero or less just lets those go first. A sleeping worker's alarm can be a millisecond late.
 - While callers submit quickly and the workers are ahead, a worker spins for 100 us before it takes a small batch, so a job can start that much later. It doesn't begin to while a caller is waiting for the backlog, or after `close`.
 - A retry takes time in proportion to its job's keys, which is about 5 ms for a million.
-- A turn is counted in jobs, and not in time. It has several jobs only if each names just that one key. It never grows once it's ready, so it may be shorter than `turn_size`.
+- A turn is counted in jobs, and not in time. It has several jobs only if each names just that one key, and none was submitted to be followed. It never grows once it's ready, so it may be shorter than `turn_size`.
 - Ready turns are dealt oldest first, and a worker gets at most as many as it lately ran in 200 us, with that limit kept between 64 and 1,024. If one is stuck behind a slow job in such a batch, an idle worker takes it at once. If none is idle, it's taken back after the others have finished twice as many batches as there have been workers at once, or 64 at most. So a busy key may run that many turns meanwhile.
 - A worker reports a batch when it ends, or when another worker takes it back. Until then its finished jobs count as unfinished, and their keys as active. The turn that's running is never taken back, so its finished jobs count until it ends.
 - A stopped worker's jobs count as unfinished, and not yet as abandoned, until its handler's cleanups have run and another worker starts, wakes or ends a batch. The rest of its turn then goes ahead of the ready turns, as after a cancel.
 - A key's memory is freed soon after that report, by the next caller or worker that does the scheduling, and always before every worker is asleep or has left. So a call of `submit` sometimes spends tens of microseconds on other jobs.
-- An executor with no jobs keeps room for a few hundred. Beyond that, a collection is shrunk when it falls to a quarter of its peak. The room for waiting jobs may stay while it's under an eighth of the number of active keys, or for jobs with several keys, an eighth of the room for all. Growing or shrinking one holds up the other threads, for a time in proportion to its size.
+- A followed job waits in the same line as the ready turns, and a batch ends where it stands. It counts as finished, and its idle keys are freed, in the step that settles its fate. So a withdrawal shows in the counts at once, even with no worker.
+- A followed job counts as running from the moment that a worker takes it until that worker hands it back. So its handler can begin just after a withdrawal has returned, and that attempt is the last.
+- A withdrawal stands even if its follower then leaves.
+- Following a job, withdrawing one and ending its attempt each make the earlier submissions and reports take effect first, so they sometimes spend tens of microseconds on other jobs.
+- If a job's follower has gone before the job ends, its worker drops the record before the keys pass on. If a follower leaves a settled fate behind, it drops the record as it leaves. If it's stopped instead, the next worker to start, wake or end a batch does.
+- An executor with no jobs keeps room for a few hundred. Beyond that, a collection is shrunk when it falls to a quarter of its peak. The room for waiting jobs may stay while it's under an eighth of the number of active keys and followed jobs, or for jobs with several keys, an eighth of the room for all. Growing or shrinking one holds up the other threads, for a time in proportion to its size.
 - Unfinished jobs are only in memory, and are dropped with the executor.
