@@ -14,6 +14,7 @@
 part proofs/chains
 
 import ./arena { Arena }
+import ./followed { Followed, JobId }
 import ./ledger {
   Ledger, admissions_add_up, admits_joint, admits_key, admits_single, grants_key, joins_turn,
   no_job, releases_add_up, starts_turn, stays_releasable,
@@ -29,7 +30,7 @@ pub type TurnSize = Int where 1 <= it <= max_turn_size
 
 // A place in a chain. A chain is a ring, so its last link's `next` is its first link.
 type Link<J: Owned> { next: Int, waiter: Waiter<J> }
-type Waiter<J: Owned> = single(J) | joint(Int)
+type Waiter<J: Owned> = single(J) | joint(Int) | followed(JobId)
 
 // A job that names several keys, and doesn't hold them all yet.
 type Joint<K: Owned, J: Owned> { keys: JointKeys<K>, job: J, missing_count: Size }
@@ -48,6 +49,7 @@ pub unique type Chains<K: Key + Copy + Owned, J: Owned> {
   last_links_peak: Peak = Peak.new(),
   links: Arena<Link<J>> = Arena.new(),
   joints: Arena<Joint<K, J>> = Arena.new(),
+  pub followed: Followed<K, J> = Followed.new(),
   pub readonly ledger: ProofOnly<Ledger<K, J>>,
   // What each link and each joint stands for in the ledger, by its position.
   places: ProofOnly<List<Place<K>>> = proof_only([]),
@@ -67,7 +69,9 @@ pub fn Chains.new(turn_size: TurnSize) -> Chains<K, J> {
 
 pub fn Chains.key_count(self) -> Int { @last_links.size }
 
-pub fn Chains.is_empty(self) -> Bool { @last_links.size + @links.size + @joints.size == 0 }
+pub fn Chains.is_empty(self) -> Bool {
+  @last_links.size + @links.size + @joints.size + @followed.size() == 0
+}
 
 pub fn Chains.is_held(self, key: K) -> Bool { @last_links.has(key) }
 
@@ -375,6 +379,31 @@ inline fn push_joint<K: Copy + Owned, J: Owned>(
   }
 }
 
+// Puts a followed job behind every earlier one that shares a key with it, or else just before the
+// turn that will get `ticket`. Its keys may repeat.
+pub fn Chains.admit_followed(edit self, id: JobId, keys: [K], take job: J, ticket: Int) {
+  @followed.add(id, job)
+  for key in keys {
+    if not @followed.names(id, key) { @join_followed(id, key) }
+  }
+
+  @followed.offer(id, ticket)
+}
+
+fn Chains.join_followed(edit self, id: JobId, key: K) {
+  if @last_links.position(key) is some(entry) {
+    @followed.add_key(id, key, true)
+    @append(key, entry, :followed(id))
+  } else {
+    @last_links[key] = no_link
+    @followed.add_key(id, key, false)
+  }
+}
+
+// Forgets a followed job. Returns the keys that it holds, which have yet to be released, and its
+// record unless that's lent.
+pub fn Chains.remove_followed(edit self, id: JobId) -> (List<K>, J?) { @followed.remove(id) }
+
 // Only the claim reads `_key`, which is the key at `entry`.
 inline fn Chains.ends_with(self, _key: K, entry: Int, id: Int) -> Bool {
   spec newest = @ledger.jobs.size - 1
@@ -630,9 +659,12 @@ inline fn Chains.pass_on(edit self, key: K, entry: Int, last: Int, edit ready: T
 
         return @grant_key(id, key, edit ready)
       }
+      :followed(id) => return @grant_followed(id, key, ready.next_ticket())
     }
 
-    if next == no_link or job_count == @turn_size or @links.at(next).waiter is :joint(_) { break }
+    if next == no_link or job_count == @turn_size or @links.at(next).waiter is not :single(_) {
+      break
+    }
   }
 
   ready.add_key(copy key)
@@ -701,6 +733,11 @@ inline fn Chains.grant_key(edit self, id: Int, key: K, edit ready: Turns<K, J>) 
     prove @has_waiters(no_job)
     prove @has_joints(no_job)
   }
+}
+
+fn Chains.grant_followed(edit self, id: JobId, key: K, ticket: Int) {
+  @followed.stop_waiting(id, key)
+  @followed.offer(id, ticket)
 }
 
 // Gives back the room that a burst has left.

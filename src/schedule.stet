@@ -1,7 +1,7 @@
 // Decides which jobs may run. It has no threads, locks or clock of its own.
 //
 // Jobs travel by value: a job is among the arrivals, in a chain, or in a turn that is ready, paused
-// or with a worker.
+// or with a worker. A followed job is the exception, and stays in src/followed.stet.
 //
 // Submissions and reports are only recorded at first, and take effect in later steps, so that the
 // work can be done by the block, on whichever thread has time for it. They take effect in the order
@@ -10,8 +10,10 @@
 part proofs/schedule
 
 import ./chains { Chains, TurnSize }
+import ./followed { JobId }
 import ./ledger { Ledger }
 import ./peak { Peak }
+import ./roster { WorkerId }
 import ./tokens { Token }
 import ./turns { PlainTurn, Turn, Turns, block_size }
 
@@ -79,6 +81,8 @@ pub unique type Schedule<K: Key + Copy + Owned, J: Owned> {
   returned_count: Int = 0,
   pauses: Heap<Pause<K, J>> = Heap(),
   pauses_peak: Peak = Peak.new(),
+  // How many jobs have been submitted to be followed. Those are never among the arrivals.
+  followed_count: Int = 0,
   pub readonly unfinished_count: Int = 0,
   pub readonly abandoned_count: Int = 0,
 }
@@ -201,11 +205,11 @@ pub fn Schedule.active_key_count(self) -> Int {
   count
 }
 
-// Leaves out any turns that the pending steps will make ready.
+// Counts the ready turns and followed jobs, apart from any that the pending steps will make ready.
 pub fn Schedule.ready_count(self) -> Int {
   claim if @is_sound() { result == @line().size }
 
-  @returned_count + @ready.size
+  @returned_count + @ready.size + @chains.followed.ready_count()
 }
 
 // Puts a job behind every unfinished job that shares a key with it. Keys may repeat.
@@ -235,7 +239,8 @@ pub inline fn Schedule.submit(edit self, keys: [K], take job: J) {
 // Returns true if a job with these keys would have to wait. False only means that it might not.
 pub fn Schedule.is_any_held(self, keys: [K]) -> Bool { keys.any(key => @chains.is_held(key)) }
 
-pub fn Schedule.submitted_count(self) -> Int { @arrivals.ticket + @arrivals.size }
+// Leaves out the followed jobs.
+pub fn Schedule.submitted_count(self) -> Int { @arrivals.next_ticket() }
 
 // About how many steps it would take to catch up. It's zero only if none would.
 pub fn Schedule.pending_count(self) -> Int {
@@ -316,7 +321,8 @@ fn Schedule.record(edit self, take change: Change<K, J>) {
   @events.push_back(Event { due: @submitted_count(), change })
 }
 
-// Hands out the turns that have been ready for longest: at least one, and at most `limit`.
+// Hands out the turns that have been ready for longest: at least one, and at most `limit`. It stops
+// at a followed job, so one of those mustn't be next.
 pub fn Schedule.deal(edit self, limit: Int) -> Turns<K, J> {
   claim if (old self).is_sound() {
     @is_sound()
@@ -330,7 +336,8 @@ pub fn Schedule.deal(edit self, limit: Int) -> Turns<K, J> {
 
   claim @has_jobs_of(old self)
 
-  edit oldest = @returned.first() else return @ready.split_front(limit)
+  edit oldest = @returned.first()
+    else return @ready.split_front(min(limit, @turns_before_followed() else limit))
   batch = oldest.split_front(limit)
   proof if (old self).is_sound() {
     was = (old @returned).items()
@@ -416,7 +423,11 @@ fn Schedule.put_back(edit self, take turns: Turns<K, J>) {
   @returned.insert(at, turns)
 }
 
-pub fn Schedule.next_pause_end(self) -> MonotonicTime? { @pauses.peek()?.ends }
+pub fn Schedule.next_pause_end(self) -> MonotonicTime? {
+  of_turn = @pauses.peek()?.ends
+  of_followed = @chains.followed.next_pause_end() else return of_turn
+  min(of_followed, of_turn else of_followed)
+}
 
 // Puts each turn whose pause has ended behind those that are ready.
 pub fn Schedule.resume(edit self, now: MonotonicTime) {
@@ -431,7 +442,7 @@ pub fn Schedule.resume(edit self, now: MonotonicTime) {
   claim if @pauses.peek() is some(first) { first.ends > now }
 
   var turns = List<Turn<K, J>>()
-  while @next_pause_end() is some(ends) and ends <= now {
+  while @pauses.peek()?.ends is some(ends) and ends <= now {
     invariant every token: Token<K, J> {
       @count(token) + token.in_turns(turns.map(turn => turn.plain())) == (old self).count(token)
     }
@@ -442,4 +453,63 @@ pub fn Schedule.resume(edit self, now: MonotonicTime) {
   }
 
   if not turns.is_empty() { @record(:resume(turns)) }
+}
+
+// Like `submit`, for a job that's to be followed. It takes effect at once, so nothing can be
+// pending.
+pub fn Schedule.follow(edit self, keys: [K], take job: J) -> JobId {
+  require @pending_count() == 0
+
+  id = @submitted_count() + @followed_count
+  @followed_count += 1
+  @unfinished_count += 1
+  @chains.admit_followed(id, keys, job, @ready.next_ticket())
+  id
+}
+
+// Leaves out the turns that were given back. It's none if no followed job is ready.
+fn Schedule.turns_before_followed(self) -> Int? {
+  (try @chains.followed.first_ticket()) - @ready.ticket
+}
+
+// Returns true if a followed job has been ready for longer than any turn.
+pub fn Schedule.is_followed_next(self) -> Bool {
+  @returned_count == 0 and @turns_before_followed() == 0
+}
+
+// The followed job that a worker is running.
+pub fn Schedule.followed_job_of(self, worker: WorkerId) -> JobId? {
+  @chains.followed.job_of(worker)
+}
+
+pub fn Schedule.lend_followed(edit self, worker: WorkerId) -> J {
+  require @is_followed_next()
+
+  @chains.followed.lend(worker)
+}
+
+pub fn Schedule.pause_followed(edit self, worker: WorkerId, take job: J, ends: MonotonicTime) {
+  @chains.followed.pause(worker, job, ends)
+}
+
+pub fn Schedule.is_followed_pause_over(self, now: MonotonicTime) -> Bool {
+  @chains.followed.next_pause_end() is some(ends) and ends <= now
+}
+
+// Like `resume`, for the followed jobs. It takes effect at once, ahead of anything that's pending.
+pub fn Schedule.resume_followed(edit self, now: MonotonicTime) {
+  @chains.followed.resume(now, @ready.next_ticket())
+}
+
+// Counts a worker's followed job as finished, and passes on its keys.
+pub fn Schedule.finish_followed(edit self, worker: WorkerId) {
+  _ = @end_followed(@followed_job_of(worker) else panic("the worker has a followed job"))
+}
+
+// Returns the job's record, unless that's lent.
+fn Schedule.end_followed(edit self, id: JobId) -> J? {
+  (keys, record) = @chains.remove_followed(id)
+  @unfinished_count -= 1
+  @record(:release(keys))
+  record
 }

@@ -66,6 +66,9 @@ pub fn Turns.new(ticket: Int = 0) -> Turns<K, J> {
   Turns { ticket }
 }
 
+// The ticket that the next turn to be added will get.
+pub fn Turns.next_ticket(self) -> Int { @ticket + @size }
+
 // To add a turn, add its keys and its jobs in order, and then call `end_turn` with their counts.
 pub inline fn Turns.add_key(edit self, take key: K) {
   claim if (old self).is_packed() { @is_packed() }

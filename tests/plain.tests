@@ -8,10 +8,12 @@ import ../src/tray { Tray }
 // A job is its number. A turn's jobs are in the order that they run.
 data Turn { keys: List<Int>, jobs: List<Int> }
 
-// The plain version does everything at once. A key's chain has all of its unfinished jobs.
+// The plain version does everything at once. A key's chain has all of its unfinished jobs. A
+// followed job is like any other, except that it shares no turn.
 type Plain {
   turn_size: Int,
   keys_of: List<List<Int>> = [],
+  followed: Set<Int> = Set(),
   chains: Map<Int, Deque<Int>> = Map(),
   ready: Deque<Turn> = Deque(),
 }
@@ -28,10 +30,11 @@ fn Plain.offer(edit self, job: Int) {
   keys = @keys_of[job]
   if not keys.all(key => @chains[key][0] == job) { return }
   var jobs: List<Int> = [job]
-  if keys is [key] {
+  if keys is [key] and not @followed.has(job) {
     while jobs.size < @turn_size
         and @chains[key].get(jobs.size) is some(next)
-        and @keys_of[next].size == 1 {
+        and @keys_of[next].size == 1
+        and not @followed.has(next) {
       jobs.push(next)
     }
   }
@@ -76,11 +79,36 @@ fn Trial.submit(edit self, keys: [Int]) {
   @plain.submit(keys)
 }
 
+fn Trial.follow(edit self, keys: [Int]) {
+  job = @plain.keys_of.size
+  @schedule.catch_up()
+  expect @schedule.follow(keys, job) == job
+  @plain.followed.add(job)
+  @plain.submit(keys)
+}
+
+// Runs the next job, which is a followed one. It sometimes pauses, for no time.
+fn Trial.run_followed(edit self) {
+  turn = @plain.ready.pop_front() else panic("a job was lent that isn't ready")
+  job = @schedule.lend_followed(1)
+  expect turn.jobs == [job]
+  if @rng.below(10) > 0 {
+    @schedule.finish_followed(1)
+    return @plain.finish(turn)
+  }
+
+  @schedule.pause_followed(1, job, at(@tick))
+  @schedule.catch_up()
+  @schedule.resume_followed(at(@tick))
+  @plain.ready.push_back(turn)
+}
+
 // Takes only as many steps as it needs, and checks each turn that it's dealt.
 fn Trial.run_batch(edit self, limit: Int) {
   @schedule.step_until_ready(1)
   expect (@schedule.ready_count() == 0) == @plain.ready.is_empty()
   if @plain.ready.is_empty() { return }
+  if @schedule.is_followed_next() { return @run_followed() }
 
   var tray = Tray<Int, Int>.new(), hand = List<Int>(), batch = Batch {}
   tray.fill(@schedule.deal(limit), edit hand)
@@ -181,6 +209,23 @@ test "generated bursts get the plain version's turns" (seed: u32, burst_count: B
     }
 
     for _ in 0..rng.below(300) { trial.work() }
+  }
+
+  trial.drain()
+}
+
+test "followed jobs get the plain version's turns too" (seed: u32, burst_count: BurstCount) {
+  set_time_limit(120s)
+  var rng = random.new(seed), trial = Trial.new(seed, turn_sizes[rng.below(turn_sizes.size)])
+  for _ in 0..burst_count {
+    key_count = 1 << rng.below(9)
+    followed_percent = [3, 50, 100][rng.below(3)]
+    for _ in 0..rng.below(600) {
+      keys = trial.pick_keys([0, 1, 1, 1, 2, 3][rng.below(6)], key_count, min(key_count, 4))
+      if rng.below(100) < followed_percent { trial.follow(keys) } else { trial.submit(keys) }
+    }
+
+    for _ in 0..rng.below(400) { trial.work() }
   }
 
   trial.drain()

@@ -87,6 +87,7 @@ spec fn Chains.stands_for(self, waiter: Waiter<J>, place: Place<K>, open_job: In
     } else {
       0 <= id < @joint_jobs.size and @joints.has(id) and @joint_jobs[id].number == place.job
     }
+    :followed(id) => id == place.job
   }
 }
 
