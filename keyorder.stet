@@ -19,6 +19,7 @@ import tasks
 import ./src/board { Board, Order, Worker, shelf_at, the_board }
 import ./src/chains { max_turn_size }
 import ./src/desk { Next }
+import ./src/followers { Follower, News }
 import ./src/roster { Trip, WorkerId }
 import ./src/shelf { Parcel, Pickup, Shelf }
 import ./src/turns { Turns }
@@ -31,6 +32,12 @@ pub port type Executor<K: Key + Copy + Owned, J: Owned> { role: Role<K, J> }
 // What a handler says of a job. After `retry_after`, the job keeps its keys but not its worker, and
 // is run again once that much time has passed, with any changes that the handler made to it.
 pub type Outcome = done | retry_after(Duration)
+
+// How a followed job ended. A record has the edits that its handler made.
+pub type Fate<J: Owned> = done(J)
+
+// Stands for a followed job, inside the block that's given to `follow`.
+pub unique type Following { follower: Follower }
 
 // The executor was closed and its last job is done, so no worker is left to run another.
 pub data Closed {}
@@ -58,6 +65,48 @@ pub fn submit<K: Key + Copy + Owned, J: Owned>(
   take job: J,
 ) fails Closed {
   executor.submit(the_board, keys, job)
+}
+
+// Submits a job as `submit` does, and follows it for the length of `f`, whose result it returns. If
+// `f` ends without the fate, in any way, the job carries on as an ordinary one.
+pub fn follow<K: Key + Copy + Owned, J: Owned, R: Owned, E>(
+  executor: port Executor<K, J>,
+  keys: [K],
+  take job: J,
+  f: fn(Following) -> R fails E,
+) -> R fails Closed | E uses tasks {
+  follower = executor.follow(the_board, keys, job)
+  answer = f(Following { follower }) catch failure {
+    _ = executor.stop_following(the_board, follower)
+    fail failure
+  }
+
+  _ = executor.stop_following(the_board, follower)
+  answer
+}
+
+// Waits until a followed job's fate is settled, and hands it over. It fails if the caller is
+// canceled or past its deadline first, which leaves the job as it was. A fate that's already
+// settled is returned even then.
+//
+// There's only one record, so it panics if it has already returned this job's fate. Don't call it
+// in a handler, which may be holding the keys or the worker that the job needs.
+pub fn wait_for_fate<K: Key + Copy + Owned, J: Owned>(
+  executor: port Executor<K, J>,
+  job: Following,
+) -> Fate<J> fails tasks.CancelReason uses tasks {
+  var news = News<J>.unsettled
+  _ = job.follower.has_fate.wait_until(() => {
+    news = executor.take_news(the_board, job.follower)
+    news is not :unsettled
+  })
+
+  match take news {
+    :settled(fate) => fate
+    :unsettled =>
+      fail tasks.cancel_reason() else panic("only a cancel ends a wait that has no timeout")
+    :unknown => panic("this job's fate was already taken, or it's another executor's")
+  }
 }
 
 // Passes jobs to `handle`, one at a time, until the executor is closed and every job is done. Call

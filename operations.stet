@@ -23,6 +23,19 @@ internal fn Executor.submit(edit self, _at: Int, keys: [K], take job: J) fails C
   @role.as_board().submit(keys, job)
 }
 
+internal fn Executor.follow(edit self, _at: Int, keys: [K], take job: J) -> Follower fails Closed
+    uses tasks {
+  @role.as_board().follow(keys, job)
+}
+
+internal fn Executor.take_news(edit self, _at: Int, follower: Follower) -> News<J> {
+  @role.as_board().take_news(follower)
+}
+
+internal fn Executor.stop_following(edit self, _at: Int, follower: Follower) -> News<J> {
+  @role.as_board().stop_following(follower)
+}
+
 internal fn Executor.close(edit self, _at: Int) uses tasks { @role.as_board().close() }
 
 internal fn Executor.unfinished_count(self, _at: Int) -> Int {
@@ -75,6 +88,26 @@ internal fn Executor.exchange(
 
 internal fn Executor.deal(edit self, _at: Int, trip: Trip, limit: Int) -> Turns<K, J>? uses tasks {
   @role.as_board().deal(trip, limit)
+}
+
+internal fn Executor.lend_followed(edit self, _at: Int, worker: WorkerId) -> J? uses tasks {
+  @role.as_board().lend_followed(worker)
+}
+
+internal fn Executor.end_attempt(
+  edit self,
+  _at: Int,
+  worker: WorkerId,
+  take job: J,
+  retry_at: MonotonicTime?,
+  now: MonotonicTime,
+) -> Fate<J>? uses tasks {
+  @role.as_board().end_attempt(worker, job, retry_at, now)
+}
+
+internal fn Executor.finish_followed(edit self, _at: Int, worker: WorkerId, now: MonotonicTime)
+    uses tasks {
+  @role.as_board().finish_followed(worker, now)
 }
 
 internal fn Executor.leave(edit self, _at: Int, worker: WorkerId, now: MonotonicTime) uses tasks {

@@ -4,10 +4,13 @@
 // so that the chains stay in one core's cache and the workers only run jobs. Otherwise the workers
 // do.
 
+part board/following
+
 import semaphore
 import tasks
-import ../keyorder { Closed }
+import ../keyorder { Closed, Fate }
 import ./chains { TurnSize }
+import ./followers { Follower, Followers, News }
 import ./lean_map { LeanMap }
 import ./receipts { Receipts }
 import ./roster { Badge, Roster, Trip, WorkerId, seat_count }
@@ -50,9 +53,16 @@ pub data Worker {
 }
 
 // What a worker should do next. `run` holds how many turns to ask `deal` for, and the board's
-// `last_seat`. `sleep` holds the end of the first pause, if any job is paused. `linger` means to
-// come back in a moment, and `dismiss` to clear the desk of a worker that was stopped.
-pub type Order = run(Int, Int) | sleep(MonotonicTime?) | linger | dismiss(Badge) | leave
+// `last_seat`, which `run_followed` holds too. `sleep` holds the end of the first pause, if any job
+// is paused. `linger` means to come back in a moment, and `dismiss` to clear the desk of a worker
+// that was stopped.
+pub type Order =
+  | run(Int, Int)
+  | run_followed(Int)
+  | sleep(MonotonicTime?)
+  | linger
+  | dismiss(Badge)
+  | leave
 
 pub type Board<K: Key + Copy + Owned, J: Owned> {
   pub readonly schedule: Schedule<K, J>,
@@ -66,6 +76,7 @@ pub type Board<K: Key + Copy + Owned, J: Owned> {
   awaited_backlog: Size? = none,
   // How many callers are waiting in each unit of work.
   waiter_counts: LeanMap<tasks.UnitId, Int> = LeanMap.new(),
+  followers: Followers<J> = Followers.new(),
   is_closing: Bool = false,
   pub readonly roster: Roster = Roster.new(),
   // These are for the batches that may not have reached their desks.
@@ -189,8 +200,7 @@ pub fn Board.exchange(
   @receipts.note_arrival(worker.badge.last_trip())
   for trip in arrivals { @receipts.note_arrival(trip) }
 
-  // A job whose pause has ended goes ahead of a busy key's next turn.
-  @schedule.resume(now)
+  @resume(now)
   @settle(report, now)
   @notice_stops()
   if @roster.any_stopped() is some(badge) { return :dismiss(badge) }
@@ -218,6 +228,7 @@ pub fn Board.exchange(
     return :sleep(@schedule.next_pause_end())
   }
 
+  if @schedule.is_followed_next() { return :run_followed(@roster.last_seat) }
   share = max(
     @schedule.ready_count().ceil_div(@roster.worker_count()),
     if is_streaming { worthwhile_size } else { 1 },
@@ -235,7 +246,7 @@ pub fn Board.deal(edit self, trip: Trip, limit: Int) -> Turns<K, J>? uses tasks 
     @schedule.has_nothing_to_do()
   }
 
-  if @schedule.ready_count() == 0 { return none }
+  if @schedule.ready_count() == 0 or @schedule.is_followed_next() { return none }
   batch = @schedule.deal(limit)
   @receipts.keep_for_batch(trip, batch)
   if @schedule.ready_count() + @schedule.pending_count() > 0 { @wake_workers() }
@@ -248,6 +259,7 @@ fn Board.should_linger(self) -> Bool {
     and @schedule.unfinished_count < short_backlog
     and @awaited_backlog is none
     and not @is_closing
+    and not @schedule.is_any_followed_ready()
 }
 
 // Forgets a worker, once its desk has been cleared. The others wake, to run the turns that it gave
@@ -261,16 +273,31 @@ pub fn Board.leave(edit self, worker: WorkerId, now: MonotonicTime) uses tasks {
   @wake_workers()
 }
 
+// Call this before a report, so that a job whose pause has ended goes ahead of a busy key's next
+// turn.
+fn Board.resume(edit self, now: MonotonicTime) {
+  @schedule.resume(now)
+  if not @schedule.is_followed_pause_over(now) { return }
+  @schedule.catch_up()
+  @schedule.resume_followed(now)
+}
+
 fn Board.settle(edit self, take report: Report<K, J>, now: MonotonicTime) uses tasks {
   alarm = @schedule.next_pause_end()
   @schedule.settle(report, now)
+  @wake_if_pause_ends_before(alarm)
+  @wake_if_backlog_fell()
+}
 
-  // Sleeping workers have set their alarms by the pause that was first.
+// Sleeping workers have set their alarms by the pause that was first.
+fn Board.wake_if_pause_ends_before(edit self, alarm: MonotonicTime?) uses tasks {
   if @schedule.next_pause_end() is some(ends)
       and ends < (alarm else MonotonicTime.distant_future()) {
     @wake_workers()
   }
+}
 
+fn Board.wake_if_backlog_fell(edit self) uses tasks {
   if @awaited_backlog is some(awaited) and @schedule.unfinished_count <= awaited {
     @awaited_backlog = none
     @backlog_fell.wake_all()

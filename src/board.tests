@@ -194,3 +194,49 @@ test "a worker that leaves gives its seat to the next, however many come and go"
 
   expect board.roster.last_seat == 2 and board.roster.worker_count() == 1
 }
+
+test "a worker doesn't linger while a followed job is ready" {
+  var board = Board<Int, Int>.new(16), worker = board.enroll()
+  _ = board.follow([-1], -1)
+  submit_many(edit board, 300)
+  expect board.exchange(edit worker, Report {}, at(0)) is :run_followed(_)
+}
+
+test "a worker that takes a followed job wakes the sleepers, if it leaves another job ready" {
+  var board = Jobs.new(16), busy = board.enroll(), sleeper = board.enroll()
+  board.submit(['a', 'b'], 1)
+  _ = board.follow(['a'], 2)
+  board.submit(['b'], 3)
+  var report = finished(board.deal_one(busy))
+  expect board.visit(sleeper, [], 0).is_empty()
+
+  sleeper.has_news.watch(watch => {
+    expect board.exchange(edit busy, replace(edit report, Report {}), at(0)) is :run_followed(_)
+    expect board.lend_followed(busy.badge.id) == 2 and watch.was_woken()
+  })
+}
+
+test "a followed job's pause wakes the sleepers to set their alarms" {
+  var board = Jobs.new(16), busy = board.enroll(), sleeper = board.enroll()
+  _ = board.follow(['a'], 1)
+  expect board.lend_followed(busy.badge.id) == 1
+  expect board.visit(sleeper, [], 0).is_empty()
+
+  sleeper.has_news.watch(watch => {
+    expect board.end_attempt(busy.badge.id, 1, at(5), at(0)) is none and watch.was_woken()
+  })
+
+  expect board.exchange(edit sleeper, Report {}, at(0)) == :sleep(at(5))
+}
+
+test "one job's end wakes its own follower, and no other" {
+  var board = Jobs.new(16), worker = board.enroll()
+  first = board.follow(['a'], 1)
+  second = board.follow(['a'], 2)
+  expect board.lend_followed(worker.badge.id) == 1
+
+  first.has_fate.watch(own => second.has_fate.watch(other => {
+    _ = board.end_attempt(worker.badge.id, 1, none, at(0))
+    expect own.was_woken() and not other.was_woken()
+  }))
+}

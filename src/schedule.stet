@@ -472,6 +472,8 @@ fn Schedule.turns_before_followed(self) -> Int? {
   (try @chains.followed.first_ticket()) - @ready.ticket
 }
 
+pub fn Schedule.is_any_followed_ready(self) -> Bool { @chains.followed.ready_count() > 0 }
+
 // Returns true if a followed job has been ready for longer than any turn.
 pub fn Schedule.is_followed_next(self) -> Bool {
   @returned_count == 0 and @turns_before_followed() == 0

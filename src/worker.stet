@@ -72,7 +72,13 @@ fn work_until_closed<K: Key + Copy + Owned, J: Owned>(
         now = Clock.monotonic()
         me.batch_limit = next_batch_limit(turn_count, now - began)
         me.spare_steps = min_spare_steps + (now - began).micros() / job_time_per_spare_step.micros()
-        add_errands_after_batch(edit errands, me, last_seat)
+        add_errands_for_stalled_trays(edit errands, me, last_seat)
+        errands.push(Errand { at: shelf_at(me.badge.seat), pickup: :finished })
+      }
+      :run_followed(last_seat) => {
+        if not run_followed_job(executor, me.badge.id, handle) { continue }
+        now = Clock.monotonic()
+        add_errands_for_stalled_trays(edit errands, me, last_seat)
       }
     }
   }
@@ -178,9 +184,9 @@ fn search_then_sleep<K: Key + Copy + Owned, J: Owned>(
   })
 }
 
-// The worker will take the contents of any tray that has fallen behind, and then its own. Those go
-// first, so that the jobs that they free get ahead of this worker's keys.
-fn add_errands_after_batch(edit errands: List<Errand>, me: Worker, last_seat: Int) {
+// The worker will take the contents of any tray that has fallen behind. Those go before its own,
+// so that the jobs that they free get ahead of this worker's keys.
+fn add_errands_for_stalled_trays(edit errands: List<Errand>, me: Worker, last_seat: Int) {
   // A tray that keeps pace is passed about once by each other worker.
   patience = 2 * last_seat
   for seat in 1..=last_seat {
@@ -188,8 +194,6 @@ fn add_errands_after_batch(edit errands: List<Errand>, me: Worker, last_seat: In
       errands.push(Errand { at: shelf_at(seat), pickup: :stalled(patience) })
     }
   }
-
-  errands.push(Errand { at: shelf_at(me.badge.seat), pickup: :finished })
 }
 
 // Runs the turns, apart from any that another worker takes away meanwhile, or until the worker is
@@ -233,3 +237,29 @@ inline fn run_job<K: Key + Copy + Owned, J: Owned>(
   _ = take job
   executor.finish_job(at, worker)
 }
+
+// Makes an attempt at the followed job that's next, or returns false if none is.
+fn run_followed_job<K: Key + Copy + Owned, J: Owned>(
+  executor: port Executor<K, J>,
+  worker: WorkerId,
+  handle: fn(edit J) -> Outcome,
+) -> Bool uses tasks, Clock {
+  if not tasks.may_wait() { return false }
+  var job = executor.lend_followed(the_board, worker) else return false
+  outcome = handle(edit job)
+  now = Clock.monotonic()
+  retry_at = if outcome is :retry_after(delay) { now + delay } else { none }
+  unwanted = executor.end_attempt(the_board, worker, job, retry_at, now)
+  if unwanted is none {
+    let_followers_run()
+    return true
+  }
+
+  // As for any other job, the record's cleanup runs before its keys can pass on.
+  _ = take unwanted
+  executor.finish_followed(the_board, worker, Clock.monotonic())
+  true
+}
+
+// A follower on the worker's own thread would otherwise be held up by a next job that never waits.
+fn let_followers_run() uses tasks { _ = tasks.sleep(0s) }

@@ -1,0 +1,67 @@
+// The board's calls for followed jobs. Each takes effect at once, and leaves no step pending.
+//
+// A record that nobody wants is returned and not dropped, so that its cleanup runs outside the
+// lock.
+
+part of board
+
+pub fn Board.follow(edit self, keys: [K], take job: J) -> Follower fails Closed uses tasks {
+  claim fails == (old @is_closing and old @schedule.unfinished_count == 0)
+  claim @schedule.unfinished_count == old @schedule.unfinished_count + Int(succeeds)
+
+  if @is_closed() { fail Closed {} }
+  @schedule.catch_up()
+  id = @schedule.follow(keys, job)
+  @catch_up()
+  @followers.add(id)
+}
+
+pub fn Board.take_news(edit self, follower: Follower) -> News<J> { @followers.take_news(follower) }
+
+pub fn Board.stop_following(edit self, follower: Follower) -> News<J> {
+  @followers.remove(follower)
+}
+
+// Returns none if another worker has taken the job since this one was told to run it.
+pub fn Board.lend_followed(edit self, worker: WorkerId) -> J? uses tasks {
+  if not @schedule.is_followed_next() { return none }
+  job = @schedule.lend_followed(worker)
+  if @schedule.ready_count() + @schedule.pending_count() > 0 { @wake_workers() }
+  job
+}
+
+// Takes back a followed job from its handler, which asked for a retry at `retry_at` if that's
+// given. If the job has ended and its follower has gone, its fate is returned. The worker then
+// drops that, and calls `finish_followed`.
+pub fn Board.end_attempt(
+  edit self,
+  worker: WorkerId,
+  take job: J,
+  retry_at: MonotonicTime?,
+  now: MonotonicTime,
+) -> Fate<J>? uses tasks {
+  id = @schedule.followed_job_of(worker) else panic("the worker has a followed job")
+  if retry_at is some(ends) {
+    alarm = @schedule.next_pause_end()
+    @schedule.pause_followed(worker, job, ends)
+    @wake_if_pause_ends_before(alarm)
+    return none
+  }
+
+  unwanted = @followers.settle(id, :done(job))
+  if unwanted is none { @finish_followed(worker, now) }
+  unwanted
+}
+
+pub fn Board.finish_followed(edit self, worker: WorkerId, now: MonotonicTime) uses tasks {
+  @resume(now)
+  @schedule.finish_followed(worker)
+  @catch_up()
+}
+
+// Takes the pending steps, and wakes whoever then has something to do.
+fn Board.catch_up(edit self) uses tasks {
+  @schedule.catch_up()
+  if @schedule.ready_count() > 0 or @is_closed() { @wake_workers() }
+  @wake_if_backlog_fell()
+}

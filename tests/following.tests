@@ -1,0 +1,166 @@
+// Follows jobs to their fates.
+
+import cores
+import keyorder { Executor, Fate, Outcome }
+import sim
+import tasks
+
+// A job pauses for `pause` before each of its retries, and each attempt takes `work`.
+data Job { id: Int, work: Duration = 0s, retries: Int = 0, pause: Duration = 1h, answer: Int = 0 }
+
+locked port Jobs = Executor<Int, Job>
+
+locked port Diary = Runs { finish, finished, count_up }
+type Runs { ids: List<Int> = [], counter: Int = 0 }
+
+fn Runs.finish(edit self, id: Int) { @ids.push(id) }
+
+fn Runs.finished(self) -> List<Int> { @ids }
+
+fn Runs.count_up(edit self) -> Int {
+  @counter += 1
+  @counter
+}
+
+with Jobs = keyorder.new<Int, Job>(), Diary = Runs {}
+
+fn handle(edit job: Job) -> Outcome {
+  if job.work > 0s { _ = tasks.sleep(job.work) }
+  job.answer += 1
+  if job.answer <= job.retries { return :retry_after(job.pause) }
+  Diary.finish(job.id)
+  :done
+}
+
+fn fate_of(keys: [Int], job: Job) -> Fate<Job> {
+  keyorder.follow(Jobs, keys, job, following => keyorder.wait_for_fate(Jobs, following))
+}
+
+// Runs the caller on one thread and the workers on others, and then closes the executor.
+fn beside_workers<E: Copy>(worker_count: Int, caller: concurrent fn() fails E) {
+  tasks.limit_waits(24h, () => cores.each(worker_count + 1, thread => {
+    if thread > 0 { return keyorder.work(Jobs, handle) }
+    caller()
+    keyorder.close(Jobs)
+  }))
+}
+
+// Follows a thousand jobs on key 1, one after another, and submits others meanwhile.
+fn collect_answers() -> List<Int> {
+  List.filled_by(1000, index => {
+    for key in 2..5 { keyorder.submit(Jobs, [key + index], Job { id: 0 }) }
+    :done(job) = fate_of([1], Job { id: 1 }) else panic("the job wasn't done")
+    job.answer
+  })
+}
+
+test "four callers get the answers from 1 to 4,000, beside a stream of other jobs" {
+  set_time_limit(120s)
+  (answers, _) = tasks.all(
+    () => {
+      lists = tasks.map_index(4, _ => collect_answers())
+      keyorder.close(Jobs)
+      lists
+    },
+    () => cores.each(3, _ => keyorder.work(Jobs, (edit job) => {
+      if job.id == 1 { job.answer = Diary.count_up() }
+      :done
+    })),
+  )
+
+  expect answers.flatten().sorted() == List.filled_by(4000, index => index + 1)
+  expect answers.all(list => list.is_sorted())
+}
+
+test "a follower is told at once, though its worker has slow jobs next" {
+  sim.set_max_delay(0ms)
+  keyorder.follow(Jobs, [1], Job { id: 1 }, a => {
+    keyorder.submit(Jobs, [1], Job { id: 2, work: 1s })
+    keyorder.submit(Jobs, [2], Job { id: 3, work: 1s })
+    simulate(only: [], () => beside_workers(1, () => {
+      expect keyorder.wait_for_fate(Jobs, a) == :done(Job { id: 1, answer: 1 })
+      expect Diary.finished() == [1]
+    }))
+  })
+
+  expect Diary.finished() == [1, 3, 2]
+}
+
+test "a follower on the worker's own thread is told before the next job, which never waits" {
+  keyorder.follow(Jobs, [1], Job { id: 1 }, a => {
+    keyorder.submit(Jobs, [1], Job { id: 2 })
+    keyorder.close(Jobs)
+    tasks.all(
+      () => {
+        _ = keyorder.wait_for_fate(Jobs, a)
+        expect Diary.finished() == [1]
+      },
+      () => keyorder.work(Jobs, handle),
+    )
+  })
+}
+
+test "a pause settles nothing, and a wait that times out or is canceled can be made again" {
+  sim.set_max_delay(0ms)
+  start = Clock.monotonic()
+  beside_workers(2, () => keyorder.follow(Jobs, [1], Job { id: 1, retries: 2 }, job => {
+    keyorder.submit(Jobs, [1], Job { id: 2 })
+    expect tasks.limit_waits(1s, () => keyorder.wait_for_fate(Jobs, job)) fails :timed_out
+    expect tasks.cancel_when(
+      () => keyorder.wait_for_fate(Jobs, job),
+      () => _ = tasks.sleep(1h),
+    ) fails :by_sibling
+    expect keyorder.wait_for_fate(Jobs, job) == :done(Job { id: 1, retries: 2, answer: 3 })
+    expect 2h <= Clock.monotonic() - start < 2h + 1s
+  }))
+
+  expect Diary.finished() == [1, 2]
+}
+
+test "a job's keys pass on while its follower is busy, and its fate is kept" {
+  beside_workers(1, () => keyorder.follow(Jobs, [1, 2, 1], Job { id: 1 }, job => {
+    keyorder.submit(Jobs, [2], Job { id: 2 })
+    keyorder.wait_for_backlog(Jobs, 0)
+    expect Diary.finished() == [1, 2] and keyorder.active_key_count(Jobs) == 0
+    expect keyorder.wait_for_fate(Jobs, job) == :done(Job { id: 1, answer: 1 })
+  }))
+}
+
+test "a followed job that retries at once lets the jobs that are ready go first" {
+  keyorder.follow(Jobs, [1], Job { id: 1, retries: 1, pause: 0s }, _ => {})
+  keyorder.close(Jobs)
+  keyorder.work(Jobs, (edit job) => {
+    if job.id == 1 and job.answer == 0 {
+      keyorder.submit(Jobs, [2], Job { id: 2 }) catch _ { panic("refused") }
+    }
+
+    handle(edit job)
+  })
+
+  expect Diary.finished() == [2, 1]
+}
+
+test "a canceled worker begins no followed job" {
+  sim.set_max_delay(0ms)
+  keyorder.submit(Jobs, [1], Job { id: 1, work: 1h })
+  keyorder.follow(Jobs, [2], Job { id: 2 }, _ => {})
+  expect tasks.limit_waits(1s, () => keyorder.work(Jobs, handle)) fails :timed_out
+  expect Diary.finished() == [1] and keyorder.unfinished_count(Jobs) == 1
+}
+
+locked port OtherJobs = Executor<Int, Job>
+
+test "asking for a fate twice, or of the wrong executor, panics in the caller alone"
+    with OtherJobs = keyorder.new<Int, Job>() {
+  sim.allow_panics(2)
+  beside_workers(1, () => keyorder.follow(Jobs, [1], Job { id: 1 }, job => {
+    keyorder.follow(OtherJobs, [1], Job { id: 2 }, _ => {
+      expect tasks.isolated(() => keyorder.wait_for_fate(OtherJobs, job)) fails tasks.StopReport {
+        ..,
+      }
+    })
+
+    expect keyorder.wait_for_fate(Jobs, job) == :done(Job { id: 1, answer: 1 })
+    expect tasks.isolated(() => keyorder.wait_for_fate(Jobs, job)) fails tasks.StopReport { .. }
+  }))
+}
