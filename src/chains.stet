@@ -392,17 +392,40 @@ pub fn Chains.admit_followed(edit self, id: JobId, keys: [K], take job: J, ticke
 
 fn Chains.join_followed(edit self, id: JobId, key: K) {
   if @last_links.position(key) is some(entry) {
-    @followed.add_key(id, key, true)
+    @followed.add_key(id, key, @last_links.value_at(entry))
     @append(key, entry, :followed(id))
   } else {
     @last_links[key] = no_link
-    @followed.add_key(id, key, false)
+    @followed.add_key(id, key, none)
   }
 }
 
 // Forgets a followed job. Returns the keys that it holds, which have yet to be released, and its
 // record unless that's lent.
-pub fn Chains.remove_followed(edit self, id: JobId) -> (List<K>, J?) { @followed.remove(id) }
+pub fn Chains.remove_followed(edit self, id: JobId) -> (List<K>, J?) {
+  for key in @followed.awaited_keys(id) { @unlink_followed(id, key) }
+  @followed.remove(id)
+}
+
+// Takes a followed job's link out of a chain, wherever it is.
+fn Chains.unlink_followed(edit self, id: JobId, key: K) {
+  entry = @last_links.position(key) else panic("an awaited key is held")
+  last = @last_links.value_at(entry)
+  if @links.at(@links.at(last).next).waiter is :followed(first_id) and first_id == id {
+    _ = @unlink_first(key, entry, last)
+    return
+  }
+
+  ahead = @followed.link_ahead(id, key)
+  at = @links.at(ahead).next
+  next = @links.remove(at).next
+  @links.at(ahead).next = next
+  if at == last {
+    @last_links.value_at(entry) = ahead
+  } else if @links.at(next).waiter is :followed(next_id) {
+    @followed.link_ahead(next_id, key) = ahead
+  }
+}
 
 // Only the claim reads `_key`, which is the key at `entry`.
 inline fn Chains.ends_with(self, _key: K, entry: Int, id: Int) -> Bool {
@@ -745,7 +768,7 @@ fn Chains.shrink(edit self, removed_count: Size) {
   claim if (old self).is_sound() { @is_sound() }
 
   if @last_links_peak.has_fallen_to(@last_links.size, removed_count) { @last_links.shrink_to_fit() }
-  if @links.is_worth_compacting(@last_links.size) { @compact_links() }
+  if @links.is_worth_compacting(@last_links.size + @followed.size()) { @compact_links() }
   if @joints.is_worth_compacting(@links.slot_count()) { @compact_joints() }
 }
 
@@ -783,6 +806,7 @@ fn Chains.compact_links(edit self) {
     moves.follow(edit @last_links.value_at(entry))
   }
 
+  @followed.follow_moves(moves)
   @places = proof_only(moved_items(@places, moves.sources))
 }
 

@@ -5,6 +5,7 @@
 // a worker for each attempt.
 
 import sorted { SortedMap }
+import ./arena { Moves }
 import ./lean_map { LeanMap }
 import ./roster { WorkerId }
 
@@ -19,7 +20,10 @@ type Job<K: Key + Copy + Owned, J: Owned> {
   record: J?,
   stage: Stage = :waiting,
   keys: Set<K> = Set(),
-  awaited: Set<K> = Set(),
+  // The keys that it doesn't hold yet, each with the link just ahead of the job's in that chain.
+  // Links only lead to later ones, so this is what lets one be taken from the middle. Once the
+  // job is first in a chain, the link that's given here is stale.
+  awaited: Map<K, Int> = Map(),
 }
 
 // A ready job goes just before the turn that has its `ticket`.
@@ -45,15 +49,28 @@ pub fn Followed.next_pause_end(self) -> MonotonicTime? { @pauses.first()?.key.0 
 
 pub fn Followed.job_of(self, worker: WorkerId) -> JobId? { @attempts.entries.get(worker) }
 
+pub fn Followed.is_running(self, id: JobId) -> Bool { @jobs.entries[id].stage is :running(_) }
+
 // To add a job, call this, then `add_key` for each of its keys, and then `offer`.
 pub fn Followed.add(edit self, id: JobId, take record: J) { @jobs.entries[id] = Job { record } }
 
 pub fn Followed.names(self, id: JobId, key: K) -> Bool { @jobs.entries[id].keys.has(key) }
 
-pub fn Followed.add_key(edit self, id: JobId, key: K, must_wait: Bool) {
+// `link_ahead` is none if the job holds the key.
+pub fn Followed.add_key(edit self, id: JobId, key: K, link_ahead: Int?) {
   edit job = @jobs.entries[id]
   job.keys.add(key)
-  if must_wait { job.awaited.add(key) }
+  if link_ahead is some(link) { job.awaited[key] = link }
+}
+
+pub fn Followed.awaited_keys(self, id: JobId) -> List<K> { @jobs.entries[id].awaited.keys() }
+
+pub fn Followed.link_ahead(self, id: JobId, key: K) -> edit Int { @jobs.entries[id].awaited[key] }
+
+pub fn Followed.follow_moves(edit self, moves: Moves) {
+  for _, edit job in @jobs.entries {
+    for _, edit link in job.awaited { moves.follow(edit link) }
+  }
 }
 
 pub fn Followed.stop_waiting(edit self, id: JobId, key: K) {
@@ -98,10 +115,10 @@ pub fn Followed.resume(edit self, now: MonotonicTime, ticket: Int) {
   }
 }
 
-// Forgets a job that waits for no key. Returns its keys, and its record unless that's
-// lent.
+// Forgets a job that has no link in any chain. Returns the keys that it holds, and its record
+// unless that's lent.
 pub fn Followed.remove(edit self, id: JobId) -> (List<K>, J?) {
-  Job { record, stage, keys, .. } = @jobs.remove(id) else panic("a job ends only once")
+  Job { record, stage, keys, awaited } = @jobs.remove(id) else panic("a job ends only once")
   match stage {
     :waiting => {}
     :ready(rank) => _ = @line.remove(rank)
@@ -109,5 +126,5 @@ pub fn Followed.remove(edit self, id: JobId) -> (List<K>, J?) {
     :running(worker) => _ = @attempts.remove(worker)
   }
 
-  (keys.keys(), record)
+  (keys.keys().filter(key => not awaited.has(key)), record)
 }

@@ -508,6 +508,15 @@ pub fn Schedule.finish_followed(edit self, worker: WorkerId) {
   _ = @end_followed(@followed_job_of(worker) else panic("the worker has a followed job"))
 }
 
+// Ends a followed job wherever it is, and returns its record. If the job is running, this changes
+// nothing and returns none. It leaves its chains at once, so nothing can be pending.
+pub fn Schedule.withdraw(edit self, id: JobId) -> J? {
+  require @pending_count() == 0
+
+  if @chains.followed.is_running(id) { return none }
+  @end_followed(id) else panic("a job that isn't running has its record")
+}
+
 // Returns the job's record, unless that's lent.
 fn Schedule.end_followed(edit self, id: JobId) -> J? {
   (keys, record) = @chains.remove_followed(id)

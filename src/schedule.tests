@@ -302,3 +302,30 @@ test "just the jobs that the plain version would run are ready" (
 
   expect trial.model.jobs.is_empty() and trial.schedule.chains.is_empty()
 }
+
+test "a job can be withdrawn from anywhere in a chain, whichever of its neighbors go too" {
+  var jobs = Jobs.new(1), left: List<Int> = [0, 1, 2, 3]
+  for job in left { _ = jobs.follow(['a'], job) }
+  for _ in 0..3 {
+    job = left.remove(each(0..4) % left.size)
+    expect jobs.withdraw(job) == job
+    jobs.catch_up()
+  }
+
+  jobs.submit(['a'], 4)
+  expect jobs.unfinished_count == 2 and jobs.ready_now() == 1 and jobs.lend_followed(1) == left[0]
+
+  jobs.finish_followed(1)
+  expect jobs.run_all() == [[4]] and jobs.chains.is_empty()
+}
+
+test "a paused job that's withdrawn leaves no pause behind" {
+  var jobs = Jobs.new(16)
+  id = jobs.follow(['a', 'b'], 1)
+  jobs.submit(['b'], 2)
+  jobs.pause_followed(1, -jobs.lend_followed(1), at(5))
+  expect jobs.next_pause_end() == at(5) and jobs.ready_now() == 0
+
+  expect jobs.withdraw(id) == -1 and jobs.next_pause_end() is none
+  expect jobs.run_all() == [[2]] and jobs.chains.is_empty()
+}

@@ -52,6 +52,20 @@ fn Plain.finish(edit self, turn: Turn) {
   }
 }
 
+// The job is forgotten as if it had never been submitted.
+fn Plain.withdraw(edit self, job: Int) {
+  @ready.retain(turn => turn.jobs != [job])
+  for key in Set.of(@keys_of[job]) {
+    was_first = @chains[key][0] == job
+    @chains[key].retain(other => other != job)
+    if @chains[key].is_empty() {
+      _ = @chains.swap_remove(key)
+    } else if was_first {
+      @offer(@chains[key][0])
+    }
+  }
+}
+
 // A batch that has been run, and isn't reported yet. A paused turn has just the jobs that are left.
 type Batch {
   report: Report<Int, Int> = Report {},
@@ -87,13 +101,24 @@ fn Trial.follow(edit self, keys: [Int]) {
   @plain.submit(keys)
 }
 
+// Withdraws any one of the followed jobs that haven't ended.
+fn Trial.withdraw(edit self) {
+  job = @rng.choice(@plain.followed.keys()) else return
+  @schedule.catch_up()
+  expect @schedule.withdraw(job) == job
+  @plain.withdraw(job)
+  _ = @plain.followed.swap_remove(job)
+}
+
 // Runs the next job, which is a followed one. It sometimes pauses, for no time.
 fn Trial.run_followed(edit self) {
   turn = @plain.ready.pop_front() else panic("a job was lent that isn't ready")
   job = @schedule.lend_followed(1)
-  expect turn.jobs == [job]
+  @schedule.catch_up()
+  expect turn.jobs == [job] and @schedule.withdraw(job) is none
   if @rng.below(10) > 0 {
     @schedule.finish_followed(1)
+    _ = @plain.followed.swap_remove(job)
     return @plain.finish(turn)
   }
 
@@ -214,18 +239,25 @@ test "generated bursts get the plain version's turns" (seed: u32, burst_count: B
   trial.drain()
 }
 
-test "followed jobs get the plain version's turns too" (seed: u32, burst_count: BurstCount) {
+test "so do followed jobs, and the jobs behind those that are withdrawn" (
+  seed: u32,
+  burst_count: BurstCount,
+) {
   set_time_limit(120s)
   var rng = random.new(seed), trial = Trial.new(seed, turn_sizes[rng.below(turn_sizes.size)])
   for _ in 0..burst_count {
     key_count = 1 << rng.below(9)
     followed_percent = [3, 50, 100][rng.below(3)]
-    for _ in 0..rng.below(600) {
+    for _ in 0..rng.below(800) {
       keys = trial.pick_keys([0, 1, 1, 1, 2, 3][rng.below(6)], key_count, min(key_count, 4))
       if rng.below(100) < followed_percent { trial.follow(keys) } else { trial.submit(keys) }
     }
 
-    for _ in 0..rng.below(400) { trial.work() }
+    // Withdrawing most of them has the links compacted while others still wait.
+    withdrawn_percent = [0, 30, 90][rng.below(3)]
+    for _ in 0..rng.below(600) {
+      if rng.below(100) < withdrawn_percent { trial.withdraw() } else { trial.work() }
+    }
   }
 
   trial.drain()
