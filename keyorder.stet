@@ -34,7 +34,7 @@ pub port type Executor<K: Key + Copy + Owned, J: Owned> { role: Role<K, J> }
 pub type Outcome = done | retry_after(Duration)
 
 // How a followed job ended. A record has the edits that its handler made.
-pub type Fate<J: Owned> = done(J)
+pub type Fate<J: Owned> = done(J) | withdrawn(J)
 
 // Stands for a followed job, inside the block that's given to `follow`.
 pub unique type Following { follower: Follower }
@@ -107,6 +107,14 @@ pub fn wait_for_fate<K: Key + Copy + Owned, J: Owned>(
       fail tasks.cancel_reason() else panic("only a cancel ends a wait that has no timeout")
     :unknown => panic("this job's fate was already taken, or it's another executor's")
   }
+}
+
+// Takes back a followed job, so that those behind it go on without it. It never waits, and a
+// canceled caller can call it. If the job's handler is running, that attempt is its last, and the
+// job is withdrawn only if it asks for a retry. A fate that's settled doesn't change.
+pub fn withdraw<K: Key + Copy + Owned, J: Owned>(executor: port Executor<K, J>, job: Following)
+    uses tasks {
+  executor.withdraw(the_board, job.follower)
 }
 
 // Passes jobs to `handle`, one at a time, until the executor is closed and every job is done. Call

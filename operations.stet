@@ -28,6 +28,10 @@ internal fn Executor.follow(edit self, _at: Int, keys: [K], take job: J) -> Foll
   @role.as_board().follow(keys, job)
 }
 
+internal fn Executor.withdraw(edit self, _at: Int, follower: Follower) uses tasks {
+  @role.as_board().withdraw(follower)
+}
+
 internal fn Executor.take_news(edit self, _at: Int, follower: Follower) -> News<J> {
   @role.as_board().take_news(follower)
 }

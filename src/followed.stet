@@ -19,6 +19,8 @@ type Job<K: Key + Copy + Owned, J: Owned> {
   // This is none while it's lent.
   record: J?,
   stage: Stage = :waiting,
+  // It was withdrawn while it was running.
+  is_last_attempt: Bool = false,
   keys: Set<K> = Set(),
   // The keys that it doesn't hold yet, each with the link just ahead of the job's in that chain.
   // Links only lead to later ones, so this is what lets one be taken from the middle. Once the
@@ -98,8 +100,16 @@ pub fn Followed.lend(edit self, worker: WorkerId) -> J {
   job.record.take() else panic("a ready job has its record")
 }
 
+pub fn Followed.forbid_retry(edit self, id: JobId) { @jobs.entries[id].is_last_attempt = true }
+
+pub fn Followed.may_retry(self, worker: WorkerId) -> Bool {
+  @job_of(worker) is some(id) and not @jobs.entries[id].is_last_attempt
+}
+
 // Takes back the record that was lent, with its handler's edits.
 pub fn Followed.pause(edit self, worker: WorkerId, take record: J, ends: MonotonicTime) {
+  require @may_retry(worker)
+
   id = @attempts.remove(worker) else panic("the worker has a followed job")
   edit job = @jobs.entries[id]
   job.record = record
@@ -118,7 +128,7 @@ pub fn Followed.resume(edit self, now: MonotonicTime, ticket: Int) {
 // Forgets a job that has no link in any chain. Returns the keys that it holds, and its record
 // unless that's lent.
 pub fn Followed.remove(edit self, id: JobId) -> (List<K>, J?) {
-  Job { record, stage, keys, awaited } = @jobs.remove(id) else panic("a job ends only once")
+  Job { record, stage, keys, awaited, .. } = @jobs.remove(id) else panic("a job ends only once")
   match stage {
     :waiting => {}
     :ready(rank) => _ = @line.remove(rank)

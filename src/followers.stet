@@ -30,12 +30,14 @@ pub fn Followers.is_unsettled(self, follower: Follower) -> Bool {
   @unsettled.entries.get(follower.job) == follower
 }
 
-// Keeps a job's fate, and wakes its follower. If that has gone, the fate is returned.
-pub fn Followers.settle(edit self, job: JobId, take fate: Fate<J>) -> Fate<J>? uses tasks {
-  follower = @unsettled.remove(job) else return fate
+// Returns false if the job's follower has gone.
+pub fn Followers.is_followed(self, job: JobId) -> Bool { @unsettled.entries.has(job) }
+
+// Keeps a job's fate, and wakes its follower.
+pub fn Followers.settle(edit self, job: JobId, take fate: Fate<J>) uses tasks {
+  follower = @unsettled.remove(job) else panic("a fate is settled once, for a follower")
   @settled.entries[job] = Settled { follower, fate }
   follower.has_fate.wake_all()
-  none
 }
 
 // A follower that's given its fate is forgotten.

@@ -490,6 +490,10 @@ pub fn Schedule.lend_followed(edit self, worker: WorkerId) -> J {
   @chains.followed.lend(worker)
 }
 
+pub fn Schedule.may_retry_followed(self, worker: WorkerId) -> Bool {
+  @chains.followed.may_retry(worker)
+}
+
 pub fn Schedule.pause_followed(edit self, worker: WorkerId, take job: J, ends: MonotonicTime) {
   @chains.followed.pause(worker, job, ends)
 }
@@ -508,12 +512,17 @@ pub fn Schedule.finish_followed(edit self, worker: WorkerId) {
   _ = @end_followed(@followed_job_of(worker) else panic("the worker has a followed job"))
 }
 
-// Ends a followed job wherever it is, and returns its record. If the job is running, this changes
-// nothing and returns none. It leaves its chains at once, so nothing can be pending.
+// Ends a followed job wherever it is, and returns its record. It leaves its chains at once, so
+// nothing can be pending. If the job is running, this only makes that attempt its last, and returns
+// none.
 pub fn Schedule.withdraw(edit self, id: JobId) -> J? {
   require @pending_count() == 0
 
-  if @chains.followed.is_running(id) { return none }
+  if @chains.followed.is_running(id) {
+    @chains.followed.forbid_retry(id)
+    return none
+  }
+
   @end_followed(id) else panic("a job that isn't running has its record")
 }
 

@@ -1,7 +1,7 @@
-// Follows jobs to their fates.
+// Follows jobs to their fates, and withdraws them.
 
 import cores
-import keyorder { Executor, Fate, Outcome }
+import keyorder { Executor, Fate, Following, Outcome }
 import sim
 import tasks
 
@@ -10,8 +10,8 @@ data Job { id: Int, work: Duration = 0s, retries: Int = 0, pause: Duration = 1h,
 
 locked port Jobs = Executor<Int, Job>
 
-locked port Diary = Runs { finish, finished, count_up }
-type Runs { ids: List<Int> = [], counter: Int = 0 }
+locked port Diary = Runs { finish, finished, count_up, add_workers, worker_count }
+type Runs { ids: List<Int> = [], counter: Int = 0, workers: Int = 0 }
 
 fn Runs.finish(edit self, id: Int) { @ids.push(id) }
 
@@ -21,6 +21,10 @@ fn Runs.count_up(edit self) -> Int {
   @counter += 1
   @counter
 }
+
+fn Runs.add_workers(edit self, count: Int) { @workers += count }
+
+fn Runs.worker_count(self) -> Int { @workers }
 
 with Jobs = keyorder.new<Int, Job>(), Diary = Runs {}
 
@@ -39,9 +43,14 @@ fn fate_of(keys: [Int], job: Job) -> Fate<Job> {
 // Runs the caller on one thread and the workers on others, and then closes the executor.
 fn beside_workers<E: Copy>(worker_count: Int, caller: concurrent fn() fails E) {
   tasks.limit_waits(24h, () => cores.each(worker_count + 1, thread => {
-    if thread > 0 { return keyorder.work(Jobs, handle) }
-    caller()
-    keyorder.close(Jobs)
+    if thread == 0 {
+      caller()
+      return keyorder.close(Jobs)
+    }
+
+    Diary.add_workers(1)
+    keyorder.work(Jobs, handle)
+    Diary.add_workers(-1)
   }))
 }
 
@@ -163,4 +172,153 @@ test "asking for a fate twice, or of the wrong executor, panics in the caller al
     expect keyorder.wait_for_fate(Jobs, job) == :done(Job { id: 1, answer: 1 })
     expect tasks.isolated(() => keyorder.wait_for_fate(Jobs, job)) fails tasks.StopReport { .. }
   }))
+}
+
+fn withdraw_and_wait(job: Following) -> Fate<Job> {
+  keyorder.withdraw(Jobs, job)
+  keyorder.wait_for_fate(Jobs, job)
+}
+
+fn counts() -> (Int, Int) {
+  (keyorder.unfinished_count(Jobs), keyorder.active_key_count(Jobs))
+}
+
+test "withdrawing a job frees its other key at once, though the job ahead of it is paused" {
+  (p, w, x, y) = (1, 2, 3, 4)
+  simulate(only: [], () => beside_workers(2, () => {
+    keyorder.submit(Jobs, [1], Job { id: p, retries: 1 })
+    _ = tasks.sleep(1m)
+    keyorder.follow(Jobs, [1, 2], Job { id: w }, job => {
+      keyorder.submit(Jobs, [2], Job { id: x })
+      keyorder.submit(Jobs, [1], Job { id: y })
+      _ = tasks.sleep(1m)
+      expect Diary.finished().is_empty()
+      expect withdraw_and_wait(job) == :withdrawn(Job { id: w })
+    })
+
+    _ = tasks.sleep(1m)
+    expect Diary.finished() == [x] and counts() == (2, 1)
+  }))
+
+  expect Diary.finished() == [x, p, y]
+}
+
+test "withdrawing a paused job lets a closed executor finish without waiting for the pause" {
+  sim.set_max_delay(0ms)
+  start = Clock.monotonic()
+  stubborn = Job { id: 1, retries: Int.max_value() }
+  has_job_behind = each(true, false)
+  beside_workers(2, () => keyorder.follow(Jobs, [1], stubborn, job => {
+    if has_job_behind { keyorder.submit(Jobs, [1], Job { id: 2 }) }
+    keyorder.close(Jobs)
+    expect tasks.limit_waits(1s, () => keyorder.wait_for_fate(Jobs, job)) fails :timed_out
+    keyorder.withdraw(Jobs, job)
+    expect withdraw_and_wait(job) == :withdrawn(Job { ..stubborn, answer: 1 })
+
+    // The workers have to be woken by the withdrawal, and not by the next `close`.
+    _ = tasks.sleep(1s)
+    expect Diary.worker_count() == 0
+  }))
+
+  expect Clock.monotonic() - start < 3s and Diary.finished().size == Int(has_job_behind)
+  expect counts() == (0, 0) and keyorder.abandoned_count(Jobs) == 0
+  expect fate_of([1], Job { id: 3 }) fails keyorder.Closed {}
+}
+
+// Follows the jobs from `id` to 10 on one key, each inside the last. Job 2 runs from 1 s to 3 s.
+fn follow_from(id: Int) {
+  if id > 10 { return keyorder.close(Jobs) }
+  job = Job { id, work: if id == 2 { 2s } else { 0s } }
+  keyorder.follow(
+    Jobs,
+    [1],
+    job,
+    following => tasks.all(
+      () => follow_from(id + 1),
+      () => if id is 1 | 3 | 7 | 10 {
+        _ = tasks.sleep(2s)
+        expect withdraw_and_wait(following)
+          == if id == 1 { :done(Job { id, answer: 1 }) } else { :withdrawn(job) }
+        expect Diary.finished() == [1]
+      },
+    ).0,
+  )
+}
+
+test "of ten followed jobs on a key, three are withdrawn while the second runs" {
+  sim.set_max_delay(0ms)
+  tasks.all(
+    () => {
+      _ = tasks.sleep(1s)
+      keyorder.work(Jobs, handle)
+    },
+    () => follow_from(1),
+  )
+
+  expect Diary.finished() == [1, 2, 4, 5, 6, 8, 9]
+}
+
+test "a canceled caller can withdraw a ready job and take its fate, with no worker" {
+  sim.set_max_delay(0ms)
+  fate = tasks.limit_waits(1s, () => keyorder.follow(Jobs, [1, 2], Job { id: 1 }, job => {
+    expect keyorder.wait_for_fate(Jobs, job) fails :timed_out
+    expect tasks.is_canceled()
+    withdraw_and_wait(job)
+  }))
+
+  expect fate == :withdrawn(Job { id: 1 }) and counts() == (0, 0)
+}
+
+test "a withdrawal ends a wait for the backlog" {
+  sim.set_max_delay(0ms)
+  keyorder.follow(
+    Jobs,
+    [1],
+    Job { id: 1 },
+    job => tasks.limit_waits(
+      1h,
+      () => _ = tasks.all(
+        () => keyorder.wait_for_backlog(Jobs, 0),
+        () => {
+          _ = tasks.sleep(1s)
+          keyorder.withdraw(Jobs, job)
+        },
+      ),
+    ),
+  )
+}
+
+test "a withdrawn job isn't held up by a slow or paused job that would have shared its turn" {
+  sim.set_max_delay(0ms)
+  ahead = each(Job { id: 2, work: 1h }, Job { id: 2, retries: 1 })
+  keyorder.submit(Jobs, [1], Job { id: 1 })
+  keyorder.submit(Jobs, [1], ahead)
+  keyorder.follow(Jobs, [1], Job { id: 3 }, job => beside_workers(1, () => {
+    keyorder.submit(Jobs, [1], Job { id: 4 })
+    _ = tasks.sleep(1s)
+    expect withdraw_and_wait(job) == :withdrawn(Job { id: 3 }) and counts() == (2, 1)
+  }))
+
+  expect Diary.finished() == [1, 2, 4]
+}
+
+test "an attempt that's running is the last, even if the follower then leaves" {
+  sim.set_max_delay(0ms)
+  slow = Job { id: 1, work: 2s, retries: each(0, 1), pause: 0s }
+  does_wait = each(true, false)
+  beside_workers(2, () => keyorder.follow(Jobs, [1], slow, job => {
+    keyorder.submit(Jobs, [1], Job { id: 2 })
+    _ = tasks.sleep(1s)
+    keyorder.withdraw(Jobs, job)
+    if not does_wait { return }
+    edited = Job { ..slow, answer: 1 }
+    expect keyorder.wait_for_fate(Jobs, job)
+      == if slow.retries == 0 { :done(edited) } else { :withdrawn(edited) }
+
+    // This comes too late to change anything.
+    keyorder.withdraw(Jobs, job)
+  }))
+
+  expect Diary.finished() == if slow.retries == 0 { [1, 2] } else { [2] }
+  expect counts() == (0, 0)
 }

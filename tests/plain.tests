@@ -114,8 +114,7 @@ fn Trial.withdraw(edit self) {
 fn Trial.run_followed(edit self) {
   turn = @plain.ready.pop_front() else panic("a job was lent that isn't ready")
   job = @schedule.lend_followed(1)
-  @schedule.catch_up()
-  expect turn.jobs == [job] and @schedule.withdraw(job) is none
+  expect turn.jobs == [job]
   if @rng.below(10) > 0 {
     @schedule.finish_followed(1)
     _ = @plain.followed.swap_remove(job)

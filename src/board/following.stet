@@ -16,6 +16,16 @@ pub fn Board.follow(edit self, keys: [K], take job: J) -> Follower fails Closed 
   @followers.add(id)
 }
 
+pub fn Board.withdraw(edit self, follower: Follower) uses tasks {
+  if not @followers.is_unsettled(follower) { return }
+  @schedule.catch_up()
+  if @schedule.withdraw(follower.job) is some(job) {
+    @followers.settle(follower.job, :withdrawn(job))
+  }
+
+  @catch_up()
+}
+
 pub fn Board.take_news(edit self, follower: Follower) -> News<J> { @followers.take_news(follower) }
 
 pub fn Board.stop_following(edit self, follower: Follower) -> News<J> {
@@ -41,16 +51,18 @@ pub fn Board.end_attempt(
   now: MonotonicTime,
 ) -> Fate<J>? uses tasks {
   id = @schedule.followed_job_of(worker) else panic("the worker has a followed job")
-  if retry_at is some(ends) {
+  if retry_at is some(ends) and @schedule.may_retry_followed(worker) {
     alarm = @schedule.next_pause_end()
     @schedule.pause_followed(worker, job, ends)
     @wake_if_pause_ends_before(alarm)
     return none
   }
 
-  unwanted = @followers.settle(id, :done(job))
-  if unwanted is none { @finish_followed(worker, now) }
-  unwanted
+  fate: Fate<J> = if retry_at is none { :done(job) } else { :withdrawn(job) }
+  if not @followers.is_followed(id) { return fate }
+  @followers.settle(id, fate)
+  @finish_followed(worker, now)
+  none
 }
 
 pub fn Board.finish_followed(edit self, worker: WorkerId, now: MonotonicTime) uses tasks {
