@@ -33,8 +33,9 @@ pub port type Executor<K: Key + Copy + Owned, J: Owned> { role: Role<K, J> }
 // is run again once that much time has passed, with any changes that the handler made to it.
 pub type Outcome = done | retry_after(Duration)
 
-// How a followed job ended. A record has the edits that its handler made.
-pub type Fate<J: Owned> = done(J) | withdrawn(J)
+// How a followed job ended. A record has the edits that its handler made. `abandoned` means that
+// its worker was stopped, and the record was lost with that.
+pub type Fate<J: Owned> = done(J) | withdrawn(J) | abandoned
 
 // Stands for a followed job, inside the block that's given to `follow`.
 pub unique type Following { follower: Follower }

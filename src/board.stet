@@ -268,6 +268,7 @@ pub fn Board.leave(edit self, worker: WorkerId, now: MonotonicTime) uses tasks {
   claim @schedule.is_caught_up() and not @has_sleepers
 
   if @receipts.write_off<J>(worker) is some(lost) { @settle(lost, now) }
+  @abandon_followed(worker)
   @schedule.catch_up()
   @roster.remove(worker)
   @wake_workers()

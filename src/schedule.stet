@@ -512,6 +512,11 @@ pub fn Schedule.finish_followed(edit self, worker: WorkerId) {
   _ = @end_followed(@followed_job_of(worker) else panic("the worker has a followed job"))
 }
 
+pub fn Schedule.abandon_followed(edit self, worker: WorkerId) {
+  @abandoned_count += 1
+  @finish_followed(worker)
+}
+
 // Ends a followed job wherever it is, and returns its record. It leaves its chains at once, so
 // nothing can be pending. If the job is running, this only makes that attempt its last, and returns
 // none.

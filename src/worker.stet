@@ -64,7 +64,10 @@ fn work_until_closed<K: Key + Copy + Owned, J: Owned>(
       :leave => return
       :sleep(_) => now = Clock.monotonic()
       :linger => now = linger()
-      :dismiss(stopped) => dismiss(executor, edit me, stopped)
+      :dismiss(stopped) => {
+        dismiss(executor, edit me, stopped)
+        let_followers_run()
+      }
       :run(limit, last_seat) => {
         if not fetch_batch(executor, me, limit) { continue }
         began = Clock.monotonic()

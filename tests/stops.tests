@@ -1,7 +1,7 @@
 // Stops workers by panics and limits, while the program lives on.
 
 import cores
-import keyorder { Executor, Outcome }
+import keyorder { Executor, Fate, Outcome }
 import sim
 import tasks
 
@@ -240,4 +240,66 @@ test "an abandoned job's own cleanup runs once, before its key passes on"
 
   expect Console.print.calls.map(call => call.args.t)
     == [1, 2, 3].flat_map(id => ["began {id}", "discarded {id}"])
+}
+
+type Ending = finishes | retries | panics
+
+// Job 1 takes two hours, and has a cleanup to run if it panics. An edit makes it negative.
+fn end_as(ending: Ending, edit id: Int) -> Outcome {
+  if id != 1 { return run(id) }
+  Diary.record(:began(1))
+  if ending is :panics { return panic_with_draft() }
+  _ = tasks.sleep(2h)
+  id = -1
+  Diary.record(:finished(1))
+  if ending is :retries { :retry_after(0s) } else { :done }
+}
+
+test "a job that's withdrawn as it runs has the fate that its handler gives it" {
+  sim.allow_panics(1)
+  (ending, fate, last_event) = each(
+    (Ending.finishes, Fate<Int>.done(-1), Event.finished(1)),
+    (Ending.retries, Fate<Int>.withdrawn(-1), Event.finished(1)),
+    (Ending.panics, Fate<Int>.abandoned, Event.undone),
+  )
+
+  simulate(only: [], () => tasks.limit_waits(24h, () => cores.each(3, thread => {
+    if thread > 0 {
+      return tasks.isolated(
+        () => keyorder.work(Jobs, (edit id) => end_as(ending, edit id))
+      ) catch tasks.StopReport(_) {}
+    }
+
+    keyorder.follow(Jobs, [1], 1, job => {
+      keyorder.submit(Jobs, [1], 2)
+      _ = tasks.sleep(1h)
+      keyorder.withdraw(Jobs, job)
+      expect keyorder.wait_for_fate(Jobs, job) == fate and Diary.all().has(last_event)
+      expect keyorder.abandoned_count(Jobs) == Int(ending is :panics)
+    })
+
+    keyorder.close(Jobs)
+  })))
+
+  expect Diary.all() == [:began(1), last_event, :began(2), :finished(2)]
+  expect_ended(abandoned_count: Int(ending is :panics))
+}
+
+test "a followed job's abandonment waits for the next worker, and ends a wait for the backlog" {
+  sim.allow_panics(1)
+  is_followed = each(true, false)
+  keyorder.follow(Jobs, [1], 1, job => {
+    if not is_followed { return }
+    expect isolated_worker(handle: id => run(id, true)) == :panic
+    expect tasks.limit_waits(1h, () => keyorder.wait_for_fate(Jobs, job)) fails :timed_out
+    tasks.limit_waits(1h, () => _ = tasks.all(() => keyorder.wait_for_backlog(Jobs, 0), finish))
+    expect keyorder.wait_for_fate(Jobs, job) is :abandoned
+  })
+
+  if not is_followed {
+    expect isolated_worker(handle: id => run(id, true)) == :panic
+  }
+
+  finish()
+  expect_ended(abandoned_count: 1)
 }

@@ -71,6 +71,15 @@ pub fn Board.finish_followed(edit self, worker: WorkerId, now: MonotonicTime) us
   @catch_up()
 }
 
+// Gives up any followed job that a stopped worker had. The caller has to take the step that it
+// leaves.
+fn Board.abandon_followed(edit self, worker: WorkerId) uses tasks {
+  id = @schedule.followed_job_of(worker) else return
+  @schedule.abandon_followed(worker)
+  if @followers.is_followed(id) { @followers.settle(id, :abandoned) }
+  @wake_if_backlog_fell()
+}
+
 // Takes the pending steps, and wakes whoever then has something to do.
 fn Board.catch_up(edit self) uses tasks {
   @schedule.catch_up()
