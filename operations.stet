@@ -32,11 +32,11 @@ internal fn Executor.withdraw(edit self, _at: Int, follower: Follower) uses task
   @role.as_board().withdraw(follower)
 }
 
-internal fn Executor.take_news(edit self, _at: Int, follower: Follower) -> News<J> {
+internal fn Executor.take_news(edit self, _at: Int, follower: Follower) -> News<J> uses tasks {
   @role.as_board().take_news(follower)
 }
 
-internal fn Executor.stop_following(edit self, _at: Int, follower: Follower) -> News<J> {
+internal fn Executor.stop_following(edit self, _at: Int, follower: Follower) -> News<J> uses tasks {
   @role.as_board().stop_following(follower)
 }
 
@@ -96,6 +96,10 @@ internal fn Executor.deal(edit self, _at: Int, trip: Trip, limit: Int) -> Turns<
 
 internal fn Executor.lend_followed(edit self, _at: Int, worker: WorkerId) -> J? uses tasks {
   @role.as_board().lend_followed(worker)
+}
+
+internal fn Executor.take_unwanted(edit self, _at: Int) -> Fate<J>? uses tasks {
+  @role.as_board().take_unwanted()
 }
 
 internal fn Executor.end_attempt(

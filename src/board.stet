@@ -54,14 +54,15 @@ pub data Worker {
 
 // What a worker should do next. `run` holds how many turns to ask `deal` for, and the board's
 // `last_seat`, which `run_followed` holds too. `sleep` holds the end of the first pause, if any job
-// is paused. `linger` means to come back in a moment, and `dismiss` to clear the desk of a worker
-// that was stopped.
+// is paused. `linger` means to come back in a moment, `dismiss` to clear the desk of a worker
+// that was stopped, and `discard` to drop the record that a stopped follower has left.
 pub type Order =
   | run(Int, Int)
   | run_followed(Int)
   | sleep(MonotonicTime?)
   | linger
   | dismiss(Badge)
+  | discard
   | leave
 
 pub type Board<K: Key + Copy + Owned, J: Owned> {
@@ -171,6 +172,7 @@ fn Board.notice_stops(edit self) uses tasks {
   count = tasks.end_wake_count()
   if replace(edit @end_wake_count, count) == count { return }
   @roster.find_stopped()
+  @followers.find_stopped()
   for unit in @waiter_counts.entries.keys() {
     if unit.has_ended() { @forget_waiters(unit) }
   }
@@ -185,11 +187,12 @@ pub fn Board.exchange(
   now: MonotonicTime,
   arrivals: [Trip] = [],
 ) -> Order uses tasks {
-  // Workers leave just when the executor is closed, no job is unfinished and no stopped worker is
-  // left to dismiss.
+  // Workers leave just when the executor is closed, no job is unfinished and there's no stopped
+  // worker or follower left to clear up after.
   claim (result is :dismiss(_)) == (@roster.any_stopped() is not none)
+  claim (result is :discard) == (@followers.has_unwanted() and result is not :dismiss(_))
   claim (result is :leave)
-    == (@is_closing and @schedule.unfinished_count == 0 and result is not :dismiss(_))
+    == (@is_closing and @schedule.unfinished_count == 0 and result is not :dismiss(_) | :discard)
 
   // A worker sleeps only if no turn is ready, and no pending step could make one so or free a key.
   claim if result is :sleep(_) and worker.batch_limit >= 1 and @roster.worker_count() >= 1 {
@@ -204,6 +207,7 @@ pub fn Board.exchange(
   @settle(report, now)
   @notice_stops()
   if @roster.any_stopped() is some(badge) { return :dismiss(badge) }
+  if @followers.has_unwanted() { return :discard }
   if @is_closed() { return :leave }
 
   submitted_count = @schedule.submitted_count()
@@ -249,8 +253,12 @@ pub fn Board.deal(edit self, trip: Trip, limit: Int) -> Turns<K, J>? uses tasks 
   if @schedule.ready_count() == 0 or @schedule.is_followed_next() { return none }
   batch = @schedule.deal(limit)
   @receipts.keep_for_batch(trip, batch)
-  if @schedule.ready_count() + @schedule.pending_count() > 0 { @wake_workers() }
+  @wake_if_work_is_left()
   batch
+}
+
+fn Board.wake_if_work_is_left(edit self) uses tasks {
+  if @schedule.ready_count() + @schedule.pending_count() > 0 { @wake_workers() }
 }
 
 fn Board.should_linger(self) -> Bool {

@@ -136,5 +136,7 @@ pub fn Followed.remove(edit self, id: JobId) -> (List<K>, J?) {
     :running(worker) => _ = @attempts.remove(worker)
   }
 
+  // Otherwise each collection would keep a little room.
+  if @size() == 0 { self = Followed {} }
   (keys.keys().filter(key => not awaited.has(key)), record)
 }

@@ -1,4 +1,7 @@
 // Knows who is following each job, and keeps a job's fate until its follower takes it.
+//
+// A follower that a panic or a limit stops can't say that it has gone. That's found out when its
+// job ends, or by a search of the fates if the job had already ended.
 
 import tasks
 import ../keyorder { Fate }
@@ -11,45 +14,85 @@ pub data Follower { job: JobId, has_fate: tasks.Notify }
 // `unknown` means that the fate has been taken, or that the job is another executor's.
 pub type News<J: Owned> = unsettled | settled(Fate<J>) | unknown
 
-type Settled<J: Owned> { follower: Follower, fate: Fate<J> }
+type Member { follower: Follower, unit: tasks.UnitId, end_wake: tasks.EndWake }
+type Settled<J: Owned> { member: Member, fate: Fate<J> }
 
 pub type Followers<J: Owned> {
-  unsettled: LeanMap<JobId, Follower> = LeanMap.new(),
+  unsettled: LeanMap<JobId, Member> = LeanMap.new(),
   settled: LeanMap<JobId, Settled<J>> = LeanMap.new(),
+  // The fates of followers that were stopped, which a worker has yet to drop.
+  unwanted: LeanMap<JobId, Fate<J>> = LeanMap.new(),
 }
 
 pub fn Followers.new() -> Followers<J> { Followers {} }
 
-pub fn Followers.add(edit self, job: JobId) -> Follower uses tasks {
+// Makes the caller a job's follower. If it's stopped, `has_news` is woken.
+pub fn Followers.add(edit self, job: JobId, has_news: tasks.Notify) -> Follower uses tasks {
   follower = Follower { job, has_fate: tasks.Notify.new() }
-  @unsettled.entries[job] = follower
+  @unsettled.entries[job] = Member {
+    follower,
+    unit: tasks.current_unit(),
+    end_wake: has_news.wake_one_at_end(),
+  }
+
   follower
 }
 
 pub fn Followers.is_unsettled(self, follower: Follower) -> Bool {
-  @unsettled.entries.get(follower.job) == follower
+  @unsettled.entries.get(follower.job)?.follower == follower
 }
 
-// Returns false if the job's follower has gone.
-pub fn Followers.is_followed(self, job: JobId) -> Bool { @unsettled.entries.has(job) }
+// Returns false if the job's follower has gone, and forgets one that was stopped.
+pub fn Followers.check_follower(edit self, job: JobId) -> Bool uses tasks {
+  if @unsettled.entries.get(job) is some(member) and member.unit.has_ended() { @forget(job) }
+  @unsettled.entries.has(job)
+}
+
+fn Followers.forget(edit self, job: JobId) uses tasks {
+  member = @unsettled.remove(job) else panic("the follower was just seen")
+  member.end_wake.cancel()
+}
 
 // Keeps a job's fate, and wakes its follower.
 pub fn Followers.settle(edit self, job: JobId, take fate: Fate<J>) uses tasks {
-  follower = @unsettled.remove(job) else panic("a fate is settled once, for a follower")
-  @settled.entries[job] = Settled { follower, fate }
-  follower.has_fate.wake_all()
+  member = @unsettled.remove(job) else panic("a fate is settled once, for a follower")
+  @settled.entries[job] = Settled { member, fate }
+  member.follower.has_fate.wake_all()
 }
 
 // A follower that's given its fate is forgotten.
-pub fn Followers.take_news(edit self, follower: Follower) -> News<J> {
+pub fn Followers.take_news(edit self, follower: Follower) -> News<J> uses tasks {
   if @is_unsettled(follower) { return :unsettled }
-  if @settled.entries.get(follower.job)?.follower != follower { return :unknown }
-  Settled { fate, .. } = @settled.remove(follower.job) else panic("the fate was just seen")
-  :settled(fate)
+  if @settled.entries.get(follower.job)?.member.follower != follower { return :unknown }
+  :settled(@take_fate(follower.job))
+}
+
+fn Followers.take_fate(edit self, job: JobId) -> Fate<J> uses tasks {
+  Settled { member, fate } = @settled.remove(job) else panic("the fate was just seen")
+  member.end_wake.cancel()
+  fate
 }
 
 // Forgets a follower, and returns any fate that it hasn't taken.
-pub fn Followers.remove(edit self, follower: Follower) -> News<J> {
-  if @is_unsettled(follower) { _ = @unsettled.remove(follower.job) }
+pub fn Followers.remove(edit self, follower: Follower) -> News<J> uses tasks {
+  if @is_unsettled(follower) { @forget(follower.job) }
   @take_news(follower)
+}
+
+pub fn Followers.find_stopped(edit self) uses tasks {
+  jobs = @settled.entries.filter_map((job, settled) => {
+    if settled.member.unit.has_ended() { job } else { none }
+  })
+
+  for job in jobs {
+    fate = @take_fate(job)
+    @unwanted.entries[job] = fate
+  }
+}
+
+pub fn Followers.has_unwanted(self) -> Bool { not @unwanted.entries.is_empty() }
+
+pub fn Followers.take_unwanted(edit self) -> Fate<J>? {
+  if not @has_unwanted() { return none }
+  @unwanted.remove(@unwanted.entries.key_at(0))
 }

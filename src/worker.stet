@@ -68,6 +68,7 @@ fn work_until_closed<K: Key + Copy + Owned, J: Owned>(
         dismiss(executor, edit me, stopped)
         let_followers_run()
       }
+      :discard => _ = executor.take_unwanted(the_board)
       :run(limit, last_seat) => {
         if not fetch_batch(executor, me, limit) { continue }
         began = Clock.monotonic()

@@ -13,7 +13,7 @@ pub fn Board.follow(edit self, keys: [K], take job: J) -> Follower fails Closed 
   @schedule.catch_up()
   id = @schedule.follow(keys, job)
   @catch_up()
-  @followers.add(id)
+  @followers.add(id, @has_news)
 }
 
 pub fn Board.withdraw(edit self, follower: Follower) uses tasks {
@@ -26,9 +26,11 @@ pub fn Board.withdraw(edit self, follower: Follower) uses tasks {
   @catch_up()
 }
 
-pub fn Board.take_news(edit self, follower: Follower) -> News<J> { @followers.take_news(follower) }
+pub fn Board.take_news(edit self, follower: Follower) -> News<J> uses tasks {
+  @followers.take_news(follower)
+}
 
-pub fn Board.stop_following(edit self, follower: Follower) -> News<J> {
+pub fn Board.stop_following(edit self, follower: Follower) -> News<J> uses tasks {
   @followers.remove(follower)
 }
 
@@ -36,8 +38,14 @@ pub fn Board.stop_following(edit self, follower: Follower) -> News<J> {
 pub fn Board.lend_followed(edit self, worker: WorkerId) -> J? uses tasks {
   if not @schedule.is_followed_next() { return none }
   job = @schedule.lend_followed(worker)
-  if @schedule.ready_count() + @schedule.pending_count() > 0 { @wake_workers() }
+  @wake_if_work_is_left()
   job
+}
+
+// Returns a stopped follower's fate, for a worker to drop.
+pub fn Board.take_unwanted(edit self) -> Fate<J>? uses tasks {
+  @wake_if_work_is_left()
+  @followers.take_unwanted()
 }
 
 // Takes back a followed job from its handler, which asked for a retry at `retry_at` if that's
@@ -59,7 +67,7 @@ pub fn Board.end_attempt(
   }
 
   fate: Fate<J> = if retry_at is none { :done(job) } else { :withdrawn(job) }
-  if not @followers.is_followed(id) { return fate }
+  if not @followers.check_follower(id) { return fate }
   @followers.settle(id, fate)
   @finish_followed(worker, now)
   none
@@ -76,7 +84,7 @@ pub fn Board.finish_followed(edit self, worker: WorkerId, now: MonotonicTime) us
 fn Board.abandon_followed(edit self, worker: WorkerId) uses tasks {
   id = @schedule.followed_job_of(worker) else return
   @schedule.abandon_followed(worker)
-  if @followers.is_followed(id) { @followers.settle(id, :abandoned) }
+  if @followers.check_follower(id) { @followers.settle(id, :abandoned) }
   @wake_if_backlog_fell()
 }
 
