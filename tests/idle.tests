@@ -2,13 +2,23 @@
 // This goes by the spec's words, and knows nothing of turns or batches. Times are whole seconds.
 
 import cores
-import keyorder { Executor }
+import keyorder { Executor, Following }
 import random
 import sim
 import tasks
 
-// Each attempt holds its worker for `work`.
-data Job { id: Int, submitted: Int, keys: List<Int>, work: Int, retries: Int, pause: Int }
+// Each attempt holds its worker for `work`. A job that has a `deadline` is followed, and is
+// withdrawn then if it hasn't ended.
+data Job {
+  id: Int,
+  submitted: Int,
+  keys: List<Int>,
+  work: Int,
+  retries: Int,
+  pause: Int,
+  deadline: Int? = none,
+}
+
 data Attempt { id: Int, began: Int, ended: Int }
 
 // When a worker starts, and when it's canceled.
@@ -55,10 +65,46 @@ fn pass_time(seconds: Int) {
 
 fn seconds_since(start: MonotonicTime) -> Int { (Clock.monotonic() - start).seconds() }
 
-fn submit_all(jobs: [Job], start: MonotonicTime) {
-  for job in jobs {
+// The follower has to be told in the second that its job ends.
+fn follow_until(deadline: Int, job: Job, following: Following, start: MonotonicTime) {
+  fate = tasks.limit_waits(
+    1s * (deadline - job.submitted),
+    () => keyorder.wait_for_fate(Jobs, following),
+  ) catch _ {
+    keyorder.withdraw(Jobs, following)
+    keyorder.wait_for_fate(Jobs, following)
+  }
+
+  attempts = Diary.all().filter(attempt => attempt.id == job.id)
+  record = Job { ..job, retries: job.retries - attempts.size }
+  ended = attempts.last()?.ended else 0
+  expect (fate, seconds_since(start))
+    == if record.retries < 0 {
+      (:done(record), ended)
+    } else {
+      (:withdrawn(record), max(ended, deadline))
+    }
+
+  expect attempts.all(attempt => attempt.began <= deadline)
+}
+
+fn submit_all(jobs: [Job], start: MonotonicTime) fails keyorder.Closed | tasks.CancelReason {
+  for at, job in jobs {
     pass_time(job.submitted - seconds_since(start))
-    keyorder.submit(Jobs, job.keys, job)
+    deadline = job.deadline else {
+      keyorder.submit(Jobs, job.keys, job)
+      continue
+    }
+
+    return keyorder.follow(
+      Jobs,
+      job.keys,
+      job,
+      following => _ = tasks.all(
+        () => submit_all(jobs[at + 1..], start),
+        () => follow_until(deadline, job, following, start),
+      ),
+    )
   }
 
   // Closing wakes the workers, which could hide a wake that was missed.
@@ -78,7 +124,9 @@ fn work_shift(shift: Shift, start: MonotonicTime) {
 }
 
 fn expect_none_waited(jobs: [Job], shifts: [Shift], attempts: [Attempt]) {
-  last_second = attempts.map(attempt => attempt.ended).max() else panic("no job ran")
+  last_second = (
+    attempts.map(attempt => attempt.ended) + jobs.filter_map(job => job.deadline)
+  ).max() else panic("no job ran")
   var idle_counts = List.filled_by(last_second, second => {
     shifts.count(shift => shift.starts <= second < shift.ends)
   })
@@ -90,13 +138,21 @@ fn expect_none_waited(jobs: [Job], shifts: [Shift], attempts: [Attempt]) {
   attempts_of = attempts.group_by(attempt => attempt.id)
   var free_from = Map<Int, Int>()
   for job in jobs {
-    expect attempts_of[job.id].size == job.retries + 1
+    own = attempts_of.get(job.id) else []
     var due = max(job.submitted, job.keys.filter_map(key => free_from.get(key)).max() else 0)
-    for attempt in attempts_of[job.id] {
+    for attempt in own {
       expect attempt.began >= due and idle_counts[due..attempt.began].all(count => count == 0)
       due = attempt.ended + job.pause
-      for key in job.keys { free_from[key] = attempt.ended }
     }
+
+    var ended = own.last()?.ended else 0
+    if own.size != job.retries + 1 {
+      deadline = job.deadline else panic("an ordinary job missed an attempt, or had too many")
+      expect idle_counts[min(due, deadline)..deadline].all(count => count == 0)
+      ended = max(ended, deadline)
+    }
+
+    for key in job.keys { free_from[key] = max(free_from.get(key) else 0, ended) }
   }
 }
 
@@ -126,4 +182,18 @@ test "nor with full blocks, callers that stream, or more workers than trays" (se
   (rarity, worker_count) = ([5, 40, 200][rng.below(3)], [1, 2, 3, 5, 35][rng.below(5)])
   jobs = draw_jobs(edit rng, job_count, key_count, rarity)
   run_and_check(jobs, draw_shifts(edit rng, worker_count), [1, 2, 16, 300][rng.below(4)])
+}
+
+test "nor when some jobs are followed, and withdrawn at their deadlines" (seed: u32) {
+  set_time_limit(120s)
+  var rng = random.new(seed)
+  (job_count, key_count, worker_count) = (1 + rng.below(25), 1 << rng.below(4), 1 + rng.below(4))
+  var jobs = draw_jobs(edit rng, job_count, key_count, 2)
+  for edit job in jobs {
+    if rng.below(2) == 0 {
+      job.deadline = job.submitted + [0, 1, 3, 10, 100][rng.below(5)]
+    }
+  }
+
+  run_and_check(jobs, draw_shifts(edit rng, worker_count), [1, 2, 16][rng.below(3)])
 }

@@ -1,0 +1,146 @@
+// Races withdrawals and followers' exits with workers that may be stopped, in many orders. This
+// goes by what handlers and followers saw.
+
+import cores
+import keyorder { Executor, Fate, Following, Outcome }
+import sim
+import tasks
+
+type Name = a | b | c
+type Few = Int where 0 <= it <= 2
+
+// What a job's caller does. A follower first waits for `patience_ms`.
+type Caller = submits | waits | withdraws | withdraws_and_leaves | leaves | panics
+
+// A bad job panics at its last attempt.
+data Plan {
+  keys: List<Name>,
+  retries: Few,
+  work_ms: Few,
+  is_bad: Bool,
+  caller: Caller,
+  patience_ms: Few,
+}
+
+type Plans = List<Plan> where it.size <= 8
+
+data Job { id: Int, plan: Plan, attempts: Int = 0 }
+
+locked port Jobs = Executor<Name, Job>
+
+// Records what happens on every thread, in one order.
+locked port Diary = Events { record, all }
+type Events { events: List<(Int, Event)> = [] }
+type Event = submitted | began | paused | finished | undone | withdrew | told(Fate<Job>)
+
+fn Events.record(edit self, id: Int, event: Event) { @events.push((id, event)) }
+
+fn Events.all(self) -> List<(Int, Event)> { @events }
+
+with Jobs = keyorder.new<Name, Job>(3), Diary = Events {}
+
+unique type Draft { id: Int } cleanup undo(id)
+
+fn undo(id: Int) {
+  _ = tasks.sleep(1ms)
+  Diary.record(id, :undone)
+}
+
+fn pass_time(ms: Int) {
+  if ms > 0 { _ = tasks.sleep(1ms * ms) }
+}
+
+fn handle(edit job: Job) -> Outcome {
+  draft = Draft { id: job.id }
+  Diary.record(job.id, :began)
+  pass_time(job.plan.work_ms)
+  job.attempts += 1
+  is_last = job.attempts > job.plan.retries
+  if is_last and job.plan.is_bad { panic("a bad job") }
+  draft.cancel_cleanup()
+  Diary.record(job.id, if is_last { :finished } else { :paused })
+  if is_last { :done } else { :retry_after(1ms) }
+}
+
+fn keep_working() {
+  loop {
+    return tasks.isolated(() => keyorder.work(Jobs, handle)) catch tasks.StopReport(_) { continue }
+  }
+}
+
+fn act_as_follower(id: Int, plan: Plan, job: Following) {
+  pass_time(plan.patience_ms)
+  if plan.caller is :panics { panic("a bad request") }
+  if plan.caller is :withdraws | :withdraws_and_leaves {
+    keyorder.withdraw(Jobs, job)
+    Diary.record(id, :withdrew)
+  }
+
+  if plan.caller is :waits | :withdraws {
+    Diary.record(id, :told(keyorder.wait_for_fate(Jobs, job)))
+  }
+}
+
+// The callers share a thread, so no other can submit between this one's event and its job.
+fn call(id: Int, plan: Plan) {
+  tasks.isolated(() => {
+    Diary.record(id, :submitted)
+    if plan.caller is :submits { return keyorder.submit(Jobs, plan.keys, Job { id, plan }) }
+    keyorder.follow(Jobs, plan.keys, Job { id, plan }, job => act_as_follower(id, plan, job))
+  }) catch tasks.StopReport(_) {}
+}
+
+fn expect_true_fate(id: Int, plan: Plan, seen: [Event]) {
+  record = Job { id, plan, attempts: seen.count(event => event is :began) }
+  endings = seen.filter(event => event is :finished | :undone)
+  expect endings.size <= 1
+    and record.attempts == seen.count(event => event is :paused) + endings.size
+  expect endings.size == 1 or seen.has(:withdrew)
+
+  // A worker may have had the job in hand, but no attempt follows that one.
+  if seen.find(:withdrew) is some(at) {
+    expect seen[at..].count(event => event is :paused | :finished | :undone) <= 1
+  }
+
+  if plan.caller is not :waits | :withdraws { return }
+  expect seen.last() == :told(match endings {
+    [] => :withdrawn(record)
+    [:finished] => :done(record)
+    else => :abandoned
+  })
+}
+
+fn expect_rules_held(plans: [Plan]) {
+  events = Diary.all()
+  for id, plan in plans {
+    expect_true_fate(id, plan, events.filter(((each, _)) => each == id).map(((_, event)) => event))
+  }
+
+  // All that a job does on a key, its cleanup too, comes before anything of the next job's.
+  runs = events.filter(((_, event)) => event is :began | :paused | :finished | :undone)
+  for key in Name.all {
+    ids = runs.map(((id, _)) => id).filter(id => plans[id].keys.has(key))
+    expect ids.map(id => events.find((id, :submitted)) else panic("it ran unasked")).is_sorted()
+  }
+
+  expect keyorder.abandoned_count(Jobs) == events.count(((_, event)) => event is :undone)
+  expect keyorder.unfinished_count(Jobs) == 0 and keyorder.active_key_count(Jobs) == 0
+}
+
+test "each followed job has one true fate, and the others keep their order" (
+  plans: Plans,
+  more_workers: Few,
+) {
+  set_time_limit(120s)
+  sim.allow_panics(2 * plans.size)
+  simulate(only: [], () => tasks.limit_waits(1h, () => cores.each(2 + more_workers, thread => {
+    if thread > 0 { return keep_working() }
+    tasks.each_index(plans.size, id => call(id, plans[id]))
+
+    // Closing wakes the workers, which could hide a wake that was missed.
+    keyorder.wait_for_backlog(Jobs, 0)
+    keyorder.close(Jobs)
+  })))
+
+  expect_rules_held(plans)
+}
