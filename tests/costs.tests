@@ -85,3 +85,62 @@ test "after a thousand stops, jobs take the steps that they do in a new executor
   warm_up()
   expect 100 * steps_after_stops(1000) < 102 * steps_after_stops(0)
 }
+
+// Follows a job on key 1, then `later_count` more inside it, and withdraws each on the way out. An
+// ordinary job goes behind each, so none is at an end of the chain.
+fn withdraw_from_middle(later_count: Int) fails keyorder.Closed {
+  keyorder.follow(Jobs, [1, -1 - later_count], Job { upset: :nothing }, job => {
+    keyorder.submit(Jobs, [1], Job { upset: :nothing })
+    if later_count > 0 { withdraw_from_middle(later_count - 1) }
+    keyorder.withdraw(Jobs, job)
+  })
+}
+
+fn steps_to_withdraw(chain_length: Int) -> Int {
+  with Jobs = keyorder.new<Int, Job>() {
+    for _ in 0..chain_length { keyorder.submit(Jobs, [1], Job { upset: :nothing }) }
+    withdraw_from_middle(0)
+    start = steps_so_far()
+    for _ in 0..100 { withdraw_from_middle(9) }
+    steps = steps_so_far() - start
+    expect keyorder.unfinished_count(Jobs) == chain_length + 1001
+    steps
+  }
+}
+
+test "a withdrawal takes about the same steps in a long chain as in a short one" {
+  set_time_limit(120s)
+  warm_up()
+  expect 100 * steps_to_withdraw(50_000) < 110 * steps_to_withdraw(10)
+}
+
+fn steps_for_followers(follower_count: Int) -> Int {
+  with Jobs = keyorder.new<Int, Job>() {
+    start = steps_so_far()
+    _ = tasks.all(
+      () => {
+        tasks.each_index(
+          follower_count,
+          _ => keyorder.follow(Jobs, [1], Job { upset: :nothing }, job => {
+            expect keyorder.wait_for_fate(Jobs, job) is :done(_)
+          }),
+        )
+
+        keyorder.close(Jobs)
+      },
+      () => keyorder.work(Jobs, (edit _) => if tasks.sleep(1s) is :woke {
+        :done
+      } else {
+        panic("canceled")
+      }),
+    )
+
+    steps_so_far() - start
+  }
+}
+
+test "twice as many waiting followers take about twice the steps" {
+  set_time_limit(120s)
+  warm_up()
+  expect steps_for_followers(2000) < 3 * steps_for_followers(1000)
+}

@@ -1,7 +1,7 @@
 // Has limits strike workers at any moment, and not only in a handler.
 
 import cores
-import keyorder { Executor, Outcome }
+import keyorder { Executor, Fate, Outcome }
 import random
 import sim
 import tasks
@@ -43,10 +43,7 @@ fn draw_jobs(edit rng: random.Rng, count: Int) -> List<Job> {
 }
 
 // Each thread runs a worker under each of its limits in turn, and then one with none.
-fn run_all(jobs: [Job], limits_of_threads: [List<tasks.Limits>]) {
-  sim.set_max_delay(0ms)
-  sim.allow_panics(1000)
-  for job in jobs { keyorder.submit(Jobs, job.keys, job) }
+fn work_under_limits(limits_of_threads: [List<tasks.Limits>]) {
   keyorder.close(Jobs)
   tasks.limit_waits(1h, () => cores.each(limits_of_threads.size, thread => {
     for limits in limits_of_threads[thread] {
@@ -57,6 +54,13 @@ fn run_all(jobs: [Job], limits_of_threads: [List<tasks.Limits>]) {
 
     keyorder.work(Jobs, handle)
   }))
+}
+
+fn run_all(jobs: [Job], limits_of_threads: [List<tasks.Limits>]) {
+  sim.set_max_delay(0ms)
+  sim.allow_panics(1000)
+  for job in jobs { keyorder.submit(Jobs, job.keys, job) }
+  work_under_limits(limits_of_threads)
 }
 
 // A job that's missing is counted. One that finished is counted only if its worker was stopped as
@@ -105,4 +109,43 @@ test "the same holds in any order of threads, as several clear up after one stop
 
   simulate(only: [], () => run_all(jobs, limits))
   expect_rules_held(jobs)
+}
+
+// Follows the jobs in order, and then runs them. Returns their fates, last first.
+fn follow_all(jobs: [Job], limits: [List<tasks.Limits>]) -> List<Fate<Job>>
+    fails keyorder.Closed | tasks.CancelReason {
+  job = jobs.first() else {
+    work_under_limits(limits)
+    return []
+  }
+
+  keyorder.follow(Jobs, job.keys, job, following => {
+    var fates = follow_all(jobs[1..], limits)
+    fates.push(tasks.limit_waits(1s, () => keyorder.wait_for_fate(Jobs, following)))
+    fates
+  })
+}
+
+test "a limit costs one followed job at most, and just that one's fate is abandoned" (seed: u32) {
+  sim.set_max_delay(0ms)
+  sim.allow_panics(1000)
+  var rng = random.new(seed), jobs = draw_jobs(edit rng, 50)
+  for edit job in jobs { job.payload = "x".repeat(rng.below(20_000)) }
+  fates = follow_all(
+    jobs,
+    List.filled_by(1 + rng.below(3), _ => List.filled_by(10, _ => tasks.Limits {
+      cpu: :total(1us * (1 + rng.below(100))),
+      memory: rng.below(100_000),
+    })),
+  )
+
+  expect_rules_held(jobs)
+  for id, fate in fates.reversed() {
+    expect fate is :abandoned
+      or (fate == :done(Job { ..jobs[id], retries: -1 }) and Diary.finished().has(id))
+  }
+
+  expect fates.count(fate => fate is :abandoned)
+    == keyorder.abandoned_count(Jobs)
+    <= Diary.stop_count()
 }

@@ -177,6 +177,50 @@ fn stop_workers(worker_count: Int, job_count: Int) {
   ) catch tasks.StopReport(_) {}
 }
 
+// Each job is followed by a task of its own for three seconds, and is then withdrawn.
+fn follow_and_withdraw(count: Int, keys_of: concurrent fn(Int) -> List<Text>) {
+  tasks.each_index(count, id => keyorder.follow(Jobs, keys_of(id), Job { retries: 100 }, job => {
+    _ = tasks.sleep(3s)
+    keyorder.withdraw(Jobs, job)
+  }))
+}
+
+test "thousands of withdrawn jobs leave no memory behind, whether they were waiting, ready or paused" {
+  set_time_limit(120s)
+  (is_waiting, has_worker) = each((true, true), (false, false), (false, true))
+  counting_bytes(meter => with Jobs = keyorder.new<Text, Job>() {
+    // This one stays, and is paused once a worker has tried it.
+    keyorder.follow(Jobs, ["busy"], Job { retries: 100 }, _ => {})
+    tasks.cancel_when(
+      () => follow_and_withdraw(5000, id => if is_waiting { ["busy", "{id}"] } else { ["{id}"] }),
+      () => if has_worker {
+        keyorder.work(Jobs, handle) catch _ {}
+      } else {
+        _ = tasks.sleep(forever)
+      },
+    )
+
+    expect meter.bytes() < 2 * idle_bytes
+    expect keyorder.unfinished_count(Jobs) == 1 and keyorder.active_key_count(Jobs) == 1
+  })
+}
+
+test "nor do a thousand followers that were stopped, before their jobs ended or after" {
+  set_time_limit(120s)
+  sim.allow_panics(1)
+  has_ended = each(false, true)
+  counting_bytes(meter => with Jobs = keyorder.new<Text, Job>() {
+    tasks.isolated(
+      () => tasks.each_index(1000, id => keyorder.follow(Jobs, ["{id}"], Job {}, job => {
+        if has_ended { keyorder.withdraw(Jobs, job) }
+        if tasks.sleep(1s) is :woke { panic("a bad request") }
+      }))
+    ) catch tasks.StopReport(_) {}
+
+    expect meter.bytes_after(1s) < idle_bytes and keyorder.unfinished_count(Jobs) == 0
+  })
+}
+
 test "thousands of stopped workers leave no memory behind" {
   set_time_limit(120s)
   (round_count, worker_count, job_count) = each((1000, 2, 2), (2, 1000, 1000), (2, 1000, 0))
