@@ -10,16 +10,17 @@ part proofs/run
 
 import ./src/chains { TurnSize }
 import ./src/desk { Desk }
+import ./src/followed { is_listed }
 import ./src/progress {
-  Progress, admits, does_job, follows_earlier, gets_its_turn, holds_needed_key, lists_rest,
-  releases, submits,
+  Progress, admits, does_job, ends_job, follows_earlier, gets_its_turn, holds_after_earlier,
+  holds_needed_key, lists_rest, releases, submits,
 }
 import ./src/schedule { Report, Schedule, caught_up_counts }
 import ./src/tokens { Token }
 import ./src/turns { PlainTurn }
 
 // Each Size is a worker's number. Where there are two, the first one's desk goes into the second
-// one's report. An action that isn't possible yet does nothing.
+// one's report. `withdraw` holds a job's number. An action that isn't possible yet does nothing.
 pub type Action =
   | submit(List<Int>)
   | step
@@ -32,6 +33,13 @@ pub type Action =
   | pass_tray(Size, Size, Int)
   | clear_desk(Size, Size)
   | settle(Size, MonotonicTime)
+  | follow(List<Int>)
+  | withdraw(Int)
+  | begin_followed(Size)
+  | finish_followed(Size)
+  | pause_followed(Size, MonotonicTime)
+  | abandon_followed(Size)
+  | resume_followed(MonotonicTime)
 
 // A job's record is its number, which counts up in the order of submission.
 pub unique type Run {
@@ -40,17 +48,24 @@ pub unique type Run {
   // These have an item for each worker.
   seats: List<Seat>,
   reports: List<Report<Int, Int>>,
-  // These have an item for each job. It's done once its handler has said so, or it's abandoned.
+  // These have an item for each job. It's done once its handler has said so, or it's abandoned or
+  // withdrawn.
   keys_of: List<List<Int>> = [],
   is_done: List<Bool> = [],
+  followed: Set<Int> = Set(),
 }
 
-// `job` is the last that the desk lent.
+// `job` is the last record that the worker was lent.
 type Seat { desk: Desk<Int, Int> = Desk.new(), job: Int = 0 }
 
 // The job that a worker is running.
 spec fn Run.job_at(self, seat: Int) -> Int? {
-  if @seats.get(seat) is some(each) and each.desk.stage is :in_job { each.job } else { none }
+  if @seats.get(seat) is some(each)
+      and (each.desk.stage is :in_job or @schedule.followed_job_of(seat) is not none) {
+    each.job
+  } else {
+    none
+  }
 }
 
 // Every job that was submitted before this one, and shares a key with it, is done.
@@ -71,11 +86,13 @@ spec fn Run.is_up_to_date(self) -> Bool {
   }
 }
 
-// The job is first in a turn that's running, ready or paused.
+// The job is first in a turn that's running, ready or paused, or is followed and is one of those
+// itself.
 spec fn Run.is_under_way(self, job: Int) -> Bool {
   (any seat in 0..@seats.size {
     @seats[seat].desk.stage is not :idle and @seats[seat].desk.turn().jobs.first() == job
   })
+    or @schedule.followed().is_under_way(job)
     or (any turn in @schedule.line() { turn.jobs.first() == job })
     or any turn in @schedule.paused() { turn.jobs.first() == job }
 }
@@ -143,6 +160,13 @@ pub fn run(turn_size: TurnSize, worker_count: Size, actions: [Action]) -> Run {
       :pass_tray(seat, worker, patience) => state.pass_tray(seat, worker, patience)
       :clear_desk(seat, worker) => state.clear_desk(seat, worker)
       :settle(worker, now) => state.settle(worker, now)
+      :follow(keys) => state.follow(keys)
+      :withdraw(job) => state.withdraw(job)
+      :begin_followed(seat) => state.begin_followed(seat)
+      :finish_followed(seat) => state.end_followed(seat, is_stopped: false)
+      :pause_followed(seat, ends) => state.pause_followed(seat, ends)
+      :abandon_followed(seat) => state.end_followed(seat, is_stopped: true)
+      :resume_followed(now) => state.resume_followed(now)
     }
   }
 
@@ -180,11 +204,17 @@ fn Run.resume(edit self, now: MonotonicTime) {
   @schedule.resume(now)
 }
 
+fn Run.is_idle(self, seat: Size) -> Bool {
+  seat < @seats.size
+    and @seats[seat].desk.stage is :idle
+    and @schedule.followed_job_of(seat) is none
+}
+
 fn Run.deal(edit self, seat: Size, limit: Int) {
   claim if (old self).is_valid() { @is_valid() }
 
-  if seat >= @seats.size or @seats[seat].desk.stage is not :idle { return }
-  if limit < 1 or @schedule.ready_count() == 0 { return }
+  if not @is_idle(seat) or limit < 1 { return }
+  if @schedule.ready_count() == 0 or @schedule.is_followed_next() { return }
   @seats[seat].desk.fill(@schedule.deal(limit))
 }
 
@@ -255,4 +285,70 @@ fn Run.settle(edit self, worker: Size, now: MonotonicTime) {
   prove if (old self).is_valid() {
     every token: Token<Int, Int> { @count(token) == (old self).count(token) }
   }
+}
+
+fn Run.follow(edit self, keys: [Int]) {
+  claim if (old self).is_valid() { @is_valid() }
+
+  if @schedule.pending_count() != 0 { return }
+  @followed.add(@schedule.follow(keys, @keys_of.size))
+  @keys_of.push(keys)
+  @is_done.push(false)
+  proof if (old self).is_valid() {
+    submits((old self).progress())
+    prove @has_its_jobs()
+    admits(Progress { ..(old self).progress(), is_done: @is_done }, @progress(), [
+      PlainTurn { keys, jobs: [old @keys_of.size] },
+    ])
+  }
+}
+
+fn Run.withdraw(edit self, job: Int) {
+  claim if (old self).is_valid() { @is_valid() }
+
+  // It never ends another job, or one that's running.
+  claim if (old self).is_valid() {
+    @is_done.size == old @is_done.size and every each in 0..@is_done.size {
+      @is_done[each] == old @is_done[each]
+        or (each == job
+          and @is_done[each]
+          and every seat: Int { (old self).schedule.followed_job_of(seat) != job })
+    }
+  }
+
+  if @schedule.pending_count() != 0 or not @followed.has(job) or @is_done[job] { return }
+  record = @schedule.withdraw(job) else return
+  @is_done[record] = true
+  proof if (old self).is_valid() { end_keeps_valid(old self, self, job) }
+}
+
+fn Run.begin_followed(edit self, seat: Size) {
+  claim if (old self).is_valid() { @is_valid() }
+
+  if not @is_idle(seat) or not @schedule.is_followed_next() { return }
+  @seats[seat].job = @schedule.lend_followed(seat)
+}
+
+fn Run.end_followed(edit self, seat: Size, is_stopped: Bool) {
+  claim if (old self).is_valid() { @is_valid() }
+
+  if seat >= @seats.size or @schedule.followed_job_of(seat) is none { return }
+  if is_stopped { @schedule.abandon_followed(seat) } else { @schedule.finish_followed(seat) }
+  @is_done[@seats[seat].job] = true
+  proof if (old self).is_valid() { end_keeps_valid(old self, self, @seats[seat].job) }
+}
+
+// A job that was withdrawn during this attempt ends instead.
+fn Run.pause_followed(edit self, seat: Size, ends: MonotonicTime) {
+  claim if (old self).is_valid() { @is_valid() }
+
+  if seat >= @seats.size { return }
+  if not @schedule.may_retry_followed(seat) { return @end_followed(seat, is_stopped: false) }
+  @schedule.pause_followed(seat, @seats[seat].job, ends)
+}
+
+fn Run.resume_followed(edit self, now: MonotonicTime) {
+  claim if (old self).is_valid() { @is_valid() }
+
+  @schedule.resume_followed(now)
 }

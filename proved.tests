@@ -22,3 +22,20 @@ test "a run takes jobs through a cancel and a pause to their ends, or to a stop"
   expect ended.is_done == [true, true] and ended.schedule.unfinished_count == 0
   expect ended.schedule.pending_count() == 0 and not ended.schedule.is_any_held([1, 2])
 }
+
+test "a run takes followed jobs through a pause to their ends, a stop or a withdrawal" {
+  submissions: List<Action> = [:follow([1]), :follow([1, 2]), :follow([2])]
+  paused: List<Action> = [:begin_followed(0), :pause_followed(0, start), :resume_followed(start)]
+  withdrawn = submissions + paused + [:withdraw(1), :step, :begin_followed(0), :finish_followed(0)]
+  expect run(4, 1, withdrawn).is_done == [true, true, false]
+
+  running = withdrawn + [:step, :begin_followed(0), :withdraw(2)]
+  expect run(4, 1, running).is_done == [true, true, false]
+
+  last =
+    each(Action.finish_followed(0), Action.pause_followed(0, start), Action.abandon_followed(0))
+  ended = run(4, 1, running + [last, :step])
+  expect ended.schedule.abandoned_count == Int(last is :abandon_followed(_))
+  expect ended.is_done == [true, true, true] and ended.schedule.unfinished_count == 0
+  expect ended.schedule.pending_count() == 0 and not ended.schedule.is_any_held([1, 2])
+}

@@ -23,7 +23,8 @@ spec fn Run.count(self, token: Token<Int, Int>) -> Int {
     + @reports.sum(report => report.count(token))
 }
 
-// The ledger and then the arrivals have the jobs that were submitted, with their keys.
+// The ledger and then the arrivals have the jobs that were submitted, with their keys. One that was
+// withdrawn may have lost some.
 spec fn Run.has_its_jobs(self) -> Bool {
   ledger = @schedule.ledger()
   arriving = @schedule.arriving()
@@ -31,7 +32,7 @@ spec fn Run.has_its_jobs(self) -> Bool {
     and @keys_of.size == @is_done.size
     and @keys_of.size == ledger.jobs.size + arriving.size
     and (every job in 0..ledger.jobs.size {
-      every key: Int { ledger.names(job, key) == @keys_of[job].has(key) }
+      @is_done[job] or every key: Int { ledger.names(job, key) == @keys_of[job].has(key) }
     })
     and every i in 0..arriving.size {
       job = ledger.jobs.size + i
@@ -41,6 +42,15 @@ spec fn Run.has_its_jobs(self) -> Bool {
     }
 }
 
+// A worker that has a followed job was lent that job's record, and has no other.
+spec fn Run.has_its_attempts(self) -> Bool {
+  every seat: Int {
+    if @schedule.followed_job_of(seat) is some(job) {
+      0 <= seat < @seats.size and @seats[seat].job == job and not @seats[seat].has_turn()
+    }
+  }
+}
+
 spec fn Run.is_valid(self) -> Bool {
   @schedule.is_sound()
     and @schedule.ledger().turn_size == @turn_size
@@ -48,6 +58,7 @@ spec fn Run.is_valid(self) -> Bool {
     and @has_its_jobs()
     and (every seat in @seats { seat.is_sound() })
     and (every report in @reports { report.is_sound() })
+    and @has_its_attempts()
     and every token: Token<Int, Int> { @count(token) == @progress().count(token) }
 }
 
@@ -95,6 +106,7 @@ proof fn runs_live_turn(run: Run, seat: Int) {
 proof fn step_keeps_valid(before: Run, after: Run) {
   require before.is_valid(), after.schedule.is_sound(), after.schedule.has_stepped(before.schedule)
   require after.turn_size == before.turn_size
+  require after.schedule.followed().has_attempts_of(before.schedule.followed())
   require identical(after.seats, before.seats), identical(after.reports, before.reports)
   require identical(after.keys_of, before.keys_of), identical(after.is_done, before.is_done)
   claim after.is_valid()
@@ -120,11 +132,39 @@ proof fn step_keeps_valid(before: Run, after: Run) {
   }
 }
 
+proof fn end_keeps_valid(before: Run, after: Run, job: Int) {
+  require before.is_valid(), after.schedule.has_ended(before.schedule, job)
+  require after.turn_size == before.turn_size, identical(after.keys_of, before.keys_of)
+  require identical(after.seats, before.seats), identical(after.reports, before.reports)
+  require 0 <= job < before.is_done.size, after.is_done == before.is_done.with_item_at(job, true)
+  claim after.is_valid()
+
+  ends_job(before.progress(), after.schedule.ledger(), job)
+  prove after.has_its_jobs()
+}
+
+proof fn runs_followed_job(run: Run, seat: Int) {
+  require run.is_valid(), 0 <= seat < run.seats.size, run.schedule.followed_job_of(seat) is not none
+  claim run.may_run(run.seats[seat].job) and not run.schedule.ledger().has_turn(run.seats[seat].job)
+
+  job = run.seats[seat].job
+  prove run.schedule.followed().has(job) and not run.schedule.followed().is_waiting(job)
+  prove not run.is_done[job]
+  prove every earlier in 0..job {
+    every key in run.keys_of[job] {
+      if not run.is_done[earlier] { not run.keys_of[earlier].has(key) }
+    }
+  } by {
+    if run.keys_of[earlier].has(key) { holds_after_earlier(run.progress(), job, earlier, key) }
+  }
+}
+
 proof fn runs_next_job(run: Run, seat: Int) {
   require run.is_valid(), 0 <= seat < run.seats.size, run.seats[seat].has_turn()
   claim run.seats[seat].turn().jobs.first() is some(job)
     and (run.job_at(seat) else job) == job
     and run.may_run(job)
+    and run.schedule.ledger().has_turn(job)
     and run.seats[seat].turn() == run.progress().turn_from(job)
   claim run.seats[seat].turn().jobs.size <= run.turn_size
 
@@ -137,7 +177,7 @@ proof fn runs_next_job(run: Run, seat: Int) {
       if run.keys_of[earlier].has(key) { run.is_done[earlier] }
     }
   } by {
-    follows_earlier(run.progress(), job, earlier, key)
+    if not run.is_done[earlier] { follows_earlier(run.progress(), job, earlier, key) }
   }
 }
 
@@ -165,6 +205,7 @@ proof fn keeps_order(run: Run) {
       and if run.job_at(seat) is some(job) { run.may_run(job) }
   } by {
     if run.seats[seat].has_turn() { runs_next_job(run, seat) }
+    if run.schedule.followed_job_of(seat) is not none { runs_followed_job(run, seat) }
   }
 
   claim every second in 0..run.seats.size {
@@ -172,7 +213,17 @@ proof fn keeps_order(run: Run) {
       if run.job_at(first) is some(job) { run.job_at(second) != job }
     }
   } by {
-    if run.seats[second].has_turn() { runs_job_once(run, first, second) }
+    if run.seats[first].has_turn() {
+      runs_next_job(run, first)
+    } else {
+      runs_followed_job(run, first)
+    }
+
+    if run.seats[second].has_turn() { runs_next_job(run, second) }
+    if run.schedule.followed_job_of(second) is not none { runs_followed_job(run, second) }
+    if run.seats[first].has_turn() and run.seats[second].has_turn() {
+      runs_job_once(run, first, second)
+    }
   }
 }
 
@@ -204,8 +255,11 @@ proof fn gets_under_way(run: Run, job: Int) {
 
   has_no_key_due(run)
   gets_its_turn(run.progress(), job)
-  turn = run.progress().turn_from(job)
-  has_only_turns(run, :turn(turn))
+  if run.schedule.ledger().has_turn(job) {
+    has_only_turns(run, :turn(run.progress().turn_from(job)))
+  } else {
+    is_listed(run.schedule.followed(), job)
+  }
 }
 
 proof fn leaves_no_job_behind(run: Run) {

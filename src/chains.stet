@@ -11,13 +11,13 @@
 // Most claims here are about proper calls, such as one that releases only keys which a turn holds.
 // proved.stet shows that no other is made. `stet doc src/chains.stet --code` leaves the proofs out.
 
-part proofs/chains
+part chains/following, proofs/chains
 
 import ./arena { Arena }
 import ./followed { Followed, JobId }
 import ./ledger {
-  Ledger, admissions_add_up, admits_joint, admits_key, admits_single, grants_key, joins_turn,
-  no_job, releases_add_up, starts_turn, stays_releasable,
+  Ledger, admissions_add_up, admits_followed, admits_joint, admits_key, admits_single,
+  ends_followed, grants_key, joins_turn, no_job, releases_add_up, starts_turn, stays_releasable,
 }
 import ./peak { Peak }
 import ./turns { Block, PlainTurn, Turns, unpacks_first }
@@ -202,6 +202,10 @@ inline fn Chains.admit_single(
     ready.push_single(key, job)
   } else {
     prove if is_proper { @has_rings(@ledger.awaited) }
+    prove if is_proper {
+      @has_links_ahead(@ledger.awaited) and @followed.link_of(number, key) is none
+    }
+
     @append(key, entry, :single(job))
   }
 
@@ -210,6 +214,8 @@ inline fn Chains.admit_single(
     prove @has_waiters(no_job)
     prove @has_joints(no_job)
     prove @has_held_keys(held_count)
+    prove @has_followed(no_job)
+    prove @has_links_ahead(@ledger.awaited)
   }
 }
 
@@ -379,54 +385,6 @@ inline fn push_joint<K: Copy + Owned, J: Owned>(
   }
 }
 
-// Puts a followed job behind every earlier one that shares a key with it, or else just before the
-// turn that will get `ticket`. Its keys may repeat.
-pub fn Chains.admit_followed(edit self, id: JobId, keys: [K], take job: J, ticket: Int) {
-  @followed.add(id, job)
-  for key in keys {
-    if not @followed.names(id, key) { @join_followed(id, key) }
-  }
-
-  @followed.offer(id, ticket)
-}
-
-fn Chains.join_followed(edit self, id: JobId, key: K) {
-  if @last_links.position(key) is some(entry) {
-    @followed.add_key(id, key, @last_links.value_at(entry))
-    @append(key, entry, :followed(id))
-  } else {
-    @last_links[key] = no_link
-    @followed.add_key(id, key, none)
-  }
-}
-
-// Forgets a followed job. Returns the keys that it holds, which have yet to be released, and its
-// record unless that's lent.
-pub fn Chains.remove_followed(edit self, id: JobId) -> (List<K>, J?) {
-  for key in @followed.awaited_keys(id) { @unlink_followed(id, key) }
-  @followed.remove(id)
-}
-
-// Takes a followed job's link out of a chain, wherever it is.
-fn Chains.unlink_followed(edit self, id: JobId, key: K) {
-  entry = @last_links.position(key) else panic("an awaited key is held")
-  last = @last_links.value_at(entry)
-  if @links.at(@links.at(last).next).waiter is :followed(first_id) and first_id == id {
-    _ = @unlink_first(key, entry, last)
-    return
-  }
-
-  ahead = @followed.link_ahead(id, key)
-  at = @links.at(ahead).next
-  next = @links.remove(at).next
-  @links.at(ahead).next = next
-  if at == last {
-    @last_links.value_at(entry) = ahead
-  } else if @links.at(next).waiter is :followed(next_id) {
-    @followed.link_ahead(next_id, key) = ahead
-  }
-}
-
 // Only the claim reads `_key`, which is the key at `entry`.
 inline fn Chains.ends_with(self, _key: K, entry: Int, id: Int) -> Bool {
   spec newest = @ledger.jobs.size - 1
@@ -434,6 +392,7 @@ inline fn Chains.ends_with(self, _key: K, entry: Int, id: Int) -> Bool {
   claim if @ledger.is_sized()
       and @has_rings(@ledger.awaited)
       and @has_waiters(newest)
+      and not @ledger.followed.has(newest)
       and id == @joints.next_position()
       and @last_links.position(_key) == entry {
     result == @ledger.waits(newest, _key)
@@ -462,6 +421,11 @@ inline fn Chains.append(edit self, key: K, entry: Int, take waiter: Waiter<J>) {
       and (old @ledger).held_keys.has(key)
       and not (old @ledger).waits(newest, key) {
     @has_rings(@ledger.awaited)
+      and if (old self).has_links_ahead(old @ledger.awaited)
+          and (@followed.link_of(newest, key) else (old self).last_of(key))
+            == (old self).last_of(key) {
+              @has_links_ahead(@ledger.awaited)
+            }
   }
 
   added = @links.next_position()
@@ -477,7 +441,7 @@ pub fn Chains.release(edit self, take keys: List<K>, edit ready: Turns<K, J>) {
   spec is_proper =
     (old self).is_sound() and (old ready).is_sound() and (old @ledger).may_release_all(old keys)
 
-  claim ready.size >= old ready.size
+  claim ready.size >= old ready.size and @followed.ready_count() >= (old @followed).ready_count()
   claim if is_proper {
     @is_sound()
       and @ledger.has_released(old @ledger, old keys)
@@ -621,7 +585,7 @@ inline fn Chains.pass_on(edit self, key: K, entry: Int, last: Int, edit ready: T
     and (old @ledger).may_release(key)
     and (old self).has_chain(key, entry, last)
 
-  claim ready.size >= old ready.size
+  claim ready.size >= old ready.size and @followed.ready_count() >= (old @followed).ready_count()
   claim if is_proper {
     @is_sound()
       and @ledger.has_released(old @ledger, [key])
@@ -702,6 +666,9 @@ inline fn Chains.unlink_first(edit self, _key: K, entry: Int, last: Int) -> (Wai
   claim if (old self).has_rings(awaited) and (old self).has_chain(_key, entry, last) {
     (old @ledger).is_first_waiter(job, _key)
       and @has_rings(awaited.with_item_at(job, awaited[job].without(_key)))
+      and (if (old self).has_links_ahead(awaited) {
+        @has_links_ahead(awaited.with_item_at(job, awaited[job].without(_key)))
+      })
       and @has_entries_of(old self, entry)
       and (old @links).get(last) is some(link)
       and (old self).waiter_at(link.next) == result.0
@@ -729,7 +696,10 @@ inline fn Chains.unlink_first(edit self, _key: K, entry: Int, last: Int) -> (Wai
 
 // Records that a joint job has reached the head of one more chain.
 inline fn Chains.grant_key(edit self, id: Int, key: K, edit ready: Turns<K, J>) {
-  spec is_proper = (old self).has_unlinked(id, key) and (old ready).is_sound()
+  spec is_proper = (old @joint_jobs).get(id) is some(joint)
+    and (old @joints).has(id)
+    and (old self).has_unlinked(joint.number, key)
+    and (old ready).is_sound()
 
   claim ready.size >= old ready.size
   claim if is_proper {
@@ -756,11 +726,6 @@ inline fn Chains.grant_key(edit self, id: Int, key: K, edit ready: Turns<K, J>) 
     prove @has_waiters(no_job)
     prove @has_joints(no_job)
   }
-}
-
-fn Chains.grant_followed(edit self, id: JobId, key: K, ticket: Int) {
-  @followed.stop_waiting(id, key)
-  @followed.offer(id, ticket)
 }
 
 // Gives back the room that a burst has left.
@@ -808,6 +773,12 @@ fn Chains.compact_links(edit self) {
 
   @followed.follow_moves(moves)
   @places = proof_only(moved_items(@places, moves.sources))
+  proof if (old self).is_sound() {
+    prove @has_rings(@ledger.awaited)
+    prove @has_waiters(no_job)
+    prove @has_followed(no_job)
+    prove @has_links_ahead(@ledger.awaited)
+  }
 }
 
 fn Chains.compact_joints(edit self) {

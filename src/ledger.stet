@@ -20,6 +20,9 @@ pub spec data Ledger<K: Key + Copy + Owned, J: Owned> {
   turns: List<PlainTurn<K, J>> = [],
   members: List<List<Int>> = [],
   held_keys: SpecSet<K> = SpecSet<K>(),
+  // The followed jobs that haven't ended. One of those runs while it waits for no key, and has no
+  // turn until it ends. That turn is only for giving back the keys that it then holds.
+  followed: SpecSet<Int> = SpecSet<Int>(),
 }
 
 pub const no_turn = -1
@@ -133,19 +136,19 @@ pub spec fn Ledger.keeps_rules(self) -> Bool {
     and @lists_turns()
 }
 
-// Each job has a turn unless it waits for a key. `busy_job` may be between the two.
+// Each job has a turn unless it waits for a key or is followed. `busy_job` may be between the two.
 pub spec fn Ledger.is_prompt(self, busy_job: Int) -> Bool {
   every job in 0..@awaited.size {
-    job == busy_job or @has_turn(job) or @awaited[job].size() > 0
+    job == busy_job or @has_turn(job) or @awaited[job].size() > 0 or @followed.has(job)
   }
 }
 
-// A job that has no turn is behind an older one on some key, so no cycle of waiting can form.
+// A job that has to wait is behind an older one on some key, so no cycle of waiting can form.
 pub proof fn waits_for_older<K: Key + Copy + Owned, J: Owned>(ledger: Ledger<K, J>, job: Int) {
   require ledger.keeps_rules(),
     ledger.is_prompt(no_job),
     0 <= job < ledger.jobs.size,
-    not ledger.has_turn(job)
+    if ledger.followed.has(job) { ledger.awaited[job].size() > 0 } else { not ledger.has_turn(job) }
   claim any older in 0..job {
     any key in ledger.keys[job] { ledger.holds(older, key) }
   }
@@ -328,4 +331,68 @@ pub spec fn Ledger.sharing(self, key: K, job: Int) -> Ledger<K, J> {
 // Gives a key to a job that names no other, in a new turn or else the newest.
 pub spec fn Ledger.with_single(self, key: K, job: Int, is_first: Bool) -> Ledger<K, J> {
   if is_first { @passing(key, job).with_turn(job) } else { @sharing(key, job) }
+}
+
+// Begins to admit a followed job.
+pub spec fn Ledger.with_followed(self, job: J) -> Ledger<K, J> {
+  claim if @keeps_rules() { result.keeps_rules() }
+
+  if @jobs.size > Int.max_value() { return self }
+  Ledger { ..@with_job(job), followed: @followed.with_key(@jobs.size) }
+}
+
+// Leaves a job as if it had never named a key that it waits for.
+pub spec fn Ledger.without_wait(self, job: Int, key: K) -> Ledger<K, J> {
+  claim if @keeps_rules() and @waits(job, key) { result.keeps_rules() }
+
+  if not @is_sized() or not 0 <= job < @jobs.size { return self }
+  Ledger {
+    ..self,
+    keys: @keys.with_item_at(job, @keys[job].filter(other => other != key)),
+    awaited: @awaited.with_item_at(job, @awaited[job].without(key)),
+  }
+}
+
+// Ends a followed job that waits for nothing.
+pub spec fn Ledger.ending(self, job: Int) -> Ledger<K, J> {
+  claim if @keeps_rules() and not @has_turn(job) and every key: K { not @waits(job, key) } {
+    result.keeps_rules()
+  }
+
+  Ledger { ..@with_turn(job), followed: @followed.without(job) }
+}
+
+// Since `before`, this job has stopped naming some keys that it waited for, and nothing else has
+// changed.
+pub spec fn Ledger.is_leaving(self, before: Ledger<K, J>, job: Int) -> Bool {
+  identical(self, Ledger { ..before, keys: @keys, awaited: @awaited })
+    and @is_sized()
+    and before.is_sized()
+    and every other in 0..@jobs.size {
+      other == job
+        or (identical(@keys[other], before.keys[other])
+          and identical(@awaited[other], before.awaited[other]))
+    }
+}
+
+// Since `before`, this followed job has left the chains that it waited in, and has been given a
+// turn with the keys that it holds.
+pub spec fn Ledger.has_ended(self, before: Ledger<K, J>, job: Int) -> Bool {
+  opaque
+
+  @is_sized()
+    and before.is_sized()
+    and 0 <= job < @jobs.size
+    and not before.has_turn(job)
+    and identical(@jobs, before.jobs)
+    and identical(@held, before.held)
+    and @turn_of == before.turn_of.with_item_at(job, before.turns.size)
+    and @turns == before.turns + [PlainTurn { keys: @keys[job], jobs: [@jobs[job]] }]
+    and @members == before.members + [[job]]
+    and (every key: K { @names(job, key) == @holds(job, key) })
+    and every other in 0..@jobs.size {
+      other == job
+        or (identical(@keys[other], before.keys[other])
+          and identical(@awaited[other], before.awaited[other]))
+    }
 }

@@ -10,7 +10,7 @@
 part proofs/schedule
 
 import ./chains { Chains, TurnSize }
-import ./followed { JobId }
+import ./followed { Followed, JobId }
 import ./ledger { Ledger }
 import ./peak { Peak }
 import ./roster { WorkerId }
@@ -115,10 +115,15 @@ pub spec fn Schedule.paused(self) -> [PlainTurn<K, J>] {
 // The map of keys has an entry for this one.
 pub spec fn Schedule.keeps(self, key: K) -> Bool { @chains.keeps(key) }
 
+pub spec fn Schedule.followed(self) -> Followed<K, J> { @chains.followed }
+
 pub spec fn Schedule.is_caught_up(self) -> Bool { @events.size == 0 and @arrivals.size <= 0 }
 
+// Leaves out the turns that were given back.
+spec fn Schedule.ready_size(self) -> Int { @ready.size + @chains.followed.ready_count() }
+
 pub spec fn Schedule.has_nothing_to_do(self) -> Bool {
-  @is_caught_up() and @returned_count + @ready.size == 0
+  @is_caught_up() and @returned_count + @ready_size() == 0
 }
 
 // Leaves out the jobs that have no turn yet.
@@ -126,7 +131,7 @@ pub spec fn Schedule.count(self, token: Token<K, J>) -> Int {
   token.in_turns(@line())
     + @events.items().sum(event => event.change.count(token))
     + @pauses.items().sum(pause => token.in_turns([pause.turn.plain()]))
-    + token.in_done(@arrivals.ticket + @arrivals.size - @unfinished_count)
+    + token.in_done(@arrivals.ticket + @arrivals.size + @followed_count - @unfinished_count)
 }
 
 spec fn Change.count(self, token: Token<K, J>) -> Int {
@@ -182,6 +187,33 @@ pub spec fn Schedule.has_stepped(self, before: Schedule<K, J>) -> Bool {
     }
 }
 
+// Only the followed jobs' stages and records have changed.
+pub spec fn Schedule.has_turns_of(self, before: Schedule<K, J>) -> Bool {
+  identical(@ledger(), before.ledger())
+    and identical(@arrivals, before.arrivals)
+    and @unfinished_count == before.unfinished_count
+    and every token: Token<K, J> { @count(token) == before.count(token) }
+}
+
+// This followed job has ended, and the keys that it held are due for release.
+pub spec fn Schedule.has_ended(self, before: Schedule<K, J>, id: Int) -> Bool {
+  @is_sound()
+    and @ledger().has_ended(before.ledger(), id)
+    and @ledger().turn_size == before.ledger().turn_size
+    and identical(@arrivals, before.arrivals)
+    and @unfinished_count == before.unfinished_count - 1
+    and (every token: Token<K, J> {
+      @count(token)
+        == before.count(token)
+          + token.in_done(1)
+          + Int(token is :key(key) and @ledger().holds(id, key))
+    })
+    and every worker: Int {
+      @followed_job_of(worker)
+        == if before.followed_job_of(worker) == id { none } else { before.followed_job_of(worker) }
+    }
+}
+
 pub fn Schedule.new(turn_size: TurnSize) -> Schedule<K, J> {
   claim result.is_sound()
     and result.arriving().is_empty()
@@ -207,7 +239,7 @@ pub fn Schedule.active_key_count(self) -> Int {
 
 // Counts the ready turns and followed jobs, apart from any that the pending steps will make ready.
 pub fn Schedule.ready_count(self) -> Int {
-  claim if @is_sound() { result == @line().size }
+  claim if @is_sound() { result == @line().size + @followed().ready_count() }
 
   @returned_count + @ready.size + @chains.followed.ready_count()
 }
@@ -256,8 +288,9 @@ pub fn Schedule.step(edit self) -> Bool {
   }
 
   claim result == not (old self).is_caught_up()
-  claim if not result { @is_caught_up() and @ready.size == old @ready.size }
-  claim @ready.size >= old @ready.size
+  claim if not result { @is_caught_up() and @ready_size() == (old self).ready_size() }
+  claim @ready_size() >= (old self).ready_size()
+  claim @followed().has_attempts_of((old self).followed())
 
   early_count = (@events.first()?.due else @submitted_count()) - @arrivals.ticket
   if early_count > 0 {
@@ -292,8 +325,10 @@ fn push_all<K: Owned, J: Owned>(edit ready: Turns<K, J>, take turns: List<Turn<K
 }
 
 pub fn Schedule.take_steps(edit self, at_most: Int) {
-  claim @ready.size >= old @ready.size
-  claim if (old self).is_caught_up() { @is_caught_up() and @ready.size == old @ready.size }
+  claim @ready_size() >= (old self).ready_size()
+  claim if (old self).is_caught_up() {
+    @is_caught_up() and @ready_size() == (old self).ready_size()
+  }
 
   for _ in 0..at_most {
     if not @step() { return }
@@ -302,7 +337,7 @@ pub fn Schedule.take_steps(edit self, at_most: Int) {
 
 // Fewer turns than `wanted` are ready afterward only if nothing is pending.
 pub fn Schedule.step_until_ready(edit self, wanted: Int) {
-  claim @returned_count + @ready.size >= wanted or @is_caught_up()
+  claim @returned_count + @ready_size() >= wanted or @is_caught_up()
 
   while @ready_count() < wanted and @step() {}
 }
@@ -459,6 +494,20 @@ pub fn Schedule.resume(edit self, now: MonotonicTime) {
 // pending.
 pub fn Schedule.follow(edit self, keys: [K], take job: J) -> JobId {
   require @pending_count() == 0
+  claim @unfinished_count == old @unfinished_count + 1
+  claim @followed().has_attempts_of((old self).followed())
+  claim if (old self).is_sound()
+      and (old self).count(:done) + old @unfinished_count == (old self).ledger().jobs.size {
+    was = (old self).ledger()
+    @is_sound()
+      and (old self).arriving().is_empty()
+      and @arriving().is_empty()
+      and @ledger().has_admitted(was, [PlainTurn { keys, jobs: [old job] }])
+      and identical(@ledger().turns, was.turns)
+      and identical(@ledger().members, was.members)
+      and @ledger().turn_size == was.turn_size
+      and every token: Token<K, J> { @count(token) == (old self).count(token) }
+  }
 
   id = @submitted_count() + @followed_count
   @followed_count += 1
@@ -486,6 +535,14 @@ pub fn Schedule.followed_job_of(self, worker: WorkerId) -> JobId? {
 
 pub fn Schedule.lend_followed(edit self, worker: WorkerId) -> J {
   require @is_followed_next()
+  claim @has_turns_of(old self)
+  claim if (old self).is_sound() {
+    @is_sound() and @followed_job_of(worker) is some(id) and @ledger().jobs.get(id) == result
+  }
+
+  claim every other: Int {
+    other == worker or @followed_job_of(other) == (old self).followed_job_of(other)
+  }
 
   @chains.followed.lend(worker)
 }
@@ -495,6 +552,18 @@ pub fn Schedule.may_retry_followed(self, worker: WorkerId) -> Bool {
 }
 
 pub fn Schedule.pause_followed(edit self, worker: WorkerId, take job: J, ends: MonotonicTime) {
+  claim @has_turns_of(old self)
+  claim if (old self).is_sound()
+      and (old self).followed_job_of(worker) is some(id)
+      and @ledger().jobs.get(id) == old job {
+    @is_sound()
+  }
+
+  claim every other: Int {
+    @followed_job_of(other)
+      == if other == worker { none } else { (old self).followed_job_of(other) }
+  }
+
   @chains.followed.pause(worker, job, ends)
 }
 
@@ -504,15 +573,24 @@ pub fn Schedule.is_followed_pause_over(self, now: MonotonicTime) -> Bool {
 
 // Like `resume`, for the followed jobs. It takes effect at once, ahead of anything that's pending.
 pub fn Schedule.resume_followed(edit self, now: MonotonicTime) {
+  claim @has_turns_of(old self) and if (old self).is_sound() { @is_sound() }
+  claim @followed().has_attempts_of((old self).followed())
+
   @chains.followed.resume(now, @ready.next_ticket())
 }
 
 // Counts a worker's followed job as finished, and passes on its keys.
 pub fn Schedule.finish_followed(edit self, worker: WorkerId) {
+  claim (old self).followed_job_of(worker) is some(id)
+    and if (old self).is_sound() { @has_ended(old self, id) }
+
   _ = @end_followed(@followed_job_of(worker) else panic("the worker has a followed job"))
 }
 
 pub fn Schedule.abandon_followed(edit self, worker: WorkerId) {
+  claim (old self).followed_job_of(worker) is some(id)
+    and if (old self).is_sound() { @has_ended(old self, id) }
+
   @abandoned_count += 1
   @finish_followed(worker)
 }
@@ -522,6 +600,14 @@ pub fn Schedule.abandon_followed(edit self, worker: WorkerId) {
 // none.
 pub fn Schedule.withdraw(edit self, id: JobId) -> J? {
   require @pending_count() == 0
+  claim (result is none) == any worker: Int { (old self).followed_job_of(worker) == id }
+  claim if (old self).is_sound() {
+    if result is some(record) {
+      @has_ended(old self, id) and (old self).ledger().jobs.get(id) == record
+    } else {
+      @is_sound() and @has_turns_of(old self) and @followed().has_attempts_of((old self).followed())
+    }
+  }
 
   if @chains.followed.is_running(id) {
     @chains.followed.forbid_retry(id)
@@ -533,6 +619,11 @@ pub fn Schedule.withdraw(edit self, id: JobId) -> J? {
 
 // Returns the job's record, unless that's lent.
 fn Schedule.end_followed(edit self, id: JobId) -> J? {
+  claim if (old self).is_sound() {
+    @has_ended(old self, id)
+      and if result is some(record) { (old self).ledger().jobs.get(id) == record }
+  }
+
   (keys, record) = @chains.remove_followed(id)
   @unfinished_count -= 1
   @record(:release(keys))

@@ -73,22 +73,25 @@ spec fn Chains.has_waiters(self, open_job: Int) -> Bool {
 }
 
 spec fn Chains.stands_for(self, waiter: Waiter<J>, place: Place<K>, open_job: Int) -> Bool {
-  0 <= place.job < @ledger.jobs.size and place.job < @ledger.keys.size and match waiter {
-    :single(job) => {
-      place.job != open_job
-        and @ledger.jobs[place.job] == job
-        and @ledger.keys[place.job] == [place.key]
-        and every id in 0..@joint_jobs.size {
-          if @joints.has(id) { @joint_jobs[id].number != place.job }
-        }
+  0 <= place.job < @ledger.jobs.size
+    and place.job < @ledger.keys.size
+    and (waiter is :followed(_)) == @ledger.followed.has(place.job)
+    and match waiter {
+      :single(job) => {
+        place.job != open_job
+          and @ledger.jobs[place.job] == job
+          and @ledger.keys[place.job] == [place.key]
+          and every id in 0..@joint_jobs.size {
+            if @joints.has(id) { @joint_jobs[id].number != place.job }
+          }
+      }
+      :joint(id) => if place.job == open_job {
+        id == @joints.next_position()
+      } else {
+        0 <= id < @joint_jobs.size and @joints.has(id) and @joint_jobs[id].number == place.job
+      }
+      :followed(id) => id == place.job
     }
-    :joint(id) => if place.job == open_job {
-      id == @joints.next_position()
-    } else {
-      0 <= id < @joint_jobs.size and @joints.has(id) and @joint_jobs[id].number == place.job
-    }
-    :followed(id) => id == place.job
-  }
 }
 
 // Each joint holds a different job, and counts the keys that it waits for.
@@ -100,6 +103,7 @@ spec fn Chains.has_joints(self, open_job: Int) -> Bool {
         job = @joint_jobs[id].number
         0 <= job < @ledger.jobs.size
           and job != open_job
+          and not @ledger.followed.has(job)
           and @ledger.jobs[job] == joint.job
           and @ledger.keys[job] == joint.keys.list()
           and joint.missing_count == @ledger.awaited[job].size()
@@ -122,6 +126,53 @@ spec fn JointKeys.list(self) -> [K] {
   }
 }
 
+// A followed job is first in each chain that it waits in, or else knows the link that's just ahead.
+spec fn Chains.has_links_ahead(self, awaited: [SpecSet<K>]) -> Bool {
+  every job in 0..awaited.size {
+    every key: K {
+      if awaited[job].has(key) and @followed.link_of(job, key) is some(ahead) {
+        @first_job(@last_of(key)) == job or @is_just_ahead(ahead, job, key)
+      }
+    }
+  }
+}
+
+spec fn Chains.is_just_ahead(self, ahead: Int, job: Int, key: K) -> Bool {
+  0 <= ahead < @places.size
+    and @places[ahead].key == key
+    and ahead != @last_of(key)
+    and @links.get(ahead) is some(link)
+    and 0 <= link.next < @places.size
+    and @places[link.next].job == job
+}
+
+// The followed jobs are the ledger's. `open_job` may be partly added or removed.
+spec fn Chains.has_followed(self, open_job: Int) -> Bool {
+  @ledger.is_sized() and every job: Int {
+    @followed.has(job) == @ledger.followed.has(job)
+      and if @followed.has(job) {
+        0 <= job < @ledger.jobs.size
+          and not @ledger.has_turn(job)
+          and (if @followed.record_of(job) is some(record) { record == @ledger.jobs[job] })
+          and (job == open_job
+            or (@has_keys_of(job)
+              and @followed.is_waiting(job) == (@ledger.awaited[job].size() > 0)))
+      }
+  }
+}
+
+spec fn Chains.has_keys_of(self, job: Int) -> Bool {
+  every key: K {
+    @followed.has_key(job, key) == @ledger.names(job, key)
+      and (@followed.link_of(job, key) is not none) == @ledger.waits(job, key)
+  }
+}
+
+// The chains are sound, except that this followed job is partly added or removed.
+spec fn Chains.is_changing(self, job: Int) -> Bool {
+  @agrees(@last_links.size, job) and @followed.has(job)
+}
+
 // The first `held_count` keys in the map are just those that are held.
 spec fn Chains.has_held_keys(self, held_count: Int) -> Bool {
   every key: K {
@@ -138,6 +189,8 @@ spec fn Chains.agrees(self, held_count: Int, open_job: Int) -> Bool {
     and @has_waiters(open_job)
     and @has_joints(open_job)
     and @has_held_keys(held_count)
+    and @has_followed(open_job)
+    and @has_links_ahead(@ledger.awaited)
 }
 
 // The map has the same keys in the same places, and the same last links except at `entry`.
@@ -207,21 +260,19 @@ spec fn Chains.is_filling(
     and now.open.jobs == @ledger.turns[number].jobs
 }
 
-// The chains are sound, except that a joint's link has just left the head of a released key's
-// chain.
-spec fn Chains.has_unlinked(self, id: Int, key: K) -> Bool {
-  @joint_jobs.get(id) is some(joint) and @joints.has(id) and {
-    job = joint.number
-    @ledger.keeps_rules()
-      and @ledger.is_prompt(no_job)
-      and @ledger.turn_size == @turn_size
-      and @ledger.may_release(key)
-      and @ledger.is_first_waiter(job, key)
-      and @has_rings(@ledger.awaited.with_item_at(job, @ledger.awaited[job].without(key)))
-      and @has_waiters(no_job)
-      and @has_joints(no_job)
-      and @has_held_keys(@last_links.size)
-  }
+// The chains are sound, except that a job's link has just left the head of a released key's chain.
+spec fn Chains.has_unlinked(self, job: Int, key: K) -> Bool {
+  @ledger.keeps_rules()
+    and @ledger.is_prompt(no_job)
+    and @ledger.turn_size == @turn_size
+    and @ledger.may_release(key)
+    and @ledger.is_first_waiter(job, key)
+    and @has_rings(@ledger.awaited.with_item_at(job, @ledger.awaited[job].without(key)))
+    and @has_waiters(no_job)
+    and @has_joints(no_job)
+    and @has_held_keys(@last_links.size)
+    and @has_followed(no_job)
+    and @has_links_ahead(@ledger.awaited.with_item_at(job, @ledger.awaited[job].without(key)))
 }
 
 spec fn placed<T: Exact>(items: [T], at: Int, item: T) -> [T] {
@@ -251,6 +302,7 @@ spec fn Chains.is_joining(self, held_by_others: Int, held_count: Int, missing_co
   newest >= 0
     and @agrees(held_count, newest)
     and not @ledger.has_turn(newest)
+    and not @ledger.followed.has(newest)
     and missing_count == @ledger.awaited[newest].size()
     and held_by_others <= held_count
     and every key: K {

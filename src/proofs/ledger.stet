@@ -148,3 +148,43 @@ pub proof fn admits_joint<K: Key + Copy + Owned, J: Owned>(
     newest_has_its_keys(before, key)
   }
 }
+
+pub proof fn admits_followed<K: Key + Copy + Owned, J: Owned>(
+  first: Ledger<K, J>,
+  now: Ledger<K, J>,
+  job: J,
+  keys: [K],
+  given: [K],
+) {
+  require now.keeps_rules(), now.is_admitting(first, job, keys)
+  require every key: K { keys.has(key) == given.has(key) }
+  claim now.has_admitted(first, [PlainTurn { keys: given, jobs: [job] }])
+
+  prove every key: K {
+    now.names(first.jobs.size, key) == now.needs(first.jobs.size, key)
+  } by {
+    newest_has_its_keys(now, key)
+  }
+}
+
+pub proof fn ends_followed<K: Key + Copy + Owned, J: Owned>(
+  first: Ledger<K, J>,
+  before: Ledger<K, J>,
+  job: Int,
+  keys: [K],
+) {
+  require first.keeps_rules(), before.keeps_rules(), before.is_leaving(first, job)
+  require 0 <= job < before.jobs.size, not before.has_turn(job)
+  require every key: K {
+    not before.waits(job, key)
+      and keys.count_of(key) == Int(first.names(job, key) and not first.waits(job, key))
+  }
+
+  claim before.ending(job).keeps_rules() and before.ending(job).has_ended(first, job)
+  claim every key: K {
+    keys.count_of(key) == Int(before.ending(job).holds(job, key))
+  }
+
+  unfold first.keeps_rules()
+  unfold before.keeps_rules()
+}

@@ -31,6 +31,16 @@ pub proof fn follows_earlier(progress: Progress, job: Int, earlier: Int, key: In
   claim progress.has_done(earlier)
 }
 
+// So may a followed job, when it waits for no key.
+pub proof fn holds_after_earlier(progress: Progress, job: Int, earlier: Int, key: Int) {
+  require progress.is_valid(),
+    earlier < job,
+    not progress.ledger.has_turn(job),
+    not progress.ledger.waits(job, key)
+  require progress.ledger.names(job, key), progress.ledger.names(earlier, key)
+  claim progress.has_done(earlier)
+}
+
 proof fn due_is_releasable(progress: Progress, key: Int) {
   require progress.is_valid(), progress.is_due(key)
   claim progress.ledger.may_release(key)
@@ -238,6 +248,43 @@ pub proof fn does_job(before: Progress, turn: PlainTurn<Int, Int>) {
   }
 }
 
+// Ending a followed job is like giving it a turn, and doing that at once.
+pub proof fn ends_job(before: Progress, ledger: Ledger<Int, Int>, job: Int) {
+  spec after = Progress { ..before, ledger }.with_done(job)
+
+  require before.is_valid(),
+    ledger.keeps_rules(),
+    ledger.is_prompt(no_job),
+    ledger.has_ended(before.ledger, job)
+
+  claim after.is_valid()
+  claim every token: Token<Int, Int> {
+    after.count(token)
+      == before.count(token) + token.in_done(1) + Int(token is :key(key) and ledger.holds(job, key))
+  }
+
+  unfold ledger.has_ended(before.ledger, job)
+  between = Progress { ..before, ledger }
+  turn = ledger.turns[before.ledger.turns.size]
+  prove between.follows(before)
+  keeps_finished(before, between)
+  prove between.is_valid()
+  prove every key: Int { between.is_due(key) == before.is_due(key) }
+  prove ledger.turns[before.ledger.turns.size..] == [turn]
+  prove every token: Token<Int, Int> {
+    between.count(token) == before.count(token) + token.in_turns([turn])
+  } by {
+    if token is :turn(other) { adds_turns(before, between, other) }
+  }
+
+  prove between.is_live(turn) and turn.jobs == [job]
+  prove every key: Int { turn.keys.count_of(key) == Int(ledger.holds(job, key)) } by {
+    holds_its_keys(between, job, key)
+  }
+
+  does_job(between, turn)
+}
+
 // A turn that isn't finished holds just its own keys, and nobody else does.
 proof fn holds_its_keys(progress: Progress, job: Int, key: Int) {
   spec ledger = progress.ledger
@@ -251,7 +298,8 @@ proof fn holds_its_keys(progress: Progress, job: Int, key: Int) {
   }
 }
 
-// Once no key is due, a job is at the front of a live turn as soon as the earlier ones are done.
+// Once no key is due, a job is at the front of a live turn as soon as the earlier ones are done. Or
+// if it's followed, it holds all of its keys.
 pub proof fn gets_its_turn(progress: Progress, job: Int) {
   require progress.is_valid(), 0 <= job < progress.ledger.jobs.size, not progress.has_done(job)
   require every key: Int { not progress.is_due(key) }
@@ -263,12 +311,16 @@ pub proof fn gets_its_turn(progress: Progress, job: Int) {
     }
   }
 
-  claim progress.is_live(progress.turn_from(job)) and progress.turn_from(job).jobs[0] == job
+  claim if progress.ledger.has_turn(job) {
+    progress.is_live(progress.turn_from(job)) and progress.turn_from(job).jobs[0] == job
+  } else {
+    progress.ledger.followed.has(job) and progress.ledger.awaited[job].size() == 0
+  }
 
   ledger = progress.ledger
   unfold progress.ledger.keeps_rules()
 
-  if not ledger.has_turn(job) {
+  if not ledger.has_turn(job) and ledger.awaited[job].size() > 0 {
     key = ledger.awaited[job].keys()[0]
     prove ledger.waits(job, key) and ledger.held_keys.has(key)
   }
