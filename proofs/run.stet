@@ -220,7 +220,6 @@ proof fn keeps_order(run: Run) {
     }
 
     if run.seats[second].has_turn() { runs_next_job(run, second) }
-    if run.schedule.followed_job_of(second) is not none { runs_followed_job(run, second) }
     if run.seats[first].has_turn() and run.seats[second].has_turn() {
       runs_job_once(run, first, second)
     }

@@ -98,7 +98,6 @@ fn Chains.offer_followed(edit self, id: JobId, ticket: Int) {
     }
 
     prove @has_waiters(no_job)
-    prove @has_joints(no_job)
     prove @has_followed(no_job)
     prove @has_links_ahead(@ledger.awaited)
   }

@@ -159,12 +159,6 @@ pub proof fn admits_followed<K: Key + Copy + Owned, J: Owned>(
   require now.keeps_rules(), now.is_admitting(first, job, keys)
   require every key: K { keys.has(key) == given.has(key) }
   claim now.has_admitted(first, [PlainTurn { keys: given, jobs: [job] }])
-
-  prove every key: K {
-    now.names(first.jobs.size, key) == now.needs(first.jobs.size, key)
-  } by {
-    newest_has_its_keys(now, key)
-  }
 }
 
 pub proof fn ends_followed<K: Key + Copy + Owned, J: Owned>(
@@ -184,7 +178,4 @@ pub proof fn ends_followed<K: Key + Copy + Owned, J: Owned>(
   claim every key: K {
     keys.count_of(key) == Int(before.ending(job).holds(job, key))
   }
-
-  unfold first.keeps_rules()
-  unfold before.keeps_rules()
 }

@@ -263,21 +263,17 @@ pub proof fn ends_job(before: Progress, ledger: Ledger<Int, Int>, job: Int) {
       == before.count(token) + token.in_done(1) + Int(token is :key(key) and ledger.holds(job, key))
   }
 
-  unfold ledger.has_ended(before.ledger, job)
   between = Progress { ..before, ledger }
   turn = ledger.turns[before.ledger.turns.size]
   prove between.follows(before)
-  keeps_finished(before, between)
   prove between.is_valid()
   prove every key: Int { between.is_due(key) == before.is_due(key) }
-  prove ledger.turns[before.ledger.turns.size..] == [turn]
   prove every token: Token<Int, Int> {
     between.count(token) == before.count(token) + token.in_turns([turn])
   } by {
     if token is :turn(other) { adds_turns(before, between, other) }
   }
 
-  prove between.is_live(turn) and turn.jobs == [job]
   prove every key: Int { turn.keys.count_of(key) == Int(ledger.holds(job, key)) } by {
     holds_its_keys(between, job, key)
   }
