@@ -777,6 +777,16 @@ fn Chains.compact_links(edit self) {
     prove @has_rings(@ledger.awaited)
     prove @has_waiters(no_job)
     prove @has_followed(no_job)
+    prove @has_firsts_of(old self)
+    prove every job: Int {
+      every key: K {
+        if (old @followed).link_of(job, key) is some(ahead)
+            and (old self).is_just_ahead(ahead, job, key) {
+          @is_just_ahead(moves.target(ahead), job, key)
+        }
+      }
+    }
+
     prove @has_links_ahead(@ledger.awaited)
   }
 }

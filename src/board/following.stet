@@ -1,4 +1,4 @@
-// The board's calls for followed jobs. Each takes effect at once, and leaves no step pending.
+// The board's calls for followed jobs. Those that change the chains leave no step pending.
 //
 // A record that nobody wants is returned and not dropped, so that its cleanup runs outside the
 // lock.

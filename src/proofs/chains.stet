@@ -137,6 +137,13 @@ spec fn Chains.has_links_ahead(self, awaited: [SpecSet<K>]) -> Bool {
   }
 }
 
+// The same job is first in each chain.
+spec fn Chains.has_firsts_of(self, before: Chains<K, J>) -> Bool {
+  every key: K {
+    @first_job(@last_of(key)) == before.first_job(before.last_of(key))
+  }
+}
+
 spec fn Chains.is_just_ahead(self, ahead: Int, job: Int, key: K) -> Bool {
   0 <= ahead < @places.size
     and @places[ahead].key == key
