@@ -22,7 +22,7 @@ None.
 - A limit on memory, or rarely one on CPU time, can lose a whole batch, whose jobs are then abandoned (README.md, "When a worker is stopped"). There's no option to prevent it. A followed job is never in a batch, so it isn't lost that way.
 - Submissions that overlap in time, from different threads, take effect in some one order, which is the same for every key.
 - A job whose pause has ended goes behind the jobs that are already ready. So a pause of zero or less just lets those go first. A sleeping worker's alarm can be a millisecond late.
-- While callers submit quickly and the workers are ahead, a worker spins for 100 us before it takes a small batch, so a job can start that much later. It doesn't begin to while a caller is waiting for the backlog, or after `close`.
+- While callers submit quickly and the workers are ahead, a worker spins for 100 us before it takes a small batch, so a job can start that much later. It doesn't begin to while a caller is waiting for the backlog or a followed job is ready, or after `close`.
 - A retry takes time in proportion to its job's keys, which is about 5 ms for a million.
 - A turn is counted in jobs, and not in time. It has several jobs only if each names just that one key, and none was submitted to be followed. It never grows once it's ready, so it may be shorter than `turn_size`.
 - Ready turns are dealt oldest first, and a worker gets at most as many as it lately ran in 200 us, with that limit kept between 64 and 1,024. If one is stuck behind a slow job in such a batch, an idle worker takes it at once. If none is idle, it's taken back after the others have finished twice as many batches as there have been workers at once, or 64 at most. So a busy key may run that many turns meanwhile.
@@ -31,8 +31,9 @@ None.
 - A key's memory is freed soon after that report, by the next caller or worker that does the scheduling, and always before every worker is asleep or has left. So a call of `submit` sometimes spends tens of microseconds on other jobs.
 - A followed job waits in the same line as the ready turns, and a batch ends where it stands. It counts as finished, and its idle keys are freed, in the step that settles its fate. So a withdrawal shows in the counts at once, even with no worker.
 - A followed job counts as running from the moment that a worker takes it until that worker hands it back. So its handler can begin just after a withdrawal has returned, and that attempt is the last.
+- After each attempt at a followed job, a worker lets the other tasks on its thread run.
 - A withdrawal stands even if its follower then leaves.
-- Following a job, withdrawing one and ending its attempt each make the earlier submissions and reports take effect first, so they sometimes spend tens of microseconds on other jobs.
+- Following a job, withdrawing one and settling its fate each make the earlier submissions and reports take effect first, so they sometimes spend tens of microseconds on other jobs.
 - If a job's follower has gone before the job ends, its worker drops the record before the keys pass on. If a follower leaves a settled fate behind, it drops the record as it leaves. If it's stopped instead, the next worker to start, wake or end a batch does.
 - An executor with no jobs keeps room for a few hundred. Beyond that, a collection is shrunk when it falls to a quarter of its peak. The room for waiting jobs may stay while it's under an eighth of the number of active keys and followed jobs, or for jobs with several keys, an eighth of the room for all. Growing or shrinking one holds up the other threads, for a time in proportion to its size.
 - Unfinished jobs are only in memory, and are dropped with the executor.

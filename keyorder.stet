@@ -9,6 +9,8 @@
 //         keyorder.close(Edits)
 //       })
 //     }
+//
+// A caller that wants its job's answer, or may have to take the job back, calls `follow`.
 
 pub module
 
