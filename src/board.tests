@@ -240,3 +240,15 @@ test "one job's end wakes its own follower, and no other" {
     expect own.was_woken() and not other.was_woken()
   }))
 }
+
+test "a job whose pause ends during a followed job goes before the next on that one's key" {
+  var board = Jobs.new(1), worker = board.enroll()
+  board.submit(['a'], 1)
+  expect board.visit(worker, [paused(board.deal_one(worker), 5)], 0).is_empty()
+
+  _ = board.follow(['b'], 2)
+  board.submit(['b'], 3)
+  expect board.lend_followed(worker.badge.id) == 2
+  expect board.end_attempt(worker.badge.id, 2, none, at(6)) is none
+  expect board.visit(worker, [], 6).map(turn => turn.jobs[0]) == [1, 3]
+}

@@ -322,3 +322,21 @@ test "an attempt that's running is the last, even if the follower then leaves" {
   expect Diary.finished() == if slow.retries == 0 { [1, 2] } else { [2] }
   expect counts() == (0, 0)
 }
+
+test "a worker that's kept busy by followed jobs still takes a turn that's stuck behind a slow job" {
+  sim.set_max_delay(0ms)
+  keyorder.submit(Jobs, [1], Job { id: 1, work: 1h })
+  keyorder.submit(Jobs, [2], Job { id: 2 })
+  for _ in 0..100 {
+    keyorder.follow(Jobs, [3], Job { id: 3, work: 1s }, _ => {})
+  }
+
+  keyorder.close(Jobs)
+  tasks.each_index(2, worker => {
+    // The first worker is dealt both ordinary jobs before the second starts.
+    _ = tasks.sleep(1s * worker)
+    keyorder.work(Jobs, handle)
+  })
+
+  expect Diary.finished()[..10].has(2)
+}
