@@ -1,7 +1,8 @@
 # Notes
 
 ## Open questions
-None.
+- **Should urgent jobs be able to keep the workers for good?** The ticket puts them ahead of every ordinary job. But a key that's busy with urgent jobs, an urgent job that keeps retrying, or an endless stream of them would then break rules 3 and 5. Those rules win, so one ordinary turn goes after every `turn_size` rounds of urgent jobs (see below).
+- **Should an urgent job hurry the earlier jobs on its keys?** It can't pass them, by rule 1, and the ticket doesn't make them urgent. So a save still waits for a bulk import if one of the import's jobs is ahead of it on its own document.
 
 ## Rules that must always hold
 1. Two jobs that share a key never overlap, and they run in the order in which they were submitted, even if the first one pauses to retry.
@@ -17,11 +18,14 @@ None.
 11. Withdrawing never makes the other jobs on a key overlap or change order, and never strands one.
 12. Nothing stays behind for a job that has ended and whose follower has gone.
 13. A job's keys never wait for its follower.
+14. An urgent job's wait for a worker doesn't grow with the number of ordinary jobs. It's a followed job, so all of the rules above hold for it too.
+15. Urgent jobs that are waiting for a worker start in the order in which they became ready, and interrupt no turn.
+16. A program that marks nothing urgent behaves as it would without urgent jobs, and is about as fast.
 
 ## Other rules
 - A limit on memory, or rarely one on CPU time, can lose a whole batch, whose jobs are then abandoned (README.md, "When a worker is stopped"). There's no option to prevent it. A followed job is never in a batch, so it isn't lost that way.
 - Submissions that overlap in time, from different threads, take effect in some one order, which is the same for every key.
-- A job whose pause has ended goes behind the jobs that are already ready. So a pause of zero or less just lets those go first. A sleeping worker's alarm can be a millisecond late.
+- A job whose pause has ended goes behind the jobs that are already ready. So a pause of zero or less just lets those go first. An urgent job goes behind just the urgent ones. A sleeping worker's alarm can be a millisecond late.
 - While callers submit quickly and the workers are ahead, a worker spins for 100 us before it takes a small batch, so a job can start that much later. It doesn't begin to while a caller is waiting for the backlog or a followed job is ready, or after `close`.
 - A retry takes time in proportion to its job's keys, which is about 5 ms for a million.
 - A turn is counted in jobs, and not in time. It has several jobs only if each names just that one key, and none was submitted to be followed. It never grows once it's ready, so it may be shorter than `turn_size`.
@@ -29,11 +33,15 @@ None.
 - A worker reports a batch when it ends, or when another worker takes it back. Until then its finished jobs count as unfinished, and their keys as active. The turn that's running is never taken back, so its finished jobs count until it ends.
 - A stopped worker's jobs count as unfinished, and not yet as abandoned, until its handler's cleanups have run and another worker starts, wakes or ends a batch. The rest of its turn then goes ahead of the ready turns, as after a cancel.
 - A key's memory is freed soon after that report, by the next caller or worker that does the scheduling, and always before every worker is asleep or has left. So a call of `submit` sometimes spends tens of microseconds on other jobs.
-- A followed job waits in the same line as the ready turns, and a batch ends where it stands. It counts as finished, and its idle keys are freed, in the step that settles its fate. So a withdrawal shows in the counts at once, even with no worker.
+- A followed job that isn't urgent waits in the same line as the ready turns, and a batch ends where it stands. Any followed job counts as finished, and its idle keys are freed, in the step that settles its fate. So a withdrawal shows in the counts at once, even with no worker.
 - A followed job counts as running from the moment that a worker takes it until that worker hands it back. So its handler can begin just after a withdrawal has returned, and that attempt is the last.
 - After each attempt at a followed job, a worker lets the other tasks on its thread run.
 - A withdrawal stands even if its follower then leaves.
 - Following a job, withdrawing one and settling its fate each make the earlier submissions and reports take effect first, so they sometimes spend tens of microseconds on other jobs.
 - If a job's follower has gone before the job ends, its worker drops the record before the keys pass on. If a follower leaves a settled fate behind, it drops the record as it leaves. If it's stopped instead, the next worker to start, wake or end a batch does.
+- Urgent jobs run in rounds. A round is all those that are ready when it begins, however many, so it has at most one attempt on each key. Once ordinary jobs have waited through `turn_size` rounds in a row, the oldest ready turn or followed job goes next, alone.
+- For an urgent job, each worker gives back the rest of its batch when its running turn ends. Those turns keep their places. A batch's first turn counts as running from the moment that it's dealt.
+- A batch ends at any turn that holds a key of an urgent job, so that the key passes on as soon as that turn ends.
+- An urgent job whose pause has ended is ready from when a worker next ends a batch or a followed job, or wakes, or another urgent job is submitted.
 - An executor with no jobs keeps room for a few hundred. Beyond that, a collection is shrunk when it falls to a quarter of its peak. The room for waiting jobs may stay while it's under an eighth of the number of active keys and followed jobs, or for jobs with several keys, an eighth of the room for all. Growing or shrinking one holds up the other threads, for a time in proportion to its size.
 - Unfinished jobs are only in memory, and are dropped with the executor.
