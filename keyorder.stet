@@ -10,7 +10,8 @@
 //       })
 //     }
 //
-// A caller that wants its job's answer, or may have to take the job back, calls `follow`.
+// A caller that wants its job's answer, or may have to take the job back, calls `follow`. If the
+// job shouldn't wait for the backlog either, it calls `follow_urgent`.
 
 pub module
 
@@ -39,7 +40,7 @@ pub type Outcome = done | retry_after(Duration)
 // its worker was stopped, and the record was lost with that.
 pub type Fate<J: Owned> = done(J) | withdrawn(J) | abandoned
 
-// Stands for a followed job, inside the block that's given to `follow`.
+// Stands for a followed job, inside the block that's given to `follow` or `follow_urgent`.
 pub unique type Following { follower: Follower }
 
 // The executor was closed and its last job is done, so no worker is left to run another.
@@ -78,7 +79,26 @@ pub fn follow<K: Key + Copy + Owned, J: Owned, R: Owned, E>(
   take job: J,
   f: fn(Following) -> R fails E,
 ) -> R fails Closed | E uses tasks {
-  follower = executor.follow(the_board, keys, job)
+  follow_during(executor, executor.follow(the_board, keys, job), f)
+}
+
+// Like `follow`, but once the earlier jobs on its keys have ended, the job goes ahead of the
+// ordinary jobs that are waiting for a worker. It stays urgent after a pause, and after `f` ends.
+// README.md says how long it can still wait.
+pub fn follow_urgent<K: Key + Copy + Owned, J: Owned, R: Owned, E>(
+  executor: port Executor<K, J>,
+  keys: [K],
+  take job: J,
+  f: fn(Following) -> R fails E,
+) -> R fails Closed | E uses tasks, Clock {
+  follow_during(executor, executor.follow_urgent(the_board, keys, job, Clock.monotonic()), f)
+}
+
+fn follow_during<K: Key + Copy + Owned, J: Owned, R: Owned, E>(
+  executor: port Executor<K, J>,
+  follower: Follower,
+  f: fn(Following) -> R fails E,
+) -> R fails E uses tasks {
   answer = f(Following { follower }) catch failure {
     _ = executor.stop_following(the_board, follower)
     fail failure

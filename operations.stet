@@ -28,6 +28,16 @@ internal fn Executor.follow(edit self, _at: Int, keys: [K], take job: J) -> Foll
   @role.as_board().follow(keys, job)
 }
 
+internal fn Executor.follow_urgent(
+  edit self,
+  _at: Int,
+  keys: [K],
+  take job: J,
+  now: MonotonicTime,
+) -> Follower fails Closed uses tasks {
+  @role.as_board().follow_urgent(keys, job, now)
+}
+
 internal fn Executor.withdraw(edit self, _at: Int, follower: Follower) uses tasks {
   @role.as_board().withdraw(follower)
 }

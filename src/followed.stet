@@ -12,12 +12,14 @@ import ./roster { WorkerId }
 // How many jobs of any kind were submitted before this one.
 pub type JobId = Int
 
-// `ready` holds the job's rank in the line, and `paused` the end of its pause.
-type Stage = waiting | ready(Int) | paused(MonotonicTime) | running(WorkerId)
+// `ready` holds the job's rank in the line, `urgent` its rank in the urgent line, and `paused` the
+// end of its pause.
+type Stage = waiting | ready(Int) | urgent(Int) | paused(MonotonicTime) | running(WorkerId)
 
 type Job<K: Key + Copy + Owned, J: Owned> {
   // This is none while it's lent.
   record: J?,
+  is_urgent: Bool,
   stage: Stage = :waiting,
   // It was withdrawn while it was running.
   is_last_attempt: Bool = false,
@@ -34,11 +36,12 @@ data Ready { job: JobId, ticket: Int }
 pub type Followed<K: Key + Copy + Owned, J: Owned> {
   jobs: LeanMap<JobId, Job<K, J>> = LeanMap.new(),
   line: SortedMap<Int, Ready> = SortedMap.new(),
+  urgent_line: SortedMap<Int, JobId> = SortedMap.new(),
   next_rank: Int = 0,
   pauses: SortedMap<(MonotonicTime, JobId), ()> = SortedMap.new(),
   attempts: LeanMap<WorkerId, JobId> = LeanMap.new(),
 }
-  claim @line.is_valid() and @pauses.is_valid()
+  claim @line.is_valid() and @urgent_line.is_valid() and @pauses.is_valid()
   claim @is_listed()
 
 // Each job is where its stage says, and nothing else is there. Only a waiting job lacks a key.
@@ -47,12 +50,16 @@ spec fn Followed.is_listed(self) -> Bool {
     (job.stage is :waiting or job.awaited.is_empty()) and match job.stage {
       :waiting => true
       :ready(rank) => @line.get(rank) is some(ready) and ready.job == id
+      :urgent(rank) => @urgent_line.get(rank) == id
       :paused(ends) => @pauses.has((ends, id))
       :running(worker) => @attempts.entries.get(worker) == id
     }
   })
     and (every entry in @line.entries() {
       entry.key < @next_rank and @stage_of(entry.value.job) == Stage.ready(entry.key)
+    })
+    and (every entry in @urgent_line.entries() {
+      entry.key < @next_rank and @stage_of(entry.value) == Stage.urgent(entry.key)
     })
     and (every entry in @pauses.entries() { @stage_of(entry.key.1) == Stage.paused(entry.key.0) })
     and every worker, id in @attempts.entries { @stage_of(id) == Stage.running(worker) }
@@ -77,9 +84,10 @@ pub spec fn Followed.record_of(self, id: Int) -> J? {
   if @jobs.entries.get(id) is some(job) { job.record } else { none }
 }
 
-// The job is in the line, or paused, or with a worker.
+// The job is in a line, or paused, or with a worker.
 pub spec fn Followed.is_under_way(self, id: Int) -> Bool {
   (any entry in @line.entries() { entry.value.job == id })
+    or (any entry in @urgent_line.entries() { entry.value == id })
     or (any entry in @pauses.entries() { entry.key.1 == id })
     or any worker: Int { @job_of(worker) == id }
 }
@@ -116,7 +124,9 @@ pub fn Followed.new() -> Followed<K, J> { Followed {} }
 
 pub fn Followed.size(self) -> Size { @jobs.entries.size }
 
-pub fn Followed.ready_count(self) -> Size { @line.size }
+pub fn Followed.ready_count(self) -> Int { @line.size + @urgent_line.size }
+
+pub fn Followed.urgent_ready_count(self) -> Size { @urgent_line.size }
 
 pub fn Followed.first_ticket(self) -> Int? { @line.first()?.value.ticket }
 
@@ -127,10 +137,10 @@ pub fn Followed.job_of(self, worker: WorkerId) -> JobId? { @attempts.entries.get
 pub fn Followed.is_running(self, id: JobId) -> Bool { @jobs.entries[id].stage is :running(_) }
 
 // To add a job, call this, then `add_key` for each of its keys, and then `offer`.
-pub fn Followed.add(edit self, id: JobId, take record: J) {
+pub fn Followed.add(edit self, id: JobId, take record: J, is_urgent: Bool) {
   require not @jobs.entries.has(id)
 
-  @jobs.entries[id] = Job { record }
+  @jobs.entries[id] = Job { record, is_urgent }
 }
 
 pub fn Followed.names(self, id: JobId, key: K) -> Bool { @jobs.entries[id].keys.has(key) }
@@ -194,7 +204,7 @@ pub fn Followed.stop_waiting(edit self, id: JobId, key: K) {
   _ = @jobs.entries[id].awaited.swap_remove(key)
 }
 
-// Puts a waiting job at the back of the line, if it holds all of its keys. `ticket` is the one that
+// Puts a waiting job at the back of its line, if it holds all of its keys. `ticket` is the one that
 // the next ready turn will get.
 pub fn Followed.offer(edit self, id: JobId, ticket: Int) {
   require @jobs.entries[id].stage is :waiting
@@ -210,13 +220,19 @@ pub fn Followed.offer(edit self, id: JobId, ticket: Int) {
 
   edit job = @jobs.entries[id]
   if not job.awaited.is_empty() { return }
-  job.stage = :ready(@next_rank)
-  _ = @line.put(@next_rank, Ready { job: id, ticket })
+  if job.is_urgent {
+    job.stage = :urgent(@next_rank)
+    _ = @urgent_line.put(@next_rank, id)
+  } else {
+    job.stage = :ready(@next_rank)
+    _ = @line.put(@next_rank, Ready { job: id, ticket })
+  }
+
   @next_rank += 1
 }
 
-// Begins an attempt at the first job in the line.
-pub fn Followed.lend(edit self, worker: WorkerId) -> J {
+// Begins an attempt at the first job in one of the lines.
+pub fn Followed.lend(edit self, worker: WorkerId, is_urgent: Bool) -> J {
   require @job_of(worker) is none
   claim @has_places_of(old self)
   claim @job_of(worker) is some(id)
@@ -227,7 +243,8 @@ pub fn Followed.lend(edit self, worker: WorkerId) -> J {
     other == worker or @job_of(other) == (old self).job_of(other)
   }
 
-  id = @line.pop_first()?.value.job else panic("a followed job is ready")
+  first = if is_urgent { @urgent_line.pop_first()?.value } else { @line.pop_first()?.value.job }
+  id = first else panic("a followed job is ready")
   @attempts.entries[worker] = id
   edit job = @jobs.entries[id]
   job.stage = :running(worker)
@@ -258,7 +275,7 @@ pub fn Followed.pause(edit self, worker: WorkerId, take record: J, ends: Monoton
   _ = @pauses.put((ends, id), ())
 }
 
-// Puts each job whose pause has ended at the back of the line.
+// Puts each job whose pause has ended at the back of its line.
 pub fn Followed.resume(edit self, now: MonotonicTime, ticket: Int) {
   claim @has_places_of(old self)
   claim every id: Int { identical(@record_of(id), (old self).record_of(id)) }
@@ -289,6 +306,7 @@ pub fn Followed.remove(edit self, id: JobId) -> (List<K>, J?) {
   match stage {
     :waiting => {}
     :ready(rank) => _ = @line.remove(rank)
+    :urgent(rank) => _ = @urgent_line.remove(rank)
     :paused(ends) => _ = @pauses.remove((ends, id))
     :running(worker) => _ = @attempts.remove(worker)
   }

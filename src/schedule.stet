@@ -492,7 +492,7 @@ pub fn Schedule.resume(edit self, now: MonotonicTime) {
 
 // Like `submit`, for a job that's to be followed. It takes effect at once, so nothing can be
 // pending.
-pub fn Schedule.follow(edit self, keys: [K], take job: J) -> JobId {
+pub fn Schedule.follow(edit self, keys: [K], take job: J, is_urgent: Bool = false) -> JobId {
   require @pending_count() == 0
   claim @unfinished_count == old @unfinished_count + 1
   claim @followed().has_attempts_of((old self).followed())
@@ -512,20 +512,24 @@ pub fn Schedule.follow(edit self, keys: [K], take job: J) -> JobId {
   id = @submitted_count() + @followed_count
   @followed_count += 1
   @unfinished_count += 1
-  @chains.admit_followed(id, keys, job, @ready.next_ticket())
+  @chains.admit_followed(id, keys, job, is_urgent, @ready.next_ticket())
   id
 }
 
-// Leaves out the turns that were given back. It's none if no followed job is ready.
+// Leaves out the turns that were given back. It's none if no followed job is in the line.
 fn Schedule.turns_before_followed(self) -> Int? {
   (try @chains.followed.first_ticket()) - @ready.ticket
 }
 
 pub fn Schedule.is_any_followed_ready(self) -> Bool { @chains.followed.ready_count() > 0 }
 
-// Returns true if a followed job has been ready for longer than any turn.
+pub fn Schedule.urgent_ready_count(self) -> Size { @chains.followed.urgent_ready_count() }
+
+pub fn Schedule.is_urgent_next(self) -> Bool { @urgent_ready_count() > 0 }
+
+// Returns true if an urgent job is next, or a followed job has been ready for longer than any turn.
 pub fn Schedule.is_followed_next(self) -> Bool {
-  @returned_count == 0 and @turns_before_followed() == 0
+  @is_urgent_next() or (@returned_count == 0 and @turns_before_followed() == 0)
 }
 
 // The followed job that a worker is running.
@@ -544,7 +548,7 @@ pub fn Schedule.lend_followed(edit self, worker: WorkerId) -> J {
     other == worker or @followed_job_of(other) == (old self).followed_job_of(other)
   }
 
-  @chains.followed.lend(worker)
+  @chains.followed.lend(worker, @is_urgent_next())
 }
 
 pub fn Schedule.may_retry_followed(self, worker: WorkerId) -> Bool {

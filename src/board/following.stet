@@ -5,15 +5,26 @@
 
 part of board
 
-pub fn Board.follow(edit self, keys: [K], take job: J) -> Follower fails Closed uses tasks {
+pub fn Board.follow(edit self, keys: [K], take job: J, is_urgent: Bool = false) -> Follower
+    fails Closed uses tasks {
   claim fails == (old @is_closing and old @schedule.unfinished_count == 0)
   claim @schedule.unfinished_count == old @schedule.unfinished_count + Int(succeeds)
 
   if @is_closed() { fail Closed {} }
   @schedule.catch_up()
-  id = @schedule.follow(keys, job)
+  id = @schedule.follow(keys, job, is_urgent)
   @catch_up()
   @followers.add(id, @has_news)
+}
+
+// An urgent job whose pause ended before `now` became ready first, so it goes ahead of this one.
+pub fn Board.follow_urgent(edit self, keys: [K], take job: J, now: MonotonicTime) -> Follower
+    fails Closed uses tasks {
+  claim fails == (old @is_closing and old @schedule.unfinished_count == 0)
+  claim @schedule.unfinished_count == old @schedule.unfinished_count + Int(succeeds)
+
+  @resume(now)
+  @follow(keys, job, is_urgent: true)
 }
 
 pub fn Board.withdraw(edit self, follower: Follower) uses tasks {

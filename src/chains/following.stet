@@ -3,8 +3,15 @@
 part of chains
 
 // Puts a followed job behind every earlier one that shares a key with it, or else just before the
-// turn that will get `ticket`. Its keys may repeat.
-pub fn Chains.admit_followed(edit self, id: JobId, keys: [K], take job: J, ticket: Int) {
+// turn that will get `ticket`, or in the urgent line. Its keys may repeat.
+pub fn Chains.admit_followed(
+  edit self,
+  id: JobId,
+  keys: [K],
+  take job: J,
+  is_urgent: Bool,
+  ticket: Int,
+) {
   spec is_proper = (old self).is_sound() and id == old @ledger.jobs.size
 
   claim @followed.has_attempts_of(old @followed)
@@ -16,7 +23,7 @@ pub fn Chains.admit_followed(edit self, id: JobId, keys: [K], take job: J, ticke
   }
 
   @ledger = proof_only(@ledger.with_followed(job))
-  @followed.add(id, job)
+  @followed.add(id, job, is_urgent)
   proof if is_proper {
     prove @ledger.followed.has(id) and @ledger.jobs.size == id + 1
     prove @has_rings(@ledger.awaited)

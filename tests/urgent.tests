@@ -1,0 +1,147 @@
+// Has urgent jobs go ahead of a backlog.
+
+import cores
+import keyorder { Executor, Outcome }
+import sim
+import tasks
+
+// A job pauses for `pause` before each of its retries, and each attempt takes `work`.
+data Job { name: Text, work: Duration = 0s, retries: Int = 0, pause: Duration = 0s }
+
+locked port Jobs = Executor<Int, Job>
+
+// Records the attempts, in the order that they began. Times count from the start of the test.
+locked port Diary = Attempts { record, names, times_of }
+type Attempts { start: MonotonicTime, attempts: List<(Text, Duration)> = [] }
+
+fn Attempts.record(edit self, name: Str, now: MonotonicTime) {
+  @attempts.push((name, now - @start))
+}
+
+fn Attempts.names(self) -> List<Text> { @attempts.map(((name, _)) => name) }
+
+fn Attempts.times_of(self, name: Str) -> List<Duration> {
+  @attempts.filter(((each, _)) => each == name).map(((_, time)) => time)
+}
+
+with Jobs = keyorder.new<Int, Job>(), Diary = Attempts { start: Clock.monotonic() }
+
+fn handle(edit job: Job) -> Outcome {
+  Diary.record(job.name, Clock.monotonic())
+  if job.work > 0s { _ = tasks.sleep(job.work) }
+  if job.retries == 0 { return :done }
+  job.retries -= 1
+  :retry_after(job.pause)
+}
+
+// Submits a job on each key from `first` to `last`, which is named after its key.
+fn submit_backlog(first: Int, last: Int, work: Duration = 0s) {
+  for key in first..=last { keyorder.submit(Jobs, [key], Job { name: "{key}", work }) }
+}
+
+fn numbers(first: Int, last: Int) -> List<Text> {
+  List.filled_by(last - first + 1, index => "{first + index}")
+}
+
+// The follower leaves at once.
+fn submit_urgent(keys: [Int], job: Job) {
+  keyorder.follow_urgent(Jobs, keys, job, _ => {})
+}
+
+fn finish() {
+  keyorder.close(Jobs)
+  keyorder.work(Jobs, handle)
+}
+
+// Runs the caller on one thread and the workers on others, and then closes the executor.
+fn beside_workers<E: Copy>(worker_count: Int, caller: concurrent fn() fails E) {
+  sim.set_max_delay(0ms)
+  tasks.limit_waits(24h, () => cores.each(worker_count + 1, thread => {
+    if thread > 0 { return keyorder.work(Jobs, handle) }
+    caller()
+    keyorder.close(Jobs)
+  }))
+}
+
+fn counts() -> (Int, Int) {
+  (keyorder.unfinished_count(Jobs), keyorder.active_key_count(Jobs))
+}
+
+test "an urgent job runs before a thousand others, which keep their order" {
+  submit_backlog(1, 1000)
+  keyorder.follow_urgent(Jobs, [5000], Job { name: "U" }, job => {
+    finish()
+    expect keyorder.wait_for_fate(Jobs, job) == :done(Job { name: "U" })
+  })
+
+  expect Diary.names() == ["U"] + numbers(1, 1000)
+}
+
+test "urgent jobs go in order, ahead of ordinary jobs and of those that are only followed" {
+  keyorder.submit(Jobs, [1], Job { name: "A" })
+  keyorder.follow(Jobs, [2], Job { name: "F" }, _ => {
+    submit_urgent([3], Job { name: "U" })
+    keyorder.submit(Jobs, [4], Job { name: "B" })
+    submit_urgent([5, 6], Job { name: "V" })
+    submit_urgent([], Job { name: "W" })
+    finish()
+  })
+
+  expect Diary.names() == ["U", "V", "W", "A", "F", "B"]
+}
+
+test "a job stays urgent after a pause" {
+  sim.set_max_delay(0ms)
+  submit_backlog(1, 1000, 1ms)
+  submit_urgent([5000], Job { name: "U", retries: 1, pause: 100ms })
+  finish()
+  expect Diary.times_of("U") is [first, second] and second - first >= 100ms
+  expect Diary.names()[0] == "U" and not Diary.names().last_items(801).has("U")
+}
+
+test "an urgent job whose pause has ended goes before one that's submitted later" {
+  submit_urgent([1], Job { name: "U", retries: 1, pause: 1s })
+  keyorder.submit(Jobs, [2], Job { name: "S", work: 10s })
+  beside_workers(1, () => {
+    _ = tasks.sleep(5s)
+    submit_urgent([3], Job { name: "V" })
+  })
+
+  expect Diary.names() == ["U", "S", "U", "V"]
+}
+
+test "an urgent job can be withdrawn, and stays urgent if its follower leaves" {
+  keyorder.submit(Jobs, [1], Job { name: "A" })
+  keyorder.follow_urgent(Jobs, [2], Job { name: "U" }, u => {
+    keyorder.follow_urgent(Jobs, [3], Job { name: "V" }, _ => {
+      keyorder.withdraw(Jobs, u)
+      expect keyorder.wait_for_fate(Jobs, u) == :withdrawn(Job { name: "U" })
+    })
+  })
+
+  expect counts() == (2, 2)
+
+  finish()
+  expect Diary.names() == ["V", "A"] and counts() == (0, 0) and keyorder.abandoned_count(Jobs) == 0
+  expect submit_urgent([1], Job { name: "W" }) fails keyorder.Closed {}
+}
+
+test "a job stays urgent if its follower is stopped" {
+  sim.allow_panics(1)
+  keyorder.submit(Jobs, [1], Job { name: "A" })
+  tasks.isolated(
+    () => keyorder.follow_urgent(Jobs, [2], Job { name: "U" }, _ => panic("a bad request"))
+  ) catch tasks.StopReport(_) {}
+
+  finish()
+  expect Diary.names() == ["U", "A"] and counts() == (0, 0)
+}
+
+test "an urgent job never passes an earlier job on its keys" {
+  keyorder.submit(Jobs, [1], Job { name: "A", retries: 1, pause: 1s })
+  keyorder.submit(Jobs, [2], Job { name: "B" })
+  submit_urgent([1, 3], Job { name: "U" })
+  keyorder.submit(Jobs, [3], Job { name: "C" })
+  finish()
+  expect Diary.names() == ["A", "B", "A", "U", "C"]
+}
