@@ -37,7 +37,7 @@ pub type Followed<K: Key + Copy + Owned, J: Owned> {
   jobs: LeanMap<JobId, Job<K, J>> = LeanMap.new(),
   line: SortedMap<Int, Ready> = SortedMap.new(),
   urgent_line: SortedMap<Int, JobId> = SortedMap.new(),
-  next_rank: Int = 0,
+  pub readonly next_rank: Int = 0,
   pauses: SortedMap<(MonotonicTime, JobId), ()> = SortedMap.new(),
   attempts: LeanMap<WorkerId, JobId> = LeanMap.new(),
 }
@@ -127,6 +127,8 @@ pub fn Followed.size(self) -> Size { @jobs.entries.size }
 pub fn Followed.ready_count(self) -> Int { @line.size + @urgent_line.size }
 
 pub fn Followed.urgent_ready_count(self) -> Size { @urgent_line.size }
+
+pub fn Followed.first_urgent_rank(self) -> Int? { @urgent_line.first()?.key }
 
 pub fn Followed.first_ticket(self) -> Int? { @line.first()?.value.ticket }
 
@@ -312,6 +314,6 @@ pub fn Followed.remove(edit self, id: JobId) -> (List<K>, J?) {
   }
 
   // Otherwise each collection would keep a little room.
-  if @size() == 0 { self = Followed {} }
+  if @size() == 0 { self = Followed { next_rank: @next_rank } }
   (keys.keys().filter(key => not awaited.has(key)), record)
 }

@@ -14,6 +14,7 @@ import ./followed { Followed, JobId }
 import ./ledger { Ledger }
 import ./peak { Peak }
 import ./roster { WorkerId }
+import ./rounds { Rounds }
 import ./tokens { Token }
 import ./turns { PlainTurn, Turn, Turns, block_size }
 
@@ -83,6 +84,8 @@ pub unique type Schedule<K: Key + Copy + Owned, J: Owned> {
   pauses_peak: Peak = Peak.new(),
   // How many jobs have been submitted to be followed. Those are never among the arrivals.
   followed_count: Int = 0,
+  // The rounds of urgent jobs that have gone ahead since an ordinary job last got a worker.
+  rounds: Rounds = Rounds.new(),
   pub readonly unfinished_count: Int = 0,
   pub readonly abandoned_count: Int = 0,
 }
@@ -371,9 +374,11 @@ pub fn Schedule.deal(edit self, limit: Int) -> Turns<K, J> {
 
   claim @has_jobs_of(old self)
 
+  @rounds = Rounds.new()
+  allowed = @batch_limit(limit)
   edit oldest = @returned.first()
-    else return @ready.split_front(min(limit, @turns_before_followed() else limit))
-  batch = oldest.split_front(limit)
+    else return @ready.split_front(min(allowed, @turns_before_followed() else allowed))
+  batch = oldest.split_front(allowed)
   proof if (old self).is_sound() {
     was = (old @returned).items()
     prove @returned.items()[1..] == was[1..]
@@ -393,6 +398,11 @@ pub fn Schedule.deal(edit self, limit: Int) -> Turns<K, J> {
 
   @returned_count -= batch.size
   batch
+}
+
+// A turn that goes ahead of an urgent job goes alone.
+fn Schedule.batch_limit(self, limit: Int) -> Int {
+  if @urgent_ready_count() > 0 { min(limit, 1) } else { limit }
 }
 
 // Takes back some turns, and passes on the keys of those that are finished.
@@ -525,7 +535,13 @@ pub fn Schedule.is_any_followed_ready(self) -> Bool { @chains.followed.ready_cou
 
 pub fn Schedule.urgent_ready_count(self) -> Size { @chains.followed.urgent_ready_count() }
 
-pub fn Schedule.is_urgent_next(self) -> Bool { @urgent_ready_count() > 0 }
+fn Schedule.is_any_ordinary_ready(self) -> Bool { @ready_count() > @urgent_ready_count() }
+
+// Urgent jobs go first, but for just as many rounds in a row as a busy key has jobs in a turn.
+pub fn Schedule.is_urgent_next(self) -> Bool {
+  @chains.followed.first_urgent_rank() is some(rank)
+    and (@rounds.allows(rank, @chains.turn_size) or not @is_any_ordinary_ready())
+}
 
 // Returns true if an urgent job is next, or a followed job has been ready for longer than any turn.
 pub fn Schedule.is_followed_next(self) -> Bool {
@@ -548,7 +564,14 @@ pub fn Schedule.lend_followed(edit self, worker: WorkerId) -> J {
     other == worker or @followed_job_of(other) == (old self).followed_job_of(other)
   }
 
-  @chains.followed.lend(worker, @is_urgent_next())
+  is_urgent = @is_urgent_next()
+  if is_urgent and @is_any_ordinary_ready() and @chains.followed.first_urgent_rank() is some(rank) {
+    @rounds.note_attempt(rank, @chains.followed.next_rank)
+  } else {
+    @rounds = Rounds.new()
+  }
+
+  @chains.followed.lend(worker, is_urgent)
 }
 
 pub fn Schedule.may_retry_followed(self, worker: WorkerId) -> Bool {
@@ -630,6 +653,9 @@ fn Schedule.end_followed(edit self, id: JobId) -> J? {
 
   (keys, record) = @chains.remove_followed(id)
   @unfinished_count -= 1
+
+  // The only job that was kept waiting may just have been withdrawn.
+  if not @is_any_ordinary_ready() { @rounds = Rounds.new() }
   @record(:release(keys))
   record
 }

@@ -145,3 +145,78 @@ test "an urgent job never passes an earlier job on its keys" {
   finish()
   expect Diary.names() == ["A", "B", "A", "U", "C"]
 }
+
+fn repeated(name: Str, count: Int) -> List<Text> { List.filled_by(count, _ => "{name}") }
+
+test "a key that's busy with urgent jobs gives up its worker after each turn's worth" {
+  turn_size = each(1, 3, 16)
+  with Jobs = keyorder.new<Int, Job>(turn_size) {
+    keyorder.submit(Jobs, [1], Job { name: "A" })
+    keyorder.follow(Jobs, [2], Job { name: "F" }, _ => {})
+    submit_backlog(3, 100)
+    for _ in 0..3 * turn_size + 1 { submit_urgent([5000], Job { name: "U" }) }
+    finish()
+  }
+
+  turn = repeated("U", turn_size)
+  expect Diary.names() == turn + ["A"] + turn + ["F"] + turn + ["3", "U"] + numbers(4, 100)
+}
+
+test "so do urgent jobs that keep retrying, though each lets the other run" {
+  keyorder.submit(Jobs, [1], Job { name: "A" })
+  for key in [2, 3] { submit_urgent([key], Job { name: "U", retries: 100 }) }
+  finish()
+  expect Diary.names().find("A") == 2 * 16
+}
+
+test "a caller that follows one urgent job after another can't starve an ordinary one" {
+  keyorder.submit(Jobs, [1], Job { name: "A" })
+  _ = tasks.all(
+    () => {
+      for key in 2..100 {
+        _ = keyorder.follow_urgent(
+          Jobs,
+          [key],
+          Job { name: "U" },
+          job => keyorder.wait_for_fate(Jobs, job),
+        )
+      }
+
+      keyorder.close(Jobs)
+    },
+    () => {
+      _ = tasks.sleep(1s)  // The first urgent job has to be there already.
+      keyorder.work(Jobs, handle)
+    },
+  )
+
+  expect Diary.names().find("A") == 16
+}
+
+test "any number of urgent jobs that are ready together go first, even with the shortest turns"
+    with Jobs = keyorder.new<Int, Job>(1) {
+  keyorder.submit(Jobs, [0], Job { name: "A" })
+  for key in 1..=2000 { submit_urgent([key], Job { name: "{key}" }) }
+  finish()
+  expect Diary.names() == numbers(1, 2000) + ["A"]
+}
+
+test "urgent jobs owe nothing for a time when no ordinary job waited, or to one that's withdrawn" {
+  has_waiter = each(false, true)
+  beside_workers(1, () => {
+    for _ in 0..16 { submit_urgent([1], Job { name: "U", work: 2s }) }
+    if has_waiter {
+      keyorder.follow(Jobs, [2], Job { name: "F" }, job => {
+        _ = tasks.sleep(31s)
+        keyorder.withdraw(Jobs, job)
+      })
+    } else {
+      _ = tasks.sleep(31s)
+    }
+
+    keyorder.submit(Jobs, [3], Job { name: "A" })
+    submit_urgent([4], Job { name: "V" })
+  })
+
+  expect Diary.names() == repeated("U", 16) + ["V", "A"]
+}
