@@ -91,7 +91,9 @@ pub fn follow_urgent<K: Key + Copy + Owned, J: Owned, R: Owned, E>(
   take job: J,
   f: fn(Following) -> R fails E,
 ) -> R fails Closed | E uses tasks, Clock {
-  follow_during(executor, executor.follow_urgent(the_board, keys, job, Clock.monotonic()), f)
+  follower = executor.follow_urgent(the_board, keys, job, Clock.monotonic())
+  workers.recall(executor)
+  follow_during(executor, follower, f)
 }
 
 fn follow_during<K: Key + Copy + Owned, J: Owned, R: Owned, E>(
@@ -137,7 +139,7 @@ pub fn wait_for_fate<K: Key + Copy + Owned, J: Owned>(
 // job is withdrawn only if it asks for a retry. A fate that's settled doesn't change.
 pub fn withdraw<K: Key + Copy + Owned, J: Owned>(executor: port Executor<K, J>, job: Following)
     uses tasks {
-  executor.withdraw(the_board, job.follower)
+  if executor.withdraw(the_board, job.follower) { workers.recall(executor) }
 }
 
 // Passes jobs to `handle`, one at a time, until the executor is closed and every job is done. Call

@@ -5,7 +5,7 @@
 
 part of keyorder
 
-// Most elements are never used, so all are kept small. A shelf is made when it's first filled.
+// Most elements are never used, so all are kept small. A shelf is made when it's first needed.
 type Role<K: Key + Copy + Owned, J: Owned> =
   | board(Box<Board<K, J>>)
   | shelf(Box<Shelf<K, J>>)
@@ -15,8 +15,12 @@ fn Role.as_board(self) -> edit Board<K, J> {
   if edit self is :board(board) { board } else { panic("the first element is the board") }
 }
 
+fn Role.make_shelf(edit self) {
+  if self is :unused { self = :shelf(Box.of(Shelf.new())) }
+}
+
 fn Role.as_shelf(self) -> edit Shelf<K, J> {
-  if edit self is :shelf(shelf) { shelf } else { panic("a shelf is filled first") }
+  if edit self is :shelf(shelf) { shelf } else { panic("a shelf is made first") }
 }
 
 internal fn Executor.submit(edit self, _at: Int, keys: [K], take job: J) fails Closed uses tasks {
@@ -38,8 +42,10 @@ internal fn Executor.follow_urgent(
   @role.as_board().follow_urgent(keys, job, now)
 }
 
-internal fn Executor.withdraw(edit self, _at: Int, follower: Follower) uses tasks {
+// Returns whether an urgent job is then ready.
+internal fn Executor.withdraw(edit self, _at: Int, follower: Follower) -> Bool uses tasks {
   @role.as_board().withdraw(follower)
+  @role.as_board().schedule.urgent_ready_count() > 0
 }
 
 internal fn Executor.take_news(edit self, _at: Int, follower: Follower) -> News<J> uses tasks {
@@ -128,17 +134,25 @@ internal fn Executor.finish_followed(edit self, _at: Int, worker: WorkerId, now:
   @role.as_board().finish_followed(worker, now)
 }
 
-internal fn Executor.leave(edit self, _at: Int, worker: WorkerId, now: MonotonicTime) uses tasks {
+// Returns whether an urgent job is then ready.
+internal fn Executor.leave(edit self, _at: Int, worker: WorkerId, now: MonotonicTime) -> Bool
+    uses tasks {
   @role.as_board().leave(worker, now)
+  @role.as_board().schedule.urgent_ready_count() > 0
 }
 
 internal fn Executor.fill_desk(edit self, _at: Int, trip: Trip, take batch: Turns<K, J>) {
-  if @role is :unused { @role = :shelf(Box.of(Shelf.new())) }
+  @role.make_shelf()
   @role.as_shelf().fill(trip, batch)
 }
 
-internal fn Executor.lend_job(edit self, _at: Int, worker: WorkerId) -> J {
-  @role.as_shelf().desk(worker).lend()
+internal fn Executor.recall(edit self, _at: Int) {
+  @role.make_shelf()
+  @role.as_shelf().is_recalled = true
+}
+
+internal fn Executor.lend_job(edit self, _at: Int, worker: WorkerId, is_later_turn: Bool) -> J? {
+  @role.as_shelf().lend(worker, is_later_turn)
 }
 
 internal fn Executor.finish_job(edit self, _at: Int, worker: WorkerId) -> Next {

@@ -55,7 +55,8 @@ pub data Worker {
 // What a worker should do next. `run` holds how many turns to ask `deal` for, and the board's
 // `last_seat`, which `run_followed` holds too. `sleep` holds the end of the first pause, if any job
 // is paused. `linger` means to come back in a moment, `dismiss` to clear the desk of a worker
-// that was stopped, and `discard` to drop the record that a stopped follower has left.
+// that was stopped, `discard` to drop the record that a stopped follower has left, and `recall` to
+// call the other workers to the board.
 pub type Order =
   | run(Int, Int)
   | run_followed(Int)
@@ -63,6 +64,7 @@ pub type Order =
   | linger
   | dismiss(Badge)
   | discard
+  | recall
   | leave
 
 pub type Board<K: Key + Copy + Owned, J: Owned> {
@@ -71,6 +73,8 @@ pub type Board<K: Key + Copy + Owned, J: Owned> {
   // last.
   has_news: tasks.Notify,
   has_sleepers: Bool = false,
+  // A batch of several turns has been dealt since a worker was last told to recall the others.
+  has_batches: Bool = false,
   // Callers wait on this until the backlog falls to `awaited_backlog`, the largest that any asked
   // for.
   backlog_fell: tasks.Notify,
@@ -232,6 +236,12 @@ pub fn Board.exchange(
     return :sleep(@schedule.next_pause_end())
   }
 
+  // An urgent job that this worker won't take mustn't wait for the end of another's batch.
+  if @schedule.urgent_ready_count() > Int(@schedule.is_urgent_next())
+      and replace(edit @has_batches, false) {
+    return :recall
+  }
+
   if @schedule.is_followed_next() { return :run_followed(@roster.last_seat) }
   share = max(
     @schedule.ready_count().ceil_div(@roster.worker_count()),
@@ -252,6 +262,7 @@ pub fn Board.deal(edit self, trip: Trip, limit: Int) -> Turns<K, J>? uses tasks 
 
   if @schedule.ready_count() == 0 or @schedule.is_followed_next() { return none }
   batch = @schedule.deal(limit)
+  if batch.size > 1 { @has_batches = true }
   @receipts.keep_for_batch(trip, batch)
   @wake_if_work_is_left()
   batch

@@ -7,8 +7,9 @@ import ./roster { Trip, WorkerId }
 import ./schedule { Report }
 import ./turns { Turns }
 
-// What a worker takes from a shelf to the board. `finished` is its own batch, and `stalled` holds a
-// tray's patience. `left_after` is all that remains of a worker, given its last whole trip.
+// What a worker takes from a shelf to the board. `finished` is its own batch, run or not, and
+// `stalled` holds a tray's patience. `left_after` is all that remains of a worker, given its last
+// whole trip.
 pub type Pickup = finished | stalled(Int) | waiting | left_after(Trip)
 
 // `arrivals` tells the board which batches reached their desks, so that it can drop its receipts.
@@ -25,6 +26,9 @@ type Slot<K: Owned, J: Owned> { desk: Desk<K, J> = Desk.new(), filled_on: Trip }
 pub type Shelf<K: Copy + Owned, J: Owned> {
   slots: LeanMap<WorkerId, Box<Slot<K, J>>> = LeanMap.new(),
   pub receipts: Receipts<K> = Receipts.new(),
+  // The worker should come to the board when its running turn ends, for an urgent job. This lasts
+  // until it does, so it also reaches a batch that's still on its way here.
+  pub is_recalled: Bool = false,
 }
 
 pub fn Shelf.new() -> Shelf<K, J> { Shelf {} }
@@ -41,11 +45,22 @@ pub inline fn Shelf.desk(self, worker: WorkerId) -> edit Desk<K, J> {
   @slots.entries.value_at(at else panic("a desk is filled first")).desk
 }
 
+// `is_later_turn` says that the job begins a turn, and not the batch's first. Then it returns none
+// if the worker has been recalled. The first turn always runs, so recalls can't keep a turn
+// waiting.
+pub inline fn Shelf.lend(edit self, worker: WorkerId, is_later_turn: Bool) -> J? {
+  if is_later_turn and @is_recalled { return none }
+  @desk(worker).lend()
+}
+
 // Returns none if there's nothing to carry. Otherwise it keeps a receipt.
 pub fn Shelf.pick_up(edit self, trip: Trip, pickup: Pickup) -> Parcel<K, J>? {
   var parcel = Parcel<K, J> {}
   match pickup {
-    :finished => @desk(trip.worker).empty(edit parcel.report)
+    :finished => {
+      @is_recalled = false
+      @desk(trip.worker).clear(edit parcel.report)
+    }
     :stalled(patience) =>
       @take_from_each(edit parcel, (edit desk, edit report) => { desk.pass(patience, edit report) })
     :waiting => @take_from_each(edit parcel, (edit desk, edit report) => desk.empty(edit report))

@@ -69,6 +69,7 @@ fn work_until_closed<K: Key + Copy + Owned, J: Owned>(
         let_followers_run()
       }
       :discard => _ = executor.take_unwanted(the_board)
+      :recall => recall(executor)
       :run(limit, last_seat) => {
         if not fetch_batch(executor, me, limit) { continue }
         began = Clock.monotonic()
@@ -146,7 +147,13 @@ fn dismiss<K: Key + Copy + Owned, J: Owned>(
   errands.push(Errand { at: shelf_at(none), pickup })
   _ = visit_board(executor, edit me, errands, Clock.monotonic())
   executor.remove_desk(shelf_at(leaver.seat), leaver.id)
-  executor.leave(the_board, leaver.id, Clock.monotonic())
+  if executor.leave(the_board, leaver.id, Clock.monotonic()) { recall(executor) }
+}
+
+// Has each worker come to the board when its running turn ends. Call it after an urgent job has got
+// there. A worker with no seat has just the one turn anyway.
+pub fn recall<K: Key + Copy + Owned, J: Owned>(executor: port Executor<K, J>) {
+  for seat in 1..=executor.last_seat(the_board) { executor.recall(shelf_at(seat)) }
 }
 
 // This spins, since a sleep this short would take twice as long, and would be a system call. The
@@ -201,7 +208,7 @@ fn add_errands_for_stalled_trays(edit errands: List<Errand>, me: Worker, last_se
 }
 
 // Runs the turns, apart from any that another worker takes away meanwhile, or until the worker is
-// canceled. Returns how many it began.
+// canceled or recalled. Returns how many it began.
 fn run_batch<K: Key + Copy + Owned, J: Owned>(
   executor: port Executor<K, J>,
   me: Worker,
@@ -212,13 +219,11 @@ fn run_batch<K: Key + Copy + Owned, J: Owned>(
   // In a canceled task, every wait in the handler would end at once. `is_canceled` wouldn't find
   // out, because a cancel only arrives at a wait, and a handler may have none. `yield_now` would,
   // but takes 40 ns to this call's 12.
-  var turn_count = 1
-  while tasks.may_wait() {
-    match run_job(executor, at, me.badge.id, handle) {
-      :same_turn => {}
-      :next_turn => turn_count += 1
-      :next_batch => break
-    }
+  var turn_count = 1, next = Next.same_turn
+  while next is not :next_batch and tasks.may_wait() {
+    job = executor.lend_job(at, me.badge.id, next is :next_turn) else break
+    turn_count += Int(next is :next_turn)
+    next = run_job(executor, at, me.badge.id, job, handle)
   }
 
   turn_count
@@ -230,9 +235,9 @@ inline fn run_job<K: Key + Copy + Owned, J: Owned>(
   executor: port Executor<K, J>,
   at: Int,
   worker: WorkerId,
+  take job: J,
   handle: fn(edit J) -> Outcome,
 ) -> Next uses Clock {
-  var job = executor.lend_job(at, worker)
   if handle(edit job) is :retry_after(delay) {
     return executor.pause_job(at, worker, job, Clock.monotonic() + delay)
   }

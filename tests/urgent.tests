@@ -220,3 +220,102 @@ test "urgent jobs owe nothing for a time when no ordinary job waited, or to one 
 
   expect Diary.names() == repeated("U", 16) + ["V", "A"]
 }
+
+// Returns how many attempts began between an urgent job's acceptance and its own first.
+fn attempts_ahead_of_urgent(keys: [Int]) -> Int {
+  keyorder.follow_urgent(Jobs, keys, Job { name: "U" }, job => {
+    begun_count = Diary.names().size
+    expect keyorder.wait_for_fate(Jobs, job) == :done(Job { name: "U" })
+    (Diary.names().find("U") else panic("the job is done")) - begun_count
+  })
+}
+
+test "beside a hundred busy keys, an urgent job waits for one turn at most" {
+  for key in 1..=100 {
+    for index in 0..40 {
+      keyorder.submit(Jobs, [key], Job { name: "{key}.{index}", work: 1ms })
+    }
+  }
+
+  delay = 300ms + 1ms * each(0..17)
+  beside_workers(1, () => {
+    _ = tasks.sleep(delay)
+    expect attempts_ahead_of_urgent([5000]) <= 16
+  })
+
+  expect Diary.names().size == Set.of(Diary.names()).size == 4001
+}
+
+test "beside three busy workers, an urgent job's fate comes before 50 more jobs begin" {
+  submit_backlog(1, 6000, 1ms)
+  beside_workers(3, () => {
+    _ = tasks.sleep(100ms)
+    begun_count = Diary.names().size
+    _ = attempts_ahead_of_urgent([9000])
+    expect Diary.names().size - begun_count < 50
+  })
+
+  expect Diary.names().size == Set.of(Diary.names()).size == 6001
+}
+
+test "an urgent job interrupts no slow job, but goes before the rest of its batch" {
+  keyorder.submit(Jobs, [1], Job { name: "S", work: 1s })
+  submit_backlog(2, 11)
+  beside_workers(1, () => {
+    _ = tasks.sleep(500ms)
+    submit_urgent([12], Job { name: "U" })
+  })
+
+  expect Diary.names() == ["S", "U"] + numbers(2, 11) and Diary.times_of("U") == [1s]
+}
+
+test "an urgent job that a handler submits waits for the rest of that turn alone" {
+  for name in ["A", "B", "C"] { keyorder.submit(Jobs, [0], Job { name }) }
+  for name in ["D", "E", "F"] { keyorder.submit(Jobs, [1], Job { name }) }
+  keyorder.close(Jobs)
+  keyorder.work(Jobs, (edit job) => {
+    if job.name == "B" {
+      submit_urgent([2], Job { name: "U" }) catch _ { panic("refused") }
+    }
+
+    handle(edit job)
+  })
+
+  expect Diary.names() == ["A", "D", "B", "C", "U", "E", "F"]
+}
+
+test "an urgent job that a withdrawal frees doesn't wait for a batch" {
+  submit_backlog(1, 200, 2s)
+  beside_workers(1, () => keyorder.follow(Jobs, [5000], Job { name: "F" }, job => {
+    submit_urgent([5000], Job { name: "U" })
+    _ = tasks.sleep(11s)
+    keyorder.withdraw(Jobs, job)
+  }))
+
+  expect Diary.times_of("U") == [12s]
+}
+
+test "nor does the second of two that are freed together, while the first is running" {
+  keyorder.follow(Jobs, [5000, 5001], Job { name: "F", work: 11s }, _ => {})
+  for key in [5000, 5001] { submit_urgent([key], Job { name: "U", work: 1h }) }
+  submit_backlog(1, 200, 2s)
+  beside_workers(2, () => {})
+  expect Diary.times_of("U") == [11s, 12s]
+}
+
+test "nor does one that's freed by a worker that then leaves" {
+  sim.set_max_delay(0ms)
+  keyorder.follow(Jobs, [5000], Job { name: "F", work: 1h }, _ => {})
+  submit_urgent([5000], Job { name: "U" })
+  submit_backlog(1, 200, 2s)
+  cores.each(2, thread => {
+    if thread == 0 {
+      return tasks.limit_waits(12s, () => keyorder.work(Jobs, handle)) catch :timed_out {}
+    }
+
+    _ = tasks.sleep(1s)
+    finish()
+  })
+
+  expect Diary.times_of("U") == [13s]
+}
