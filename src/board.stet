@@ -55,8 +55,8 @@ pub data Worker {
 // What a worker should do next. `run` holds how many turns to ask `deal` for, and the board's
 // `last_seat`, which `run_followed` holds too. `sleep` holds the end of the first pause, if any job
 // is paused. `linger` means to come back in a moment, `dismiss` to clear the desk of a worker
-// that was stopped, `discard` to drop the record that a stopped follower has left, and `recall` to
-// call the other workers to the board.
+// that was stopped, `discard` to drop the record that a stopped follower has left, `recall` to call
+// the other workers to the board, and `search` to bring what's in their trays.
 pub type Order =
   | run(Int, Int)
   | run_followed(Int)
@@ -65,6 +65,7 @@ pub type Order =
   | dismiss(Badge)
   | discard
   | recall
+  | search
   | leave
 
 pub type Board<K: Key + Copy + Owned, J: Owned> {
@@ -75,6 +76,8 @@ pub type Board<K: Key + Copy + Owned, J: Owned> {
   has_sleepers: Bool = false,
   // A batch of several turns has been dealt since a worker was last told to recall the others.
   has_batches: Bool = false,
+  // An urgent job has had to wait for a key, whose turn may be lying finished in some tray.
+  is_search_due: Bool = false,
   // Callers wait on this until the backlog falls to `awaited_backlog`, the largest that any asked
   // for.
   backlog_fell: tasks.Notify,
@@ -213,6 +216,7 @@ pub fn Board.exchange(
   if @roster.any_stopped() is some(badge) { return :dismiss(badge) }
   if @followers.has_unwanted() { return :discard }
   if @is_closed() { return :leave }
+  if replace(edit @is_search_due, false) { return :search }
 
   submitted_count = @schedule.submitted_count()
   arrived_count = submitted_count - replace(edit worker.seen_count, submitted_count)
@@ -304,7 +308,9 @@ fn Board.resume(edit self, now: MonotonicTime) {
 
 fn Board.settle(edit self, take report: Report<K, J>, now: MonotonicTime) uses tasks {
   alarm = @schedule.next_pause_end()
+  is_urgent = @schedule.frees_urgent_key(report)
   @schedule.settle(report, now)
+  if is_urgent { @schedule.catch_up() }
   @wake_if_pause_ends_before(alarm)
   @wake_if_backlog_fell()
 }

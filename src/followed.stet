@@ -40,6 +40,8 @@ pub type Followed<K: Key + Copy + Owned, J: Owned> {
   pub readonly next_rank: Int = 0,
   pauses: SortedMap<(MonotonicTime, JobId), ()> = SortedMap.new(),
   attempts: LeanMap<WorkerId, JobId> = LeanMap.new(),
+  // How many of the urgent jobs name each key.
+  urgent_keys: LeanMap<K, Int> = LeanMap.new(),
 }
   claim @line.is_valid() and @urgent_line.is_valid() and @pauses.is_valid()
   claim @is_listed()
@@ -128,6 +130,10 @@ pub fn Followed.ready_count(self) -> Int { @line.size + @urgent_line.size }
 
 pub fn Followed.urgent_ready_count(self) -> Size { @urgent_line.size }
 
+pub fn Followed.has_urgent_keys(self) -> Bool { not @urgent_keys.entries.is_empty() }
+
+pub fn Followed.is_urgent_key(self, key: K) -> Bool { @urgent_keys.entries.has(key) }
+
 pub fn Followed.first_urgent_rank(self) -> Int? { @urgent_line.first()?.key }
 
 pub fn Followed.first_ticket(self) -> Int? { @line.first()?.value.ticket }
@@ -165,6 +171,7 @@ pub fn Followed.add_key(edit self, id: JobId, key: K, link_ahead: Int?) {
 
   edit job = @jobs.entries[id]
   job.keys.add(key)
+  if job.is_urgent { @urgent_keys.entries.increment(key) }
   if link_ahead is some(link) { job.awaited[key] = link }
 }
 
@@ -304,7 +311,8 @@ pub fn Followed.remove(edit self, id: JobId) -> (List<K>, J?) {
       == if (old self).job_of(worker) == id { none } else { (old self).job_of(worker) }
   }
 
-  Job { record, stage, keys, awaited, .. } = @jobs.remove(id) else panic("a job ends only once")
+  Job { record, is_urgent, stage, keys, awaited, .. } =
+    @jobs.remove(id) else panic("a job ends only once")
   match stage {
     :waiting => {}
     :ready(rank) => _ = @line.remove(rank)
@@ -313,7 +321,16 @@ pub fn Followed.remove(edit self, id: JobId) -> (List<K>, J?) {
     :running(worker) => _ = @attempts.remove(worker)
   }
 
+  if is_urgent { count_down(edit @urgent_keys, keys) }
+
   // Otherwise each collection would keep a little room.
   if @size() == 0 { self = Followed { next_rank: @next_rank } }
   (keys.keys().filter(key => not awaited.has(key)), record)
+}
+
+fn count_down<K: Key + Copy + Owned>(edit counts: LeanMap<K, Int>, keys: Set<K>) {
+  for key in keys {
+    counts.entries[key] -= 1
+    if counts.entries[key] == 0 { _ = counts.remove(key) }
+  }
 }

@@ -400,9 +400,21 @@ pub fn Schedule.deal(edit self, limit: Int) -> Turns<K, J> {
   batch
 }
 
-// A turn that goes ahead of an urgent job goes alone.
+// A turn that goes ahead of an urgent job goes alone. One that has an urgent job behind it on some
+// key is the last of its batch, so that it's reported as soon as it ends.
 fn Schedule.batch_limit(self, limit: Int) -> Int {
-  if @urgent_ready_count() > 0 { min(limit, 1) } else { limit }
+  if @urgent_ready_count() > 0 { return min(limit, 1) }
+  if not @chains.followed.has_urgent_keys() { return limit }
+  turns = @returned.first() else @ready
+  ahead_count =
+    turns.find_by_key(limit, key => @chains.followed.is_urgent_key(key)) else return limit
+  min(limit, ahead_count + 1)
+}
+
+// Returns true if an urgent job is waiting for a key that this report gives back.
+pub fn Schedule.frees_urgent_key(self, report: Report<K, J>) -> Bool {
+  @chains.followed.has_urgent_keys()
+    and report.finished_keys.any(keys => keys.any(key => @chains.followed.is_urgent_key(key)))
 }
 
 // Takes back some turns, and passes on the keys of those that are finished.

@@ -176,6 +176,40 @@ pub fn Turns.job_count(self) -> Int {
   count
 }
 
+// Returns how many turns come before the first with a key that `is_wanted`, if fewer than `limit`
+// do.
+pub fn Turns.find_by_key(self, limit: Int, is_wanted: pure fn(K) -> Bool) -> Size? {
+  var count = 0
+  if @front.has_turn_with_key(true, edit count, limit, is_wanted) { return count }
+  for block in @middle {
+    if count >= limit { return none }
+    if block.has_turn_with_key(false, edit count, limit, is_wanted) { return count }
+  }
+
+  if @back.has_turn_with_key(false, edit count, limit, is_wanted) { count } else { none }
+}
+
+// Adds the turns that it passes to `count`, and gives up when that reaches `limit`.
+fn Block.has_turn_with_key(
+  self,
+  is_reversed: Bool,
+  edit count: Int,
+  limit: Int,
+  is_wanted: pure fn(K) -> Bool,
+) -> Bool {
+  var keys_read = 0
+  for index in 0..@shapes.size {
+    if count >= limit { break }
+    shape = @shapes[if is_reversed { @shapes.size - 1 - index } else { index }]
+    start = if is_reversed { @keys.size - keys_read - shape.key_count } else { keys_read }
+    if @keys[start..start + shape.key_count].any(is_wanted) { return true }
+    keys_read += shape.key_count
+    count += Int(shape.key_count < full and shape.job_count < full)
+  }
+
+  false
+}
+
 // Moves the first turn's keys to the end of `keys`, and its jobs into `jobs`, last first.
 pub inline fn Turns.pop(edit self, edit keys: List<K>, edit jobs: List<J>) {
   require @size > 0, jobs.is_empty()

@@ -9,7 +9,7 @@ table Count  | n: Int {
   over_full  | 600
 }
 
-type Step = push(Count, Count) | push_singles(u8) | pop | split(u8)
+type Step = push(Count, Count) | push_singles(u8) | pop | split(u8) | find(u8, u8)
 
 fn Turns.pop_turn(edit self) -> Turn<K, J> {
   var turn = Turn<K, J> { keys: [], jobs: [] }
@@ -39,6 +39,11 @@ test "a queue of turns agrees with a plain one" (steps: List<Step>) {
         pushed_count += 1
       }
       :pop => if model.pop_front() is some(first) { expect turns.pop_turn() == first }
+      :find(offset, limit) => {
+        key = turns.ticket + offset
+        found = model.map(turn => turn.keys.has(key)).first_items(limit).find(true)
+        expect turns.find_by_key(limit, each => each == key) == found
+      }
       :split(extra) => if not model.is_empty() {
         var taken = turns.split_front(Int(extra) + 1)
         expect 1 <= taken.size <= Int(extra) + 1 and taken.ticket == pushed_count - model.size

@@ -70,6 +70,7 @@ fn work_until_closed<K: Key + Copy + Owned, J: Owned>(
       }
       :discard => _ = executor.take_unwanted(the_board)
       :recall => recall(executor)
+      :search => errands = errands_at_seats(executor.last_seat(the_board), :waiting)
       :run(limit, last_seat) => {
         if not fetch_batch(executor, me, limit) { continue }
         began = Clock.monotonic()

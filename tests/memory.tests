@@ -205,6 +205,25 @@ test "thousands of withdrawn jobs leave no memory behind, whether they were wait
   })
 }
 
+test "nor do thousands of urgent jobs, while another stays" {
+  set_time_limit(120s)
+  counting_bytes(meter => with Jobs = keyorder.new<Text, Job>() {
+    keyorder.follow_urgent(Jobs, ["busy"], Job { retries: 100 }, _ => {})
+    keyorder.follow_urgent(Jobs, [heavy_key(1), heavy_key(1)], Job {}, _ => {})
+    keyorder.follow_urgent(
+      Jobs,
+      ["busy", heavy_key(2)],
+      Job {},
+      job => keyorder.withdraw(Jobs, job),
+    )
+    for id in 0..5000 {
+      keyorder.follow_urgent(Jobs, ["{id / 2}"], Job {}, _ => {})
+    }
+
+    expect meter.bytes_after(1s) < idle_bytes and keyorder.unfinished_count(Jobs) == 1
+  })
+}
+
 test "nor do a thousand followers that were stopped, before their jobs ended or after" {
   set_time_limit(120s)
   sim.allow_panics(1)

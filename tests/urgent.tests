@@ -319,3 +319,45 @@ test "nor does one that's freed by a worker that then leaves" {
 
   expect Diary.times_of("U") == [13s]
 }
+
+test "an urgent job runs as soon as the job ahead on its key ends, wherever that is in a batch" {
+  // When the urgent job comes, that one is finished, running, in the batch, or yet to be dealt.
+  key = each(1, 6, 7, 30, 64, 65, 100, 129, 300)
+  submit_backlog(1, 400, 2s)
+  beside_workers(1, () => {
+    _ = tasks.sleep(11s)
+    submit_urgent([5000, key], Job { name: "U" })
+  })
+
+  last = max(key, 6)
+  expect Diary.names() == numbers(1, last) + ["U"] + numbers(last + 1, 400)
+}
+
+test "or if that job's worker has gone on to a slow one, when another worker's turn ends" {
+  sim.set_max_delay(0ms)
+  keyorder.submit(Jobs, [5000], Job { name: "A" })
+  keyorder.submit(Jobs, [5001], Job { name: "S", work: 1h })
+  submit_backlog(1, 1000, 2s)
+  cores.each(3, thread => {
+    _ = tasks.sleep(1s * thread)
+    if thread < 2 { return finish() }
+    submit_urgent([5000], Job { name: "U" })
+  })
+
+  expect Diary.times_of("U") == [3s]
+}
+
+test "or if callers are streaming, when a worker would leave the report for later" {
+  submit_backlog(1, 1000)
+  submit_urgent([10], Job { name: "U" })
+  keyorder.close(Jobs)
+  keyorder.work(Jobs, (edit job) => {
+    if job.name == "5" {
+      submit_backlog(1001, 2000) catch _ { panic("refused") }
+    }
+
+    handle(edit job)
+  })
+
+  expect Diary.names() == numbers(1, 10) + ["U"] + numbers(11, 2000)
+}

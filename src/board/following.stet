@@ -24,7 +24,11 @@ pub fn Board.follow_urgent(edit self, keys: [K], take job: J, now: MonotonicTime
   claim @schedule.unfinished_count == old @schedule.unfinished_count + Int(succeeds)
 
   @resume(now)
-  @follow(keys, job, is_urgent: true)
+  @schedule.catch_up()
+  ready_count = @schedule.urgent_ready_count()
+  follower = @follow(keys, job, is_urgent: true)
+  if @schedule.urgent_ready_count() == ready_count { @is_search_due = true }
+  follower
 }
 
 pub fn Board.withdraw(edit self, follower: Follower) uses tasks {
