@@ -144,3 +144,36 @@ test "twice as many waiting followers take about twice the steps" {
   warm_up()
   expect steps_for_followers(2000) < 3 * steps_for_followers(1000)
 }
+
+// Counts the steps from when a handler submits an urgent job until that begins.
+fn steps_until_urgent(backlog: Int, layout: Layout) -> Int {
+  with Jobs = keyorder.new<Int, Job>() {
+    for id in 0..backlog {
+      keyorder.submit(Jobs, keys_of(layout, id), Job { upset: :nothing })
+    }
+
+    keyorder.close(Jobs)
+    var begun_count = 0, steps = 0
+    keyorder.work(Jobs, (edit job) => {
+      begun_count += 1
+      if job.upset is :retry { steps += steps_so_far() }
+      if begun_count == 100 {
+        steps -= steps_so_far()
+        keyorder.follow_urgent(Jobs, [-2], Job { upset: :retry }, _ => {}) catch _ {
+          panic("refused")
+        }
+      }
+
+      :done
+    })
+
+    steps
+  }
+}
+
+test "an urgent job waits about the same steps beside a large backlog as beside a small one" {
+  set_time_limit(120s)
+  warm_up()
+  layout = each(Layout.all)
+  expect 0 < 100 * steps_until_urgent(51_200, layout) < 110 * steps_until_urgent(12_800, layout)
+}

@@ -20,6 +20,7 @@ data Plan {
   is_bad: Bool,
   caller: Caller,
   patience_ms: Few,
+  is_urgent: Bool,
 }
 
 type Plans = List<Plan> where it.size <= 8
@@ -86,7 +87,16 @@ fn call(id: Int, plan: Plan) {
   tasks.isolated(() => {
     Diary.record(id, :submitted)
     if plan.caller is :submits { return keyorder.submit(Jobs, plan.keys, Job { id, plan }) }
-    keyorder.follow(Jobs, plan.keys, Job { id, plan }, job => act_as_follower(id, plan, job))
+    if plan.is_urgent {
+      keyorder.follow_urgent(
+        Jobs,
+        plan.keys,
+        Job { id, plan },
+        job => act_as_follower(id, plan, job),
+      )
+    } else {
+      keyorder.follow(Jobs, plan.keys, Job { id, plan }, job => act_as_follower(id, plan, job))
+    }
   }) catch tasks.StopReport(_) {}
 }
 

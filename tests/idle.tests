@@ -1,5 +1,5 @@
 // Checks that no job waits while a worker is idle, and that none begins early, on generated loads.
-// This goes by the spec's words, and knows nothing of turns or batches. Times are whole seconds.
+// This goes by the spec's words, and knows nothing of batches. Times are whole seconds.
 
 import cores
 import keyorder { Executor, Following }
@@ -8,7 +8,7 @@ import sim
 import tasks
 
 // Each attempt holds its worker for `work`. A job that has a `deadline` is followed, and is
-// withdrawn then if it hasn't ended.
+// withdrawn then if it hasn't ended. Only such a job can be urgent.
 data Job {
   id: Int,
   submitted: Int,
@@ -17,6 +17,7 @@ data Job {
   retries: Int,
   pause: Int,
   deadline: Int? = none,
+  is_urgent: Bool = false,
 }
 
 data Attempt { id: Int, began: Int, ended: Int }
@@ -88,6 +89,14 @@ fn follow_until(deadline: Int, job: Job, following: Following, start: MonotonicT
   expect attempts.all(attempt => attempt.began <= deadline)
 }
 
+fn follow<E>(job: Job, f: fn(Following) fails E) fails keyorder.Closed | E {
+  if job.is_urgent {
+    keyorder.follow_urgent(Jobs, job.keys, job, f)
+  } else {
+    keyorder.follow(Jobs, job.keys, job, f)
+  }
+}
+
 fn submit_all(jobs: [Job], start: MonotonicTime) fails keyorder.Closed | tasks.CancelReason {
   for at, job in jobs {
     pass_time(job.submitted - seconds_since(start))
@@ -96,9 +105,7 @@ fn submit_all(jobs: [Job], start: MonotonicTime) fails keyorder.Closed | tasks.C
       continue
     }
 
-    return keyorder.follow(
-      Jobs,
-      job.keys,
+    return follow(
       job,
       following => _ = tasks.all(
         () => submit_all(jobs[at + 1..], start),
@@ -123,7 +130,20 @@ fn work_shift(shift: Shift, start: MonotonicTime) {
   })) catch :timed_out {}
 }
 
-fn expect_none_waited(jobs: [Job], shifts: [Shift], attempts: [Attempt]) {
+// Counts the ordinary attempts that began between two times, and can't have been part of a turn
+// that was already running.
+fn turns_between(after: Int, before: Int, jobs: [Job], attempts: [Attempt], turn_size: Int) -> Int {
+  attempts.count(attempt => {
+    job = jobs[attempt.id]
+    after < attempt.began < before
+      and not job.is_urgent
+      and (turn_size == 1 or not attempts.any(other => {
+        other.id < job.id and other.ended == attempt.began and jobs[other.id].keys == job.keys
+      }))
+  })
+}
+
+fn expect_none_waited(jobs: [Job], shifts: [Shift], attempts: [Attempt], turn_size: Int) {
   last_second = (
     attempts.map(attempt => attempt.ended) + jobs.filter_map(job => job.deadline)
   ).max() else panic("no job ran")
@@ -140,6 +160,15 @@ fn expect_none_waited(jobs: [Job], shifts: [Shift], attempts: [Attempt]) {
   for job in jobs {
     own = attempts_of.get(job.id) else []
     var due = max(job.submitted, job.keys.filter_map(key => free_from.get(key)).max() else 0)
+    if job.is_urgent and own.first() is some(first) {
+      // One turn may go first, but only after a turn's worth of other urgent attempts.
+      earlier_count = attempts.count(
+        each => jobs[each.id].is_urgent and each.id != job.id and each.began <= first.began
+      )
+      expect turns_between(due, first.began, jobs, attempts, turn_size)
+        <= Int(earlier_count >= turn_size)
+    }
+
     for attempt in own {
       expect attempt.began >= due and idle_counts[due..attempt.began].all(count => count == 0)
       due = attempt.ended + job.pause
@@ -164,7 +193,7 @@ fn run_and_check(jobs: [Job], shifts: [Shift], turn_size: Int) {
       if thread < shifts.size { work_shift(shifts[thread], start) } else { submit_all(jobs, start) }
     }))
 
-    expect_none_waited(jobs, shifts, Diary.all())
+    expect_none_waited(jobs, shifts, Diary.all(), turn_size)
   }
 }
 
@@ -192,6 +221,21 @@ test "nor when some jobs are followed, and withdrawn at their deadlines" (seed: 
   for edit job in jobs {
     if rng.below(2) == 0 {
       job.deadline = job.submitted + [0, 1, 3, 10, 100][rng.below(5)]
+    }
+  }
+
+  run_and_check(jobs, draw_shifts(edit rng, worker_count), [1, 2, 16][rng.below(3)])
+}
+
+test "nor when some are urgent, and those wait for no ordinary turn that hadn't begun" (seed: u32) {
+  set_time_limit(120s)
+  var rng = random.new(seed)
+  (job_count, key_count, worker_count) = (1 + rng.below(60), 2 << rng.below(6), 1 + rng.below(3))
+  var jobs = draw_jobs(edit rng, job_count, key_count, 2)
+  for edit job in jobs {
+    if rng.below(4) == 0 {
+      job.deadline = job.submitted + [3, 10, 1000][rng.below(3)]
+      job.is_urgent = rng.below(4) > 0
     }
   }
 

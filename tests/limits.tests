@@ -44,7 +44,6 @@ fn draw_jobs(edit rng: random.Rng, count: Int) -> List<Job> {
 
 // Each thread runs a worker under each of its limits in turn, and then one with none.
 fn work_under_limits(limits_of_threads: [List<tasks.Limits>]) {
-  keyorder.close(Jobs)
   tasks.limit_waits(1h, () => cores.each(limits_of_threads.size, thread => {
     for limits in limits_of_threads[thread] {
       tasks.isolated(limits, f: () => keyorder.work(Jobs, handle)) catch tasks.StopReport(_) {
@@ -60,6 +59,7 @@ fn run_all(jobs: [Job], limits_of_threads: [List<tasks.Limits>]) {
   sim.set_max_delay(0ms)
   sim.allow_panics(1000)
   for job in jobs { keyorder.submit(Jobs, job.keys, job) }
+  keyorder.close(Jobs)
   work_under_limits(limits_of_threads)
 }
 
@@ -115,6 +115,7 @@ test "the same holds in any order of threads, as several clear up after one stop
 fn follow_all(jobs: [Job], limits: [List<tasks.Limits>]) -> List<Fate<Job>>
     fails keyorder.Closed | tasks.CancelReason {
   job = jobs.first() else {
+    keyorder.close(Jobs)
     work_under_limits(limits)
     return []
   }
@@ -148,4 +149,37 @@ test "a limit costs one followed job at most, and just that one's fate is abando
   expect fates.count(fate => fate is :abandoned)
     == keyorder.abandoned_count(Jobs)
     <= Diary.stop_count()
+}
+
+test "a limit loses no more when urgent jobs have the workers carry their batches back" (
+  seed: u32,
+) {
+  sim.set_max_delay(0ms)
+  sim.allow_panics(1000)
+  var rng = random.new(seed), jobs = draw_jobs(edit rng, 300)
+  is_cpu = rng.below(2) == 0
+  for edit job in jobs { job.payload = "x".repeat(rng.below(4000)) }
+  for job in jobs[..280] { keyorder.submit(Jobs, job.keys, job) }
+  limits = List.filled_by(1 + rng.below(3), _ => List.filled_by(10, _ => {
+    if is_cpu {
+      tasks.Limits { cpu: :total(1us * (1 + rng.below(100))) }
+    } else {
+      tasks.Limits { memory: rng.below(300_000) }
+    }
+  }))
+
+  _ = tasks.all(
+    () => {
+      for job in jobs[280..] {
+        _ = tasks.sleep(1ms)
+        keyorder.follow_urgent(Jobs, job.keys, job, _ => {})
+      }
+
+      keyorder.close(Jobs)
+    },
+    () => work_under_limits(limits),
+  )
+
+  expect_rules_held(jobs)
+  if is_cpu { expect keyorder.abandoned_count(Jobs) <= Diary.stop_count() }
 }

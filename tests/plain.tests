@@ -9,13 +9,50 @@ import ../src/tray { Tray }
 data Turn { keys: List<Int>, jobs: List<Int> }
 
 // The plain version does everything at once. A key's chain has all of its unfinished jobs. A
-// followed job is like any other, except that it shares no turn.
+// followed job is like any other, except that it shares no turn. An urgent one has its own line.
 type Plain {
   turn_size: Int,
   keys_of: List<List<Int>> = [],
   followed: Set<Int> = Set(),
   chains: Map<Int, Deque<Int>> = Map(),
   ready: Deque<Turn> = Deque(),
+  urgent: Set<Int> = Set(),
+  urgent_ready: Deque<Turn> = Deque(),
+  // What's left of the latest round, and how many rounds the ordinary jobs have waited through.
+  round: List<Turn> = [],
+  round_count: Int = 0,
+}
+
+fn Plain.ready_count(self) -> Int { @ready.size + @urgent_ready.size }
+
+fn Plain.line_up(edit self, take turn: Turn) {
+  if @urgent.has(turn.jobs[0]) { @urgent_ready.push_back(turn) } else { @ready.push_back(turn) }
+}
+
+fn Plain.next_turn(edit self) -> Turn? {
+  if @urgent_ready.is_empty()
+      or @ready.is_empty()
+      or (@round.is_empty() and @round_count == @turn_size) {
+    @forget_rounds()
+    return @ready.pop_front() else @urgent_ready.pop_front()
+  }
+
+  if @round.is_empty() {
+    @round = @urgent_ready.map(turn => turn)
+    @round_count += 1
+  }
+
+  _ = @round.remove(0)
+  @urgent_ready.pop_front()
+}
+
+fn Plain.forget_rounds(edit self) {
+  @round.clear()
+  @round_count = 0
+}
+
+fn Plain.holds_up_urgent(self, turn: Turn) -> Bool {
+  @urgent.any(job => @followed.has(job) and @keys_of[job].any(key => turn.keys.has(key)))
 }
 
 fn Plain.submit(edit self, keys: [Int]) {
@@ -39,7 +76,7 @@ fn Plain.offer(edit self, job: Int) {
     }
   }
 
-  @ready.push_back(Turn { keys: Set.of(keys).keys(), jobs })
+  @line_up(Turn { keys: Set.of(keys).keys(), jobs })
 }
 
 fn Plain.finish(edit self, turn: Turn) {
@@ -55,6 +92,9 @@ fn Plain.finish(edit self, turn: Turn) {
 // The job is forgotten as if it had never been submitted.
 fn Plain.withdraw(edit self, job: Int) {
   @ready.retain(turn => turn.jobs != [job])
+  @urgent_ready.retain(turn => turn.jobs != [job])
+  @round.retain(turn => turn.jobs != [job])
+  if @ready.is_empty() { @forget_rounds() }
   for key in Set.of(@keys_of[job]) {
     was_first = @chains[key][0] == job
     @chains[key].retain(other => other != job)
@@ -93,10 +133,11 @@ fn Trial.submit(edit self, keys: [Int]) {
   @plain.submit(keys)
 }
 
-fn Trial.follow(edit self, keys: [Int]) {
+fn Trial.follow(edit self, keys: [Int], is_urgent: Bool = false) {
   job = @plain.keys_of.size
   @schedule.catch_up()
-  expect @schedule.follow(keys, job) == job
+  expect @schedule.follow(keys, job, is_urgent) == job
+  if is_urgent { @plain.urgent.add(job) }
   @plain.followed.add(job)
   @plain.submit(keys)
 }
@@ -112,7 +153,7 @@ fn Trial.withdraw(edit self) {
 
 // Runs the next job, which is a followed one. It sometimes pauses, for no time.
 fn Trial.run_followed(edit self) {
-  turn = @plain.ready.pop_front() else panic("a job was lent that isn't ready")
+  turn = @plain.next_turn() else panic("a job was lent that isn't ready")
   job = @schedule.lend_followed(1)
   expect turn.jobs == [job]
   if @rng.below(10) > 0 {
@@ -124,22 +165,23 @@ fn Trial.run_followed(edit self) {
   @schedule.pause_followed(1, job, at(@tick))
   @schedule.catch_up()
   @schedule.resume_followed(at(@tick))
-  @plain.ready.push_back(turn)
+  @plain.line_up(turn)
 }
 
-// Takes only as many steps as it needs, and checks each turn that it's dealt.
+// Checks each turn that it's dealt. Without urgent jobs, it takes only as many steps as it needs.
 fn Trial.run_batch(edit self, limit: Int) {
-  @schedule.step_until_ready(1)
-  expect (@schedule.ready_count() == 0) == @plain.ready.is_empty()
-  if @plain.ready.is_empty() { return }
+  if @plain.urgent.is_empty() { @schedule.step_until_ready(1) } else { @schedule.catch_up() }
+  expect (@schedule.ready_count() == 0) == (@plain.ready_count() == 0)
+  if @plain.ready_count() == 0 { return }
   if @schedule.is_followed_next() { return @run_followed() }
 
   var tray = Tray<Int, Int>.new(), hand = List<Int>(), batch = Batch {}
   tray.fill(@schedule.deal(limit), edit hand)
   loop {
-    turn = @plain.ready.pop_front() else panic("a turn was dealt that isn't ready")
+    turn = @plain.next_turn() else panic("a turn was dealt that isn't ready")
     expect hand.reversed() == turn.jobs
     if not @run_turn(turn, edit tray, edit hand, edit batch) { break }
+    expect not @plain.holds_up_urgent(turn)
   }
 
   tray.empty(edit batch.report)
@@ -184,11 +226,13 @@ fn Trial.work(edit self) {
 
 fn Trial.drain(edit self) {
   while @schedule.unfinished_count > 0 {
-    expect not @plain.ready.is_empty() or not @batches.is_empty()
+    expect @plain.ready_count() > 0 or not @batches.is_empty()
     @work()
   }
 
-  expect @plain.chains.is_empty() and @plain.ready.is_empty() and @schedule.active_key_count() == 0
+  expect @plain.chains.is_empty()
+    and @plain.ready_count() == 0
+    and @schedule.active_key_count() == 0
 
   // Nothing is pending now, so this counts the keys that are really kept.
   @schedule.catch_up()
@@ -256,6 +300,27 @@ test "so do followed jobs, and the jobs behind those that are withdrawn" (
     withdrawn_percent = [0, 30, 90][rng.below(3)]
     for _ in 0..rng.below(600) {
       if rng.below(100) < withdrawn_percent { trial.withdraw() } else { trial.work() }
+    }
+  }
+
+  trial.drain()
+}
+
+test "so do urgent jobs, in bursts and one by one" (seed: u32) {
+  set_time_limit(120s)
+  var rng = random.new(seed), trial = Trial.new(seed, [1, 2, 16][rng.below(3)])
+  for _ in 0..5 {
+    key_count = 1 << rng.below(9)
+    (followed_percent, work_percent) = ([3, 30, 90][rng.below(3)], [0, 30, 80][rng.below(3)])
+    for _ in 0..rng.below(300) {
+      keys = trial.pick_keys([0, 1, 1, 1, 2, 3][rng.below(6)], key_count, min(key_count, 4))
+      if rng.below(100) < work_percent {
+        if rng.below(10) == 0 { trial.withdraw() } else { trial.work() }
+      } else if rng.below(100) < followed_percent {
+        trial.follow(keys, is_urgent: rng.below(4) > 0)
+      } else {
+        trial.submit(keys)
+      }
     }
   }
 
