@@ -91,8 +91,15 @@ pub fn follow_urgent<K: Key + Copy + Owned, J: Owned, R: Owned, E>(
   take job: J,
   f: fn(Following) -> R fails E,
 ) -> R fails Closed | E uses tasks, Clock {
-  follower = executor.follow_urgent(the_board, keys, job, Clock.monotonic())
-  workers.recall(executor)
+  // In `as_cleanup`, a limit on CPU time waits for the workers to be told.
+  var unsent: J? = some(job)
+  follower = as_cleanup(() => {
+    record = unsent.take() else panic("the closure is called once")
+    accepted = executor.follow_urgent(the_board, keys, record, Clock.monotonic())
+    workers.recall(executor)
+    accepted
+  })
+
   follow_during(executor, follower, f)
 }
 
@@ -139,7 +146,7 @@ pub fn wait_for_fate<K: Key + Copy + Owned, J: Owned>(
 // job is withdrawn only if it asks for a retry. A fate that's settled doesn't change.
 pub fn withdraw<K: Key + Copy + Owned, J: Owned>(executor: port Executor<K, J>, job: Following)
     uses tasks {
-  if executor.withdraw(the_board, job.follower) { workers.recall(executor) }
+  as_cleanup(() => if executor.withdraw(the_board, job.follower) { workers.recall(executor) })
 }
 
 // Passes jobs to `handle`, one at a time, until the executor is closed and every job is done. Call

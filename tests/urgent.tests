@@ -361,3 +361,17 @@ test "or if callers are streaming, when a worker would leave the report for late
 
   expect Diary.names() == numbers(1, 10) + ["U"] + numbers(11, 2000)
 }
+
+test "an urgent job waits for no batch, though a limit stops its follower as it's accepted" {
+  sim.allow_panics(1)
+  limits = tasks.Limits { cpu: :total(1us * each(1..40)) }
+  submit_backlog(1, 10, 2s)
+  beside_workers(1, () => {
+    _ = tasks.sleep(1s)
+    tasks.isolated(limits, f: () => submit_urgent(List.filled_by(50, index => 5000 + index), Job {
+      name: "U",
+    })) catch tasks.StopReport(_) {}
+  })
+
+  expect Diary.times_of("U").all(time => time == 2s)
+}
