@@ -37,7 +37,7 @@
 - A followed job counts as running from the moment that a worker takes it until that worker hands it back. So its handler can begin just after a withdrawal has returned, and that attempt is the last.
 - After each attempt at a followed job, a worker lets the other tasks on its thread run.
 - A withdrawal stands even if its follower then leaves.
-- Following a job, withdrawing one and settling its fate each make the earlier submissions and reports take effect first, so they sometimes spend tens of microseconds on other jobs.
+- Following a job, withdrawing one and settling its fate each make the earlier submissions and reports take effect first, so they sometimes spend time on other jobs. That's at most about half a millisecond, since callers and workers leave only some 32 blocks of those pending.
 - If a job's follower has gone before the job ends, its worker drops the record before the keys pass on. If a follower leaves a settled fate behind, it drops the record as it leaves. If it's stopped instead, the next worker to start, wake or end a batch does.
 - Urgent jobs run in rounds. A round is all those that are ready when it begins, however many, so it has at most one attempt on each key. Once ordinary jobs have waited through `turn_size` rounds in a row, the oldest ready turn or followed job goes next, alone.
 - For an urgent job, each worker gives back the rest of its batch when its running turn ends. Those turns keep their places. A batch's first turn counts as running from the moment that it's dealt.

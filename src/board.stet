@@ -32,7 +32,8 @@ pub const min_batch_limit = 64
 const help_interval = 32
 const steps_per_help = 4
 
-// Past this many pending steps, whoever comes to the board takes some.
+// Past this many pending steps, whoever comes to the board takes some. A worker leaves no more than
+// this, since an urgent job has to wait for them all.
 const max_pending = 32
 
 // While callers stream, a worker would rather linger than take fewer turns than this, unless so
@@ -232,7 +233,7 @@ pub fn Board.exchange(
     if is_streaming { block_size } else { worker.batch_limit * @roster.worker_count() }
   )
   if not is_streaming or @schedule.pending_count() > max_pending {
-    @schedule.take_steps(worker.spare_steps)
+    @schedule.take_steps(max(worker.spare_steps, @schedule.pending_count() - max_pending))
   }
 
   if @schedule.ready_count() == 0 {

@@ -145,19 +145,17 @@ test "twice as many waiting followers take about twice the steps" {
   expect steps_for_followers(2000) < 3 * steps_for_followers(1000)
 }
 
-// Counts the steps from when a handler submits an urgent job until that begins.
-fn steps_until_urgent(backlog: Int, layout: Layout) -> Int {
+// Counts the steps from when the handler of job number `asker` submits an urgent job until that
+// begins.
+fn steps_until_urgent(backlog: Int, asker: Int, keys_for: fn(Int) -> List<Int>) -> Int {
   with Jobs = keyorder.new<Int, Job>() {
-    for id in 0..backlog {
-      keyorder.submit(Jobs, keys_of(layout, id), Job { upset: :nothing })
-    }
-
+    for id in 0..backlog { keyorder.submit(Jobs, keys_for(id), Job { upset: :nothing }) }
     keyorder.close(Jobs)
     var begun_count = 0, steps = 0
     keyorder.work(Jobs, (edit job) => {
       begun_count += 1
       if job.upset is :retry { steps += steps_so_far() }
-      if begun_count == 100 {
+      if begun_count == asker {
         steps -= steps_so_far()
         keyorder.follow_urgent(Jobs, [-2], Job { upset: :retry }, _ => {}) catch _ {
           panic("refused")
@@ -175,5 +173,25 @@ test "an urgent job waits about the same steps beside a large backlog as beside 
   set_time_limit(120s)
   warm_up()
   layout = each(Layout.all)
-  expect 0 < 100 * steps_until_urgent(51_200, layout) < 110 * steps_until_urgent(12_800, layout)
+  small = steps_until_urgent(12_800, 100, id => keys_of(layout, id))
+  expect 0 < 100 * steps_until_urgent(51_200, 100, id => keys_of(layout, id)) < 110 * small
+}
+
+fn four_keys(id: Int) -> List<Int> { List.filled_by(4, index => 4 * id + index) }
+
+// Makes jobs seem to take no time, so that a worker earns few spare steps.
+shared type StoppedClock {}
+
+StoppedClock is Clock {
+  forward now, monotonic_micros
+
+  fn monotonic(self) -> MonotonicTime { MonotonicTime.distant_past() }
+}
+
+// A batch of these frees more keys than its worker has spare steps for.
+test "and after many quick jobs with several keys as after a few" with Clock = StoppedClock {} {
+  set_time_limit(120s)
+  warm_up()
+  after_few = steps_until_urgent(20_000, 100 + 4 * 1024, four_keys)
+  expect 0 < 100 * steps_until_urgent(20_000, 100 + 12 * 1024, four_keys) < 110 * after_few
 }
