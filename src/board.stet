@@ -56,8 +56,8 @@ pub data Worker {
 // What a worker should do next. `run` holds how many turns to ask `deal` for, and the board's
 // `last_seat`, which `run_followed` holds too. `sleep` holds the end of the first pause, if any job
 // is paused. `linger` means to come back in a moment, `dismiss` to clear the desk of a worker
-// that was stopped, `discard` to drop the record that a stopped follower has left, `recall` to call
-// the other workers to the board, and `search` to bring what's in their trays.
+// that was stopped, `discard` to drop the record that a stopped follower has left, and `recall` to
+// call the other workers to the board and bring what's in their trays.
 pub type Order =
   | run(Int, Int)
   | run_followed(Int)
@@ -66,7 +66,6 @@ pub type Order =
   | dismiss(Badge)
   | discard
   | recall
-  | search
   | leave
 
 pub type Board<K: Key + Copy + Owned, J: Owned> {
@@ -78,7 +77,7 @@ pub type Board<K: Key + Copy + Owned, J: Owned> {
   // A batch of several turns has been dealt since a worker was last told to recall the others.
   has_batches: Bool = false,
   // An urgent job has had to wait for a key, whose turn may be lying finished in some tray.
-  is_search_due: Bool = false,
+  has_new_waiter: Bool = false,
   // Callers wait on this until the backlog falls to `awaited_backlog`, the largest that any asked
   // for.
   backlog_fell: tasks.Notify,
@@ -217,7 +216,6 @@ pub fn Board.exchange(
   if @roster.any_stopped() is some(badge) { return :dismiss(badge) }
   if @followers.has_unwanted() { return :discard }
   if @is_closed() { return :leave }
-  if replace(edit @is_search_due, false) { return :search }
 
   submitted_count = @schedule.submitted_count()
   arrived_count = submitted_count - replace(edit worker.seen_count, submitted_count)
@@ -241,12 +239,7 @@ pub fn Board.exchange(
     return :sleep(@schedule.next_pause_end())
   }
 
-  // An urgent job that this worker won't take mustn't wait for the end of another's batch.
-  if @schedule.urgent_ready_count() > Int(@schedule.is_urgent_next())
-      and replace(edit @has_batches, false) {
-    return :recall
-  }
-
+  if @take_recall() { return :recall }
   if @schedule.is_followed_next() { return :run_followed(@roster.last_seat) }
   share = max(
     @schedule.ready_count().ceil_div(@roster.worker_count()),
@@ -256,6 +249,15 @@ pub fn Board.exchange(
     if worker.badge.seat is none { 1 } else { min(share, worker.batch_limit) },
     @roster.last_seat,
   )
+}
+
+// Returns true if an urgent job could otherwise wait for the end of some batch, because it needs a
+// key or the worker that's here won't take it. It's true just once for the batches that are out, or
+// a stream of urgent jobs could keep the workers from running any.
+fn Board.take_recall(edit self) -> Bool {
+  is_needed = replace(edit @has_new_waiter, false)
+    or @schedule.urgent_ready_count() > Int(@schedule.is_urgent_next())
+  is_needed and replace(edit @has_batches, false)
 }
 
 // Returns none if other workers have taken the ready turns since this one was told to run.

@@ -252,3 +252,17 @@ test "a job whose pause ends during a followed job goes before the next on that 
   expect board.end_attempt(worker.badge.id, 2, none, at(6)) is none
   expect board.visit(worker, [], 6).map(turn => turn.jobs[0]) == [1, 3]
 }
+
+test "a stream of urgent jobs that wait for a key can't keep a worker from running any" {
+  var board = Jobs.new(16), worker = board.enroll()
+  for job, key in ['a', 'b', 'c'] { board.submit([key], job) }
+  expect board.visit(worker, [], 0).size == 3
+
+  board.submit(['d'], 3)
+  orders = List.filled_by(2, job => {
+    _ = board.follow_urgent(['a'], 4 + job, at(0))
+    board.exchange(edit worker, Report {}, at(0))
+  })
+
+  expect orders is [:recall, :run(_, _)]
+}

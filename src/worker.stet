@@ -69,8 +69,10 @@ fn work_until_closed<K: Key + Copy + Owned, J: Owned>(
         let_followers_run()
       }
       :discard => _ = executor.take_unwanted(the_board)
-      :recall => recall(executor)
-      :search => errands = errands_at_seats(executor.last_seat(the_board), :waiting)
+      :recall => {
+        recall(executor)
+        errands = errands_at_seats(executor.last_seat(the_board), :waiting)
+      }
       :run(limit, last_seat) => {
         if not fetch_batch(executor, me, limit) { continue }
         began = Clock.monotonic()

@@ -27,7 +27,7 @@ pub fn Board.follow_urgent(edit self, keys: [K], take job: J, now: MonotonicTime
   @schedule.catch_up()
   ready_count = @schedule.urgent_ready_count()
   follower = @follow(keys, job, is_urgent: true)
-  if @schedule.urgent_ready_count() == ready_count { @is_search_due = true }
+  if @schedule.urgent_ready_count() == ready_count { @has_new_waiter = true }
   follower
 }
 
