@@ -34,6 +34,7 @@ pub type Action =
   | clear_desk(Size, Size)
   | settle(Size, MonotonicTime)
   | follow(List<Int>)
+  | follow_urgent(List<Int>)
   | withdraw(Int)
   | begin_followed(Size)
   | finish_followed(Size)
@@ -160,7 +161,8 @@ pub fn run(turn_size: TurnSize, worker_count: Size, actions: [Action]) -> Run {
       :pass_tray(seat, worker, patience) => state.pass_tray(seat, worker, patience)
       :clear_desk(seat, worker) => state.clear_desk(seat, worker)
       :settle(worker, now) => state.settle(worker, now)
-      :follow(keys) => state.follow(keys)
+      :follow(keys) => state.follow(keys, is_urgent: false)
+      :follow_urgent(keys) => state.follow(keys, is_urgent: true)
       :withdraw(job) => state.withdraw(job)
       :begin_followed(seat) => state.begin_followed(seat)
       :finish_followed(seat) => state.end_followed(seat, is_stopped: false)
@@ -287,11 +289,11 @@ fn Run.settle(edit self, worker: Size, now: MonotonicTime) {
   }
 }
 
-fn Run.follow(edit self, keys: [Int]) {
+fn Run.follow(edit self, keys: [Int], is_urgent: Bool) {
   claim if (old self).is_valid() { @is_valid() }
 
   if @schedule.pending_count() != 0 { return }
-  @followed.add(@schedule.follow(keys, @keys_of.size))
+  @followed.add(@schedule.follow(keys, @keys_of.size, is_urgent))
   @keys_of.push(keys)
   @is_done.push(false)
   proof if (old self).is_valid() {

@@ -39,3 +39,9 @@ test "a run takes followed jobs through a pause to their ends, a stop or a withd
   expect ended.is_done == [true, true, true] and ended.schedule.unfinished_count == 0
   expect ended.schedule.pending_count() == 0 and not ended.schedule.is_any_held([1, 2])
 }
+
+test "a run takes an urgent job before a turn that was ready first" {
+  submissions: List<Action> = [:submit([1]), :step, :follow_urgent([2])]
+  attempts: List<Action> = [:deal(0, 1), :begin_followed(0), :finish_followed(0)]
+  expect run(4, 1, submissions + attempts).is_done == [false, true]
+}

@@ -252,6 +252,8 @@ pub fn Followed.lend(edit self, worker: WorkerId, is_urgent: Bool) -> J {
     other == worker or @job_of(other) == (old self).job_of(other)
   }
 
+  claim @urgent_ready_count() == (old self).urgent_ready_count() - Int(is_urgent)
+
   first = if is_urgent { @urgent_line.pop_first()?.value } else { @line.pop_first()?.value.job }
   id = first else panic("a followed job is ready")
   @attempts.entries[worker] = id
@@ -325,7 +327,15 @@ pub fn Followed.remove(edit self, id: JobId) -> (List<K>, J?) {
 
   // Otherwise each collection would keep a little room.
   if @size() == 0 { self = Followed { next_rank: @next_rank } }
-  (keys.keys().filter(key => not awaited.has(key)), record)
+  (held_keys(keys, awaited), record)
+}
+
+fn held_keys<K: Key + Copy + Owned>(keys: Set<K>, awaited: Map<K, Int>) -> List<K> {
+  claim every key: K {
+    result.count_of(key) == Int(keys.has(key) and not awaited.has(key))
+  }
+
+  keys.keys().filter(key => not awaited.has(key))
 }
 
 fn count_down<K: Key + Copy + Owned>(edit counts: LeanMap<K, Int>, keys: Set<K>) {

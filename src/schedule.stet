@@ -374,6 +374,11 @@ pub fn Schedule.deal(edit self, limit: Int) -> Turns<K, J> {
 
   claim @has_jobs_of(old self)
 
+  // If an urgent job is ready, just one turn goes ahead of it.
+  claim if (old self).is_sound() and (old self).urgent_ready_count() > 0 {
+    result.size == 1 and @is_urgent_next()
+  }
+
   @rounds = Rounds.new()
   allowed = @batch_limit(limit)
   edit oldest = @returned.first()
@@ -403,6 +408,8 @@ pub fn Schedule.deal(edit self, limit: Int) -> Turns<K, J> {
 // A turn that goes ahead of an urgent job goes alone. One that has an urgent job behind it on some
 // key is the last of its batch, so that it's reported as soon as it ends.
 fn Schedule.batch_limit(self, limit: Int) -> Int {
+  claim result <= limit and (result <= 1 or @urgent_ready_count() == 0)
+
   if @urgent_ready_count() > 0 { return min(limit, 1) }
   if not @chains.followed.has_urgent_keys() { return limit }
   turns = @returned.first() else @ready
@@ -574,6 +581,11 @@ pub fn Schedule.lend_followed(edit self, worker: WorkerId) -> J {
 
   claim every other: Int {
     other == worker or @followed_job_of(other) == (old self).followed_job_of(other)
+  }
+
+  // If an urgent job is ready, either one is lent or one is next.
+  claim if (old self).urgent_ready_count() > 0 {
+    @urgent_ready_count() == (old self).urgent_ready_count() - 1 or @is_urgent_next()
   }
 
   is_urgent = @is_urgent_next()

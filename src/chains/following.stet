@@ -76,10 +76,15 @@ fn Chains.join_followed(edit self, id: JobId, key: K) {
     }
 
     @append(key, entry, :followed(id))
+    prove if is_proper { @has_links_ahead(@ledger.awaited) }
   } else {
     @last_links[key] = no_link
     @followed.add_key(id, key, none)
     @ledger = proof_only(@ledger.with_key(key))
+    proof if is_proper {
+      prove @has_firsts_of(old self) and @ledger.awaited == old @ledger.awaited
+      prove @has_links_ahead(@ledger.awaited)
+    }
   }
 
   proof if is_proper {
@@ -89,7 +94,6 @@ fn Chains.join_followed(edit self, id: JobId, key: K) {
     prove @has_held_keys(@last_links.size)
     prove @has_keys_of(id)
     prove @has_followed(id)
-    prove @has_links_ahead(@ledger.awaited)
   }
 }
 
