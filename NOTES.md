@@ -40,8 +40,8 @@
 - Following a job, withdrawing one and settling its fate each make the earlier submissions and reports take effect first, so they sometimes spend time on other jobs. That's at most about half a millisecond, since callers and workers leave only some 32 blocks of those pending.
 - If a job's follower has gone before the job ends, its worker drops the record before the keys pass on. If a follower leaves a settled fate behind, it drops the record as it leaves. If it's stopped instead, the next worker to start, wake or end a batch does.
 - Urgent jobs run in rounds. A round is all those that are ready when it begins, however many, so it has at most one attempt on each key. Once ordinary jobs have waited through `turn_size` rounds in a row, the oldest ready turn or followed job goes next, alone.
-- For an urgent job, each worker gives back the rest of its batch when its running turn ends. Those turns keep their places. A batch's first turn counts as running from the moment that it's dealt.
+- For an urgent job, each worker gives back the rest of its batch when its running turn ends, unless another takes it back first. Those turns keep their places, and a limit can lose them on the way, as with any batch. A batch's first turn counts as running from the moment that it's dealt.
 - A batch ends at any turn that holds a key of an urgent job, so that the key passes on as soon as that turn ends.
-- An urgent job whose pause has ended is ready from when a worker next ends a batch or a followed job, or wakes, or another urgent job is submitted.
+- An urgent job whose pause has ended is ready from when a worker next ends a batch or a followed job, or wakes, or another urgent job is submitted. One that a withdrawal frees meanwhile goes ahead of it.
 - An executor with no jobs keeps room for a few hundred. Beyond that, a collection is shrunk when it falls to a quarter of its peak. The room for waiting jobs may stay while it's under an eighth of the number of active keys and followed jobs, or for jobs with several keys, an eighth of the room for all. Growing or shrinking one holds up the other threads, for a time in proportion to its size.
 - Unfinished jobs are only in memory, and are dropped with the executor.

@@ -3,7 +3,7 @@ An executor that runs jobs in submission order for each key, while unrelated job
 
 - A job can name several keys. It joins all of their chains in one step, so no combination of keys can deadlock.
 - A job can pause for a retry. It keeps its keys, so nothing passes it, but it holds no thread.
-- A caller can follow its job, to wait for the answer or to take the job back.
+- A caller can follow its job, to wait for the answer or to take the job back. If it marks the job as urgent, that goes ahead of the backlog.
 - A busy key runs a bounded turn, and then goes behind the other jobs that are ready.
 - A worker that a panic or a limit stops costs the job that it was running, and the others carry on.
 - A key with no unfinished job occupies no memory, and a burst's memory is given back.
@@ -46,9 +46,10 @@ It prints the three texts in that order. demo/main.stet is a slightly larger pro
 | `new<K, J>(turn_size = 16)` | Makes the port's provider. A key runs at most `turn_size` jobs in a turn, and never more than 1,024. |
 | `submit(port, keys, job)` | Adds a job, from any thread or from a handler, without waiting. Keys may repeat, or be empty. |
 | `follow(port, keys, record, job => …)` | Submits a job, and follows it for the length of the block, whose result it returns. |
+| `follow_urgent(port, keys, record, job => …)` | The same, for a job that goes ahead of the ordinary ones that are waiting for a worker. |
 | `wait_for_fate(port, job)`, `withdraw(port, job)` | In that block, wait for the job to end, or take it back. |
 | `work(port, handle)` | Makes the caller a worker. `handle` returns `:done` or `:retry_after(delay)`, and may edit the job for its next attempt. |
-| `close(port)` | Has the workers return once every job is done. Only then do `submit` and `follow` fail with `Closed`, so stop your callers first, or they can keep the workers going. |
+| `close(port)` | Has the workers return once every job is done. Only then do `submit`, `follow` and `follow_urgent` fail with `Closed`, so stop your callers first, or they can keep the workers going. |
 | `wait_for_backlog(port, n)` | Waits until at most n jobs are unfinished. Nothing else limits the backlog. Don't call it in a handler, whose own job counts. |
 | `unfinished_count(port)`, `active_key_count(port)` | Count the unfinished jobs, and their keys. |
 | `abandoned_count(port)` | Counts the jobs that have been abandoned because their worker was stopped. |
@@ -86,10 +87,44 @@ A job's *fate* is `:done(record)` or `:withdrawn(record)`, with the edits that i
 - **A handler mustn't wait for a fate.** It holds its own job's keys and a worker, and the other job may need either, so it could wait forever.
 - `wait_for_fate` returns as soon as the fate is settled. It fails if its caller is canceled or past a deadline first, and can then be called again. There's only one record, so it panics if it has already returned the fate.
 - `withdraw` never waits, and needs no worker. A job that's waiting, ready or paused is withdrawn at once, and those behind it go on without it. A running handler isn't interrupted, but that attempt is the last, and the job is withdrawn only if it asks for a retry. A withdrawn job counts as finished, and not as abandoned.
-- A job's keys never wait for its follower. If the block ends without the fate, or a panic or a limit stops it, the job carries on as an ordinary one. If a follower is stopped after its job has ended, a worker drops the record, so with no worker it stays until one starts.
+- A job's keys never wait for its follower. If the block ends without the fate, or a panic or a limit stops it, the job carries on without it. If a follower is stopped after its job has ended, a worker drops the record, so with no worker it stays until one starts.
 - To follow several jobs at once, nest the blocks, or give each job a task.
 
 **A followed job costs much more than an ordinary one,** since it goes through the main lock by itself, and not in a batch. It takes about 400 bytes, and 4 to 6 us if its follower waits on another thread, whether one request is waiting or 10,000. So an executor can answer about 200,000 a second. Following a job and withdrawing it takes about 0.4 us, or 0.6 us with two keys, however long its chains are. bench/following.stet times these with one key, and test/following.stet with two. A program that follows nothing runs about 1% more instructions than it would without all this, in the same memory.
+
+## Urgent jobs
+To mark a job as urgent, call `follow_urgent` in place of `follow`.
+
+```stet
+// Someone is waiting for this, so it goes ahead of a bulk import.
+fn save_now(document: Int, text: Text) -> Bool {
+  fate = keyorder.follow_urgent(Edits, [document], Edit { text }, job => {
+    keyorder.wait_for_fate(Edits, job)
+  })
+
+  fate is :done(_)
+}
+```
+
+It goes ahead of the ordinary jobs that are waiting for a worker, even those in a worker's batch, and those that are followed but not marked. Urgent jobs start in the order in which they became ready. One stays urgent after a pause, and if its follower leaves or is stopped. Its fate, withdrawing it, the counts and closing are as for any followed job.
+
+**An urgent job can still wait for these:**
+- **The earlier jobs on its own keys.** It never passes those, and doesn't make them urgent. If one is at the back of the backlog, so is the urgent job.
+- **One worker to end the turn that it's running,** if all are busy. That's up to `turn_size` jobs, however long they take.
+- **The urgent jobs that were ready before it.**
+- **One more ordinary turn, if urgent jobs keep coming.** They run in rounds, each of all those that are ready when it begins. After `turn_size` rounds in a row, one ordinary turn goes first. So a key that's busy with urgent jobs still gives up its worker, and the backlog never stops, though it can slow to a crawl.
+- **After a pause, the end of a batch,** which is up to 1,024 turns, or 64 if jobs have been slow. The same goes for a job that's waiting on a stopped worker's keys.
+- **The main lock.** That's usually held for under a millisecond, but for longer while a large map grows or shrinks, or when very many pauses end at once.
+
+bench/urgent.stet follows empty urgent jobs beside three workers. These are the median times until the fate.
+
+| Backlog | Time |
+|-|-:|
+| 30,000 jobs of 100 us, each on its own key | 0.1 ms |
+| 100 busy keys, with jobs of 1 ms | 6 ms |
+| Four million empty jobs | 0.3 ms |
+
+Each urgent job has every worker give back its batch and fetch it again. A thousand a second made no difference to those four million jobs, but 27,000 a second halved their speed. A program that marks nothing urgent is as fast as it would be without all this, within the noise of the benchmarks.
 
 ## When a worker is stopped
 You can run `work` in `tasks.isolated`, `tasks.workers` or a server's `router.background`, and start it again after a panic or a limit has stopped it.
@@ -132,7 +167,7 @@ Use about as many threads as there are cores, since a wake reaches every sleepin
 ## What's proved and what's tested
 The scheduling is proved, and the threads around it are tested.
 
-**Proved.** proved.stet takes the real schedule and the workers' real desks, which hold their batches, through any order of submissions, withdrawals, batches, pauses, cancels, stops and reports, with any number of workers, and with any of the jobs followed. A job that's withdrawn, or that a stop abandons, counts as done here, and no other job is lost by it. At every moment:
+**Proved.** proved.stet takes the real schedule and the workers' real desks, which hold their batches, through any order of submissions, withdrawals, batches, pauses, cancels, stops and reports, with any number of workers, and with any of the jobs followed or urgent. A job that's withdrawn, or that a stop abandons, counts as done here, and no other job is lost by it. At every moment:
 - A job runs only when every earlier job on its keys is done, even across retries, and never again once it's done itself.
 - No two workers run the same job, or jobs that share a key.
 - A turn has at most `turn_size` jobs.
@@ -144,10 +179,11 @@ And whenever every submission and report has taken effect, and the trays hold on
 - The count of unfinished jobs is zero if all are done.
 
 These are proved of single calls:
-- A key's next turn goes behind every ready turn, and turns are dealt from the front. Nothing goes ahead of them unless a worker gives some back unfinished.
+- A key's next turn goes behind every ready turn, and turns are dealt from the front. No turn goes ahead of them unless a worker gives some back unfinished.
+- If an ordinary job is handed out while an urgent one is ready, it's one turn or one followed job, and an urgent job is then next.
 - A withdrawal ends its job and takes out that job's own record, unless a worker has the job. It ends no other.
 - An enrolled worker is told to sleep only if no turn or followed job is ready, and all the submissions and reports so far have taken effect. They also take effect when a worker leaves.
-- `submit` and `follow` refuse a job just when the executor is closed and no job is unfinished. A worker is told to leave just then too, once it has cleared up after each worker or follower that's known to have stopped.
+- `submit`, `follow` and `follow_urgent` refuse a job just when the executor is closed and no job is unfinished. A worker is told to leave just then too, once it has cleared up after each worker or follower that's known to have stopped.
 - The limit that a worker works out for its next batch is from 64 to 1,024 turns.
 
 **Where the proofs stop.**
@@ -156,19 +192,21 @@ These are proved of single calls:
 - That the locks, src/board.stet, src/shelf.stet and src/worker.stet drive the schedule as proved.stet does is only tested. So is that they keep driving it: waking a sleeper, retrying neither early nor late, and taking a stalled worker's turns.
 - In the proved run, a stopped worker's desk is cleared and its report arrives. Noticing the stop, waiting for the cleanups, `abandoned_count`, and what happens to turns that are lost as they're carried are only tested.
 - Fates are only tested: that each follower is told the right one, promptly and once, that an attempt which is running at a withdrawal is the last, and that followers who have gone are forgotten. So are a followed job's place among the ready turns, and the time that a withdrawal takes.
-- A busy key is proved to go behind the turns that are in the ready line. That a job which was just submitted, or whose pause has ended, joins that line before the key's next turn is only tested.
+- How long an urgent job waits is otherwise only tested: that it goes first, that urgent jobs keep their order, that workers leave their batches for one, and that ordinary jobs still get a turn after `turn_size` rounds.
+- A busy key's next turn is proved to go behind the turns that are in the ready line. That a job which was just submitted, or whose pause has ended, joins that line before the key's next turn is only tested.
 - That the map and the queues are shrunk, and memory is really given back, and how soon, is only tested.
 
 **Tested.**
 - Generated submissions, pauses and completions are compared with a plain list, for which jobs may run and which keys are kept.
-- tests/plain.tests compares the schedule with a plain version, turn for turn, on a document server's load of 30,000 jobs and on generated bursts, with and without followed and withdrawn jobs.
+- tests/plain.tests compares the schedule with a plain version, turn for turn, on a document server's load of 30,000 jobs and on generated bursts, with and without followed, urgent and withdrawn jobs.
 - Simulations try many orders of callers and workers, with retries, cancels and callers that stream. Tests on a simulated clock check turns, retry times, the limits on batches and lingering, and that a slow job holds up no unrelated one.
-- tests/idle.tests checks on generated loads that no job waits while a worker is idle, or begins early, with slow jobs, retries, withdrawals and workers that come and go.
-- tests/costs.tests checks that twice the backlog takes about twice the steps, with retries, cancels and long turns. It also checks that a withdrawal's steps don't grow with its chain, nor a job's with the number of waiting followers.
+- tests/idle.tests checks on generated loads that no job waits while a worker is idle, or begins early, with slow jobs, retries, withdrawals and workers that come and go. It also counts the ordinary turns that begin while an urgent job is waiting.
+- tests/costs.tests checks that twice the backlog takes about twice the steps, with retries, cancels and long turns. It also checks that a withdrawal's steps don't grow with its chain, nor a job's with the number of waiting followers, nor an urgent job's wait with the backlog.
 - tests/cancels.tests cancels workers in full blocks, in large batches and as they linger.
 - tests/stops.tests and tests/stop_races.tests stop workers in their handlers, in many orders, with cleanups that wait. tests/limits.tests has limits on CPU time and memory strike at generated moments. The tests of costs and memory check that a thousand or more stops leave nothing behind.
 - tests/following.tests and tests/leaving.tests check fates, and followers that go without theirs. tests/fate_races.tests races withdrawals with workers and followers that are stopped.
+- tests/urgent.tests checks when urgent jobs start, and that they starve no other. Some of the jobs in tests/fate_races.tests and tests/limits.tests are urgent too.
 - tests/memory.tests counts bytes, to check that each collection is shrunk and that a key is freed by the time that NOTES.md promises.
-- On real threads, test/following.stet races 80,000 withdrawals with the workers and makes 100,000 behind a million jobs, test/stops.stet stops thousands of workers by panics and limits, test/threads.stet checks the order of two million jobs over a million keys, and test/memory.stet checks that the executor keeps under 2 MB after a million keys. It keeps about 100 KB, and the allocator keeps some freed pages besides.
+- On real threads, test/following.stet races 80,000 withdrawals with the workers and makes 100,000 behind a million jobs, test/urgent.stet counts the jobs that begin ahead of an urgent one, with up to a million waiting, test/stops.stet stops thousands of workers by panics and limits, test/threads.stet checks the order of two million jobs over a million keys, and test/memory.stet checks that the executor keeps under 2 MB after a million keys. It keeps about 100 KB, and the allocator keeps some freed pages besides.
 
 Proving it all takes about seven minutes on four cores, the first time. A program that uses the package doesn't have to repeat that.

@@ -72,7 +72,7 @@ pub fn submit<K: Key + Copy + Owned, J: Owned>(
 }
 
 // Submits a job as `submit` does, and follows it for the length of `f`, whose result it returns. If
-// `f` ends without the fate, in any way, the job carries on as an ordinary one.
+// `f` ends without the fate, in any way, the job carries on without it.
 pub fn follow<K: Key + Copy + Owned, J: Owned, R: Owned, E>(
   executor: port Executor<K, J>,
   keys: [K],
