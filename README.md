@@ -180,7 +180,7 @@ And whenever every submission and report has taken effect, and the trays hold on
 
 These are proved of single calls:
 - A key's next turn goes behind every ready turn, and turns are dealt from the front. No turn goes ahead of them unless a worker gives some back unfinished.
-- If an ordinary job is handed out while an urgent one is ready, it's one turn or one followed job, and an urgent job is then next.
+- If an ordinary job is handed out while an urgent one is ready, it's one turn or one followed job, and an urgent job is then next. While one is next, no other kind is handed out.
 - A withdrawal ends its job and takes out that job's own record, unless a worker has the job. It ends no other.
 - An enrolled worker is told to sleep only if no turn or followed job is ready, and all the submissions and reports so far have taken effect. They also take effect when a worker leaves.
 - `submit`, `follow` and `follow_urgent` refuse a job just when the executor is closed and no job is unfinished. A worker is told to leave just then too, once it has cleared up after each worker or follower that's known to have stopped.
@@ -209,4 +209,4 @@ These are proved of single calls:
 - tests/memory.tests counts bytes, to check that each collection is shrunk and that a key is freed by the time that NOTES.md promises.
 - On real threads, test/following.stet races 80,000 withdrawals with the workers and makes 100,000 behind a million jobs, test/urgent.stet counts the jobs that begin ahead of an urgent one, with up to a million waiting, test/stops.stet stops thousands of workers by panics and limits, test/threads.stet checks the order of two million jobs over a million keys, and test/memory.stet checks that the executor keeps under 2 MB after a million keys. It keeps about 100 KB, and the allocator keeps some freed pages besides.
 
-Proving it all takes about seven minutes on four cores, the first time. A program that uses the package doesn't have to repeat that.
+Proving it all takes about eight minutes on four cores, the first time. A program that uses the package doesn't have to repeat that.

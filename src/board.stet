@@ -267,6 +267,8 @@ pub fn Board.deal(edit self, trip: Trip, limit: Int) -> Turns<K, J>? uses tasks 
     @schedule.has_nothing_to_do()
   }
 
+  claim if (old @schedule).is_urgent_next() { result is none }
+
   if @schedule.ready_count() == 0 or @schedule.is_followed_next() { return none }
   batch = @schedule.deal(limit)
   if batch.size > 1 { @has_batches = true }

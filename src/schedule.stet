@@ -583,7 +583,8 @@ pub fn Schedule.lend_followed(edit self, worker: WorkerId) -> J {
     other == worker or @followed_job_of(other) == (old self).followed_job_of(other)
   }
 
-  // If an urgent job is ready, either one is lent or one is next.
+  // An urgent job is lent just if one was next. If one is passed over, it's next afterward.
+  claim @urgent_ready_count() == (old self).urgent_ready_count() - Int((old self).is_urgent_next())
   claim if (old self).urgent_ready_count() > 0 {
     @urgent_ready_count() == (old self).urgent_ready_count() - 1 or @is_urgent_next()
   }
