@@ -167,34 +167,35 @@ Use about as many threads as there are cores, since a wake reaches every sleepin
 ## What's proved and what's tested
 The scheduling is proved, and the threads around it are tested.
 
-**Proved.** proved.stet takes the real schedule and the workers' real desks, which hold their batches, through any order of submissions, withdrawals, batches, pauses, cancels, stops and reports, with any number of workers, and with any of the jobs followed or urgent. A job that's withdrawn, or that a stop abandons, counts as done here, and no other job is lost by it. At every moment:
-- A job runs only when every earlier job on its keys is done, even across retries, and never again once it's done itself.
+Below, a *turn* is one job, or several in a row on one key. A worker is dealt a *batch* of turns, and later *reports* what became of them. A job has *ended* once it's done, withdrawn or abandoned.
+
+**Proved.** proved.stet runs the real scheduling code through any order of submissions, withdrawals, batches, pauses, cancels, stops and reports. It has any number of workers, and any of the jobs may be followed or urgent. At every moment:
+- A job runs only when every earlier job on its keys has ended, even across retries, and never again once it has ended itself.
 - No two workers run the same job, or jobs that share a key.
 - A turn has at most `turn_size` jobs.
 - The count of unfinished jobs misses none.
 
-And whenever every submission and report has taken effect, and the trays hold only the running turns:
-- Each unfinished job whose earlier jobs are done is running, ready or paused, as the first of a turn or as a followed job. So no job is lost, and no combination of keys can deadlock.
-- The map of keys has an entry for just the keys that unfinished jobs name.
-- The count of unfinished jobs is zero if all are done.
+These hold whenever the scheduling has caught up. That means that every submission and report has taken effect, and that each worker holds just the turn that it's running.
+- A job is running, ready or paused once the earlier jobs on its keys have ended. So the scheduling loses no job, and no combination of keys can deadlock.
+- The main map of keys has just the keys that unfinished jobs name.
+- The count of unfinished jobs is zero if all have ended.
 
-These are proved of single calls:
+These are proved of single steps:
 - A key's next turn goes behind every ready turn, and turns are dealt from the front. No turn goes ahead of them unless a worker gives some back unfinished.
-- If an ordinary job is handed out while an urgent one is ready, it's one turn or one followed job, and an urgent job is then next. While one is next, no other kind is handed out.
+- While the line of urgent jobs isn't empty, ordinary work is handed out one turn or one followed job at a time. Straight after that, it's the urgent line's go, and nothing else is handed out while it is.
 - A withdrawal ends its job and takes out that job's own record, unless a worker has the job. It ends no other.
-- An enrolled worker is told to sleep only if no turn or followed job is ready, and all the submissions and reports so far have taken effect. They also take effect when a worker leaves.
-- `submit`, `follow` and `follow_urgent` refuse a job just when the executor is closed and no job is unfinished. A worker is told to leave just then too, once it has cleared up after each worker or follower that's known to have stopped.
-- The limit that a worker works out for its next batch is from 64 to 1,024 turns.
+- A worker is told to sleep only if nothing is waiting to be dealt, and every submission and report has taken effect. Those also take effect when a worker leaves.
+- `submit`, `follow` and `follow_urgent` refuse a job just when the executor is closed and no job is unfinished. A worker is told to leave just then too, once it has cleared up after any worker or follower that's known to have stopped.
+- The limit that a worker sets on its next batch is from 64 to 1,024 turns.
 
-**Where the proofs stop.**
-- They're about calls that return. That the code never panics, and that its loops end, is only tested. Indexes, counters and lookups are checked at run time, and panic if they're wrong.
-- The run in proved.stet has Int keys, and numbers for jobs. The claims of the parts are also proved for the other types that the demo, the benchmarks and the scripts use, but not for yours.
-- That the locks, src/board.stet, src/shelf.stet and src/worker.stet drive the schedule as proved.stet does is only tested. So is that they keep driving it: waking a sleeper, retrying neither early nor late, and taking a stalled worker's turns.
-- In the proved run, a stopped worker's desk is cleared and its report arrives. Noticing the stop, waiting for the cleanups, `abandoned_count`, and what happens to turns that are lost as they're carried are only tested.
-- Fates are only tested: that each follower is told the right one, promptly and once, that an attempt which is running at a withdrawal is the last, and that followers who have gone are forgotten. So are a followed job's place among the ready turns, and the time that a withdrawal takes.
-- How long an urgent job waits is otherwise only tested: that it goes first, that urgent jobs keep their order, that workers leave their batches for one, and that ordinary jobs still get a turn after `turn_size` rounds.
-- A busy key's next turn is proved to go behind the turns that are in the ready line. That a job which was just submitted, or whose pause has ended, joins that line before the key's next turn is only tested.
-- That the map and the queues are shrunk, and memory is really given back, and how soon, is only tested.
+**Where the proofs stop.** The claims are about calls that return. The run in proved.stet has Int keys, and numbers for jobs. The claims of the parts are also proved for the types that the demo, the benchmarks and the scripts use, but not for yours. All of these are only tested:
+- **That the code never panics, and that its loops end.** Indexes, counters and lookups are checked at run time, and panic if they're wrong.
+- **That the threads take the proved steps, and keep taking them.** That covers the locks, waking a sleeper, retrying neither early nor late, and taking turns back from a worker that's on a slow job.
+- **Recovering from a stop.** The proofs assume that a stopped worker's batch gets back whole, apart from the job that it was running. So they leave out noticing the stop, waiting for the cleanups and `abandoned_count`. They also leave out a limit that strikes while a batch is carried, which can lose that batch, or hold up every job (REVIEWS.md).
+- **That an urgent job goes first.** It isn't proved that a marked job joins the urgent line, at first or after a pause, or that the line keeps its go until a worker comes. Nor is it that urgent jobs keep their order, that workers leave their batches for one, or that ordinary jobs still get a turn after `turn_size` rounds.
+- **That a busy key lets every other job in.** It's proved to go behind the ready turns. It isn't proved that a new job, or one whose pause has ended, joins those in time, or that a followed job keeps its place among them.
+- **Fates.** That covers telling each follower the right one, promptly and once, making an attempt the last if it's running at a withdrawal, and forgetting followers who have gone. It also covers the time that a withdrawal takes.
+- **That an idle key occupies no memory.** It's proved to leave the main map. It isn't proved that its other copies go, such as the one that's kept for an urgent job, that the memory is given back, or that `active_key_count` is right.
 
 **Tested.**
 - Generated submissions, pauses and completions are compared with a plain list, for which jobs may run and which keys are kept.
