@@ -39,3 +39,36 @@ README.md or NOTES.md allows each of these but the last, and each could hurt a u
 - **A save still waits for an import that names its document.** Behind the last of 30,000 jobs of 100 us, an urgent job took the whole second.
 - **A job that always retries keeps the workers from returning after `close`.** Unless it's followed, no call can take it back.
 - **Long turns and wide jobs slow urgent ones more than README.md suggests.** An urgent job took up to 62 ms beside 4,000 busy keys of empty jobs with a `turn_size` of 1,024, and up to 29 ms beside jobs of 100 us with 1,000 keys each.
+
+## 2027-01-07, at fdf074c
+This looked where the review above didn't. The code hasn't changed, so that one's findings stand. Every result was seen in a built program, on four cores.
+
+**Tried, and found right:**
+- Stops whose cleanups panic, spin, run out of memory or wait, in child tasks and in nested `tasks.isolated` calls. The key always passed on, and only after those cleanups.
+- Up to 800,000 records with cleanups, under limits, withdrawals and a dropped executor. Each was cleaned up just once.
+- Optional, empty, list and tuple types as keys, and optional, empty, `Frozen` and 64 KB types as records.
+- Workers in `tasks.workers`, under `:per_slice` limits, past a deadline, inside `as_cleanup`, and as 3,000 tasks.
+- 40,000 callers in `wait_for_backlog` at once, waiting there from a stopped request's cleanup, 20,000 followers that were stopped one by one, and 3,000 nested follows that were withdrawn at a deadline.
+- Pauses of 200,000 years, forward and back, on the real clock.
+
+### Bugs
+**5. `wait_for_backlog` can pass a caller over for seconds, while the backlog falls to its mark again and again.**
+- Input: two workers have threads of their own. A third thread has two tasks. One imports 60,000 jobs of 100 us, each on its own key, and calls `wait_for_backlog(Jobs, 1000)` before each `submit`. After 100 ms, the other makes that same call once.
+- Right: it returns when the backlog next falls to 1,000. README.md says that it "waits until at most n jobs are unfinished". From a thread of its own, it takes 3 ms.
+- Seen: in three runs it waited 0.4, 1.2 and 2.9 s. The last was the whole import, whose own wait for 1,000 returned 57,079 times meanwhile. With four such importers on each of two threads for 3 s, one on each thread submitted about 30,000 jobs. The other six were held for the whole 3 s.
+
+**6. With workers that can be restarted, a retry takes time in proportion to the records behind it on its key.**
+- Input: `turn_size` is 1,024. One key has 20,000 jobs, each with a Text of 10 KB. Each returns `:retry_after(0s)` once, and then `:done`. Three workers then start, each in `tasks.isolated` with no limits.
+- Right: well under a second. NOTES.md says that "a retry takes time in proportion to its job's keys", and README.md that being ready for a stop "costs about 50 ns" for each job. It takes 0.15 s without `tasks.isolated`, and 0.09 s with that and no retries.
+- Seen: 42 and 45 s. A worker in `router.background` is as slow for each job. With the default `turn_size`, 2,000 records of 1 MB took 7.3 s, against 8 ms without `tasks.isolated` and 0.7 s without the retries.
+
+**7. With those workers and large records, a few urgent jobs make the backlog seven times slower, and are slow themselves.**
+- Input: `turn_size` is the default. 200 keys each have 100 jobs of 100 us, each with a Text of 100 KB. Three workers then start, each in `tasks.isolated` with no limits. Another thread sleeps for 10 ms, follows an empty urgent job on a key of its own until its fate, and repeats that.
+- Right: an urgent job waits for one turn, which is 1.6 ms, since nothing else in README.md's list of waits applies. It also says that a thousand urgent jobs a second "made no difference" to its backlog, and doesn't say that the records' size matters. Without `tasks.isolated`, the median wait is 0.5 ms, the longest is 2 ms, and the backlog takes 0.7 s with or without urgent jobs.
+- Seen: the median wait was 11 to 14 ms, and the longest was 90 ms. About 35 urgent jobs a second made the backlog take 7 s, and not 1.1 s.
+
+### For the owner to decide
+- **A container's limit on memory loses jobs, though no worker has a limit.** With `STET_MEMORY=256M`, 1,500 records of 100 KB on 64 keys, and one worker in `tasks.isolated` or `router.background`, 1,024 jobs were abandoned without running. A plain worker runs them all. README.md's first advice would have you leave room for 1.6 GB. Its second, to "put the limit on a `tasks.isolated` inside the handler", lost the same 1,024 while the worker could still be restarted.
+- **Such workers can't drain a backlog that has nearly filled that memory.** With `STET_MEMORY=700M` and 6,000 records of 100 KB, each was stopped as it started, and no job ran in 40 s. Plain workers run them all in under a second. Only `wait_for_backlog` limits the backlog.
+- **In `router.background`, which README.md suggests, a few bad jobs hold up every key.** The server doubles its delay at each restart. With one worker there, six jobs that panic on one key kept 1,000 jobs on other keys from finishing for 63 s, and not 2 ms.
+- **An urgent job's longest wait grows with the number of active keys,** as README.md's line on the main lock allows and rule 14 doesn't. While a caller submitted 100,000, a million and ten million jobs on keys of their own, it was 2, 9 and 120 ms.
