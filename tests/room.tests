@@ -1,0 +1,69 @@
+// Gives every worker a limit on memory, and starts it again after each stop. Unlike in
+// tests/limits.tests, keys take room too, and no worker without a limit comes to the rescue.
+
+import cores
+import keyorder { Executor, Outcome }
+import sim
+import tasks
+
+locked port Jobs = Executor<Text, Int>
+
+locked port Diary = Runs { finish, finished, note_stop, stop_count }
+type Runs { ids: List<Int> = [], stops: Int = 0 }
+
+fn Runs.finish(edit self, id: Int) { @ids.push(id) }
+
+fn Runs.finished(self) -> List<Int> { @ids }
+
+fn Runs.note_stop(edit self) { @stops += 1 }
+
+fn Runs.stop_count(self) -> Int { @stops }
+
+with Jobs = keyorder.new<Text, Int>(), Diary = Runs {}
+
+// Keys of 100 bytes, which no other job has.
+fn own_keys(id: Int, count: Int) -> List<Text> {
+  List.filled_by(count, index => "{id}.{index}".pad_end(100))
+}
+
+fn run(id: Int, time: Duration) -> Outcome {
+  if time > 0s { _ = tasks.sleep(time) }
+  Diary.finish(id)
+  :done
+}
+
+// Starts a worker again 100 ms after each stop, until it returns.
+fn keep_working(memory: Int, work: concurrent fn() fails tasks.CancelReason) {
+  loop {
+    tasks.isolated(tasks.Limits { memory }, f: work) catch tasks.StopReport(_) {
+      Diary.note_stop()
+      _ = tasks.sleep(100ms)
+      continue
+    }
+
+    return
+  }
+}
+
+test "workers that are stopped as they carry many keys still end every job, and free every key" {
+  sim.set_max_delay(0ms)
+  sim.allow_panics(1000)
+  memory = each(256, 512, 1024, 2048) << 10
+  for id in 0..192 { keyorder.submit(Jobs, own_keys(id, 80), id) }
+  tasks.limit_waits(8s, () => cores.each(4, thread => {
+    if thread == 3 {
+      _ = tasks.sleep(2s)
+      keyorder.submit(Jobs, ["other"], 192)
+      return keyorder.close(Jobs)
+    }
+
+    _ = tasks.sleep(30ms * thread)
+    keep_working(memory, () => keyorder.work(Jobs, (edit id) => {
+      run(id, if id is 0 | 64 { 300ms } else { 0s })
+    }))
+  }))
+
+  ids = Diary.finished()
+  expect Set.of(ids).size == ids.size == 193 - keyorder.abandoned_count(Jobs) and ids.has(192)
+  expect keyorder.unfinished_count(Jobs) == 0 and keyorder.active_key_count(Jobs) == 0
+}
