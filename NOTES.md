@@ -13,7 +13,7 @@
 6. A key with no unfinished job occupies no memory.
 7. A worker that's stopped during a job costs that job alone. Every other job finishes just once, unless it's withdrawn.
 8. Rule 1 holds however many workers are stopped, and a stopped handler's cleanups count as part of its job.
-9. No key stays held for a worker that's gone, so long as another is working.
+9. No key stays held for a worker that's gone, so long as another is working, or a new one has room to run a job.
 10. A followed job has just one fate, and it's true, however a withdrawal races with the workers. A done job finished once. A withdrawn job never finished, and never runs again.
 11. Withdrawing never makes the other jobs on a key overlap or change order, and never strands one.
 12. Nothing stays behind for a job that has ended and whose follower has gone.
@@ -31,7 +31,7 @@
 - A turn is counted in jobs, and not in time. It has several jobs only if each names just that one key, and none was submitted to be followed. It never grows once it's ready, so it may be shorter than `turn_size`.
 - Ready turns are dealt oldest first, and a worker gets at most as many as it lately ran in 200 us, with that limit kept between 64 and 1,024. If one is stuck behind a slow job in such a batch, an idle worker takes it at once. If none is idle, it's taken back after the others have finished twice as many batches as there have been workers at once, or 64 at most. So a busy key may run that many turns meanwhile.
 - A worker reports a batch when it ends, or when another worker takes it back. Until then its finished jobs count as unfinished, and their keys as active. The turn that's running is never taken back, so its finished jobs count until it ends.
-- A stopped worker's jobs count as unfinished, and not yet as abandoned, until its handler's cleanups have run and another worker starts, wakes or ends a batch. The rest of its turn then goes ahead of the ready turns, as after a cancel.
+- A stopped worker's jobs count as unfinished, and not yet as abandoned, until its handler's cleanups have run and another worker starts, wakes or ends a batch. The rest of its turn then goes ahead of the ready turns, as after a cancel. If a limit on memory stops the worker that's carrying its batch back, those jobs are abandoned, and the next worker frees their keys, for which it needs no room.
 - A key's memory is freed soon after that report, by the next caller or worker that does the scheduling, and always before every worker is asleep or has left. So a call of `submit` sometimes spends tens of microseconds on other jobs.
 - A followed job that isn't urgent waits in the same line as the ready turns, and a batch ends where it stands. Any followed job counts as finished, and its idle keys are freed, in the step that settles its fate. So a withdrawal shows in the counts at once, even with no worker.
 - A followed job counts as running from the moment that a worker takes it until that worker hands it back. So its handler can begin just after a withdrawal has returned, and that attempt is the last.

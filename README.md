@@ -191,7 +191,7 @@ These are proved of single steps:
 **Where the proofs stop.** The claims are about calls that return. The run in proved.stet has Int keys, and numbers for jobs. The claims of the parts are also proved for the types that the demo, the benchmarks and the scripts use, but not for yours. All of these are only tested:
 - **That the code never panics, and that its loops end.** Indexes, counters and lookups are checked at run time, and panic if they're wrong.
 - **That the threads take the proved steps, and keep taking them.** That covers the locks, waking a sleeper, retrying neither early nor late, and taking turns back from a worker that's on a slow job.
-- **Recovering from a stop.** The proofs assume that a stopped worker's batch gets back whole, apart from the job that it was running. So they leave out noticing the stop, waiting for the cleanups and `abandoned_count`. They also leave out a limit that strikes while a batch is carried, which can lose that batch, or hold up every job (REVIEWS.md).
+- **Recovering from a stop.** The proofs assume that a stopped worker's batch gets back whole, apart from the job that it was running. So they leave out noticing the stop, waiting for the cleanups and `abandoned_count`. They also leave out a limit that strikes while a batch is carried, which can lose that batch.
 - **That an urgent job goes first.** It isn't proved that a marked job joins the urgent line, at first or after a pause, or that the line keeps its go until a worker comes. Nor is it that urgent jobs keep their order, that workers leave their batches for one, or that ordinary jobs still get a turn after `turn_size` rounds.
 - **That a busy key lets every other job in.** It's proved to go behind the ready turns. It isn't proved that a new job, or one whose pause has ended, joins those in time, or that a followed job keeps its place among them.
 - **Fates.** That covers telling each follower the right one, promptly and once, making an attempt the last if it's running at a withdrawal, and forgetting followers who have gone. It also covers the time that a withdrawal takes.
@@ -204,10 +204,10 @@ These are proved of single steps:
 - tests/idle.tests checks on generated loads that no job waits while a worker is idle, or begins early, with slow jobs, retries, withdrawals and workers that come and go. It also counts the ordinary turns that begin while an urgent job is waiting.
 - tests/costs.tests checks that twice the backlog takes about twice the steps, with retries, cancels and long turns. It also checks that a withdrawal's steps don't grow with its chain, nor a job's with the number of waiting followers, nor an urgent job's wait with the backlog.
 - tests/cancels.tests cancels workers in full blocks, in large batches and as they linger.
-- tests/stops.tests and tests/stop_races.tests stop workers in their handlers, in many orders, with cleanups that wait. tests/limits.tests has limits on CPU time and memory strike at generated moments. The tests of costs and memory check that a thousand or more stops leave nothing behind.
+- tests/stops.tests and tests/stop_races.tests stop workers in their handlers, in many orders, with cleanups that wait. tests/limits.tests has limits on CPU time and memory strike at generated moments. tests/room.tests checks that workers with room for just one small job free every key that stopped ones held. The tests of costs and memory check that a thousand or more stops leave nothing behind.
 - tests/following.tests and tests/leaving.tests check fates, and followers that go without theirs. tests/fate_races.tests races withdrawals with workers and followers that are stopped.
 - tests/urgent.tests checks when urgent jobs start, and that they starve no other. Some of the jobs in tests/fate_races.tests and tests/limits.tests are urgent too.
 - tests/memory.tests counts bytes, to check that each collection is shrunk and that a key is freed by the time that NOTES.md promises.
-- On real threads, test/following.stet races 80,000 withdrawals with the workers and makes 100,000 behind a million jobs, test/urgent.stet counts the jobs that begin ahead of an urgent one, with up to a million waiting, test/stops.stet stops thousands of workers by panics and limits, test/threads.stet checks the order of two million jobs over a million keys, and test/memory.stet checks that the executor keeps under 2 MB after a million keys. It keeps about 100 KB, and the allocator keeps some freed pages besides.
+- On real threads, test/following.stet races 80,000 withdrawals with the workers and makes 100,000 behind a million jobs, test/urgent.stet counts the jobs that begin ahead of an urgent one, with up to a million waiting, test/stops.stet stops thousands of workers by panics and limits, test/room.stet gives them little memory, test/threads.stet checks the order of two million jobs over a million keys, and test/memory.stet checks that the executor keeps under 2 MB after a million keys. It keeps about 100 KB, and the allocator keeps some freed pages besides.
 
 Proving it all takes about eight minutes on four cores, the first time. A program that uses the package doesn't have to repeat that.

@@ -102,7 +102,7 @@ internal fn Executor.exchange(
   take parcel: Parcel<K, J>,
   now: MonotonicTime,
 ) -> Order uses tasks {
-  Parcel { report, arrivals } = take parcel
+  (report, arrivals) = parcel.open()
   @role.as_board().exchange(edit worker, report, now, arrivals)
 }
 

@@ -295,7 +295,7 @@ fn Board.should_linger(self) -> Bool {
 pub fn Board.leave(edit self, worker: WorkerId, now: MonotonicTime) uses tasks {
   claim @schedule.is_caught_up() and not @has_sleepers
 
-  if @receipts.write_off<J>(worker) is some(lost) { @settle(lost, now) }
+  if @receipts.write_off(worker) is some(loss) { @settle(loss.into_report<J>(), now) }
   @abandon_followed(worker)
   @schedule.catch_up()
   @roster.remove(worker)

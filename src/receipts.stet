@@ -9,48 +9,59 @@ import ./roster { Trip, WorkerId }
 import ./schedule { Report }
 import ./turns { Turns }
 
-type Receipt<K: Owned> {
-  trip_number: Int,
-  keys: List<K> = [],
-  done_count: Int = 0,
-  abandoned_count: Int = 0,
-}
+// What can be made good if a trip never ends.
+pub type Loss<K: Owned> { keys: List<K> = [], done_count: Int = 0, abandoned_count: Int = 0 }
 
-fn Receipt.add_turns<K: Copy + Owned, J: Owned>(edit self, turns: Turns<K, J>) {
+fn Loss.add_turns<K: Copy + Owned, J: Owned>(edit self, turns: Turns<K, J>) {
   turns.copy_keys_to(edit @keys)
   @abandon(turns.job_count())
 }
 
-fn Receipt.abandon(edit self, job_count: Int) {
+fn Loss.abandon(edit self, job_count: Int) {
   @done_count += job_count
   @abandoned_count += job_count
 }
+
+// Returns a report in place of what was lost.
+pub fn Loss.into_report<K, J: Owned>(take self) -> Report<K, J> {
+  Loss { keys, done_count, abandoned_count } = take self
+  Report { done_count, abandoned_count, finished_keys: [keys] }
+}
+
+type Receipt<K: Owned> { trip_number: Int, loss: Loss<K> }
 
 pub type Receipts<K: Copy + Owned> { receipts: LeanMap<WorkerId, Receipt<K>> = LeanMap.new() }
 
 pub fn Receipts.new() -> Receipts<K> { Receipts {} }
 
 pub fn Receipts.keep_for_batch<K, J: Owned>(edit self, trip: Trip, batch: Turns<K, J>) {
-  var receipt = Receipt<K> { trip_number: trip.number }
-  receipt.add_turns(batch)
-  @receipts.entries[trip.worker] = receipt
+  var loss = Loss<K> {}
+  loss.add_turns(batch)
+  @receipts.entries[trip.worker] = Receipt { trip_number: trip.number, loss }
 }
 
-pub fn Receipts.keep_for_report<K, J: Owned>(edit self, trip: Trip, report: Report<K, J>) {
-  var receipt = Receipt<K> {
-    trip_number: trip.number,
-    done_count: report.done_count,
-    abandoned_count: report.abandoned_count,
-  }
-
-  for keys in report.finished_keys { receipt.keys.extend(keys) }
-  for turns in report.unfinished { receipt.add_turns(turns) }
+// `earlier` are other workers' losses, which are carried with the report.
+pub fn Receipts.keep_for_report<K, J: Owned>(
+  edit self,
+  trip: Trip,
+  report: Report<K, J>,
+  earlier: [Frozen<Loss<K>>],
+) {
+  var loss = Loss<K> { done_count: report.done_count, abandoned_count: report.abandoned_count }
+  for keys in report.finished_keys { loss.keys.extend(keys) }
+  for turns in report.unfinished { loss.add_turns(turns) }
   for pause in report.pauses {
-    receipt.keys.extend(pause.turn.keys)
-    receipt.abandon(pause.turn.jobs.size)
+    loss.keys.extend(pause.turn.keys)
+    loss.abandon(pause.turn.jobs.size)
   }
 
-  @receipts.entries[trip.worker] = receipt
+  for each in earlier {
+    loss.keys.extend(each.keys)
+    loss.done_count += each.done_count
+    loss.abandoned_count += each.abandoned_count
+  }
+
+  @receipts.entries[trip.worker] = Receipt { trip_number: trip.number, loss }
 }
 
 // Notes that what was taken on this trip has arrived. The news may come after a later trip began.
@@ -60,8 +71,8 @@ pub fn Receipts.note_arrival(edit self, trip: Trip) {
   }
 }
 
-// Returns a report in place of whatever this worker took and never delivered.
-pub fn Receipts.write_off<K, J: Owned>(edit self, worker: WorkerId) -> Report<K, J>? {
-  Receipt { keys, done_count, abandoned_count, .. } = try @receipts.remove(worker)
-  Report { done_count, abandoned_count, finished_keys: [keys] }
+// Returns whatever this worker took and never delivered.
+pub fn Receipts.write_off(edit self, worker: WorkerId) -> Loss<K>? {
+  Receipt { loss, .. } = try @receipts.remove(worker)
+  loss
 }

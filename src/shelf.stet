@@ -2,7 +2,7 @@
 
 import ./desk { Desk }
 import ./lean_map { LeanMap }
-import ./receipts { Receipts }
+import ./receipts { Loss, Receipts }
 import ./roster { Trip, WorkerId }
 import ./schedule { Report }
 import ./turns { Turns }
@@ -12,13 +12,27 @@ import ./turns { Turns }
 // whole trip.
 pub type Pickup = finished | stalled(Int) | waiting | left_after(Trip)
 
-// `arrivals` tells the board which batches reached their desks, so that it can drop its receipts.
-pub data Parcel<K: Owned, J: Owned> { report: Report<K, J> = Report {}, arrivals: List<Trip> = [] }
+pub data Parcel<K: Copy + Owned, J: Owned> {
+  report: Report<K, J> = Report {},
+  // Which batches reached their desks, so that the board can drop its receipts.
+  arrivals: List<Trip> = [],
+  // What stopped workers were carrying. A Frozen isn't copied into the next worker's memory, nor
+  // counted against its limit, so whatever was too much for one worker can't stop another.
+  losses: List<Frozen<Loss<K>>> = [],
+}
 
 pub fn Parcel.add(edit self, take other: Parcel<K, J>) {
-  Parcel { report, arrivals } = take other
+  Parcel { report, arrivals, losses } = take other
   @report.add(report)
   @arrivals.append(arrivals)
+  @losses.append(losses)
+}
+
+// Returns one report of it all, and the arrivals. Call it at the board, since it copies the losses.
+pub fn Parcel.open(take self) -> (Report<K, J>, List<Trip>) {
+  var Parcel { report, arrivals, losses } = take self
+  for loss in take losses { report.add(loss.into_owned().into_report<J>()) }
+  (report, arrivals)
 }
 
 type Slot<K: Owned, J: Owned> { desk: Desk<K, J> = Desk.new(), filled_on: Trip }
@@ -67,8 +81,11 @@ pub fn Shelf.pick_up(edit self, trip: Trip, pickup: Pickup) -> Parcel<K, J>? {
     :left_after(last_trip) => @take_remains(edit parcel, last_trip)
   }
 
-  if parcel.report.is_empty() and parcel.arrivals.is_empty() { return none }
-  @receipts.keep_for_report(trip, parcel.report)
+  if parcel.report.is_empty() and parcel.arrivals.is_empty() and parcel.losses.is_empty() {
+    return none
+  }
+
+  @receipts.keep_for_report(trip, parcel.report, parcel.losses)
   parcel
 }
 
@@ -85,7 +102,7 @@ fn Shelf.take_from_each(
 
 fn Shelf.take_remains(edit self, edit parcel: Parcel<K, J>, last_trip: Trip) {
   @receipts.note_arrival(last_trip)
-  if @receipts.write_off<J>(last_trip.worker) is some(lost) { parcel.report.add(lost) }
+  if @receipts.write_off(last_trip.worker) is some(loss) { parcel.losses.push(Frozen.of(loss)) }
   edit slot = @slots.entries.get(last_trip.worker) else return
   slot.desk.clear(edit parcel.report)
   parcel.arrivals.push(slot.filled_on)
