@@ -5,7 +5,7 @@ import cores
 import keyorder { Executor, Outcome }
 import tasks
 
-data Job { id: Int, sleep: Duration = 0s }
+data Job { id: Int, sleep: Duration = 0s, is_greedy: Bool = false, text: Text = "" }
 
 locked port Jobs = Executor<Text, Job>
 
@@ -23,6 +23,10 @@ fn own_keys(id: Int, count: Int) -> List<Text> {
 
 fn handle(edit job: Job) -> Outcome {
   if job.sleep > 0s { _ = tasks.sleep(job.sleep) }
+  if job.is_greedy {
+    loop { job.text.add("more") }
+  }
+
   Diary.finish(job.id)
   :done
 }
@@ -77,6 +81,53 @@ fn carry_many_keys(memory: Int) {
   }
 }
 
+// This is how README.md says to lose no jobs under a limit on memory.
+fn new_executor() -> List<Executor<Text, Job>> { keyorder.new<Text, Job>() }
+
+fn finish_jobs(worker_count: Int, memory: Int) {
+  keyorder.close(Jobs)
+  tasks.limit_waits(2m, () => cores.each(worker_count, _ => keep_working(memory)))
+}
+
+fn run_good_jobs(worker_count: Int, memory: Int, sleep: Duration) {
+  with Jobs = new_executor(), Diary = Runs {} {
+    for id in 0..100_000 {
+      keyorder.submit(Jobs, own_keys(id, 10), Job {
+        id,
+        sleep: if id % 500 == 0 { sleep } else { 0s },
+      })
+    }
+
+    finish_jobs(worker_count, memory)
+    if check_all_ended("good jobs in {memory >> 10} KB", 100_000) > 0 {
+      panic("a good job was lost")
+    }
+  }
+}
+
+fn run_greedy_jobs() {
+  with Jobs = new_executor(), Diary = Runs {} {
+    ids = List.filled_by(10_000, index => index + 1)
+    for id in ids {
+      keyorder.submit(Jobs, ["{id % 7}"], Job {
+        id,
+        is_greedy: id % 100 == 0,
+        text: "x".repeat(1024),
+      })
+    }
+
+    finish_jobs(3, 512 << 10)
+    _ = check_all_ended("greedy jobs", ids.size)
+    good_ids = ids.filter(id => id % 100 != 0)
+    if Diary.finished().sorted_by(id => id % 7) != good_ids.sorted_by(id => id % 7) {
+      panic("a good job was lost, or is out of order")
+    }
+  }
+}
+
 fn main() {
+  run_good_jobs(3, 512 << 10, sleep: 5ms)
+  run_good_jobs(1, 256 << 10, sleep: 0s)
+  run_greedy_jobs()
   for kilobytes in [256, 512, 1024, 2048] { carry_many_keys(kilobytes << 10) }
 }
