@@ -5,7 +5,7 @@ An executor that runs jobs in submission order for each key, while unrelated job
 - A job can pause for a retry. It keeps its keys, so nothing passes it, but it holds no thread.
 - A caller can follow its job, to wait for the answer or to take the job back. If it marks the job as urgent, that goes ahead of the backlog.
 - A busy key runs a bounded turn, and then goes behind the other jobs that are ready.
-- A worker that a panic or a limit stops costs the job that it was running, and the others carry on.
+- A worker that a panic or a limit stops costs the job that it was running, and the others carry on. A limit can cost a batch of jobs too, unless you turn batches off.
 - A key with no unfinished job occupies no memory, and a burst's memory is given back.
 
 ## Using it
@@ -43,7 +43,7 @@ It prints the three texts in that order. demo/main.stet is a slightly larger pro
 
 | Call | What it does |
 |-|-|
-| `new<K, J>(turn_size = 16)` | Makes the port's provider. A key runs at most `turn_size` jobs in a turn, and never more than 1,024. |
+| `new<K, J>(turn_size = 16, is_batched = true)` | Makes the port's provider. A key runs at most `turn_size` jobs in a turn, and never more than 1,024. For `is_batched`, see "Under a limit on memory". |
 | `submit(port, keys, job)` | Adds a job, from any thread or from a handler, without waiting. Keys may repeat, or be empty. |
 | `follow(port, keys, record, job => …)` | Submits a job, and follows it for the length of the block, whose result it returns. |
 | `follow_urgent(port, keys, record, job => …)` | The same, for a job that goes ahead of the ordinary ones that are waiting for a worker. |
@@ -133,7 +133,48 @@ The job that it was running is *abandoned*. That never runs again, and counts as
 
 A limit that strikes between jobs loses nothing, except at two moments. Even then no job changes order or runs twice, every key passes on, and `abandoned_count` counts what was lost.
 - **Just before a handler begins, or just after it returns,** the job is still in the worker's memory, and is abandoned. So an abandoned job may never have begun, or may have asked for a retry, or may really have finished. A limit that's passed during a short handler often strikes as it returns.
-- **While a worker carries turns to or from its batch,** they're copied through its memory, and a limit on memory can stop it there. All the unfinished jobs that it carries are then abandoned, which can be a batch of 1,024 turns, or several that it took back from other workers. If no batch fits in the limit, every batch is lost. So leave room for 1,024 times `turn_size` of your job records, or put the limit on a `tasks.isolated` inside the handler. A limit on CPU time waits for this step to end, but only for about a millisecond of real time. So it can do the same if the step takes longer, as it may with large jobs, behind a long hold of the main lock, or on an overloaded machine. Here that was one stop in about 9,000, with three times as many threads as cores. A followed job is never in a batch, so it isn't lost this way.
+- **While a worker carries turns to or from its batch,** they're copied through its memory, and a limit on memory can stop it there. All the unfinished jobs that it carries are then abandoned, which can be a batch of 1,024 turns, or several that it took back from other workers. If no batch fits in the limit, every batch is lost. A limit on CPU time waits for this step to end, but only for about a millisecond of real time. So it can do the same if the step takes longer, as it may with large jobs, behind a long hold of the main lock, or on an overloaded machine. Here that was one stop in about 9,000, with three times as many threads as cores. A followed job is never in a batch, so it isn't lost this way, and nor is any job once batches are turned off.
+
+## Under a limit on memory
+If a limit on memory can stop your workers, turn batches off. That goes for a worker's own limit, and for the process's, as in a container.
+
+```stet
+// Runs a worker, and starts it again after each stop.
+fn keep_working() {
+  limits = tasks.Limits { memory: 512 << 10 }
+  loop {
+    tasks.isolated(limits, f: () => keyorder.work(Edits, handle)) catch tasks.StopReport(_) {
+      continue
+    }
+
+    return
+  }
+}
+
+fn run_edits() {
+  with Edits = keyorder.new<Int, Edit>(is_batched: false) {
+    keyorder.submit(Edits, [7], Edit { text: "write 7" })
+    keyorder.close(Edits)
+    cores.each(3, _ => keep_working())
+  }
+}
+```
+
+A worker's memory then holds just the record of the job that it's running, and no keys. So a panic or a limit, on memory or CPU time, costs one job at most for each worker that it stops. Every other rule is the same, and the backlog takes the same memory.
+
+**It's about twelve times slower for tiny jobs.** Each turn goes through the main lock by itself, which takes 1 to 3 us. So an executor runs about 500,000 turns a second, however many workers it has. That hardly shows if jobs take 100 us.
+
+A worker needs 32 KB, whatever its handler allocates, and this much more:
+
+| Batches | Room | For three workers, and Int jobs with ten keys of 100 bytes |
+|-|-|-:|
+| Off | Twice the largest record | 32 KB in all |
+| On | Twice the largest turn, times 1,024, times the number of workers up to 32 | 9 MB |
+
+- A turn is one record with all of its keys, or up to `turn_size` records with one key. Add 100 bytes to each turn. Count a record or a key with all that it owns, and a record as its handler leaves it.
+- With batches, one worker may be carrying every worker's batch back at once. That's seldom, so less room can seem to be enough for a long time. It never carries more than the whole backlog.
+- The process's limit has to hold the backlog, and that room for each worker, and with batches as much again for the copy that's being made. Once the process is past about seven eighths of its limit, the runtime stops each such worker as it starts, and no job runs. Use `wait_for_backlog` to stay below that.
+- A worker with too little room loses jobs, but leaves no key held. The next one needs no room for those keys to free them.
 
 ## Speed
 These times are from a virtual machine with four cores, where runs vary by a third or more.
@@ -145,6 +186,7 @@ bench/server.stet is a document server's load: ten million jobs of about 200 ns 
 | `one` | One thread submits and three work, with a backlog of about 100,000 at most | 1.7 s | 10 MB |
 | `two` | Two submit and two work, with the same limit | 2.2 s | 10 MB |
 | `bursts` | Five bursts of two million are submitted, and three workers then run each | 4.1 s | 128 MB |
+| `unbatched` | As `one`, with `is_batched: false` | 18 s | 18 MB |
 
 Being ready for a stop costs about 50 ns of a worker's time for each job. That's lost in the noise of `one`, and is about 15% of `two` and 4% of `bursts`. Each key is also copied twice more, so with Text keys the same loads take up to a third longer than they otherwise would.
 
@@ -162,7 +204,7 @@ bench/main.stet has other shapes. These are nanoseconds for each of two million 
 
 One main lock guards the chains. While jobs stream in, one of the callers does the scheduling inside `submit`, a few hundred jobs at a time, and workers visit the lock once for each batch of turns. Each also takes a lock of its own twice for each job. More workers only help when a job takes longer than the figure for an empty one. A deep backlog over many keys is the slowest case, since it doesn't fit in the cache, and `wait_for_backlog` can prevent one.
 
-Use about as many threads as there are cores, since a wake reaches every sleeping worker. Here empty jobs took 7 times as long on 64 threads as on 3, and on 255 they almost stopped. For handlers that wait, run several workers as tasks on each thread.
+Use about as many threads as there are cores, since a wake reaches every sleeping worker. Here empty jobs took 7 times as long on 64 threads as on 3, and on 255 they almost stopped. For handlers that wait, run several workers as tasks on each thread. Just 32 workers are dealt batches, and any others work as they would with batches off.
 
 ## What's proved and what's tested
 The scheduling is proved, and the threads around it are tested.
@@ -191,7 +233,7 @@ These are proved of single steps:
 **Where the proofs stop.** The claims are about calls that return. The run in proved.stet has Int keys, and numbers for jobs. The claims of the parts are also proved for the types that the demo, the benchmarks and the scripts use, but not for yours. All of these are only tested:
 - **That the code never panics, and that its loops end.** Indexes, counters and lookups are checked at run time, and panic if they're wrong.
 - **That the threads take the proved steps, and keep taking them.** That covers the locks, waking a sleeper, retrying neither early nor late, and taking turns back from a worker that's on a slow job.
-- **Recovering from a stop.** The proofs assume that a stopped worker's batch gets back whole, apart from the job that it was running. So they leave out noticing the stop, waiting for the cleanups and `abandoned_count`. They also leave out a limit that strikes while a batch is carried, which can lose that batch.
+- **Recovering from a stop.** The proofs assume that a stopped worker's batch gets back whole, apart from the job that it was running. So they leave out noticing the stop, waiting for the cleanups and `abandoned_count`. They also leave out a limit that strikes while a batch is carried, which can lose that batch. That no batch is carried with `is_batched: false`, and the room that a worker needs, are only tested too.
 - **That an urgent job goes first.** It isn't proved that a marked job joins the urgent line, at first or after a pause, or that the line keeps its go until a worker comes. Nor is it that urgent jobs keep their order, that workers leave their batches for one, or that ordinary jobs still get a turn after `turn_size` rounds.
 - **That a busy key lets every other job in.** It's proved to go behind the ready turns. It isn't proved that a new job, or one whose pause has ended, joins those in time, or that a followed job keeps its place among them.
 - **Fates.** That covers telling each follower the right one, promptly and once, making an attempt the last if it's running at a withdrawal, and forgetting followers who have gone. It also covers the time that a withdrawal takes.
@@ -204,10 +246,10 @@ These are proved of single steps:
 - tests/idle.tests checks on generated loads that no job waits while a worker is idle, or begins early, with slow jobs, retries, withdrawals and workers that come and go. It also counts the ordinary turns that begin while an urgent job is waiting.
 - tests/costs.tests checks that twice the backlog takes about twice the steps, with retries, cancels and long turns. It also checks that a withdrawal's steps don't grow with its chain, nor a job's with the number of waiting followers, nor an urgent job's wait with the backlog.
 - tests/cancels.tests cancels workers in full blocks, in large batches and as they linger.
-- tests/stops.tests and tests/stop_races.tests stop workers in their handlers, in many orders, with cleanups that wait. tests/limits.tests has limits on CPU time and memory strike at generated moments. tests/room.tests checks that workers with room for just one small job free every key that stopped ones held. The tests of costs and memory check that a thousand or more stops leave nothing behind.
+- tests/stops.tests and tests/stop_races.tests stop workers in their handlers, in many orders, with cleanups that wait. tests/limits.tests has limits on CPU time and memory strike at generated moments. tests/room.tests checks that workers with room for just one small job free every key that stopped ones held. tests/losses.tests checks the room that's given above, with batches and without, and that without them a stop costs one job at most. The tests of costs and memory check that a thousand or more stops leave nothing behind.
 - tests/following.tests and tests/leaving.tests check fates, and followers that go without theirs. tests/fate_races.tests races withdrawals with workers and followers that are stopped.
 - tests/urgent.tests checks when urgent jobs start, and that they starve no other. Some of the jobs in tests/fate_races.tests and tests/limits.tests are urgent too.
 - tests/memory.tests counts bytes, to check that each collection is shrunk and that a key is freed by the time that NOTES.md promises.
-- On real threads, test/following.stet races 80,000 withdrawals with the workers and makes 100,000 behind a million jobs, test/urgent.stet counts the jobs that begin ahead of an urgent one, with up to a million waiting, test/stops.stet stops thousands of workers by panics and limits, test/room.stet gives them little memory, test/threads.stet checks the order of two million jobs over a million keys, and test/memory.stet checks that the executor keeps under 2 MB after a million keys. It keeps about 100 KB, and the allocator keeps some freed pages besides.
+- On real threads, test/following.stet races 80,000 withdrawals with the workers and makes 100,000 behind a million jobs, test/urgent.stet counts the jobs that begin ahead of an urgent one, with up to a million waiting, test/stops.stet stops thousands of workers by panics and limits, test/room.stet and test/process_limit.stet give them little memory, test/threads.stet checks the order of two million jobs over a million keys, and test/memory.stet checks that the executor keeps under 2 MB after a million keys. It keeps about 100 KB, and the allocator keeps some freed pages besides.
 
 Proving it all takes about eight minutes on four cores, the first time. A program that uses the package doesn't have to repeat that.

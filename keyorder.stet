@@ -23,7 +23,7 @@ import ./src/board { Board, Order, Worker, shelf_at, the_board }
 import ./src/chains { max_turn_size }
 import ./src/desk { Next }
 import ./src/followers { Follower, News }
-import ./src/roster { Trip, WorkerId }
+import ./src/roster { Trip, WorkerId, seat_count }
 import ./src/shelf { Parcel, Pickup, Shelf }
 import ./src/turns { Turns }
 import ./src/worker as workers
@@ -52,12 +52,19 @@ Closed is Shown {
 
 // `turn_size` is the most jobs that a key runs before it goes behind the other ready jobs. No turn
 // has more than 1,024, even if this allows it.
-pub fn new<K: Key + Copy + Owned, J: Owned>(turn_size: Int = 16) -> List<Executor<K, J>>
-    uses tasks {
+//
+// Unless `is_batched` is false, workers carry batches of jobs in their own memory, and a limit can
+// lose a whole batch. Without batches, a worker holds just the job that it's running, so a stop
+// costs that one at most. That's slower, and README.md says by how much.
+pub fn new<K: Key + Copy + Owned, J: Owned>(
+  turn_size: Int = 16,
+  is_batched: Bool = true,
+) -> List<Executor<K, J>> uses tasks {
   require turn_size >= 1
 
-  var parts = List.filled_by(shelf_at(none) + 1, _ => Executor<K, J> { role: :unused })
-  parts[the_board].role = :board(Box.of(Board.new(min(turn_size, max_turn_size))))
+  var parts = List.filled_by(shelf_at(seat_count) + 1, _ => Executor<K, J> { role: :unused })
+  parts[the_board].role =
+    :board(Box.of(Board.new(min(turn_size, max_turn_size), has_seats: is_batched)))
   parts
 }
 

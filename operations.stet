@@ -20,7 +20,11 @@ fn Role.make_shelf(edit self) {
 }
 
 fn Role.as_shelf(self) -> edit Shelf<K, J> {
-  if edit self is :shelf(shelf) { shelf } else { panic("a shelf is made first") }
+  match edit self {
+    :shelf(shelf) => shelf
+    :board(board) => board.shelf
+    :unused => panic("a shelf is made first")
+  }
 }
 
 internal fn Executor.submit(edit self, _at: Int, keys: [K], take job: J) fails Closed uses tasks {
@@ -108,6 +112,10 @@ internal fn Executor.exchange(
 
 internal fn Executor.deal(edit self, _at: Int, trip: Trip, limit: Int) -> Turns<K, J>? uses tasks {
   @role.as_board().deal(trip, limit)
+}
+
+internal fn Executor.deal_turn(edit self, _at: Int, trip: Trip) -> Bool uses tasks {
+  @role.as_board().deal_turn(trip)
 }
 
 internal fn Executor.lend_followed(edit self, _at: Int, worker: WorkerId) -> J? uses tasks {

@@ -1,6 +1,6 @@
 // Times a document server's load: ten million jobs of about 200 ns over a million documents.
 //
-//     stet build bench/server.stet -o tmp/server && tmp/server one    (or two, or bursts)
+//     stet build bench/server.stet -o tmp/server && tmp/server one    (or two, bursts or unbatched)
 
 import cores
 import keyorder { Outcome }
@@ -22,7 +22,7 @@ data Job { seed: Int, must_pause: Bool }
 data BadArguments {}
 
 BadArguments is Shown {
-  fn text(self) -> Text { "say one, two or bursts" }
+  fn text(self) -> Text { "say one, two, bursts or unbatched" }
 }
 
 locked port Jobs = keyorder.Executor<Int, Job>
@@ -61,8 +61,8 @@ fn submit_job(edit rng: random.Rng, seed: Int) {
 }
 
 // Some of four threads submit, while the rest work.
-fn run_live(caller_count: Int) {
-  with Jobs = keyorder.new<Int, Job>(), Callers = Tally {} {
+fn run_live(caller_count: Int, is_batched: Bool = true) {
+  with Jobs = keyorder.new<Int, Job>(is_batched: is_batched), Callers = Tally {} {
     cores.each(4, thread => {
       if thread >= caller_count { return keyorder.work(Jobs, handle) }
       var rng = random.new(thread)
@@ -98,6 +98,7 @@ fn main() {
     ["one"] => run_live(1)
     ["two"] => run_live(2)
     ["bursts"] => run_bursts()
+    ["unbatched"] => run_live(1, is_batched: false)
     else => fail BadArguments {}
   }
 

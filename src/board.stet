@@ -13,8 +13,9 @@ import ./chains { TurnSize }
 import ./followers { Follower, Followers, News }
 import ./lean_map { LeanMap }
 import ./receipts { Receipts }
-import ./roster { Badge, Roster, Trip, WorkerId, seat_count }
+import ./roster { Badge, Roster, Trip, WorkerId }
 import ./schedule { Report, Schedule }
+import ./shelf { Shelf }
 import ./stream { Stream, stream_size }
 import ./turns { Turns, block_size }
 
@@ -22,8 +23,9 @@ import ./turns { Turns, block_size }
 pub const the_board = 0
 
 // The odd positions are left empty. Neighboring parts, and their locks, would share a pair of cache
-// lines, which the processor fetches together.
-pub fn shelf_at(seat: Int?) -> Int { the_board + 2 * (seat else (seat_count + 1)) }
+// lines, which the processor fetches together. The workers with no seat share the board's own
+// shelf.
+pub fn shelf_at(seat: Int?) -> Int { the_board + 2 * (seat else 0) }
 
 // A worker may be dealt this many turns at once, however slow its jobs have been.
 pub const min_batch_limit = 64
@@ -86,7 +88,10 @@ pub type Board<K: Key + Copy + Owned, J: Owned> {
   waiter_counts: LeanMap<tasks.UnitId, Int> = LeanMap.new(),
   followers: Followers<J> = Followers.new(),
   is_closing: Bool = false,
-  pub readonly roster: Roster = Roster.new(),
+  pub readonly roster: Roster,
+  // The desks of the workers with no seat. The board fills and clears those itself, so such a
+  // worker carries nothing, and its memory holds just the job that it's running.
+  pub shelf: Shelf<K, J> = Shelf.new(),
   // These are for the batches that may not have reached their desks.
   receipts: Receipts<K> = Receipts.new(),
   // What `tasks.end_wake_count` was at the last search for stopped workers and callers.
@@ -96,11 +101,12 @@ pub type Board<K: Key + Copy + Owned, J: Owned> {
   stream: Stream = Stream.new(),
 }
 
-pub fn Board.new(turn_size: TurnSize) -> Board<K, J> uses tasks {
+pub fn Board.new(turn_size: TurnSize, has_seats: Bool = true) -> Board<K, J> uses tasks {
   Board {
     schedule: Schedule.new(turn_size),
     has_news: tasks.Notify.new(),
     backlog_fell: tasks.Notify.new(),
+    roster: Roster.new(has_seats),
   }
 }
 
@@ -210,6 +216,7 @@ pub fn Board.exchange(
   @receipts.note_arrival(worker.badge.last_trip())
   for trip in arrivals { @receipts.note_arrival(trip) }
 
+  if worker.badge.seat is none { @shelf.clear_desk(worker.badge.id, edit report) }
   @resume(now)
   @settle(report, now)
   @notice_stops()
@@ -245,10 +252,7 @@ pub fn Board.exchange(
     @schedule.ready_count().ceil_div(@roster.worker_count()),
     if is_streaming { worthwhile_size } else { 1 },
   )
-  :run(
-    if worker.badge.seat is none { 1 } else { min(share, worker.batch_limit) },
-    @roster.last_seat,
-  )
+  :run(min(share, worker.batch_limit), @roster.last_seat)
 }
 
 // Returns true if an urgent job could otherwise wait for the end of some batch, because it needs a
@@ -261,7 +265,7 @@ fn Board.take_recall(edit self) -> Bool {
 }
 
 // Returns none if other workers have taken the ready turns since this one was told to run.
-pub fn Board.deal(edit self, trip: Trip, limit: Int) -> Turns<K, J>? uses tasks {
+fn Board.take_turns(edit self, limit: Int) -> Turns<K, J>? uses tasks {
   // A worker that goes to run a batch wakes the sleepers, unless it has left them nothing.
   claim if result is not none and @has_sleepers and @schedule.is_sound() {
     @schedule.has_nothing_to_do()
@@ -272,9 +276,21 @@ pub fn Board.deal(edit self, trip: Trip, limit: Int) -> Turns<K, J>? uses tasks 
   if @schedule.ready_count() == 0 or @schedule.is_followed_next() { return none }
   batch = @schedule.deal(limit)
   if batch.size > 1 { @has_batches = true }
-  @receipts.keep_for_batch(trip, batch)
   @wake_if_work_is_left()
   batch
+}
+
+// Returns a batch for a worker to carry to its seat.
+pub fn Board.deal(edit self, trip: Trip, limit: Int) -> Turns<K, J>? uses tasks {
+  batch = try @take_turns(limit)
+  @receipts.keep_for_batch(trip, batch)
+  batch
+}
+
+// Puts one turn on the desk of a worker with no seat, or returns false if none is left.
+pub fn Board.deal_turn(edit self, trip: Trip) -> Bool uses tasks {
+  @shelf.fill(trip, @take_turns(1) else return false)
+  true
 }
 
 fn Board.wake_if_work_is_left(edit self) uses tasks {
@@ -290,12 +306,15 @@ fn Board.should_linger(self) -> Bool {
     and not @schedule.is_any_followed_ready()
 }
 
-// Forgets a worker, once its desk has been cleared. The others wake, to run the turns that it gave
-// back or to leave too.
+// Forgets a worker, once any desk that it had at a seat has been cleared. The others wake, to run
+// the turns that it gave back or to leave too.
 pub fn Board.leave(edit self, worker: WorkerId, now: MonotonicTime) uses tasks {
   claim @schedule.is_caught_up() and not @has_sleepers
 
-  if @receipts.write_off(worker) is some(loss) { @settle(loss.into_report<J>(), now) }
+  var remains = @receipts.write_off(worker)?.into_report<J>() else Report {}
+  @shelf.clear_desk(worker, edit remains)
+  @shelf.remove_desk(worker)
+  if not remains.is_empty() { @settle(remains, now) }
   @abandon_followed(worker)
   @schedule.catch_up()
   @roster.remove(worker)

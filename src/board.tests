@@ -1,5 +1,6 @@
 // These arrange moments that are too brief for a test with threads to be sure of reaching.
 
+import ./roster { seat_count }
 import ./schedule { Pause }
 import ./tray { Tray }
 import ./turns { Turn }

@@ -29,12 +29,12 @@ pub type Roster {
   // The workers that were stopped, and whose desks have yet to be cleared.
   stopped: LeanMap<WorkerId, Badge> = LeanMap.new(),
   last_id: WorkerId = 0,
-  is_seat_taken: [Bool; seat_count] = [false; seat_count],
+  is_seat_free: [Bool; seat_count],
   // No seat after this one has ever been used.
   pub readonly last_seat: Int = 0,
 }
 
-pub fn Roster.new() -> Roster { Roster {} }
+pub fn Roster.new(has_seats: Bool) -> Roster { Roster { is_seat_free: [has_seats; seat_count] } }
 
 pub fn Roster.worker_count(self) -> Int { @working.entries.size }
 
@@ -54,8 +54,8 @@ pub fn Roster.enroll(edit self, has_news: tasks.Notify) -> Badge uses tasks {
 }
 
 fn Roster.take_seat(edit self) -> Int? {
-  index = try @is_seat_taken.find(false)
-  @is_seat_taken[index] = true
+  index = try @is_seat_free.find(true)
+  @is_seat_free[index] = false
   @last_seat = max(@last_seat, index + 1)
   index + 1
 }
@@ -100,5 +100,5 @@ pub fn Roster.remove(edit self, worker: WorkerId) uses tasks {
   _ = @stopped.remove(worker)
   member = @working.remove(worker) else return
   member.end_wake.cancel()
-  if member.badge.seat is some(seat) { @is_seat_taken[seat - 1] = false }
+  if member.badge.seat is some(seat) { @is_seat_free[seat - 1] = true }
 }

@@ -1,4 +1,5 @@
-// The desks that share one lock. Each seat has a shelf, and the workers with no seat share one.
+// The desks that share one lock. Each seat has a shelf, and the workers with no seat share the
+// board's.
 
 import ./desk { Desk }
 import ./lean_map { LeanMap }
@@ -106,6 +107,10 @@ fn Shelf.take_remains(edit self, edit parcel: Parcel<K, J>, last_trip: Trip) {
   edit slot = @slots.entries.get(last_trip.worker) else return
   slot.desk.clear(edit parcel.report)
   parcel.arrivals.push(slot.filled_on)
+}
+
+pub fn Shelf.clear_desk(edit self, worker: WorkerId, edit report: Report<K, J>) {
+  if edit @slots.entries.get(worker) is some(slot) { slot.desk.clear(edit report) }
 }
 
 pub fn Shelf.remove_desk(edit self, worker: WorkerId) { _ = @slots.remove(worker) }

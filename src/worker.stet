@@ -3,6 +3,7 @@
 // No call can hold both the board's lock and a shelf's, so a worker carries turns between them in
 // its own memory. It does that inside `as_cleanup`, where a limit on CPU time waits about a
 // millisecond before it strikes. src/receipts.stet covers a longer trip, and a limit on memory.
+// A worker with no seat has its desk at the board, so its own turns aren't carried.
 
 import semaphore
 import tasks
@@ -81,7 +82,9 @@ fn work_until_closed<K: Key + Copy + Owned, J: Owned>(
         me.batch_limit = next_batch_limit(turn_count, now - began)
         me.spare_steps = min_spare_steps + (now - began).micros() / job_time_per_spare_step.micros()
         add_errands_for_stalled_trays(edit errands, me, last_seat)
-        errands.push(Errand { at: shelf_at(me.badge.seat), pickup: :finished })
+        if me.badge.seat is some(seat) {
+          errands.push(Errand { at: shelf_at(seat), pickup: :finished })
+        }
       }
       :run_followed(last_seat) => {
         if not run_followed_job(executor, me.badge.id, handle) { continue }
@@ -126,10 +129,11 @@ fn fetch_batch<K: Key + Copy + Owned, J: Owned>(
   limit: Int,
 ) -> Bool uses tasks {
   trip = me.badge.next_trip()
+  seat = me.badge.seat else return executor.deal_turn(the_board, trip)
   as_cleanup(() => {
     batch = executor.deal(the_board, trip, limit) else return false
     has_waiting_turns = batch.size > 1
-    executor.fill_desk(shelf_at(me.badge.seat), trip, batch)
+    executor.fill_desk(shelf_at(seat), trip, batch)
 
     // A worker may have searched this tray and gone to sleep while these turns were on their way.
     if has_waiting_turns { me.has_news.wake_all() }
@@ -146,10 +150,9 @@ fn dismiss<K: Key + Copy + Owned, J: Owned>(
 ) uses tasks, Clock {
   // Any shelf may have a receipt for what the worker was carrying.
   pickup = Pickup.left_after(leaver.last_trip())
-  var errands = errands_at_seats(executor.last_seat(the_board), pickup)
-  errands.push(Errand { at: shelf_at(none), pickup })
+  errands = errands_at_seats(executor.last_seat(the_board), pickup)
   _ = visit_board(executor, edit me, errands, Clock.monotonic())
-  executor.remove_desk(shelf_at(leaver.seat), leaver.id)
+  if leaver.seat is some(seat) { executor.remove_desk(shelf_at(seat), leaver.id) }
   if executor.leave(the_board, leaver.id, Clock.monotonic()) { recall(executor) }
 }
 

@@ -32,7 +32,7 @@ fn keep_working() {
 
 fn main() {
   tasks.set_process_memory_limit(256 << 20)
-  with Jobs = keyorder.new<Int, Job>(), Diary = Runs {} {
+  with Jobs = keyorder.new<Int, Job>(is_batched: false), Diary = Runs {} {
     ids = List.filled_by(job_count, id => id)
     for id in ids {
       keyorder.submit(Jobs, [id % 64], Job { id, text: "x".repeat(100 << 10) })

@@ -81,16 +81,13 @@ fn carry_many_keys(memory: Int) {
   }
 }
 
-// This is how README.md says to lose no jobs under a limit on memory.
-fn new_executor() -> List<Executor<Text, Job>> { keyorder.new<Text, Job>() }
-
 fn finish_jobs(worker_count: Int, memory: Int) {
   keyorder.close(Jobs)
   tasks.limit_waits(2m, () => cores.each(worker_count, _ => keep_working(memory)))
 }
 
-fn run_good_jobs(worker_count: Int, memory: Int, sleep: Duration) {
-  with Jobs = new_executor(), Diary = Runs {} {
+fn run_good_jobs(is_batched: Bool, worker_count: Int, memory: Int, sleep: Duration) {
+  with Jobs = keyorder.new<Text, Job>(is_batched: is_batched), Diary = Runs {} {
     for id in 0..100_000 {
       keyorder.submit(Jobs, own_keys(id, 10), Job {
         id,
@@ -106,7 +103,7 @@ fn run_good_jobs(worker_count: Int, memory: Int, sleep: Duration) {
 }
 
 fn run_greedy_jobs() {
-  with Jobs = new_executor(), Diary = Runs {} {
+  with Jobs = keyorder.new<Text, Job>(is_batched: false), Diary = Runs {} {
     ids = List.filled_by(10_000, index => index + 1)
     for id in ids {
       keyorder.submit(Jobs, ["{id % 7}"], Job {
@@ -126,8 +123,11 @@ fn run_greedy_jobs() {
 }
 
 fn main() {
-  run_good_jobs(3, 512 << 10, sleep: 5ms)
-  run_good_jobs(1, 256 << 10, sleep: 0s)
+  run_good_jobs(is_batched: false, worker_count: 3, memory: 512 << 10, sleep: 5ms)
+  run_good_jobs(is_batched: false, worker_count: 1, memory: 256 << 10, sleep: 0s)
+
+  // This is the room that README.md gives for these jobs in batches.
+  run_good_jobs(is_batched: true, worker_count: 3, memory: 9 << 20, sleep: 5ms)
   run_greedy_jobs()
   for kilobytes in [256, 512, 1024, 2048] { carry_many_keys(kilobytes << 10) }
 }

@@ -34,9 +34,9 @@ fn handle(edit job: Job) -> Outcome {
   :done
 }
 
-fn draw_jobs(edit rng: random.Rng) -> List<Job> {
+fn draw_jobs(edit rng: random.Rng, most_jobs: Int) -> List<Job> {
   (most_keys, key_count, most_bytes) = (1 << rng.below(4), 1 << rng.below(12), 1 << rng.below(15))
-  List.filled_by(1 + rng.below(400), id => Job {
+  List.filled_by(1 + rng.below(most_jobs), id => Job {
     id,
     keys: List.filled_by(rng.below(most_keys + 1), _ => "{rng.below(key_count)}".pad_end(100)),
     text: "x".repeat(rng.below(most_bytes)),
@@ -46,8 +46,9 @@ fn draw_jobs(edit rng: random.Rng) -> List<Job> {
   })
 }
 
-// This is how README.md says to lose no jobs under a limit on memory.
-fn new_executor(turn_size: Int) -> List<Executor<Text, Job>> { keyorder.new<Text, Job>(turn_size) }
+fn new_unbatched(edit rng: random.Rng) -> List<Executor<Text, Job>> {
+  keyorder.new<Text, Job>([1, 16, 1024][rng.below(3)], is_batched: false)
+}
 
 // Most jobs are ordinary, and the last few are followed or urgent, and come as the workers run.
 fn submit_all(jobs: [Job]) {
@@ -108,12 +109,12 @@ fn largest_record(jobs: [Job]) -> Int {
   jobs.map(job => job.bytes()).max() else panic("there's a job")
 }
 
-test "workers with room for three records lose no good job, however large the backlog" (seed: u32) {
+test "without batches, workers with room for two records lose no good job" (seed: u32) {
   set_time_limit(120s)
   var rng = random.new(seed)
-  jobs = draw_jobs(edit rng)
-  limits = tasks.Limits { memory: own_bytes + 3 * largest_record(jobs) }
-  with Jobs = new_executor([1, 16, 1024][rng.below(3)]) {
+  jobs = draw_jobs(edit rng, 400)
+  limits = tasks.Limits { memory: own_bytes + 2 * largest_record(jobs) }
+  with Jobs = new_unbatched(edit rng) {
     run_all(jobs, List.filled_by(1 + rng.below(4), _ => [limits]))
     expect_only_greedy_jobs_lost(jobs)
   }
@@ -122,7 +123,7 @@ test "workers with room for three records lose no good job, however large the ba
 test "with less room or time than that, a stop costs one job at most" (seed: u32) {
   set_time_limit(120s)
   var rng = random.new(seed)
-  jobs = draw_jobs(edit rng)
+  jobs = draw_jobs(edit rng, 400)
   limits = List.filled_by(1 + rng.below(4), _ => {
     List.filled_by(10, _ => tasks.Limits {
       cpu: :total(1us * (1 + rng.below(200))),
@@ -130,10 +131,34 @@ test "with less room or time than that, a stop costs one job at most" (seed: u32
     }) + [tasks.Limits { memory: 1 << 20 }]
   })
 
-  with Jobs = new_executor([1, 16, 1024][rng.below(3)]) {
+  with Jobs = new_unbatched(edit rng) {
     run_all(jobs, limits)
     ids = Diary.finished()
     expect Set.of(ids).size == ids.size
     expect jobs.size - ids.size <= keyorder.abandoned_count(Jobs) <= Diary.stop_count()
+  }
+}
+
+test "with batches, workers with twice the room of a batch from each lose no job" (seed: u16) {
+  set_time_limit(120s)
+  var rng = random.new(seed)
+  (worker_count, turn_size) = (1 + rng.below(3), 1 + rng.below(2))
+
+  // The jobs are alike and seldom wait, so that batches are full, and as large as they can be.
+  (key_count, text, retries) = (rng.below(4), "x".repeat(rng.below(2000)), rng.below(2))
+  jobs = List.filled_by(6000, id => Job {
+    id,
+    keys: List.filled_by(key_count, index => "{id % 2000}.{index}".pad_end(100)),
+    text,
+    retries,
+    is_slow: id % 1000 == 100,
+    is_greedy: false,
+  })
+
+  turn_bytes = 100 + turn_size * largest_record(jobs) + 150 * key_count
+  limits = tasks.Limits { memory: own_bytes + 2 * worker_count * 1024 * turn_bytes }
+  with Jobs = keyorder.new<Text, Job>(turn_size) {
+    run_all(jobs, List.filled_by(worker_count, _ => [limits]))
+    expect_only_greedy_jobs_lost(jobs)
   }
 }
