@@ -244,6 +244,7 @@ These are proved of single steps:
 - tests/plain.tests compares the schedule with a plain version, turn for turn, on a document server's load of 30,000 jobs and on generated bursts, with and without followed, urgent and withdrawn jobs.
 - Simulations try many orders of callers and workers, with retries, cancels and callers that stream. Tests on a simulated clock check turns, retry times, the limits on batches and lingering, and that a slow job holds up no unrelated one.
 - tests/idle.tests checks on generated loads that no job waits while a worker is idle, or begins early, with slow jobs, retries, withdrawals and workers that come and go. It also counts the ordinary turns that begin while an urgent job is waiting.
+- tests/idle.tests, tests/stop_races.tests and test/stops.stet also run with batches turned off.
 - tests/costs.tests checks that twice the backlog takes about twice the steps, with retries, cancels and long turns. It also checks that a withdrawal's steps don't grow with its chain, nor a job's with the number of waiting followers, nor an urgent job's wait with the backlog.
 - tests/cancels.tests cancels workers in full blocks, in large batches and as they linger.
 - tests/stops.tests and tests/stop_races.tests stop workers in their handlers, in many orders, with cleanups that wait. tests/limits.tests has limits on CPU time and memory strike at generated moments. tests/room.tests checks that workers with room for just one small job free every key that stopped ones held. tests/losses.tests checks the room that's given above, with batches and without, and that without them a stop costs one job at most. The tests of costs and memory check that a thousand or more stops leave nothing behind.

@@ -19,6 +19,7 @@ data Trial {
   payload_size: Int = 0,
   limits: tasks.Limits = tasks.Limits {},
   workers_per_unit: Int = 1,
+  is_batched: Bool = true,
 }
 
 locked port Jobs = keyorder.Executor<Int, Job>
@@ -94,7 +95,7 @@ fn keep_working(trial: Trial) {
 
 // Returns how many jobs were abandoned, and how many workers were stopped.
 fn run(trial: Trial) -> (Int, Int) {
-  with Jobs = keyorder.new<Int, Job>(), Documents = Versions {} {
+  with Jobs = keyorder.new<Int, Job>(is_batched: trial.is_batched), Documents = Versions {} {
     tasks.limit_waits(2m, () => cores.each(thread_count, thread => {
       if thread == 0 { submit_jobs(trial) } else { keep_working(trial) }
     }))
@@ -137,4 +138,15 @@ fn main() {
     payload_size: 1000,
     limits: tasks.Limits { memory: 256 << 10 },
   })
+
+  (abandoned_count, stop_count) = run(Trial {
+    name: "no batches",
+    job_count: 200_000,
+    rarity: 1000,
+    payload_size: 1000,
+    limits: tasks.Limits { cpu: :total(2ms), memory: 64 << 10 },
+    is_batched: false,
+  })
+
+  if abandoned_count > stop_count { panic("without batches, a stop should cost one job at most") }
 }

@@ -185,10 +185,10 @@ fn expect_none_waited(jobs: [Job], shifts: [Shift], attempts: [Attempt], turn_si
   }
 }
 
-fn run_and_check(jobs: [Job], shifts: [Shift], turn_size: Int) {
+fn run_and_check(jobs: [Job], shifts: [Shift], turn_size: Int, is_batched: Bool = true) {
   sim.set_max_delay(0ms)
   start = Clock.monotonic()
-  with Jobs = keyorder.new<Int, Job>(turn_size), Diary = Attempts {} {
+  with Jobs = keyorder.new<Int, Job>(turn_size, is_batched), Diary = Attempts {} {
     simulate(only: [], () => cores.each(shifts.size + 1, thread => {
       if thread < shifts.size { work_shift(shifts[thread], start) } else { submit_all(jobs, start) }
     }))
@@ -227,8 +227,7 @@ test "nor when some jobs are followed, and withdrawn at their deadlines" (seed: 
   run_and_check(jobs, draw_shifts(edit rng, worker_count), [1, 2, 16][rng.below(3)])
 }
 
-test "nor when some are urgent, and those wait for no ordinary turn that hadn't begun" (seed: u32) {
-  set_time_limit(120s)
+fn draw_and_check_urgent_jobs(seed: u32, is_batched: Bool) {
   var rng = random.new(seed)
   (job_count, key_count, worker_count) = (1 + rng.below(60), 2 << rng.below(6), 1 + rng.below(3))
   var jobs = draw_jobs(edit rng, job_count, key_count, 2)
@@ -239,5 +238,15 @@ test "nor when some are urgent, and those wait for no ordinary turn that hadn't 
     }
   }
 
-  run_and_check(jobs, draw_shifts(edit rng, worker_count), [1, 2, 16][rng.below(3)])
+  run_and_check(jobs, draw_shifts(edit rng, worker_count), [1, 2, 16][rng.below(3)], is_batched)
+}
+
+test "nor when some are urgent, and those wait for no ordinary turn that hadn't begun" (seed: u32) {
+  set_time_limit(120s)
+  draw_and_check_urgent_jobs(seed, is_batched: true)
+}
+
+test "nor with batches turned off" (seed: u32) {
+  set_time_limit(120s)
+  draw_and_check_urgent_jobs(seed, is_batched: false)
 }

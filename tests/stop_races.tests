@@ -89,11 +89,7 @@ fn expect_rules_held(plans: [Plan]) {
   expect keyorder.unfinished_count(Jobs) == 0 and keyorder.active_key_count(Jobs) == 0
 }
 
-test "a stop costs only the jobs that were running, and keeps the order of the rest" (
-  plans: Plans,
-  more_threads: Few,
-  shares_unit: Bool,
-) {
+fn run_and_check(plans: [Plan], more_threads: Few, shares_unit: Bool) {
   sim.allow_panics(plans.size)
   for id, plan in plans { keyorder.submit(Jobs, plan.keys, Job { id, plan }) }
   keyorder.close(Jobs)
@@ -102,4 +98,18 @@ test "a stop costs only the jobs that were running, and keeps the order of the r
   })))
 
   expect_rules_held(plans)
+}
+
+test "a stop costs only the jobs that were running, and keeps the order of the rest" (
+  plans: Plans,
+  more_threads: Few,
+  shares_unit: Bool,
+) {
+  run_and_check(plans, more_threads, shares_unit)
+}
+
+test "the same holds with batches turned off" (plans: Plans, more_threads: Few, shares_unit: Bool) {
+  with Jobs = keyorder.new<Name, Job>(3, is_batched: false) {
+    run_and_check(plans, more_threads, shares_unit)
+  }
 }
