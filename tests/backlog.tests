@@ -60,3 +60,82 @@ test "two callers both return at their mark, though the first fills the backlog 
     expect seconds == [1, 1, 11]
   })
 }
+
+type Few = Int where 0 <= it <= 4
+
+// `submits` holds a job's pause, and `swaps` how long a job is followed before it's withdrawn and
+// another takes its place. Times are whole seconds.
+type Step = sleeps(Few) | waits(Few) | submits(Few) | swaps(Few)
+type Callers = List<List<Step>> where it.size <= 5
+
+// Knows the backlog by its own count, and when each caller's wait was first due to return.
+shared port Model = Waits { add, begin, end }
+type Waits { backlog: Int = 0, marks: Map<Int, Int> = Map(), due: Map<Int, Int> = Map() }
+
+fn Waits.add(edit self, job_count: Int, second: Int) {
+  @backlog += job_count
+  for caller, mark in @marks {
+    if @backlog <= mark { _ = @due.get_or_insert(caller, second) }
+  }
+}
+
+fn Waits.begin(edit self, caller: Int, mark: Int, second: Int) {
+  @marks[caller] = mark
+  @add(0, second)
+}
+
+fn Waits.end(edit self, caller: Int) -> Int? {
+  _ = @marks.swap_remove(caller)
+  @due.swap_remove(caller)
+}
+
+fn submit_counted(pause: Duration, start: MonotonicTime) {
+  keyorder.submit(Jobs, [], Job { pause })
+  Model.add(1, seconds_since(start))
+}
+
+fn Step.run(self, caller: Int, start: MonotonicTime) {
+  match self {
+    :sleeps(seconds) => _ = tasks.sleep(1s * seconds)
+    :waits(mark) => {
+      Model.begin(caller, mark, seconds_since(start))
+      keyorder.wait_for_backlog(Jobs, mark)
+      expect Model.end(caller) == seconds_since(start)
+    }
+    :submits(seconds) => submit_counted(1s * seconds, start)
+    :swaps(seconds) => {
+      keyorder.follow(Jobs, [], Job { pause: forever }, job => {
+        Model.add(1, seconds_since(start))
+        _ = tasks.sleep(1s * seconds)
+        keyorder.withdraw(Jobs, job)
+        Model.add(-1, seconds_since(start))
+      })
+
+      submit_counted(1s, start)
+    }
+  }
+}
+
+// These share one thread, so that the model's count changes in the same step as the executor's.
+test "a wait returns in the second that the backlog first falls to its mark" (callers: Callers) {
+  sim.set_max_delay(0ms)
+  start = Clock.monotonic()
+  with Model = Waits {} {
+    _ = tasks.limit_waits(
+      24h,
+      () => tasks.all(
+        () => {
+          tasks.each_index(callers.size, caller => {
+            for step in callers[caller] { step.run(caller, start) }
+          })
+
+          keyorder.close(Jobs)
+        },
+        () => keyorder.work(Jobs, (edit job) => {
+          if job.pause is none { Model.add(-1, seconds_since(start)) }
+          handle(edit job)
+        }),
+      ),
+    )
+  }
+}
