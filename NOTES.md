@@ -22,12 +22,14 @@
 15. Urgent jobs that are waiting for a worker start in the order in which they became ready, and interrupt no turn.
 16. A program that marks nothing urgent behaves as it would without urgent jobs, and is about as fast.
 17. With `is_batched: false`, a stop costs one job at most, and a worker needs room for only a few jobs, however large the backlog. An executor with batches pays nothing for that setting.
+18. No caller is passed over when the backlog falls to its mark. Its wait returns if that has happened at any moment since it began, and not otherwise.
 
 ## Other rules
 - A limit on memory, or rarely one on CPU time, can lose a whole batch, whose jobs are then abandoned (README.md, "When a worker is stopped"). That's the one exception to rule 7. It can't happen to a followed job, or with `is_batched: false`.
 - Submissions that overlap in time, from different threads, take effect in some one order, which is the same for every key.
 - A job whose pause has ended goes behind the jobs that are already ready. So a pause of zero or less just lets those go first. An urgent job goes behind just the urgent ones. A sleeping worker's alarm can be a millisecond late.
 - While callers submit quickly and the workers are ahead, a worker spins for 100 us before it takes a small batch, so a job can start that much later. It doesn't begin to while a caller is waiting for the backlog or a followed job is ready, or after `close`.
+- A wait for the backlog returns, and doesn't fail, if its mark was reached before its canceled or late caller got to run. One that needn't wait lets no other task run.
 - A retry takes time in proportion to its job's keys, which is about 5 ms for a million.
 - A turn is counted in jobs, and not in time. It has several jobs only if each names just that one key, and none was submitted to be followed. It never grows once it's ready, so it may be shorter than `turn_size`.
 - Ready turns are dealt oldest first, and a worker gets at most as many as it lately ran in 200 us, with that limit kept between 64 and 1,024. If one is stuck behind a slow job in such a batch, an idle worker takes it at once. If none is idle, it's taken back after the others have finished twice as many batches as there have been workers at once, or 64 at most. So a busy key may run that many turns meanwhile. With `is_batched: false`, and for any workers beyond the first 32, a batch is one turn.

@@ -50,7 +50,7 @@ It prints the three texts in that order. demo/main.stet is a slightly larger pro
 | `wait_for_fate(port, job)`, `withdraw(port, job)` | In that block, wait for the job to end, or take it back. |
 | `work(port, handle)` | Makes the caller a worker. `handle` returns `:done` or `:retry_after(delay)`, and may edit the job for its next attempt. |
 | `close(port)` | Has the workers return once every job is done. Only then do `submit`, `follow` and `follow_urgent` fail with `Closed`, so stop your callers first, or they can keep the workers going. |
-| `wait_for_backlog(port, n)` | Waits until at most n jobs are unfinished. Nothing else limits the backlog. Don't call it in a handler, whose own job counts. |
+| `wait_for_backlog(port, n)` | Waits until at most n jobs are unfinished, if only for a moment. Every caller that's waiting then returns, so if each submits one job, the backlog can pass n by one for each. Nothing else limits the backlog. Don't call it in a handler, whose own job counts. |
 | `unfinished_count(port)`, `active_key_count(port)` | Count the unfinished jobs, and their keys. |
 | `abandoned_count(port)` | Counts the jobs that have been abandoned because their worker was stopped. |
 
@@ -246,6 +246,7 @@ These are proved of single steps:
 - tests/idle.tests checks on generated loads that no job waits while a worker is idle, or begins early, with slow jobs, retries, withdrawals and workers that come and go. It also counts the ordinary turns that begin while an urgent job is waiting.
 - tests/idle.tests, tests/stop_races.tests and test/stops.stet also run with batches turned off.
 - tests/costs.tests checks that twice the backlog takes about twice the steps, with retries, cancels and long turns. It also checks that a withdrawal's steps don't grow with its chain, nor a job's with the number of waiting followers, nor an urgent job's wait with the backlog.
+- tests/backlog.tests checks that each wait for the backlog returns just when a plain count says, beside callers that fill it again.
 - tests/cancels.tests cancels workers in full blocks, in large batches and as they linger.
 - tests/stops.tests and tests/stop_races.tests stop workers in their handlers, in many orders, with cleanups that wait. tests/limits.tests has limits on CPU time and memory strike at generated moments. tests/room.tests checks that workers with room for just one small job free every key that stopped ones held. tests/losses.tests checks the room that's given above, with batches and without, and that without them a stop costs one job at most. The tests of costs and memory check that a thousand or more stops leave nothing behind.
 - tests/following.tests and tests/leaving.tests check fates, and followers that go without theirs. tests/fate_races.tests races withdrawals with workers and followers that are stopped.

@@ -26,6 +26,7 @@ import ./src/followers { Follower, News }
 import ./src/roster { Trip, WorkerId, seat_count }
 import ./src/shelf { Parcel, Pickup, Shelf }
 import ./src/turns { Turns }
+import ./src/waits { Wait, WaitId }
 import ./src/worker as workers
 
 // Holds the unfinished jobs. K is the type of a key, and J is the type of a job record. Make a
@@ -172,16 +173,16 @@ pub fn work<K: Key + Copy + Owned, J: Owned>(
   workers.work(executor, handle)
 }
 
-// Waits until at most `at_most` jobs are unfinished. A caller that could outrun the workers can use
-// this to bound their backlog. Don't call it in a handler, whose own job counts.
+// Waits until at most `at_most` jobs are unfinished, if only for a moment, so other callers may
+// have added more by the time that it returns. A caller that could outrun the workers can use this
+// to bound their backlog. Don't call it in a handler, whose own job counts.
 pub fn wait_for_backlog<K: Key + Copy + Owned, J: Owned>(
   executor: port Executor<K, J>,
   at_most: Size,
 ) fails tasks.CancelReason uses tasks {
-  (backlog_fell, end_wake) = executor.begin_wait(the_board)
-  has_fallen = backlog_fell.wait_until(() => executor.check_backlog(the_board, at_most))
-  executor.end_wait(the_board, end_wake)
-  if has_fallen { return }
+  wait = executor.begin_wait(the_board, at_most) else return
+  _ = wait.backlog_fell.wait_until(() => not executor.is_waiting(the_board, wait.id))
+  if executor.end_wait(the_board, wait.id) { return }
   fail tasks.cancel_reason() else panic("only a cancel ends a wait that has no timeout")
 }
 

@@ -74,16 +74,16 @@ internal fn Executor.abandoned_count(self, _at: Int) -> Int {
   @role.as_board().schedule.abandoned_count
 }
 
-internal fn Executor.begin_wait(edit self, _at: Int) -> (tasks.Notify, tasks.EndWake) uses tasks {
-  @role.as_board().begin_wait()
+internal fn Executor.begin_wait(edit self, _at: Int, at_most: Size) -> Wait? uses tasks {
+  @role.as_board().begin_wait(at_most)
 }
 
-internal fn Executor.end_wait(edit self, _at: Int, end_wake: tasks.EndWake) uses tasks {
-  @role.as_board().end_wait(end_wake)
+internal fn Executor.is_waiting(self, _at: Int, id: WaitId) -> Bool {
+  @role.as_board().waits.is_open(id)
 }
 
-internal fn Executor.check_backlog(edit self, _at: Int, at_most: Size) -> Bool {
-  @role.as_board().check_backlog(at_most)
+internal fn Executor.end_wait(edit self, _at: Int, id: WaitId) -> Bool uses tasks {
+  @role.as_board().end_wait(id)
 }
 
 internal fn Executor.enroll(edit self, _at: Int) -> Worker uses tasks { @role.as_board().enroll() }

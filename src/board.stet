@@ -11,13 +11,13 @@ import tasks
 import ../keyorder { Closed, Fate }
 import ./chains { TurnSize }
 import ./followers { Follower, Followers, News }
-import ./lean_map { LeanMap }
 import ./receipts { Receipts }
 import ./roster { Badge, Roster, Trip, WorkerId }
 import ./schedule { Report, Schedule }
 import ./shelf { Shelf }
 import ./stream { Stream, stream_size }
 import ./turns { Turns, block_size }
+import ./waits { Wait, WaitId, Waits }
 
 // The board's position among the executor's parts. The shelves follow it.
 pub const the_board = 0
@@ -80,12 +80,7 @@ pub type Board<K: Key + Copy + Owned, J: Owned> {
   has_batches: Bool = false,
   // An urgent job has had to wait for a key, whose turn may be lying finished in some tray.
   has_new_waiter: Bool = false,
-  // Callers wait on this until the backlog falls to `awaited_backlog`, the largest that any asked
-  // for.
-  backlog_fell: tasks.Notify,
-  awaited_backlog: Size? = none,
-  // How many callers are waiting in each unit of work.
-  waiter_counts: LeanMap<tasks.UnitId, Int> = LeanMap.new(),
+  pub readonly waits: Waits,
   followers: Followers<J> = Followers.new(),
   is_closing: Bool = false,
   pub readonly roster: Roster,
@@ -105,7 +100,7 @@ pub fn Board.new(turn_size: TurnSize, has_seats: Bool = true) -> Board<K, J> use
   Board {
     schedule: Schedule.new(turn_size),
     has_news: tasks.Notify.new(),
-    backlog_fell: tasks.Notify.new(),
+    waits: Waits.new(),
     roster: Roster.new(has_seats),
   }
 }
@@ -138,35 +133,14 @@ pub fn Board.close(edit self) uses tasks {
   @wake_workers()
 }
 
-// Returns what a caller should wait on between its calls of `check_backlog`, and the wake that has
-// the board notice if it's stopped meanwhile.
-pub fn Board.begin_wait(edit self) -> (tasks.Notify, tasks.EndWake) uses tasks {
+// Returns none if at most `at_most` jobs are unfinished already.
+pub fn Board.begin_wait(edit self, at_most: Size) -> Wait? uses tasks {
   @notice_stops()
-  @waiter_counts.entries.increment(tasks.current_unit())
-  (@backlog_fell, @backlog_fell.wake_one_at_end())
+  @waits.begin(at_most, @schedule.unfinished_count)
 }
 
-pub fn Board.end_wait(edit self, end_wake: tasks.EndWake) uses tasks {
-  end_wake.cancel()
-  unit = tasks.current_unit()
-  @waiter_counts.entries[unit] -= 1
-  if @waiter_counts.entries[unit] == 0 { @forget_waiters(unit) }
-}
-
-// A caller that gives up would otherwise keep the workers from lingering until its backlog was
-// reached, which may be never.
-fn Board.forget_waiters(edit self, unit: tasks.UnitId) {
-  _ = @waiter_counts.remove(unit)
-  if @waiter_counts.entries.is_empty() { @awaited_backlog = none }
-}
-
-// Returns whether at most `at_most` jobs are unfinished. If not, `backlog_fell` is woken by the
-// time that they are.
-pub fn Board.check_backlog(edit self, at_most: Size) -> Bool {
-  if @schedule.unfinished_count <= at_most { return true }
-  @awaited_backlog = max(@awaited_backlog else 0, at_most)
-  false
-}
+// Returns whether the backlog fell to the wait's mark.
+pub fn Board.end_wait(edit self, id: WaitId) -> Bool uses tasks { not @waits.close(id) }
 
 pub fn Board.enroll(edit self) -> Worker uses tasks {
   @notice_stops()
@@ -186,9 +160,7 @@ fn Board.notice_stops(edit self) uses tasks {
   if replace(edit @end_wake_count, count) == count { return }
   @roster.find_stopped()
   @followers.find_stopped()
-  for unit in @waiter_counts.entries.keys() {
-    if unit.has_ended() { @forget_waiters(unit) }
-  }
+  @waits.forget_stopped()
 }
 
 // Takes back some turns from a worker, and says what it should do next. `arrivals` are the trips on
@@ -301,7 +273,7 @@ fn Board.should_linger(self) -> Bool {
   @stream.may_linger(@schedule.submitted_count())
     and @schedule.ready_count() < worthwhile_size
     and @schedule.unfinished_count < short_backlog
-    and @awaited_backlog is none
+    and @waits.is_empty()
     and not @is_closing
     and not @schedule.is_any_followed_ready()
 }
@@ -348,10 +320,7 @@ fn Board.wake_if_pause_ends_before(edit self, alarm: MonotonicTime?) uses tasks 
 }
 
 fn Board.wake_if_backlog_fell(edit self) uses tasks {
-  if @awaited_backlog is some(awaited) and @schedule.unfinished_count <= awaited {
-    @awaited_backlog = none
-    @backlog_fell.wake_all()
-  }
+  @waits.note_backlog(@schedule.unfinished_count)
 }
 
 fn Board.wake_workers(edit self) uses tasks {

@@ -108,7 +108,7 @@ test "a worker lingers only once for a batch, and not if a caller is waiting or 
   submit_many(edit board, 300)
   match each("streaming", "waiting", "closed") {
     "streaming" => expect board.exchange(edit worker, Report {}, at(0)) is :linger
-    "waiting" => expect not board.check_backlog(0)
+    "waiting" => expect board.begin_wait(0) is not none
     else => board.close()
   }
 

@@ -139,3 +139,27 @@ test "a wait returns in the second that the backlog first falls to its mark" (ca
     )
   }
 }
+
+unique type Drain { start: MonotonicTime } cleanup drain(start)
+
+fn drain(start: MonotonicTime) {
+  keyorder.wait_for_backlog(Jobs, 0) catch _ { return }
+  Console.print("drained at {seconds_since(start)}")
+}
+
+test "a stopped request's cleanup can wait too, and isn't taken for a caller that has gone" {
+  sim.allow_panics(2)
+  for seconds in 2..=3 { keyorder.submit(Jobs, [], Job { pause: 1s * seconds }) }
+  start = Clock.monotonic()
+
+  // The second stop has the board look for callers that have gone.
+  beside_workers(1, () => tasks.each_index(2, delay => {
+    tasks.isolated(() => {
+      _drain = Drain { start }
+      _ = tasks.sleep(1s * delay)
+      _ = tasks.cancel_when(() => keyorder.wait_for_backlog(Jobs, 0), () => panic("a bad request"))
+    }) catch tasks.StopReport(_) {}
+  }))
+
+  expect Console.print.calls.map(call => call.args.t) == ["drained at 3", "drained at 3"]
+}
