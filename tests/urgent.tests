@@ -375,3 +375,26 @@ test "an urgent job waits for no batch, though a limit stops its follower as it'
 
   expect Diary.times_of("U").all(time => time == 2s)
 }
+
+// Leaves key 5,000 finished in the tray of whichever worker starts first, behind a slow job.
+fn submit_finished_and_slow(slow: Duration) {
+  keyorder.submit(Jobs, [5000], Job { name: "A" })
+  keyorder.submit(Jobs, [5001], Job { name: "S", work: slow })
+}
+
+test "an urgent job's key is fetched from a tray, though the first worker to come is canceled" {
+  sim.set_max_delay(0ms)
+  submit_finished_and_slow(25s)
+  submit_backlog(1, 2000, 100ms)
+  cores.each(4, thread => {
+    _ = tasks.sleep(10ms * thread)
+    if thread < 2 { return finish() }
+    if thread == 2 {
+      return tasks.limit_waits(20ms, () => keyorder.work(Jobs, handle)) catch :timed_out {}
+    }
+
+    expect attempts_ahead_of_urgent([5000]) <= 2
+  })
+
+  expect Diary.times_of("U") == [110ms]
+}
