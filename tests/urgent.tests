@@ -398,3 +398,43 @@ test "an urgent job's key is fetched from a tray, though the first worker to com
 
   expect Diary.times_of("U") == [110ms]
 }
+
+// `runs_out` holds a limit on CPU time in microseconds, and the others a time in seconds.
+type Exit = stays | is_canceled(Soon) | is_stopped(Soon) | runs_out(Micros)
+type Soon = Int where 1 <= it <= 20
+type Micros = Int where 1 <= it <= 300
+type Exits = List<Exit> where it.size <= 4
+
+fn work_until(exit: Exit) {
+  limits = tasks.Limits {
+    cpu: if exit is :runs_out(micros) { :total(1us * micros) } else { :unset },
+  }
+
+  tasks.isolated(limits, f: () => tasks.cancel_when(finish, () => match exit {
+    :is_canceled(seconds) => _ = tasks.sleep(1s * seconds)
+    :is_stopped(seconds) => if tasks.sleep(1s * seconds) is :woke { panic("a bad job") }
+    else => _ = tasks.sleep(forever)
+  })) catch _ {}
+}
+
+test "whoever else leaves or is stopped, an urgent job waits for just one staying worker's turn" (
+  exits: Exits,
+  is_key_in_tray: Bool,
+) {
+  sim.set_max_delay(0ms)
+  sim.allow_panics(exits.size)
+  submit_finished_and_slow(1h)
+  submit_backlog(1, 400, 10s)
+
+  // The second worker starts at 4 s, and stays. So one of its turns ends at 14 s.
+  _ = tasks.limit_waits(30s, () => cores.each(3 + exits.size, thread => {
+    _ = tasks.sleep([0s, 4s, 5s].get(thread) else 1s)
+    if thread < 2 { return work_until(:stays) }
+    if thread > 2 { return work_until(exits[thread - 3]) }
+    submit_urgent([if is_key_in_tray { 5000 } else { 6000 }], Job { name: "U" })
+  }))
+
+  // Only a limit that strikes as the job is taken can keep it from beginning.
+  expect Diary.times_of("U") is [time] and time <= 14s
+    or Diary.times_of("U").is_empty() and keyorder.abandoned_count(Jobs) > 0
+}
