@@ -113,7 +113,7 @@ It goes ahead of the ordinary jobs that are waiting for a worker, even those in 
 - **One worker to end the turn that it's running,** if all are busy. That's up to `turn_size` jobs, however long they take.
 - **The urgent jobs that were ready before it.**
 - **One more ordinary turn, if urgent jobs keep coming.** They run in rounds, each of all those that are ready when it begins. After `turn_size` rounds in a row, one ordinary turn goes first. So a key that's busy with urgent jobs still gives up its worker, and the backlog never stops, though it can slow to a crawl.
-- **After a pause, the end of a batch,** which is up to 1,024 turns, or 64 if jobs have been slow. The same goes for a job that's waiting on a stopped worker's keys.
+- **After a pause, the end of a batch,** which is up to 1,024 turns, or 64 if jobs have been slow. The same goes for a job that's waiting on a stopped worker's keys, or whose worker is stopped just as it comes to take it.
 - **The main lock.** That's usually held for under a millisecond, but for longer while a large map grows or shrinks, or when very many pauses end at once.
 
 bench/urgent.stet follows empty urgent jobs beside three workers. These are the median times until the fate.
@@ -250,7 +250,7 @@ These are proved of single steps:
 - tests/cancels.tests cancels workers in full blocks, in large batches and as they linger.
 - tests/stops.tests and tests/stop_races.tests stop workers in their handlers, in many orders, with cleanups that wait. tests/limits.tests has limits on CPU time and memory strike at generated moments. tests/room.tests checks that workers with room for just one small job free every key that stopped ones held. tests/losses.tests checks the room that's given above, with batches and without, and that without them a stop costs one job at most. The tests of costs and memory check that a thousand or more stops leave nothing behind.
 - tests/following.tests and tests/leaving.tests check fates, and followers that go without theirs. tests/fate_races.tests races withdrawals with workers and followers that are stopped.
-- tests/urgent.tests checks when urgent jobs start, and that they starve no other. Some of the jobs in tests/fate_races.tests and tests/limits.tests are urgent too.
+- tests/urgent.tests checks when urgent jobs start, even as workers are canceled or stopped, and that they starve no other. Some of the jobs in tests/fate_races.tests and tests/limits.tests are urgent too.
 - tests/memory.tests counts bytes, to check that each collection is shrunk and that a key is freed by the time that NOTES.md promises.
 - On real threads, test/following.stet races 80,000 withdrawals with the workers and makes 100,000 behind a million jobs, test/urgent.stet counts the jobs that begin ahead of an urgent one, with up to a million waiting, test/stops.stet stops thousands of workers by panics and limits, test/room.stet and test/process_limit.stet give them little memory, test/threads.stet checks the order of two million jobs over a million keys, and test/memory.stet checks that the executor keeps under 2 MB after a million keys. It keeps about 100 KB, and the allocator keeps some freed pages besides.
 

@@ -105,9 +105,10 @@ internal fn Executor.exchange(
   edit worker: Worker,
   take parcel: Parcel<K, J>,
   now: MonotonicTime,
+  ended_recall: Int,
 ) -> Order uses tasks {
   (report, arrivals) = parcel.open()
-  @role.as_board().exchange(edit worker, report, now, arrivals)
+  @role.as_board().exchange(edit worker, report, now, arrivals, ended_recall)
 }
 
 internal fn Executor.deal(edit self, _at: Int, trip: Trip, limit: Int) -> Turns<K, J>? uses tasks {

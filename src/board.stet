@@ -59,7 +59,8 @@ pub data Worker {
 // `last_seat`, which `run_followed` holds too. `sleep` holds the end of the first pause, if any job
 // is paused. `linger` means to come back in a moment, `dismiss` to clear the desk of a worker
 // that was stopped, `discard` to drop the record that a stopped follower has left, and `recall` to
-// call the other workers to the board and bring what's in their trays.
+// call the other workers to the board and bring what's in their trays. It holds a number to bring
+// back with that.
 pub type Order =
   | run(Int, Int)
   | run_followed(Int)
@@ -67,7 +68,7 @@ pub type Order =
   | linger
   | dismiss(Badge)
   | discard
-  | recall
+  | recall(Int)
   | leave
 
 pub type Board<K: Key + Copy + Owned, J: Owned> {
@@ -76,10 +77,14 @@ pub type Board<K: Key + Copy + Owned, J: Owned> {
   // last.
   has_news: tasks.Notify,
   has_sleepers: Bool = false,
-  // A batch of several turns has been dealt since a worker was last told to recall the others.
+  // A batch of several turns has been dealt since the last recall began.
   has_batches: Bool = false,
   // An urgent job has had to wait for a key, whose turn may be lying finished in some tray.
   has_new_waiter: Bool = false,
+  // The numbers of the last recall to begin, and of the last that a worker has carried out. Every
+  // worker is told to until one has, since any of them may be canceled or stopped first.
+  begun_recall: Int = 0,
+  ended_recall: Int = 0,
   pub readonly waits: Waits,
   followers: Followers<J> = Followers.new(),
   is_closing: Bool = false,
@@ -164,13 +169,15 @@ fn Board.notice_stops(edit self) uses tasks {
 }
 
 // Takes back some turns from a worker, and says what it should do next. `arrivals` are the trips on
-// which other workers' batches are known to have reached their desks.
+// which other workers' batches are known to have reached their desks. `ended_recall` is the number
+// of a recall that the worker has carried out.
 pub fn Board.exchange(
   edit self,
   edit worker: Worker,
   take report: Report<K, J>,
   now: MonotonicTime,
   arrivals: [Trip] = [],
+  ended_recall: Int = 0,
 ) -> Order uses tasks {
   // Workers leave just when the executor is closed, no job is unfinished and there's no stopped
   // worker or follower left to clear up after.
@@ -187,6 +194,7 @@ pub fn Board.exchange(
   @roster.end_trip(edit worker.badge)
   @receipts.note_arrival(worker.badge.last_trip())
   for trip in arrivals { @receipts.note_arrival(trip) }
+  @ended_recall = max(@ended_recall, ended_recall)
 
   if worker.badge.seat is none { @shelf.clear_desk(worker.badge.id, edit report) }
   @resume(now)
@@ -218,7 +226,8 @@ pub fn Board.exchange(
     return :sleep(@schedule.next_pause_end())
   }
 
-  if @take_recall() { return :recall }
+  @begin_recall_if_needed()
+  if @ended_recall < @begun_recall { return :recall(@begun_recall) }
   if @schedule.is_followed_next() { return :run_followed(@roster.last_seat) }
   share = max(
     @schedule.ready_count().ceil_div(@roster.worker_count()),
@@ -227,13 +236,13 @@ pub fn Board.exchange(
   :run(min(share, worker.batch_limit), @roster.last_seat)
 }
 
-// Returns true if an urgent job could otherwise wait for the end of some batch, because it needs a
-// key or the worker that's here won't take it. It's true just once for the batches that are out, or
-// a stream of urgent jobs could keep the workers from running any.
-fn Board.take_recall(edit self) -> Bool {
+// One is needed if an urgent job could otherwise wait for the end of some batch, because it needs a
+// key or the worker that's here won't take it. There's just one for the batches that are out, or a
+// stream of urgent jobs could keep the workers from running any.
+fn Board.begin_recall_if_needed(edit self) {
   is_needed = replace(edit @has_new_waiter, false)
     or @schedule.urgent_ready_count() > Int(@schedule.is_urgent_next())
-  is_needed and replace(edit @has_batches, false)
+  if is_needed and replace(edit @has_batches, false) { @begun_recall += 1 }
 }
 
 // Returns none if other workers have taken the ready turns since this one was told to run.

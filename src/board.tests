@@ -260,10 +260,8 @@ test "a stream of urgent jobs that wait for a key can't keep a worker from runni
   expect board.visit(worker, [], 0).size == 3
 
   board.submit(['d'], 3)
-  orders = List.filled_by(2, job => {
-    _ = board.follow_urgent(['a'], 4 + job, at(0))
-    board.exchange(edit worker, Report {}, at(0))
-  })
-
-  expect orders is [:recall, :run(_, _)]
+  _ = board.follow_urgent(['a'], 4, at(0))
+  :recall(number) = board.exchange(edit worker, Report {}, at(0)) else panic("it wasn't a recall")
+  _ = board.follow_urgent(['a'], 5, at(0))
+  expect board.exchange(edit worker, Report {}, at(0), ended_recall: number) is :run(_, _)
 }

@@ -56,9 +56,9 @@ fn work_until_closed<K: Key + Copy + Owned, J: Owned>(
   edit me: Worker,
   handle: fn(edit J) -> Outcome,
 ) fails tasks.CancelReason uses tasks, Clock {
-  var errands = List<Errand>(), now = Clock.monotonic()
+  var errands = List<Errand>(), now = Clock.monotonic(), recall_number = 0
   while not tasks.is_canceled() {
-    var order = visit_board(executor, edit me, errands, now)
+    var order = visit_board(executor, edit me, errands, now, ended_recall: recall_number)
     errands.clear()
     if order is :sleep(_) { order = search_then_sleep(executor, edit me) }
     match order {
@@ -70,9 +70,10 @@ fn work_until_closed<K: Key + Copy + Owned, J: Owned>(
         let_followers_run()
       }
       :discard => _ = executor.take_unwanted(the_board)
-      :recall => {
+      :recall(number) => {
         recall(executor)
         errands = errands_at_seats(executor.last_seat(the_board), :waiting)
+        recall_number = number
       }
       :run(limit, last_seat) => {
         if not fetch_batch(executor, me, limit) { continue }
@@ -103,6 +104,7 @@ fn visit_board<K: Key + Copy + Owned, J: Owned>(
   edit me: Worker,
   errands: [Errand],
   now: MonotonicTime,
+  ended_recall: Int = 0,
 ) -> Order uses tasks {
   trip = me.badge.next_trip()
   var sources = List<Int>()
@@ -114,7 +116,7 @@ fn visit_board<K: Key + Copy + Owned, J: Owned>(
       sources.push(errand.at)
     }
 
-    executor.exchange(the_board, edit me, all, now)
+    executor.exchange(the_board, edit me, all, now, ended_recall)
   })
 
   for at in sources { executor.note_arrival(at, trip) }
