@@ -50,3 +50,49 @@ test "any other refused job is cleaned up once, and its call fails" {
   expect times_dropped(1) == 1
   expect keyorder.unfinished_count(Uploads) == 0 and keyorder.abandoned_count(Uploads) == 0
 }
+
+// What a follower does before it leaves.
+type Act = leaves | withdraws | takes_fate | takes_back | panics
+
+// A worker stays for a second, and may be stopped by its handler.
+type Step = offers(Way, Bool, Act) | works(Bool) | closes
+type Steps = List<Step> where it.size <= 12
+
+fn work_briefly(is_bad: Bool) {
+  tasks.isolated(() => tasks.limit_waits(1s, () => keyorder.work(Uploads, (edit _) => {
+    if is_bad { panic("a bad job") } else { :done }
+  }))) catch _ {}
+}
+
+fn act(act: Act, job: Following) {
+  if act is :withdraws | :takes_back | :panics { keyorder.withdraw(Uploads, job) }
+  if act is :panics { panic("a bad request") }
+  if act is :takes_fate { work_briefly(is_bad: false) }
+  if act is :takes_fate | :takes_back {
+    tasks.limit_waits(1s, () => _ = keyorder.wait_for_fate(Uploads, job)) catch _ {}
+  }
+}
+
+test "wherever a record is dropped, its cleanup can't end the program, and a good one runs once" (
+  steps: Steps,
+  is_batched: Bool,
+) {
+  sim.allow_panics(100)
+  with Uploads = keyorder.new<Int, Upload>(is_batched: is_batched) {
+    for id, step in steps {
+      match step {
+        :offers(way, is_bad, then) => offer(way, id, is_bad, job => act(then, job)) catch _ {}
+        :works(is_bad) => work_briefly(is_bad)
+        :closes => keyorder.close(Uploads)
+      }
+    }
+
+    // Each bad record may stop one more worker.
+    for _ in 0..=steps.size { work_briefly(is_bad: false) }
+    expect keyorder.unfinished_count(Uploads) == 0 and keyorder.active_key_count(Uploads) == 0
+    for id, step in steps {
+      // A cleanup that panics is begun again after the stop.
+      if step is :offers(_, is_bad, _) { expect times_dropped(id) == 1 + Int(is_bad) }
+    }
+  }
+}
