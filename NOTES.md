@@ -23,6 +23,7 @@
 16. A program that marks nothing urgent behaves as it would without urgent jobs, and is about as fast.
 17. With `is_batched: false`, a stop costs one job at most, and a worker needs room for only a few jobs, however large the backlog. An executor with batches pays nothing for that setting.
 18. No caller is passed over when the backlog falls to its mark. Its wait returns if that has happened at any moment since it began, and not otherwise.
+19. No record is dropped under a lock, so a cleanup that panics stops just the worker or caller that dropped it.
 
 ## Other rules
 - A limit on memory, or rarely one on CPU time, can lose a whole batch, whose jobs are then abandoned (README.md, "When a worker is stopped"). That's the one exception to rule 7. It can't happen to a followed job, or with `is_batched: false`.

@@ -57,7 +57,7 @@ It prints the three texts in that order. demo/main.stet is a slightly larger pro
 - A handler can't fail. It catches its own errors, and decides whether to retry.
 - A handler may wait, but it holds its worker meanwhile, so prefer `:retry_after`.
 - If a worker is canceled, it starts no more jobs, and `work` fails. The other jobs keep their places. The cancel also ends the current handler's waits, so that should return `:retry_after` if it didn't finish.
-- A panic that nothing isolates ends the program.
+- A panic that nothing isolates ends the program. A record's cleanup runs in the worker or caller that drops it, and never under a lock, so its panic is like any other. A refused job is dropped by the call that's refused.
 
 ## Following a job
 This request gives up at a deadline. It needs `import tasks`.
@@ -250,6 +250,7 @@ These are proved of single steps:
 - tests/cancels.tests cancels workers in full blocks, in large batches and as they linger.
 - tests/stops.tests and tests/stop_races.tests stop workers in their handlers, in many orders, with cleanups that wait. tests/limits.tests has limits on CPU time and memory strike at generated moments. tests/room.tests checks that workers with room for just one small job free every key that stopped ones held. tests/losses.tests checks the room that's given above, with batches and without, and that without them a stop costs one job at most. The tests of costs and memory check that a thousand or more stops leave nothing behind.
 - tests/following.tests and tests/leaving.tests check fates, and followers that go without theirs. tests/fate_races.tests races withdrawals with workers and followers that are stopped.
+- tests/refusals.tests has cleanups panic wherever a record can be dropped.
 - tests/urgent.tests checks when urgent jobs start, even as workers are canceled or stopped, and that they starve no other. Some of the jobs in tests/fate_races.tests and tests/limits.tests are urgent too.
 - tests/memory.tests counts bytes, to check that each collection is shrunk and that a key is freed by the time that NOTES.md promises.
 - On real threads, test/following.stet races 80,000 withdrawals with the workers and makes 100,000 behind a million jobs, test/urgent.stet counts the jobs that begin ahead of an urgent one, with up to a million waiting, test/stops.stet stops thousands of workers by panics and limits, test/room.stet and test/process_limit.stet give them little memory, test/threads.stet checks the order of two million jobs over a million keys, and test/memory.stet checks that the executor keeps under 2 MB after a million keys. It keeps about 100 KB, and the allocator keeps some freed pages besides.

@@ -19,7 +19,7 @@ part operations
 
 import semaphore
 import tasks
-import ./src/board { Board, Order, Worker, shelf_at, the_board }
+import ./src/board { Board, Order, Refused, Worker, shelf_at, the_board }
 import ./src/chains { max_turn_size }
 import ./src/desk { Next }
 import ./src/followers { Follower, News }
@@ -76,7 +76,7 @@ pub fn submit<K: Key + Copy + Owned, J: Owned>(
   keys: [K],
   take job: J,
 ) fails Closed {
-  executor.submit(the_board, keys, job)
+  executor.submit(the_board, keys, job) catch _ { fail Closed {} }
 }
 
 // Submits a job as `submit` does, and follows it for the length of `f`, whose result it returns. If
@@ -87,7 +87,8 @@ pub fn follow<K: Key + Copy + Owned, J: Owned, R: Owned, E>(
   take job: J,
   f: fn(Following) -> R fails E,
 ) -> R fails Closed | E uses tasks {
-  follow_during(executor, executor.follow(the_board, keys, job), f)
+  follower = executor.follow(the_board, keys, job) catch _ { fail Closed {} }
+  follow_during(executor, follower, f)
 }
 
 // Like `follow`, but once the earlier jobs on its keys have ended, the job goes ahead of the
@@ -106,7 +107,9 @@ pub fn follow_urgent<K: Key + Copy + Owned, J: Owned, R: Owned, E>(
     accepted = executor.follow_urgent(the_board, keys, record, Clock.monotonic())
     workers.recall(executor)
     accepted
-  })
+  }) catch _ {
+    fail Closed {}
+  }
 
   follow_during(executor, follower, f)
 }

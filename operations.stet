@@ -27,12 +27,13 @@ fn Role.as_shelf(self) -> edit Shelf<K, J> {
   }
 }
 
-internal fn Executor.submit(edit self, _at: Int, keys: [K], take job: J) fails Closed uses tasks {
+internal fn Executor.submit(edit self, _at: Int, keys: [K], take job: J) fails Refused<J>
+    uses tasks {
   @role.as_board().submit(keys, job)
 }
 
-internal fn Executor.follow(edit self, _at: Int, keys: [K], take job: J) -> Follower fails Closed
-    uses tasks {
+internal fn Executor.follow(edit self, _at: Int, keys: [K], take job: J) -> Follower
+    fails Refused<J> uses tasks {
   @role.as_board().follow(keys, job)
 }
 
@@ -42,7 +43,7 @@ internal fn Executor.follow_urgent(
   keys: [K],
   take job: J,
   now: MonotonicTime,
-) -> Follower fails Closed uses tasks {
+) -> Follower fails Refused<J> uses tasks {
   @role.as_board().follow_urgent(keys, job, now)
 }
 

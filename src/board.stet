@@ -8,7 +8,7 @@ part board/following
 
 import semaphore
 import tasks
-import ../keyorder { Closed, Fate }
+import ../keyorder { Fate }
 import ./chains { TurnSize }
 import ./followers { Follower, Followers, News }
 import ./receipts { Receipts }
@@ -71,6 +71,10 @@ pub type Order =
   | recall(Int)
   | leave
 
+// The executor is closed. The record goes back to the caller to be dropped, since a cleanup that
+// panicked under the lock would end the program.
+pub data Refused<J: Owned> { job: J }
+
 pub type Board<K: Key + Copy + Owned, J: Owned> {
   pub readonly schedule: Schedule<K, J>,
   // Workers sleep on this. A wake is costly, so it's sent only if one has gone to sleep since the
@@ -113,11 +117,11 @@ pub fn Board.new(turn_size: TurnSize, has_seats: Bool = true) -> Board<K, J> use
 // Once this is true it stays true, since `submit` then refuses every job.
 fn Board.is_closed(self) -> Bool { @is_closing and @schedule.unfinished_count == 0 }
 
-pub fn Board.submit(edit self, keys: [K], take job: J) fails Closed uses tasks {
+pub fn Board.submit(edit self, keys: [K], take job: J) fails Refused<J> uses tasks {
   claim fails == (old @is_closing and old @schedule.unfinished_count == 0)
   claim @schedule.unfinished_count == old @schedule.unfinished_count + Int(succeeds)
 
-  if @is_closed() { fail Closed {} }
+  if @is_closed() { fail Refused { job } }
   @schedule.submit(keys, job)
   if @schedule.submitted_count() % help_interval == 0 { @help() }
   if @has_sleepers and not @schedule.is_any_held(keys) { @wake_workers() }

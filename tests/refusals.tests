@@ -91,8 +91,8 @@ test "wherever a record is dropped, its cleanup can't end the program, and a goo
     for _ in 0..=steps.size { work_briefly(is_bad: false) }
     expect keyorder.unfinished_count(Uploads) == 0 and keyorder.active_key_count(Uploads) == 0
     for id, step in steps {
-      // A cleanup that panics is begun again after the stop.
-      if step is :offers(_, is_bad, _) { expect times_dropped(id) == 1 + Int(is_bad) }
+      // The runtime begins a cleanup again if its panic was what stopped the unit.
+      if step is :offers(_, is_bad, _) { expect 1 <= times_dropped(id) <= 1 + Int(is_bad) }
     }
   }
 }

@@ -6,11 +6,11 @@
 part of board
 
 pub fn Board.follow(edit self, keys: [K], take job: J, is_urgent: Bool = false) -> Follower
-    fails Closed uses tasks {
+    fails Refused<J> uses tasks {
   claim fails == (old @is_closing and old @schedule.unfinished_count == 0)
   claim @schedule.unfinished_count == old @schedule.unfinished_count + Int(succeeds)
 
-  if @is_closed() { fail Closed {} }
+  if @is_closed() { fail Refused { job } }
   @schedule.catch_up()
   id = @schedule.follow(keys, job, is_urgent)
   @catch_up()
@@ -19,7 +19,7 @@ pub fn Board.follow(edit self, keys: [K], take job: J, is_urgent: Bool = false) 
 
 // An urgent job whose pause ended before `now` became ready first, so it goes ahead of this one.
 pub fn Board.follow_urgent(edit self, keys: [K], take job: J, now: MonotonicTime) -> Follower
-    fails Closed uses tasks {
+    fails Refused<J> uses tasks {
   claim fails == (old @is_closing and old @schedule.unfinished_count == 0)
   claim @schedule.unfinished_count == old @schedule.unfinished_count + Int(succeeds)
 
