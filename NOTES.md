@@ -1,8 +1,7 @@
 # Notes
 
 ## Open questions
-- **Should urgent jobs be able to keep the workers for good?** The ticket puts them ahead of every ordinary job. But a key that's busy with urgent jobs, an urgent job that keeps retrying, or an endless stream of them would then break rules 3 and 5. Those rules win, so one ordinary turn goes after every `turn_size` rounds of urgent jobs (see below).
-- **Should an urgent job hurry the earlier jobs on its keys?** It can't pass them, by rule 1, and the ticket doesn't make them urgent. So a save still waits for a bulk import if one of the import's jobs is ahead of it on its own document.
+None.
 
 ## Rules that must always hold
 1. Two jobs that share a key never overlap, and they run in the order in which they were submitted, even if the first one pauses to retry.
@@ -43,7 +42,8 @@
 - A withdrawal stands even if its follower then leaves.
 - Following a job, withdrawing one and settling its fate each make the earlier submissions and reports take effect first, so they sometimes spend time on other jobs. That's at most about half a millisecond, since callers and workers leave only some 32 blocks of those pending.
 - If a job's follower has gone before the job ends, its worker drops the record before the keys pass on. If a follower leaves a settled fate behind, it drops the record as it leaves. If it's stopped instead, the next worker to start, wake or end a batch does.
-- Urgent jobs run in rounds. A round is all those that are ready when it begins, however many, so it has at most one attempt on each key. Once ordinary jobs have waited through `turn_size` rounds in a row, the oldest ready turn or followed job goes next, alone.
+- An urgent job doesn't hurry the earlier jobs on its keys. So a save still waits for a bulk import if one of the import's jobs is ahead of it on its own document.
+- Urgent jobs can't keep the workers for good, so they run in rounds. A round is all those that are ready when it begins, however many, so it has at most one attempt on each key. Once ordinary jobs have waited through `turn_size` rounds in a row, the oldest ready turn or followed job goes next, alone.
 - For an urgent job, each worker gives back the rest of its batch when its running turn ends, unless another takes it back first. Those turns keep their places, and a limit can lose them on the way, as with any batch. A batch's first turn counts as running from the moment that it's dealt.
 - A batch ends at any turn that holds a key of an urgent job, so that the key passes on as soon as that turn ends.
 - An urgent job whose pause has ended is ready from when a worker next ends a batch or a followed job, or wakes, or another urgent job is submitted. One that a withdrawal frees meanwhile goes ahead of it.
