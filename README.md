@@ -228,6 +228,7 @@ These are proved of single steps:
 - A withdrawal ends its job and takes out that job's own record, unless a worker has the job. It ends no other.
 - A worker is told to sleep only if nothing is waiting to be dealt, and every submission and report has taken effect. Those also take effect when a worker leaves.
 - `submit`, `follow` and `follow_urgent` refuse a job just when the executor is closed and no job is unfinished. A worker is told to leave just then too, once it has cleared up after any worker or follower that's known to have stopped.
+- No step leaves a wait for the backlog open if the count of unfinished jobs is then down to its mark.
 - The limit that a worker sets on its next batch is from 64 to 1,024 turns.
 
 **Where the proofs stop.** The claims are about calls that return. The run in proved.stet has Int keys, and numbers for jobs. The claims of the parts are also proved for the types that the demo, the benchmarks and the scripts use, but not for yours. All of these are only tested:
@@ -236,6 +237,7 @@ These are proved of single steps:
 - **Recovering from a stop.** The proofs assume that a stopped worker's batch gets back whole, apart from the job that it was running. So they leave out noticing the stop, waiting for the cleanups and `abandoned_count`. They also leave out a limit that strikes while a batch is carried, which can lose that batch. That no batch is carried with `is_batched: false`, and the room that a worker needs, are only tested too.
 - **That an urgent job goes first.** It isn't proved that a marked job joins the urgent line, at first or after a pause, or that the line keeps its go until a worker comes. Nor is it that urgent jobs keep their order, that workers leave their batches for one, or that ordinary jobs still get a turn after `turn_size` rounds.
 - **That a busy key lets every other job in.** It's proved to go behind the ready turns. It isn't proved that a new job, or one whose pause has ended, joins those in time, or that a followed job keeps its place among them.
+- **That a wait for the backlog returns just when it should.** It's proved to be closed at its mark. It isn't proved that its caller is then woken, or that it's never closed sooner.
 - **Fates.** That covers telling each follower the right one, promptly and once, making an attempt the last if it's running at a withdrawal, and forgetting followers who have gone. It also covers the time that a withdrawal takes.
 - **That an idle key occupies no memory.** It's proved to leave the main map. It isn't proved that its other copies go, such as the one that's kept for an urgent job, that the memory is given back, or that `active_key_count` is right.
 

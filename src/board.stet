@@ -104,6 +104,12 @@ pub type Board<K: Key + Copy + Owned, J: Owned> {
   helper: tasks.UnitId? = none,
   stream: Stream = Stream.new(),
 }
+  // No caller is left waiting once the backlog is down to its mark.
+  claim every pub method {
+    if (old @waits).are_below(old @schedule.unfinished_count) {
+      @waits.are_below(@schedule.unfinished_count)
+    }
+  }
 
 pub fn Board.new(turn_size: TurnSize, has_seats: Bool = true) -> Board<K, J> uses tasks {
   Board {
@@ -165,6 +171,8 @@ pub fn Board.handle_permit(
 }
 
 fn Board.notice_stops(edit self) uses tasks {
+  claim every id: WaitId { (old @waits).is_open(id) or not @waits.is_open(id) }
+
   count = tasks.end_wake_count()
   if replace(edit @end_wake_count, count) == count { return }
   @roster.find_stopped()
@@ -316,6 +324,8 @@ fn Board.resume(edit self, now: MonotonicTime) {
 }
 
 fn Board.settle(edit self, take report: Report<K, J>, now: MonotonicTime) uses tasks {
+  claim @waits.are_below(@schedule.unfinished_count)
+
   alarm = @schedule.next_pause_end()
   is_urgent = @schedule.frees_urgent_key(report)
   @schedule.settle(report, now)
