@@ -30,7 +30,7 @@ None.
 - A job whose pause has ended goes behind the jobs that are already ready. So a pause of zero or less just lets those go first. An urgent job goes behind just the urgent ones. A sleeping worker's alarm can be a millisecond late.
 - While callers submit quickly and the workers are ahead, a worker spins for 100 us before it takes a small batch, so a job can start that much later. It doesn't begin to while a caller is waiting for the backlog or a followed job is ready, or after `close`.
 - A wait for the backlog returns, and doesn't fail, if its mark was reached before its canceled or late caller got to run. One that needn't wait lets no other task run.
-- A retry takes time in proportion to its job's keys, which is about 5 ms for a million.
+- A retry takes time in proportion to its job's keys, which is about 5 ms for a million. With batches, a worker that can be stopped also copies the rest of that turn's records.
 - A turn is counted in jobs, and not in time. It has several jobs only if each names just that one key, and none was submitted to be followed. It never grows once it's ready, so it may be shorter than `turn_size`.
 - Ready turns are dealt oldest first, and a worker gets at most as many as it lately ran in 200 us, with that limit kept between 64 and 1,024. If one is stuck behind a slow job in such a batch, an idle worker takes it at once. If none is idle, it's taken back after the others have finished twice as many batches as there have been workers at once, or 64 at most. So a busy key may run that many turns meanwhile. With `is_batched: false`, and for any workers beyond the first 32, a batch is one turn.
 - A worker reports a batch when it ends, or when another worker takes it back. Until then its finished jobs count as unfinished, and their keys as active. The turn that's running is never taken back, so its finished jobs count until it ends.

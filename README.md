@@ -162,7 +162,7 @@ fn run_edits() {
 
 A worker's memory then holds just the record of the job that it's running, and no keys. So a panic or a limit, on memory or CPU time, costs one job at most for each worker that it stops. Every other rule is the same, and the backlog takes the same memory.
 
-**It's about twelve times slower for tiny jobs.** Each turn goes through the main lock by itself, which takes 1 to 3 us. So an executor runs about 500,000 turns a second, however many workers it has. That hardly shows if jobs take 100 us.
+**It's about twelve times slower for tiny jobs.** Each turn goes through the main lock by itself, which takes 1 to 3 us. So an executor runs about 500,000 turns a second, however many workers it has. That hardly shows if jobs take 100 us. With large records it can be faster, since a worker that can be stopped copies every record that it carries, and carries the rest of a turn or a batch again after each retry or urgent job.
 
 A worker needs 32 KB, whatever its handler allocates, and this much more:
 
@@ -257,4 +257,4 @@ These are proved of single steps:
 - tests/memory.tests counts bytes, to check that each collection is shrunk and that a key is freed by the time that NOTES.md promises.
 - On real threads, test/following.stet races 80,000 withdrawals with the workers and makes 100,000 behind a million jobs, test/urgent.stet counts the jobs that begin ahead of an urgent one, with up to a million waiting, test/stops.stet stops thousands of workers by panics and limits, test/room.stet and test/process_limit.stet give them little memory, test/threads.stet checks the order of two million jobs over a million keys, and test/memory.stet checks that the executor keeps under 2 MB after a million keys. It keeps about 100 KB, and the allocator keeps some freed pages besides.
 
-Proving it all takes about eight minutes on four cores, the first time. A program that uses the package doesn't have to repeat that.
+Proving it all takes about twelve minutes on four cores, the first time. A program that uses the package doesn't have to repeat that.

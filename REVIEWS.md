@@ -1,4 +1,5 @@
 # Reviews
+Bugs 1 to 5 have since been fixed. Bugs 6 and 7 stand, for an executor with batches.
 
 ## 2027-01-07, at 3a52a8c
 Every result here was seen on real threads, unless it says otherwise.
