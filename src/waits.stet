@@ -55,17 +55,7 @@ pub fn Waits.note_backlog(edit self, backlog: Int) uses tasks {
   claim every id: WaitId { @is_open(id) == ((old self).is_open(id) and id.0 < backlog) }
 
   open_count = @open.size
-  while @open.last()?.key is some(id) and backlog <= id.0 {
-    invariant every each: WaitId {
-      if each.0 < backlog {
-        @is_open(each) == (old self).is_open(each)
-      } else {
-        (old self).is_open(each) or not @is_open(each)
-      }
-    }
-
-    _ = @close(id)
-  }
+  while @open.last()?.key is some(id) and backlog <= id.0 { _ = @close(id) }
 
   if @open.size < open_count { @backlog_fell.wake_all() }
 }
