@@ -259,13 +259,6 @@ fn Board.begin_recall_if_needed(edit self) {
 
 // Returns none if other workers have taken the ready turns since this one was told to run.
 fn Board.take_turns(edit self, limit: Int) -> Turns<K, J>? uses tasks {
-  // A worker that goes to run a batch wakes the sleepers, unless it has left them nothing.
-  claim if result is not none and @has_sleepers and @schedule.is_sound() {
-    @schedule.has_nothing_to_do()
-  }
-
-  claim if (old @schedule).is_urgent_next() { result is none }
-
   if @schedule.ready_count() == 0 or @schedule.is_followed_next() { return none }
   batch = @schedule.deal(limit)
   if batch.size > 1 { @has_batches = true }
@@ -275,6 +268,13 @@ fn Board.take_turns(edit self, limit: Int) -> Turns<K, J>? uses tasks {
 
 // Returns a batch for a worker to carry to its seat.
 pub fn Board.deal(edit self, trip: Trip, limit: Int) -> Turns<K, J>? uses tasks {
+  // A worker that goes to run a batch wakes the sleepers, unless it has left them nothing.
+  claim if result is not none and @has_sleepers and @schedule.is_sound() {
+    @schedule.has_nothing_to_do()
+  }
+
+  claim if (old @schedule).is_urgent_next() { result is none }
+
   batch = try @take_turns(limit)
   @receipts.keep_for_batch(trip, batch)
   batch
@@ -282,6 +282,9 @@ pub fn Board.deal(edit self, trip: Trip, limit: Int) -> Turns<K, J>? uses tasks 
 
 // Puts one turn on the desk of a worker with no seat, or returns false if none is left.
 pub fn Board.deal_turn(edit self, trip: Trip) -> Bool uses tasks {
+  claim if result and @has_sleepers and @schedule.is_sound() { @schedule.has_nothing_to_do() }
+  claim if (old @schedule).is_urgent_next() { not result }
+
   @shelf.fill(trip, @take_turns(1) else return false)
   true
 }

@@ -56,7 +56,6 @@ pub fn Waits.note_backlog(edit self, backlog: Int) uses tasks {
 
   open_count = @open.size
   while @open.last()?.key is some(id) and backlog <= id.0 { _ = @close(id) }
-
   if @open.size < open_count { @backlog_fell.wake_all() }
 }
 
