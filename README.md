@@ -164,7 +164,7 @@ A worker's memory then holds just the record of the job that it's running, and n
 
 **It's about twelve times slower for tiny jobs.** Each turn goes through the main lock by itself, which takes 1 to 3 us. So an executor runs about 500,000 turns a second, however many workers it has. That hardly shows if jobs take 100 us. With large records it can be faster, since a worker that can be stopped copies every record that it carries, and carries the rest of a turn or a batch again after each retry or urgent job.
 
-A worker needs 32 KB, whatever its handler allocates, and this much more:
+Give a worker 32 KB for itself, room for what its handler allocates, and this much for jobs:
 
 | Batches | Room | For three workers, and Int jobs with ten keys of 100 bytes |
 |-|-|-:|
@@ -173,7 +173,7 @@ A worker needs 32 KB, whatever its handler allocates, and this much more:
 
 - A turn is one record with all of its keys, or up to `turn_size` records with one key. Add 100 bytes to each turn. Count a record or a key with all that it owns, and a record as its handler leaves it.
 - With batches, one worker may be carrying every worker's batch back at once. That's seldom, so less room can seem to be enough for a long time. It never carries more than the whole backlog.
-- The process's limit has to hold the backlog, and that room for each worker, and with batches as much again for the copy that's being made. Once the process is past about seven eighths of its limit, the runtime stops each such worker as it starts, and no job runs. Use `wait_for_backlog` to stay below that.
+- The process's limit has to hold the backlog, and that room for each worker, and with batches as much again for the copy that's being made. Once the process is past about seven eighths of its limit, the runtime stops workers however little they hold. That can lose jobs, or stop each worker as it starts, so that none runs. Use `wait_for_backlog` to stay below that.
 - A worker with too little room loses jobs, but leaves no key held. The next one needs no room for those keys to free them.
 
 ## Speed
