@@ -5,6 +5,7 @@ import keyorder { Outcome }
 import random
 import runtime
 import tasks
+import ../tests/support/counter { Counter }
 
 const worker_count = 3
 const caller_count = 4
@@ -15,16 +16,8 @@ data Count { retries: Int = 0, attempts: Int = 0, answer: Int? = none }
 
 locked port Jobs = keyorder.Executor<Int, Job>
 
-locked port Document = Counter { count_up, total }
-locked port FinishedCallers = Counter { count_up, total }
-type Counter { value: Int = 0 }
-
-fn Counter.count_up(edit self) -> Int {
-  @value += 1
-  @value
-}
-
-fn Counter.total(self) -> Int { @value }
+locked port Document = Counter
+locked port FinishedCallers = Counter
 
 locked port Answers = Numbers { add, all }
 type Numbers { numbers: List<Int> = [] }
@@ -44,13 +37,13 @@ fn handle(edit job: Job) -> Outcome {
   if job is :pauses_forever { return :retry_after(forever) }
   if job is :spins {
     spin(1s)
-    _ = Document.count_up()
+    _ = Document.add(1)
   }
 
   if edit job is :counts(count) {
     count.attempts += 1
     if count.attempts <= count.retries { return :retry_after(0s) }
-    count.answer = Document.count_up()
+    count.answer = Document.add(1)
   }
 
   :done
@@ -92,14 +85,14 @@ fn ask_many(caller: Int, ask_count: Int, does_withdraw: Bool) {
     Answers.add(answer)
   }
 
-  _ = FinishedCallers.count_up()
+  _ = FinishedCallers.add(1)
 }
 
 // No number may be missing, as one would be if a withdrawn job had finished.
 fn check_answers(ask_count: Int, does_withdraw: Bool) {
   with Jobs = keyorder.new<Int, Job>(),
-      Document = Counter {},
-      FinishedCallers = Counter {},
+      Document = Counter.new(),
+      FinishedCallers = Counter.new(),
       Answers = Numbers {} {
     tasks.limit_waits(2m, () => cores.each(caller_count + worker_count + 1, thread => {
       if thread < caller_count { return ask_many(thread, ask_count, does_withdraw) }
@@ -121,7 +114,7 @@ fn check_answers(ask_count: Int, does_withdraw: Bool) {
 
 // The slow jobs never wait, so the wake has to leave the worker's thread by itself.
 fn check_prompt_wake() {
-  with Jobs = keyorder.new<Int, Job>(), Document = Counter {} {
+  with Jobs = keyorder.new<Int, Job>(), Document = Counter.new() {
     keyorder.follow(Jobs, [1], :nothing, job => {
       for key in [1, 2] { keyorder.submit(Jobs, [key], :spins) }
       keyorder.close(Jobs)
@@ -164,7 +157,7 @@ fn withdraw_many(behind_count: Int) {
 }
 
 fn check_withdrawals_behind(behind_count: Int) {
-  with Jobs = keyorder.new<Int, Job>(), Document = Counter {} {
+  with Jobs = keyorder.new<Int, Job>(), Document = Counter.new() {
     keyorder.submit(Jobs, [1], :pauses_forever)
     for _ in 0..behind_count { keyorder.submit(Jobs, [1], :nothing) }
     cores.each(worker_count + 1, thread => {

@@ -4,22 +4,11 @@
 import cores
 import keyorder { Executor, Outcome }
 import tasks
+import ../tests/support/runs { RunLog, Runs, keep_working, own_keys }
 
 data Job { id: Int, sleep: Duration = 0s, is_greedy: Bool = false, text: Text = "" }
 
 locked port Jobs = Executor<Text, Job>
-
-locked port Diary = Runs { finish, finished }
-type Runs { ids: List<Int> = [] }
-
-fn Runs.finish(edit self, id: Int) { @ids.push(id) }
-
-fn Runs.finished(self) -> List<Int> { @ids }
-
-// Keys of 100 bytes, which no other job has.
-fn own_keys(id: Int, count: Int) -> List<Text> {
-  List.filled_by(count, index => "{id}.{index}".pad_end(100))
-}
 
 fn handle(edit job: Job) -> Outcome {
   if job.sleep > 0s { _ = tasks.sleep(job.sleep) }
@@ -27,27 +16,13 @@ fn handle(edit job: Job) -> Outcome {
     loop { job.text.add("more") }
   }
 
-  Diary.finish(job.id)
+  Runs.finish(job.id)
   :done
-}
-
-fn keep_working(memory: Int, restart_delay: Duration = 0s) {
-  loop {
-    tasks.isolated(
-      tasks.Limits { memory },
-      f: () => keyorder.work(Jobs, handle),
-    ) catch tasks.StopReport(_) {
-      _ = tasks.sleep(restart_delay)
-      continue
-    }
-
-    return
-  }
 }
 
 // Returns how many jobs were abandoned.
 fn check_all_ended(name: Str, job_count: Int) -> Int {
-  ids = Diary.finished()
+  ids = Runs.finished()
   abandoned_count = keyorder.abandoned_count(Jobs)
   Console.print("{name}: {ids.size} finished, {abandoned_count} abandoned")
   if Set.of(ids).size != ids.size { panic("a job ran twice") }
@@ -58,7 +33,7 @@ fn check_all_ended(name: Str, job_count: Int) -> Int {
 }
 
 fn carry_many_keys(memory: Int) {
-  with Jobs = keyorder.new<Text, Job>(), Diary = Runs {} {
+  with Jobs = keyorder.new<Text, Job>(), Runs = RunLog.new() {
     for id in 0..192 {
       keyorder.submit(Jobs, own_keys(id, 80), Job {
         id,
@@ -74,7 +49,7 @@ fn carry_many_keys(memory: Int) {
       }
 
       _ = tasks.sleep(30ms * thread)
-      keep_working(memory, restart_delay: 100ms)
+      keep_working(tasks.Limits { memory }, 100ms, () => keyorder.work(Jobs, handle))
     }))
 
     _ = check_all_ended("many keys in {memory >> 10} KB", 193)
@@ -83,11 +58,13 @@ fn carry_many_keys(memory: Int) {
 
 fn finish_jobs(worker_count: Int, memory: Int) {
   keyorder.close(Jobs)
-  tasks.limit_waits(2m, () => cores.each(worker_count, _ => keep_working(memory)))
+  tasks.limit_waits(2m, () => cores.each(worker_count, _ => {
+    keep_working(tasks.Limits { memory }, work: () => keyorder.work(Jobs, handle))
+  }))
 }
 
 fn run_good_jobs(is_batched: Bool, worker_count: Int, memory: Int, sleep: Duration) {
-  with Jobs = keyorder.new<Text, Job>(is_batched: is_batched), Diary = Runs {} {
+  with Jobs = keyorder.new<Text, Job>(is_batched: is_batched), Runs = RunLog.new() {
     for id in 0..100_000 {
       keyorder.submit(Jobs, own_keys(id, 10), Job {
         id,
@@ -103,7 +80,7 @@ fn run_good_jobs(is_batched: Bool, worker_count: Int, memory: Int, sleep: Durati
 }
 
 fn run_greedy_jobs() {
-  with Jobs = keyorder.new<Text, Job>(is_batched: false), Diary = Runs {} {
+  with Jobs = keyorder.new<Text, Job>(is_batched: false), Runs = RunLog.new() {
     ids = List.filled_by(10_000, index => index + 1)
     for id in ids {
       keyorder.submit(Jobs, ["{id % 7}"], Job {
@@ -116,7 +93,7 @@ fn run_greedy_jobs() {
     finish_jobs(3, 512 << 10)
     _ = check_all_ended("greedy jobs", ids.size)
     good_ids = ids.filter(id => id % 100 != 0)
-    if Diary.finished().sorted_by(id => id % 7) != good_ids.sorted_by(id => id % 7) {
+    if Runs.finished().sorted_by(id => id % 7) != good_ids.sorted_by(id => id % 7) {
       panic("a good job was lost, or is out of order")
     }
   }

@@ -5,6 +5,7 @@ import cores
 import keyorder { Outcome }
 import random
 import tasks
+import ../tests/support/runs { RunLog, Runs, keep_working }
 
 const key_count = 1000
 const thread_count = 4
@@ -25,13 +26,12 @@ data Trial {
 locked port Jobs = keyorder.Executor<Int, Job>
 
 // A panic in one of these methods ends the program, and so fails the test.
-locked port Documents = Versions { begin, end, note_stop, counts }
+locked port Documents = Versions { begin, end, finished_count }
 
 type Versions {
   latest: List<Int> = List.filled(key_count, -1),
   is_in_use: List<Bool> = List.filled(key_count, false),
-  finished_count: Int = 0,
-  stop_count: Int = 0,
+  finishes: Int = 0,
 }
 
 fn Versions.begin(edit self, keys: [Int]) {
@@ -44,12 +44,10 @@ fn Versions.end(edit self, keys: [Int], finished_id: Int?) {
   id = finished_id else return
   if keys.any(key => @latest[key] >= id) { panic("a job is out of order, or ran twice") }
   for key in keys { @latest[key] = id }
-  @finished_count += 1
+  @finishes += 1
 }
 
-fn Versions.note_stop(edit self) { @stop_count += 1 }
-
-fn Versions.counts(self) -> (Int, Int) { (@finished_count, @stop_count) }
+fn Versions.finished_count(self) -> Int { @finishes }
 
 unique type Draft { keys: List<Int> } cleanup Documents.end(keys, none)
 
@@ -80,27 +78,19 @@ fn submit_jobs(trial: Trial) {
   keyorder.close(Jobs)
 }
 
-fn keep_working(trial: Trial) {
-  loop {
-    tasks.isolated(trial.limits, f: () => {
-      tasks.each_index(trial.workers_per_unit, _ => keyorder.work(Jobs, handle))
-    }) catch tasks.StopReport(_) {
-      Documents.note_stop()
-      continue
-    }
-
-    return
-  }
-}
-
 // Returns how many jobs were abandoned, and how many workers were stopped.
 fn run(trial: Trial) -> (Int, Int) {
-  with Jobs = keyorder.new<Int, Job>(is_batched: trial.is_batched), Documents = Versions {} {
+  with Jobs = keyorder.new<Int, Job>(is_batched: trial.is_batched),
+      Documents = Versions {},
+      Runs = RunLog.new() {
     tasks.limit_waits(2m, () => cores.each(thread_count, thread => {
-      if thread == 0 { submit_jobs(trial) } else { keep_working(trial) }
+      if thread == 0 { return submit_jobs(trial) }
+      keep_working(trial.limits, work: () => {
+        tasks.each_index(trial.workers_per_unit, _ => keyorder.work(Jobs, handle))
+      })
     }))
 
-    (finished_count, stop_count) = Documents.counts()
+    (finished_count, stop_count) = (Documents.finished_count(), Runs.stop_count())
     abandoned_count = keyorder.abandoned_count(Jobs)
     missing_count = trial.job_count - finished_count
     Console.print(

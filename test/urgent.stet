@@ -3,18 +3,14 @@
 import cores
 import keyorder { Outcome }
 import tasks
+import ../tests/support/counter { Counter }
 
 // An urgent job is given the count of the ordinary jobs that began before it.
 type Job = spins(Duration) | urgent(Int?)
 
 locked port Jobs = keyorder.Executor<Int, Job>
 
-locked port Begun = Counter { count_up, total }
-type Counter { value: Int = 0 }
-
-fn Counter.count_up(edit self) { @value += 1 }
-
-fn Counter.total(self) -> Int { @value }
+locked port Begun = Counter
 
 data Load { name: Text, key_count: Int, jobs_per_key: Int = 1, work: Duration, worker_count: Int }
 
@@ -23,7 +19,7 @@ data Wait { until_begun: Int, until_fate: Int }
 
 fn handle(edit job: Job) -> Outcome {
   if job is :spins(time) {
-    Begun.count_up()
+    _ = Begun.add(1)
     ends = Clock.monotonic() + time
     while Clock.monotonic() < ends {}
   } else {
@@ -43,7 +39,7 @@ fn follow_one() -> Wait {
 
 // Follows 21 urgent jobs, one after another, while the workers run a backlog.
 fn check_waits(load: Load, is_prompt: concurrent fn([Wait]) -> Bool) {
-  with Jobs = keyorder.new<Int, Job>(), Begun = Counter {} {
+  with Jobs = keyorder.new<Int, Job>(), Begun = Counter.new() {
     for _ in 0..load.jobs_per_key {
       for key in 0..load.key_count { keyorder.submit(Jobs, [key], :spins(load.work)) }
     }

@@ -10,22 +10,22 @@ data Job { id: Int, keys: List<Int> }
 locked port Jobs = Executor<Int, Job>
 
 // Records the jobs in the order that they began, and checks that none begins beside a rival.
-locked port Diary = Runs { begin, end, all }
-type Runs { ids: List<Int> = [], busy_keys: Set<Int> = Set() }
+locked port Diary = Starts { begin, end, all }
+type Starts { ids: List<Int> = [], busy_keys: Set<Int> = Set() }
 
-fn Runs.begin(edit self, job: Job) {
+fn Starts.begin(edit self, job: Job) {
   expect not job.keys.any(key => @busy_keys.has(key))
   @busy_keys.extend(job.keys)
   @ids.push(job.id)
 }
 
-fn Runs.end(edit self, job: Job) {
+fn Starts.end(edit self, job: Job) {
   for key in job.keys { @busy_keys.swap_remove(key) }
 }
 
-fn Runs.all(self) -> List<Int> { @ids }
+fn Starts.all(self) -> List<Int> { @ids }
 
-with Jobs = keyorder.new<Int, Job>(4), Diary = Runs {}
+with Jobs = keyorder.new<Int, Job>(4), Diary = Starts {}
 
 // One job in ten names a second key.
 fn keys_of(id: Int, key_count: Int) -> List<Int> {

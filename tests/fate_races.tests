@@ -5,6 +5,7 @@ import cores
 import keyorder { Executor, Fate, Following, Outcome }
 import sim
 import tasks
+import ./support/runs { RunLog, Runs, keep_working }
 
 type Name = a | b | c
 type Few = Int where 0 <= it <= 2
@@ -38,7 +39,7 @@ fn Events.record(edit self, id: Int, event: Event) { @events.push((id, event)) }
 
 fn Events.all(self) -> List<(Int, Event)> { @events }
 
-with Jobs = keyorder.new<Name, Job>(3), Diary = Events {}
+with Jobs = keyorder.new<Name, Job>(3), Diary = Events {}, Runs = RunLog.new()
 
 unique type Draft { id: Int } cleanup undo(id)
 
@@ -61,12 +62,6 @@ fn handle(edit job: Job) -> Outcome {
   draft.cancel_cleanup()
   Diary.record(job.id, if is_last { :finished } else { :paused })
   if is_last { :done } else { :retry_after(1ms) }
-}
-
-fn keep_working() {
-  loop {
-    return tasks.isolated(() => keyorder.work(Jobs, handle)) catch tasks.StopReport(_) { continue }
-  }
 }
 
 fn act_as_follower(id: Int, plan: Plan, job: Following) {
@@ -144,7 +139,7 @@ test "each followed job has one true fate, and the others keep their order" (
   set_time_limit(120s)
   sim.allow_panics(2 * plans.size)
   simulate(only: [], () => tasks.limit_waits(1h, () => cores.each(2 + more_workers, thread => {
-    if thread > 0 { return keep_working() }
+    if thread > 0 { return keep_working(work: () => keyorder.work(Jobs, handle)) }
     tasks.each_index(plans.size, id => call(id, plans[id]))
 
     // Closing wakes the workers, which could hide a wake that was missed.

@@ -4,35 +4,25 @@ import cores
 import keyorder { Executor, Fate, Following, Outcome }
 import sim
 import tasks
+import ./support/counter { Counter }
+import ./support/runs { RunLog, Runs }
 
 // A job pauses for `pause` before each of its retries, and each attempt takes `work`.
 data Job { id: Int, work: Duration = 0s, retries: Int = 0, pause: Duration = 1h, answer: Int = 0 }
 
 locked port Jobs = Executor<Int, Job>
 
-locked port Diary = Runs { finish, finished, count_up, add_workers, worker_count }
-type Runs { ids: List<Int> = [], counter: Int = 0, workers: Int = 0 }
+locked port Answers = Counter
+locked port Workers = Counter
 
-fn Runs.finish(edit self, id: Int) { @ids.push(id) }
-
-fn Runs.finished(self) -> List<Int> { @ids }
-
-fn Runs.count_up(edit self) -> Int {
-  @counter += 1
-  @counter
-}
-
-fn Runs.add_workers(edit self, count: Int) { @workers += count }
-
-fn Runs.worker_count(self) -> Int { @workers }
-
-with Jobs = keyorder.new<Int, Job>(), Diary = Runs {}
+with Jobs = keyorder.new<Int, Job>(), Runs = RunLog.new()
+with Answers = Counter.new(), Workers = Counter.new()
 
 fn handle(edit job: Job) -> Outcome {
   if job.work > 0s { _ = tasks.sleep(job.work) }
   job.answer += 1
   if job.answer <= job.retries { return :retry_after(job.pause) }
-  Diary.finish(job.id)
+  Runs.finish(job.id)
   :done
 }
 
@@ -48,9 +38,9 @@ fn beside_workers<E: Copy>(worker_count: Int, caller: concurrent fn() fails E) {
       return keyorder.close(Jobs)
     }
 
-    Diary.add_workers(1)
+    _ = Workers.add(1)
     keyorder.work(Jobs, handle)
-    Diary.add_workers(-1)
+    _ = Workers.add(-1)
   }))
 }
 
@@ -72,7 +62,7 @@ test "four callers get the answers from 1 to 4,000, beside a stream of other job
       lists
     },
     () => cores.each(3, _ => keyorder.work(Jobs, (edit job) => {
-      if job.id == 1 { job.answer = Diary.count_up() }
+      if job.id == 1 { job.answer = Answers.add(1) }
       :done
     })),
   )
@@ -88,11 +78,11 @@ test "a follower is told at once, though its worker has slow jobs next" {
     keyorder.submit(Jobs, [2], Job { id: 3, work: 1s })
     simulate(only: [], () => beside_workers(1, () => {
       expect keyorder.wait_for_fate(Jobs, a) == :done(Job { id: 1, answer: 1 })
-      expect Diary.finished() == [1]
+      expect Runs.finished() == [1]
     }))
   })
 
-  expect Diary.finished() == [1, 3, 2]
+  expect Runs.finished() == [1, 3, 2]
 }
 
 test "a follower on the worker's own thread is told before the next job, which never waits" {
@@ -102,7 +92,7 @@ test "a follower on the worker's own thread is told before the next job, which n
     tasks.all(
       () => {
         _ = keyorder.wait_for_fate(Jobs, a)
-        expect Diary.finished() == [1]
+        expect Runs.finished() == [1]
       },
       () => keyorder.work(Jobs, handle),
     )
@@ -123,14 +113,14 @@ test "a pause settles nothing, and a wait that times out or is canceled can be m
     expect 2h <= Clock.monotonic() - start < 2h + 1s
   }))
 
-  expect Diary.finished() == [1, 2]
+  expect Runs.finished() == [1, 2]
 }
 
 test "a job's keys pass on while its follower is busy, and its fate is kept" {
   beside_workers(1, () => keyorder.follow(Jobs, [1, 2, 1], Job { id: 1 }, job => {
     keyorder.submit(Jobs, [2], Job { id: 2 })
     keyorder.wait_for_backlog(Jobs, 0)
-    expect Diary.finished() == [1, 2] and keyorder.active_key_count(Jobs) == 0
+    expect Runs.finished() == [1, 2] and keyorder.active_key_count(Jobs) == 0
     expect keyorder.wait_for_fate(Jobs, job) == :done(Job { id: 1, answer: 1 })
   }))
 }
@@ -146,7 +136,7 @@ test "a followed job that retries at once lets the jobs that are ready go first"
     handle(edit job)
   })
 
-  expect Diary.finished() == [2, 1]
+  expect Runs.finished() == [2, 1]
 }
 
 test "a canceled worker begins no followed job" {
@@ -154,7 +144,7 @@ test "a canceled worker begins no followed job" {
   keyorder.submit(Jobs, [1], Job { id: 1, work: 1h })
   keyorder.follow(Jobs, [2], Job { id: 2 }, _ => {})
   expect tasks.limit_waits(1s, () => keyorder.work(Jobs, handle)) fails :timed_out
-  expect Diary.finished() == [1] and keyorder.unfinished_count(Jobs) == 1
+  expect Runs.finished() == [1] and keyorder.unfinished_count(Jobs) == 1
 }
 
 locked port OtherJobs = Executor<Int, Job>
@@ -192,15 +182,15 @@ test "withdrawing a job frees its other key at once, though the job ahead of it 
       keyorder.submit(Jobs, [2], Job { id: x })
       keyorder.submit(Jobs, [1], Job { id: y })
       _ = tasks.sleep(1m)
-      expect Diary.finished().is_empty()
+      expect Runs.finished().is_empty()
       expect withdraw_and_wait(job) == :withdrawn(Job { id: w })
     })
 
     _ = tasks.sleep(1m)
-    expect Diary.finished() == [x] and counts() == (2, 1)
+    expect Runs.finished() == [x] and counts() == (2, 1)
   }))
 
-  expect Diary.finished() == [x, p, y]
+  expect Runs.finished() == [x, p, y]
 }
 
 test "withdrawing a paused job lets a closed executor finish without waiting for the pause" {
@@ -217,10 +207,10 @@ test "withdrawing a paused job lets a closed executor finish without waiting for
 
     // The workers have to be woken by the withdrawal, and not by the next `close`.
     _ = tasks.sleep(1s)
-    expect Diary.worker_count() == 0
+    expect Workers.total() == 0
   }))
 
-  expect Clock.monotonic() - start < 3s and Diary.finished().size == Int(has_job_behind)
+  expect Clock.monotonic() - start < 3s and Runs.finished().size == Int(has_job_behind)
   expect counts() == (0, 0) and keyorder.abandoned_count(Jobs) == 0
   expect fate_of([1], Job { id: 3 }) fails keyorder.Closed {}
 }
@@ -239,7 +229,7 @@ fn follow_from(id: Int) {
         _ = tasks.sleep(2s)
         expect withdraw_and_wait(following)
           == if id == 1 { :done(Job { id, answer: 1 }) } else { :withdrawn(job) }
-        expect Diary.finished() == [1]
+        expect Runs.finished() == [1]
       },
     ).0,
   )
@@ -255,7 +245,7 @@ test "of ten followed jobs on a key, three are withdrawn while the second runs" 
     () => follow_from(1),
   )
 
-  expect Diary.finished() == [1, 2, 4, 5, 6, 8, 9]
+  expect Runs.finished() == [1, 2, 4, 5, 6, 8, 9]
 }
 
 test "a canceled caller can withdraw a ready job and take its fate, with no worker" {
@@ -299,7 +289,7 @@ test "a withdrawn job isn't held up by a slow or paused job that would have shar
     expect withdraw_and_wait(job) == :withdrawn(Job { id: 3 }) and counts() == (2, 1)
   }))
 
-  expect Diary.finished() == [1, 2, 4]
+  expect Runs.finished() == [1, 2, 4]
 }
 
 test "an attempt that's running is the last, even if the follower then leaves" {
@@ -319,7 +309,7 @@ test "an attempt that's running is the last, even if the follower then leaves" {
     keyorder.withdraw(Jobs, job)
   }))
 
-  expect Diary.finished() == if slow.retries == 0 { [1, 2] } else { [2] }
+  expect Runs.finished() == if slow.retries == 0 { [1, 2] } else { [2] }
   expect counts() == (0, 0)
 }
 
@@ -338,5 +328,5 @@ test "a worker that's kept busy by followed jobs still takes a turn that's stuck
     keyorder.work(Jobs, handle)
   })
 
-  expect Diary.finished()[..10].has(2)
+  expect Runs.finished()[..10].has(2)
 }

@@ -5,30 +5,20 @@ import keyorder { Executor, Fate, Outcome }
 import random
 import sim
 import tasks
+import ./support/runs { RunLog, Runs, try_working }
 
 data Job { id: Int, keys: List<Int>, retries: Int = 0, is_slow: Bool = false, payload: Text = "" }
 
 locked port Jobs = Executor<Int, Job>
 
-locked port Diary = Runs { finish, finished, note_stop, stop_count }
-type Runs { ids: List<Int> = [], stops: Int = 0 }
-
-fn Runs.finish(edit self, id: Int) { @ids.push(id) }
-
-fn Runs.finished(self) -> List<Int> { @ids }
-
-fn Runs.note_stop(edit self) { @stops += 1 }
-
-fn Runs.stop_count(self) -> Int { @stops }
-
-with Jobs = keyorder.new<Int, Job>(4), Diary = Runs {}
+with Jobs = keyorder.new<Int, Job>(4), Runs = RunLog.new()
 
 fn handle(edit job: Job) -> Outcome {
   // This lets the other workers take what's left of the batch.
   if job.is_slow { _ = tasks.sleep(1ms) }
   job.retries -= 1
   if job.retries >= 0 { return :retry_after(1ms) }
-  Diary.finish(job.id)
+  Runs.finish(job.id)
   :done
 }
 
@@ -46,9 +36,7 @@ fn draw_jobs(edit rng: random.Rng, count: Int) -> List<Job> {
 fn work_under_limits(limits_of_threads: [List<tasks.Limits>]) {
   tasks.limit_waits(1h, () => cores.each(limits_of_threads.size, thread => {
     for limits in limits_of_threads[thread] {
-      tasks.isolated(limits, f: () => keyorder.work(Jobs, handle)) catch tasks.StopReport(_) {
-        Diary.note_stop()
-      }
+      _ = try_working(limits, () => keyorder.work(Jobs, handle))
     }
 
     keyorder.work(Jobs, handle)
@@ -66,14 +54,14 @@ fn run_all(jobs: [Job], limits_of_threads: [List<tasks.Limits>]) {
 // A job that's missing is counted. One that finished is counted only if its worker was stopped as
 // the handler returned.
 fn expect_rules_held(jobs: [Job]) {
-  ids = Diary.finished()
+  ids = Runs.finished()
   expect Set.of(ids).size == ids.size
   var latest = Map<Int, Int>()
   for id in ids {
     for key in jobs[id].keys { expect (latest.put(key, id) else 0) <= id }
   }
 
-  expect 0 <= keyorder.abandoned_count(Jobs) - (jobs.size - ids.size) <= Diary.stop_count()
+  expect 0 <= keyorder.abandoned_count(Jobs) - (jobs.size - ids.size) <= Runs.stop_count()
   expect keyorder.unfinished_count(Jobs) == 0 and keyorder.active_key_count(Jobs) == 0
 }
 
@@ -85,7 +73,7 @@ test "a limit on CPU time costs one job at most, whenever it strikes" (seed: u32
   }))
 
   expect_rules_held(jobs)
-  expect keyorder.abandoned_count(Jobs) <= Diary.stop_count()
+  expect keyorder.abandoned_count(Jobs) <= Runs.stop_count()
 }
 
 test "a limit on memory keeps the order and frees every key, whenever it strikes" (seed: u32) {
@@ -143,12 +131,12 @@ test "a limit costs one followed job at most, and just that one's fate is abando
   expect_rules_held(jobs)
   for id, fate in fates.reversed() {
     expect fate is :abandoned
-      or (fate == :done(Job { ..jobs[id], retries: -1 }) and Diary.finished().has(id))
+      or (fate == :done(Job { ..jobs[id], retries: -1 }) and Runs.finished().has(id))
   }
 
   expect fates.count(fate => fate is :abandoned)
     == keyorder.abandoned_count(Jobs)
-    <= Diary.stop_count()
+    <= Runs.stop_count()
 }
 
 test "a limit loses no more when urgent jobs have the workers carry their batches back" (
@@ -181,5 +169,5 @@ test "a limit loses no more when urgent jobs have the workers carry their batche
   )
 
   expect_rules_held(jobs)
-  if is_cpu { expect keyorder.abandoned_count(Jobs) <= Diary.stop_count() }
+  if is_cpu { expect keyorder.abandoned_count(Jobs) <= Runs.stop_count() }
 }

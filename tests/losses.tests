@@ -6,23 +6,13 @@ import keyorder { Executor, Outcome }
 import random
 import sim
 import tasks
+import ./support/runs { RunLog, Runs, try_working }
 
 data Job { id: Int, keys: List<Text>, text: Text, retries: Int, is_slow: Bool, is_greedy: Bool }
 
 locked port Jobs = Executor<Text, Job>
 
-locked port Diary = Runs { finish, finished, note_stop, stop_count }
-type Runs { ids: List<Int> = [], stops: Int = 0 }
-
-fn Runs.finish(edit self, id: Int) { @ids.push(id) }
-
-fn Runs.finished(self) -> List<Int> { @ids }
-
-fn Runs.note_stop(edit self) { @stops += 1 }
-
-fn Runs.stop_count(self) -> Int { @stops }
-
-with Diary = Runs {}
+with Runs = RunLog.new()
 
 fn handle(edit job: Job) -> Outcome {
   // This lets the other workers take what's left of a batch.
@@ -30,7 +20,7 @@ fn handle(edit job: Job) -> Outcome {
   if job.is_greedy { job.text = "x".repeat(64 << 20) }
   job.retries -= 1
   if job.retries >= 0 { return :retry_after(1ms) }
-  Diary.finish(job.id)
+  Runs.finish(job.id)
   :done
 }
 
@@ -76,19 +66,13 @@ fn run_all(jobs: [Job], limits_of_threads: [List<tasks.Limits>]) {
   tasks.limit_waits(1h, () => cores.each(limits_of_threads.size + 1, thread => {
     if thread == 0 { return submit_all(jobs) }
     var limits = Deque.of(limits_of_threads[thread - 1])
-    loop {
-      tasks.isolated(limits[0], f: () => keyorder.work(Jobs, handle)) catch tasks.StopReport(_) {
-        Diary.note_stop()
-        if limits.size > 1 { _ = limits.pop_front() }
-        continue
-      }
-
-      return
+    while not try_working(limits[0], () => keyorder.work(Jobs, handle)) {
+      if limits.size > 1 { _ = limits.pop_front() }
     }
   }))
 
   var latest = Map<Text, Int>()
-  for id in Diary.finished() {
+  for id in Runs.finished() {
     for key in jobs[id].keys { expect (latest.put(key, id) else 0) <= id }
   }
 
@@ -96,8 +80,8 @@ fn run_all(jobs: [Job], limits_of_threads: [List<tasks.Limits>]) {
 }
 
 fn expect_only_greedy_jobs_lost(jobs: [Job]) {
-  expect Diary.finished().sorted() == jobs.filter(job => not job.is_greedy).map(job => job.id)
-  expect keyorder.abandoned_count(Jobs) == Diary.stop_count() == jobs.count(job => job.is_greedy)
+  expect Runs.finished().sorted() == jobs.filter(job => not job.is_greedy).map(job => job.id)
+  expect keyorder.abandoned_count(Jobs) == Runs.stop_count() == jobs.count(job => job.is_greedy)
 }
 
 // What a worker needs for itself.
@@ -133,9 +117,9 @@ test "with less room or time than that, a stop costs one job at most" (seed: u32
 
   with Jobs = new_unbatched(edit rng) {
     run_all(jobs, limits)
-    ids = Diary.finished()
+    ids = Runs.finished()
     expect Set.of(ids).size == ids.size
-    expect jobs.size - ids.size <= keyorder.abandoned_count(Jobs) <= Diary.stop_count()
+    expect jobs.size - ids.size <= keyorder.abandoned_count(Jobs) <= Runs.stop_count()
   }
 }
 

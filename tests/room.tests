@@ -6,44 +6,16 @@ import keyorder { Executor, Outcome }
 import random
 import sim
 import tasks
+import ./support/runs { RunLog, Runs, keep_working, own_keys, try_working }
 
 locked port Jobs = Executor<Text, Int>
 
-locked port Diary = Runs { finish, finished, note_stop, stop_count }
-type Runs { ids: List<Int> = [], stops: Int = 0 }
-
-fn Runs.finish(edit self, id: Int) { @ids.push(id) }
-
-fn Runs.finished(self) -> List<Int> { @ids }
-
-fn Runs.note_stop(edit self) { @stops += 1 }
-
-fn Runs.stop_count(self) -> Int { @stops }
-
-with Jobs = keyorder.new<Text, Int>(), Diary = Runs {}
-
-// Keys of 100 bytes, which no other job has.
-fn own_keys(id: Int, count: Int) -> List<Text> {
-  List.filled_by(count, index => "{id}.{index}".pad_end(100))
-}
+with Jobs = keyorder.new<Text, Int>(), Runs = RunLog.new()
 
 fn run(id: Int, time: Duration) -> Outcome {
   if time > 0s { _ = tasks.sleep(time) }
-  Diary.finish(id)
+  Runs.finish(id)
   :done
-}
-
-// Starts a worker again 100 ms after each stop, until it returns.
-fn keep_working(memory: Int, work: concurrent fn() fails tasks.CancelReason) {
-  loop {
-    tasks.isolated(tasks.Limits { memory }, f: work) catch tasks.StopReport(_) {
-      Diary.note_stop()
-      _ = tasks.sleep(100ms)
-      continue
-    }
-
-    return
-  }
 }
 
 test "workers that are stopped as they carry many keys still end every job, and free every key" {
@@ -59,12 +31,12 @@ test "workers that are stopped as they carry many keys still end every job, and 
     }
 
     _ = tasks.sleep(30ms * thread)
-    keep_working(memory, () => keyorder.work(Jobs, (edit id) => {
+    keep_working(tasks.Limits { memory }, 100ms, () => keyorder.work(Jobs, (edit id) => {
       run(id, if id is 0 | 64 { 300ms } else { 0s })
     }))
   }))
 
-  ids = Diary.finished()
+  ids = Runs.finished()
   expect Set.of(ids).size == ids.size == 193 - keyorder.abandoned_count(Jobs) and ids.has(192)
   expect keyorder.unfinished_count(Jobs) == 0 and keyorder.active_key_count(Jobs) == 0
 }
@@ -103,16 +75,17 @@ test "workers with room for one small job free every key, whatever the stopped o
     }
 
     for memory in rooms[thread] {
-      tasks.isolated(tasks.Limits { memory }, f: () => keyorder.work(Jobs, (edit id) => {
+      _ = try_working(tasks.Limits { memory }, () => keyorder.work(Jobs, (edit id) => {
         if id % 60 == bad_at { panic("a bad job") }
         run(id, if id % 20 == slow_at { 1ms } else { 0s })
-      })) catch tasks.StopReport(_) {}
+      }))
     }
 
-    keep_working(least_room, () => keyorder.work(Jobs, (edit id) => run(id, 0s)))
+    limits = tasks.Limits { memory: least_room }
+    keep_working(limits, 100ms, () => keyorder.work(Jobs, (edit id) => run(id, 0s)))
   }))
 
-  ids = Diary.finished()
+  ids = Runs.finished()
   expect Set.of(ids).size == ids.size >= job_count + 1 - keyorder.abandoned_count(Jobs)
   expect ids.last() == -1
   expect keyorder.unfinished_count(Jobs) == 0 and keyorder.active_key_count(Jobs) == 0

@@ -5,6 +5,7 @@ import cores
 import keyorder { Executor, Outcome }
 import sim
 import tasks
+import ./support/runs { RunLog, Runs, keep_working }
 
 type Name = a | b | c | d
 type Few = Int where 0 <= it <= 2
@@ -28,7 +29,7 @@ fn Events.record(edit self, id: Int, event: Event) { @events.push((id, event)) }
 
 fn Events.all(self) -> List<(Int, Event)> { @events }
 
-with Jobs = keyorder.new<Name, Job>(3), Diary = Events {}
+with Jobs = keyorder.new<Name, Job>(3), Diary = Events {}, Runs = RunLog.new()
 
 // What a handler has half done.
 unique type Draft { id: Int, undo_ms: Int } cleanup undo(id, undo_ms)
@@ -48,19 +49,6 @@ fn handle(edit job: Job) -> Outcome {
   draft.cancel_cleanup()
   Diary.record(job.id, :returned)
   if is_last { :done } else { :retry_after(1ms) }
-}
-
-// Runs some workers as tasks of one unit, so a panic stops them all. They're then replaced.
-fn keep_working(worker_count: Int) {
-  loop {
-    tasks.isolated(
-      () => tasks.each_index(worker_count, _ => keyorder.work(Jobs, handle))
-    ) catch tasks.StopReport(_) {
-      continue
-    }
-
-    return
-  }
 }
 
 fn expect_rules_held(plans: [Plan]) {
@@ -94,7 +82,9 @@ fn run_and_check(plans: [Plan], more_threads: Few, shares_unit: Bool) {
   for id, plan in plans { keyorder.submit(Jobs, plan.keys, Job { id, plan }) }
   keyorder.close(Jobs)
   simulate(only: [], () => tasks.limit_waits(1h, () => cores.each(1 + more_threads, _ => {
-    keep_working(if shares_unit { 2 } else { 1 })
+    // Workers that are tasks of one unit are all stopped by one panic, and then replaced.
+    worker_count = if shares_unit { 2 } else { 1 }
+    keep_working(work: () => tasks.each_index(worker_count, _ => keyorder.work(Jobs, handle)))
   })))
 
   expect_rules_held(plans)
