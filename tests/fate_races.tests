@@ -5,6 +5,7 @@ import cores
 import keyorder { Executor, Fate, Following, Outcome }
 import sim
 import tasks
+import ./support/diary { Diary, Draft, Event, Events }
 import ./support/runs { RunLog, Runs, keep_working }
 
 type Name = a | b | c
@@ -30,36 +31,29 @@ data Job { id: Int, plan: Plan, attempts: Int = 0 }
 
 locked port Jobs = Executor<Name, Job>
 
-// Records what happens on every thread, in one order.
-locked port Diary = Events { record, all }
-type Events { events: List<(Int, Event)> = [] }
-type Event = submitted | began | paused | finished | undone | withdrew | told(Fate<Job>)
+// The fate that each follower was told.
+locked port Fates = ToldFates { record, of_job }
+type ToldFates { fates: Map<Int, Fate<Job>> = Map() }
 
-fn Events.record(edit self, id: Int, event: Event) { @events.push((id, event)) }
+fn ToldFates.record(edit self, id: Int, take fate: Fate<Job>) { @fates[id] = fate }
 
-fn Events.all(self) -> List<(Int, Event)> { @events }
+fn ToldFates.of_job(self, id: Int) -> Fate<Job>? { @fates.get(id) }
 
-with Jobs = keyorder.new<Name, Job>(3), Diary = Events {}, Runs = RunLog.new()
-
-unique type Draft { id: Int } cleanup undo(id)
-
-fn undo(id: Int) {
-  _ = tasks.sleep(1ms)
-  Diary.record(id, :undone)
-}
+with Jobs = keyorder.new<Name, Job>(3), Diary = Events.new(), Runs = RunLog.new()
+with Fates = ToldFates {}
 
 fn pass_time(ms: Int) {
   if ms > 0 { _ = tasks.sleep(1ms * ms) }
 }
 
 fn handle(edit job: Job) -> Outcome {
-  draft = Draft { id: job.id }
-  Diary.record(job.id, :began)
+  draft = Draft.new(job.id, 1ms)
+  Diary.record(job.id, :began(job.attempts))
   pass_time(job.plan.work_ms)
   job.attempts += 1
   is_last = job.attempts > job.plan.retries
   if is_last and job.plan.is_bad { panic("a bad job") }
-  draft.cancel_cleanup()
+  draft.keep()
   Diary.record(job.id, if is_last { :finished } else { :paused })
   if is_last { :done } else { :retry_after(1ms) }
 }
@@ -73,7 +67,9 @@ fn act_as_follower(id: Int, plan: Plan, job: Following) {
   }
 
   if plan.caller is :waits | :withdraws {
-    Diary.record(id, :told(keyorder.wait_for_fate(Jobs, job)))
+    fate = keyorder.wait_for_fate(Jobs, job)
+    Diary.record(id, :told)
+    Fates.record(id, fate)
   }
 }
 
@@ -96,7 +92,7 @@ fn call(id: Int, plan: Plan) {
 }
 
 fn expect_true_fate(id: Int, plan: Plan, seen: [Event]) {
-  record = Job { id, plan, attempts: seen.count(event => event is :began) }
+  record = Job { id, plan, attempts: seen.count(event => event is :began(_)) }
   endings = seen.filter(event => event is :finished | :undone)
   expect endings.size <= 1
     and record.attempts == seen.count(event => event is :paused) + endings.size
@@ -108,21 +104,20 @@ fn expect_true_fate(id: Int, plan: Plan, seen: [Event]) {
   }
 
   if plan.caller is not :waits | :withdraws { return }
-  expect seen.last() == :told(match endings {
-    [] => :withdrawn(record)
-    [:finished] => :done(record)
-    else => :abandoned
-  })
+  expect seen.last() == :told
+    and Fates.of_job(id) == some(match endings {
+      [] => :withdrawn(record)
+      [:finished] => :done(record)
+      else => :abandoned
+    })
 }
 
 fn expect_rules_held(plans: [Plan]) {
   events = Diary.all()
-  for id, plan in plans {
-    expect_true_fate(id, plan, events.filter(((each, _)) => each == id).map(((_, event)) => event))
-  }
+  for id, plan in plans { expect_true_fate(id, plan, Diary.of_job(id)) }
 
   // All that a job does on a key, its cleanup too, comes before anything of the next job's.
-  runs = events.filter(((_, event)) => event is :began | :paused | :finished | :undone)
+  runs = events.filter(((_, event)) => event is :began(_) | :paused | :finished | :undone)
   for key in Name.all {
     ids = runs.map(((id, _)) => id).filter(id => plans[id].keys.has(key))
     expect ids.map(id => events.find((id, :submitted)) else panic("it ran unasked")).is_sorted()

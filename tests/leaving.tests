@@ -2,32 +2,20 @@
 // dropped.
 
 import cores
-import keyorder { Executor, Following, Outcome }
+import keyorder { Following }
 import runtime
 import sim
 import tasks
-
-unique type Upload { id: Int } cleanup discard(id)
-
-fn discard(id: Int) { Console.print("dropped {id}") }
-
-fn events() -> List<Text> { Console.print.calls.map(call => call.args.t) }
-
-locked port Uploads = Executor<Int, Upload>
+import ./support/uploads { Upload, Uploads, printed, send }
 
 with Uploads = keyorder.new<Int, Upload>()
-
-fn handle(edit upload: Upload) -> Outcome {
-  Console.print("ran {upload.id}")
-  :done
-}
 
 type Exit = returns | fails_early | is_canceled | panics
 data Gone {}
 
 // Follows a job on key 1, calls `f`, and then leaves.
 fn follow_and_leave(id: Int, exit: Exit, f: concurrent fn(Following)) {
-  tasks.isolated(() => keyorder.follow(Uploads, [1], Upload { id }, job => {
+  tasks.isolated(() => keyorder.follow(Uploads, [1], Upload.new(id), job => {
     f(job)
     match exit {
       :returns => {}
@@ -52,12 +40,12 @@ fn bytes_kept(is_followed: Bool) -> Int {
         if is_followed {
           follow_and_leave(id, Exit.all[id % Exit.all.size], _ => {})
         } else {
-          keyorder.submit(Uploads, [1], Upload { id })
+          keyorder.submit(Uploads, [1], Upload.new(id))
         }
       }
 
       keyorder.close(Uploads)
-      keyorder.work(Uploads, handle)
+      keyorder.work(Uploads, send)
       bytes = start - bytes_left()
       expect keyorder.unfinished_count(Uploads) == 0
       bytes
@@ -68,7 +56,7 @@ fn bytes_kept(is_followed: Bool) -> Int {
 test "a thousand jobs whose followers have left run as ordinary ones, and leave no more behind" {
   sim.allow_panics(250)
   bytes = bytes_kept(is_followed: true)
-  expect events() == List.filled_by(1000, id => id).flat_map(id => ["ran {id}", "dropped {id}"])
+  expect printed() == List.filled_by(1000, id => id).flat_map(id => ["ran {id}", "dropped {id}"])
   expect bytes <= bytes_kept(is_followed: false)
 }
 
@@ -78,7 +66,7 @@ test "a fate that's left behind is dropped once, with no further call" {
   simulate(only: [], () => tasks.limit_waits(24h, () => cores.each(3, thread => {
     if thread > 0 {
       _ = tasks.sleep(1m)
-      return keyorder.work(Uploads, handle)
+      return keyorder.work(Uploads, send)
     }
 
     follow_and_leave(1, exit, job => {
@@ -87,7 +75,7 @@ test "a fate that's left behind is dropped once, with no further call" {
     })
 
     _ = tasks.sleep(1h)
-    expect events() == if is_withdrawn { ["dropped 1"] } else { ["ran 1", "dropped 1"] }
+    expect printed() == if is_withdrawn { ["dropped 1"] } else { ["ran 1", "dropped 1"] }
     keyorder.close(Uploads)
   })))
 }
@@ -99,18 +87,18 @@ test "a worker that starts after a follower was stopped drops its record before 
   }
 
   keyorder.close(Uploads)
-  keyorder.work(Uploads, handle)
-  expect events().size == 3 and [1, 2, 3].all(id => events().has("dropped {id}"))
+  keyorder.work(Uploads, send)
+  expect printed().size == 3 and [1, 2, 3].all(id => printed().has("dropped {id}"))
 }
 
 test "a record is its follower's to drop, and doesn't hold up the key meanwhile" {
-  keyorder.follow(Uploads, [1], Upload { id: 1 }, job => {
-    keyorder.submit(Uploads, [1], Upload { id: 2 })
+  keyorder.follow(Uploads, [1], Upload.new(1), job => {
+    keyorder.submit(Uploads, [1], Upload.new(2))
     keyorder.close(Uploads)
-    keyorder.work(Uploads, handle)
+    keyorder.work(Uploads, send)
     fate = keyorder.wait_for_fate(Uploads, job)
-    expect events() == ["ran 1", "ran 2", "dropped 2"] and fate is :done(_)
+    expect printed() == ["ran 1", "ran 2", "dropped 2"] and fate is :done(_)
   })
 
-  expect events()[3..] == ["dropped 1"]
+  expect printed()[3..] == ["dropped 1"]
 }

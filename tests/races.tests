@@ -4,6 +4,8 @@ import cores
 import keyorder { Executor, Outcome }
 import sim
 import tasks
+import ./support/counter { Counter }
+import ./support/diary { Diary, Event, Events }
 
 type Name = a | b | c | d
 type Few = Int where 0 <= it <= 2
@@ -14,65 +16,54 @@ data Job { id: Int, plan: Plan, attempts: Int = 0 }
 
 locked port Jobs = Executor<Name, Job>
 
-// Records what happens on every thread, in one order.
-locked port Diary = Events { record, all }
-type Events { events: List<Event> = [] }
-type Event = submitting(Int) | submitted(Int) | began(Int) | ended(Int) | caller_ended
-
-fn Events.record(edit self, event: Event) { @events.push(event) }
-
-fn Events.all(self) -> List<Event> { @events }
+locked port EndedCallers = Counter
 
 fn submit(id: Int, plan: Plan) {
-  Diary.record(:submitting(id))
+  Diary.record(id, :submitting)
   keyorder.submit(Jobs, plan.keys, Job { id, plan })
-  Diary.record(:submitted(id))
+  Diary.record(id, :submitted)
 }
 
 fn handle(edit job: Job) -> Outcome {
-  Diary.record(:began(job.id))
+  Diary.record(job.id, :began(job.attempts))
   if job.plan.work_ms > 0 { _ = tasks.sleep(1ms * job.plan.work_ms) }
-  Diary.record(:ended(job.id))
   job.attempts += 1
-  if job.attempts > job.plan.retries { :done } else { :retry_after(1ms * job.plan.pause_ms) }
+  is_last = job.attempts > job.plan.retries
+  Diary.record(job.id, if is_last { :finished } else { :paused })
+  if is_last { :done } else { :retry_after(1ms * job.plan.pause_ms) }
 }
 
-fn first_time(events: [Event], event: Event) -> Int { events.find(event) else panic("no {event}") }
-
-fn last_time(events: [Event], event: Event) -> Int {
-  events.find_last_where(each => each == event) else panic("no {event}")
+fn time_of(events: [(Int, Event)], id: Int, event: Event) -> Int {
+  events.find((id, event)) else panic("job {id} has no {event}")
 }
 
 // This goes by the spec's words, and knows nothing of chains or turns.
 fn expect_rules_held(plans: [Plan]) {
   events = Diary.all()
   for id, plan in plans {
-    expect events.count(event => event == :began(id)) == plan.retries + 1
+    expect Diary.of_job(id).count(event => event is :began(_)) == plan.retries + 1
     for other in 0..plans.size {
       if other == id or not plan.keys.any(key => plans[other].keys.has(key)) { continue }
 
       // All of one job's attempts come before all of the other's. If their submissions overlapped,
       // either may be first.
-      is_ahead = last_time(events, :ended(id)) < first_time(events, :began(other))
-      expect is_ahead or last_time(events, :ended(other)) < first_time(events, :began(id))
-      if first_time(events, :submitted(id)) < first_time(events, :submitting(other)) {
-        expect is_ahead
-      }
+      is_ahead = time_of(events, id, :finished) < time_of(events, other, :began(0))
+      expect is_ahead or time_of(events, other, :finished) < time_of(events, id, :began(0))
+      if time_of(events, id, :submitted) < time_of(events, other, :submitting) { expect is_ahead }
     }
   }
 
   expect keyorder.unfinished_count(Jobs) == 0 and keyorder.active_key_count(Jobs) == 0
 }
 
-with Jobs = keyorder.new<Name, Job>(2), Diary = Events {}
+with Jobs = keyorder.new<Name, Job>(2), Diary = Events.new(), EndedCallers = Counter.new()
 
 test "jobs that share a key keep their order, however the threads interleave" (plans: Plans) {
   // Threads 0 and 1 submit alternate jobs, and the other three work.
   simulate(only: [], () => cores.each(5, thread => {
     if thread >= 2 { return keyorder.work(Jobs, handle) }
     for id in thread..plans.size by 2 { submit(id, plans[id]) }
-    Diary.record(:caller_ended)
-    if Diary.all().count(event => event is :caller_ended) == 2 { keyorder.close(Jobs) }
+    if EndedCallers.add(1) == 2 { keyorder.close(Jobs) }
   }))
 
   expect_rules_held(plans)
@@ -108,19 +99,18 @@ test "two callers that stream keep the order of their own jobs on each key" {
       keyorder.submit(Jobs, plans[id].keys, Job { id, plan: plans[id] })
     }
 
-    Diary.record(:caller_ended)
-    if Diary.all().count(event => event is :caller_ended) == 2 { keyorder.close(Jobs) }
+    if EndedCallers.add(1) == 2 { keyorder.close(Jobs) }
   }))
 
   // A job holds its keys from its first attempt until its last has ended.
   var holders = Map<Name, Int>(), latest = Map<(Name, Int), Int>()
   var attempts = List.filled(plans.size, 0)
-  for event in Diary.all() {
-    if event is :began(id) {
+  for (id, event) in Diary.all() {
+    if event is :began(_) {
       for key in plans[id].keys {
         expect holders.get_or_insert(key, id) == id and (latest.put((key, id % 2), id) else 0) <= id
       }
-    } else if event is :ended(id) {
+    } else if event is :paused | :finished {
       attempts[id] += 1
       if attempts[id] > plans[id].retries { holders.retain((_, holder) => holder != id) }
     }

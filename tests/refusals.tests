@@ -1,22 +1,12 @@
 // Gives the executor records whose cleanups may panic. That should stop whoever drops one, and it
 // would end the program if the executor did so under its lock.
 
-import keyorder { Executor, Following }
+import keyorder { Following }
 import sim
 import tasks
+import ./support/uploads { Upload, Uploads, printed }
 
-unique type Upload { id: Int, is_bad: Bool } cleanup discard(id, is_bad)
-
-fn discard(id: Int, is_bad: Bool) {
-  Console.print("dropped {id}")
-  if is_bad { panic("a bad cleanup") }
-}
-
-fn times_dropped(id: Int) -> Int {
-  Console.print.calls.count(call => call.args.t == "dropped {id}")
-}
-
-locked port Uploads = Executor<Int, Upload>
+fn times_dropped(id: Int) -> Int { printed().count(line => line == "dropped {id}") }
 
 with Uploads = keyorder.new<Int, Upload>()
 
@@ -24,7 +14,7 @@ type Way = submit | follow | follow_urgent
 
 fn offer(way: Way, id: Int, is_bad: Bool, f: concurrent fn(Following)) {
   tasks.isolated(() => {
-    upload = Upload { id, is_bad }
+    upload = Upload.new(id, is_bad)
     match way {
       :submit => keyorder.submit(Uploads, [1], upload)
       :follow => keyorder.follow(Uploads, [1], upload, f)

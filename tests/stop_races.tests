@@ -5,6 +5,7 @@ import cores
 import keyorder { Executor, Outcome }
 import sim
 import tasks
+import ./support/diary { Diary, Draft, Event, Events }
 import ./support/runs { RunLog, Runs, keep_working }
 
 type Name = a | b | c | d
@@ -18,50 +19,31 @@ data Job { id: Int, plan: Plan, attempts: Int = 0 }
 
 locked port Jobs = Executor<Name, Job>
 
-// Records what happens on every thread, in one order.
-locked port Diary = Events { record, all }
-type Events { events: List<(Int, Event)> = [] }
-
-// `began` holds how many attempts the job's record has counted.
-type Event = began(Int) | returned | undone
-
-fn Events.record(edit self, id: Int, event: Event) { @events.push((id, event)) }
-
-fn Events.all(self) -> List<(Int, Event)> { @events }
-
-with Jobs = keyorder.new<Name, Job>(3), Diary = Events {}, Runs = RunLog.new()
-
-// What a handler has half done.
-unique type Draft { id: Int, undo_ms: Int } cleanup undo(id, undo_ms)
-
-fn undo(id: Int, undo_ms: Int) {
-  if undo_ms > 0 { _ = tasks.sleep(1ms * undo_ms) }
-  Diary.record(id, :undone)
-}
+with Jobs = keyorder.new<Name, Job>(3), Diary = Events.new(), Runs = RunLog.new()
 
 fn handle(edit job: Job) -> Outcome {
-  draft = Draft { id: job.id, undo_ms: job.plan.undo_ms }
+  draft = Draft.new(job.id, 1ms * job.plan.undo_ms)
   Diary.record(job.id, :began(job.attempts))
   if job.plan.work_ms > 0 { _ = tasks.sleep(1ms * job.plan.work_ms) }
   job.attempts += 1
   is_last = job.attempts > job.plan.retries
   if is_last and job.plan.is_bad { panic("a bad job") }
-  draft.cancel_cleanup()
-  Diary.record(job.id, :returned)
+  draft.keep()
+  Diary.record(job.id, if is_last { :finished } else { :paused })
   if is_last { :done } else { :retry_after(1ms) }
 }
 
 fn expect_rules_held(plans: [Plan]) {
   events = Diary.all()
   for id, plan in plans {
-    seen = events.filter(((each, _)) => each == id).map(((_, event)) => event)
+    seen = Diary.of_job(id)
 
     // Its attempts all come once, unless it's stopped. Then that attempt is its last.
     was_stopped = seen.last() == :undone
     attempt_count = if was_stopped { seen.size / 2 } else { plan.retries + 1 }
     expect seen == List.filled_by(2 * attempt_count, at => {
       if at % 2 == 0 { return Event.began(at / 2) }
-      if was_stopped and at == seen.size - 1 { :undone } else { :returned }
+      if at < seen.size - 1 { :paused } else if was_stopped { :undone } else { :finished }
     })
 
     // A good job can be stopped only while it waits.

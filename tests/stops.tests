@@ -4,29 +4,23 @@ import cores
 import keyorder { Executor, Fate, Outcome }
 import sim
 import tasks
+import ./support/diary { Diary, Draft, Event, Events }
+import ./support/uploads { Upload, Uploads, printed, send }
 
 locked port Jobs = Executor<Int, Int>
 
-locked port Diary = Events { record, all }
-type Events { events: List<Event> = [] }
-type Event = began(Int) | finished(Int) | undone
-
-fn Events.record(edit self, event: Event) { @events.push(event) }
-
-fn Events.all(self) -> List<Event> { @events }
-
-with Jobs = keyorder.new<Int, Int>(), Diary = Events {}
+with Jobs = keyorder.new<Int, Int>(), Diary = Events.new()
 
 fn finished() -> List<Int> {
-  Diary.all().filter_map(event => if event is :finished(id) { id } else { none })
+  Diary.all().filter_map(((id, event)) => if event is :finished { id } else { none })
 }
 
-fn times_begun(id: Int) -> Int { Diary.all().count(event => event == :began(id)) }
+fn times_begun(id: Int) -> Int { Diary.of_job(id).count(event => event is :began(_)) }
 
 fn run(id: Int, must_panic: Bool = false) -> Outcome {
-  Diary.record(:began(id))
+  Diary.record(id, :began(0))
   if must_panic { panic("a bad job") }
-  Diary.record(:finished(id))
+  Diary.record(id, :finished)
   :done
 }
 
@@ -128,15 +122,8 @@ test "a job that loops forever is abandoned at its worker's limit, and both of i
   expect_ended(abandoned_count: 1)
 }
 
-unique type Draft {} cleanup undo()
-
-fn undo() {
-  _ = tasks.sleep(30ms)
-  Diary.record(:undone)
-}
-
 fn panic_with_draft() -> Outcome {
-  _draft = Draft {}
+  _draft = Draft.new(1, 30ms)
   _ = tasks.sleep(2h)
   panic("a bad job")
 }
@@ -162,7 +149,7 @@ test "a key passes on only once the stopped handler's cleanups have ended" {
     }) == :panic
   })))
 
-  expect Diary.all().last_items(3) == [:undone, :began(2), :finished(2)]
+  expect Diary.all().last_items(3) == [(1, :undone), (2, :began(0)), (2, :finished)]
   expect_ended(abandoned_count: 1)
 }
 
@@ -203,7 +190,7 @@ test "a hundred panics among 10,000 jobs cost a hundred jobs, with any number of
 
   good_ids = List.filled_by(10_000, index => index + 1).filter(id => id % 100 != 0)
   expect finished().sorted_by(id => id % 7) == good_ids.sorted_by(id => id % 7)
-  expect Diary.all().count(event => event is :began(_)) == 10_000
+  expect Diary.all().count(((_, event)) => event is :began(_)) == 10_000
   expect_ended(abandoned_count: 100)
   expect keyorder.submit(Jobs, [1], 1) fails keyorder.Closed {}
 }
@@ -220,26 +207,19 @@ test "a canceled worker abandons nothing" {
   expect_ended(abandoned_count: 0)
 }
 
-unique type Upload { id: Int } cleanup discard(id)
-
-fn discard(id: Int) { Console.print("discarded {id}") }
-
-locked port Uploads = Executor<Int, Upload>
-
 test "an abandoned job's own cleanup runs once, before its key passes on"
     with Uploads = keyorder.new<Int, Upload>() {
   sim.allow_panics(1)
-  for id in 1..=3 { keyorder.submit(Uploads, [1], Upload { id }) }
+  for id in 1..=3 { keyorder.submit(Uploads, [1], Upload.new(id)) }
   keyorder.close(Uploads)
   cores.each(2, _ => {
     tasks.isolated(() => keyorder.work(Uploads, (edit upload) => {
-      Console.print("began {upload.id}")
+      _ = send(edit upload)
       run(upload.id, upload.id == 2)
     })) catch tasks.StopReport(_) {}
   })
 
-  expect Console.print.calls.map(call => call.args.t)
-    == [1, 2, 3].flat_map(id => ["began {id}", "discarded {id}"])
+  expect printed() == [1, 2, 3].flat_map(id => ["ran {id}", "dropped {id}"])
 }
 
 type Ending = finishes | retries | panics
@@ -247,19 +227,19 @@ type Ending = finishes | retries | panics
 // Job 1 takes two hours, and has a cleanup to run if it panics. An edit makes it negative.
 fn end_as(ending: Ending, edit id: Int) -> Outcome {
   if id != 1 { return run(id) }
-  Diary.record(:began(1))
+  Diary.record(1, :began(0))
   if ending is :panics { return panic_with_draft() }
   _ = tasks.sleep(2h)
   id = -1
-  Diary.record(:finished(1))
+  Diary.record(1, :finished)
   if ending is :retries { :retry_after(0s) } else { :done }
 }
 
 test "a job that's withdrawn as it runs has the fate that its handler gives it" {
   sim.allow_panics(1)
   (ending, fate, last_event) = each(
-    (Ending.finishes, Fate<Int>.done(-1), Event.finished(1)),
-    (Ending.retries, Fate<Int>.withdrawn(-1), Event.finished(1)),
+    (Ending.finishes, Fate<Int>.done(-1), Event.finished),
+    (Ending.retries, Fate<Int>.withdrawn(-1), Event.finished),
     (Ending.panics, Fate<Int>.abandoned, Event.undone),
   )
 
@@ -274,14 +254,14 @@ test "a job that's withdrawn as it runs has the fate that its handler gives it" 
       keyorder.submit(Jobs, [1], 2)
       _ = tasks.sleep(1h)
       keyorder.withdraw(Jobs, job)
-      expect keyorder.wait_for_fate(Jobs, job) == fate and Diary.all().has(last_event)
+      expect keyorder.wait_for_fate(Jobs, job) == fate and Diary.of_job(1).has(last_event)
       expect keyorder.abandoned_count(Jobs) == Int(ending is :panics)
     })
 
     keyorder.close(Jobs)
   })))
 
-  expect Diary.all() == [:began(1), last_event, :began(2), :finished(2)]
+  expect Diary.all() == [(1, :began(0)), (1, last_event), (2, :began(0)), (2, :finished)]
   expect_ended(abandoned_count: Int(ending is :panics))
 }
 
