@@ -1,9 +1,9 @@
 // Has several callers wait for the backlog, and fill it again as soon as they return.
 
-import cores
 import keyorder { Executor, Outcome }
 import sim
 import tasks
+import ./support/helpers { beside_workers, pass_time, seconds_since }
 
 // A job pauses once, if it has a pause, and then holds its worker for `work`.
 data Job { pause: Duration? = none, work: Duration = 0s }
@@ -14,27 +14,16 @@ with Jobs = keyorder.new<Int, Job>()
 
 fn handle(edit job: Job) -> Outcome {
   if job.pause.take() is some(pause) { return :retry_after(pause) }
-  if job.work > 0s { _ = tasks.sleep(job.work) }
+  pass_time(job.work)
   :done
 }
-
-// Runs the callers on one thread and the workers on others, and then closes the executor.
-fn beside_workers<E: Copy>(worker_count: Int, callers: concurrent fn() fails E) {
-  sim.set_max_delay(0ms)
-  tasks.limit_waits(24h, () => cores.each(worker_count + 1, thread => {
-    if thread > 0 { return keyorder.work(Jobs, handle) }
-    callers()
-    keyorder.close(Jobs)
-  }))
-}
-
-fn seconds_since(start: MonotonicTime) -> Int { (Clock.monotonic() - start).seconds() }
 
 // A simulated sleep takes at least 1 ms, so these times are ten times those of a real import.
 test "four importers on one thread all get on, and keep the backlog at its mark" {
   set_time_limit(120s)
+  sim.set_max_delay(0ms)
   start = Clock.monotonic()
-  beside_workers(2, () => tasks.each_index(4, importer => {
+  beside_workers(Jobs, handle, 2, () => tasks.each_index(4, importer => {
     var count = 0
     while seconds_since(start) < 30 {
       keyorder.wait_for_backlog(Jobs, 1000)
@@ -48,9 +37,10 @@ test "four importers on one thread all get on, and keep the backlog at its mark"
 }
 
 test "two callers both return at their mark, though the first fills the backlog again" {
+  sim.set_max_delay(0ms)
   for key in 1..=3 { keyorder.submit(Jobs, [key], Job { pause: 1s * key }) }
   start = Clock.monotonic()
-  beside_workers(1, () => {
+  beside_workers(Jobs, handle, 1, () => {
     seconds = tasks.map_index(3, caller => {
       keyorder.wait_for_backlog(Jobs, if caller < 2 { 2 } else { 0 })
       if caller < 2 { keyorder.submit(Jobs, [4 + caller], Job { pause: 10s }) }
@@ -148,12 +138,13 @@ fn drain(start: MonotonicTime) {
 }
 
 test "a stopped request's cleanup can wait too, and isn't taken for a caller that has gone" {
+  sim.set_max_delay(0ms)
   sim.allow_panics(2)
   for seconds in 2..=3 { keyorder.submit(Jobs, [], Job { pause: 1s * seconds }) }
   start = Clock.monotonic()
 
   // The second stop has the board look for callers that have gone.
-  beside_workers(1, () => tasks.each_index(2, delay => {
+  beside_workers(Jobs, handle, 1, () => tasks.each_index(2, delay => {
     tasks.isolated(() => {
       _drain = Drain { start }
       _ = tasks.sleep(1s * delay)

@@ -4,6 +4,7 @@ import cores
 import keyorder { Executor, Outcome }
 import sim
 import tasks
+import ./support/helpers { counts, pass_time }
 
 data Job { id: Int, keys: List<Int> }
 
@@ -39,7 +40,7 @@ fn submit(id: Int, key_count: Int) {
 
 fn run(job: Job, time: Duration = 0s) -> Outcome {
   Diary.begin(job)
-  if time > 0s { _ = tasks.sleep(time) }
+  pass_time(time)
   Diary.end(job)
   :done
 }
@@ -52,7 +53,7 @@ fn expect_each_ran_once_in_order(job_count: Int, key_count: Int) {
     for key in keys_of(id, key_count) { expect replace(edit latest[key], id) < id }
   }
 
-  expect keyorder.unfinished_count(Jobs) == 0 and keyorder.active_key_count(Jobs) == 0
+  expect counts(Jobs) == (0, 0)
 }
 
 // The first batch has 64 turns, the second the rest of that block and seven more, and the third

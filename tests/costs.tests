@@ -4,6 +4,7 @@ import keyorder { Executor, Outcome }
 import runtime
 import sim
 import tasks
+import ./support/helpers { warm_up }
 
 // What happens at each job's first attempt. A cancel is of its worker, and the job is still done.
 type Upset = nothing | retry | cancel
@@ -44,13 +45,6 @@ fn steps_for(job_count: Int, turn_size: Int, layout: Layout, upset: Upset) -> In
     }
 
     steps_so_far() - start
-  }
-}
-
-// The test runner adds about 75 steps to each of its first 10,000 edits of a shared value.
-fn warm_up() {
-  with Jobs = keyorder.new<Int, Job>() {
-    for _ in 0..10_000 { keyorder.close(Jobs) }
   }
 }
 

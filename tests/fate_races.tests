@@ -6,6 +6,7 @@ import keyorder { Executor, Fate, Following, Outcome }
 import sim
 import tasks
 import ./support/diary { Diary, Draft, Event, Events }
+import ./support/helpers { counts, pass_time }
 import ./support/runs { RunLog, Runs, keep_working }
 
 type Name = a | b | c
@@ -42,14 +43,10 @@ fn ToldFates.of_job(self, id: Int) -> Fate<Job>? { @fates.get(id) }
 with Jobs = keyorder.new<Name, Job>(3), Diary = Events.new(), Runs = RunLog.new()
 with Fates = ToldFates {}
 
-fn pass_time(ms: Int) {
-  if ms > 0 { _ = tasks.sleep(1ms * ms) }
-}
-
 fn handle(edit job: Job) -> Outcome {
   draft = Draft.new(job.id, 1ms)
   Diary.record(job.id, :began(job.attempts))
-  pass_time(job.plan.work_ms)
+  pass_time(1ms * job.plan.work_ms)
   job.attempts += 1
   is_last = job.attempts > job.plan.retries
   if is_last and job.plan.is_bad { panic("a bad job") }
@@ -59,7 +56,7 @@ fn handle(edit job: Job) -> Outcome {
 }
 
 fn act_as_follower(id: Int, plan: Plan, job: Following) {
-  pass_time(plan.patience_ms)
+  pass_time(1ms * plan.patience_ms)
   if plan.caller is :panics { panic("a bad request") }
   if plan.caller is :withdraws | :withdraws_and_leaves {
     keyorder.withdraw(Jobs, job)
@@ -124,7 +121,7 @@ fn expect_rules_held(plans: [Plan]) {
   }
 
   expect keyorder.abandoned_count(Jobs) == events.count(((_, event)) => event is :undone)
-  expect keyorder.unfinished_count(Jobs) == 0 and keyorder.active_key_count(Jobs) == 0
+  expect counts(Jobs) == (0, 0)
 }
 
 test "each followed job has one true fate, and the others keep their order" (

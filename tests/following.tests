@@ -5,6 +5,7 @@ import keyorder { Executor, Fate, Following, Outcome }
 import sim
 import tasks
 import ./support/counter { Counter }
+import ./support/helpers { beside_workers, counts, pass_time }
 import ./support/runs { RunLog, Runs }
 
 // A job pauses for `pause` before each of its retries, and each attempt takes `work`.
@@ -13,13 +14,13 @@ data Job { id: Int, work: Duration = 0s, retries: Int = 0, pause: Duration = 1h,
 locked port Jobs = Executor<Int, Job>
 
 locked port Answers = Counter
-locked port Workers = Counter
+locked port ReturnedWorkers = Counter
 
 with Jobs = keyorder.new<Int, Job>(), Runs = RunLog.new()
-with Answers = Counter.new(), Workers = Counter.new()
+with Answers = Counter.new(), ReturnedWorkers = Counter.new()
 
 fn handle(edit job: Job) -> Outcome {
-  if job.work > 0s { _ = tasks.sleep(job.work) }
+  pass_time(job.work)
   job.answer += 1
   if job.answer <= job.retries { return :retry_after(job.pause) }
   Runs.finish(job.id)
@@ -28,20 +29,6 @@ fn handle(edit job: Job) -> Outcome {
 
 fn fate_of(keys: [Int], job: Job) -> Fate<Job> {
   keyorder.follow(Jobs, keys, job, following => keyorder.wait_for_fate(Jobs, following))
-}
-
-// Runs the caller on one thread and the workers on others, and then closes the executor.
-fn beside_workers<E: Copy>(worker_count: Int, caller: concurrent fn() fails E) {
-  tasks.limit_waits(24h, () => cores.each(worker_count + 1, thread => {
-    if thread == 0 {
-      caller()
-      return keyorder.close(Jobs)
-    }
-
-    _ = Workers.add(1)
-    keyorder.work(Jobs, handle)
-    _ = Workers.add(-1)
-  }))
 }
 
 // Follows a thousand jobs on key 1, one after another, and submits others meanwhile.
@@ -76,7 +63,7 @@ test "a follower is told at once, though its worker has slow jobs next" {
   keyorder.follow(Jobs, [1], Job { id: 1 }, a => {
     keyorder.submit(Jobs, [1], Job { id: 2, work: 1s })
     keyorder.submit(Jobs, [2], Job { id: 3, work: 1s })
-    simulate(only: [], () => beside_workers(1, () => {
+    simulate(only: [], () => beside_workers(Jobs, handle, 1, () => {
       expect keyorder.wait_for_fate(Jobs, a) == :done(Job { id: 1, answer: 1 })
       expect Runs.finished() == [1]
     }))
@@ -102,22 +89,27 @@ test "a follower on the worker's own thread is told before the next job, which n
 test "a pause settles nothing, and a wait that times out or is canceled can be made again" {
   sim.set_max_delay(0ms)
   start = Clock.monotonic()
-  beside_workers(2, () => keyorder.follow(Jobs, [1], Job { id: 1, retries: 2 }, job => {
-    keyorder.submit(Jobs, [1], Job { id: 2 })
-    expect tasks.limit_waits(1s, () => keyorder.wait_for_fate(Jobs, job)) fails :timed_out
-    expect tasks.cancel_when(
-      () => keyorder.wait_for_fate(Jobs, job),
-      () => _ = tasks.sleep(1h),
-    ) fails :by_sibling
-    expect keyorder.wait_for_fate(Jobs, job) == :done(Job { id: 1, retries: 2, answer: 3 })
-    expect 2h <= Clock.monotonic() - start < 2h + 1s
-  }))
+  beside_workers(
+    Jobs,
+    handle,
+    2,
+    () => keyorder.follow(Jobs, [1], Job { id: 1, retries: 2 }, job => {
+      keyorder.submit(Jobs, [1], Job { id: 2 })
+      expect tasks.limit_waits(1s, () => keyorder.wait_for_fate(Jobs, job)) fails :timed_out
+      expect tasks.cancel_when(
+        () => keyorder.wait_for_fate(Jobs, job),
+        () => _ = tasks.sleep(1h),
+      ) fails :by_sibling
+      expect keyorder.wait_for_fate(Jobs, job) == :done(Job { id: 1, retries: 2, answer: 3 })
+      expect 2h <= Clock.monotonic() - start < 2h + 1s
+    }),
+  )
 
   expect Runs.finished() == [1, 2]
 }
 
 test "a job's keys pass on while its follower is busy, and its fate is kept" {
-  beside_workers(1, () => keyorder.follow(Jobs, [1, 2, 1], Job { id: 1 }, job => {
+  beside_workers(Jobs, handle, 1, () => keyorder.follow(Jobs, [1, 2, 1], Job { id: 1 }, job => {
     keyorder.submit(Jobs, [2], Job { id: 2 })
     keyorder.wait_for_backlog(Jobs, 0)
     expect Runs.finished() == [1, 2] and keyorder.active_key_count(Jobs) == 0
@@ -152,7 +144,7 @@ locked port OtherJobs = Executor<Int, Job>
 test "asking for a fate twice, or of the wrong executor, panics in the caller alone"
     with OtherJobs = keyorder.new<Int, Job>() {
   sim.allow_panics(2)
-  beside_workers(1, () => keyorder.follow(Jobs, [1], Job { id: 1 }, job => {
+  beside_workers(Jobs, handle, 1, () => keyorder.follow(Jobs, [1], Job { id: 1 }, job => {
     keyorder.follow(OtherJobs, [1], Job { id: 2 }, _ => {
       expect tasks.isolated(() => keyorder.wait_for_fate(OtherJobs, job)) fails tasks.StopReport {
         ..,
@@ -169,13 +161,9 @@ fn withdraw_and_wait(job: Following) -> Fate<Job> {
   keyorder.wait_for_fate(Jobs, job)
 }
 
-fn counts() -> (Int, Int) {
-  (keyorder.unfinished_count(Jobs), keyorder.active_key_count(Jobs))
-}
-
 test "withdrawing a job frees its other key at once, though the job ahead of it is paused" {
   (p, w, x, y) = (1, 2, 3, 4)
-  simulate(only: [], () => beside_workers(2, () => {
+  simulate(only: [], () => beside_workers(Jobs, handle, 2, () => {
     keyorder.submit(Jobs, [1], Job { id: p, retries: 1 })
     _ = tasks.sleep(1m)
     keyorder.follow(Jobs, [1, 2], Job { id: w }, job => {
@@ -187,7 +175,7 @@ test "withdrawing a job frees its other key at once, though the job ahead of it 
     })
 
     _ = tasks.sleep(1m)
-    expect Runs.finished() == [x] and counts() == (2, 1)
+    expect Runs.finished() == [x] and counts(Jobs) == (2, 1)
   }))
 
   expect Runs.finished() == [x, p, y]
@@ -198,20 +186,28 @@ test "withdrawing a paused job lets a closed executor finish without waiting for
   start = Clock.monotonic()
   stubborn = Job { id: 1, retries: Int.max_value() }
   has_job_behind = each(true, false)
-  beside_workers(2, () => keyorder.follow(Jobs, [1], stubborn, job => {
-    if has_job_behind { keyorder.submit(Jobs, [1], Job { id: 2 }) }
-    keyorder.close(Jobs)
-    expect tasks.limit_waits(1s, () => keyorder.wait_for_fate(Jobs, job)) fails :timed_out
-    keyorder.withdraw(Jobs, job)
-    expect withdraw_and_wait(job) == :withdrawn(Job { ..stubborn, answer: 1 })
+  tasks.limit_waits(24h, () => cores.each(3, thread => {
+    if thread > 0 {
+      keyorder.work(Jobs, handle)
+      _ = ReturnedWorkers.add(1)
+      return
+    }
 
-    // The workers have to be woken by the withdrawal, and not by the next `close`.
-    _ = tasks.sleep(1s)
-    expect Workers.total() == 0
+    keyorder.follow(Jobs, [1], stubborn, job => {
+      if has_job_behind { keyorder.submit(Jobs, [1], Job { id: 2 }) }
+      keyorder.close(Jobs)
+      expect tasks.limit_waits(1s, () => keyorder.wait_for_fate(Jobs, job)) fails :timed_out
+      keyorder.withdraw(Jobs, job)
+      expect withdraw_and_wait(job) == :withdrawn(Job { ..stubborn, answer: 1 })
+
+      // Nothing but the withdrawal wakes the workers.
+      _ = tasks.sleep(1s)
+      expect ReturnedWorkers.total() == 2
+    })
   }))
 
   expect Clock.monotonic() - start < 3s and Runs.finished().size == Int(has_job_behind)
-  expect counts() == (0, 0) and keyorder.abandoned_count(Jobs) == 0
+  expect counts(Jobs) == (0, 0) and keyorder.abandoned_count(Jobs) == 0
   expect fate_of([1], Job { id: 3 }) fails keyorder.Closed {}
 }
 
@@ -256,7 +252,7 @@ test "a canceled caller can withdraw a ready job and take its fate, with no work
     withdraw_and_wait(job)
   }))
 
-  expect fate == :withdrawn(Job { id: 1 }) and counts() == (0, 0)
+  expect fate == :withdrawn(Job { id: 1 }) and counts(Jobs) == (0, 0)
 }
 
 test "a withdrawal ends a wait for the backlog" {
@@ -283,10 +279,10 @@ test "a withdrawn job isn't held up by a slow or paused job that would have shar
   ahead = each(Job { id: 2, work: 1h }, Job { id: 2, retries: 1 })
   keyorder.submit(Jobs, [1], Job { id: 1 })
   keyorder.submit(Jobs, [1], ahead)
-  keyorder.follow(Jobs, [1], Job { id: 3 }, job => beside_workers(1, () => {
+  keyorder.follow(Jobs, [1], Job { id: 3 }, job => beside_workers(Jobs, handle, 1, () => {
     keyorder.submit(Jobs, [1], Job { id: 4 })
     _ = tasks.sleep(1s)
-    expect withdraw_and_wait(job) == :withdrawn(Job { id: 3 }) and counts() == (2, 1)
+    expect withdraw_and_wait(job) == :withdrawn(Job { id: 3 }) and counts(Jobs) == (2, 1)
   }))
 
   expect Runs.finished() == [1, 2, 4]
@@ -296,7 +292,7 @@ test "an attempt that's running is the last, even if the follower then leaves" {
   sim.set_max_delay(0ms)
   slow = Job { id: 1, work: 2s, retries: each(0, 1), pause: 0s }
   does_wait = each(true, false)
-  beside_workers(2, () => keyorder.follow(Jobs, [1], slow, job => {
+  beside_workers(Jobs, handle, 2, () => keyorder.follow(Jobs, [1], slow, job => {
     keyorder.submit(Jobs, [1], Job { id: 2 })
     _ = tasks.sleep(1s)
     keyorder.withdraw(Jobs, job)
@@ -310,7 +306,7 @@ test "an attempt that's running is the last, even if the follower then leaves" {
   }))
 
   expect Runs.finished() == if slow.retries == 0 { [1, 2] } else { [2] }
-  expect counts() == (0, 0)
+  expect counts(Jobs) == (0, 0)
 }
 
 test "a worker that's kept busy by followed jobs still takes a turn that's stuck behind a slow job" {

@@ -6,6 +6,7 @@ import keyorder { Executor, Following }
 import random
 import sim
 import tasks
+import ./support/helpers { pass_time, seconds_since }
 
 // Each attempt holds its worker for `work`. A job that has a `deadline` is followed, and is
 // withdrawn then if it hasn't ended. Only such a job can be urgent.
@@ -60,12 +61,6 @@ fn draw_shifts(edit rng: random.Rng, count: Int) -> List<Shift> {
   })
 }
 
-fn pass_time(seconds: Int) {
-  if seconds > 0 { _ = tasks.sleep(1s * seconds) }
-}
-
-fn seconds_since(start: MonotonicTime) -> Int { (Clock.monotonic() - start).seconds() }
-
 // The follower has to be told in the second that its job ends.
 fn follow_until(deadline: Int, job: Job, following: Following, start: MonotonicTime) {
   fate = tasks.limit_waits(
@@ -99,7 +94,7 @@ fn follow<E>(job: Job, f: fn(Following) fails E) fails keyorder.Closed | E {
 
 fn submit_all(jobs: [Job], start: MonotonicTime) fails keyorder.Closed | tasks.CancelReason {
   for at, job in jobs {
-    pass_time(job.submitted - seconds_since(start))
+    pass_time(1s * (job.submitted - seconds_since(start)))
     deadline = job.deadline else {
       keyorder.submit(Jobs, job.keys, job)
       continue
@@ -115,15 +110,15 @@ fn submit_all(jobs: [Job], start: MonotonicTime) fails keyorder.Closed | tasks.C
   }
 
   // Closing wakes the workers, which could hide a wake that was missed.
-  pass_time(100_000)
+  pass_time(100_000s)
   keyorder.close(Jobs)
 }
 
 fn work_shift(shift: Shift, start: MonotonicTime) {
-  pass_time(shift.starts)
+  pass_time(1s * shift.starts)
   tasks.limit_waits(1s * (shift.ends - shift.starts), () => keyorder.work(Jobs, (edit job) => {
     began = seconds_since(start)
-    pass_time(job.work)
+    pass_time(1s * job.work)
     Diary.record(Attempt { id: job.id, began, ended: seconds_since(start) })
     job.retries -= 1
     if job.retries < 0 { :done } else { :retry_after(1s * job.pause) }

@@ -3,9 +3,9 @@
 
 import cores
 import keyorder { Following }
-import runtime
 import sim
 import tasks
+import ./support/helpers { bytes_left }
 import ./support/uploads { Upload, Uploads, printed, send }
 
 with Uploads = keyorder.new<Int, Upload>()
@@ -24,10 +24,6 @@ fn follow_and_leave(id: Int, exit: Exit, f: concurrent fn(Following)) {
       :panics => panic("a bad request")
     }
   })) catch _ {}
-}
-
-fn bytes_left() -> Int {
-  runtime.read(:memory_left) else panic("the task has a limit")
 }
 
 // Returns how many bytes an executor keeps after it has run a thousand jobs.

@@ -5,6 +5,7 @@ import keyorder { Executor, Fate, Outcome }
 import random
 import sim
 import tasks
+import ./support/helpers { counts }
 import ./support/runs { RunLog, Runs, try_working }
 
 data Job { id: Int, keys: List<Int>, retries: Int = 0, is_slow: Bool = false, payload: Text = "" }
@@ -62,7 +63,7 @@ fn expect_rules_held(jobs: [Job]) {
   }
 
   expect 0 <= keyorder.abandoned_count(Jobs) - (jobs.size - ids.size) <= Runs.stop_count()
-  expect keyorder.unfinished_count(Jobs) == 0 and keyorder.active_key_count(Jobs) == 0
+  expect counts(Jobs) == (0, 0)
 }
 
 test "a limit on CPU time costs one job at most, whenever it strikes" (seed: u32) {

@@ -6,6 +6,7 @@ import keyorder { Executor, Outcome }
 import random
 import sim
 import tasks
+import ./support/helpers { counts }
 import ./support/runs { RunLog, Runs, try_working }
 
 data Job { id: Int, keys: List<Text>, text: Text, retries: Int, is_slow: Bool, is_greedy: Bool }
@@ -76,7 +77,7 @@ fn run_all(jobs: [Job], limits_of_threads: [List<tasks.Limits>]) {
     for key in jobs[id].keys { expect (latest.put(key, id) else 0) <= id }
   }
 
-  expect keyorder.unfinished_count(Jobs) == 0 and keyorder.active_key_count(Jobs) == 0
+  expect counts(Jobs) == (0, 0)
 }
 
 fn expect_only_greedy_jobs_lost(jobs: [Job]) {

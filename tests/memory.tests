@@ -2,10 +2,10 @@
 // it leaves out the keys that are only due for release.
 
 import keyorder { Executor, Outcome }
-import runtime
 import sim
 import tasks
 import ../src/schedule { Report, Schedule }
+import ./support/helpers { bytes_left, pass_time }
 
 data Job { work: Duration = 0s, retries: Int = 0 }
 
@@ -17,7 +17,7 @@ const idle_bytes = 64 << 10
 fn heavy_key(number: Int) -> Text { "{number}".pad_end(2 * idle_bytes) }
 
 fn handle(edit job: Job) -> Outcome {
-  if job.work > 0s { _ = tasks.sleep(job.work) }
+  pass_time(job.work)
   job.retries -= 1
   if job.retries < 0 { :done } else { :retry_after(1s) }
 }
@@ -33,10 +33,6 @@ fn counting_bytes<E: Copy>(body: concurrent fn(Meter) fails E) {
 data Meter { start: Int }
 
 fn Meter.bytes(self) -> Int { @start - bytes_left() }
-
-fn bytes_left() -> Int {
-  runtime.read(:memory_left) else panic("the task has a limit")
-}
 
 // Runs one worker, and returns how many bytes are in use after some time. It's then canceled.
 fn Meter.bytes_after(self, time: Duration) -> Int {

@@ -6,6 +6,7 @@ import sim
 import tasks
 import ./support/counter { Counter }
 import ./support/diary { Diary, Event, Events }
+import ./support/helpers { counts, pass_time }
 
 type Name = a | b | c | d
 type Few = Int where 0 <= it <= 2
@@ -26,7 +27,7 @@ fn submit(id: Int, plan: Plan) {
 
 fn handle(edit job: Job) -> Outcome {
   Diary.record(job.id, :began(job.attempts))
-  if job.plan.work_ms > 0 { _ = tasks.sleep(1ms * job.plan.work_ms) }
+  pass_time(1ms * job.plan.work_ms)
   job.attempts += 1
   is_last = job.attempts > job.plan.retries
   Diary.record(job.id, if is_last { :finished } else { :paused })
@@ -53,7 +54,7 @@ fn expect_rules_held(plans: [Plan]) {
     }
   }
 
-  expect keyorder.unfinished_count(Jobs) == 0 and keyorder.active_key_count(Jobs) == 0
+  expect counts(Jobs) == (0, 0)
 }
 
 with Jobs = keyorder.new<Name, Job>(2), Diary = Events.new(), EndedCallers = Counter.new()
@@ -117,5 +118,5 @@ test "two callers that stream keep the order of their own jobs on each key" {
   }
 
   expect attempts == plans.map(plan => plan.retries + 1)
-  expect keyorder.unfinished_count(Jobs) == 0 and keyorder.active_key_count(Jobs) == 0
+  expect counts(Jobs) == (0, 0)
 }

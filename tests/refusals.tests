@@ -4,6 +4,7 @@
 import keyorder { Following }
 import sim
 import tasks
+import ./support/helpers { counts }
 import ./support/uploads { Upload, Uploads, printed }
 
 fn times_dropped(id: Int) -> Int { printed().count(line => line == "dropped {id}") }
@@ -79,7 +80,7 @@ test "wherever a record is dropped, its cleanup can't end the program, and a goo
 
     // Each bad record may stop one more worker.
     for _ in 0..=steps.size { work_briefly(is_bad: false) }
-    expect keyorder.unfinished_count(Uploads) == 0 and keyorder.active_key_count(Uploads) == 0
+    expect counts(Uploads) == (0, 0)
     for id, step in steps {
       // The runtime begins a cleanup again if its panic was what stopped the unit.
       if step is :offers(_, is_bad, _) { expect 1 <= times_dropped(id) <= 1 + Int(is_bad) }

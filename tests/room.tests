@@ -6,6 +6,7 @@ import keyorder { Executor, Outcome }
 import random
 import sim
 import tasks
+import ./support/helpers { counts, pass_time }
 import ./support/runs { RunLog, Runs, keep_working, own_keys, try_working }
 
 locked port Jobs = Executor<Text, Int>
@@ -13,7 +14,7 @@ locked port Jobs = Executor<Text, Int>
 with Jobs = keyorder.new<Text, Int>(), Runs = RunLog.new()
 
 fn run(id: Int, time: Duration) -> Outcome {
-  if time > 0s { _ = tasks.sleep(time) }
+  pass_time(time)
   Runs.finish(id)
   :done
 }
@@ -38,7 +39,7 @@ test "workers that are stopped as they carry many keys still end every job, and 
 
   ids = Runs.finished()
   expect Set.of(ids).size == ids.size == 193 - keyorder.abandoned_count(Jobs) and ids.has(192)
-  expect keyorder.unfinished_count(Jobs) == 0 and keyorder.active_key_count(Jobs) == 0
+  expect counts(Jobs) == (0, 0)
 }
 
 // A worker with this much has room to run a job with one short key.
@@ -88,5 +89,5 @@ test "workers with room for one small job free every key, whatever the stopped o
   ids = Runs.finished()
   expect Set.of(ids).size == ids.size >= job_count + 1 - keyorder.abandoned_count(Jobs)
   expect ids.last() == -1
-  expect keyorder.unfinished_count(Jobs) == 0 and keyorder.active_key_count(Jobs) == 0
+  expect counts(Jobs) == (0, 0)
 }

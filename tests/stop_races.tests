@@ -6,6 +6,7 @@ import keyorder { Executor, Outcome }
 import sim
 import tasks
 import ./support/diary { Diary, Draft, Event, Events }
+import ./support/helpers { counts, pass_time }
 import ./support/runs { RunLog, Runs, keep_working }
 
 type Name = a | b | c | d
@@ -24,7 +25,7 @@ with Jobs = keyorder.new<Name, Job>(3), Diary = Events.new(), Runs = RunLog.new(
 fn handle(edit job: Job) -> Outcome {
   draft = Draft.new(job.id, 1ms * job.plan.undo_ms)
   Diary.record(job.id, :began(job.attempts))
-  if job.plan.work_ms > 0 { _ = tasks.sleep(1ms * job.plan.work_ms) }
+  pass_time(1ms * job.plan.work_ms)
   job.attempts += 1
   is_last = job.attempts > job.plan.retries
   if is_last and job.plan.is_bad { panic("a bad job") }
@@ -56,7 +57,7 @@ fn expect_rules_held(plans: [Plan]) {
   }
 
   expect keyorder.abandoned_count(Jobs) == events.count(((_, event)) => event is :undone)
-  expect keyorder.unfinished_count(Jobs) == 0 and keyorder.active_key_count(Jobs) == 0
+  expect counts(Jobs) == (0, 0)
 }
 
 fn run_and_check(plans: [Plan], more_threads: Few, shares_unit: Bool) {

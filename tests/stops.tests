@@ -5,6 +5,7 @@ import keyorder { Executor, Fate, Outcome }
 import sim
 import tasks
 import ./support/diary { Diary, Draft, Event, Events }
+import ./support/helpers { counts }
 import ./support/uploads { Upload, Uploads, printed, send }
 
 locked port Jobs = Executor<Int, Int>
@@ -46,7 +47,7 @@ fn finish() {
 }
 
 fn expect_ended(abandoned_count: Int) {
-  expect keyorder.unfinished_count(Jobs) == 0 and keyorder.active_key_count(Jobs) == 0
+  expect counts(Jobs) == (0, 0)
   expect keyorder.abandoned_count(Jobs) == abandoned_count
 }
 

@@ -4,6 +4,7 @@ import cores
 import keyorder { Executor, Outcome }
 import sim
 import tasks
+import ./support/helpers { beside_workers, counts, pass_time }
 
 // A job pauses for `pause` before each of its retries, and each attempt takes `work`.
 data Job { name: Text, work: Duration = 0s, retries: Int = 0, pause: Duration = 0s }
@@ -28,7 +29,7 @@ with Jobs = keyorder.new<Int, Job>(), Diary = Attempts { start: Clock.monotonic(
 
 fn handle(edit job: Job) -> Outcome {
   Diary.record(job.name, Clock.monotonic())
-  if job.work > 0s { _ = tasks.sleep(job.work) }
+  pass_time(job.work)
   if job.retries == 0 { return :done }
   job.retries -= 1
   :retry_after(job.pause)
@@ -51,20 +52,6 @@ fn submit_urgent(keys: [Int], job: Job) {
 fn finish() {
   keyorder.close(Jobs)
   keyorder.work(Jobs, handle)
-}
-
-// Runs the caller on one thread and the workers on others, and then closes the executor.
-fn beside_workers<E: Copy>(worker_count: Int, caller: concurrent fn() fails E) {
-  sim.set_max_delay(0ms)
-  tasks.limit_waits(24h, () => cores.each(worker_count + 1, thread => {
-    if thread > 0 { return keyorder.work(Jobs, handle) }
-    caller()
-    keyorder.close(Jobs)
-  }))
-}
-
-fn counts() -> (Int, Int) {
-  (keyorder.unfinished_count(Jobs), keyorder.active_key_count(Jobs))
 }
 
 test "an urgent job runs before a thousand others, which keep their order" {
@@ -100,9 +87,10 @@ test "a job stays urgent after a pause" {
 }
 
 test "an urgent job whose pause has ended goes before one that's submitted later" {
+  sim.set_max_delay(0ms)
   submit_urgent([1], Job { name: "U", retries: 1, pause: 1s })
   keyorder.submit(Jobs, [2], Job { name: "S", work: 10s })
-  beside_workers(1, () => {
+  beside_workers(Jobs, handle, 1, () => {
     _ = tasks.sleep(5s)
     submit_urgent([3], Job { name: "V" })
   })
@@ -119,10 +107,12 @@ test "an urgent job can be withdrawn, and stays urgent if its follower leaves" {
     })
   })
 
-  expect counts() == (2, 2)
+  expect counts(Jobs) == (2, 2)
 
   finish()
-  expect Diary.names() == ["V", "A"] and counts() == (0, 0) and keyorder.abandoned_count(Jobs) == 0
+  expect Diary.names() == ["V", "A"]
+    and counts(Jobs) == (0, 0)
+    and keyorder.abandoned_count(Jobs) == 0
   expect submit_urgent([1], Job { name: "W" }) fails keyorder.Closed {}
 }
 
@@ -134,7 +124,7 @@ test "a job stays urgent if its follower is stopped" {
   ) catch tasks.StopReport(_) {}
 
   finish()
-  expect Diary.names() == ["U", "A"] and counts() == (0, 0)
+  expect Diary.names() == ["U", "A"] and counts(Jobs) == (0, 0)
 }
 
 test "an urgent job never passes an earlier job on its keys" {
@@ -202,8 +192,9 @@ test "any number of urgent jobs that are ready together go first, even with the 
 }
 
 test "urgent jobs owe nothing for a time when no ordinary job waited, or to one that's withdrawn" {
+  sim.set_max_delay(0ms)
   has_waiter = each(false, true)
-  beside_workers(1, () => {
+  beside_workers(Jobs, handle, 1, () => {
     for _ in 0..16 { submit_urgent([1], Job { name: "U", work: 2s }) }
     if has_waiter {
       keyorder.follow(Jobs, [2], Job { name: "F" }, job => {
@@ -231,6 +222,7 @@ fn attempts_ahead_of_urgent(keys: [Int]) -> Int {
 }
 
 test "beside a hundred busy keys, an urgent job waits for one turn at most" {
+  sim.set_max_delay(0ms)
   for key in 1..=100 {
     for index in 0..40 {
       keyorder.submit(Jobs, [key], Job { name: "{key}.{index}", work: 1ms })
@@ -238,7 +230,7 @@ test "beside a hundred busy keys, an urgent job waits for one turn at most" {
   }
 
   delay = 300ms + 1ms * each(0..17)
-  beside_workers(1, () => {
+  beside_workers(Jobs, handle, 1, () => {
     _ = tasks.sleep(delay)
     expect attempts_ahead_of_urgent([5000]) <= 16
   })
@@ -247,8 +239,9 @@ test "beside a hundred busy keys, an urgent job waits for one turn at most" {
 }
 
 test "beside three busy workers, an urgent job's fate comes before 50 more jobs begin" {
+  sim.set_max_delay(0ms)
   submit_backlog(1, 6000, 1ms)
-  beside_workers(3, () => {
+  beside_workers(Jobs, handle, 3, () => {
     _ = tasks.sleep(100ms)
     begun_count = Diary.names().size
     _ = attempts_ahead_of_urgent([9000])
@@ -259,9 +252,10 @@ test "beside three busy workers, an urgent job's fate comes before 50 more jobs 
 }
 
 test "an urgent job interrupts no slow job, but goes before the rest of its batch" {
+  sim.set_max_delay(0ms)
   keyorder.submit(Jobs, [1], Job { name: "S", work: 1s })
   submit_backlog(2, 11)
-  beside_workers(1, () => {
+  beside_workers(Jobs, handle, 1, () => {
     _ = tasks.sleep(500ms)
     submit_urgent([12], Job { name: "U" })
   })
@@ -285,8 +279,9 @@ test "an urgent job that a handler submits waits for the rest of that turn alone
 }
 
 test "an urgent job that a withdrawal frees doesn't wait for a batch" {
+  sim.set_max_delay(0ms)
   submit_backlog(1, 200, 2s)
-  beside_workers(1, () => keyorder.follow(Jobs, [5000], Job { name: "F" }, job => {
+  beside_workers(Jobs, handle, 1, () => keyorder.follow(Jobs, [5000], Job { name: "F" }, job => {
     submit_urgent([5000], Job { name: "U" })
     _ = tasks.sleep(11s)
     keyorder.withdraw(Jobs, job)
@@ -296,10 +291,11 @@ test "an urgent job that a withdrawal frees doesn't wait for a batch" {
 }
 
 test "nor does the second of two that are freed together, while the first is running" {
+  sim.set_max_delay(0ms)
   keyorder.follow(Jobs, [5000, 5001], Job { name: "F", work: 11s }, _ => {})
   for key in [5000, 5001] { submit_urgent([key], Job { name: "U", work: 1h }) }
   submit_backlog(1, 200, 2s)
-  beside_workers(2, () => {})
+  beside_workers(Jobs, handle, 2, () => {})
   expect Diary.times_of("U") == [11s, 12s]
 }
 
@@ -321,10 +317,12 @@ test "nor does one that's freed by a worker that then leaves" {
 }
 
 test "an urgent job runs as soon as the job ahead on its key ends, wherever that is in a batch" {
+  sim.set_max_delay(0ms)
+
   // When the urgent job comes, that one is finished, running, in the batch, or yet to be dealt.
   key = each(1, 6, 7, 30, 64, 65, 100, 129, 300)
   submit_backlog(1, 400, 2s)
-  beside_workers(1, () => {
+  beside_workers(Jobs, handle, 1, () => {
     _ = tasks.sleep(11s)
     submit_urgent([5000, key], Job { name: "U" })
   })
@@ -363,10 +361,11 @@ test "or if callers are streaming, when a worker would leave the report for late
 }
 
 test "an urgent job waits for no batch, though a limit stops its follower as it's accepted" {
+  sim.set_max_delay(0ms)
   sim.allow_panics(1)
   limits = tasks.Limits { cpu: :total(1us * each(1..40)) }
   submit_backlog(1, 10, 2s)
-  beside_workers(1, () => {
+  beside_workers(Jobs, handle, 1, () => {
     _ = tasks.sleep(1s)
     tasks.isolated(limits, f: () => submit_urgent(List.filled_by(50, index => 5000 + index), Job {
       name: "U",

@@ -1,6 +1,6 @@
 // Records what happens to each job, on every thread, in one order.
 
-import tasks
+import ./helpers { pass_time }
 
 // `began` holds how many attempts the job's record has counted. `undone` is for a stopped handler's
 // cleanup, and `told` for a follower that has been given its fate.
@@ -27,6 +27,6 @@ pub fn Draft.new(id: Int, undo_time: Duration) -> Draft { Draft { id, undo_time 
 pub fn Draft.keep(take self) { @cancel_cleanup() }
 
 fn undo(id: Int, time: Duration) {
-  if time > 0s { _ = tasks.sleep(time) }
+  pass_time(time)
   Diary.record(id, :undone)
 }
