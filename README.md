@@ -250,10 +250,10 @@ These are proved of single steps:
 - tests/costs.tests checks that twice the backlog takes about twice the steps, with retries, cancels and long turns. It also checks that a withdrawal's steps don't grow with its chain, nor a job's with the number of waiting followers, nor an urgent job's wait with the backlog.
 - tests/backlog.tests checks that each wait for the backlog returns just when a plain count says, beside callers that fill it again.
 - tests/cancels.tests cancels workers in full blocks, in large batches and as they linger.
-- tests/stops.tests and tests/stop_races.tests stop workers in their handlers, in many orders, with cleanups that wait. tests/limits.tests has limits on CPU time and memory strike at generated moments. tests/room.tests checks that workers with room for just one small job free every key that stopped ones held. tests/losses.tests checks the room that's given above, with batches and without, and that without them a stop costs one job at most. The tests of costs and memory check that a thousand or more stops leave nothing behind.
+- tests/stops.tests and tests/stop_races.tests stop workers in their handlers, in many orders, with cleanups that wait. tests/limits_any_moment.tests has limits on CPU time and memory strike at generated moments. tests/limits_freeing_keys.tests checks that workers with room for just one small job free every key that stopped ones held. tests/limits_room_needed.tests checks the room that's given above, with batches and without, and that without them a stop costs one job at most. The tests of costs and memory check that a thousand or more stops leave nothing behind.
 - tests/following.tests and tests/leaving.tests check fates, and followers that go without theirs. tests/fate_races.tests races withdrawals with workers and followers that are stopped.
-- tests/refusals.tests has cleanups panic wherever a record can be dropped.
-- tests/urgent.tests checks when urgent jobs start, even as workers are canceled or stopped, and that they starve no other. Some of the jobs in tests/fate_races.tests and tests/limits.tests are urgent too.
+- tests/cleanups.tests has cleanups panic wherever a record can be dropped.
+- tests/urgent.tests checks when urgent jobs start, even as workers are canceled or stopped, and that they starve no other. Some of the jobs in tests/fate_races.tests and tests/limits_any_moment.tests are urgent too.
 - tests/memory.tests counts bytes, to check that each collection is shrunk and that a key is freed by the time that NOTES.md promises.
 - On real threads, test/following.stet races 80,000 withdrawals with the workers and makes 100,000 behind a million jobs, test/urgent.stet counts the jobs that begin ahead of an urgent one, with up to a million waiting, test/stops.stet stops thousands of workers by panics and limits, test/room.stet and test/process_limit.stet give them little memory, test/threads.stet checks the order of two million jobs over a million keys, and test/memory.stet checks that the executor keeps under 2 MB after a million keys. It keeps about 100 KB, and the allocator keeps some freed pages besides.
 

@@ -324,7 +324,7 @@ test "a job needn't be copyable" with Tickets = new<Text, Ticket>() {
   expect seen == [1, 2, 3]
 }
 
-test "nor need an urgent one" with Tickets = new<Text, Ticket>() {
+test "an urgent job needn't be copyable" with Tickets = new<Text, Ticket>() {
   follow_urgent(Tickets, ["show"], Ticket { id: 1 }, job => {
     withdraw(Tickets, job)
     expect wait_for_fate(Tickets, job) is :withdrawn(ticket) and ticket.id == 1

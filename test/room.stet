@@ -1,5 +1,6 @@
 // Runs workers that have little memory, on real threads, and starts them again after each stop.
-// tests/room.tests does that in simulation, where memory is counted differently.
+// tests/limits_freeing_keys.tests does that in simulation, where memory is counted
+// differently.
 
 import cores
 import keyorder { Executor, Outcome }

@@ -113,8 +113,8 @@ fn main() {
   siblings = Trial { name: "siblings", job_count: 2_000_000, rarity: 50_000, workers_per_unit: 3 }
   if run(siblings) != (40, 40) { panic("a stop between jobs should cost nothing") }
 
-  // On a busy machine this can lose a batch, as README.md says. tests/limits.tests checks that it
-  // otherwise costs one job at most.
+  // On a busy machine this can lose a batch, as README.md says. tests/limits_any_moment.tests
+  // checks that it otherwise costs one job at most.
   _ = run(Trial {
     name: "CPU time",
     job_count: 2_000_000,

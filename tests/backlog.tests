@@ -137,7 +137,7 @@ fn drain(start: MonotonicTime) {
   Console.print("drained at {seconds_since(start)}")
 }
 
-test "a stopped request's cleanup can wait too, and isn't taken for a caller that has gone" {
+test "a stopped request's cleanup can wait for the backlog, and isn't taken to have gone" {
   sim.set_max_delay(0ms)
   sim.allow_panics(2)
   for seconds in 2..=3 { keyorder.submit(Jobs, [], Job { pause: 1s * seconds }) }

@@ -183,7 +183,8 @@ StoppedClock is Clock {
 }
 
 // A batch of these frees more keys than its worker has spare steps for.
-test "and after many quick jobs with several keys as after a few" with Clock = StoppedClock {} {
+test "an urgent job waits about the same steps after many quick, wide jobs as after a few"
+    with Clock = StoppedClock {} {
   set_time_limit(120s)
   warm_up()
   after_few = steps_until_urgent(20_000, 100 + 4 * 1024, four_keys)

@@ -199,7 +199,9 @@ test "no job waits while a worker is idle, on small loads" (seed: u32) {
   run_and_check(jobs, draw_shifts(edit rng, worker_count), [1, 2, 16][rng.below(3)])
 }
 
-test "nor with full blocks, callers that stream, or more workers than trays" (seed: u32) {
+test "no job waits while a worker is idle, with full blocks, streams or more workers than seats" (
+  seed: u32,
+) {
   set_time_limit(120s)
   var rng = random.new(seed)
   (job_count, key_count) = (200 + rng.below(600), 1 << rng.below(9))
@@ -208,7 +210,7 @@ test "nor with full blocks, callers that stream, or more workers than trays" (se
   run_and_check(jobs, draw_shifts(edit rng, worker_count), [1, 2, 16, 300][rng.below(4)])
 }
 
-test "nor when some jobs are followed, and withdrawn at their deadlines" (seed: u32) {
+test "no job waits while a worker is idle, when some are followed and then withdrawn" (seed: u32) {
   set_time_limit(120s)
   var rng = random.new(seed)
   (job_count, key_count, worker_count) = (1 + rng.below(25), 1 << rng.below(4), 1 + rng.below(4))
@@ -236,12 +238,16 @@ fn draw_and_check_urgent_jobs(seed: u32, is_batched: Bool) {
   run_and_check(jobs, draw_shifts(edit rng, worker_count), [1, 2, 16][rng.below(3)], is_batched)
 }
 
-test "nor when some are urgent, and those wait for no ordinary turn that hadn't begun" (seed: u32) {
+test "no job waits while a worker is idle, nor an urgent one for a turn that hadn't begun" (
+  seed: u32,
+) {
   set_time_limit(120s)
   draw_and_check_urgent_jobs(seed, is_batched: true)
 }
 
-test "nor with batches turned off" (seed: u32) {
+test "without batches, no job waits while a worker is idle, nor an urgent one for a new turn" (
+  seed: u32,
+) {
   set_time_limit(120s)
   draw_and_check_urgent_jobs(seed, is_batched: false)
 }

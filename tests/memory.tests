@@ -201,7 +201,7 @@ test "thousands of withdrawn jobs leave no memory behind, whether they were wait
   })
 }
 
-test "nor do thousands of urgent jobs, while another stays" {
+test "thousands of urgent jobs leave no memory behind, while another stays" {
   set_time_limit(120s)
   counting_bytes(meter => with Jobs = keyorder.new<Text, Job>() {
     keyorder.follow_urgent(Jobs, ["busy"], Job { retries: 100 }, _ => {})
@@ -220,7 +220,7 @@ test "nor do thousands of urgent jobs, while another stays" {
   })
 }
 
-test "nor do a thousand followers that were stopped, before their jobs ended or after" {
+test "a thousand stopped followers leave no memory behind, whether or not their jobs had ended" {
   set_time_limit(120s)
   sim.allow_panics(1)
   has_ended = each(false, true)

@@ -282,7 +282,7 @@ test "generated bursts get the plain version's turns" (seed: u32, burst_count: B
   trial.drain()
 }
 
-test "so do followed jobs, and the jobs behind those that are withdrawn" (
+test "followed jobs, and those behind withdrawn ones, get the plain version's turns" (
   seed: u32,
   burst_count: BurstCount,
 ) {
@@ -306,7 +306,7 @@ test "so do followed jobs, and the jobs behind those that are withdrawn" (
   trial.drain()
 }
 
-test "so do urgent jobs, in bursts and one by one" (seed: u32) {
+test "urgent jobs get the plain version's turns, in bursts and one by one" (seed: u32) {
   set_time_limit(120s)
   var rng = random.new(seed), trial = Trial.new(seed, [1, 2, 16][rng.below(3)])
   for _ in 0..5 {

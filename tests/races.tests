@@ -70,7 +70,7 @@ test "jobs that share a key keep their order, however the threads interleave" (p
   expect_rules_held(plans)
 }
 
-test "the same rules hold if some workers are canceled, at any point" (plans: Plans) {
+test "jobs that share a key keep their order, whenever some workers are canceled" (plans: Plans) {
   for id, plan in plans { submit(id, plan) }
   keyorder.close(Jobs)
   simulate(only: [], () => cores.each(3, thread => {

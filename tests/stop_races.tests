@@ -81,7 +81,11 @@ test "a stop costs only the jobs that were running, and keeps the order of the r
   run_and_check(plans, more_threads, shares_unit)
 }
 
-test "the same holds with batches turned off" (plans: Plans, more_threads: Few, shares_unit: Bool) {
+test "without batches, a stop costs only the jobs that were running, and keeps the order" (
+  plans: Plans,
+  more_threads: Few,
+  shares_unit: Bool,
+) {
   with Jobs = keyorder.new<Name, Job>(3, is_batched: false) {
     run_and_check(plans, more_threads, shares_unit)
   }

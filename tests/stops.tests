@@ -83,7 +83,7 @@ test "a sleeping worker takes over with no further call, and a wait for the back
   expect_ended(abandoned_count: 1)
 }
 
-test "a worker that never sleeps takes over too" {
+test "a worker that never sleeps takes over from a stopped one" {
   sim.allow_panics(1)
   sim.set_max_delay(0ms)
   for id in 1..=2 { keyorder.submit(Jobs, [1], id) }

@@ -152,7 +152,7 @@ test "a key that's busy with urgent jobs gives up its worker after each turn's w
   expect Diary.names() == turn + ["A"] + turn + ["F"] + turn + ["3", "U"] + numbers(4, 100)
 }
 
-test "so do urgent jobs that keep retrying, though each lets the other run" {
+test "urgent jobs that keep retrying give up their worker, though each lets the other run" {
   keyorder.submit(Jobs, [1], Job { name: "A" })
   for key in [2, 3] { submit_urgent([key], Job { name: "U", retries: 100 }) }
   finish()
@@ -290,7 +290,7 @@ test "an urgent job that a withdrawal frees doesn't wait for a batch" {
   expect Diary.times_of("U") == [12s]
 }
 
-test "nor does the second of two that are freed together, while the first is running" {
+test "the second of two urgent jobs that are freed together doesn't wait for a batch" {
   sim.set_max_delay(0ms)
   keyorder.follow(Jobs, [5000, 5001], Job { name: "F", work: 11s }, _ => {})
   for key in [5000, 5001] { submit_urgent([key], Job { name: "U", work: 1h }) }
@@ -299,7 +299,7 @@ test "nor does the second of two that are freed together, while the first is run
   expect Diary.times_of("U") == [11s, 12s]
 }
 
-test "nor does one that's freed by a worker that then leaves" {
+test "an urgent job that's freed by a worker that then leaves doesn't wait for a batch" {
   sim.set_max_delay(0ms)
   keyorder.follow(Jobs, [5000], Job { name: "F", work: 1h }, _ => {})
   submit_urgent([5000], Job { name: "U" })
@@ -331,7 +331,7 @@ test "an urgent job runs as soon as the job ahead on its key ends, wherever that
   expect Diary.names() == numbers(1, last) + ["U"] + numbers(last + 1, 400)
 }
 
-test "or if that job's worker has gone on to a slow one, when another worker's turn ends" {
+test "an urgent job gets its key from a worker that's on a slow job, when another's turn ends" {
   sim.set_max_delay(0ms)
   keyorder.submit(Jobs, [5000], Job { name: "A" })
   keyorder.submit(Jobs, [5001], Job { name: "S", work: 1h })
@@ -345,7 +345,7 @@ test "or if that job's worker has gone on to a slow one, when another worker's t
   expect Diary.times_of("U") == [3s]
 }
 
-test "or if callers are streaming, when a worker would leave the report for later" {
+test "an urgent job gets its key at once, though streaming callers would delay the report" {
   submit_backlog(1, 1000)
   submit_urgent([10], Job { name: "U" })
   keyorder.close(Jobs)

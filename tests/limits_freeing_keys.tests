@@ -1,5 +1,5 @@
-// Gives every worker a limit on memory, and starts it again after each stop. Unlike in
-// tests/limits.tests, keys take room too, and no worker without a limit comes to the rescue.
+// Checks that workers with little memory free every key that stopped ones held. Keys take room too,
+// and no worker without a limit comes to the rescue.
 
 import cores
 import keyorder { Executor, Outcome }

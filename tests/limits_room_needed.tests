@@ -105,7 +105,9 @@ test "without batches, workers with room for two records lose no good job" (seed
   }
 }
 
-test "with less room or time than that, a stop costs one job at most" (seed: u32) {
+test "without batches, a stop costs one job at most, however little room or time a worker has" (
+  seed: u32,
+) {
   set_time_limit(120s)
   var rng = random.new(seed)
   jobs = draw_jobs(edit rng, 400)

@@ -35,7 +35,7 @@ test "a refused job whose cleanup panics stops just that call" {
   expect keyorder.unfinished_count(Uploads) == 0 and keyorder.abandoned_count(Uploads) == 0
 }
 
-test "any other refused job is cleaned up once, and its call fails" {
+test "a refused job whose cleanup doesn't panic is cleaned up once, and its call fails" {
   keyorder.close(Uploads)
   expect offer(each(Way.all), 1, is_bad: false, _ => {}) fails keyorder.Closed {}
   expect times_dropped(1) == 1

@@ -87,7 +87,9 @@ test "a limit on memory keeps the order and frees every key, whenever it strikes
   expect_rules_held(jobs)
 }
 
-test "the same holds in any order of threads, as several clear up after one stop" (seed: u32) {
+test "limits keep the order and free every key, as several threads clear up after one stop" (
+  seed: u32,
+) {
   set_time_limit(120s)
   var rng = random.new(seed), jobs = draw_jobs(edit rng, 30)
   for edit job in jobs { job.payload = "x".repeat(rng.below(20_000)) }
@@ -140,7 +142,7 @@ test "a limit costs one followed job at most, and just that one's fate is abando
     <= Runs.stop_count()
 }
 
-test "a limit loses no more when urgent jobs have the workers carry their batches back" (
+test "a limit keeps the order and frees every key, as urgent jobs have batches carried back" (
   seed: u32,
 ) {
   sim.set_max_delay(0ms)
