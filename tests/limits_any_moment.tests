@@ -5,7 +5,7 @@ import keyorder { Executor, Fate, Outcome }
 import random
 import sim
 import tasks
-import ./support/helpers { counts }
+import ./support/helpers { counts, warm_up }
 import ./support/runs { RunLog, Runs, try_working }
 
 data Job { id: Int, keys: List<Int>, retries: Int = 0, is_slow: Bool = false, payload: Text = "" }
@@ -66,15 +66,76 @@ fn expect_rules_held(jobs: [Job]) {
   expect counts(Jobs) == (0, 0)
 }
 
-test "a limit on CPU time costs one job at most, whenever it strikes" (seed: u32) {
+fn draw_cpu_limits(edit rng: random.Rng) -> List<List<tasks.Limits>> {
+  List.filled_by(1 + rng.below(3), _ => {
+    List.filled_by(10, _ => tasks.Limits { cpu: :total(1us * (1 + rng.below(100))) })
+  })
+}
+
+fn expect_one_job_for_each_stop() { expect keyorder.abandoned_count(Jobs) <= Runs.stop_count() }
+
+// A batch of these can take longer to carry than a limit on CPU time will wait, and is then lost.
+fn run_under_cpu_limits(seed: u32, is_batched: Bool) {
   var rng = random.new(seed)
   jobs = draw_jobs(edit rng, 300)
-  run_all(jobs, List.filled_by(1 + rng.below(3), _ => {
-    List.filled_by(10, _ => tasks.Limits { cpu: :total(1us * (1 + rng.below(100))) })
-  }))
+  with Jobs = keyorder.new<Int, Job>(4, is_batched) {
+    run_all(jobs, draw_cpu_limits(edit rng))
+    expect_rules_held(jobs)
+    if not is_batched { expect_one_job_for_each_stop() }
+  }
+}
+
+test "a limit on CPU time keeps the order and frees every key, whenever it strikes" (seed: u32) {
+  run_under_cpu_limits(seed, is_batched: true)
+}
+
+test "a batch that a limit on CPU time has lost is counted, and its keys pass on" {
+  run_under_cpu_limits(each(155563912, 2935949604), is_batched: true)
+}
+
+test "without batches, a limit on CPU time costs one job at most, whenever it strikes" (seed: u32) {
+  run_under_cpu_limits(seed, is_batched: false)
+}
+
+// In a test, a limit on CPU time waits 1,000 steps for a batch that's being carried. After
+// `warm_up`, the batches of a backlog this short take about half of that at most.
+const short_backlog = 16
+
+// Submits the jobs as the workers run, so that the backlog stays short. `urgent_gap` is how many
+// jobs there are for each urgent one.
+fn run_short_batches(seed: u32, urgent_gap: Int?) {
+  sim.set_max_delay(0ms)
+  sim.allow_panics(1000)
+  warm_up()
+  var rng = random.new(seed)
+  jobs = draw_jobs(edit rng, 300)
+  limits = draw_cpu_limits(edit rng)
+  _ = tasks.all(
+    () => {
+      for job in jobs {
+        keyorder.wait_for_backlog(Jobs, short_backlog - 1)
+        if urgent_gap is some(gap) and job.id % gap == 0 {
+          keyorder.follow_urgent(Jobs, job.keys, job, _ => {})
+        } else {
+          keyorder.submit(Jobs, job.keys, job)
+        }
+      }
+
+      keyorder.close(Jobs)
+    },
+    () => work_under_limits(limits),
+  )
 
   expect_rules_held(jobs)
-  expect keyorder.abandoned_count(Jobs) <= Runs.stop_count()
+  expect_one_job_for_each_stop()
+}
+
+test "a limit on CPU time costs one job at most, if batches are quick to carry" (seed: u32) {
+  run_short_batches(seed, urgent_gap: none)
+}
+
+test "a limit on CPU time costs one job at most, as urgent jobs recall quick batches" (seed: u32) {
+  run_short_batches(seed, urgent_gap: 15)
 }
 
 test "a limit on memory keeps the order and frees every key, whenever it strikes" (seed: u32) {
@@ -142,9 +203,8 @@ test "a limit costs one followed job at most, and just that one's fate is abando
     <= Runs.stop_count()
 }
 
-test "a limit keeps the order and frees every key, as urgent jobs have batches carried back" (
-  seed: u32,
-) {
+// The last jobs are urgent, and come as the workers run.
+fn run_with_urgent_jobs(seed: u32) {
   sim.set_max_delay(0ms)
   sim.allow_panics(1000)
   var rng = random.new(seed), jobs = draw_jobs(edit rng, 300)
@@ -172,5 +232,17 @@ test "a limit keeps the order and frees every key, as urgent jobs have batches c
   )
 
   expect_rules_held(jobs)
-  if is_cpu { expect keyorder.abandoned_count(Jobs) <= Runs.stop_count() }
+}
+
+test "a limit keeps the order and frees every key, as urgent jobs have batches carried back" (
+  seed: u32,
+) {
+  run_with_urgent_jobs(seed)
+}
+
+test "without batches, a limit costs one job at most beside urgent jobs" (seed: u32) {
+  with Jobs = keyorder.new<Int, Job>(4, is_batched: false) {
+    run_with_urgent_jobs(seed)
+    expect_one_job_for_each_stop()
+  }
 }
