@@ -165,6 +165,21 @@ test "a job that pauses forever is never run again, and a deadline still ends th
   expect Diary.all().size == 1 and unfinished_count(Jobs) == 1
 }
 
+test "a job that always retries keeps a closed executor's worker until its deadline" {
+  with Jobs = new<Char, Job>(is_batched: each(true, false)) {
+    submit(Jobs, ['a'], Job { id: 1, retries: Int.max_value(), pause: 10ms })
+    submit(Jobs, ['a'], Job { id: 2 })
+    submit(Jobs, ['b'], Job { id: 3 })
+    close(Jobs)
+    start = Clock.monotonic()
+    expect tasks.limit_waits(1s, () => work(Jobs, handle)) fails tasks.CancelReason.timed_out
+    expect (Clock.monotonic() - start).seconds() == 1
+    expect Diary.all().map(each => each.id).filter(id => id != 1) == [3]
+    expect unfinished_count(Jobs) == 2 and active_key_count(Jobs) == 1
+    expect abandoned_count(Jobs) == 0
+  }
+}
+
 test "a pause of no time, or less, only lets the other ready jobs go first" {
   submit(Jobs, ['a'], Job { id: 1, retries: 1, pause: each(0s, -1s) })
   submit(Jobs, ['b'], Job { id: 2 })

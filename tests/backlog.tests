@@ -51,6 +51,26 @@ test "two callers both return at their mark, though the first fills the backlog 
   })
 }
 
+test "a wait returns though it's canceled, if the backlog fell to its mark before it got to run" {
+  (is_withdrawn, is_batched) = (each(true, false), each(true, false))
+  with Jobs = keyorder.new<Int, Job>(is_batched: is_batched) {
+    keyorder.follow(Jobs, [1], Job {}, job => {
+      has_returned = tasks.cancel_when(
+        () => {
+          keyorder.wait_for_backlog(Jobs, 0) catch :by_sibling { return false }
+          true
+        },
+        () => {
+          _ = tasks.sleep(10ms)
+          if is_withdrawn { keyorder.withdraw(Jobs, job) }
+        },
+      )
+
+      expect has_returned == is_withdrawn
+    })
+  }
+}
+
 type Few = Int where 0 <= it <= 4
 
 // `submits` holds a job's pause, and `swaps` how long a job is followed before it's withdrawn and

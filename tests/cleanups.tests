@@ -1,5 +1,6 @@
-// Gives the executor records whose cleanups may panic. That should stop whoever drops one, and it
-// would end the program if the executor did so under its lock.
+// Checks when and where the records' cleanups run. One that panics should stop whoever drops it,
+// and would end the program if the executor did so under its lock. test/cleanups.stet has a slow
+// one.
 
 import keyorder { Following }
 import sim
@@ -86,4 +87,20 @@ test "wherever a record is dropped, its cleanup can't end the program, and a goo
       if step is :offers(_, is_bad, _) { expect 1 <= times_dropped(id) <= 1 + Int(is_bad) }
     }
   }
+}
+
+test "an executor that's dropped cleans up each unfinished job once, wherever it was waiting" {
+  with Uploads = keyorder.new<Int, Upload>(is_batched: each(true, false)) {
+    keyorder.submit(Uploads, [1], Upload.new(1))
+    expect tasks.limit_waits(
+      1s,
+      () => keyorder.work(Uploads, (edit _) => :retry_after(1h)),
+    ) fails :timed_out
+    keyorder.submit(Uploads, [1, 2], Upload.new(2))
+    keyorder.submit(Uploads, [3], Upload.new(3))
+    keyorder.follow(Uploads, [1], Upload.new(4), _ => {})
+    expect printed().is_empty() and keyorder.unfinished_count(Uploads) == 4
+  }
+
+  expect printed().size == 4 and [1, 2, 3, 4].all(id => times_dropped(id) == 1)
 }

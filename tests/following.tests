@@ -156,6 +156,21 @@ test "asking for a fate twice, or of the wrong executor, panics in the caller al
   }))
 }
 
+test "a job that's given to another executor's `withdraw` withdraws nothing" {
+  is_batched = each(true, false)
+  with Jobs = keyorder.new<Int, Job>(is_batched: is_batched),
+      OtherJobs = keyorder.new<Int, Job>(is_batched: is_batched) {
+    keyorder.follow(Jobs, [1], Job { id: 1 }, job => {
+      keyorder.follow(OtherJobs, [1], Job { id: 2 }, other => {
+        keyorder.withdraw(OtherJobs, job)
+        keyorder.withdraw(Jobs, other)
+      })
+    })
+
+    expect counts(Jobs) == (1, 1) and counts(OtherJobs) == (1, 1)
+  }
+}
+
 fn withdraw_and_wait(job: Following) -> Fate<Job> {
   keyorder.withdraw(Jobs, job)
   keyorder.wait_for_fate(Jobs, job)
