@@ -105,7 +105,7 @@ pub fn follow_urgent<K: Key + Copy + Owned, J: Owned, R: Owned, E>(
   follower = as_cleanup(() => {
     record = unsent.take() else panic("the closure is called once")
     accepted = executor.follow_urgent(the_board, keys, record, Clock.monotonic())
-    workers.recall(executor)
+    workers.send_recall(executor)
     accepted
   }) catch _ {
     fail Closed {}
@@ -157,7 +157,7 @@ pub fn wait_for_fate<K: Key + Copy + Owned, J: Owned>(
 // job is withdrawn only if it asks for a retry. A fate that's settled doesn't change.
 pub fn withdraw<K: Key + Copy + Owned, J: Owned>(executor: port Executor<K, J>, job: Following)
     uses tasks {
-  as_cleanup(() => if executor.withdraw(the_board, job.follower) { workers.recall(executor) })
+  as_cleanup(() => if executor.withdraw(the_board, job.follower) { workers.send_recall(executor) })
 }
 
 // Passes jobs to `handle`, one at a time, until the executor is closed and every job is done. Call

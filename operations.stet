@@ -47,10 +47,8 @@ internal fn Executor.follow_urgent(
   @role.as_board().follow_urgent(keys, job, now)
 }
 
-// Returns whether an urgent job is then ready.
 internal fn Executor.withdraw(edit self, _at: Int, follower: Follower) -> Bool uses tasks {
   @role.as_board().withdraw(follower)
-  @role.as_board().schedule.urgent_ready_count() > 0
 }
 
 internal fn Executor.take_news(edit self, _at: Int, follower: Follower) -> News<J> uses tasks {
@@ -106,10 +104,8 @@ internal fn Executor.exchange(
   edit worker: Worker,
   take parcel: Parcel<K, J>,
   now: MonotonicTime,
-  ended_recall: Int,
 ) -> Order uses tasks {
-  (report, arrivals) = parcel.open()
-  @role.as_board().exchange(edit worker, report, now, arrivals, ended_recall)
+  @role.as_board().exchange(edit worker, parcel, now)
 }
 
 internal fn Executor.deal(edit self, _at: Int, trip: Trip, limit: Int) -> Turns<K, J>? uses tasks {
@@ -144,11 +140,9 @@ internal fn Executor.finish_followed(edit self, _at: Int, worker: WorkerId, now:
   @role.as_board().finish_followed(worker, now)
 }
 
-// Returns whether an urgent job is then ready.
 internal fn Executor.leave(edit self, _at: Int, worker: WorkerId, now: MonotonicTime) -> Bool
     uses tasks {
   @role.as_board().leave(worker, now)
-  @role.as_board().schedule.urgent_ready_count() > 0
 }
 
 internal fn Executor.fill_desk(edit self, _at: Int, trip: Trip, take batch: Turns<K, J>) {

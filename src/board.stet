@@ -11,10 +11,11 @@ import tasks
 import ../keyorder { Fate }
 import ./chains { TurnSize }
 import ./followers { Follower, Followers, News }
+import ./recalls { Recall, Recalls }
 import ./receipts { Receipts }
 import ./roster { Badge, Roster, Trip, WorkerId }
 import ./schedule { Report, Schedule }
-import ./shelf { Shelf }
+import ./shelf { Parcel, Shelf }
 import ./stream { Stream, stream_size }
 import ./turns { Turns, block_size }
 import ./waits { Wait, WaitId, Waits }
@@ -59,8 +60,7 @@ pub data Worker {
 // `last_seat`, which `run_followed` holds too. `sleep` holds the end of the first pause, if any job
 // is paused. `linger` means to come back in a moment, `dismiss` to clear the desk of a worker
 // that was stopped, `discard` to drop the record that a stopped follower has left, and `recall` to
-// call the other workers to the board and bring what's in their trays. It holds a number to bring
-// back with that.
+// call the other workers to the board and bring what's in their trays.
 pub type Order =
   | run(Int, Int)
   | run_followed(Int)
@@ -68,7 +68,7 @@ pub type Order =
   | linger
   | dismiss(Badge)
   | discard
-  | recall(Int)
+  | recall(Recall)
   | leave
 
 // The executor is closed. The record goes back to the caller to be dropped, since a cleanup that
@@ -81,14 +81,7 @@ pub type Board<K: Key + Copy + Owned, J: Owned> {
   // last.
   has_news: tasks.Notify,
   has_sleepers: Bool = false,
-  // A batch of several turns has been dealt since the last recall began.
-  has_batches: Bool = false,
-  // An urgent job has had to wait for a key, whose turn may be lying finished in some tray.
-  has_new_waiter: Bool = false,
-  // The numbers of the last recall to begin, and of the last that a worker has carried out. Every
-  // worker is told to until one has, since any of them may be canceled or stopped first.
-  begun_recall: Int = 0,
-  ended_recall: Int = 0,
+  recalls: Recalls = Recalls.new(),
   pub readonly waits: Waits,
   followers: Followers<J> = Followers.new(),
   is_closing: Bool = false,
@@ -180,16 +173,12 @@ fn Board.notice_stops(edit self) uses tasks {
   @waits.forget_stopped()
 }
 
-// Takes back some turns from a worker, and says what it should do next. `arrivals` are the trips on
-// which other workers' batches are known to have reached their desks. `ended_recall` is the number
-// of a recall that the worker has carried out.
+// Takes back some turns from a worker, and says what it should do next.
 pub fn Board.exchange(
   edit self,
   edit worker: Worker,
-  take report: Report<K, J>,
+  take parcel: Parcel<K, J>,
   now: MonotonicTime,
-  arrivals: [Trip] = [],
-  ended_recall: Int = 0,
 ) -> Order uses tasks {
   // Workers leave just when the executor is closed, no job is unfinished and there's no stopped
   // worker or follower left to clear up after.
@@ -205,8 +194,9 @@ pub fn Board.exchange(
 
   @roster.end_trip(edit worker.badge)
   @receipts.note_arrival(worker.badge.last_trip())
-  for trip in arrivals { @receipts.note_arrival(trip) }
-  @ended_recall = max(@ended_recall, ended_recall)
+  for trip in parcel.arrivals { @receipts.note_arrival(trip) }
+  if parcel.recall is some(recall) { @recalls.note_carried_out(recall) }
+  var report = parcel.into_report()
 
   if worker.badge.seat is none { @shelf.clear_desk(worker.badge.id, edit report) }
   @resume(now)
@@ -238,8 +228,7 @@ pub fn Board.exchange(
     return :sleep(@schedule.next_pause_end())
   }
 
-  @begin_recall_if_needed()
-  if @ended_recall < @begun_recall { return :recall(@begun_recall) }
+  if @recalls.due(@schedule) is some(recall) { return :recall(recall) }
   if @schedule.is_followed_next() { return :run_followed(@roster.last_seat) }
   share = max(
     @schedule.ready_count().ceil_div(@roster.worker_count()),
@@ -248,20 +237,11 @@ pub fn Board.exchange(
   :run(min(share, worker.batch_limit), @roster.last_seat)
 }
 
-// One is needed if an urgent job could otherwise wait for the end of some batch, because it needs a
-// key or the worker that's here won't take it. There's just one for the batches that are out, or a
-// stream of urgent jobs could keep the workers from running any.
-fn Board.begin_recall_if_needed(edit self) {
-  is_needed = replace(edit @has_new_waiter, false)
-    or @schedule.urgent_ready_count() > Int(@schedule.is_urgent_next())
-  if is_needed and replace(edit @has_batches, false) { @begun_recall += 1 }
-}
-
 // Returns none if other workers have taken the ready turns since this one was told to run.
 fn Board.take_turns(edit self, limit: Int) -> Turns<K, J>? uses tasks {
   if @schedule.ready_count() == 0 or @schedule.is_followed_next() { return none }
   batch = @schedule.deal(limit)
-  if batch.size > 1 { @has_batches = true }
+  @recalls.note_batch(batch.size)
   @wake_if_work_is_left()
   batch
 }
@@ -303,8 +283,8 @@ fn Board.should_linger(self) -> Bool {
 }
 
 // Forgets a worker, once any desk that it had at a seat has been cleared. The others wake, to run
-// the turns that it gave back or to leave too.
-pub fn Board.leave(edit self, worker: WorkerId, now: MonotonicTime) uses tasks {
+// the turns that it gave back or to leave too. Returns whether the caller should send a recall.
+pub fn Board.leave(edit self, worker: WorkerId, now: MonotonicTime) -> Bool uses tasks {
   claim @schedule.is_caught_up() and not @has_sleepers
 
   var remains = @receipts.write_off(worker)?.into_report<J>() else Report {}
@@ -315,6 +295,7 @@ pub fn Board.leave(edit self, worker: WorkerId, now: MonotonicTime) uses tasks {
   @schedule.catch_up()
   @roster.remove(worker)
   @wake_workers()
+  recalls.is_needed_from_outside(@schedule)
 }
 
 // Call this before a report, so that a job whose pause has ended goes ahead of a busy key's next

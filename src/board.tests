@@ -27,7 +27,7 @@ fn Board.visit(
   var all = Report<K, J> {}
   for report in take reports { all.add(report) }
   var me = worker
-  if @exchange(edit me, all, at(second)) is :run(limit, _) {
+  if @exchange(edit me, Parcel { report: all }, at(second)) is :run(limit, _) {
     var batch = @deal(me.badge.next_trip(), limit) else panic("no turn is ready")
     return List.filled_by(batch.size, _ => {
       var turn = Turn<K, J> { keys: [], jobs: [] }
@@ -107,12 +107,12 @@ test "a worker lingers only once for a batch, and not if a caller is waiting or 
   var board = Board<Int, Int>.new(16), worker = board.enroll()
   submit_many(edit board, 300)
   match each("streaming", "waiting", "closed") {
-    "streaming" => expect board.exchange(edit worker, Report {}, at(0)) is :linger
+    "streaming" => expect board.exchange(edit worker, Parcel {}, at(0)) is :linger
     "waiting" => expect board.begin_wait(0) is not none
     else => board.close()
   }
 
-  expect board.exchange(edit worker, Report {}, at(0)) is :run(_, _)
+  expect board.exchange(edit worker, Parcel {}, at(0)) is :run(_, _)
 }
 
 test "a caller keeps up with its own jobs" {
@@ -139,7 +139,8 @@ test "a job wakes the sleepers, unless it has to wait for a key" {
 }
 
 fn Board.next_batch(edit self, edit worker: Worker, take report: Report<K, J>) -> Turns<K, J> {
-  :run(limit, _) = @exchange(edit worker, report, at(0)) else panic("the worker wasn't told to run")
+  :run(limit, _) =
+    @exchange(edit worker, Parcel { report }, at(0)) else panic("the worker wasn't told to run")
   @deal(worker.badge.next_trip(), limit) else panic("no turn is ready")
 }
 
@@ -160,7 +161,7 @@ test "a worker that takes every ready turn wakes the sleepers, if a pending step
   board.close()  // Nobody lingers now.
   board.schedule.catch_up()
   var report = finished_batch(board.next_batch(edit busy, Report {}))
-  expect board.exchange(edit sleeper, Report {}, at(0)) is :sleep(_)
+  expect board.exchange(edit sleeper, Parcel {}, at(0)) is :sleep(_)
 
   sleeper.has_news.watch(watch => {
     for key in 0..2 * block_size { board.submit([key], -key) }
@@ -171,7 +172,7 @@ test "a worker that takes every ready turn wakes the sleepers, if a pending step
     expect board.schedule.ready_count() == 0 and watch.was_woken()
   })
 
-  expect board.exchange(edit sleeper, Report {}, at(0)) is :run(_, _)
+  expect board.exchange(edit sleeper, Parcel {}, at(0)) is :run(_, _)
 }
 
 test "a second caller leaves the steps to the first, until that one has stopped taking them" {
@@ -190,7 +191,7 @@ test "a worker that leaves gives its seat to the next, however many come and go"
   for _ in 0..2 * seat_count {
     visitor = board.enroll()
     expect visitor.badge.seat == 2
-    board.leave(visitor.badge.id, at(0))
+    _ = board.leave(visitor.badge.id, at(0))
   }
 
   expect board.roster.last_seat == 2 and board.roster.worker_count() == 1
@@ -200,7 +201,7 @@ test "a worker doesn't linger while a followed job is ready" {
   var board = Board<Int, Int>.new(16), worker = board.enroll()
   _ = board.follow([-1], -1)
   submit_many(edit board, 300)
-  expect board.exchange(edit worker, Report {}, at(0)) is :run_followed(_)
+  expect board.exchange(edit worker, Parcel {}, at(0)) is :run_followed(_)
 }
 
 test "a worker that takes a followed job wakes the sleepers, if it leaves another job ready" {
@@ -212,7 +213,8 @@ test "a worker that takes a followed job wakes the sleepers, if it leaves anothe
   expect board.visit(sleeper, [], 0).is_empty()
 
   sleeper.has_news.watch(watch => {
-    expect board.exchange(edit busy, replace(edit report, Report {}), at(0)) is :run_followed(_)
+    parcel = Parcel { report: replace(edit report, Report {}) }
+    expect board.exchange(edit busy, parcel, at(0)) is :run_followed(_)
     expect board.lend_followed(busy.badge.id) == 2 and watch.was_woken()
   })
 }
@@ -227,7 +229,7 @@ test "a followed job's pause wakes the sleepers to set their alarms" {
     expect board.end_attempt(busy.badge.id, 1, at(5), at(0)) is none and watch.was_woken()
   })
 
-  expect board.exchange(edit sleeper, Report {}, at(0)) == :sleep(at(5))
+  expect board.exchange(edit sleeper, Parcel {}, at(0)) == :sleep(at(5))
 }
 
 test "one job's end wakes its own follower, and no other" {
@@ -261,7 +263,7 @@ test "a stream of urgent jobs that wait for a key can't keep a worker from runni
 
   board.submit(['d'], 3)
   _ = board.follow_urgent(['a'], 4, at(0))
-  :recall(number) = board.exchange(edit worker, Report {}, at(0)) else panic("it wasn't a recall")
+  :recall(recall) = board.exchange(edit worker, Parcel {}, at(0)) else panic("it wasn't a recall")
   _ = board.follow_urgent(['a'], 5, at(0))
-  expect board.exchange(edit worker, Report {}, at(0), ended_recall: number) is :run(_, _)
+  expect board.exchange(edit worker, Parcel { recall }, at(0)) is :run(_, _)
 }

@@ -3,6 +3,7 @@
 
 import ./desk { Desk }
 import ./lean_map { LeanMap }
+import ./recalls { Recall }
 import ./receipts { Loss, Receipts }
 import ./roster { Trip, WorkerId }
 import ./schedule { Report }
@@ -13,6 +14,7 @@ import ./turns { Turns }
 // whole trip.
 pub type Pickup = finished | stalled(Int) | waiting | left_after(Trip)
 
+// All that a worker carries to the board on one trip.
 pub data Parcel<K: Copy + Owned, J: Owned> {
   report: Report<K, J> = Report {},
   // Which batches reached their desks, so that the board can drop its receipts.
@@ -20,20 +22,23 @@ pub data Parcel<K: Copy + Owned, J: Owned> {
   // What stopped workers were carrying. A Frozen isn't copied into the next worker's memory, nor
   // counted against its limit, so whatever was too much for one worker can't stop another.
   losses: List<Frozen<Loss<K>>> = [],
+  // The recall that this was collected for.
+  recall: Recall? = none,
 }
 
+// Adds what was picked up at one shelf.
 pub fn Parcel.add(edit self, take other: Parcel<K, J>) {
-  Parcel { report, arrivals, losses } = take other
+  Parcel { report, arrivals, losses, .. } = take other
   @report.add(report)
   @arrivals.append(arrivals)
   @losses.append(losses)
 }
 
-// Returns one report of it all, and the arrivals. Call it at the board, since it copies the losses.
-pub fn Parcel.open(take self) -> (Report<K, J>, List<Trip>) {
-  var Parcel { report, arrivals, losses } = take self
+// Call this at the board, since it copies the losses.
+pub fn Parcel.into_report(take self) -> Report<K, J> {
+  var Parcel { report, losses, .. } = take self
   for loss in take losses { report.add(loss.into_owned().into_report<J>()) }
-  (report, arrivals)
+  report
 }
 
 type Slot<K: Owned, J: Owned> { desk: Desk<K, J> = Desk.new(), filled_on: Trip }

@@ -13,7 +13,7 @@ test "workers that are stopped as they clear up after another lose no key and no
   for worker in 2..=each(3, 4) {
     pickup = Pickup.left_after(Trip { worker: worker - 1, number: 1 })
     parcel = shelf.pick_up(Trip { worker, number: 2 }, pickup) else panic("nothing was left")
-    report = parcel.open().0
+    report = parcel.into_report()
   }
 
   expect report.finished_keys.flatten().sorted() == [1, 2, 3] and report.unfinished.is_empty()

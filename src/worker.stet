@@ -10,6 +10,7 @@ import tasks
 import ../keyorder { Executor, Outcome }
 import ./board { Order, Worker, min_batch_limit, shelf_at, the_board }
 import ./desk { Next }
+import ./recalls { Recall }
 import ./roster { Badge, WorkerId }
 import ./shelf { Parcel, Pickup }
 
@@ -28,8 +29,31 @@ const linger_time = 100us
 // Something to pick up, and its shelf's position.
 data Errand { at: Int, pickup: Pickup }
 
-fn errands_at_seats(last_seat: Int, pickup: Pickup) -> List<Errand> {
-  List.filled_by(last_seat, index => Errand { at: shelf_at(index + 1), pickup })
+// What a worker will collect on its way to the board, and any recall that it's doing so for.
+data Route { errands: List<Errand> = [], recall: Recall? = none }
+
+fn Route.past_every_seat(last_seat: Int, pickup: Pickup) -> Route {
+  Route { errands: List.filled_by(last_seat, index => Errand { at: shelf_at(index + 1), pickup }) }
+}
+
+fn Route.add(edit self, seat: Int, pickup: Pickup) {
+  @errands.push(Errand { at: shelf_at(seat), pickup })
+}
+
+// The worker will take the contents of any tray that has fallen behind. Add those before its own,
+// so that the jobs that they free get ahead of this worker's keys.
+fn Route.add_stalled_trays(edit self, me: Worker, last_seat: Int) {
+  // A tray that keeps pace is passed about once by each other worker.
+  patience = 2 * last_seat
+  for seat in 1..=last_seat {
+    if seat != me.badge.seat { @add(seat, :stalled(patience)) }
+  }
+}
+
+// This keeps the list's room, so that a batch costs no allocation for it.
+fn Route.clear(edit self) {
+  @errands.clear()
+  @recall = none
 }
 
 pub fn work<K: Key + Copy + Owned, J: Owned>(
@@ -56,10 +80,10 @@ fn work_until_closed<K: Key + Copy + Owned, J: Owned>(
   edit me: Worker,
   handle: fn(edit J) -> Outcome,
 ) fails tasks.CancelReason uses tasks, Clock {
-  var errands = List<Errand>(), now = Clock.monotonic(), recall_number = 0
+  var route = Route {}, now = Clock.monotonic()
   while not tasks.is_canceled() {
-    var order = visit_board(executor, edit me, errands, now, ended_recall: recall_number)
-    errands.clear()
+    var order = visit_board(executor, edit me, route, now)
+    route.clear()
     if order is :sleep(_) { order = search_then_sleep(executor, edit me) }
     match order {
       :leave => return
@@ -70,10 +94,10 @@ fn work_until_closed<K: Key + Copy + Owned, J: Owned>(
         let_followers_run()
       }
       :discard => _ = executor.take_unwanted(the_board)
-      :recall(number) => {
-        recall(executor)
-        errands = errands_at_seats(executor.last_seat(the_board), :waiting)
-        recall_number = number
+      :recall(recall) => {
+        send_recall(executor)
+        route = Route.past_every_seat(executor.last_seat(the_board), :waiting)
+        route.recall = recall
       }
       :run(limit, last_seat) => {
         if not fetch_batch(executor, me, limit) { continue }
@@ -82,15 +106,13 @@ fn work_until_closed<K: Key + Copy + Owned, J: Owned>(
         now = Clock.monotonic()
         me.batch_limit = next_batch_limit(turn_count, now - began)
         me.spare_steps = min_spare_steps + (now - began).micros() / job_time_per_spare_step.micros()
-        add_errands_for_stalled_trays(edit errands, me, last_seat)
-        if me.badge.seat is some(seat) {
-          errands.push(Errand { at: shelf_at(seat), pickup: :finished })
-        }
+        route.add_stalled_trays(me, last_seat)
+        if me.badge.seat is some(seat) { route.add(seat, :finished) }
       }
       :run_followed(last_seat) => {
         if not run_followed_job(executor, me.badge.id, handle) { continue }
         now = Clock.monotonic()
-        add_errands_for_stalled_trays(edit errands, me, last_seat)
+        route.add_stalled_trays(me, last_seat)
       }
     }
   }
@@ -102,21 +124,20 @@ fn work_until_closed<K: Key + Copy + Owned, J: Owned>(
 fn visit_board<K: Key + Copy + Owned, J: Owned>(
   executor: port Executor<K, J>,
   edit me: Worker,
-  errands: [Errand],
+  route: Route,
   now: MonotonicTime,
-  ended_recall: Int = 0,
 ) -> Order uses tasks {
   trip = me.badge.next_trip()
   var sources = List<Int>()
   order = as_cleanup(() => {
-    var all = Parcel<K, J> {}
-    for errand in errands {
+    var all = Parcel<K, J> { recall: route.recall }
+    for errand in route.errands {
       parcel = executor.pick_up(errand.at, trip, errand.pickup) else continue
       all.add(parcel)
       sources.push(errand.at)
     }
 
-    executor.exchange(the_board, edit me, all, now, ended_recall)
+    executor.exchange(the_board, edit me, all, now)
   })
 
   for at in sources { executor.note_arrival(at, trip) }
@@ -152,15 +173,14 @@ fn dismiss<K: Key + Copy + Owned, J: Owned>(
 ) uses tasks, Clock {
   // Any shelf may have a receipt for what the worker was carrying.
   pickup = Pickup.left_after(leaver.last_trip())
-  errands = errands_at_seats(executor.last_seat(the_board), pickup)
-  _ = visit_board(executor, edit me, errands, Clock.monotonic())
+  route = Route.past_every_seat(executor.last_seat(the_board), pickup)
+  _ = visit_board(executor, edit me, route, Clock.monotonic())
   if leaver.seat is some(seat) { executor.remove_desk(shelf_at(seat), leaver.id) }
-  if executor.leave(the_board, leaver.id, Clock.monotonic()) { recall(executor) }
+  if executor.leave(the_board, leaver.id, Clock.monotonic()) { send_recall(executor) }
 }
 
-// Has each worker come to the board when its running turn ends. Call it after an urgent job has got
-// there. A worker with no seat has just the one turn anyway.
-pub fn recall<K: Key + Copy + Owned, J: Owned>(executor: port Executor<K, J>) {
+// Has each worker come to the board when its running turn ends. src/recalls.stet says when.
+pub fn send_recall<K: Key + Copy + Owned, J: Owned>(executor: port Executor<K, J>) {
   for seat in 1..=executor.last_seat(the_board) { executor.recall(shelf_at(seat)) }
 }
 
@@ -193,26 +213,14 @@ fn search_then_sleep<K: Key + Copy + Owned, J: Owned>(
 ) -> Order uses tasks, Clock {
   has_news = me.has_news
   has_news.watch(watch => {
-    errands = errands_at_seats(executor.last_seat(the_board), :waiting)
-    order = visit_board(executor, edit me, errands, Clock.monotonic())
+    route = Route.past_every_seat(executor.last_seat(the_board), :waiting)
+    order = visit_board(executor, edit me, route, Clock.monotonic())
     if order is :sleep(alarm) {
       _ = watch.wait(if alarm is some(time) { time - Clock.monotonic() } else { forever })
     }
 
     order
   })
-}
-
-// The worker will take the contents of any tray that has fallen behind. Those go before its own,
-// so that the jobs that they free get ahead of this worker's keys.
-fn add_errands_for_stalled_trays(edit errands: List<Errand>, me: Worker, last_seat: Int) {
-  // A tray that keeps pace is passed about once by each other worker.
-  patience = 2 * last_seat
-  for seat in 1..=last_seat {
-    if seat != me.badge.seat {
-      errands.push(Errand { at: shelf_at(seat), pickup: :stalled(patience) })
-    }
-  }
 }
 
 // Runs the turns, apart from any that another worker takes away meanwhile, or until the worker is

@@ -27,18 +27,22 @@ pub fn Board.follow_urgent(edit self, keys: [K], take job: J, now: MonotonicTime
   @schedule.catch_up()
   ready_count = @schedule.urgent_ready_count()
   follower = @follow(keys, job, is_urgent: true)
-  if @schedule.urgent_ready_count() == ready_count { @has_new_waiter = true }
+  if @schedule.urgent_ready_count() == ready_count { @recalls.note_waiter() }
   follower
 }
 
-pub fn Board.withdraw(edit self, follower: Follower) uses tasks {
-  if not @followers.is_unsettled(follower) { return }
-  @schedule.catch_up()
-  if @schedule.withdraw(follower.job) is some(job) {
-    @followers.settle(follower.job, :withdrawn(job))
+// Returns whether the caller should send a recall.
+pub fn Board.withdraw(edit self, follower: Follower) -> Bool uses tasks {
+  if @followers.is_unsettled(follower) {
+    @schedule.catch_up()
+    if @schedule.withdraw(follower.job) is some(job) {
+      @followers.settle(follower.job, :withdrawn(job))
+    }
+
+    @catch_up()
   }
 
-  @catch_up()
+  recalls.is_needed_from_outside(@schedule)
 }
 
 pub fn Board.take_news(edit self, follower: Follower) -> News<J> uses tasks {
