@@ -56,17 +56,21 @@ pub data Worker {
   has_lingered: Bool = false,
 }
 
-// What a worker should do next. `run` holds how many turns to ask `deal` for, and the board's
-// `last_seat`, which `run_followed` holds too. `sleep` holds the end of the first pause, if any job
-// is paused. `linger` means to come back in a moment, `dismiss` to clear the desk of a worker
-// that was stopped, `discard` to drop the record that a stopped follower has left, and `recall` to
-// call the other workers to the board and bring what's in their trays.
+// Returns how many jobs have been submitted since the worker's last visit.
+fn Worker.note_visit(edit self, submitted_count: Int) -> Int {
+  submitted_count - replace(edit @seen_count, submitted_count)
+}
+
+// What a worker should do next.
 pub type Order =
-  | run(Int, Int)
-  | run_followed(Int)
-  | sleep(MonotonicTime?)
+  | run(turn_limit: Int, last_seat: Int)
+  | run_followed(last_seat: Int)
+  | sleep(first_pause_end: MonotonicTime?)
+  // Come back in a moment, when a batch has built up.
   | linger
-  | dismiss(Badge)
+  // Clear the desk of a worker that was stopped.
+  | dismiss(stopped: Badge)
+  // Drop the record that a stopped follower has left.
   | discard
   | recall(Recall)
   | leave
@@ -192,37 +196,17 @@ pub fn Board.exchange(
     @schedule.has_nothing_to_do() and @has_sleepers
   }
 
-  @roster.end_trip(edit worker.badge)
-  @receipts.note_arrival(worker.badge.last_trip())
-  for trip in parcel.arrivals { @receipts.note_arrival(trip) }
-  if parcel.recall is some(recall) { @recalls.note_carried_out(recall) }
-  var report = parcel.into_report()
-
-  if worker.badge.seat is none { @shelf.clear_desk(worker.badge.id, edit report) }
-  @resume(now)
-  @settle(report, now)
+  @receive(edit worker.badge, parcel, now)
   @notice_stops()
   if @roster.any_stopped() is some(badge) { return :dismiss(badge) }
   if @followers.has_unwanted() { return :discard }
   if @is_closed() { return :leave }
 
-  submitted_count = @schedule.submitted_count()
-  arrived_count = submitted_count - replace(edit worker.seen_count, submitted_count)
-  if replace(edit worker.has_lingered, false) {
-    @stream.note_linger(submitted_count, arrived_count)
-  } else if @should_linger() {
-    worker.has_lingered = true
-    return :linger
-  }
+  arrived_count = worker.note_visit(@schedule.submitted_count())
+  if @decide_to_linger(edit worker, arrived_count) { return :linger }
 
   is_streaming = arrived_count >= stream_size
-  @schedule.step_until_ready(
-    if is_streaming { block_size } else { worker.batch_limit * @roster.worker_count() }
-  )
-  if not is_streaming or @schedule.pending_count() > max_pending {
-    @schedule.take_steps(max(worker.spare_steps, @schedule.pending_count() - max_pending))
-  }
-
+  @take_steps_for(worker, is_streaming)
   if @schedule.ready_count() == 0 {
     @has_sleepers = true
     return :sleep(@schedule.next_pause_end())
@@ -230,11 +214,65 @@ pub fn Board.exchange(
 
   if @recalls.due(@schedule) is some(recall) { return :recall(recall) }
   if @schedule.is_followed_next() { return :run_followed(@roster.last_seat) }
-  share = max(
-    @schedule.ready_count().ceil_div(@roster.worker_count()),
-    if is_streaming { worthwhile_size } else { 1 },
+  :run(@turn_limit_for(worker, is_streaming), @roster.last_seat)
+}
+
+// Ends a worker's trip, and settles what it has brought.
+fn Board.receive(edit self, edit badge: Badge, take parcel: Parcel<K, J>, now: MonotonicTime)
+    uses tasks {
+  claim @waits.are_below(@schedule.unfinished_count)
+
+  @roster.end_trip(edit badge)
+  @receipts.note_arrival(badge.last_trip())
+  for trip in parcel.arrivals { @receipts.note_arrival(trip) }
+  if parcel.recall is some(recall) { @recalls.note_carried_out(recall) }
+
+  var report = parcel.into_report()
+  if badge.seat is none { @shelf.clear_desk(badge.id, edit report) }
+  @resume(now)
+  @settle(report, now)
+}
+
+// A worker never lingers twice in a row. What arrived meanwhile shows whether it was worth it.
+fn Board.decide_to_linger(edit self, edit worker: Worker, arrived_count: Int) -> Bool {
+  if worker.has_lingered {
+    @stream.note_linger(@schedule.submitted_count(), arrived_count)
+  }
+
+  worker.has_lingered = not worker.has_lingered and @is_worth_lingering()
+  worker.has_lingered
+}
+
+fn Board.is_worth_lingering(self) -> Bool {
+  @stream.may_linger(@schedule.submitted_count())
+    and @schedule.ready_count() < worthwhile_size
+    and @schedule.unfinished_count < short_backlog
+    and @waits.is_empty()
+    and not @is_closing
+    and not @schedule.is_any_followed_ready()
+}
+
+// Takes enough steps to give each worker a batch, and then any that this one has time for. While
+// callers stream, it leaves as many as it can to them.
+fn Board.take_steps_for(edit self, worker: Worker, is_streaming: Bool) {
+  claim if worker.batch_limit >= 1
+      and @roster.worker_count() >= 1
+      and @schedule.ready_count() == 0 {
+    @schedule.has_nothing_to_do()
+  }
+
+  @schedule.step_until_ready(
+    if is_streaming { block_size } else { worker.batch_limit * @roster.worker_count() }
   )
-  :run(min(share, worker.batch_limit), @roster.last_seat)
+  if not is_streaming or @schedule.pending_count() > max_pending {
+    @schedule.take_steps(max(worker.spare_steps, @schedule.pending_count() - max_pending))
+  }
+}
+
+// A worker gets an even share of the ready turns, or more while callers stream.
+fn Board.turn_limit_for(self, worker: Worker, is_streaming: Bool) -> Int {
+  share = @schedule.ready_count().ceil_div(@roster.worker_count())
+  min(max(share, if is_streaming { worthwhile_size } else { 1 }), worker.batch_limit)
 }
 
 // Returns none if other workers have taken the ready turns since this one was told to run.
@@ -271,15 +309,6 @@ pub fn Board.deal_turn(edit self, trip: Trip) -> Bool uses tasks {
 
 fn Board.wake_if_work_is_left(edit self) uses tasks {
   if @schedule.ready_count() + @schedule.pending_count() > 0 { @wake_workers() }
-}
-
-fn Board.should_linger(self) -> Bool {
-  @stream.may_linger(@schedule.submitted_count())
-    and @schedule.ready_count() < worthwhile_size
-    and @schedule.unfinished_count < short_backlog
-    and @waits.is_empty()
-    and not @is_closing
-    and not @schedule.is_any_followed_ready()
 }
 
 // Forgets a worker, once any desk that it had at a seat has been cleared. The others wake, to run
