@@ -23,7 +23,7 @@ import ./src/board { Board, Order, Refused, Worker, shelf_at, the_board }
 import ./src/chains { max_turn_size }
 import ./src/desk { Next }
 import ./src/followers { Follower, News }
-import ./src/roster { Trip, WorkerId, seat_count }
+import ./src/roster { Trip, WorkerId, max_seat_count }
 import ./src/shelf { Parcel, Pickup, Shelf }
 import ./src/turns { Turns }
 import ./src/waits { Wait, WaitId }
@@ -63,9 +63,10 @@ pub fn new<K: Key + Copy + Owned, J: Owned>(
 ) -> List<Executor<K, J>> uses tasks {
   require turn_size >= 1
 
+  // Only a worker with a seat is dealt batches. src/unseated.stet has the other way of working.
+  seat_count = if is_batched { max_seat_count } else { 0 }
   var parts = List.filled_by(shelf_at(seat_count) + 1, _ => Executor<K, J> { role: :unused })
-  parts[the_board].role =
-    :board(Box.of(Board.new(min(turn_size, max_turn_size), has_seats: is_batched)))
+  parts[the_board].role = :board(Box.of(Board.new(min(turn_size, max_turn_size), seat_count)))
   parts
 }
 

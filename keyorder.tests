@@ -1,6 +1,6 @@
 import cores
 import sim
-import ./src/roster { seat_count }
+import ./src/roster { max_seat_count }
 
 // `work` is how long each attempt holds its worker. The first `retries` attempts ask for a pause.
 data Job { id: Int, work: Duration = 0s, retries: Int = 0, pause: Duration = 1s }
@@ -283,7 +283,7 @@ test "a slow job delays no unrelated job, in any order of threads" {
 
 test "workers beyond the last seat still run jobs, as tasks on one thread" {
   sim.set_max_delay(0ms)
-  worker_count = seat_count + 8
+  worker_count = max_seat_count + 8
   for id in 0..3 * worker_count { submit(Jobs, [], Job { id, work: 10s }) }
   close(Jobs)
   tasks.each_index(worker_count, _ => work(Jobs, handle))

@@ -20,11 +20,7 @@ fn Role.make_shelf(edit self) {
 }
 
 fn Role.as_shelf(self) -> edit Shelf<K, J> {
-  match edit self {
-    :shelf(shelf) => shelf
-    :board(board) => board.shelf
-    :unused => panic("a shelf is made first")
-  }
+  if edit self is :shelf(shelf) { shelf } else { panic("a shelf is made first") }
 }
 
 internal fn Executor.submit(edit self, _at: Int, keys: [K], take job: J) fails Refused<J>
@@ -112,8 +108,26 @@ internal fn Executor.deal(edit self, _at: Int, trip: Trip, limit: Int) -> Turns<
   @role.as_board().deal(trip, limit)
 }
 
-internal fn Executor.deal_turn(edit self, _at: Int, trip: Trip) -> Bool uses tasks {
-  @role.as_board().deal_turn(trip)
+internal fn Executor.deal_turn(edit self, _at: Int, worker: WorkerId) -> Bool uses tasks {
+  @role.as_board().deal_turn(worker)
+}
+
+internal fn Executor.lend_unseated(edit self, _at: Int, worker: WorkerId) -> J {
+  @role.as_board().unseated.of(worker).lend()
+}
+
+internal fn Executor.finish_unseated(edit self, _at: Int, worker: WorkerId) -> Next {
+  @role.as_board().unseated.of(worker).finish_job()
+}
+
+internal fn Executor.pause_unseated(
+  edit self,
+  _at: Int,
+  worker: WorkerId,
+  take job: J,
+  ends: MonotonicTime,
+) {
+  _ = @role.as_board().unseated.of(worker).pause_job(job, ends)
 }
 
 internal fn Executor.lend_followed(edit self, _at: Int, worker: WorkerId) -> J? uses tasks {

@@ -13,20 +13,20 @@ import ./chains { TurnSize }
 import ./followers { Follower, Followers, News }
 import ./recalls { Recall, Recalls }
 import ./receipts { Receipts }
-import ./roster { Badge, Roster, Trip, WorkerId }
+import ./roster { Badge, Roster, Seat, Trip, WorkerId, max_seat_count }
 import ./schedule { Report, Schedule }
-import ./shelf { Parcel, Shelf }
+import ./shelf { Parcel }
 import ./stream { Stream, stream_size }
 import ./turns { Turns, block_size }
+import ./unseated { UnseatedDesks }
 import ./waits { Wait, WaitId, Waits }
 
 // The board's position among the executor's parts. The shelves follow it.
 pub const the_board = 0
 
 // The odd positions are left empty. Neighboring parts, and their locks, would share a pair of cache
-// lines, which the processor fetches together. The workers with no seat share the board's own
-// shelf.
-pub fn shelf_at(seat: Int?) -> Int { the_board + 2 * (seat else 0) }
+// lines, which the processor fetches together.
+pub fn shelf_at(seat: Seat) -> Int { the_board + 2 * seat }
 
 // A worker may be dealt this many turns at once, however slow its jobs have been.
 pub const min_batch_limit = 64
@@ -63,8 +63,9 @@ fn Worker.note_visit(edit self, submitted_count: Int) -> Int {
 
 // What a worker should do next.
 pub type Order =
-  | run(turn_limit: Int, last_seat: Int)
-  | run_followed(last_seat: Int)
+  | run_batch(seat: Seat, turn_limit: Int, last_seat: Seat)
+  | run_unseated(last_seat: Seat)
+  | run_followed(last_seat: Seat)
   | sleep(first_pause_end: MonotonicTime?)
   // Come back in a moment, when a batch has built up.
   | linger
@@ -90,9 +91,7 @@ pub type Board<K: Key + Copy + Owned, J: Owned> {
   followers: Followers<J> = Followers.new(),
   is_closing: Bool = false,
   pub readonly roster: Roster,
-  // The desks of the workers with no seat. The board fills and clears those itself, so such a
-  // worker carries nothing, and its memory holds just the job that it's running.
-  pub shelf: Shelf<K, J> = Shelf.new(),
+  pub unseated: UnseatedDesks<K, J> = UnseatedDesks.new(),
   // These are for the batches that may not have reached their desks.
   receipts: Receipts<K> = Receipts.new(),
   // What `tasks.end_wake_count` was at the last search for stopped workers and callers.
@@ -108,12 +107,12 @@ pub type Board<K: Key + Copy + Owned, J: Owned> {
     }
   }
 
-pub fn Board.new(turn_size: TurnSize, has_seats: Bool = true) -> Board<K, J> uses tasks {
+pub fn Board.new(turn_size: TurnSize, seat_count: Size = max_seat_count) -> Board<K, J> uses tasks {
   Board {
     schedule: Schedule.new(turn_size),
     has_news: tasks.Notify.new(),
     waits: Waits.new(),
-    roster: Roster.new(has_seats),
+    roster: Roster.new(seat_count),
   }
 }
 
@@ -214,7 +213,8 @@ pub fn Board.exchange(
 
   if @recalls.due(@schedule) is some(recall) { return :recall(recall) }
   if @schedule.is_followed_next() { return :run_followed(@roster.last_seat) }
-  :run(@turn_limit_for(worker, is_streaming), @roster.last_seat)
+  seat = worker.badge.seat else return :run_unseated(@roster.last_seat)
+  :run_batch(seat, @turn_limit_for(worker, is_streaming), @roster.last_seat)
 }
 
 // Ends a worker's trip, and settles what it has brought.
@@ -228,7 +228,7 @@ fn Board.receive(edit self, edit badge: Badge, take parcel: Parcel<K, J>, now: M
   if parcel.recall is some(recall) { @recalls.note_carried_out(recall) }
 
   var report = parcel.into_report()
-  if badge.seat is none { @shelf.clear_desk(badge.id, edit report) }
+  @unseated.clear(badge.id, edit report)
   @resume(now)
   @settle(report, now)
 }
@@ -299,11 +299,11 @@ pub fn Board.deal(edit self, trip: Trip, limit: Int) -> Turns<K, J>? uses tasks 
 }
 
 // Puts one turn on the desk of a worker with no seat, or returns false if none is left.
-pub fn Board.deal_turn(edit self, trip: Trip) -> Bool uses tasks {
+pub fn Board.deal_turn(edit self, worker: WorkerId) -> Bool uses tasks {
   claim if result and @has_sleepers and @schedule.is_sound() { @schedule.has_nothing_to_do() }
   claim if (old @schedule).is_urgent_next() { not result }
 
-  @shelf.fill(trip, @take_turns(1) else return false)
+  @unseated.fill(worker, @take_turns(1) else return false)
   true
 }
 
@@ -317,8 +317,7 @@ pub fn Board.leave(edit self, worker: WorkerId, now: MonotonicTime) -> Bool uses
   claim @schedule.is_caught_up() and not @has_sleepers
 
   var remains = @receipts.write_off(worker)?.into_report<J>() else Report {}
-  @shelf.clear_desk(worker, edit remains)
-  @shelf.remove_desk(worker)
+  @unseated.remove(worker, edit remains)
   if not remains.is_empty() { @settle(remains, now) }
   @abandon_followed(worker)
   @schedule.catch_up()

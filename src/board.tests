@@ -1,6 +1,6 @@
 // These arrange moments that are too brief for a test with threads to be sure of reaching.
 
-import ./roster { seat_count }
+import ./roster { max_seat_count }
 import ./schedule { Pause }
 import ./tray { Tray }
 import ./turns { Turn }
@@ -27,7 +27,7 @@ fn Board.visit(
   var all = Report<K, J> {}
   for report in take reports { all.add(report) }
   var me = worker
-  if @exchange(edit me, Parcel { report: all }, at(second)) is :run(limit, _) {
+  if @exchange(edit me, Parcel { report: all }, at(second)) is :run_batch(_, limit, _) {
     var batch = @deal(me.badge.next_trip(), limit) else panic("no turn is ready")
     return List.filled_by(batch.size, _ => {
       var turn = Turn<K, J> { keys: [], jobs: [] }
@@ -112,7 +112,7 @@ test "a worker lingers only once for a batch, and not if a caller is waiting or 
     else => board.close()
   }
 
-  expect board.exchange(edit worker, Parcel {}, at(0)) is :run(_, _)
+  expect board.exchange(edit worker, Parcel {}, at(0)) is :run_batch(_, _, _)
 }
 
 test "a caller keeps up with its own jobs" {
@@ -139,7 +139,7 @@ test "a job wakes the sleepers, unless it has to wait for a key" {
 }
 
 fn Board.next_batch(edit self, edit worker: Worker, take report: Report<K, J>) -> Turns<K, J> {
-  :run(limit, _) =
+  :run_batch(_, limit, _) =
     @exchange(edit worker, Parcel { report }, at(0)) else panic("the worker wasn't told to run")
   @deal(worker.badge.next_trip(), limit) else panic("no turn is ready")
 }
@@ -172,7 +172,7 @@ test "a worker that takes every ready turn wakes the sleepers, if a pending step
     expect board.schedule.ready_count() == 0 and watch.was_woken()
   })
 
-  expect board.exchange(edit sleeper, Parcel {}, at(0)) is :run(_, _)
+  expect board.exchange(edit sleeper, Parcel {}, at(0)) is :run_batch(_, _, _)
 }
 
 test "a second caller leaves the steps to the first, until that one has stopped taking them" {
@@ -188,7 +188,7 @@ test "a second caller leaves the steps to the first, until that one has stopped 
 test "a worker that leaves gives its seat to the next, however many come and go" {
   var board = Jobs.new(16)
   expect board.enroll().badge.seat == 1
-  for _ in 0..2 * seat_count {
+  for _ in 0..2 * max_seat_count {
     visitor = board.enroll()
     expect visitor.badge.seat == 2
     _ = board.leave(visitor.badge.id, at(0))
@@ -265,5 +265,5 @@ test "a stream of urgent jobs that wait for a key can't keep a worker from runni
   _ = board.follow_urgent(['a'], 4, at(0))
   :recall(recall) = board.exchange(edit worker, Parcel {}, at(0)) else panic("it wasn't a recall")
   _ = board.follow_urgent(['a'], 5, at(0))
-  expect board.exchange(edit worker, Parcel { recall }, at(0)) is :run(_, _)
+  expect board.exchange(edit worker, Parcel { recall }, at(0)) is :run_batch(_, _, _)
 }

@@ -7,8 +7,11 @@ import semaphore { Semaphore }
 import tasks
 import ./lean_map { LeanMap }
 
-// Seats count from 1. Any workers beyond the last have no seat, and are dealt one turn at a time.
-pub const seat_count = 32
+// A seat has a shelf, where its worker keeps a batch. Seats count from 1. src/unseated.stet is
+// about the workers that have none.
+pub type Seat = Int
+
+pub const max_seat_count = 32
 
 // No two workers ever have the same id.
 pub type WorkerId = Int
@@ -16,7 +19,7 @@ pub type WorkerId = Int
 // A worker's trips count from 1, and each ends with an exchange at the board.
 pub data Trip { worker: WorkerId, number: Int }
 
-pub data Badge { id: WorkerId, seat: Int?, trip_count: Int = 0 }
+pub data Badge { id: WorkerId, seat: Seat?, trip_count: Int = 0 }
 
 pub fn Badge.last_trip(self) -> Trip { Trip { worker: @id, number: @trip_count } }
 
@@ -29,12 +32,14 @@ pub type Roster {
   // The workers that were stopped, and whose desks have yet to be cleared.
   stopped: LeanMap<WorkerId, Badge> = LeanMap.new(),
   last_id: WorkerId = 0,
-  is_seat_free: [Bool; seat_count],
+  is_seat_taken: List<Bool>,
   // No seat after this one has ever been used.
-  pub readonly last_seat: Int = 0,
+  pub readonly last_seat: Seat = 0,
 }
 
-pub fn Roster.new(has_seats: Bool) -> Roster { Roster { is_seat_free: [has_seats; seat_count] } }
+pub fn Roster.new(seat_count: Size) -> Roster {
+  Roster { is_seat_taken: List.filled(seat_count, false) }
+}
 
 pub fn Roster.worker_count(self) -> Int { @working.entries.size }
 
@@ -53,9 +58,9 @@ pub fn Roster.enroll(edit self, has_news: tasks.Notify) -> Badge uses tasks {
   badge
 }
 
-fn Roster.take_seat(edit self) -> Int? {
-  index = try @is_seat_free.find(true)
-  @is_seat_free[index] = false
+fn Roster.take_seat(edit self) -> Seat? {
+  index = try @is_seat_taken.find(false)
+  @is_seat_taken[index] = true
   @last_seat = max(@last_seat, index + 1)
   index + 1
 }
@@ -100,5 +105,5 @@ pub fn Roster.remove(edit self, worker: WorkerId) uses tasks {
   _ = @stopped.remove(worker)
   member = @working.remove(worker) else return
   member.end_wake.cancel()
-  if member.badge.seat is some(seat) { @is_seat_free[seat - 1] = true }
+  if member.badge.seat is some(seat) { @is_seat_taken[seat - 1] = false }
 }

@@ -1,5 +1,5 @@
-// The desks that share one lock. Each seat has a shelf, and the workers with no seat share the
-// board's.
+// What's kept at one seat, behind a lock of its own. That's its worker's desk, and the desks of any
+// that were stopped there and have yet to be dismissed.
 
 import ./desk { Desk }
 import ./lean_map { LeanMap }
@@ -112,10 +112,6 @@ fn Shelf.take_remains(edit self, edit parcel: Parcel<K, J>, last_trip: Trip) {
   edit slot = @slots.entries.get(last_trip.worker) else return
   slot.desk.clear(edit parcel.report)
   parcel.arrivals.push(slot.filled_on)
-}
-
-pub fn Shelf.clear_desk(edit self, worker: WorkerId, edit report: Report<K, J>) {
-  if edit @slots.entries.get(worker) is some(slot) { slot.desk.clear(edit report) }
 }
 
 pub fn Shelf.remove_desk(edit self, worker: WorkerId) { _ = @slots.remove(worker) }

@@ -3,7 +3,7 @@
 // No call can hold both the board's lock and a shelf's, so a worker carries turns between them in
 // its own memory. It does that inside `as_cleanup`, where a limit on CPU time waits about a
 // millisecond before it strikes. src/receipts.stet covers a longer trip, and a limit on memory.
-// A worker with no seat has its desk at the board, so its own turns aren't carried.
+// src/unseated.stet has the way of working that carries nothing.
 
 import semaphore
 import tasks
@@ -11,8 +11,9 @@ import ../keyorder { Executor, Outcome }
 import ./board { Order, Worker, min_batch_limit, shelf_at, the_board }
 import ./desk { Next }
 import ./recalls { Recall }
-import ./roster { Badge, WorkerId }
+import ./roster { Badge, Seat, WorkerId }
 import ./shelf { Parcel, Pickup }
+import ./unseated
 
 // A worker asks for as many turns as it ran in `batch_time` last time, within limits. A visit
 // to the board can take 10 us if a caller is busy there, but a batch keeps its keys until it ends.
@@ -32,17 +33,17 @@ data Errand { at: Int, pickup: Pickup }
 // What a worker will collect on its way to the board, and any recall that it's doing so for.
 data Route { errands: List<Errand> = [], recall: Recall? = none }
 
-fn Route.past_every_seat(last_seat: Int, pickup: Pickup) -> Route {
+fn Route.past_every_seat(last_seat: Seat, pickup: Pickup) -> Route {
   Route { errands: List.filled_by(last_seat, index => Errand { at: shelf_at(index + 1), pickup }) }
 }
 
-fn Route.add(edit self, seat: Int, pickup: Pickup) {
+fn Route.add(edit self, seat: Seat, pickup: Pickup) {
   @errands.push(Errand { at: shelf_at(seat), pickup })
 }
 
 // The worker will take the contents of any tray that has fallen behind. Add those before its own,
 // so that the jobs that they free get ahead of this worker's keys.
-fn Route.add_stalled_trays(edit self, me: Worker, last_seat: Int) {
+fn Route.add_stalled_trays(edit self, me: Worker, last_seat: Seat) {
   // A tray that keeps pace is passed about once by each other worker.
   patience = 2 * last_seat
   for seat in 1..=last_seat {
@@ -99,15 +100,22 @@ fn work_until_closed<K: Key + Copy + Owned, J: Owned>(
         route = Route.past_every_seat(executor.last_seat(the_board), :waiting)
         route.recall = recall
       }
-      :run(limit, last_seat) => {
-        if not fetch_batch(executor, me, limit) { continue }
+      :run_batch(seat, turn_limit, last_seat) => {
+        if not fetch_batch(executor, me, seat, turn_limit) { continue }
         began = Clock.monotonic()
-        turn_count = run_batch(executor, me, handle)
+        turn_count = run_batch(executor, me.badge.id, seat, handle)
         now = Clock.monotonic()
-        me.batch_limit = next_batch_limit(turn_count, now - began)
-        me.spare_steps = min_spare_steps + (now - began).micros() / job_time_per_spare_step.micros()
+        set_pace(edit me, turn_count, now - began)
         route.add_stalled_trays(me, last_seat)
-        if me.badge.seat is some(seat) { route.add(seat, :finished) }
+        route.add(seat, :finished)
+      }
+      :run_unseated(last_seat) => {
+        if not executor.deal_turn(the_board, me.badge.id) { continue }
+        began = Clock.monotonic()
+        unseated.run_turn(executor, me.badge.id, handle)
+        now = Clock.monotonic()
+        set_pace(edit me, 1, now - began)
+        route.add_stalled_trays(me, last_seat)
       }
       :run_followed(last_seat) => {
         if not run_followed_job(executor, me.badge.id, handle) { continue }
@@ -149,10 +157,10 @@ fn visit_board<K: Key + Copy + Owned, J: Owned>(
 fn fetch_batch<K: Key + Copy + Owned, J: Owned>(
   executor: port Executor<K, J>,
   me: Worker,
+  seat: Seat,
   limit: Int,
 ) -> Bool uses tasks {
   trip = me.badge.next_trip()
-  seat = me.badge.seat else return executor.deal_turn(the_board, trip)
   as_cleanup(() => {
     batch = executor.deal(the_board, trip, limit) else return false
     has_waiting_turns = batch.size > 1
@@ -197,6 +205,11 @@ fn linger() -> MonotonicTime uses Clock {
   now
 }
 
+fn set_pace(edit me: Worker, turn_count: Int, elapsed: Duration) {
+  me.batch_limit = next_batch_limit(turn_count, elapsed)
+  me.spare_steps = min_spare_steps + elapsed.micros() / job_time_per_spare_step.micros()
+}
+
 fn next_batch_limit(turn_count: Int, elapsed: Duration) -> Int {
   claim 64 <= result <= 1024
 
@@ -227,19 +240,20 @@ fn search_then_sleep<K: Key + Copy + Owned, J: Owned>(
 // canceled or recalled. Returns how many it began.
 fn run_batch<K: Key + Copy + Owned, J: Owned>(
   executor: port Executor<K, J>,
-  me: Worker,
+  worker: WorkerId,
+  seat: Seat,
   handle: fn(edit J) -> Outcome,
 ) -> Int uses tasks, Clock {
-  at = shelf_at(me.badge.seat)
+  at = shelf_at(seat)
 
   // In a canceled task, every wait in the handler would end at once. `is_canceled` wouldn't find
   // out, because a cancel only arrives at a wait, and a handler may have none. `yield_now` would,
   // but takes 40 ns to this call's 12.
   var turn_count = 1, next = Next.same_turn
   while next is not :next_batch and tasks.may_wait() {
-    job = executor.lend_job(at, me.badge.id, next is :next_turn) else break
+    job = executor.lend_job(at, worker, next is :next_turn) else break
     turn_count += Int(next is :next_turn)
-    next = run_job(executor, at, me.badge.id, job, handle)
+    next = run_job(executor, at, worker, job, handle)
   }
 
   turn_count
