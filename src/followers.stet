@@ -5,6 +5,7 @@
 
 import tasks
 import ../keyorder { Fate }
+import ./end_watch { EndWatch }
 import ./followed { JobId }
 import ./lean_map { LeanMap }
 
@@ -14,11 +15,11 @@ pub data Follower { job: JobId, has_fate: tasks.Notify }
 // `unknown` means that the fate has been taken, or that the job is another executor's.
 pub type News<J: Owned> = unsettled | settled(Fate<J>) | unknown
 
-type Member { follower: Follower, unit: tasks.UnitId, end_wake: tasks.EndWake }
-type Settled<J: Owned> { member: Member, fate: Fate<J> }
+type Watched { follower: Follower, watch: EndWatch }
+type Settled<J: Owned> { watched: Watched, fate: Fate<J> }
 
 pub type Followers<J: Owned> {
-  unsettled: LeanMap<JobId, Member> = LeanMap.new(),
+  unsettled: LeanMap<JobId, Watched> = LeanMap.new(),
   settled: LeanMap<JobId, Settled<J>> = LeanMap.new(),
   // The fates of followers that were stopped, which a worker has yet to drop.
   unwanted: LeanMap<JobId, Fate<J>> = LeanMap.new(),
@@ -29,12 +30,7 @@ pub fn Followers.new() -> Followers<J> { Followers {} }
 // Makes the caller a job's follower. If it's stopped, `has_news` is woken.
 pub fn Followers.add(edit self, job: JobId, has_news: tasks.Notify) -> Follower uses tasks {
   follower = Follower { job, has_fate: tasks.Notify.new() }
-  @unsettled.entries[job] = Member {
-    follower,
-    unit: tasks.current_unit(),
-    end_wake: has_news.wake_one_at_end(),
-  }
-
+  @unsettled.entries[job] = Watched { follower, watch: EndWatch.new(has_news) }
   follower
 }
 
@@ -44,32 +40,32 @@ pub fn Followers.is_unsettled(self, follower: Follower) -> Bool {
 
 // Returns false if the job's follower has gone, and forgets one that was stopped.
 pub fn Followers.check_follower(edit self, job: JobId) -> Bool uses tasks {
-  if @unsettled.entries.get(job) is some(member) and member.unit.has_ended() { @forget(job) }
+  if @unsettled.entries.get(job) is some(watched) and watched.watch.has_ended() { @forget(job) }
   @unsettled.entries.has(job)
 }
 
 fn Followers.forget(edit self, job: JobId) uses tasks {
-  member = @unsettled.remove(job) else panic("the follower was just seen")
-  member.end_wake.cancel()
+  watched = @unsettled.remove(job) else panic("the follower was just seen")
+  watched.watch.cancel()
 }
 
 // Keeps a job's fate, and wakes its follower.
 pub fn Followers.settle(edit self, job: JobId, take fate: Fate<J>) uses tasks {
-  member = @unsettled.remove(job) else panic("a fate is settled once, for a follower")
-  @settled.entries[job] = Settled { member, fate }
-  member.follower.has_fate.wake_all()
+  watched = @unsettled.remove(job) else panic("a fate is settled once, for a follower")
+  @settled.entries[job] = Settled { watched, fate }
+  watched.follower.has_fate.wake_all()
 }
 
 // A follower that's given its fate is forgotten.
 pub fn Followers.take_news(edit self, follower: Follower) -> News<J> uses tasks {
   if @is_unsettled(follower) { return :unsettled }
-  if @settled.entries.get(follower.job)?.member.follower != follower { return :unknown }
+  if @settled.entries.get(follower.job)?.watched.follower != follower { return :unknown }
   :settled(@take_fate(follower.job))
 }
 
 fn Followers.take_fate(edit self, job: JobId) -> Fate<J> uses tasks {
-  Settled { member, fate } = @settled.remove(job) else panic("the fate was just seen")
-  member.end_wake.cancel()
+  Settled { watched, fate } = @settled.remove(job) else panic("the fate was just seen")
+  watched.watch.cancel()
   fate
 }
 
@@ -81,7 +77,7 @@ pub fn Followers.remove(edit self, follower: Follower) -> News<J> uses tasks {
 
 pub fn Followers.find_stopped(edit self) uses tasks {
   jobs = @settled.entries.filter_map((job, settled) => {
-    if settled.member.unit.has_ended() { job } else { none }
+    if settled.watched.watch.has_ended() { job } else { none }
   })
 
   for job in jobs {

@@ -5,6 +5,7 @@
 
 import semaphore { Semaphore }
 import tasks
+import ./end_watch { EndWatch }
 import ./lean_map { LeanMap }
 
 // A seat has a shelf, where its worker keeps a batch. Seats count from 1. src/unseated.stet is
@@ -25,7 +26,7 @@ pub fn Badge.last_trip(self) -> Trip { Trip { worker: @id, number: @trip_count }
 
 pub fn Badge.next_trip(self) -> Trip { Trip { worker: @id, number: @trip_count + 1 } }
 
-type Member { badge: Badge, unit: tasks.UnitId, semaphore: Semaphore, end_wake: tasks.EndWake }
+type Member { badge: Badge, semaphore: Semaphore, watch: EndWatch }
 
 pub type Roster {
   working: LeanMap<WorkerId, Box<Member>> = LeanMap.new(),
@@ -48,12 +49,8 @@ pub fn Roster.worker_count(self) -> Int { @working.entries.size }
 pub fn Roster.enroll(edit self, has_news: tasks.Notify) -> Badge uses tasks {
   @last_id += 1
   badge = Badge { id: @last_id, seat: @take_seat() }
-  @working.entries[badge.id] = Box.of(Member {
-    badge,
-    unit: tasks.current_unit(),
-    semaphore: Semaphore.new(1),
-    end_wake: has_news.wake_one_at_end(),
-  })
+  @working.entries[badge.id] =
+    Box.of(Member { badge, semaphore: Semaphore.new(1), watch: EndWatch.new(has_news) })
 
   badge
 }
@@ -86,7 +83,7 @@ fn Roster.member(self, worker: WorkerId) -> edit Member {
 // A stopped worker's seat is free at once, so that the one which replaces it can have it.
 pub fn Roster.find_stopped(edit self) uses tasks {
   badges = @working.entries.filter_map((_, member) => {
-    if member.unit.has_ended() and member.semaphore.is_idle() { member.badge } else { none }
+    if member.watch.has_ended() and member.semaphore.is_idle() { member.badge } else { none }
   })
 
   for badge in badges {
@@ -104,6 +101,6 @@ pub fn Roster.any_stopped(self) -> Badge? {
 pub fn Roster.remove(edit self, worker: WorkerId) uses tasks {
   _ = @stopped.remove(worker)
   member = @working.remove(worker) else return
-  member.end_wake.cancel()
+  member.watch.cancel()
   if member.badge.seat is some(seat) { @is_seat_taken[seat - 1] = false }
 }

@@ -5,18 +5,16 @@
 
 import sorted { SortedMap }
 import tasks
+import ./end_watch { EndWatch }
 
 // A wait's mark, and a number that no other wait has.
 pub type WaitId = (Size, Int)
 
 pub data Wait { id: WaitId, backlog_fell: tasks.Notify }
 
-// `end_wake` is what has the board notice if the caller is stopped.
-type Caller { unit: tasks.UnitId, end_wake: tasks.EndWake }
-
 pub type Waits {
-  // The waits that aren't over.
-  open: SortedMap<WaitId, Caller> = SortedMap.new(),
+  // The waits that aren't over, each with a watch on its caller.
+  open: SortedMap<WaitId, EndWatch> = SortedMap.new(),
   last_number: Int = 0,
   backlog_fell: tasks.Notify,
 }
@@ -44,8 +42,7 @@ pub fn Waits.begin(edit self, mark: Size, backlog: Int) -> Wait? uses tasks {
   if backlog <= mark { return none }
   @last_number += 1
   id: WaitId = (mark, @last_number)
-  caller = Caller { unit: tasks.current_unit(), end_wake: @backlog_fell.wake_one_at_end() }
-  _ = @open.put(id, caller)
+  _ = @open.put(id, EndWatch.new(@backlog_fell))
   Wait { id, backlog_fell: @backlog_fell }
 }
 
@@ -64,14 +61,14 @@ pub fn Waits.close(edit self, id: WaitId) -> Bool uses tasks {
   claim result == (old self).is_open(id)
   claim every each: WaitId { @is_open(each) == ((old self).is_open(each) and each != id) }
 
-  caller = @open.remove(id) else return false
-  caller.end_wake.cancel()
+  watch = @open.remove(id) else return false
+  watch.cancel()
   true
 }
 
 pub fn Waits.forget_stopped(edit self) uses tasks {
   claim every id: WaitId { (old self).is_open(id) or not @is_open(id) }
 
-  stopped = @open.iter().filter_map((id, caller) => if caller.unit.has_ended() { id } else { none })
+  stopped = @open.iter().filter_map((id, watch) => if watch.has_ended() { id } else { none })
   for id in stopped { _ = @close(id) }
 }
