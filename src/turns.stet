@@ -20,6 +20,8 @@ data Shape { key_count: u8, job_count: u8 }
 
 const full = 255
 
+inline fn Shape.ends_turn(self) -> Bool { @key_count < full and @job_count < full }
+
 // Some consecutive turns. A block is read by reversing it and then popping. That also brings it
 // into the cache of the thread that reads it.
 pub type Block<K: Owned, J: Owned> {
@@ -157,22 +159,26 @@ pub fn Turns.push(edit self, take turn: Turn<K, J>) {
   @end_turn(key_count, job_count)
 }
 
+// Visits the blocks in order. The first is reversed.
+inline fn Turns.each_block(self, visit: fn(Block<K, J>)) {
+  visit(@front)
+  for block in @middle { visit(block) }
+  visit(@back)
+}
+
 pub fn Turns.key_set<K: Key + Copy + Owned, J>(self) -> Set<K> {
-  var keys = Set.of(@front.keys)
-  for block in @middle { keys.extend(block.keys) }
-  keys.extend(@back.keys)
+  var keys = Set<K>()
+  @each_block(block => keys.extend(block.keys))
   keys
 }
 
 pub fn Turns.copy_keys_to<K: Copy + Owned, J>(self, edit keys: List<K>) {
-  keys.extend(@front.keys)
-  for block in @middle { keys.extend(block.keys) }
-  keys.extend(@back.keys)
+  @each_block(block => keys.extend(block.keys))
 }
 
 pub fn Turns.job_count(self) -> Int {
-  var count = @front.jobs.size + @back.jobs.size
-  for block in @middle { count += block.jobs.size }
+  var count = 0
+  @each_block(block => count += block.jobs.size)
   count
 }
 
@@ -204,7 +210,7 @@ fn Block.has_turn_with_key(
     start = if is_reversed { @keys.size - keys_read - shape.key_count } else { keys_read }
     if @keys[start..start + shape.key_count].any(is_wanted) { return true }
     keys_read += shape.key_count
-    count += Int(shape.key_count < full and shape.job_count < full)
+    count += Int(shape.ends_turn())
   }
 
   false
@@ -271,7 +277,7 @@ pub inline fn Block.pop_shape(edit self) -> (Int, Int) {
     shape = @shapes.pop() else panic("every turn has a shape")
     key_count += shape.key_count
     job_count += shape.job_count
-    if shape.key_count < full and shape.job_count < full { return (key_count, job_count) }
+    if shape.ends_turn() { return (key_count, job_count) }
   }
 }
 
@@ -402,7 +408,7 @@ fn Block.split_off(edit self, turn_count: Int) -> Block<K, J> {
     job_at -= shape.job_count
     spec keys_read += shape.key_count
     spec jobs_read += shape.job_count
-    if shape.key_count < full and shape.job_count < full {
+    if shape.ends_turn() {
       left -= 1
       spec keys_read = 0
       spec jobs_read = 0
