@@ -343,7 +343,7 @@ fn Board.settle(edit self, take report: Report<K, J>, now: MonotonicTime) uses t
   @schedule.settle(report, now)
   if is_urgent { @schedule.catch_up() }
   @wake_if_pause_ends_before(alarm)
-  @wake_if_backlog_fell()
+  @end_reached_waits()
 }
 
 // Sleeping workers have set their alarms by the pause that was first.
@@ -354,9 +354,7 @@ fn Board.wake_if_pause_ends_before(edit self, alarm: MonotonicTime?) uses tasks 
   }
 }
 
-fn Board.wake_if_backlog_fell(edit self) uses tasks {
-  @waits.note_backlog(@schedule.unfinished_count)
-}
+fn Board.end_reached_waits(edit self) uses tasks { @waits.note_backlog(@schedule.unfinished_count) }
 
 fn Board.wake_workers(edit self) uses tasks {
   if replace(edit @has_sleepers, false) { @has_news.wake_all() }

@@ -10,7 +10,7 @@ type Jobs = Board<Char, Int>
 fn at(second: Int) -> MonotonicTime { MonotonicTime.distant_past() + 1s * second }
 
 fn finished(take turn: Turn<Char, Int>) -> Report<Char, Int> {
-  Report { done_count: turn.jobs.size, finished_keys: [turn.keys] }
+  Report { ended_count: turn.jobs.size, finished_keys: [turn.keys] }
 }
 
 fn paused(take turn: Turn<Char, Int>, second: Int) -> Report<Char, Int> {

@@ -147,7 +147,7 @@ pub fn Desk.pass(edit self, patience: Int, edit report: Report<K, J>) {
 }
 
 // Moves everything into a report, once the worker has stopped running jobs. If it still has one,
-// that's abandoned, and counts as done.
+// that's abandoned, and counts as ended.
 pub fn Desk.clear(edit self, edit report: Report<K, J>) {
   claim @stage is :idle
   claim if (old self).is_sound() and (old report).is_sound() {

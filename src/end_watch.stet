@@ -6,8 +6,8 @@ import tasks
 // the board knows when to search for the stopped.
 pub type EndWatch { unit: tasks.UnitId, wake: tasks.EndWake }
 
-// Watches the caller's unit of work. If that ends before `cancel` is called, `notify` is woken once
-// its cleanups have run.
+// Watches the caller's unit of work. If that ends before `cancel` is called, `notify` is woken, and
+// again once any cleanups have run.
 pub fn EndWatch.new(notify: tasks.Notify) -> EndWatch uses tasks {
   EndWatch { unit: tasks.current_unit(), wake: notify.wake_one_at_end() }
 }

@@ -38,11 +38,13 @@ pub fn Followers.is_unsettled(self, follower: Follower) -> Bool {
   @unsettled.entries.get(follower.job)?.follower == follower
 }
 
-// Returns false if the job's follower has gone, and forgets one that was stopped.
-pub fn Followers.check_follower(edit self, job: JobId) -> Bool uses tasks {
+// Call this when a job ends, since no search looks at the followers of unfinished jobs.
+pub fn Followers.forget_if_stopped(edit self, job: JobId) uses tasks {
   if @unsettled.entries.get(job) is some(watched) and watched.watch.has_ended() { @forget(job) }
-  @unsettled.entries.has(job)
 }
+
+// Asks about a job whose fate has yet to be settled.
+pub fn Followers.has_follower(self, job: JobId) -> Bool { @unsettled.entries.has(job) }
 
 fn Followers.forget(edit self, job: JobId) uses tasks {
   watched = @unsettled.remove(job) else panic("the follower was just seen")

@@ -10,7 +10,7 @@ import ./schedule { Report }
 import ./turns { Turns }
 
 // What can be made good if a trip never ends.
-pub type Loss<K: Owned> { keys: List<K> = [], done_count: Int = 0, abandoned_count: Int = 0 }
+pub type Loss<K: Owned> { keys: List<K> = [], ended_count: Int = 0, abandoned_count: Int = 0 }
 
 fn Loss.add_turns<K: Copy + Owned, J: Owned>(edit self, turns: Turns<K, J>) {
   turns.copy_keys_to(edit @keys)
@@ -18,14 +18,14 @@ fn Loss.add_turns<K: Copy + Owned, J: Owned>(edit self, turns: Turns<K, J>) {
 }
 
 fn Loss.abandon(edit self, job_count: Int) {
-  @done_count += job_count
+  @ended_count += job_count
   @abandoned_count += job_count
 }
 
 // Returns a report in place of what was lost.
 pub fn Loss.into_report<K, J: Owned>(take self) -> Report<K, J> {
-  Loss { keys, done_count, abandoned_count } = take self
-  Report { done_count, abandoned_count, finished_keys: [keys] }
+  Loss { keys, ended_count, abandoned_count } = take self
+  Report { ended_count, abandoned_count, finished_keys: [keys] }
 }
 
 type Receipt<K: Owned> { trip_number: Int, loss: Loss<K> }
@@ -47,7 +47,7 @@ pub fn Receipts.keep_for_report<K, J: Owned>(
   report: Report<K, J>,
   earlier: [Frozen<Loss<K>>],
 ) {
-  var loss = Loss<K> { done_count: report.done_count, abandoned_count: report.abandoned_count }
+  var loss = Loss<K> { ended_count: report.ended_count, abandoned_count: report.abandoned_count }
   for keys in report.finished_keys { loss.keys.extend(keys) }
   for turns in report.unfinished { loss.add_turns(turns) }
   for pause in report.pauses {
@@ -57,7 +57,7 @@ pub fn Receipts.keep_for_report<K, J: Owned>(
 
   for each in earlier {
     loss.keys.extend(each.keys)
-    loss.done_count += each.done_count
+    loss.ended_count += each.ended_count
     loss.abandoned_count += each.abandoned_count
   }
 

@@ -20,28 +20,29 @@ import ./turns { PlainTurn, Turn, Turns, block_size }
 
 // What a worker gives back.
 pub data Report<K: Owned, J: Owned> {
-  done_count: Int = 0,
+  // How many jobs are done or abandoned.
+  ended_count: Int = 0,
   // How many of those were given up, because their worker was stopped.
   abandoned_count: Int = 0,
-  // The keys of the turns whose jobs are all done, in order.
+  // The keys of the turns whose jobs have all ended, in order.
   finished_keys: List<List<K>> = [],
   pauses: List<Pause<K, J>> = [],
   unfinished: List<Turns<K, J>> = [],
 }
 
 pub spec fn Report.count(self, token: Token<K, J>) -> Int {
-  token.in_done(@done_count)
+  token.in_done(@ended_count)
     + @finished_keys.sum(keys => token.in_keys(keys))
     + @pauses.sum(pause => token.in_turns([pause.turn.plain()]))
     + @unfinished.sum(turns => token.in_turns(turns.items()))
 }
 
 pub spec fn Report.is_sound(self) -> Bool {
-  @done_count >= 0 and every turns in @unfinished { turns.is_sound() and turns.size > 0 }
+  @ended_count >= 0 and every turns in @unfinished { turns.is_sound() and turns.size > 0 }
 }
 
 pub fn Report.is_empty(self) -> Bool {
-  @done_count == 0 and @finished_keys.is_empty() and @pauses.is_empty() and @unfinished.is_empty()
+  @ended_count == 0 and @finished_keys.is_empty() and @pauses.is_empty() and @unfinished.is_empty()
 }
 
 pub fn Report.add(edit self, take other: Report<K, J>) {
@@ -50,8 +51,8 @@ pub fn Report.add(edit self, take other: Report<K, J>) {
     @count(token) == (old self).count(token) + (old other).count(token)
   }
 
-  Report { done_count, abandoned_count, finished_keys, pauses, unfinished } = take other
-  @done_count += done_count
+  Report { ended_count, abandoned_count, finished_keys, pauses, unfinished } = take other
+  @ended_count += ended_count
   @abandoned_count += abandoned_count
   @finished_keys.append(finished_keys)
   @pauses.append(pauses)
@@ -437,8 +438,8 @@ pub fn Schedule.settle(edit self, take report: Report<K, J>, now: MonotonicTime)
   claim identical(@ready, old @ready)
   claim if (old report.unfinished).is_empty() { @line() == (old self).line() }
 
-  Report { done_count, abandoned_count, finished_keys, pauses, unfinished } = take report
-  @unfinished_count -= done_count
+  Report { ended_count, abandoned_count, finished_keys, pauses, unfinished } = take report
+  @unfinished_count -= ended_count
   @abandoned_count += abandoned_count
   spec var before = self
   for at, turns in take unfinished {

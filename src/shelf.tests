@@ -17,7 +17,7 @@ test "workers that are stopped as they clear up after another lose no key and no
   }
 
   expect report.finished_keys.flatten().sorted() == [1, 2, 3] and report.unfinished.is_empty()
-  expect report.done_count == 3 and report.abandoned_count == 2
+  expect report.ended_count == 3 and report.abandoned_count == 2
 }
 
 test "a recall that comes before its batch ends that after one turn, and no later batch" {
@@ -32,7 +32,7 @@ test "a recall that comes before its batch ends that after one turn, and no late
     expect (shelf.lend(1, is_later_turn: true) is none) == was_recalled
     if not was_recalled { return }
     parcel = shelf.pick_up(trip, :finished) else panic("nothing was left")
-    expect parcel.report.done_count == 1 and parcel.report.abandoned_count == 0
+    expect parcel.report.ended_count == 1 and parcel.report.abandoned_count == 0
     expect parcel.report.unfinished.sum(turns => turns.size) == 2
   }
 }

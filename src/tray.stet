@@ -99,7 +99,7 @@ pub inline fn Tray.next(edit self, ending: Ending, edit hand: List<J>) -> Bool {
 
   claim if (old self).is_sound() and result { @running(hand) == (old @waiting).items()[0] }
 
-  @report.done_count += @running_job_count - hand.size
+  @report.ended_count += @running_job_count - hand.size
   if ending is not :finished { @interrupt_turn(ending, edit hand) }
   @running_key_count = 0
   if @waiting.size == 0 or ending is :canceled { return false }

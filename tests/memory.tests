@@ -81,7 +81,7 @@ test "the room of a long line of reports is freed once they've taken effect" {
     schedule.catch_up()
     _ = schedule.deal(10_000)
     report = Report<Int, Int> {
-      done_count: 10_000,
+      ended_count: 10_000,
       finished_keys: List.filled_by(10_000, key => [key]),
     }
 

@@ -13,7 +13,7 @@ pub fn Board.follow(edit self, keys: [K], take job: J, is_urgent: Bool = false) 
   if @is_closed() { fail Refused { job } }
   @schedule.catch_up()
   id = @schedule.follow(keys, job, is_urgent)
-  @catch_up()
+  @catch_up_and_wake()
   @followers.add(id, @has_news)
 }
 
@@ -39,7 +39,7 @@ pub fn Board.withdraw(edit self, follower: Follower) -> Bool uses tasks {
       @followers.settle(follower.job, :withdrawn(job))
     }
 
-    @catch_up()
+    @catch_up_and_wake()
   }
 
   recalls.is_needed_from_outside(@schedule)
@@ -86,7 +86,8 @@ pub fn Board.end_attempt(
   }
 
   fate: Fate<J> = if retry_at is none { :done(job) } else { :withdrawn(job) }
-  if not @followers.check_follower(id) { return fate }
+  @followers.forget_if_stopped(id)
+  if not @followers.has_follower(id) { return fate }
   @followers.settle(id, fate)
   @finish_followed(worker, now)
   none
@@ -95,7 +96,7 @@ pub fn Board.end_attempt(
 pub fn Board.finish_followed(edit self, worker: WorkerId, now: MonotonicTime) uses tasks {
   @resume(now)
   @schedule.finish_followed(worker)
-  @catch_up()
+  @catch_up_and_wake()
 }
 
 // Gives up any followed job that a stopped worker had. The caller has to take the step that it
@@ -103,13 +104,14 @@ pub fn Board.finish_followed(edit self, worker: WorkerId, now: MonotonicTime) us
 fn Board.abandon_followed(edit self, worker: WorkerId) uses tasks {
   id = @schedule.followed_job_of(worker) else return
   @schedule.abandon_followed(worker)
-  if @followers.check_follower(id) { @followers.settle(id, :abandoned) }
-  @wake_if_backlog_fell()
+  @followers.forget_if_stopped(id)
+  if @followers.has_follower(id) { @followers.settle(id, :abandoned) }
+  @end_reached_waits()
 }
 
-// Takes the pending steps, and wakes whoever then has something to do.
-fn Board.catch_up(edit self) uses tasks {
+// Takes the pending steps, and wakes the workers and the waiting callers that can then go on.
+fn Board.catch_up_and_wake(edit self) uses tasks {
   @schedule.catch_up()
   if @schedule.ready_count() > 0 or @is_closed() { @wake_workers() }
-  @wake_if_backlog_fell()
+  @end_reached_waits()
 }
