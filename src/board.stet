@@ -205,8 +205,7 @@ pub fn Board.exchange(
   if @decide_to_linger(edit worker, arrived_count) { return :linger }
 
   is_streaming = arrived_count >= stream_size
-  @take_steps_for(worker, is_streaming)
-  if @schedule.ready_count() == 0 {
+  if not @find_work_for(worker, is_streaming) {
     @has_sleepers = true
     return :sleep(@schedule.next_pause_end())
   }
@@ -253,11 +252,9 @@ fn Board.is_worth_lingering(self) -> Bool {
 }
 
 // Takes enough steps to give each worker a batch, and then any that this one has time for. While
-// callers stream, it leaves as many as it can to them.
-fn Board.take_steps_for(edit self, worker: Worker, is_streaming: Bool) {
-  claim if worker.batch_limit >= 1
-      and @roster.worker_count() >= 1
-      and @schedule.ready_count() == 0 {
+// callers stream, it leaves as many as it can to them. Returns whether any job is then ready.
+fn Board.find_work_for(edit self, worker: Worker, is_streaming: Bool) -> Bool {
+  claim if not result and worker.batch_limit >= 1 and @roster.worker_count() >= 1 {
     @schedule.has_nothing_to_do()
   }
 
@@ -267,6 +264,8 @@ fn Board.take_steps_for(edit self, worker: Worker, is_streaming: Bool) {
   if not is_streaming or @schedule.pending_count() > max_pending {
     @schedule.take_steps(max(worker.spare_steps, @schedule.pending_count() - max_pending))
   }
+
+  @schedule.ready_count() != 0
 }
 
 // A worker gets an even share of the ready turns, or more while callers stream.
