@@ -32,7 +32,7 @@ None.
 ### Counts and waits
 - A worker reports a batch when it ends, or when another worker takes it back. Until then its finished jobs count as unfinished, and their keys as active. Those of the running turn count until it ends.
 - A stopped worker's jobs count as unfinished, and not yet as abandoned, until its handler's cleanups have run and another worker starts, wakes or ends a batch.
-- A followed job counts as finished, and its idle keys are freed, in the step that settles its fate. So a withdrawal shows in the counts at once, even with no worker.
+- A followed job counts as finished, and its idle keys are freed, in the step that settles its fate. So a withdrawal shows in the counts at once, even with no worker. It doesn't count as abandoned.
 - A wait for the backlog returns, and doesn't fail, if its mark was reached before its canceled or late caller got to run. One that needn't wait lets no other task run.
 
 ### Followed jobs
